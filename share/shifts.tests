@@ -1,0 +1,33 @@
+// A date in March 2027, whose first is a Monday. Every scene starts on that day, at 09:00 UTC.
+pub fn march(day: Int) -> Date { Date.of(2027, 3, day) else panic("March has no such day") }
+
+pub fn day_of(day: Int) -> Shift { Shift { date: march(day), watch: :day } }
+pub fn night_of(day: Int) -> Shift { Shift { date: march(day), watch: :night } }
+
+test "shifts change at six, and the small hours belong to the night before" {
+  expect shift_at(march(2), each(0, 5)) == night_of(1)
+  expect shift_at(march(2), each(6, 17)) == day_of(2)
+  expect shift_at(march(2), each(18, 23)) == night_of(2)
+}
+
+test "a shift is over once the next has begun" {
+  expect day_of(2).is_over(night_of(2)) and night_of(1).is_over(day_of(2))
+  expect not night_of(2).is_over(night_of(2)) and not day_of(3).is_over(night_of(2))
+}
+
+test "this week and the next three are open" {
+  current = each(day_of(1), night_of(7))
+  expect open_weeks(current) == [march(1), march(8), march(15), march(22)]
+  expect not night_of(28).is_too_far_ahead(current) and day_of(29).is_too_far_ahead(current)
+}
+
+test "a week that isn't open gives way to this one" {
+  expect week_to_show(march(17), day_of(9)) == march(15)
+  expect week_to_show(each(none, some(march(7)), Date.of(9999, 12, 31)), day_of(9)) == march(8)
+}
+
+test "a week has fourteen shifts, in order" {
+  week = shifts_of_week(march(8))
+  expect week.size == 14 and week[0] == day_of(8) and week[13] == night_of(14)
+  expect week.map(it => it.number() - week[0].number()) == List.filled_by(14, i => i)
+}

@@ -1,0 +1,19 @@
+// How days, shifts and weeks are written.
+import locale
+import time { Date }
+import ../../share/shifts { Shift }
+
+pub fn weekday(date: Date) -> Text { locale.weekday_name(date.weekday()) }
+
+// As in "2 Mar".
+pub fn day_and_month(date: Date) -> Text {
+  "{date.day} {locale.month_name(date.month, short: true)}"
+}
+
+// As in "Tuesday night".
+pub fn shift_name(shift: Shift) -> Text { "{weekday(shift.date)} {shift.watch.name}" }
+
+// As in "1 Mar – 7 Mar".
+pub fn week_span(monday: Date) -> Text {
+  "{day_and_month(monday)} – {day_and_month(monday.plus_days(6) else monday)}"
+}

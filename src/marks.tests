@@ -1,0 +1,65 @@
+import test_tabs { BrowserTab, css }
+import server/scenarios { TestClient, anonymous, kill, start, wait }
+import ../share/shifts { day_of, night_of }
+import ./account { joined }
+import ./main { play }
+
+with scenarios
+
+pub fn mark_of(member: TestClient, shift: Shift) -> Mark? {
+  mine = member.send(Server.marks.week(shift.date))
+  mine.shifts.first_where(it => it.shift == shift)?.mark
+}
+
+fn is_pressed(tab: BrowserTab, button: Str) -> Bool {
+  tab.attribute(button, "aria-pressed") == "true"
+}
+
+test "a mark is the member's own, and lasts through a restart" {
+  play(() => {
+    (ann, bo) = (joined("ann"), joined("bo"))
+    ann.send(Server.marks.set(night_of(9), :pinch))
+    kill()
+    start([])
+    expect mark_of(ann, night_of(9)) == :pinch
+    expect mark_of(ann, day_of(9)) is none and mark_of(bo, night_of(9)) is none
+    expect anonymous().send(Server.marks.week(none)) fails e and e.kind is :signed_out
+  })
+}
+
+test "a shift can be marked until it ends, and up to four weeks ahead" {
+  play(() => {
+    ann = joined("ann")
+    ann.send(Server.marks.set(night_of(28), :free))
+    expect ann.send(Server.marks.set(day_of(29), :free)) fails e and e.message.contains("too far")
+    wait(8h + 55m)
+    ann.send(Server.marks.set(day_of(1), :free))
+    wait(5m)
+    expect ann.send(Server.marks.set(day_of(1), :impossible)) fails e
+      and e.message == "That shift is already over."
+  })
+}
+
+test "a member marks a shift, and changes their mind" with test_tabs {
+  play(() => {
+    ann = joined("ann")
+    tab = ann.open_tab("/")
+    tab.click("Tuesday night: Free")
+    expect is_pressed(tab, "Tuesday night: Free") and mark_of(ann, night_of(2)) == :free
+    tab.click("Tuesday night: Impossible")
+    expect tab.texts(css("[aria-pressed=true]")) == ["Impossible"]
+    expect mark_of(ann, night_of(2)) == :impossible
+  })
+}
+
+test "a mark shows at once, and goes back if it can't be saved" with test_tabs {
+  play(() => {
+    tab = joined("ann").open_tab("/")
+    tab.set_network(:offline)
+    tab.click("Friday day: Free")
+    expect is_pressed(tab, "Friday day: Free")
+    wait(1m)
+    expect not is_pressed(tab, "Friday day: Free")
+    expect tab.has_text(css("body"), "The server can't be reached")
+  })
+}
