@@ -22,7 +22,6 @@ pub fn add(edit router: backend.Router) {
   people.add_routes(edit router)
   reset.add_routes(edit router)
   backend.add_sign_out(edit router, database)
-  router.background(() => account_mail.send_codes(database))
   router.background(() => account_mail.send_links(database))
 }
 

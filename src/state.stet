@@ -30,16 +30,14 @@ pub const store_options: saved_state.Options = saved_state.Options {
   members: members.Options {
     token_transport: :cookie,
     names: :confirmed_emails,
-    // So that an admin who leaves can be removed by another. Any admin can then demote or disable
-    // the rest, so say that in your README.
-    top_role: Role.admin.rank(),
+    top_role: Role.captain.rank(),  // so that a captain who leaves can be removed by another
   },
 }
 
 pub State is saved_state.Stored {
   keeps_members = true
   keeps_jobs = true
-  staff_role = Role.staff.rank()  // The lowest rank for an export that takes `Staff`.
+  staff_role = Role.captain.rank()  // The lowest rank for an export that takes `Staff`.
 
   // This runs after every change, whichever mutation, job or sign-up made it. If a rule is broken,
   // nothing is saved. state.tests breaks each on purpose.
@@ -48,8 +46,8 @@ pub State is saved_state.Stored {
 
     only_own_name = names.all_changes(before.names, (member_id, _, _) => member_id == tx.user_id)
     tx.guard_rule(
-      "only staff can set someone else's name",
-      only_own_name or tx.role >= Role.staff.rank(),
+      "only a captain can set someone else's name",
+      only_own_name or tx.role >= Role.captain.rank(),
     )
 
     only_own_answers = answers.all_changes(before.answers, ((_, member_id), _, answer) => {

@@ -18,10 +18,10 @@ fn set_answer(edit current: State, shift: Shift, member_id: Str, answer: Mark) {
   current.answers.put((shift.number(), member_id), Private(member_id, answer))
 }
 
-test "only staff can set someone else's name" {
+test "only a captain can set someone else's name" {
   expect is_allowed("ann", current => current.names.put("ann", "Ann"))
   expect not is_allowed("bo", current => current.names.put("ann", "Ann"))
-  expect is_allowed("bo", Role.staff.rank(), current => current.names.put("ann", "Ann"))
+  expect is_allowed("bo", Role.captain.rank(), current => current.names.put("ann", "Ann"))
 }
 
 test "nobody can change someone else's answer" {

@@ -1,20 +1,18 @@
-// The page. Each screen is a view with an address. To add one, write it in a file of its own and
-// import that file here.
+// The page. Each screen is a view with an address, in one of the files that are imported here.
 import calls { CallError }
 import site
-import ./layout { Layout }
+import ./layout { VisitorLayout }
 import ./account_screen
-import ./people_screen
+import ./brigade_screen
 import ./reset_screens
 import ./sign_in { SignInForm }
 import ./week_screen
 
-// The page's settings, which an ordinary app leaves as they are.
 const config = site.Config {}
 
 // This takes a screen's place if there's no such address, or if a query that the screen awaits is
 // refused.
-view ErrorPage(error: CallError) at else in Layout {
+view ErrorPage(error: CallError) at else in VisitorLayout {
   // If a session has just ended, the layout is already offering a sign-in.
   if error.kind is :signed_out and not Server.session_ended {
     <SignInForm/>

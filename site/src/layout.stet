@@ -1,4 +1,6 @@
-// What the screens share.
+// What every screen shares, whether or not anyone is signed in.
+import widgets/dialog
+import widgets/toasts
 import ./sign_in { SignInAgain }
 
 // Goes around every screen.
@@ -6,13 +8,20 @@ pub view Layout(children: view()) {
   <title>"Honest Brigade"</title>
   if Server.session_ended { <SignInAgain/> }
 
-  // Put any header in here too. An invisible screen keeps its typing and its scroll position.
+  // An invisible screen keeps its typing and its scroll position.
   <div class.signed-out={Server.session_ended}>
-    <main class="flow narrow">children()</main>
+    children()
+    <dialog.ConfirmDialog/>
+    <toasts.ToastList/>
   </div>
 
   // The last title wins, and the screen's may be private.
   if Server.session_ended { <title>"Sign in again"</title> }
+}
+
+// Goes around the screens that need no account.
+pub view VisitorLayout(children: view()) in Layout {
+  <main class="flow narrow">children()</main>
 }
 
 // An input and its label. If what's typed is refused, Stet puts the reason after the label, inside

@@ -3,14 +3,13 @@ import time { Date }
 import ../../share/answers { Mark }
 import ../../src/marks { MyShift }
 import ./dates
-import ./layout { Layout }
+import ./shell { Shell }
 
-view WeekScreen(week: Date? = none) at "/" in Layout {
+view WeekScreen(week: Date? = none) at "/" in Shell {
   live mine = await Server.marks.week(week)
 
   <header>
     <hgroup><h1>"My week"</h1><p>{dates.week_span(@mine.monday)}</p></hgroup>
-    <button on.click={Server.sign_out("/")}>"Sign out"</button>
   </header>
   for own in @mine.shifts key own.shift.number() {
     <MarkPicker own={own} is_over={own.shift.is_over(@mine.current)}/>

@@ -1,0 +1,101 @@
+// The captain's list of accounts, and the form that invites someone.
+import avatar { Avatar }
+import icons { Icon }
+import extra/data_table
+import widgets/dialog
+import widgets/menus
+import widgets/toasts
+import ../../src/people { Person, Standing }
+import ../../src/roles { Role }
+import ./layout { Field }
+
+pub view PeopleTable(everyone: List<Person>) {
+  live columns = [
+    data_table.column("name", "Name"),
+    data_table.column("email", "Email"),
+    data_table.column("role", "Role"),
+    data_table.column("standing", "Status"),
+    data_table.actions_column("Actions"),
+  ]
+  live table =
+    data_table.table(everyone, person => person.id, @columns, default_sort: "name", is_paged: false)
+
+  <data_table.Table table={@table} label="People">
+    view cell(person, field) {
+      match field {
+        "name" => <span class="person"><Avatar name={person.name}/>{person.name}</span>
+        "email" => "{person.email}"
+        "role" => "{person.role.label}"
+        "standing" => <span class="status {tone(person.standing)}">{person.standing.label}</span>
+        else => if not person.is_me { <PersonMenu person={person}/> }
+      }
+    }
+  </data_table.Table>
+}
+
+table tone(standing: Standing) -> Literal {
+  :active  => "success"
+  :invited => "warning"
+  :left    => "muted"
+}
+
+view PersonMenu(person: Person) {
+  action remove() {
+    skip if running
+
+    detail = "They'll be signed out, and won't be able to sign in."
+    if await dialog.confirm(
+      "Remove {person.name}?",
+      detail: detail,
+      accept: "Remove",
+      is_destructive: true,
+    ) {
+      await Server.people.remove(person.id)
+    }
+  }
+
+  <menus.Menu class="ghost icon small" aria-label="Actions for {person.name}">
+    view label() { <Icon name={icons.ellipsis}/> }
+    for role in Role.all if role != person.role {
+      <menus.MenuItem on.click={Server.people.set_role(person.id, role)}>
+        "Make a {role.name}"
+      </menus.MenuItem>
+    }
+    match person.standing {
+      :active => <menus.MenuItem on.click={remove()}>"Remove from the brigade"</menus.MenuItem>
+      :invited => <menus.MenuItem on.click={Server.people.withdraw(person.id)}>
+        "Withdraw the invitation"
+      </menus.MenuItem>
+      :left => <menus.MenuItem on.click={Server.people.bring_back(person.id)}>
+        "Bring back"
+      </menus.MenuItem>
+    }
+  </menus.Menu>
+}
+
+pub view InviteDialog(on.close) {
+  <dialog.Dialog aria-label="Invitation" on.close={on.close()}>
+    <h2>"Invite someone"</h2>
+    <form
+      on.submit={
+        await Server.people.invite(form)
+        toasts.show("The invitation is on its way.", kind: :success)
+        on.close()
+      }
+    >
+      <Field label="Their name" name="name" required autocomplete="off"/>
+      <Field label="Their email" name="email" type="email" required autocomplete="off"/>
+      <label>
+        "Their role"
+        <select name="role" aria-label="Their role">
+          for role in Role.all { <option value={role}>{role.label}</option> }
+        </select>
+        <small>"A captain sees the gaps, and can remove any other captain."</small>
+      </label>
+      <footer>
+        <button type="button" on.click={on.close()}>"Cancel"</button>
+        <button class="primary">"Send invitation"</button>
+      </footer>
+    </form>
+  </dialog.Dialog>
+}

@@ -1,0 +1,43 @@
+// The frame around the screens that need an account.
+import avatar { Avatar }
+import icons { Icon }
+import router
+import ../../src/account
+import ./layout { Layout }
+
+pub view Shell(children: view()) in Layout {
+  live me = await Server.account.me()
+
+  task live { await Server.follow_changes() }
+
+  <div class="shell side">
+    <header>
+      <a class="brand" href="/"><Icon name={icons.flame}/>"Honest Brigade"</a>
+      <nav>
+        <NavLink href="/" section=""><Icon name={icons.calendar_check}/>"My week"</NavLink>
+        if @me.role is :captain {
+          <NavLink href="/brigade" section="brigade"><Icon name={icons.users}/>"Brigade"</NavLink>
+        }
+      </nav>
+      <div class="row account">
+        <a class="account-link person" href="/account" aria-label="Your account">
+          <Avatar name={@me.name}/>
+          <span class="wide-only">{@me.name}</span>
+        </a>
+        <button class="ghost icon" aria-label="Sign out" on.click={Server.sign_out("/")}>
+          <Icon name={icons.log_out}/>
+        </button>
+      </div>
+    </header>
+    <main class="flow">children()</main>
+  </div>
+}
+
+// `section` is the first segment of the addresses at which this link is the current one.
+view NavLink(section: Str, children: view(), ...a) {
+  live is_current = (router.segments().first() else "") == section
+
+  <a aria-current={if @is_current { "page" }} ...>
+    children()
+  </a>
+}
