@@ -23,6 +23,10 @@ pub fn shift_at(date: Date, hour: time.Hour) -> Shift {
   }
 }
 
+pub fn Shift.a_week_earlier(self) -> Shift {
+  Shift { date: @date.plus_days(-7) else @date, watch: @watch }
+}
+
 pub fn Shift.is_over(self, current: Shift) -> Bool { @number() < current.number() }
 
 pub fn Shift.is_too_far_ahead(self, current: Shift) -> Bool {

@@ -1,7 +1,25 @@
 @import "stet/look";
 
-/* The build works out the page's colors from this one. `stet doc PAGE-PARTS.look` has the other settings, and the classes. */
-@palette { color: #0f766e }
+/* The navy is a uniform's, which leaves red to mean a gap and nothing else. */
+@palette { color: #1f4480; gray: cool }
+
+:root {
+  --navy: #101d35;
+  --hi-vis: #ffcf33;
+  --free: #157a48;
+  --pinch: light-dark(#b26a00, #ffcf33);
+  --gap-red: light-dark(#c8261c, #ff7a70);
+  --chevrons: repeating-linear-gradient(-55deg, #d92d20 0 14px, #ffcf33 14px 28px);
+}
+
+.shell > header { background: var(--chevrons) top / 100% 5px no-repeat, var(--navy); color: white }
+.shell > header nav { background: var(--navy) }
+.shell > header nav a { color: #c3cde0 }
+.shell > header nav a:is(:hover, [aria-current]) { background: #ffffff1c; color: white }
+.brand svg, .shell > header nav [aria-current] svg { color: var(--hi-vis) }
+.person { display: inline-flex; align-items: center; gap: 0.6rem; min-width: 0 }
+.account { flex-wrap: nowrap; justify-content: space-between }
+.account-link { color: inherit; text-decoration: none }
 
 .sign-in { width: 100%; max-width: 24rem; margin-inline: auto }
 .signed-out { visibility: hidden }

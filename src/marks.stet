@@ -2,14 +2,15 @@
 import calls
 import time { Date }
 import server/backend { Tx, Now, User }
-import server/private_rows { Private }
 import ../share/answers { Mark }
-import ../share/shifts { Shift, shifts_of_week, week_to_show }
+import ../share/shifts { Shift, open_weeks, shifts_of_week, week_to_show }
 import ./access
 import ./state { current_shift, State }
 
 pub data MyShift { shift: Shift, mark: Mark? }
-pub data MyWeek { current: Shift, monday: Date, shifts: List<MyShift> }
+
+// `can_copy` says that the week before has a mark for a shift that's still blank in this one.
+pub data MyWeek { current: Shift, monday: Date, shifts: List<MyShift>, can_copy: Bool }
 
 export query week(user: User, db: State, now: Now, wanted: Date?) -> MyWeek {
   current = current_shift(now)
@@ -17,12 +18,45 @@ export query week(user: User, db: State, now: Now, wanted: Date?) -> MyWeek {
   shifts = shifts_of_week(monday)
     .map(shift => { MyShift { shift, mark: access.own_answer(db, user, shift) } })
 
-  MyWeek { current, monday, shifts }
+  can_copy = blank_shifts(db, user, monday, current).any(shift => {
+    access.own_answer(db, user, shift.a_week_earlier()) is not none
+  })
+
+  MyWeek { current, monday, shifts, can_copy }
 }
 
 export mutation set(edit db: State, edit tx: Tx, shift: Shift, mark: Mark) {
   check_open(shift, current_shift(tx.now))
-  db.answers.put((shift.number(), tx.user_id), Private(tx.user_id, mark))
+  db.save_answer(tx, shift, mark)
+}
+
+// This and `copy_last_week` only fill blanks, so a screen that's out of date can't undo a mark.
+export mutation set_the_rest(user: User, edit db: State, edit tx: Tx, monday: Date, mark: Mark) {
+  current = current_shift(tx.now)
+  check_week_open(monday, current)
+  for shift in blank_shifts(db, user, monday, current) { db.save_answer(tx, shift, mark) }
+}
+
+export mutation copy_last_week(user: User, edit db: State, edit tx: Tx, monday: Date) {
+  current = current_shift(tx.now)
+  check_week_open(monday, current)
+  for shift in blank_shifts(db, user, monday, current) {
+    earlier = access.own_answer(db, user, shift.a_week_earlier()) else continue
+    db.save_answer(tx, shift, earlier)
+  }
+}
+
+// The shifts of a week that `user` could still mark, and hasn't.
+fn blank_shifts(db: State, user: User, monday: Date, current: Shift) -> List<Shift> {
+  shifts_of_week(monday).filter(shift => {
+    not shift.is_over(current) and access.own_answer(db, user, shift) is none
+  })
+}
+
+fn check_week_open(monday: Date, current: Shift) {
+  if not open_weeks(current).has(monday) {
+    fail calls.invalid("You can only mark this week and the next three.")
+  }
 }
 
 pub fn check_open(shift: Shift, current: Shift) {

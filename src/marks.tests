@@ -1,6 +1,6 @@
 import test_tabs { BrowserTab, css }
 import server/scenarios { TestClient, anonymous, kill, start, wait }
-import ../share/shifts { day_of, night_of }
+import ../share/shifts { day_of, march, night_of }
 import ./account { joined }
 import ./main { play }
 
@@ -61,5 +61,44 @@ test "a mark shows at once, and goes back if it can't be saved" with test_tabs {
     wait(1m)
     expect not is_pressed(tab, "Friday day: Free")
     expect tab.has_text(css("body"), "The server can't be reached")
+  })
+}
+
+test "marking the rest leaves alone what's marked, and what's over" with test_tabs {
+  play(() => {
+    ann = joined("ann")
+    ann.send(Server.marks.set(day_of(3), :free))
+    wait(10h)
+    tab = ann.open_tab("/")
+    expect tab.is_disabled("Monday day: Free") and tab.is_visible("12 shifts left to mark")
+    tab.click("Mark the rest")
+    tab.click(css("[role=menuitem]", text: "Impossible"))
+    expect tab.is_visible("All marked. Thank you!")
+    expect mark_of(ann, day_of(1)) is none and mark_of(ann, day_of(3)) == :free
+    expect mark_of(ann, night_of(7)) == :impossible and mark_of(ann, day_of(8)) is none
+  })
+}
+
+test "copying last week fills only the blanks" with test_tabs {
+  play(() => {
+    ann = joined("ann")
+    ann.send(Server.marks.set(day_of(3), :free))
+    ann.send(Server.marks.set(night_of(5), :pinch))
+    ann.send(Server.marks.set(day_of(10), :impossible))
+    tab = ann.open_tab("/")
+    expect not tab.is_visible("Copy last week")
+    tab.click("Next week")
+    tab.click("Copy last week")
+    expect is_pressed(tab, "Wednesday day: Impossible")
+      and is_pressed(tab, "Friday night: In a pinch")
+    expect tab.is_visible("12 shifts left to mark") and not tab.is_visible("Copy last week")
+  })
+}
+
+test "a week that's over or too far ahead can't be filled" {
+  play(() => {
+    monday = each(march(1).plus_days(-7) else never, march(2), march(29))
+    call = each(Server.marks.set_the_rest(monday, :free), Server.marks.copy_last_week(monday))
+    expect joined("ann").send(call) fails e and e.message.contains("this week and the next three")
   })
 }

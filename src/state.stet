@@ -65,3 +65,8 @@ pub State is saved_state.Stored {
 }
 
 pub fn current_shift(now: Moment) -> Shift { shift_at(time.date(now), time.time_of_day(now).hour) }
+
+// Saves an answer for whoever is making the change.
+pub fn State.save_answer(edit self, tx: saved_state.Tx, shift: Shift, answer: Mark) {
+  @answers.put((shift.number(), tx.user_id), Private(tx.user_id, answer))
+}

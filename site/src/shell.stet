@@ -11,7 +11,7 @@ pub view Shell(children: view()) in Layout {
   task live { await Server.follow_changes() }
 
   <div class="shell side">
-    <header>
+    <header class="dark">
       <a class="brand" href="/"><Icon name={icons.flame}/>"Honest Brigade"</a>
       <nav>
         <NavLink href="/" section=""><Icon name={icons.calendar_check}/>"My week"</NavLink>

@@ -1,36 +1,74 @@
 // Where a member marks their shifts.
+import icons { Icon }
 import time { Date }
+import widgets/menus
 import ../../share/answers { Mark }
-import ../../src/marks { MyShift }
+import ../../share/shifts { Watch, days_of_week }
+import ../../src/marks { MyWeek }
 import ./dates
+import ./mark_picker { MarkPicker }
 import ./shell { Shell }
+import ./week_links { WeekLinks }
 
 view WeekScreen(week: Date? = none) at "/" in Shell {
   live mine = await Server.marks.week(week)
 
+  <title>"My week"</title>
   <header>
-    <hgroup><h1>"My week"</h1><p>{dates.week_span(@mine.monday)}</p></hgroup>
+    <hgroup>
+      <h1>"My week"</h1>
+      <p>"{dates.week_span(@mine.monday)} · Only you can see these marks."</p>
+    </hgroup>
+    <WeekLinks path="/" current={@mine.current} monday={@mine.monday}/>
   </header>
-  for own in @mine.shifts key own.shift.number() {
-    <MarkPicker own={own} is_over={own.shift.is_over(@mine.current)}/>
-  }
+  <div class="card sheet">
+    <Shortcuts mine={@mine}/>
+    <div class="watches">
+      for watch in Watch.all { <p><b>{watch.label}</b>" {watch.hours}"</p> }
+    </div>
+    for date in days_of_week(@mine.monday) key date { <DayRow date={date} mine={@mine}/> }
+  </div>
+  <dl class="meanings">
+    <div><dt>"Free"</dt><dd>"You'd turn out, so you count toward the crew."</dd></div>
+    <div>
+      <dt>"In a pinch"</dt><dd>"You don't count, but you're asked if you could fill a gap."</dd>
+    </div>
+    <div><dt>"Impossible"</dt><dd>"You're never asked, and you needn't say why."</dd></div>
+  </dl>
 }
 
-view MarkPicker(own: MyShift, is_over: Bool) {
-  // A press shows at once, and goes back if it can't be saved.
-  live chosen = Server.marks.set.pending_for(own.shift)?.mark else own.mark
-  live name = dates.shift_name(own.shift)
+view Shortcuts(mine: MyWeek) {
+  live blanks = mine.shifts.count(own => own.mark is none and not own.shift.is_over(mine.current))
 
-  <div class="segmented" role="group" aria-label={@name}>
-    for mark in Mark.all {
-      <button
-        aria-label="{@name}: {mark.label}"
-        aria-pressed={@chosen == mark}
-        disabled={is_over}
-        on.click={Server.marks.set(own.shift, mark)}
-      >
-        {mark.label}
-      </button>
+  <div class="row progress">
+    if @blanks == 0 {
+      <p class="status success">"All marked. Thank you!"</p>
+    } else {
+      <p class="status warning">"{@blanks.with_noun("shift", "shifts")} left to mark"</p>
+      <div class="row end">
+        if mine.can_copy {
+          <button class="small" on.click={await Server.marks.copy_last_week(mine.monday)}>
+            <Icon name={icons.history}/>"Copy last week"
+          </button>
+        }
+        <menus.Menu class="small">
+          view label() { "Mark the rest" <Icon name={icons.chevron_down}/> }
+          for mark in Mark.all {
+            <menus.MenuItem on.click={Server.marks.set_the_rest(mine.monday, mark)}>
+              {mark.label}
+            </menus.MenuItem>
+          }
+        </menus.Menu>
+      </div>
+    }
+  </div>
+}
+
+view DayRow(date: Date, mine: MyWeek) {
+  <div class="day" class.today={date == mine.current.date}>
+    <h2>{dates.weekday(date)} <small>{dates.day_and_month(date)}</small></h2>
+    for own in mine.shifts if own.shift.date == date key own.shift.number() {
+      <MarkPicker own={own} is_over={own.shift.is_over(mine.current)}/>
     }
   </div>
 }

@@ -1,0 +1,12 @@
+.picker { display: grid; grid-template-columns: auto repeat(3, 1fr); align-items: center; gap: 0.3rem }
+.watch-icon { margin-inline-end: 0.3rem; color: var(--muted-foreground) }
+.watch-icon.day { color: var(--pinch) }
+button { justify-content: center; min-height: 2.6rem; padding: 0 0.3rem; border: 1px solid var(--border); border-radius: var(--radius); background: var(--card); color: var(--muted-foreground); font-weight: 500; text-align: center; white-space: nowrap; transition: background 0.1s }
+button:hover:enabled { border-color: var(--muted-foreground) }
+button:disabled { opacity: 0.4 }
+button[aria-pressed=true] { border-color: transparent; font-weight: 650 }
+.free[aria-pressed=true] { background: var(--free); color: white }
+.pinch[aria-pressed=true] { background: var(--hi-vis); color: #2b2100 }
+
+/* This isn't red, since saying no is nothing to be ashamed of. */
+.impossible[aria-pressed=true] { background: #586274; color: white }
