@@ -1,0 +1,165 @@
+// Matches people to seats. Seats and people are known only by their positions in two lists:
+// `places` says how many people each seat takes, and `people` says what each is qualified for.
+part matching_proof
+
+// The seats that one person is qualified for.
+pub type Skills = List<Int>
+
+// ## What the words mean
+// A seating gives each person one seat or none, so nobody can be counted twice.
+
+pub spec fn are_qualified(people: [Skills], seating: [Int?]) -> Bool {
+  seating.size == people.size and every person in 0..people.size {
+    if seating[person] is some(seat) { people[person].has(seat) }
+  }
+}
+
+// Everyone who sits is qualified for their seat, and no seat has too many people.
+pub spec fn is_seating(places: [Size], people: [Skills], seating: [Int?]) -> Bool {
+  are_qualified(people, seating)
+    and every person in 0..people.size {
+      if seating[person] is some(seat) { 0 <= seat < places.size }
+    }
+    and every seat in 0..places.size { seating.count_of(some(seat)) <= places[seat] }
+}
+
+// Every place has a different qualified person.
+pub spec fn is_crew(places: [Size], people: [Skills], seating: [Int?]) -> Bool {
+  is_seating(places, people, seating)
+    and every seat in 0..places.size { seating.count_of(some(seat)) == places[seat] }
+}
+
+pub spec fn seated(seating: [Int?]) -> Int { seating.count(place => place is not none) }
+
+// ## The search
+
+// How many places stay empty in each seat, when as many people are seated as can be. If someone
+// could take either of two seats, the earlier one is filled.
+pub fn empty_places(places: [Size], people: [Skills]) -> List<Size> {
+  claim result.size == places.size
+  claim result.all(empty => empty == 0) == any crew: List<Int?> { is_crew(places, people, crew) }
+
+  // Some seating leaves just these places empty, and none leaves fewer.
+  claim any seating: List<Int?> {
+    is_seating(places, people, seating) and every seat in 0..places.size {
+      result[seat] == places[seat] - seating.count_of(some(seat))
+    }
+  }
+
+  claim every other: List<Int?> {
+    if is_seating(places, people, other) { places.sum() - seated(other) >= result.sum() }
+  }
+
+  seating = best_seating(places, people)
+  empty = List<Size>.filled_by(
+    places.size,
+    seat => places[seat] - seating.count(place => place == some(seat)),
+  )
+  proof empty_places_add_up(places, people, seating, empty)
+  prove every crew: List<Int?> {
+    if is_crew(places, people, crew) { seated(crew) == places.sum() }
+  } by {
+    if is_crew(places, people, crew) {
+      empty_places_add_up(places, people, crew, places.map(_ => Size(0)))
+    }
+  }
+
+  prove if empty.all(count => count == 0) { is_crew(places, people, seating) }
+  empty
+}
+
+fn best_seating(places: [Size], people: [Skills]) -> List<Int?> {
+  claim is_seating(places, people, result)
+  claim every other: List<Int?> {
+    if is_seating(places, people, other) { seated(other) <= seated(result) }
+  }
+
+  var seating = List<Int?>.filled(people.size, none)
+  var stuck = List.filled(people.size, false)
+  for seat, wanted in places {
+    invariant is_seating(places, people, seating) and are_stuck(people, seating, stuck)
+    invariant every done in 0..seat {
+      seating.count_of(some(done)) == places[done] or has_only(people, done, stuck)
+    }
+
+    invariant every later in seat..places.size { seating.count_of(some(later)) == 0 }
+
+    for filled in 0..wanted {
+      invariant is_seating(places, people, seating) and are_stuck(people, seating, stuck)
+      invariant every done in 0..seat {
+        seating.count_of(some(done)) == places[done] or has_only(people, done, stuck)
+      }
+
+      invariant every later in seat + 1..places.size { seating.count_of(some(later)) == 0 }
+      invariant seating.count_of(some(seat)) == filled
+
+      var tried = copy stuck
+      if not add_one(people, seat, edit seating, edit tried) {
+        stuck = tried
+        break
+      }
+    }
+  }
+
+  prove every other: List<Int?> {
+    if is_seating(places, people, other) { seated(other) <= seated(seating) }
+  } by {
+    if is_seating(places, people, other) { none_is_better(places, people, seating, stuck, other) }
+  }
+
+  seating
+}
+
+// Puts one more person in `seat`, and returns whether that was possible. Someone who sits elsewhere
+// can move, if their own seat can be filled again. Those who have been `tried` are left alone.
+fn add_one(people: [Skills], seat: Int, edit seating: List<Int?>, edit tried: List<Bool>) -> Bool {
+  proved require are_qualified(people, seating) and tried.size == people.size
+  claim are_qualified(people, seating) and tried.size == people.size
+  claim every person in 0..people.size {
+    if (old tried)[person] { tried[person] and seating[person] == (old seating)[person] }
+  }
+
+  claim every person in 0..people.size {
+    if seating[person] is some(taken) { taken == seat or (old seating).has(some(taken)) }
+  }
+
+  claim if result {
+    every other: Int {
+      seating.count_of(some(other))
+        == (old seating).count_of(some(other)) + (if other == seat { 1 } else { 0 })
+    }
+  } else {
+    seating == old seating and has_only(people, seat, tried) and every person in 0..people.size {
+      if tried[person] and not (old tried)[person] { is_needed(people, seating[person], tried) }
+    }
+  }
+
+  for person, skills in people {
+    invariant seating == old seating and tried.size == people.size
+    invariant every other in 0..people.size {
+      if (old tried)[other] {
+        tried[other]
+      } else if tried[other] {
+        is_needed(people, seating[other], tried)
+      }
+    }
+
+    invariant every other in 0..person {
+      if people[other].has(seat) { tried[other] }
+    }
+
+    if tried[person] or not skills.has(seat) { continue }
+    tried[person] = true
+    can_move = match copy seating[person] {
+      some(own_seat) => add_one(people, own_seat, edit seating, edit tried)
+      none => true
+    }
+
+    if can_move {
+      seating[person] = seat
+      return true
+    }
+  }
+
+  false
+}
