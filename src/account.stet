@@ -1,4 +1,5 @@
 // Signing in, and a user's own account. Nobody joins by themselves: see people.stet.
+import calls { Edit }
 import server/backend { Password, Session, Tx, User }
 import ./roles
 import ./roles { Role }
@@ -13,8 +14,10 @@ export query me(user: User, db: State) -> Me {
   Me { name: name_of(db, user.id), role: roles.with_rank(user.role) }
 }
 
-export mutation rename(edit db: State, edit tx: Tx, name: UserName) {
+export mutation rename(edit db: State, edit tx: Tx, change: Edit<UserName>) -> UserName {
+  name = change.over(name_of(db, tx.user_id))
   db.names.put(tx.user_id, name)
+  name
 }
 
 export mutation sign_in(edit session: Session, email: Text, password: Password) by anyone {

@@ -18,15 +18,11 @@ export query week(user: User, db: State, now: Now, wanted: Date?) -> MyWeek {
   shifts = shifts_of_week(monday)
     .map(shift => { MyShift { shift, mark: access.own_answer(db, user, shift) } })
 
-  can_copy = blank_shifts(db, user, monday, current).any(shift => {
-    access.own_answer(db, user, shift.a_week_earlier()) is not none
-  })
-
+  can_copy = not last_weeks_marks(db, user, monday, current).is_empty()
   MyWeek { current, monday, shifts, can_copy }
 }
 
 export mutation set(edit db: State, edit tx: Tx, shift: Shift, mark: Mark) {
-  check_open(shift, current_shift(tx.now))
   db.save_answer(tx, shift, mark)
 }
 
@@ -34,16 +30,32 @@ export mutation set(edit db: State, edit tx: Tx, shift: Shift, mark: Mark) {
 export mutation set_the_rest(user: User, edit db: State, edit tx: Tx, monday: Date, mark: Mark) {
   current = current_shift(tx.now)
   check_week_open(monday, current)
-  for shift in blank_shifts(db, user, monday, current) { db.save_answer(tx, shift, mark) }
+  blanks = blank_shifts(db, user, monday, current)
+  save_all(edit db, tx, blanks.map(shift => (shift, mark)))
 }
 
 export mutation copy_last_week(user: User, edit db: State, edit tx: Tx, monday: Date) {
   current = current_shift(tx.now)
   check_week_open(monday, current)
-  for shift in blank_shifts(db, user, monday, current) {
-    earlier = access.own_answer(db, user, shift.a_week_earlier()) else continue
-    db.save_answer(tx, shift, earlier)
+  copies = last_weeks_marks(db, user, monday, current)
+  save_all(edit db, tx, copies)
+}
+
+fn save_all(edit db: State, tx: Tx, marks: [(Shift, Mark)]) {
+  for (shift, mark) in marks {
+    invariant every key: (Int, Text) {
+      if key.0 < current_shift(tx.now).number() { db.answers.row(key) == (old db.answers).row(key) }
+    }
+
+    db.save_answer(tx, shift, mark)
   }
+}
+
+// Each blank shift of a week, with the mark that `user` gave it the week before.
+fn last_weeks_marks(db: State, user: User, monday: Date, current: Shift) -> List<(Shift, Mark)> {
+  blank_shifts(db, user, monday, current).filter_map(shift => {
+    access.own_answer(db, user, shift.a_week_earlier()).map(mark => (shift, mark))
+  })
 }
 
 // The shifts of a week that `user` could still mark, and hasn't.
@@ -56,12 +68,5 @@ fn blank_shifts(db: State, user: User, monday: Date, current: Shift) -> List<Shi
 fn check_week_open(monday: Date, current: Shift) {
   if not open_weeks(current).has(monday) {
     fail calls.invalid("You can only mark this week and the next three.")
-  }
-}
-
-pub fn check_open(shift: Shift, current: Shift) {
-  if shift.is_over(current) { fail calls.invalid("That shift is already over.") }
-  if shift.is_too_far_ahead(current) {
-    fail calls.invalid("That's too far ahead. You can mark this week and the next three.")
   }
 }

@@ -13,6 +13,7 @@ import ./account_mail
 import ./roles
 import ./roles { Role }
 import ./state { database, State }
+import ./truck
 
 // If the role went to whoever joined first, a stranger could take over a new server. If no captain
 // can sign in, a new ADMIN_EMAIL adds another, who can then disable the old ones.
@@ -75,6 +76,7 @@ Invitation is backend.Change {
 // Removes someone who hasn't accepted, which ends their link and frees their address.
 export mutation withdraw(captain: Staff, edit db: State, edit tx: Tx, id: Text) {
   members.withdraw_invitation(edit tx, id, members.as_staff(captain), database)
+  truck.take_off_every_seat(edit db, tx, id)
   db.names.remove(id)
 }
 
@@ -82,9 +84,10 @@ export mutation set_role(captain: Staff, edit _db: State, edit tx: Tx, id: Text,
   members.set_role(edit tx, id, role.rank(), members.as_staff(captain), database)
 }
 
-// Someone who has left is signed out, and can't sign in.
-export mutation remove(captain: Staff, edit _db: State, edit tx: Tx, id: Text) {
+// Someone who has left is signed out, can't sign in, and no longer counts toward a crew.
+export mutation remove(captain: Staff, edit db: State, edit tx: Tx, id: Text) {
   members.disable(edit tx, id, members.as_staff(captain), database)
+  truck.take_off_every_seat(edit db, tx, id)
 }
 
 export mutation bring_back(captain: Staff, edit _db: State, edit tx: Tx, id: Text) {

@@ -7,6 +7,7 @@ import ./marks
 import ./people
 import ./reset
 import ./state { database }
+import ./truck
 
 // To keep one user from filling the server, add `calls_per_tenant` (`stet doc OVERLOAD`).
 pub fn config() -> http.Config {
@@ -21,6 +22,7 @@ pub fn add(edit router: backend.Router) {
   marks.add_routes(edit router)
   people.add_routes(edit router)
   reset.add_routes(edit router)
+  truck.add_routes(edit router)
   backend.add_sign_out(edit router, database)
   router.background(() => account_mail.send_links(database))
 }

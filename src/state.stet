@@ -1,5 +1,6 @@
 // What the server saves, and the rules that it follows. Rows are held in memory, and each change is
 // synced to a log on disk before the reply is sent.
+import calls
 import time
 import server/members
 import server/private_rows { Private }
@@ -8,10 +9,14 @@ import server/store
 import ../share/answers { Mark }
 import ../share/shifts { Shift, shift_at }
 import ./roles { Role }
+import ./seats { Seat }
 
 // A form shows the message that follows each `where`.
 pub type UserName = Text
   where not it.is_blank() and it.char_count() <= 100, "Enter a name of up to 100 characters."
+
+// `change` follows the captain's name, as in "qualified Ann as Driver".
+pub data LogEntry { at: Moment, captain_id: Text, change: Text }
 
 pub type State {
   // By user id. Show these to others, and not email addresses.
@@ -19,6 +24,9 @@ pub type State {
 
   // By the shift's number and the member's id. Only access.stet can look inside these.
   pub answers: store.Table<(Int, Text), Private<Mark>> = store.Table(),
+
+  pub truck: List<Seat> = [],                           // in the order that they're filled
+  pub log: store.Table<Int, LogEntry> = store.Table(),  // numbered from 0
 }
 
 pub State is store.Tables
@@ -42,13 +50,11 @@ pub State is saved_state.Stored {
   // This runs after every change, whichever mutation, job or sign-up made it. If a rule is broken,
   // nothing is saved. state.tests breaks each on purpose.
   fn rules(before: State, after: State, edit tx: saved_state.Tx) {
-    State { names, answers } = after
+    State { names, answers, truck, log } = after
+    is_captain = tx.role >= Role.captain.rank()
 
     only_own_name = names.all_changes(before.names, (member_id, _, _) => member_id == tx.user_id)
-    tx.guard_rule(
-      "only a captain can set someone else's name",
-      only_own_name or tx.role >= Role.captain.rank(),
-    )
+    tx.guard_rule("only a captain can set someone else's name", only_own_name or is_captain)
 
     only_own_answers = answers.all_changes(before.answers, ((_, member_id), _, answer) => {
       member_id == tx.user_id and (answer is none or answer?.owner == member_id)
@@ -61,6 +67,24 @@ pub State is saved_state.Stored {
     is_in_time = answers.all_changes(before.answers, ((shift, _), _, _) => shift >= current)
     kept_in_time = tx.keeps_rule("a shift that's over can't be marked or accepted", is_in_time)
     proved require kept_in_time
+
+    is_same_truck = truck == before.truck
+    kept_truck = tx.keeps_rule("only a captain can change the truck", is_same_truck or is_captain)
+    proved require kept_truck
+
+    is_logged = is_same_truck or log.size() > before.log.size()
+    kept_logged = tx.keeps_rule("every change to the truck is logged", is_logged)
+    proved require kept_logged
+
+    is_only_added_to = log.all_changes(before.log, (_, old_entry, entry) => {
+      old_entry is none and entry?.captain_id == tx.user_id
+    })
+
+    kept_log = tx.keeps_rule("the log is only added to, in one's own name", is_only_added_to)
+    proved require kept_log
+
+    are_members = truck.all(seat => seat.qualified.all(id => tx.members.get(id)?.disabled == false))
+    tx.guard_rule("nobody who has left is qualified for a seat", are_members)
   }
 }
 
@@ -68,5 +92,15 @@ pub fn current_shift(now: Moment) -> Shift { shift_at(time.date(now), time.time_
 
 // Saves an answer for whoever is making the change.
 pub fn State.save_answer(edit self, tx: saved_state.Tx, shift: Shift, answer: Mark) {
+  current = current_shift(tx.now)
+  if shift.is_over(current) { fail calls.invalid("That shift is already over.") }
+  if shift.is_too_far_ahead(current) {
+    fail calls.invalid("That's too far ahead. You can mark this week and the next three.")
+  }
+
   @answers.put((shift.number(), tx.user_id), Private(tx.user_id, answer))
+}
+
+pub fn State.write_log(edit self, tx: saved_state.Tx, change: Str) {
+  @log.insert(@log.size(), LogEntry { at: tx.now, captain_id: tx.user_id, change })
 }

@@ -3,10 +3,11 @@
 import ../share/shifts { day_of, march, night_of }
 
 // Returns whether the rules let `user_id` make this edit on Tuesday night. Ann has marked that day
-// and that night.
+// and that night, and Di has written in the log.
 fn is_allowed(user_id: Str, role: Int = 0, make_edit: fn(edit State)) -> Bool {
   var before = State {}
   for shift in [day_of(2), night_of(2)] { set_answer(edit before, shift, "ann", :pinch) }
+  put_entry(edit before, 0, "di")
   now = march(2).start_of_day() + 20h
   var after = copy before, tx = saved_state.fake_tx(user_id, now, role)
   make_edit(edit after)
@@ -35,4 +36,43 @@ test "nobody can change someone else's answer" {
 
 test "a shift that's over can't be marked or accepted" {
   expect not is_allowed("ann", current => set_answer(edit current, day_of(2), "ann", :free))
+}
+
+fn add_seat(edit current: State, qualified: List<Text> = []) {
+  current.truck.push(Seat { id: "1", name: "Driver", places: 1, qualified })
+}
+
+fn put_entry(edit current: State, number: Int, captain_id: Str) {
+  current.log.put(number, LogEntry {
+    at: Moment.epoch(),
+    captain_id,
+    change: "added seat {number}",
+  })
+}
+
+test "only a captain can change the truck" {
+  role = each(Role.all)
+  expect (role is :captain) == is_allowed("cy", role.rank(), current => {
+    add_seat(edit current)
+    put_entry(edit current, 1, "cy")
+  })
+}
+
+test "every change to the truck is logged" {
+  expect not is_allowed("cy", Role.captain.rank(), current => add_seat(edit current))
+}
+
+test "the log is only added to, in one's own name" {
+  rank = Role.captain.rank()
+  expect is_allowed("cy", rank, current => put_entry(edit current, 1, "cy"))
+  expect not is_allowed("cy", rank, current => put_entry(edit current, 1, "di"))
+  expect not is_allowed("cy", rank, current => put_entry(edit current, 0, "cy"))
+  expect not is_allowed("di", rank, current => current.log.remove(0))
+}
+
+test "nobody who has left is qualified for a seat" {
+  expect not is_allowed("cy", Role.captain.rank(), current => {
+    add_seat(edit current, qualified: ["gone"])
+    put_entry(edit current, 1, "cy")
+  })
 }

@@ -1,4 +1,5 @@
 // A user's own account.
+import editing { Draft }
 import widgets/toasts
 import ../../src/account
 import ./layout { Field }
@@ -15,16 +16,20 @@ view AccountScreen() at "/account" in Shell {
   </div>
 }
 
-view NameForm(name: Str) {
+view NameForm(name: account.UserName) {
+  var draft = Draft.of(name)
+
   <form
     class="card"
+    edits={edit @draft}
+    key={1}
     on.submit={
       await Server.account.rename(form)
       toasts.show("Your name has been saved.", kind: :success)
     }
   >
     <h2>"Name"</h2>
-    <Field label="Your name" name="name" value={name} required autocomplete="name"/>
+    <Field label="Your name" value={edit @draft} required autocomplete="name"/>
     <footer><button>"Save name"</button></footer>
   </form>
 }

@@ -43,7 +43,7 @@ view PersonMenu(person: Person) {
   action remove() {
     skip if running
 
-    detail = "They'll be signed out, and won't be able to sign in."
+    detail = "They'll be signed out, and taken off every seat."
     if await dialog.confirm(
       "Remove {person.name}?",
       detail: detail,

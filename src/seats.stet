@@ -1,0 +1,18 @@
+// The truck's seats, and who is qualified for each.
+import unicode
+
+pub const max_seats = 12
+
+// A form shows the message that follows each `where`.
+pub type SeatName = Text
+  where not it.is_blank() and it.char_count() <= 30, "Name the seat, in up to 30 characters."
+
+pub type Places = Int where 1 <= it <= 8, "Choose from 1 to 8 places."
+
+// A seat with several places takes that many different people. `qualified` has account ids.
+pub data Seat { id: Text, name: SeatName, places: Places, qualified: List<Text> = [] }
+
+// With nobody to spare, whether the seat is filled says whether these very people are available.
+pub fn Seat.gives_people_away(self) -> Bool { 0 < @qualified.size <= @places }
+
+pub fn Seat.is_named(self, name: Str) -> Bool { unicode.name_key(@name) == unicode.name_key(name) }

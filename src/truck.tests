@@ -1,0 +1,96 @@
+import tasks
+import server/scenarios { TestClient }
+import ./account { as_captain }
+import ./main { play }
+import ./people { invited }
+
+with scenarios
+
+pub fn seat_named(captain: TestClient, name: Str) -> ListedSeat {
+  copy (captain.send(Server.truck.list()).first_where(it => it.details.name == name)
+    else panic("no such seat"))
+}
+
+pub fn qualify(captain: TestClient, member_id: Str, seat_name: Str) {
+  which = Qualification { seat_id: seat_named(captain, seat_name).id, member_id }
+  captain.send(Server.truck.set_qualified(which, true))
+}
+
+// Returns the captain of a truck with a driver, a crew leader and two firefighters.
+pub fn with_usual_truck() -> TestClient {
+  captain = as_captain()
+  captain.send(Server.truck.add_usual_seats())
+  captain
+}
+
+test "seats have different names, and there's a limit to them" {
+  play(() => {
+    captain = with_usual_truck()
+    expect captain.send(Server.truck.add_seat(SeatDetails { name: " DRIVER ", places: 1 })) fails e
+      and e.message.contains("a seat with that name")
+    expect captain.send(Server.truck.add_usual_seats()) fails e and e.message.contains("meanwhile")
+    for n in 4..=12 {
+      captain.send(Server.truck.add_seat(SeatDetails { name: "Seat {n}", places: 1 }))
+    }
+
+    expect captain.send(Server.truck.add_seat(SeatDetails { name: "Roof", places: 1 })) fails e
+      and e.message.contains("12 kinds")
+  })
+}
+
+test "a seat isn't changed or removed from a screen that's behind" {
+  play(() => {
+    captain = with_usual_truck()
+    seen = seat_named(captain, "Driver")
+    renaming = Edit.of(seen.details, SeatDetails { name: "Engineer", places: 1 })
+    _ = captain.send(Server.truck.change_seat(seen.id, renaming))
+    widening = Edit.of(seen.details, SeatDetails { name: "Pump", places: 2 })
+    expect captain.send(Server.truck.change_seat(seen.id, widening)) fails _
+    expect captain.send(Server.truck.remove_seat(Seen.of(seen))) fails e
+      and e.code == "changed_elsewhere"
+    captain.send(Server.truck.remove_seat(Seen.of(seat_named(captain, "Engineer"))))
+    expect captain.send(Server.truck.move_seat(seen.id, none)) fails e
+      and e.message == "That seat has been removed."
+  })
+}
+
+test "someone who leaves loses their seats, and can't be given one" {
+  play(() => {
+    (captain, (_, ann_id), (_, bo_id)) = (with_usual_truck(), invited("ann"), invited("bo"))
+    for seat in ["Driver", "Firefighter"] { qualify(captain, ann_id, seat) }
+    qualify(captain, bo_id, "Driver")
+    captain.send(Server.people.remove(ann_id))
+    expect captain.send(Server.truck.list()).flat_map(it => it.qualified) == [bo_id]
+    expect qualify(captain, each(ann_id, "nobody"), "Driver") fails e
+      and e.message.contains("no longer in the brigade")
+  })
+}
+
+test "captains who tick at the same time keep every tick, and each just once" {
+  play(() => {
+    (first, (second, ann_id)) = (with_usual_truck(), invited("ann", :captain))
+    seats = ["Driver", "Driver", "Crew leader", "Firefighter"]
+    simulate(only: [], () => {
+      _ = tasks.map_index(
+        seats.size,
+        i => qualify(if i % 2 == 0 { first } else { second }, ann_id, seats[i]),
+      )
+      expect first.send(Server.truck.list()).map(it => it.qualified.size) == [1, 1, 1]
+    })
+  })
+}
+
+test "a member can't change the truck" {
+  play(() => {
+    (captain, (ann, ann_id)) = (with_usual_truck(), invited("ann"))
+    driver = seat_named(captain, "Driver")
+    call = each(
+      Server.truck.add_usual_seats(),
+      Server.truck.add_seat(SeatDetails { name: "Roof", places: 1 }),
+      Server.truck.remove_seat(Seen.of(driver)),
+      Server.truck.move_seat(driver.id, none),
+      Server.truck.set_qualified(Qualification { seat_id: driver.id, member_id: ann_id }, true),
+    )
+    expect ann.send(call) fails e and e.kind is :forbidden
+  })
+}
