@@ -7,7 +7,7 @@ import ./account { name_of }
 import ./seats { Places, Seat, SeatName, max_seats }
 import ./state { State }
 
-pub data SeatDetails { name: SeatName, places: Places }
+pub data SeatDetails { name: SeatName, places: Places = 1 }
 pub data Qualification { seat_id: Text, member_id: Text }
 
 pub data ListedSeat {

@@ -1,4 +1,5 @@
 import tasks
+import test_tabs { css }
 import server/scenarios { TestClient }
 import ./account { as_captain }
 import ./main { play }
@@ -92,5 +93,55 @@ test "a member can't change the truck" {
       Server.truck.set_qualified(Qualification { seat_id: driver.id, member_id: ann_id }, true),
     )
     expect ann.send(call) fails e and e.kind is :forbidden
+  })
+}
+
+// ## Through the page
+
+test "a captain adds, edits, reorders and removes seats" with test_tabs {
+  play(() => {
+    captain = as_captain()
+    tab = captain.open_tab("/truck")
+    tab.click("Start with that")
+    tab.click("Add a seat")
+    tab.type("Name", "driver")
+    tab.click("Save")
+    expect tab.has_text(css("dialog"), "There's a seat with that name.")
+    tab.type("Name", "Medic")
+    tab.type("Places", "9")
+    tab.click("Save")
+    expect tab.is_visible("Choose from 1 to 8 places.")
+    tab.type("Places", "2")
+    tab.click("Save")
+
+    tab.click("Edit Firefighter")
+    tab.type("Places", "3")
+    tab.click("Save")
+    tab.click("Remove Crew leader")
+    tab.click("Remove")
+    for key in ["space", "arrowup", "arrowup", "space"] { tab.press_in("Move Medic", key) }
+    expect tab.texts(css(".seat b")) == ["Medic", "Driver", "Firefighter"]
+    expect captain.send(Server.truck.list()).map(it => it.details.places) == [2, 1, 3]
+    expect tab.has_text(css("main header"), "A full crew is 6 people.")
+  })
+}
+
+test "a captain ticks who is qualified, and is warned of a seat that has few" with test_tabs {
+  play(() => {
+    (captain, (_, ann_id), (_, bo_id)) = (with_usual_truck(), invited("ann"), invited("bo"))
+    captain.send(Server.people.remove(invited("cy").1))
+    tab = captain.open_tab("/truck")
+    for box in ["ann as Driver", "bo as Driver", "bo as Crew leader", "ann as Firefighter"] {
+      tab.click(box)
+    }
+
+    expect tab.texts(css(".seat small"))
+      == ["1 place · 2 qualified", "1 place · 1 qualified", "2 places · 1 qualified"]
+    expect tab.texts(css(".seat .badge")) == ["Nobody to spare", "Too few qualified"]
+    expect not tab.is_visible("cy as Driver")
+
+    tab.click("ann as Driver")
+    expect not tab.is_checked("ann as Driver") and tab.is_checked("ann as Firefighter")
+    expect captain.send(Server.truck.list()).map(it => it.qualified) == [[bo_id], [bo_id], [ann_id]]
   })
 }
