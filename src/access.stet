@@ -4,6 +4,8 @@ import server/backend { User }
 import server/private_rows
 import ../share/answers { Mark }
 import ../share/shifts { Shift }
+import ./cover { Cover, cover_by }
+import ./seats { qualified_people }
 import ./state { State }
 
 // What `user` has said about a shift, or none if they haven't marked it.
@@ -12,4 +14,22 @@ pub fn own_answer(db: State, user: User, shift: Shift) -> Mark? {
 
   stored = try db.answers.get((shift.number(), user.id))
   stored.read(private_rows.read_as(user.id))
+}
+
+// How a shift stands. This reads everyone's answers, but tells them apart only as available or not.
+pub fn cover(db: State, shift: Shift) -> Cover { cover_by(db.truck, available(db, shift)) }
+
+// The qualified people who would turn out, each once.
+fn available(db: State, shift: Shift) -> List<Text> {
+  claim result.all_distinct(id => id)
+  claim every id: Text {
+    result.has(id) == (db.truck.any(seat => seat.qualified.has(id)) and is_available(db, shift, id))
+  }
+
+  qualified_people(db.truck).filter(id => is_available(db, shift, id))
+}
+
+fn is_available(db: State, shift: Shift, member_id: Str) -> Bool {
+  stored = db.answers.get((shift.number(), member_id)) else return false
+  stored.read(private_rows.read_as(member_id)) == :free
 }

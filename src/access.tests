@@ -36,7 +36,7 @@ fn set_up_users(name: Str) -> Customer {
   Customer {
     people: [user],
     staff: [copy captain],
-    staff_only: ["/_calls/people/*", "/_calls/truck/*"],
+    staff_only: ["/_calls/board/*", "/_calls/people/*", "/_calls/truck/*"],
     refused: [(signed_out, "/_calls/account/me")],
     leavers: [(leaver, captain.new_call(Server.people.remove(leaver_id)))],
   }

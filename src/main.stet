@@ -18,7 +18,7 @@ import ./routes
 import ./state { database }
 
 // Only these can look inside a saved answer, however the program grows.
-claim never uses private_rows.read_as except [access.own_answer]
+claim never uses private_rows.read_as except [access.own_answer, access.cover]
 
 fn main() {
   system.private_file_modes()  // so that this machine's other users can't read what it saves

@@ -114,6 +114,9 @@ fn best_seating(places: [Size], people: [Skills]) -> List<Int?> {
 // can move, if their own seat can be filled again. Those who have been `tried` are left alone.
 fn add_one(people: [Skills], seat: Int, edit seating: List<Int?>, edit tried: List<Bool>) -> Bool {
   proved require are_qualified(people, seating) and tried.size == people.size
+  decreases tried.count_of(false)
+  claim terminates
+  claim tried.count_of(false) <= (old tried).count_of(false)
   claim are_qualified(people, seating) and tried.size == people.size
   claim every person in 0..people.size {
     if (old tried)[person] { tried[person] and seating[person] == (old seating)[person] }
@@ -136,6 +139,7 @@ fn add_one(people: [Skills], seat: Int, edit seating: List<Int?>, edit tried: Li
 
   for person, skills in people {
     invariant seating == old seating and tried.size == people.size
+    invariant tried.count_of(false) <= (old tried).count_of(false)
     invariant every other in 0..people.size {
       if (old tried)[other] {
         tried[other]
@@ -151,6 +155,7 @@ fn add_one(people: [Skills], seat: Int, edit seating: List<Int?>, edit tried: Li
     if tried[person] or not skills.has(seat) { continue }
     tried[person] = true
     can_move = match copy seating[person] {
+      // allow(deep-input): each level moves a different person who has a seat.
       some(own_seat) => add_one(people, own_seat, edit seating, edit tried)
       none => true
     }

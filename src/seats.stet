@@ -16,3 +16,11 @@ pub data Seat { id: Text, name: SeatName, places: Places, qualified: List<Text> 
 pub fn Seat.gives_people_away(self) -> Bool { 0 < @qualified.size <= @places }
 
 pub fn Seat.is_named(self, name: Str) -> Bool { unicode.name_key(@name) == unicode.name_key(name) }
+
+// The ids of everyone who is qualified for a seat, each once.
+pub fn qualified_people(seats: [Seat]) -> List<Text> {
+  claim result.all_distinct(id => id)
+  claim every id: Text { result.has(id) == seats.any(seat => seat.qualified.has(id)) }
+
+  Set.of(seats.flat_map(seat => seat.qualified)).into_list()
+}
