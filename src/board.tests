@@ -1,7 +1,9 @@
 import calls { Edit }
-import server/scenarios { TestClient, anonymous, wait }
+import test_tabs { css }
+import server/scenarios { TestClient, anonymous, becomes_true, wait }
 import ../share/answers { Mark }
 import ../share/shifts { day_of, night_of }
+import ./account { as_captain }
 import ./main { play }
 import ./people { id_of, invited }
 import ./truck { SeatDetails, qualify, seat_named, with_usual_truck }
@@ -95,5 +97,62 @@ test "only a captain sees the gaps" {
   play(() => {
     expect station().ann.send(Server.board.week(none)) fails e and e.kind is :forbidden
     expect anonymous().send(Server.board.week(none)) fails e and e.kind is :signed_out
+  })
+}
+
+// ## Through the page
+
+// From Saturday night on, three shifts are left in the week. The first is covered, the second has
+// only Ann and a firefighter, and the third has everyone but the firefighters.
+fn weekend() -> Station {
+  crew = station()
+  all_mark([crew.ann, crew.bo, crew.cy, crew.di], night_of(6), :free)
+  all_mark([crew.ann, crew.cy], day_of(7), :free)
+  all_mark([crew.ann, crew.bo], night_of(7), :free)
+  wait(5 * 24h + 10h)
+  crew
+}
+
+test "the board shows each gap, and sums up only the shifts that are left" with test_tabs {
+  play(() => {
+    tab = weekend().captain.open_tab("/cover")
+    expect tab.texts(css(".stats dd")) == ["1 of 3", "Sunday day"]
+    expect tab.count(css(".tile.over")) == 11 and tab.has_text("Saturday night: covered", "Now")
+    expect tab.is_visible("Sunday day: needs Crew leader, Firefighter")
+    expect tab.texts(css(".needs b")) == ["Crew leader", "Firefighter", "2 × Firefighter"]
+    expect tab.count(css(".tile i")) == 12 and tab.count(css(".tile i.vacant")) == 4
+    expect tab.texts(css(".shortages b")) == ["Firefighter", "Crew leader"]
+    expect tab.texts(css(".shortages .muted")) == ["2 shifts", "1 shift"]
+    expect (tab.attribute(css(".shortages li:first-child .bar span"), "style") else "").contains(
+      "66%"
+    )
+
+    tab.click("Next week")
+    expect tab.texts(css(".stats dd")) == ["0 of 14", "Monday day"]
+    expect tab.has_text(css("main header"), "8 Mar – 14 Mar")
+  })
+}
+
+test "a shift's details show its empty seats, and follow the members' marks" with test_tabs {
+  play(() => {
+    crew = weekend()
+    tab = crew.captain.open_tab("/cover")
+    tab.click("Sunday day: needs Crew leader, Firefighter")
+    expect tab.texts(css(".truck b")) == ["Driver", "Crew leader", "Firefighter", "Firefighter"]
+    expect tab.texts(css(".truck small")) == ["Filled", "Empty", "Filled", "Empty"]
+    expect tab.is_visible("Missing: Crew leader and Firefighter.")
+    expect tab.has_text(css("dialog"), "One more Driver would also help")
+
+    all_mark([crew.bo, crew.ed], day_of(7), :free)
+    expect becomes_true(10s, () => tab.is_visible("Every seat has a different qualified person."))
+    expect tab.count(css(".truck .vacant")) == 0
+  })
+}
+
+test "a new captain is sent to set up the truck, and a member is offered no board" with test_tabs {
+  play(() => {
+    expect as_captain().open_tab("/cover").is_visible("Set up the truck")
+    tab = invited("ann").0.open_tab("/")
+    for path in ["/cover", "/truck", "/brigade"] { expect tab.count(css("a[href='{path}']")) == 0 }
   })
 }

@@ -4,6 +4,7 @@ import site
 import ./layout { Layout }
 import ./account_screen
 import ./brigade_screen
+import ./cover_screen
 import ./reset_screens
 import ./truck_screen
 import ./week_screen

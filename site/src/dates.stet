@@ -5,6 +5,8 @@ import ../../share/shifts { Shift }
 
 pub fn weekday(date: Date) -> Text { locale.weekday_name(date.weekday()) }
 
+pub fn short_weekday(date: Date) -> Text { locale.weekday_name(date.weekday(), short: true) }
+
 // As in "2 Mar".
 pub fn day_and_month(date: Date) -> Text {
   "{date.day} {locale.month_name(date.month, short: true)}"

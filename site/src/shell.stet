@@ -16,6 +16,7 @@ pub view Shell(children: view()) in Layout {
       <nav>
         <NavLink href="/" section=""><Icon name={icons.calendar_check}/>"My week"</NavLink>
         if @me.role is :captain {
+          <NavLink href="/cover" section="cover"><Icon name={icons.siren}/>"Cover"</NavLink>
           <NavLink href="/truck" section="truck"><Icon name={icons.truck}/>"Truck"</NavLink>
           <NavLink href="/brigade" section="brigade"><Icon name={icons.users}/>"Brigade"</NavLink>
         }

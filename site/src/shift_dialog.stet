@@ -1,0 +1,53 @@
+// One shift in detail, drawn as the truck with its seats.
+import icons { Icon }
+import locale
+import widgets/dialog
+import ../../src/board { BoardShift, SeatCover }
+import ./dates
+import ./gaps
+
+pub view ShiftDialog(listed: BoardShift, on.close) {
+  live shift = listed.shift
+  live others = gaps.would_also_help(listed.seats)
+
+  <dialog.Dialog aria-label={dates.shift_name(@shift)} on.close={on.close()}>
+    <div class="stack">
+      <hgroup>
+        <h2>{dates.shift_name(@shift)}</h2>
+        <p>"{dates.day_and_month(@shift.date)}, {@shift.watch.hours}"</p>
+      </hgroup>
+      <Truck seats={listed.seats}/>
+      if listed.standing is :covered {
+        <p class="alert success">"Every seat has a different qualified person."</p>
+      } else {
+        <p class="alert danger">"Missing: {locale.list(gaps.missing(listed.seats))}."</p>
+        if not @others.is_empty() {
+          <p>
+            "One more {locale.list(@others, list_type: :disjunction)} would also help, since someone could then change seats."
+          </p>
+        }
+        <p class="muted">
+          "Anyone who could fill a seat in a pinch is asked privately. You won't see whether there is anyone, or whether they decline."
+        </p>
+      }
+      <div class="row"><button class="end" on.click={on.close()}>"Close"</button></div>
+    </div>
+  </dialog.Dialog>
+}
+
+view Truck(seats: List<SeatCover>) {
+  <ul class="truck" aria-label="Seats">
+    for seat in seats {
+      for place in 0..seat.places {
+        is_vacant = place >= seat.places - seat.empty
+        <li class.vacant={is_vacant}>
+          <Icon name={if is_vacant { icons.armchair } else { icons.user_round_check }}/>
+          <b>{seat.name}</b>
+          <small>
+            if is_vacant { "Empty" } else { "Filled" }
+          </small>
+        </li>
+      }
+    }
+  </ul>
+}
