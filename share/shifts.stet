@@ -50,3 +50,8 @@ pub fn days_of_week(monday: Date) -> List<Date> { monday.through(monday.plus_day
 pub fn shifts_of_week(monday: Date) -> List<Shift> {
   days_of_week(monday).flat_map(date => Watch.all.map(watch => Shift { date, watch }))
 }
+
+// Every shift that can still be marked, in order.
+pub fn open_shifts(current: Shift) -> List<Shift> {
+  open_weeks(current).flat_map(shifts_of_week).filter(shift => not shift.is_over(current))
+}

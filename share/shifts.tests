@@ -18,6 +18,7 @@ test "a shift is over once the next has begun" {
 test "this week and the next three are open" {
   current = each(day_of(1), night_of(7))
   expect open_weeks(current) == [march(1), march(8), march(15), march(22)]
+  expect open_shifts(current).first() == current and open_shifts(current).last() == night_of(28)
   expect not night_of(28).is_too_far_ahead(current) and day_of(29).is_too_far_ahead(current)
 }
 

@@ -1,15 +1,15 @@
 // Who may see what. These are the only functions that can look inside a saved answer, as main.stet
 // claims.
 import server/backend { User }
-import server/private_rows
-import ../share/answers { Mark }
+import server/private_rows { Private }
 import ../share/shifts { Shift }
+import ./answers { Answer }
 import ./cover { Cover, cover_by }
 import ./seats { qualified_people }
 import ./state { State }
 
 // What `user` has said about a shift, or none if they haven't marked it.
-pub fn own_answer(db: State, user: User, shift: Shift) -> Mark? {
+pub fn own_answer(db: State, user: User, shift: Shift) -> Answer? {
   claim if result is not none { db.answers.row((shift.number(), user.id))?.owner == user.id }
 
   stored = try db.answers.get((shift.number(), user.id))
@@ -30,6 +30,11 @@ fn available(db: State, shift: Shift) -> List<Text> {
 }
 
 fn is_available(db: State, shift: Shift, member_id: Str) -> Bool {
+  spec saved = db.answers.row((shift.number(), member_id))
+  claim result
+    == (saved == some(Private(member_id, Answer.free))
+      or saved == some(Private(member_id, Answer.accepted)))
+
   stored = db.answers.get((shift.number(), member_id)) else return false
-  stored.read(private_rows.read_as(member_id)) == :free
+  stored.read(private_rows.read_as(member_id))?.is_available else false
 }

@@ -1,9 +1,9 @@
 import calls { Edit }
 import test_tabs { css }
 import server/scenarios { TestClient, anonymous, becomes_true, wait }
-import ../share/answers { Mark }
 import ../share/shifts { day_of, night_of }
 import ./account { as_captain }
+import ./answers { Mark }
 import ./main { play }
 import ./people { id_of, invited }
 import ./truck { SeatDetails, qualify, seat_named, with_usual_truck }

@@ -40,6 +40,12 @@ pub fn cover_by(seats: [Seat], available: [Text]) -> Cover {
   Cover { is_covered: seats.size > 0 and empty.all(count => count == 0), empty, wanted }
 }
 
+// The names of the wanted seats that this member is qualified for. If there are any, their turning
+// out would fill one more place.
+pub fn Cover.wanted_from(self, seats: [Seat], member_id: Str) -> List<Text> {
+  skills_of(seats, member_id).filter(at => @wanted[at]).map(at => seats[at].name)
+}
+
 fn skills_of(seats: [Seat], member_id: Str) -> Skills {
   claim every at: Int {
     result.has(at) == (0 <= at < seats.size and seats[at].qualified.has(member_id))

@@ -19,3 +19,18 @@ test "a truck with no seats isn't covered, and the unqualified don't count" {
   expect not cover_by([], ["ann"]).is_covered
   expect cover_by(small_truck(), ["di", "ed"]).empty == [1, 1]
 }
+
+test "someone is wanted just when they would fill one more place" (
+  places: [Bool; 3],
+  ticks: [[Bool; 5]; 3],
+) {
+  names: List<Text> = ["me", "ann", "bo", "cy", "di"]
+  seats = [0, 1, 2].map(at => {
+    qualified = [0, 1, 2, 3, 4].filter(who => ticks[at][who]).map(who => names[who])
+    seat("Seat {at}", if places[at] { 2 } else { 1 }, qualified)
+  })
+
+  without_me = cover_by(seats, names[1..])
+  would_help = cover_by(seats, names).empty.sum() < without_me.empty.sum()
+  expect without_me.wanted_from(seats, "me").is_empty() != would_help
+}

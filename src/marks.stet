@@ -2,12 +2,12 @@
 import calls
 import time { Date }
 import server/backend { Tx, Now, User }
-import ../share/answers { Mark }
 import ../share/shifts { Shift, open_weeks, shifts_of_week, week_to_show }
 import ./access
+import ./answers { Mark, after_marking }
 import ./state { current_shift, State }
 
-pub data MyShift { shift: Shift, mark: Mark? }
+pub data MyShift { shift: Shift, mark: Mark?, is_accepted: Bool }
 
 // `can_copy` says that the week before has a mark for a shift that's still blank in this one.
 pub data MyWeek { current: Shift, monday: Date, shifts: List<MyShift>, can_copy: Bool }
@@ -15,15 +15,17 @@ pub data MyWeek { current: Shift, monday: Date, shifts: List<MyShift>, can_copy:
 export query week(user: User, db: State, now: Now, wanted: Date?) -> MyWeek {
   current = current_shift(now)
   monday = week_to_show(wanted, current)
-  shifts = shifts_of_week(monday)
-    .map(shift => { MyShift { shift, mark: access.own_answer(db, user, shift) } })
+  shifts = shifts_of_week(monday).map(shift => {
+    answer = access.own_answer(db, user, shift)
+    MyShift { shift, mark: answer?.mark, is_accepted: answer == :accepted }
+  })
 
   can_copy = not last_weeks_marks(db, user, monday, current).is_empty()
   MyWeek { current, monday, shifts, can_copy }
 }
 
-export mutation set(edit db: State, edit tx: Tx, shift: Shift, mark: Mark) {
-  db.save_answer(tx, shift, mark)
+export mutation set(user: User, edit db: State, edit tx: Tx, shift: Shift, mark: Mark) {
+  db.save_answer(tx, shift, after_marking(access.own_answer(db, user, shift), mark))
 }
 
 // This and `copy_last_week` only fill blanks, so a screen that's out of date can't undo a mark.
@@ -47,14 +49,14 @@ fn save_all(edit db: State, tx: Tx, marks: [(Shift, Mark)]) {
       if key.0 < current_shift(tx.now).number() { db.answers.row(key) == (old db.answers).row(key) }
     }
 
-    db.save_answer(tx, shift, mark)
+    db.save_answer(tx, shift, after_marking(none, mark))
   }
 }
 
 // Each blank shift of a week, with the mark that `user` gave it the week before.
 fn last_weeks_marks(db: State, user: User, monday: Date, current: Shift) -> List<(Shift, Mark)> {
   blank_shifts(db, user, monday, current).filter_map(shift => {
-    access.own_answer(db, user, shift.a_week_earlier()).map(mark => (shift, mark))
+    access.own_answer(db, user, shift.a_week_earlier()).map(answer => (shift, answer.mark))
   })
 }
 

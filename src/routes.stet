@@ -6,6 +6,7 @@ import ./account_mail
 import ./board
 import ./marks
 import ./people
+import ./requests
 import ./reset
 import ./state { database }
 import ./truck
@@ -23,6 +24,7 @@ pub fn add(edit router: backend.Router) {
   board.add_routes(edit router)
   marks.add_routes(edit router)
   people.add_routes(edit router)
+  requests.add_routes(edit router)
   reset.add_routes(edit router)
   truck.add_routes(edit router)
   backend.add_sign_out(edit router, database)

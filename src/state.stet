@@ -6,8 +6,8 @@ import server/members
 import server/private_rows { Private }
 import server/saved_state
 import server/store
-import ../share/answers { Mark }
 import ../share/shifts { Shift, shift_at }
+import ./answers { Answer }
 import ./roles { Role }
 import ./seats { Seat }
 
@@ -23,7 +23,7 @@ pub type State {
   pub names: store.Table<Text, UserName> = store.Table(),
 
   // By the shift's number and the member's id. Only access.stet can look inside these.
-  pub answers: store.Table<(Int, Text), Private<Mark>> = store.Table(),
+  pub answers: store.Table<(Int, Text), Private<Answer>> = store.Table(),
 
   pub truck: List<Seat> = [],                           // in the order that they're filled
   pub log: store.Table<Int, LogEntry> = store.Table(),  // numbered from 0
@@ -68,6 +68,13 @@ pub State is saved_state.Stored {
     kept_in_time = tx.keeps_rule("a shift that's over can't be marked or accepted", is_in_time)
     proved require kept_in_time
 
+    only_from_pinch = answers.all_changes(before.answers, ((_, member_id), old_answer, answer) => {
+      answer != Private(member_id, Answer.accepted)
+        or old_answer == Private(member_id, Answer.pinch)
+    })
+
+    tx.guard_rule("only a shift that's marked 'in a pinch' can be accepted", only_from_pinch)
+
     is_same_truck = truck == before.truck
     kept_truck = tx.keeps_rule("only a captain can change the truck", is_same_truck or is_captain)
     proved require kept_truck
@@ -90,14 +97,17 @@ pub State is saved_state.Stored {
 
 pub fn current_shift(now: Moment) -> Shift { shift_at(time.date(now), time.time_of_day(now).hour) }
 
-// Saves an answer for whoever is making the change.
-pub fn State.save_answer(edit self, tx: saved_state.Tx, shift: Shift, answer: Mark) {
-  current = current_shift(tx.now)
+pub fn check_open(shift: Shift, now: Moment) {
+  current = current_shift(now)
   if shift.is_over(current) { fail calls.invalid("That shift is already over.") }
   if shift.is_too_far_ahead(current) {
     fail calls.invalid("That's too far ahead. You can mark this week and the next three.")
   }
+}
 
+// Saves an answer for whoever is making the change.
+pub fn State.save_answer(edit self, tx: saved_state.Tx, shift: Shift, answer: Answer) {
+  check_open(shift, tx.now)
   @answers.put((shift.number(), tx.user_id), Private(tx.user_id, answer))
 }
 

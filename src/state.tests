@@ -2,11 +2,12 @@
 // would notice if a rule were weakened or removed.
 import ../share/shifts { day_of, march, night_of }
 
-// Returns whether the rules let `user_id` make this edit on Tuesday night. Ann has marked that day
-// and that night, and Di has written in the log.
+// Returns whether the rules let `user_id` make this edit on Tuesday night. Ann could do Tuesday in
+// a pinch but not Wednesday night, and Di has written in the log.
 fn is_allowed(user_id: Str, role: Int = 0, make_edit: fn(edit State)) -> Bool {
   var before = State {}
   for shift in [day_of(2), night_of(2)] { set_answer(edit before, shift, "ann", :pinch) }
+  set_answer(edit before, night_of(3), "ann", :impossible)
   put_entry(edit before, 0, "di")
   now = march(2).start_of_day() + 20h
   var after = copy before, tx = saved_state.fake_tx(user_id, now, role)
@@ -15,7 +16,7 @@ fn is_allowed(user_id: Str, role: Int = 0, make_edit: fn(edit State)) -> Bool {
   tx.broken_rule is none  // It's an Error, whose text() is the rule's message, or else its name.
 }
 
-fn set_answer(edit current: State, shift: Shift, member_id: Str, answer: Mark) {
+fn set_answer(edit current: State, shift: Shift, member_id: Str, answer: Answer) {
   current.answers.put((shift.number(), member_id), Private(member_id, answer))
 }
 
@@ -36,6 +37,12 @@ test "nobody can change someone else's answer" {
 
 test "a shift that's over can't be marked or accepted" {
   expect not is_allowed("ann", current => set_answer(edit current, day_of(2), "ann", :free))
+}
+
+test "only a shift that's marked 'in a pinch' can be accepted" {
+  expect is_allowed("ann", current => set_answer(edit current, night_of(2), "ann", :accepted))
+  shift = each(day_of(3), night_of(3))
+  expect not is_allowed("ann", current => set_answer(edit current, shift, "ann", :accepted))
 }
 
 fn add_seat(edit current: State, qualified: List<Text> = []) {

@@ -1,6 +1,6 @@
 // The three buttons with which a member marks one shift.
 import icons { Icon }
-import ../../share/answers { Mark }
+import ../../src/answers { Mark }
 import ../../share/shifts { Watch }
 import ../../src/marks { MyShift }
 import ./dates

@@ -2,7 +2,7 @@
 import icons { Icon }
 import time { Date }
 import widgets/menus
-import ../../share/answers { Mark }
+import ../../src/answers { Mark }
 import ../../share/shifts { Watch, days_of_week }
 import ../../src/marks { MyWeek }
 import ./dates

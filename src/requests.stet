@@ -1,0 +1,69 @@
+// Asks the members who could fill a gap. A request isn't saved, but worked out whenever its member
+// looks. So it goes as soon as the gap closes, and nobody else has anything to look at.
+import calls
+import server/backend { Now, Tx, User }
+import ../share/shifts { Shift, open_shifts }
+import ./access
+import ./answers { Answer }
+import ./state { current_shift, State }
+
+// `seats` are those of the member's that would help.
+pub data Request { shift: Shift, seats: List<Text> }
+
+// Each list has the soonest shift first.
+pub data Inbox {
+  current: Shift,
+  waiting: List<Request>,
+  accepted: List<Shift>,
+  declined: List<Shift>,
+}
+
+pub type Reply = accept | decline | reconsider
+
+export query inbox(user: User, db: State, now: Now) -> Inbox {
+  inbox_of(db, user, current_shift(now))
+}
+
+fn inbox_of(db: State, user: User, current: Shift) -> Inbox {
+  claim every request in result.waiting {
+    access.own_answer(db, user, request.shift) == some(Answer.pinch)
+  }
+
+  // Nobody is asked to cover a shift that they marked impossible.
+  claim every request in result.waiting {
+    access.own_answer(db, user, request.shift)?.mark != :impossible
+  }
+
+  ahead = open_shifts(current)
+  Inbox {
+    current,
+    waiting: ahead.filter_map(shift => request_for(db, user, shift)),
+    accepted: ahead.filter(shift => access.own_answer(db, user, shift) == :accepted),
+    declined: ahead.filter(shift => access.own_answer(db, user, shift) == :declined),
+  }
+}
+
+fn request_for(db: State, user: User, shift: Shift) -> Request? {
+  if access.own_answer(db, user, shift) != :pinch { return none }
+  seats = access.cover(db, shift).wanted_from(db.truck, user.id)
+  if seats.is_empty() { none } else { Request { shift, seats } }
+}
+
+// All three replies share a route, so that the server's log of requests can't tell them apart.
+export mutation reply(user: User, edit db: State, edit tx: Tx, shift: Shift, choice: Reply) {
+  state.check_open(shift, tx.now)
+  before = access.own_answer(db, user, shift)
+  after: Answer = match (choice, before) {
+    (:accept, some(:accepted)) | (:reconsider, some(:accepted)) => return
+    (:accept, some(:declined)) => fail calls.invalid("You've declined that request meanwhile.")
+    (:accept, some(:pinch)) if request_for(db, user, shift) is none =>
+      fail calls.invalid("Thank you, but you're no longer needed for that shift.")
+    (:accept, some(:pinch)) => :accepted
+    (:decline, some(:pinch | :accepted | :declined)) => :declined
+    (:reconsider, some(:pinch | :declined)) => :pinch
+    (_, none | some(:free | :impossible)) =>
+      fail calls.invalid("That shift isn't marked “in a pinch”, so there's no request to answer.")
+  }
+
+  db.save_answer(tx, shift, after)
+}

@@ -1,0 +1,125 @@
+import tasks
+import server/scenarios { TestClient, kill, start, wait }
+import ../share/shifts { march, night_of }
+import ./board { Station, all_mark, station }
+import ./main { play }
+import ./marks { mark_of }
+
+with scenarios
+
+// Tuesday night has a driver and a leader, and lacks one firefighter. Di and Ed could, in a pinch.
+pub fn one_short() -> Station {
+  crew = station()
+  all_mark([crew.ann, crew.bo, crew.cy], night_of(2), :free)
+  all_mark([crew.di, crew.ed], night_of(2), :pinch)
+  crew
+}
+
+pub fn asked_of(member: TestClient) -> List<Request> {
+  member.send(Server.requests.inbox()).waiting
+}
+
+fn answer_tuesday(member: TestClient, choice: Reply) {
+  member.send(Server.requests.reply(night_of(2), choice))
+}
+
+test "accepting closes the gap, and ends the other requests for it" {
+  play(() => {
+    crew = one_short()
+    expect asked_of(crew.ed) == [Request { shift: night_of(2), seats: ["Firefighter"] }]
+    answer_tuesday(crew.di, :accept)
+    kill()
+    start([])
+    expect crew.report(night_of(2)) == "covered" and asked_of(crew.ed).is_empty()
+    expect answer_tuesday(crew.ed, :accept) fails e and e.message.contains("no longer needed")
+  })
+}
+
+test "backing out reopens the gap, and the others are asked again" {
+  play(() => {
+    crew = one_short()
+    answer_tuesday(crew.di, :accept)
+    if each(true, false) {
+      answer_tuesday(crew.di, :decline)
+    } else {
+      all_mark([crew.di], night_of(2), :impossible)
+    }
+
+    expect crew.report(night_of(2)) == "short: Firefighter"
+    expect asked_of(crew.di).is_empty() and asked_of(crew.ed).size == 1
+  })
+}
+
+test "someone who declines isn't asked again until they say so" {
+  play(() => {
+    crew = one_short()
+    answer_tuesday(crew.di, :decline)
+    all_mark([crew.di], night_of(2), :pinch)
+    expect asked_of(crew.di).is_empty()
+    expect answer_tuesday(crew.di, :accept) fails e and e.message.contains("declined")
+    answer_tuesday(crew.di, :reconsider)
+    expect asked_of(crew.di).size == 1
+  })
+}
+
+test "nobody is asked about a shift that they marked impossible or left blank, or can accept it" {
+  play(() => {
+    crew = station()
+    all_mark([crew.di], night_of(2), :impossible)
+    for member in [copy crew.di, copy crew.ed] {
+      expect asked_of(member).is_empty()
+      for choice in Reply.all {
+        expect answer_tuesday(member, choice) fails e and e.message.contains("no request to answer")
+      }
+    }
+  })
+}
+
+test "a driver is asked if the leader could then stop driving, but not if that's no help" {
+  play(() => {
+    crew = station()
+    all_mark([crew.ann, crew.cy, crew.di], night_of(2), :free)
+    all_mark([crew.bo, crew.ed], night_of(2), :pinch)
+    expect crew.report(night_of(2)) == "short: Crew leader"
+    expect asked_of(crew.bo) == [Request { shift: night_of(2), seats: ["Driver"] }]
+    expect asked_of(crew.ed).is_empty()
+    answer_tuesday(crew.bo, :accept)
+    expect crew.report(night_of(2)) == "covered"
+  })
+}
+
+test "of two people who accept the last place at once, just one is signed up" {
+  play(() => {
+    crew = one_short()
+    both = [copy crew.di, copy crew.ed]
+    simulate(only: [], () => {
+      replies =
+        tasks.map_index(2, i => both[i].post_call(Server.requests.reply(night_of(2), :accept)))
+      expect replies.count(it => it.status() == 200) == 1
+      expect both.sum(member => member.send(Server.requests.inbox()).accepted.size) == 1
+    })
+  })
+}
+
+test "an acceptance that was confirmed outlasts a crash or a failing disk" {
+  play(() => {
+    crew = one_short()
+    sent = simulate(() => crew.di.post_call(Server.requests.reply(night_of(2), :accept)))
+    if sent.end is not :status(200) { answer_tuesday(crew.di, :accept) }
+    expect crew.report(night_of(2)) == "covered"
+  })
+}
+
+test "a request ends with its shift, and an acceptance isn't copied to the next week" {
+  play(() => {
+    crew = one_short()
+    answer_tuesday(crew.di, :accept)
+    crew.di.send(Server.marks.copy_last_week(march(8)))
+    expect mark_of(crew.di, night_of(9)) == :pinch
+    expect crew.di.send(Server.requests.inbox()).accepted == [night_of(2)]
+    answer_tuesday(crew.di, :decline)
+    wait(45h)
+    expect asked_of(crew.ed).is_empty()
+    expect answer_tuesday(crew.ed, :accept) fails e and e.message == "That shift is already over."
+  })
+}
