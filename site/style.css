@@ -17,6 +17,9 @@
 .shell > header nav a { color: #c3cde0 }
 .shell > header nav a:is(:hover, [aria-current]) { background: #ffffff1c; color: white }
 .brand svg, .shell > header nav [aria-current] svg { color: var(--hi-vis) }
+.shell nav a:has(.count) { position: relative }
+.count { position: absolute; inset-inline-end: 0.5rem; min-width: 1.25rem; padding-inline: 0.3rem; border-radius: 1rem; background: var(--hi-vis); color: var(--navy); font-size: 0.75rem; font-weight: 700; line-height: 1.25rem; text-align: center }
+@media (width < 48rem) { .count { inset: 0.2rem auto auto calc(50% + 0.5rem) } }
 .person { display: inline-flex; align-items: center; gap: 0.6rem; min-width: 0 }
 .account { flex-wrap: nowrap; justify-content: space-between }
 .account-link { color: inherit; text-decoration: none }

@@ -1,5 +1,6 @@
 import tasks
-import server/scenarios { TestClient, kill, start, wait }
+import test_tabs { css }
+import server/scenarios { TestClient, becomes_true, kill, start, wait }
 import ../share/shifts { march, night_of }
 import ./board { Station, all_mark, station }
 import ./main { play }
@@ -121,5 +122,58 @@ test "a request ends with its shift, and an acceptance isn't copied to the next 
     wait(45h)
     expect asked_of(crew.ed).is_empty()
     expect answer_tuesday(crew.ed, :accept) fails e and e.message == "That shift is already over."
+  })
+}
+
+// ## Through the page
+
+const accepted_rows = `[aria-label="You've accepted"] li small`
+
+test "a member accepts one request and declines another, and takes both back" with test_tabs {
+  play(() => {
+    crew = one_short()
+    all_mark([crew.di], night_of(9), :pinch)
+    tab = crew.di.open_tab("/")
+    expect tab.texts(css(".count")) == ["2"]
+    expect tab.has_text(css(".asked"), "You could fill a gap on Tuesday night, 2 Mar.")
+    tab.click(css(".asked"))
+    expect tab.texts(css(".requests small")) == ["2 Mar, 18:00–06:00", "9 Mar, 18:00–06:00"]
+    expect tab.texts(css(".requests p b")) == ["Firefighter", "Firefighter"]
+
+    tab.click("Accept Tuesday night, 2 Mar")
+    tab.click("Decline Tuesday night, 9 Mar")
+    expect tab.is_visible("Nothing is waiting for you") and tab.count(css(".count")) == 0
+    expect tab.texts(css(accepted_rows)) == ["2 Mar, 18:00–06:00"]
+    expect crew.report(night_of(2)) == "covered"
+    expect crew.di.open_tab("/").texts(css("[aria-pressed=true]")) == ["Accepted"]
+
+    tab.click("Back out: Tuesday night, 2 Mar")
+    tab.click("Reconsider: Tuesday night, 9 Mar")
+    expect tab.texts(css(".requests small")) == ["9 Mar, 18:00–06:00"]
+    expect crew.report(night_of(2)) == "short: Firefighter"
+  })
+}
+
+test "a member whose acceptance is overtaken is told that they aren't needed" with test_tabs {
+  play(() => {
+    crew = one_short()
+    tab = crew.ed.open_tab("/requests")
+    tab.set_network(:late_request(2s))
+    tab.click("Accept Tuesday night, 2 Mar")
+    answer_tuesday(crew.di, :accept)
+    expect becomes_true(10s, () => tab.has_text(css("body"), "you're no longer needed"))
+    expect tab.count(css(accepted_rows)) == 0
+  })
+}
+
+test "an acceptance goes through, whatever the network does" with test_tabs {
+  play(() => {
+    crew = one_short()
+    tab = crew.di.open_tab("/requests")
+    tab.set_network(each(:lost_request(1), :lost_reply(1), :repeat(5s)))
+    tab.click("Accept Tuesday night, 2 Mar")
+    wait(45s)
+    expect tab.count(css(accepted_rows)) == 1 and crew.report(night_of(2)) == "covered"
+    expect not tab.has_text(css("body"), "no longer needed")
   })
 }

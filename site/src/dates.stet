@@ -15,6 +15,9 @@ pub fn day_and_month(date: Date) -> Text {
 // As in "Tuesday night".
 pub fn shift_name(shift: Shift) -> Text { "{weekday(shift.date)} {shift.watch.name}" }
 
+// As in "Tuesday night, 2 Mar".
+pub fn full_shift_name(shift: Shift) -> Text { "{shift_name(shift)}, {day_and_month(shift.date)}" }
+
 // As in "1 Mar – 7 Mar".
 pub fn week_span(monday: Date) -> Text {
   "{day_and_month(monday)} – {day_and_month(monday.plus_days(6) else monday)}"

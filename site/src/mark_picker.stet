@@ -20,7 +20,11 @@ pub view MarkPicker(own: MyShift, is_over: Bool) {
         disabled={is_over}
         on.click={Server.marks.set(own.shift, mark)}
       >
-        {mark.label}
+        if own.is_accepted and mark is :pinch and @chosen == mark {
+          "Accepted"
+        } else {
+          "{mark.label}"
+        }
       </button>
     }
   </div>

@@ -3,10 +3,12 @@ import avatar { Avatar }
 import icons { Icon }
 import router
 import ../../src/account
+import ../../src/requests
 import ./layout { Layout }
 
 pub view Shell(children: view()) in Layout {
   live me = await Server.account.me()
+  live inbox = await Server.requests.inbox()
 
   task live { await Server.follow_changes() }
 
@@ -15,6 +17,11 @@ pub view Shell(children: view()) in Layout {
       <a class="brand" href="/"><Icon name={icons.flame}/>"Honest Brigade"</a>
       <nav>
         <NavLink href="/" section=""><Icon name={icons.calendar_check}/>"My week"</NavLink>
+        <NavLink href="/requests" section="requests">
+          <Icon name={icons.hand_helping}/>
+          "Requests"
+          if not @inbox.waiting.is_empty() { <span class="count">"{@inbox.waiting.size}"</span> }
+        </NavLink>
         if @me.role is :captain {
           <NavLink href="/cover" section="cover"><Icon name={icons.siren}/>"Cover"</NavLink>
           <NavLink href="/truck" section="truck"><Icon name={icons.truck}/>"Truck"</NavLink>

@@ -1,3 +1,5 @@
+.asked { display: flex; align-items: center; gap: 0.75rem; padding: 0.75rem 1rem; border-radius: var(--radius); background: color-mix(in srgb, var(--hi-vis) 22%, var(--card)); color: inherit; text-decoration: none }
+.asked .end { margin-inline-start: auto; font-weight: 600; text-decoration: underline }
 .sheet { padding: 0; overflow: clip; container-type: inline-size }
 .sheet > * { padding: 0.65rem 1rem }
 .sheet > * + * { border-top: 1px solid var(--border) }

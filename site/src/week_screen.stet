@@ -5,6 +5,7 @@ import widgets/menus
 import ../../src/answers { Mark }
 import ../../share/shifts { Watch, days_of_week }
 import ../../src/marks { MyWeek }
+import ../../src/requests
 import ./dates
 import ./mark_picker { MarkPicker }
 import ./shell { Shell }
@@ -12,6 +13,7 @@ import ./week_links { WeekLinks }
 
 view WeekScreen(week: Date? = none) at "/" in Shell {
   live mine = await Server.marks.week(week)
+  live inbox = await Server.requests.inbox()
 
   <title>"My week"</title>
   <header>
@@ -21,6 +23,13 @@ view WeekScreen(week: Date? = none) at "/" in Shell {
     </hgroup>
     <WeekLinks path="/" current={@mine.current} monday={@mine.monday}/>
   </header>
+  if @inbox.waiting.first() is some(soonest) {
+    <a class="asked" href="/requests">
+      <Icon name={icons.hand_helping}/>
+      <span>"You could fill a gap on " <b>{dates.full_shift_name(soonest.shift)}</b> "."</span>
+      <span class="end">"Reply"</span>
+    </a>
+  }
   <div class="card sheet">
     <Shortcuts mine={@mine}/>
     <div class="watches">

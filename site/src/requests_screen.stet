@@ -1,0 +1,104 @@
+// Where a member accepts or declines the requests that only they can see.
+import icons { Icon }
+import locale
+import widgets/toasts
+import ../../share/shifts { Shift }
+import ../../src/requests { Reply, Request }
+import ./dates
+import ./mark_picker { WatchIcon }
+import ./shell { Shell }
+
+view RequestsScreen() at "/requests" in Shell {
+  live inbox = await Server.requests.inbox()
+
+  <title>"Requests"</title>
+  <header>
+    <hgroup>
+      <h1>"Requests"</h1>
+      <p>"Nobody knows that you've been asked, and nobody is told if you decline."</p>
+    </hgroup>
+  </header>
+  if @inbox.waiting.is_empty() {
+    <div class="empty">
+      <Icon name={icons.coffee}/>
+      <h2>"Nothing is waiting for you"</h2>
+      <p>
+        "You're only asked about shifts that you marked “in a pinch”, and only if you'd fill a seat."
+      </p>
+    </div>
+  } else {
+    <ul class="requests">
+      for request in @inbox.waiting key request.shift.number() { <RequestCard request={request}/> }
+    </ul>
+  }
+  <Replied title="You've accepted" shifts={@inbox.accepted} undo={:decline} verb="Back out"/>
+  <Replied title="You've declined" shifts={@inbox.declined} undo={:reconsider} verb="Reconsider"/>
+}
+
+view RequestCard(request: Request) {
+  live name = dates.full_shift_name(request.shift)
+
+  <li class="card">
+    <ShiftHeading shift={request.shift}/>
+    <p>
+      "The crew is short. Could you turn out as "
+      <b>{locale.list(request.seats, list_type: :disjunction)}</b> "?"
+    </p>
+    <div class="choices">
+      <button aria-label="Decline {@name}" on.click={await send(request.shift, :decline)}>
+        "Decline"
+      </button>
+      <button
+        class="primary"
+        aria-label="Accept {@name}"
+        on.click={await send(request.shift, :accept)}
+      >
+        "Accept"
+      </button>
+    </div>
+  </li>
+}
+
+// The shifts that got one kind of reply, each with a button that takes it back.
+view Replied(title: Str, shifts: List<Shift>, undo: Reply, verb: Str) {
+  if not shifts.is_empty() {
+    <section aria-label={title}>
+      <h2>{title}</h2>
+      <ul class="list">
+        for shift in shifts key shift.number() {
+          <li>
+            <ShiftHeading shift={shift}/>
+            <button
+              class="small"
+              aria-label="{verb}: {dates.full_shift_name(shift)}"
+              on.click={await send(shift, undo)}
+            >
+              {verb}
+            </button>
+          </li>
+        }
+      </ul>
+    </section>
+  }
+}
+
+view ShiftHeading(shift: Shift) {
+  <div class="shift">
+    <WatchIcon watch={shift.watch}/>
+    <div>
+      <b>{dates.shift_name(shift)}</b>
+      <small class="muted">"{dates.day_and_month(shift.date)}, {shift.watch.hours}"</small>
+    </div>
+  </div>
+}
+
+fn send(shift: Shift, choice: Reply) {
+  await Server.requests.reply(shift, choice)
+  toasts.show(confirmation(choice))
+}
+
+table confirmation(choice: Reply) -> Str {
+  :accept     => "Thank you. You now count toward that crew."
+  :decline    => "That's fine. You aren't counted for that shift."
+  :reconsider => "You'll be asked again if you could fill a seat."
+}
