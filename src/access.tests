@@ -1,15 +1,23 @@
+import calls { Seen }
 import server/access_test { Customer }
-import server/scenarios { anonymous }
+import server/scenarios { TestClient, anonymous }
 import server/two_worlds
+import ../share/shifts { night_of }
 import ./account { as_captain, joined }
 import ./main { play }
 import ./people { invited }
+import ./seats { max_seats }
+import ./truck { SeatDetails, qualify }
+import ./marks
+import ./requests
 
 // This fails if a user can see or change what's another's, or use what's only for captains. It
 // finds each export by itself.
 test "each route keeps users apart" with scenarios {
   set_time_limit(5m)
-  access_test.run(play, set_up_users, [:shared("/_calls/reset/*")])
+  access_test.run(play, set_up_users, [
+    :shared("/_calls/reset/*"), :shared_reply("/_calls/privacy/log"),
+  ])
 }
 
 // The test above lets a `:shared` route send anything. This one plays a scene twice, changing only
@@ -30,7 +38,8 @@ test "only a captain can tell what a member's email address is" with scenarios {
 // This is called for each of two users, on one server. If the test can't make an export work, it
 // prints a line to add here, and a release waits for that.
 fn set_up_users(name: Str) -> Customer {
-  (user, signed_out, captain) = (joined(name), joined("old-{name}"), as_captain())
+  ((user, user_id), signed_out, captain) = (invited(name), joined("old-{name}"), as_captain())
+  give_a_request(captain, user, user_id, name)
   expect signed_out.post("/_calls/sign_out", "").status() == 204
   (leaver, leaver_id) = invited("left-{name}", :captain)
   Customer {
@@ -40,4 +49,18 @@ fn set_up_users(name: Str) -> Customer {
     refused: [(signed_out, "/_calls/account/me")],
     leavers: [(leaver, captain.new_call(Server.people.remove(leaver_id)))],
   }
+}
+
+// Gives a member a seat of their own, one request that they've declined, and one that's waiting.
+fn give_a_request(captain: TestClient, member: TestClient, member_id: Str, name: Str) {
+  // There's one truck, which the test's own calls may have filled since the other user was set up.
+  listed = captain.send(Server.truck.list())
+  if listed.size == max_seats {
+    captain.send(Server.truck.remove_seat(Seen.of(listed[max_seats - 1])))
+  }
+
+  captain.send(Server.truck.add_seat(SeatDetails { name: "Seat of {name}" }))
+  qualify(captain, member_id, "Seat of {name}")
+  for day in [2, 3] { member.send(Server.marks.set(night_of(day), :pinch)) }
+  member.send(Server.requests.reply(night_of(2), :decline))
 }

@@ -6,6 +6,7 @@ import ./account_mail
 import ./board
 import ./marks
 import ./people
+import ./privacy
 import ./requests
 import ./reset
 import ./state { database }
@@ -24,6 +25,7 @@ pub fn add(edit router: backend.Router) {
   board.add_routes(edit router)
   marks.add_routes(edit router)
   people.add_routes(edit router)
+  privacy.add_routes(edit router)
   requests.add_routes(edit router)
   reset.add_routes(edit router)
   truck.add_routes(edit router)

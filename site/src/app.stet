@@ -5,6 +5,7 @@ import ./layout { Layout }
 import ./account_screen
 import ./brigade_screen
 import ./cover_screen
+import ./privacy_screen
 import ./requests_screen
 import ./reset_screens
 import ./truck_screen

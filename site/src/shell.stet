@@ -27,6 +27,9 @@ pub view Shell(children: view()) in Layout {
           <NavLink href="/truck" section="truck"><Icon name={icons.truck}/>"Truck"</NavLink>
           <NavLink href="/brigade" section="brigade"><Icon name={icons.users}/>"Brigade"</NavLink>
         }
+        <NavLink href="/privacy" section="privacy">
+          <Icon name={icons.shield_check}/>"Privacy"
+        </NavLink>
       </nav>
       <div class="row account">
         <a class="account-link person" href="/account" aria-label="Your account">

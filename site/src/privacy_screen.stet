@@ -1,0 +1,89 @@
+// Tells a member plainly what others can and can't learn, and shows the log of the truck.
+import icons { Icon }
+import locale
+import ../../src/privacy { LogPage, MySeat }
+import ./shell { Shell }
+
+view PrivacyScreen(before: Text? = none) at "/privacy" in Shell {
+  live seats = await Server.privacy.my_seats()
+  live log = await Server.privacy.log(before)
+
+  <title>"Privacy"</title>
+  <header>
+    <hgroup><h1>"Privacy"</h1><p>"What's known about you, so that you can be honest."</p></hgroup>
+  </header>
+  <div class="columns">
+    <Fact icon={icons.eye_off} title="Nobody else sees">
+      "Your marks, whether you've marked at all, your requests, or your replies."
+    </Fact>
+    <Fact icon={icons.eye} title="The captain sees">
+      "Which seats would stay empty on each shift, with no names."
+    </Fact>
+    <Fact icon={icons.search} title="A gap can hint">
+      "“No driver” says that no driver is available. It never says who can't, who declined and who forgot."
+    </Fact>
+  </div>
+  <MySeats seats={@seats}/>
+  <ChangeLog log={@log} is_newest={before is none}/>
+}
+
+view Fact(icon: icons.Drawing, title: Str, children: view()) {
+  <div class="card fact">
+    <h2><Icon name={icon}/>{title}</h2>
+    <p>children()</p>
+  </div>
+}
+
+view MySeats(seats: List<MySeat>) {
+  <section>
+    <h2>"Your seats"</h2>
+    if seats.is_empty() {
+      <p class="muted">
+        "You aren't qualified for a seat yet, so your marks don't count toward a crew."
+      </p>
+    }
+    <ul class="list seats">
+      for seat in seats {
+        <li>
+          <div>
+            {seat.name}
+            <small>
+              if seat.others == 0 {
+                "Only you"
+              } else {
+                "You and {seat.others.with_noun("other", "others")}"
+              }
+              if seat.gives_me_away {
+                ". When it's filled, the captain can tell that you're available."
+              }
+            </small>
+          </div>
+          if seat.gives_me_away { <span class="badge warning">"Easy to guess"</span> }
+        </li>
+      }
+    </ul>
+  </section>
+}
+
+view ChangeLog(log: LogPage, is_newest: Bool) {
+  <section>
+    <hgroup>
+      <h2>"Changes to the truck"</h2>
+      <p>
+        "A captain could single someone out by changing who is qualified. So everyone sees each change."
+      </p>
+    </hgroup>
+    if log.changes.is_empty() { <p class="muted">"Nothing has been changed yet."</p> }
+    <ul class="list log">
+      for change in log.changes {
+        <li><div>{change.text}</div><small class="muted">{locale.date_time(change.at)}</small></li>
+      }
+    </ul>
+    <nav class="row" aria-label="Pages of the log">
+      if not is_newest { <a href="/privacy">"Newest changes"</a> }
+      if log.next is some(next) {
+        <a href="/privacy?before={next}" class="end">"Older changes"</a>
+      }
+    </nav>
+  </section>
+}

@@ -1,0 +1,119 @@
+import test_tabs { css }
+import server/scenarios { Reply, TestClient, anonymous }
+import server/two_worlds
+import ../share/shifts { night_of }
+import ./answers { Mark }
+import ./board { all_mark, station }
+import ./main { play }
+import ./people { id_of }
+import ./requests
+import ./truck { Qualification, seat_named }
+import ./marks
+
+with scenarios
+
+// ## Two worlds
+// Each of these plays a scene twice, changing only a secret. The outsiders then call every route,
+// and the test fails if any of them is sent something different.
+
+fn mark_tuesday(member: TestClient, mark: Mark) -> Reply {
+  member.post_call(Server.marks.set(night_of(2), mark))
+}
+
+fn reply_in_a_pinch(member: TestClient, choice: requests.Reply) -> Reply {
+  _ = mark_tuesday(member, :pinch)
+  member.post_call(Server.requests.reply(night_of(2), choice))
+}
+
+type Unavailable = in_a_pinch | impossible | declined
+
+test "nobody can tell a refusal, 'impossible' or 'in a pinch' from a blank" {
+  set_time_limit(5m)
+  secret = each(Unavailable.all)
+  two_worlds.run(play, worlds => {
+    crew = station()
+    all_mark([crew.ann, crew.bo, crew.cy], night_of(2), :free)
+    all_mark([crew.ed], night_of(2), :pinch)
+    _ = worlds.secretly(owner: crew.di, outsiders: [crew.captain, crew.ed], () => match secret {
+      :in_a_pinch => mark_tuesday(crew.di, :pinch)
+      :impossible => mark_tuesday(crew.di, :impossible)
+      :declined => reply_in_a_pinch(crew.di, :decline)
+    })
+
+    _ = reply_in_a_pinch(crew.ed, :accept)
+  })
+}
+
+test "the captain can't tell someone who accepted from someone who was free" {
+  set_time_limit(5m)
+  two_worlds.run(play, worlds => {
+    crew = station()
+    _ = worlds.secretly_either(
+      owner: crew.di,
+      outsiders: [crew.captain],
+      () => reply_in_a_pinch(crew.di, :accept),
+      () => mark_tuesday(crew.di, :free),
+    )
+  })
+}
+
+// A captain who changes the truck or removes someone can tell, which is why that's logged.
+test "a captain who only looks can't tell which of two firefighters is free" {
+  set_time_limit(5m)
+  two_worlds.run(
+    play,
+    except: ["POST /_calls/truck/set_qualified", "POST /_calls/people/remove"],
+    worlds => {
+      crew = station()
+      _ = worlds.secretly_either(
+        owner: crew.di,
+        outsiders: [crew.captain, crew.cy],
+        () => mark_tuesday(crew.di, :free),
+        () => mark_tuesday(crew.ed, :free),
+      )
+    },
+  )
+}
+
+// ## The log
+
+test "a captain who singles someone out is seen to, and that member is warned" with test_tabs {
+  play(() => {
+    crew = station()
+    tab = crew.bo.open_tab("/privacy")
+    expect tab.texts(css(".seats small")) == ["You and 1 other"]
+      and not tab.is_visible("Easy to guess")
+
+    ann_drives = Qualification {
+      seat_id: seat_named(crew.captain, "Driver").id,
+      member_id: id_of(crew.captain, "ann"),
+    }
+
+    crew.captain.send(Server.truck.set_qualified(ann_drives, false))
+    tab.reload()
+    expect tab.is_visible("Easy to guess") and tab.has_text(css(".seats small"), "Only you")
+
+    crew.captain.send(Server.truck.set_qualified(ann_drives, true))
+    crew.captain.send(Server.people.remove(id_of(crew.captain, "cy")))
+    tab.reload()
+    expect tab.texts(css(".log div"))[..3] == [
+      "Captain took cy off the Firefighter seat.",
+      "Captain qualified ann as Driver.",
+      "Captain took ann off the Driver seat.",
+    ]
+    expect anonymous().send(Server.privacy.log(none)) fails e and e.kind is :signed_out
+  })
+}
+
+test "a flood of changes doesn't push an old one out of reach" with test_tabs {
+  play(() => {
+    crew = station()
+    driver = seat_named(crew.captain, "Driver")
+    for _ in 0..12 { crew.captain.send(Server.truck.move_seat(driver.id, none)) }
+    tab = crew.bo.open_tab("/privacy")
+    expect tab.texts(css(".log div"))[0]
+      == "Captain put the seats in the order Crew leader, Firefighter, Driver."
+    tab.click("Older changes")
+    expect tab.texts(css(".log div")) == ["Captain added the seat Driver (1 place)."]
+  })
+}
