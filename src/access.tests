@@ -16,7 +16,8 @@ import ./requests
 test "each route keeps users apart" with scenarios {
   set_time_limit(5m)
   access_test.run(play, set_up_users, [
-    :shared("/_calls/reset/*"), :shared_reply("/_calls/privacy/log"),
+    :shared("/_calls/reset/*"),
+    :shared_reply("/_calls/brigade/current /_calls/privacy/log"),
   ])
 }
 
@@ -45,7 +46,10 @@ fn set_up_users(name: Str) -> Customer {
   Customer {
     people: [user],
     staff: [copy captain],
-    staff_only: ["/_calls/board/*", "/_calls/people/*", "/_calls/truck/*"],
+    staff_only: [
+      "/_calls/board/*", "/_calls/brigade/change", "/_calls/brigade/zone_names", "/_calls/people/*",
+      "/_calls/truck/*",
+    ],
     refused: [(signed_out, "/_calls/account/me")],
     leavers: [(leaver, captain.new_call(Server.people.remove(leaver_id)))],
   }

@@ -3,7 +3,7 @@ import time { Date }
 import server/backend { Now, Staff }
 import ../share/shifts { Shift, shifts_of_week, week_to_show }
 import ./access
-import ./state { current_shift, State }
+import ./state { State }
 
 pub type Standing = over | covered | short
 
@@ -15,7 +15,7 @@ pub data BoardShift { shift: Shift, standing: Standing, seats: List<SeatCover> }
 pub data Board { current: Shift, monday: Date, has_seats: Bool, shifts: List<BoardShift> }
 
 export query week(_: Staff, db: State, now: Now, wanted: Date?) -> Board {
-  current = current_shift(now)
+  current = db.brigade.current_shift(now)
   monday = week_to_show(wanted, current)
   shifts = shifts_of_week(monday).map(shift => describe(db, shift, current))
   Board { current, monday, has_seats: not db.truck.is_empty(), shifts }

@@ -5,7 +5,7 @@ import server/backend { Tx, Now, User }
 import ../share/shifts { Shift, open_weeks, shifts_of_week, week_to_show }
 import ./access
 import ./answers { Mark, after_marking }
-import ./state { current_shift, State }
+import ./state { State }
 
 pub data MyShift { shift: Shift, mark: Mark?, is_accepted: Bool }
 
@@ -13,7 +13,7 @@ pub data MyShift { shift: Shift, mark: Mark?, is_accepted: Bool }
 pub data MyWeek { current: Shift, monday: Date, shifts: List<MyShift>, can_copy: Bool }
 
 export query week(user: User, db: State, now: Now, wanted: Date?) -> MyWeek {
-  current = current_shift(now)
+  current = db.brigade.current_shift(now)
   monday = week_to_show(wanted, current)
   shifts = shifts_of_week(monday).map(shift => {
     answer = access.own_answer(db, user, shift)
@@ -30,14 +30,14 @@ export mutation set(user: User, edit db: State, edit tx: Tx, shift: Shift, mark:
 
 // This and `copy_last_week` only fill blanks, so a screen that's out of date can't undo a mark.
 export mutation set_the_rest(user: User, edit db: State, edit tx: Tx, monday: Date, mark: Mark) {
-  current = current_shift(tx.now)
+  current = db.brigade.current_shift(tx.now)
   check_week_open(monday, current)
   blanks = blank_shifts(db, user, monday, current)
   save_all(edit db, tx, blanks.map(shift => (shift, mark)))
 }
 
 export mutation copy_last_week(user: User, edit db: State, edit tx: Tx, monday: Date) {
-  current = current_shift(tx.now)
+  current = db.brigade.current_shift(tx.now)
   check_week_open(monday, current)
   copies = last_weeks_marks(db, user, monday, current)
   save_all(edit db, tx, copies)
@@ -45,8 +45,11 @@ export mutation copy_last_week(user: User, edit db: State, edit tx: Tx, monday: 
 
 fn save_all(edit db: State, tx: Tx, marks: [(Shift, Mark)]) {
   for (shift, mark) in marks {
+    invariant db.brigade == old db.brigade
     invariant every key: (Int, Text) {
-      if key.0 < current_shift(tx.now).number() { db.answers.row(key) == (old db.answers).row(key) }
+      if key.0 < db.brigade.current_shift(tx.now).number() {
+        db.answers.row(key) == (old db.answers).row(key)
+      }
     }
 
     db.save_answer(tx, shift, after_marking(none, mark))

@@ -5,7 +5,7 @@ import server/backend { Now, Tx, User }
 import ../share/shifts { Shift, open_shifts }
 import ./access
 import ./answers { Answer }
-import ./state { current_shift, State }
+import ./state { State }
 
 // `seats` are those of the member's that would help.
 pub data Request { shift: Shift, seats: List<Text> }
@@ -21,7 +21,7 @@ pub data Inbox {
 pub type Reply = accept | decline | reconsider
 
 export query inbox(user: User, db: State, now: Now) -> Inbox {
-  inbox_of(db, user, current_shift(now))
+  inbox_of(db, user, db.brigade.current_shift(now))
 }
 
 fn inbox_of(db: State, user: User, current: Shift) -> Inbox {
@@ -51,7 +51,7 @@ fn request_for(db: State, user: User, shift: Shift) -> Request? {
 
 // All three replies share a route, so that the server's log of requests can't tell them apart.
 export mutation reply(user: User, edit db: State, edit tx: Tx, shift: Shift, choice: Reply) {
-  state.check_open(shift, tx.now)
+  db.brigade.check_open(shift, tx.now)
   before = access.own_answer(db, user, shift)
   after: Answer = match (choice, before) {
     (:accept, some(:accepted)) | (:reconsider, some(:accepted)) => return

@@ -4,6 +4,7 @@ import server/http
 import ./account
 import ./account_mail
 import ./board
+import ./brigade
 import ./marks
 import ./people
 import ./privacy
@@ -23,6 +24,7 @@ pub fn config() -> http.Config {
 pub fn add(edit router: backend.Router) {
   account.add_routes(edit router)
   board.add_routes(edit router)
+  brigade.add_routes(edit router)
   marks.add_routes(edit router)
   people.add_routes(edit router)
   privacy.add_routes(edit router)

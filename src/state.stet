@@ -1,7 +1,8 @@
 // What the server saves, and the rules that it follows. Rows are held in memory, and each change is
 // synced to a log on disk before the reply is sent.
 import calls
-import time
+import tzdata
+import zone
 import server/members
 import server/private_rows { Private }
 import server/saved_state
@@ -15,10 +16,18 @@ import ./seats { Seat }
 pub type UserName = Text
   where not it.is_blank() and it.char_count() <= 100, "Enter a name of up to 100 characters."
 
+pub type BrigadeName = Text
+  where not it.is_blank() and it.char_count() <= 40, "Enter a name of up to 40 characters."
+
+// `zone` is a name such as "Europe/Berlin". Until it's chosen, shifts change by UTC.
+pub data Brigade { name: BrigadeName = "Honest Brigade", zone: Text? = none }
+
 // `change` follows the captain's name, as in "qualified Ann as Driver".
 pub data LogEntry { at: Moment, captain_id: Text, change: Text }
 
 pub type State {
+  pub brigade: Brigade = Brigade {},
+
   // By user id. Show these to others, and not email addresses.
   pub names: store.Table<Text, UserName> = store.Table(),
 
@@ -50,11 +59,17 @@ pub State is saved_state.Stored {
   // This runs after every change, whichever mutation, job or sign-up made it. If a rule is broken,
   // nothing is saved. state.tests breaks each on purpose.
   fn rules(before: State, after: State, edit tx: saved_state.Tx) {
-    State { names, answers, truck, log } = after
+    State { brigade, names, answers, truck, log } = after
     is_captain = tx.role >= Role.captain.rank()
 
     only_own_name = names.all_changes(before.names, (member_id, _, _) => member_id == tx.user_id)
     tx.guard_rule("only a captain can set someone else's name", only_own_name or is_captain)
+
+    kept_settings = tx.keeps_rule(
+      "only a captain can change the settings",
+      brigade == before.brigade or is_captain,
+    )
+    proved require kept_settings
 
     only_own_answers = answers.all_changes(before.answers, ((_, member_id), _, answer) => {
       member_id == tx.user_id and (answer is none or answer?.owner == member_id)
@@ -63,7 +78,7 @@ pub State is saved_state.Stored {
     kept_own_answers = tx.keeps_rule("nobody can change someone else's answer", only_own_answers)
     proved require kept_own_answers
 
-    current = current_shift(tx.now).number()
+    current = before.brigade.current_shift(tx.now).number()
     is_in_time = answers.all_changes(before.answers, ((shift, _), _, _) => shift >= current)
     kept_in_time = tx.keeps_rule("a shift that's over can't be marked or accepted", is_in_time)
     proved require kept_in_time
@@ -95,10 +110,18 @@ pub State is saved_state.Stored {
   }
 }
 
-pub fn current_shift(now: Moment) -> Shift { shift_at(time.date(now), time.time_of_day(now).hour) }
+pub fn Brigade.local_time(self, now: Moment) -> zone.LocalTime {
+  clocks = tzdata.load(@zone else "UTC") else panic("a zone is checked before it's saved")
+  clocks.to_local(now)
+}
 
-pub fn check_open(shift: Shift, now: Moment) {
-  current = current_shift(now)
+pub fn Brigade.current_shift(self, now: Moment) -> Shift {
+  local = @local_time(now)
+  shift_at(local.date, local.time.hour)
+}
+
+pub fn Brigade.check_open(self, shift: Shift, now: Moment) {
+  current = @current_shift(now)
   if shift.is_over(current) { fail calls.invalid("That shift is already over.") }
   if shift.is_too_far_ahead(current) {
     fail calls.invalid("That's too far ahead. You can mark this week and the next three.")
@@ -107,7 +130,7 @@ pub fn check_open(shift: Shift, now: Moment) {
 
 // Saves an answer for whoever is making the change.
 pub fn State.save_answer(edit self, tx: saved_state.Tx, shift: Shift, answer: Answer) {
-  check_open(shift, tx.now)
+  @brigade.check_open(shift, tx.now)
   @answers.put((shift.number(), tx.user_id), Private(tx.user_id, answer))
 }
 

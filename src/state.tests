@@ -26,6 +26,12 @@ test "only a captain can set someone else's name" {
   expect is_allowed("bo", Role.captain.rank(), current => current.names.put("ann", "Ann"))
 }
 
+test "only a captain can change the settings" {
+  role = each(Role.all)
+  expect (role is :captain)
+    == is_allowed("cy", role.rank(), current => { current.brigade.zone = "Asia/Tokyo" })
+}
+
 test "nobody can change someone else's answer" {
   role = each(Role.all).rank()
   tonight: (Int, Text) = (night_of(2).number(), "ann")

@@ -3,6 +3,7 @@ import icons { Icon }
 import time { Date }
 import ../../share/shifts { Shift, days_of_week }
 import ../../src/board { Board }
+import ../../src/brigade
 import ./dates
 import ./gaps { shortages }
 import ./shell { Shell }
@@ -12,6 +13,7 @@ import ./week_links { WeekLinks }
 
 view CoverScreen(week: Date? = none) at "/cover" in Shell {
   live plan = await Server.board.week(week)
+  live settings = await Server.brigade.current()
 
   <title>"Cover"</title>
   <header>
@@ -21,6 +23,11 @@ view CoverScreen(week: Date? = none) at "/cover" in Shell {
     </hgroup>
     <WeekLinks path="/cover" current={@plan.current} monday={@plan.monday}/>
   </header>
+  if @settings.zone is none {
+    <p class="alert warning">
+      <span>"For now, shifts change by UTC. " <a href="/brigade">"Choose your time zone"</a></span>
+    </p>
+  }
   if @plan.has_seats {
     <Summary plan={@plan}/>
     <WeekGrid plan={@plan}/>

@@ -3,18 +3,20 @@ import avatar { Avatar }
 import icons { Icon }
 import router
 import ../../src/account
+import ../../src/brigade
 import ../../src/requests
 import ./layout { Layout }
 
 pub view Shell(children: view()) in Layout {
   live me = await Server.account.me()
+  live settings = await Server.brigade.current()
   live inbox = await Server.requests.inbox()
 
   task live { await Server.follow_changes() }
 
   <div class="shell side">
     <header class="dark">
-      <a class="brand" href="/"><Icon name={icons.flame}/>"Honest Brigade"</a>
+      <a class="brand" href="/"><Icon name={icons.flame}/>{@settings.name}</a>
       <nav>
         <NavLink href="/" section=""><Icon name={icons.calendar_check}/>"My week"</NavLink>
         <NavLink href="/requests" section="requests">
