@@ -5,6 +5,7 @@ import ./account
 import ./account_mail
 import ./board
 import ./brigade
+import ./forgetting
 import ./marks
 import ./people
 import ./privacy
@@ -32,6 +33,7 @@ pub fn add(edit router: backend.Router) {
   reset.add_routes(edit router)
   truck.add_routes(edit router)
   backend.add_sign_out(edit router, database)
+  router.background(() => forgetting.keep_forgetting())
   router.background(() => account_mail.send_links(database))
 }
 

@@ -7,7 +7,7 @@ import server/members
 import server/private_rows { Private }
 import server/saved_state
 import server/store
-import ../share/shifts { Shift, shift_at }
+import ../share/shifts { Shift, oldest_kept, shift_at }
 import ./answers { Answer }
 import ./roles { Role }
 import ./seats { Seat }
@@ -71,15 +71,23 @@ pub State is saved_state.Stored {
     )
     proved require kept_settings
 
-    only_own_answers = answers.all_changes(before.answers, ((_, member_id), _, answer) => {
-      member_id == tx.user_id and (answer is none or answer?.owner == member_id)
+    // An answer is only ever deleted for being old.
+    current = before.brigade.current_shift(tx.now)
+    only_own_answers = answers.all_changes(before.answers, ((shift, member_id), _, answer) => {
+      if answer is some(row) {
+        member_id == tx.user_id and row.owner == member_id
+      } else {
+        shift < oldest_kept(current)
+      }
     })
 
     kept_own_answers = tx.keeps_rule("nobody can change someone else's answer", only_own_answers)
     proved require kept_own_answers
 
-    current = before.brigade.current_shift(tx.now).number()
-    is_in_time = answers.all_changes(before.answers, ((shift, _), _, _) => shift >= current)
+    is_in_time = answers.all_changes(before.answers, ((shift, _), _, answer) => {
+      answer is none or shift >= current.number()
+    })
+
     kept_in_time = tx.keeps_rule("a shift that's over can't be marked or accepted", is_in_time)
     proved require kept_in_time
 

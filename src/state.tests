@@ -41,6 +41,13 @@ test "nobody can change someone else's answer" {
   expect not is_allowed("ann", role, current => current.answers.put(tonight, Private("bo", :free)))
 }
 
+test "an answer can't be deleted while it's still of use" {
+  expect not is_allowed(
+    each("", "ann"),
+    current => current.answers.remove((day_of(2).number(), "ann")),
+  )
+}
+
 test "a shift that's over can't be marked or accepted" {
   expect not is_allowed("ann", current => set_answer(edit current, day_of(2), "ann", :free))
 }

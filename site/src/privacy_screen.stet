@@ -14,7 +14,7 @@ view PrivacyScreen(before: Text? = none) at "/privacy" in Shell {
   </header>
   <div class="columns">
     <Fact icon={icons.eye_off} title="Nobody else sees">
-      "Your marks, whether you've marked at all, your requests, or your replies."
+      "Your marks, whether you've marked at all, your requests, or your replies. They're deleted after about two weeks."
     </Fact>
     <Fact icon={icons.eye} title="The captain sees">
       "Which seats would stay empty on each shift, with no names."
