@@ -56,5 +56,6 @@ pub fn open_shifts(current: Shift) -> List<Shift> {
   open_weeks(current).flat_map(shifts_of_week).filter(shift => not shift.is_over(current))
 }
 
-// The number of last week's first shift. Earlier answers are deleted, as nothing shows or copies them.
+// The number of last week's first shift. Earlier answers are deleted, as nothing shows or copies
+// them.
 pub fn oldest_kept(current: Shift) -> Int { (current.date.monday().day_number() - 7) * 2 }

@@ -12,8 +12,13 @@ import ./state { State }
 pub fn own_answer(db: State, user: User, shift: Shift) -> Answer? {
   claim if result is not none { db.answers.row((shift.number(), user.id))?.owner == user.id }
 
-  stored = try db.answers.get((shift.number(), user.id))
-  stored.read(private_rows.read_as(user.id))
+  answer_of(db, user.id, shift)
+}
+
+// Anyone's answer. The claim in main.stet stops a query or a mutation from calling this.
+pub fn answer_of(db: State, member_id: Str, shift: Shift) -> Answer? {
+  stored = try db.answers.get((shift.number(), member_id))
+  stored.read(private_rows.read_as(member_id))
 }
 
 // How a shift stands. This reads everyone's answers, but tells them apart only as available or not.
@@ -35,6 +40,5 @@ fn is_available(db: State, shift: Shift, member_id: Str) -> Bool {
     == (saved == some(Private(member_id, Answer.free))
       or saved == some(Private(member_id, Answer.accepted)))
 
-  stored = db.answers.get((shift.number(), member_id)) else return false
-  stored.read(private_rows.read_as(member_id))?.is_available else false
+  answer_of(db, member_id, shift)?.is_available else false
 }

@@ -14,11 +14,12 @@ import server/private_rows
 import server/saved_state
 import ./access
 import ./people
+import ./reminders
 import ./routes
 import ./state { database }
 
 // Only these can look inside a saved answer, however the program grows.
-claim never uses private_rows.read_as except [access.own_answer, access.cover]
+claim never uses private_rows.read_as except [access.own_answer, access.cover, reminders.add_jobs]
 
 fn main() {
   system.private_file_modes()  // so that this machine's other users can't read what it saves

@@ -37,15 +37,20 @@ fn inbox_of(db: State, user: User, current: Shift) -> Inbox {
   ahead = open_shifts(current)
   Inbox {
     current,
-    waiting: ahead.filter_map(shift => request_for(db, user, shift)),
+    waiting: ahead.filter_map(
+      shift => request_for(db, user.id, shift, access.own_answer(db, user, shift))
+    ),
     accepted: ahead.filter(shift => access.own_answer(db, user, shift) == :accepted),
     declined: ahead.filter(shift => access.own_answer(db, user, shift) == :declined),
   }
 }
 
-fn request_for(db: State, user: User, shift: Shift) -> Request? {
-  if access.own_answer(db, user, shift) != :pinch { return none }
-  seats = access.cover(db, shift).wanted_from(db.truck, user.id)
+// What a member is asked about a shift, given what they've said of it.
+pub fn request_for(db: State, member_id: Str, shift: Shift, answer: Answer?) -> Request? {
+  claim if result is some(request) { request.shift == shift and answer == some(Answer.pinch) }
+
+  if answer != :pinch { return none }
+  seats = access.cover(db, shift).wanted_from(db.truck, member_id)
   if seats.is_empty() { none } else { Request { shift, seats } }
 }
 
@@ -54,9 +59,10 @@ export mutation reply(user: User, edit db: State, edit tx: Tx, shift: Shift, cho
   db.brigade.check_open(shift, tx.now)
   before = access.own_answer(db, user, shift)
   after: Answer = match (choice, before) {
-    (:accept, some(:accepted)) | (:reconsider, some(:accepted)) => return
+    (:accept, some(:accepted)) => :accepted
+    (:reconsider, some(:accepted)) => fail calls.invalid("You've accepted that request meanwhile.")
     (:accept, some(:declined)) => fail calls.invalid("You've declined that request meanwhile.")
-    (:accept, some(:pinch)) if request_for(db, user, shift) is none =>
+    (:accept, some(:pinch)) if request_for(db, user.id, shift, before) is none =>
       fail calls.invalid("Thank you, but you're no longer needed for that shift.")
     (:accept, some(:pinch)) => :accepted
     (:decline, some(:pinch | :accepted | :declined)) => :declined

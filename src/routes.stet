@@ -9,6 +9,7 @@ import ./forgetting
 import ./marks
 import ./people
 import ./privacy
+import ./reminders
 import ./requests
 import ./reset
 import ./state { database }
@@ -29,10 +30,12 @@ pub fn add(edit router: backend.Router) {
   marks.add_routes(edit router)
   people.add_routes(edit router)
   privacy.add_routes(edit router)
+  reminders.add_routes(edit router)
   requests.add_routes(edit router)
   reset.add_routes(edit router)
   truck.add_routes(edit router)
   backend.add_sign_out(edit router, database)
+  reminders.add_jobs(edit router)
   router.background(() => forgetting.keep_forgetting())
   router.background(() => account_mail.send_links(database))
 }

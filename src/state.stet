@@ -33,6 +33,7 @@ pub type State {
 
   // By the shift's number and the member's id. Only access.stet can look inside these.
   pub answers: store.Table<(Int, Text), Private<Answer>> = store.Table(),
+  pub wants_reminders: store.Table<Text, Bool> = store.Table(),  // by member id, and always true
 
   pub truck: List<Seat> = [],                           // in the order that they're filled
   pub log: store.Table<Int, LogEntry> = store.Table(),  // numbered from 0
@@ -59,7 +60,7 @@ pub State is saved_state.Stored {
   // This runs after every change, whichever mutation, job or sign-up made it. If a rule is broken,
   // nothing is saved. state.tests breaks each on purpose.
   fn rules(before: State, after: State, edit tx: saved_state.Tx) {
-    State { brigade, names, answers, truck, log } = after
+    State { brigade, names, answers, wants_reminders, truck, log } = after
     is_captain = tx.role >= Role.captain.rank()
 
     only_own_name = names.all_changes(before.names, (member_id, _, _) => member_id == tx.user_id)
@@ -97,6 +98,10 @@ pub State is saved_state.Stored {
     })
 
     tx.guard_rule("only a shift that's marked 'in a pinch' can be accepted", only_from_pinch)
+
+    is_own_choice =
+      wants_reminders.all_changes(before.wants_reminders, (id, _, _) => id == tx.user_id)
+    tx.guard_rule("only a member decides whether they're mailed", is_own_choice)
 
     is_same_truck = truck == before.truck
     kept_truck = tx.keeps_rule("only a captain can change the truck", is_same_truck or is_captain)

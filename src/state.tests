@@ -58,6 +58,12 @@ test "only a shift that's marked 'in a pinch' can be accepted" {
   expect not is_allowed("ann", current => set_answer(edit current, shift, "ann", :accepted))
 }
 
+test "only a member decides whether they're mailed" {
+  user_id = each("ann", "bo")
+  expect (user_id == "ann")
+    == is_allowed(user_id, Role.captain.rank(), current => current.wants_reminders.put("ann", true))
+}
+
 fn add_seat(edit current: State, qualified: List<Text> = []) {
   current.truck.push(Seat { id: "1", name: "Driver", places: 1, qualified })
 }

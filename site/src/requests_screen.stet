@@ -3,6 +3,7 @@ import icons { Icon }
 import locale
 import widgets/toasts
 import ../../share/shifts { Shift }
+import ../../src/reminders
 import ../../src/requests { Reply, Request }
 import ./dates
 import ./mark_picker { WatchIcon }
@@ -10,6 +11,7 @@ import ./shell { Shell }
 
 view RequestsScreen() at "/requests" in Shell {
   live inbox = await Server.requests.inbox()
+  live is_reminded = await Server.reminders.is_on()
 
   <title>"Requests"</title>
   <header>
@@ -33,6 +35,26 @@ view RequestsScreen() at "/requests" in Shell {
   }
   <Replied title="You've accepted" shifts={@inbox.accepted} undo={:decline} verb="Back out"/>
   <Replied title="You've declined" shifts={@inbox.declined} undo={:reconsider} verb="Reconsider"/>
+  <ReminderSwitch is_on={@is_reminded}/>
+}
+
+view ReminderSwitch(is_on: Bool) {
+  live is_wanted = Server.reminders.set.pending.last()?.args.is_wanted else is_on
+
+  <section>
+    <label>
+      <input
+        type="checkbox"
+        role="switch"
+        checked={@is_wanted}
+        on.change={Server.reminders.set(checked)}
+      />
+      "Email me when a request is waiting"
+    </label>
+    <p class="muted">
+      "It comes at about 16:00, if a shift in the next three days needs you. It names no shift, but whoever handles the brigade's mail could see that it was sent."
+    </p>
+  </section>
 }
 
 view RequestCard(request: Request) {
