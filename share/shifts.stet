@@ -1,9 +1,9 @@
 // The calendar. Each date has a day shift and a night shift, and four weeks are open at a time.
 import time { Date }
 
-pub table Watch | label: Str | hours: Str {
-  day           | "Day"      | "06:00–18:00"
-  night         | "Night"    | "18:00–06:00"
+pub table Watch | label: Str | phrase: Str | hours: Str {
+  day           | "Day"      | "daytime"   | "06:00–18:00"
+  night         | "Night"    | "night"     | "18:00–06:00"
 }
 
 // A night belongs to the date on which it starts.

@@ -13,6 +13,7 @@
 }
 
 .shell > header { background: var(--chevrons) top / 100% 5px no-repeat, var(--navy); color: white }
+.brand { line-height: 1.2 }
 .shell > header nav { background: var(--navy) }
 .shell > header nav a { color: #c3cde0 }
 .shell > header nav a:is(:hover, [aria-current]) { background: #ffffff1c; color: white }
@@ -21,6 +22,8 @@
 .count { position: absolute; inset-inline-end: 0.5rem; min-width: 1.25rem; padding-inline: 0.3rem; border-radius: 1rem; background: var(--hi-vis); color: var(--navy); font-size: 0.75rem; font-weight: 700; line-height: 1.25rem; text-align: center }
 @media (width < 48rem) { .count { inset: 0.2rem auto auto calc(50% + 0.5rem) } }
 .person { display: inline-flex; align-items: center; gap: 0.6rem; min-width: 0 }
+.person .avatar { flex: none }
+.person small { display: block }
 .account { flex-wrap: nowrap; justify-content: space-between }
 .account-link { color: inherit; text-decoration: none }
 

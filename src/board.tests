@@ -116,9 +116,9 @@ fn weekend() -> Station {
 test "the board shows each gap, and sums up only the shifts that are left" with test_tabs {
   play(() => {
     tab = weekend().captain.open_tab("/cover")
-    expect tab.texts(css(".stats dd")) == ["1 of 3", "Sunday day"]
+    expect tab.texts(css(".stats dd")) == ["1 of 3", "Sunday daytime"]
     expect tab.count(css(".tile.over")) == 11 and tab.has_text("Saturday night: covered", "Now")
-    expect tab.is_visible("Sunday day: needs Crew leader, Firefighter")
+    expect tab.is_visible("Sunday daytime: needs Crew leader, Firefighter")
     expect tab.texts(css(".needs b")) == ["Crew leader", "Firefighter", "2 × Firefighter"]
     expect tab.count(css(".tile i")) == 12 and tab.count(css(".tile i.vacant")) == 4
     expect tab.texts(css(".shortages b")) == ["Firefighter", "Crew leader"]
@@ -128,7 +128,7 @@ test "the board shows each gap, and sums up only the shifts that are left" with 
     )
 
     tab.click("Next week")
-    expect tab.texts(css(".stats dd")) == ["0 of 14", "Monday day"]
+    expect tab.texts(css(".stats dd")) == ["0 of 14", "Monday daytime"]
     expect tab.has_text(css("main header"), "8 Mar – 14 Mar")
   })
 }
@@ -137,7 +137,7 @@ test "a shift's details show its empty seats, and follow the members' marks" wit
   play(() => {
     crew = weekend()
     tab = crew.captain.open_tab("/cover")
-    tab.click("Sunday day: needs Crew leader, Firefighter")
+    tab.click("Sunday daytime: needs Crew leader, Firefighter")
     expect tab.texts(css(".truck b")) == ["Driver", "Crew leader", "Firefighter", "Firefighter"]
     expect tab.texts(css(".truck small")) == ["Filled", "Empty", "Filled", "Empty"]
     expect tab.is_visible("Missing: Crew leader and Firefighter.")

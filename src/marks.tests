@@ -56,10 +56,10 @@ test "a mark shows at once, and goes back if it can't be saved" with test_tabs {
   play(() => {
     tab = joined("ann").open_tab("/")
     tab.set_network(:offline)
-    tab.click("Friday day: Free")
-    expect is_pressed(tab, "Friday day: Free")
+    tab.click("Friday daytime: Free")
+    expect is_pressed(tab, "Friday daytime: Free")
     wait(1m)
-    expect not is_pressed(tab, "Friday day: Free")
+    expect not is_pressed(tab, "Friday daytime: Free")
     expect tab.has_text(css("body"), "The server can't be reached")
   })
 }
@@ -70,7 +70,7 @@ test "marking the rest leaves alone what's marked, and what's over" with test_ta
     ann.send(Server.marks.set(day_of(3), :free))
     wait(10h)
     tab = ann.open_tab("/")
-    expect tab.is_disabled("Monday day: Free") and tab.is_visible("12 shifts left to mark")
+    expect tab.is_disabled("Monday daytime: Free") and tab.is_visible("12 shifts left to mark")
     tab.click("Mark the rest")
     tab.click(css("[role=menuitem]", text: "Impossible"))
     expect tab.is_visible("All marked. Thank you!")
@@ -89,7 +89,7 @@ test "copying last week fills only the blanks" with test_tabs {
     expect not tab.is_visible("Copy last week")
     tab.click("Next week")
     tab.click("Copy last week")
-    expect is_pressed(tab, "Wednesday day: Impossible")
+    expect is_pressed(tab, "Wednesday daytime: Impossible")
       and is_pressed(tab, "Friday night: In a pinch")
     expect tab.is_visible("12 shifts left to mark") and not tab.is_visible("Copy last week")
   })

@@ -35,7 +35,7 @@ pub table Standing | label: Str {
 
 pub data Person {
   key id: Text,
-  name: Text,
+  name: UserName,
   email: Text,
   role: Role,
   standing: Standing,

@@ -1,10 +1,11 @@
 import test_tabs { css }
-import server/scenarios { TestClient, anonymous, checkpoint }
+import server/scenarios { TestClient, anonymous, checkpoint, wait }
 import ./account { as_captain, mailed_code, signed_in }
 import ./main { play }
 import ./people
 import ./reset
 import ./roles { Role }
+import ./truck { qualify, seat_named, with_usual_truck }
 
 // Returns someone whom the captain has invited, and their account's id.
 pub fn invited(name: Str, role: Role = :member) -> (TestClient, Text) {
@@ -45,6 +46,25 @@ test "a captain invites another, demotes them, removes them and brings them back
     office.click("Actions for Ann")
     office.click("Bring back")
     expect signed_in("ann").send(Server.account.me()).role is :member
+  })
+}
+
+test "an invitation can be sent again, or withdrawn along with its seats"
+    with scenarios, test_tabs {
+  play(() => {
+    captain = with_usual_truck()
+    captain.send(Server.people.invite("Ann", "ann@example.com", :member))
+    qualify(captain, id_of(captain, "ann"), "Driver")
+    wait(1h)
+    (office, since) = (captain.open_tab("/brigade"), checkpoint())
+    office.click("Actions for Ann")
+    office.click("Send the invitation again")
+    code = mailed_code("ann", since)
+    office.click("Actions for Ann")
+    office.click("Withdraw the invitation")
+    expect office.texts(css("td small")) == ["captain@example.com"]
+    expect seat_named(captain, "Driver").qualified.is_empty()
+    expect anonymous().send(Server.reset.set_password(code, "a-password")) fails _
   })
 }
 

@@ -14,3 +14,9 @@
   .day { grid-row: span 3; grid-template: subgrid / minmax(0, 1fr) }
   .day h2 { flex-direction: row; align-items: baseline; gap: 0.4rem; padding-inline: 0.25rem }
 }
+
+@media (width < 40rem) {
+  .past { display: none }
+  .stats { grid-template-columns: auto 1fr }
+  .stats dd { font-size: 1.25rem }
+}

@@ -62,7 +62,7 @@ view WeekGrid(plan: Board) {
 
   <div class="week">
     for date in days_of_week(plan.monday) key date {
-      <div class="day">
+      <div class="day" class.past={date < plan.current.date}>
         <h2 class.today={date == plan.current.date}>
           {dates.short_weekday(date)} <small>{dates.day_and_month(date)}</small>
         </h2>

@@ -13,7 +13,7 @@ pub fn day_and_month(date: Date) -> Text {
 }
 
 // As in "Tuesday night".
-pub fn shift_name(shift: Shift) -> Text { "{weekday(shift.date)} {shift.watch.name}" }
+pub fn shift_name(shift: Shift) -> Text { "{weekday(shift.date)} {shift.watch.phrase}" }
 
 // As in "Tuesday night, 2 Mar".
 pub fn full_shift_name(shift: Shift) -> Text { "{shift_name(shift)}, {day_and_month(shift.date)}" }

@@ -12,7 +12,6 @@ import ./layout { Field }
 pub view PeopleTable(everyone: List<Person>) {
   live columns = [
     data_table.column("name", "Name"),
-    data_table.column("email", "Email"),
     data_table.column("role", "Role"),
     data_table.column("standing", "Status"),
     data_table.actions_column("Actions"),
@@ -23,8 +22,10 @@ pub view PeopleTable(everyone: List<Person>) {
   <data_table.Table table={@table} label="People">
     view cell(person, field) {
       match field {
-        "name" => <span class="person"><Avatar name={person.name}/>{person.name}</span>
-        "email" => "{person.email}"
+        "name" => <span class="person">
+          <Avatar name={person.name}/>
+          <span>{person.name}<small class="muted">{person.email}</small></span>
+        </span>
         "role" => "{person.role.label}"
         "standing" => <span class="status {tone(person.standing)}">{person.standing.label}</span>
         else => if not person.is_me { <PersonMenu person={person}/> }
@@ -54,6 +55,13 @@ view PersonMenu(person: Person) {
     }
   }
 
+  action invite_again() {
+    skip if running
+
+    await Server.people.invite(person.name, person.email, person.role)
+    toasts.show("A new link is on its way.", kind: :success)
+  }
+
   <menus.Menu class="ghost icon small" aria-label="Actions for {person.name}">
     view label() { <Icon name={icons.ellipsis}/> }
     for role in Role.all if role != person.role {
@@ -63,9 +71,12 @@ view PersonMenu(person: Person) {
     }
     match person.standing {
       :active => <menus.MenuItem on.click={remove()}>"Remove from the brigade"</menus.MenuItem>
-      :invited => <menus.MenuItem on.click={Server.people.withdraw(person.id)}>
-        "Withdraw the invitation"
-      </menus.MenuItem>
+      :invited => {
+        <menus.MenuItem on.click={invite_again()}>"Send the invitation again"</menus.MenuItem>
+        <menus.MenuItem on.click={Server.people.withdraw(person.id)}>
+          "Withdraw the invitation"
+        </menus.MenuItem>
+      }
       :left => <menus.MenuItem on.click={Server.people.bring_back(person.id)}>
         "Bring back"
       </menus.MenuItem>

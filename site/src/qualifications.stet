@@ -5,7 +5,7 @@ import ../../src/people { Person }
 import ../../src/truck { ListedSeat, Qualification }
 
 pub view Qualifications(seats: List<ListedSeat>, everyone: List<Person>) {
-  live columns = [data_table.column("name", "Name")]
+  live columns = [data_table.column("name", "Name", cell_class: "wrap")]
     + seats.map(seat => data_table.column(seat.id, seat.details.name, has_data: false))
   live serving = everyone.filter(person => person.standing is not :left)
   live table =

@@ -10,7 +10,7 @@ pub view ShiftDialog(listed: BoardShift, on.close) {
   live shift = listed.shift
   live others = gaps.would_also_help(listed.seats)
 
-  <dialog.Dialog aria-label={dates.shift_name(@shift)} on.close={on.close()}>
+  <dialog.Dialog class="details" aria-label={dates.shift_name(@shift)} on.close={on.close()}>
     <div class="stack">
       <hgroup>
         <h2>{dates.shift_name(@shift)}</h2>

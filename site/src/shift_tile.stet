@@ -28,7 +28,7 @@ pub view ShiftTile(listed: BoardShift, is_now: Bool, on.open) {
       :over => <span class="verdict">"Over"</span>
       :covered => <b class="verdict"><Icon name={icons.circle_check}/>"Covered"</b>
       :short => <span class="verdict needs">
-        for need in @missing { <b>{need}</b> }
+        <small>"Needs"</small> for need in @missing { <b>{need}</b> }
       </span>
     }
     <span class="places">

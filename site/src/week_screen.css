@@ -3,7 +3,7 @@
 .sheet { padding: 0; overflow: clip; container-type: inline-size }
 .sheet > * { padding: 0.65rem 1rem }
 .sheet > * + * { border-top: 1px solid var(--border) }
-p, h2 { margin: 0 }
+.sheet p, h2 { margin: 0 }
 .progress { min-height: 3.4rem }
 .watches { display: flex; gap: 1.25rem; padding-block: 0.4rem; background: var(--muted); color: var(--muted-foreground); font-size: 0.875em }
 .watches b { color: var(--foreground) }
@@ -15,6 +15,11 @@ h2 small { color: var(--muted-foreground); font-weight: 400 }
 .meanings div { display: block }
 .meanings dt { color: var(--foreground); font-weight: 600 }
 .meanings dd { margin: 0; color: var(--muted-foreground) }
+
+/* A phone has no room for the days that are over. */
+@container (width < 46rem) {
+  .past { display: none }
+}
 
 @container (width >= 46rem) {
   .day, .watches { display: grid; grid-template-columns: 6.5rem 1fr 1fr; gap: 1.75rem }

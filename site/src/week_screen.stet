@@ -74,7 +74,7 @@ view Shortcuts(mine: MyWeek) {
 }
 
 view DayRow(date: Date, mine: MyWeek) {
-  <div class="day" class.today={date == mine.current.date}>
+  <div class="day" class.today={date == mine.current.date} class.past={date < mine.current.date}>
     <h2>{dates.weekday(date)} <small>{dates.day_and_month(date)}</small></h2>
     for own in mine.shifts if own.shift.date == date key own.shift.number() {
       <MarkPicker own={own} is_over={own.shift.is_over(mine.current)}/>
