@@ -4,7 +4,7 @@ import server/backend { User }
 import server/private_rows { Private }
 import ../share/shifts { Shift }
 import ./answers { Answer }
-import ./cover { Cover, cover_by }
+import ./cover { Cover, cover_by, is_full_crew }
 import ./seats { qualified_people }
 import ./state { State }
 
@@ -22,7 +22,16 @@ pub fn answer_of(db: State, member_id: Str, shift: Shift) -> Answer? {
 }
 
 // How a shift stands. This reads everyone's answers, but tells them apart only as available or not.
-pub fn cover(db: State, shift: Shift) -> Cover { cover_by(db.truck, available(db, shift)) }
+pub fn cover(db: State, shift: Shift) -> Cover {
+  claim result.is_covered == has_crew(db, shift)
+
+  cover_by(db.truck, available(db, shift))
+}
+
+// The truck has seats, and the people who would turn out can fill them all.
+pub spec fn has_crew(db: State, shift: Shift) -> Bool {
+  db.truck.size > 0 and any crew: List<Int?> { is_full_crew(db.truck, available(db, shift), crew) }
+}
 
 // The qualified people who would turn out, each once.
 fn available(db: State, shift: Shift) -> List<Text> {
@@ -41,4 +50,31 @@ fn is_available(db: State, shift: Shift, member_id: Str) -> Bool {
       or saved == some(Private(member_id, Answer.accepted)))
 
   answer_of(db, member_id, shift)?.is_available else false
+}
+
+// Nothing calls this. It proves that a shift's cover stays the same when someone who isn't counted
+// declines, or marks any shift "in a pinch" or "impossible".
+pub fn hides_refusals(
+  edit db: State,
+  member_id: Text,
+  marked: Shift,
+  answer: Answer,
+  asked: Shift,
+) -> Bool fails nothing {
+  claim result
+
+  if answer.is_available or is_available(db, marked, member_id) { return true }
+  before = cover(db, asked)
+  db.answers.put((marked.number(), member_id), Private(member_id, answer))
+  prove every id: Text {
+    is_available(db, asked, id) == is_available(old db, asked, id)
+  }
+
+  proof filter_same(
+    qualified_people(db.truck),
+    id => is_available(db, asked, id),
+    id => is_available(old db, asked, id),
+  )
+  prove identical(available(db, asked), available(old db, asked))
+  cover(db, asked) == before
 }

@@ -22,6 +22,8 @@ export query week(_: Staff, db: State, now: Now, wanted: Date?) -> Board {
 }
 
 fn describe(db: State, shift: Shift, current: Shift) -> BoardShift {
+  claim (result.standing is :covered) == (not shift.is_over(current) and access.has_crew(db, shift))
+
   if shift.is_over(current) { return BoardShift { shift, standing: :over, seats: [] } }
   cover = access.cover(db, shift)
   seats = List.filled_by(db.truck.size, at => SeatCover {

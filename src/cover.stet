@@ -9,7 +9,7 @@ pub data Cover { is_covered: Bool, empty: List<Size>, wanted: List<Bool> }
 
 // `crew` gives each of the available people one seat or none. Everyone who has a seat is qualified
 // for it, and every seat has as many people as it has places.
-spec fn is_full_crew(seats: [Seat], available: [Text], crew: [Int?]) -> Bool {
+pub spec fn is_full_crew(seats: [Seat], available: [Text], crew: [Int?]) -> Bool {
   crew.size == available.size
     and every person in 0..crew.size {
       if crew[person] is some(at) {
