@@ -35,9 +35,12 @@ pub fn cover_by(seats: [Seat], available: [Text]) -> Cover {
   places = seats.map(seat => Size(seat.places))
   people = available.map(id => skills_of(seats, id))
   empty = empty_places(places, people)
-  wanted =
-    List.filled_by(seats.size, at => empty_places(places, copy people + [[at]]).sum() < empty.sum())
-  Cover { is_covered: seats.size > 0 and empty.all(count => count == 0), empty, wanted }
+  is_full = empty.all(count => count == 0)
+  wanted = List.filled_by(seats.size, at => {
+    not is_full and empty_places(places, copy people + [[at]]).sum() < empty.sum()
+  })
+
+  Cover { is_covered: seats.size > 0 and is_full, empty, wanted }
 }
 
 // The names of the wanted seats that this member is qualified for. If there are any, their turning

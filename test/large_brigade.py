@@ -1,0 +1,124 @@
+#!/usr/bin/env python3
+"""Runs the built server with the largest truck and 100 members, who mark three whole weeks.
+
+It checks the answers at that size, that they come quickly, and that the server's log has no marks.
+"""
+import json
+import os
+import re
+import subprocess
+import time
+import urllib.request
+import uuid
+from concurrent.futures import ThreadPoolExecutor
+from datetime import date, timedelta
+
+URL = os.environ["URL"]
+SEATS, PLACES, MEMBERS = 12, 8, 100
+PASSWORD = "a-long-enough-password"
+
+
+class Client:
+    def __init__(self):
+        self.browser = urllib.request.build_opener(
+            urllib.request.ProxyHandler({}), urllib.request.HTTPCookieProcessor()
+        )
+
+    def call(self, route, **arguments):
+        headers = {"Content-Type": "application/json", "Origin": URL, "Idempotency-Key": str(uuid.uuid4())}
+        request = urllib.request.Request(f"{URL}/_calls/{route}", json.dumps(arguments).encode(), headers)
+        with self.browser.open(request, timeout=60) as reply:
+            return json.loads(reply.read() or "null")
+
+    def timed(self, route, **arguments):
+        start = time.monotonic()
+        result = self.call(route, **arguments)
+        seconds = time.monotonic() - start
+        print(f"{route} took {seconds * 1000:.0f} ms")
+        assert seconds < 2, "an open page asks again every two seconds"
+        return result
+
+
+def read_log():
+    with open("server.log") as log:
+        return log.read()
+
+
+def wait_for(pattern, start=0):
+    deadline = time.monotonic() + 30
+    while not (found := re.search(pattern, read_log()[start:])):
+        assert time.monotonic() < deadline, f"the log never had {pattern}"
+        time.sleep(0.01)
+    return found
+
+
+def signed_in(email):
+    client = Client()
+    client.call("account/sign_in", email=email, password=PASSWORD)
+    return client
+
+
+def recruit(captain, number):
+    email, start = f"member{number}@example.com", len(read_log())
+    captain.call("people/invite", name=f"Member {number}", email=email, role="member")
+    code = wait_for(r"/reset#([\w.-]+)", start)[1]
+    Client().call("reset/set_password", code=code, password=PASSWORD)
+    return signed_in(email)
+
+
+def set_up_truck(captain):
+    """Everyone may take any seat, which gives the matching the most to try."""
+    for number in range(SEATS):
+        captain.call("truck/add_seat", details={"name": f"Seat {number}", "places": PLACES})
+    ticks = [
+        {"seat_id": seat["id"], "member_id": person["id"]}
+        for person in captain.call("people/list")
+        for seat in captain.call("truck/list")
+    ]
+    with ThreadPoolExecutor(8) as pool:
+        list(pool.map(lambda tick: captain.call("truck/set_qualified", which=tick, is_qualified=True), ticks))
+
+
+def check(captain):
+    members = [recruit(captain, number) for number in range(MEMBERS)]
+    set_up_truck(captain)
+
+    # One too few are free. This week is left out, in case it ends while the script runs.
+    this_monday = date.fromisoformat(captain.call("marks/week", wanted=None)["monday"])
+    mondays = [str(this_monday + timedelta(weeks=ahead)) for ahead in (1, 2, 3)]
+    marks = ["free"] * (SEATS * PLACES - 1) + ["pinch"] * 3 + ["impossible"] * 2
+    for member, mark in zip(members, marks):
+        for monday in mondays:
+            member.call("marks/set_the_rest", monday=monday, mark=mark)
+
+    shifts = captain.timed("board/week", wanted=mondays[0])["shifts"]
+    assert all([seat["empty"] for seat in shift["seats"]] == [0] * (SEATS - 1) + [1] for shift in shifts)
+    assert members[-1].call("requests/inbox")["waiting"] == []
+    waiting = members[-3].timed("requests/inbox")["waiting"]
+    assert len(waiting) == 42
+
+    members[-4].call("requests/reply", shift=waiting[0]["shift"], choice="decline")
+    members[-3].timed("requests/reply", shift=waiting[0]["shift"], choice="accept")
+    shifts = captain.call("board/week", wanted=mondays[0])["shifts"]
+    assert [shift["standing"] for shift in shifts] == ["covered"] + ["short"] * 13
+
+
+def main():
+    settings = {
+        "ADMIN_EMAIL": "captain@example.com",
+        "ADMIN_PASSWORD": PASSWORD,
+        "SMTP": "log",
+        "SITE_URL": URL,
+    }
+    with open("server.log", "w") as log:
+        server = subprocess.Popen([os.environ["PROGRAM"]], env=os.environ | settings, stdout=log, stderr=log)
+    try:
+        wait_for(r"ready \d+")
+        check(signed_in("captain@example.com"))
+    finally:
+        server.terminate()
+        server.wait()
+    assert not re.search(r"\b(pinch|impossible|decline)", read_log())
+
+
+main()
