@@ -21,6 +21,7 @@
 .shell nav a:has(.count) { position: relative }
 .count { position: absolute; inset-inline-end: 0.5rem; min-width: 1.25rem; padding-inline: 0.3rem; border-radius: 1rem; background: var(--hi-vis); color: var(--navy); font-size: 0.75rem; font-weight: 700; line-height: 1.25rem; text-align: center }
 @media (width < 48rem) { .count { inset: 0.2rem auto auto calc(50% + 0.5rem) } }
+.flow > .alert { max-width: none }
 .person { display: inline-flex; align-items: center; gap: 0.6rem; min-width: 0 }
 .person .avatar { flex: none }
 .person small { display: block }

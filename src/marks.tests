@@ -44,6 +44,7 @@ test "a member marks a shift, and changes their mind" with test_tabs {
   play(() => {
     ann = joined("ann")
     tab = ann.open_tab("/")
+    expect tab.has_text(css(".alert"), "You aren't qualified for a seat yet")
     tab.click("Tuesday night: Free")
     expect is_pressed(tab, "Tuesday night: Free") and mark_of(ann, night_of(2)) == :free
     tab.click("Tuesday night: Impossible")

@@ -134,7 +134,7 @@ test "a member accepts one request and declines another, and takes both back" wi
     crew = one_short()
     all_mark([crew.di], night_of(9), :pinch)
     tab = crew.di.open_tab("/")
-    expect tab.texts(css(".count")) == ["2"]
+    expect tab.texts(css(".count")) == ["2"] and tab.count(css(".alert")) == 0
     expect tab.has_text(css(".asked"), "You could fill a gap on Tuesday night, 2 Mar.")
     tab.click(css(".asked"))
     expect tab.texts(css(".requests small")) == ["2 Mar, 18:00–06:00", "9 Mar, 18:00–06:00"]

@@ -1,7 +1,7 @@
 // The three buttons with which a member marks one shift.
 import icons { Icon }
-import ../../src/answers { Mark }
 import ../../share/shifts { Watch }
+import ../../src/answers { Mark }
 import ../../src/marks { MyShift }
 import ./dates
 

@@ -2,9 +2,11 @@
 import icons { Icon }
 import time { Date }
 import widgets/menus
-import ../../src/answers { Mark }
 import ../../share/shifts { Watch, days_of_week }
+import ../../src/account
+import ../../src/answers { Mark }
 import ../../src/marks { MyWeek }
+import ../../src/privacy
 import ../../src/requests
 import ./dates
 import ./mark_picker { MarkPicker }
@@ -14,6 +16,8 @@ import ./week_links { WeekLinks }
 view WeekScreen(week: Date? = none) at "/" in Shell {
   live mine = await Server.marks.week(week)
   live inbox = await Server.requests.inbox()
+  live seats = await Server.privacy.my_seats()
+  live me = await Server.account.me()
 
   <title>"My week"</title>
   <header>
@@ -23,6 +27,18 @@ view WeekScreen(week: Date? = none) at "/" in Shell {
     </hgroup>
     <WeekLinks path="/" current={@mine.current} monday={@mine.monday}/>
   </header>
+  if @seats.is_empty() {
+    <p class="alert">
+      <span>
+        "You aren't qualified for a seat yet, so your marks don't count toward a crew. "
+        if @me.role is :captain {
+          <a href="/truck">"Set up the truck"</a>
+        } else {
+          "Your captain can change that."
+        }
+      </span>
+    </p>
+  }
   if @inbox.waiting.first() is some(soonest) {
     <a class="asked" href="/requests">
       <Icon name={icons.hand_helping}/>
