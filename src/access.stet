@@ -10,7 +10,10 @@ import ./state { State }
 
 // What `user` has said about a shift, or none if they haven't marked it.
 pub fn own_answer(db: State, user: User, shift: Shift) -> Answer? {
-  claim if result is not none { db.answers.row((shift.number(), user.id))?.owner == user.id }
+  spec saved = db.answers.row((shift.number(), user.id))
+  claim every answer: Answer {
+    (result == some(answer)) == (saved == some(Private(user.id, answer)))
+  }
 
   answer_of(db, user.id, shift)
 }

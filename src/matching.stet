@@ -68,6 +68,8 @@ pub fn empty_places(places: [Size], people: [Skills]) -> List<Size> {
   empty
 }
 
+// Fills the places in order. Once a place can't be filled, those who were tried for it are `stuck`
+// where they sit, and aren't tried again.
 fn best_seating(places: [Size], people: [Skills]) -> List<Int?> {
   claim is_seating(places, people, result)
   claim every other: List<Int?> {

@@ -11,12 +11,7 @@ import ./state { State }
 pub data Request { shift: Shift, seats: List<Text> }
 
 // Each list has the soonest shift first.
-pub data Inbox {
-  current: Shift,
-  waiting: List<Request>,
-  accepted: List<Shift>,
-  declined: List<Shift>,
-}
+pub data Inbox { waiting: List<Request>, accepted: List<Shift>, declined: List<Shift> }
 
 pub type Reply = accept | decline | reconsider
 
@@ -36,7 +31,6 @@ fn inbox_of(db: State, user: User, current: Shift) -> Inbox {
 
   ahead = open_shifts(current)
   Inbox {
-    current,
     waiting: ahead.filter_map(
       shift => request_for(db, user.id, shift, access.own_answer(db, user, shift))
     ),

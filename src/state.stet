@@ -25,14 +25,16 @@ pub data Brigade { name: BrigadeName = "Honest Brigade", zone: Text? = none }
 // `change` follows the captain's name, as in "qualified Ann as Driver".
 pub data LogEntry { at: Moment, captain_id: Text, change: Text }
 
+// By the shift's number and the member's id. Only access.stet can look inside these.
+pub type Answers = store.Table<(Int, Text), Private<Answer>>
+
 pub type State {
   pub brigade: Brigade = Brigade {},
 
   // By user id. Show these to others, and not email addresses.
   pub names: store.Table<Text, UserName> = store.Table(),
 
-  // By the shift's number and the member's id. Only access.stet can look inside these.
-  pub answers: store.Table<(Int, Text), Private<Answer>> = store.Table(),
+  pub answers: Answers = store.Table(),
   pub wants_reminders: store.Table<Text, Bool> = store.Table(),  // by member id, and always true
 
   pub truck: List<Seat> = [],                           // in the order that they're filled
@@ -72,55 +74,67 @@ pub State is saved_state.Stored {
     )
     proved require kept_settings
 
-    // An answer is only ever deleted for being old.
-    current = before.brigade.current_shift(tx.now)
-    only_own_answers = answers.all_changes(before.answers, ((shift, member_id), _, answer) => {
-      if answer is some(row) {
-        member_id == tx.user_id and row.owner == member_id
-      } else {
-        shift < oldest_kept(current)
-      }
-    })
-
-    kept_own_answers = tx.keeps_rule("nobody can change someone else's answer", only_own_answers)
-    proved require kept_own_answers
-
-    is_in_time = answers.all_changes(before.answers, ((shift, _), _, answer) => {
-      answer is none or shift >= current.number()
-    })
-
-    kept_in_time = tx.keeps_rule("a shift that's over can't be marked or accepted", is_in_time)
-    proved require kept_in_time
-
-    only_from_pinch = answers.all_changes(before.answers, ((_, member_id), old_answer, answer) => {
-      answer != Private(member_id, Answer.accepted)
-        or old_answer == Private(member_id, Answer.pinch)
-    })
-
-    tx.guard_rule("only a shift that's marked 'in a pinch' can be accepted", only_from_pinch)
-
     is_own_choice =
       wants_reminders.all_changes(before.wants_reminders, (id, _, _) => id == tx.user_id)
     tx.guard_rule("only a member decides whether they're mailed", is_own_choice)
 
-    is_same_truck = truck == before.truck
-    kept_truck = tx.keeps_rule("only a captain can change the truck", is_same_truck or is_captain)
-    proved require kept_truck
-
-    is_logged = is_same_truck or log.size() > before.log.size()
-    kept_logged = tx.keeps_rule("every change to the truck is logged", is_logged)
-    proved require kept_logged
-
-    is_only_added_to = log.all_changes(before.log, (_, old_entry, entry) => {
-      old_entry is none and entry?.captain_id == tx.user_id
-    })
-
-    kept_log = tx.keeps_rule("the log is only added to, in one's own name", is_only_added_to)
-    proved require kept_log
-
-    are_members = truck.all(seat => seat.qualified.all(id => tx.members.get(id)?.disabled == false))
-    tx.guard_rule("nobody who has left is qualified for a seat", are_members)
+    answer_rules(before, answers, edit tx)
+    truck_rules(before, truck, log, edit tx)
   }
+}
+
+fn answer_rules(before: State, answers: Answers, edit tx: saved_state.Tx) {
+  // An answer is only ever deleted for being old.
+  current = before.brigade.current_shift(tx.now)
+  only_own_answers = answers.all_changes(before.answers, ((shift, member_id), _, answer) => {
+    if answer is some(row) {
+      member_id == tx.user_id and row.owner == member_id
+    } else {
+      shift < oldest_kept(current)
+    }
+  })
+
+  kept_own_answers = tx.keeps_rule("nobody can change someone else's answer", only_own_answers)
+  proved require kept_own_answers
+
+  is_in_time = answers.all_changes(before.answers, ((shift, _), _, answer) => {
+    answer is none or shift >= current.number()
+  })
+
+  kept_in_time = tx.keeps_rule("a shift that's over can't be marked or accepted", is_in_time)
+  proved require kept_in_time
+
+  only_from_pinch = answers.all_changes(before.answers, ((_, member_id), old_answer, answer) => {
+    answer != Private(member_id, Answer.accepted) or old_answer == Private(member_id, Answer.pinch)
+  })
+
+  tx.guard_rule("only a shift that's marked 'in a pinch' can be accepted", only_from_pinch)
+}
+
+fn truck_rules(
+  before: State,
+  truck: List<Seat>,
+  log: store.Table<Int, LogEntry>,
+  edit tx: saved_state.Tx,
+) {
+  is_captain = tx.role >= Role.captain.rank()
+  is_same_truck = truck == before.truck
+  kept_truck = tx.keeps_rule("only a captain can change the truck", is_same_truck or is_captain)
+  proved require kept_truck
+
+  is_logged = is_same_truck or log.size() > before.log.size()
+  kept_logged = tx.keeps_rule("every change to the truck is logged", is_logged)
+  proved require kept_logged
+
+  is_only_added_to = log.all_changes(before.log, (_, old_entry, entry) => {
+    old_entry is none and entry?.captain_id == tx.user_id
+  })
+
+  kept_log = tx.keeps_rule("the log is only added to, in one's own name", is_only_added_to)
+  proved require kept_log
+
+  are_members = truck.all(seat => seat.qualified.all(id => tx.members.get(id)?.disabled == false))
+  tx.guard_rule("nobody who has left is qualified for a seat", are_members)
 }
 
 pub fn Brigade.local_time(self, now: Moment) -> zone.LocalTime {

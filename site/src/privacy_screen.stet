@@ -17,7 +17,7 @@ view PrivacyScreen(before: Text? = none) at "/privacy" in Shell {
       "Your marks, whether you've marked at all, your requests, or your replies. They're deleted after about two weeks."
     </Fact>
     <Fact icon={icons.eye} title="The captain sees">
-      "Which seats would stay empty on each shift, with no names."
+      "Which seats would stay empty on each shift, with no names. Only someone with access to the server's own files could read more."
     </Fact>
     <Fact icon={icons.search} title="A gap can hint">
       "“No driver” says that no driver is available. It never says who can't, who declined and who forgot."
