@@ -1,5 +1,5 @@
 import test_tabs
-import server/scenarios { Checkpoint, checkpoint, last_as_reply, wait }
+import server/scenarios { Checkpoint, checkpoint, last_as_reply, set_peer, wait }
 import ../share/shifts { day_of, night_of }
 import ./board { all_mark, station }
 import ./brigade { move_to }
@@ -55,5 +55,19 @@ test "nobody is mailed about a shift that they marked impossible" {
     all_mark([crew.di], night_of(2), :impossible)
     wait(48h)
     expect mails_to("di", since) == 0
+  })
+}
+
+test "a mail that waited for the relay is dropped if the shift has become impossible" {
+  play(() => {
+    crew = one_short()
+    for member in [copy crew.di, copy crew.ed] { member.send(Server.reminders.set(true)) }
+    set_peer("smtp", :status(451))
+    wait(7h + 10m)
+    all_mark([crew.di], night_of(2), :impossible)
+    since = checkpoint()
+    set_peer("smtp", :ok)
+    wait(1h)
+    expect mails_to("di", since) == 0 and mails_to("ed", since) == 1
   })
 }

@@ -4,6 +4,7 @@ import server/scenarios { TestClient }
 import ./account { as_captain }
 import ./main { play }
 import ./people { invited }
+import ./privacy
 
 with scenarios
 
@@ -123,6 +124,12 @@ test "a captain adds, edits, reorders and removes seats" with test_tabs {
     expect tab.texts(css(".seat b")) == ["Medic", "Driver", "Firefighter"]
     expect captain.send(Server.truck.list()).map(it => it.details.places) == [2, 1, 3]
     expect tab.has_text(css("main header"), "A full crew is 6 people.")
+    expect captain.send(Server.privacy.log(none)).changes[..4].map(it => it.text) == [
+      "Captain put the seats in the order Medic, Driver, Firefighter.",
+      "Captain removed the seat Crew leader (1 place).",
+      "Captain changed the seat Firefighter (2 places) to Firefighter (3 places).",
+      "Captain added the seat Medic (2 places).",
+    ]
   })
 }
 
