@@ -1,5 +1,4 @@
-// Who may see what. These are the only functions that can look inside a saved answer, as main.stet
-// claims.
+// Who may see what. Only these functions open a saved answer, and main.stet limits who calls them.
 import server/backend { User }
 import server/private_rows { Private }
 import ../share/shifts { Shift }

@@ -18,7 +18,8 @@ import ./reminders
 import ./routes
 import ./state { database }
 
-// Only these can look inside a saved answer, however the program grows.
+// Only these can open a saved answer, however the program grows. Any code can still compare one
+// with a guess, so privacy.tests looks for leaks too.
 claim never uses private_rows.read_as except [access.own_answer, access.cover, reminders.add_jobs]
 
 fn main() {
