@@ -1,17 +1,7 @@
 # Notes
 
 ## Open questions
-1. **How much may a gap give away?** The brief has the captain see which skill is missing, and no
-   individual's marks. Those pull against each other: "no driver" says that no driver is available,
-   and a captain who leaves just one person qualified for a seat can read off when that person is.
-   We show the gaps, and limit the harm in three ways. Impossible, in a pinch, declined and not yet
-   marked all look alike. Every change to the seats or the qualifications goes in a log that all
-   members read. And someone who is in a seat with nobody to spare is told so. Should such changes
-   also wait a week, or need a second person? That would hinder the trick, but show wrong gaps
-   meanwhile.
-2. **Does "in a pinch" count toward a crew?** We say not until that member accepts a request.
-3. **Is someone asked about a shift that they haven't marked?** We say no. Silence isn't an offer.
-4. **Does anyone see who is in the crew?** We say no, since a name in a seat would be a mark.
+None.
 
 ## Rules that always hold
 Who may do what:
@@ -22,17 +12,18 @@ Who may do what:
 
 Cover:
 - A shift counts as covered only when every seat has a different qualified person, who is free or
-  has accepted a request.
+  has accepted a request. "In a pinch" counts only once it's accepted.
 - A shift always counts as covered when such a crew exists.
 - Someone who has left the brigade is never counted.
 
 Requests:
 - Nobody is asked to cover a shift that they marked impossible, or signed up for one.
 - A member is asked just when they marked the shift "in a pinch", haven't replied, and would fill
-  one more seat.
+  one more seat. So an unmarked shift gets no request.
 
 Privacy:
 - Nobody but me sees my marks, my requests or my replies, and nobody else can change them.
+- Nobody sees who is in a crew.
 - Declining a request changes nothing that anyone else can see. Backing out of one that I had
   accepted looks the same as no longer being free.
 - Every change to the seats or to who is qualified is logged, and the log is never rewritten.
@@ -54,6 +45,7 @@ Time:
   details name any other skill that would help.
 - The board says nothing of shifts that are over, and a truck with no seats covers nothing.
 - A truck has up to 12 seats with different names, and each has 1 to 8 places.
+- A change to the truck takes effect at once, and needs no second person.
 - Someone who is removed loses their seats, and doesn't get them back if they return.
 - Any captain can demote or remove another, but not themselves.
 - Each day, the answers from before last week are deleted.

@@ -28,7 +28,7 @@ The compiler also checks that only three things open a saved answer: a member's 
 - Two people acting at once, lost replies, crashes, and a brigade of 100 with the largest truck.
 
 ## What isn't hidden
-A gap is made of marks, so it says something about them. "No driver" means that no driver is available, and a captain who changes the qualifications can find out when one person is. The first question in NOTES.md is about that.
+A gap is made of marks, so it says something about them. "No driver" means that no driver is available, and a captain who changes the qualifications can find out when one person is. So every member can read the log of the truck, and is warned of a seat with nobody to spare.
 
 Whoever runs the server can read the answers in its files and backups, even for a while after they're deleted. Its log shows who saved a mark or a reply, though not what it was. So it's best if that isn't the captain.
 
