@@ -1,0 +1,98 @@
+// Who is told that they're easy to guess, and which seats the captain sees marked.
+import test_tabs { css }
+import server/scenarios { TestClient }
+import ../share/shifts { open_shifts }
+import ./account { signed_in }
+import ./main { play }
+import ./people { id_of, invited }
+import ./truck { qualify, with_usual_truck }
+import ./marks
+
+with scenarios
+
+const seat_names: List<Text> = ["Driver", "Crew leader", "Firefighter"]
+
+// Returns the captain of the usual truck, on which Cy, Di and Ed are the firefighters.
+fn brigade_with(drivers: [Str], leaders: [Str]) -> TestClient {
+  captain = with_usual_truck()
+  for (seat, names) in [
+    ("Driver", drivers),
+    ("Crew leader", leaders),
+    ("Firefighter", ["cy", "di", "ed"]),
+  ] {
+    for name in names {
+      is_listed = captain.send(Server.people.list()).any(it => it.email == "{name}@example.com")
+      qualify(captain, if is_listed { id_of(captain, name) } else { invited(name).1 }, seat)
+    }
+  }
+
+  captain
+}
+
+// Every warning on the Privacy screen of anyone who can sign in, as in "ann: Driver".
+fn warnings(captain: TestClient) -> List<Text> {
+  active = captain.send(Server.people.list()).filter(it => it.standing is :active)
+  active.map(it => it.name.lower_ascii()).sorted().flat_map(name => {
+    tab = signed_in(name).open_tab("/privacy")
+    expect tab.is_visible("Your seats")
+    rows = tab.texts(css(".seats li"))
+    tab.close()
+    seats_with("Easy to guess", rows).map(seat => "{name}: {seat}")
+  })
+}
+
+// The seats of which the Truck screen says this.
+fn marked(captain: TestClient, badge: Str = "Nobody to spare") -> List<Text> {
+  seats_with(badge, captain.open_tab("/truck").texts(css(".seat .about")))
+}
+
+fn seats_with(badge: Str, rows: [Text]) -> List<Text> {
+  seat_names.filter(seat => rows.any(row => row.starts_with(seat) and row.ends_with(badge)))
+}
+
+test "the other driver is warned when one of two has to lead" with test_tabs {
+  set_time_limit(2m)
+  play(() => {
+    captain = brigade_with(["ann", "bo"], ["ann"])
+    expect warnings(captain) == ["ann: Driver", "ann: Crew leader", "bo: Driver"]
+    expect marked(captain) == ["Driver", "Crew leader"]
+  })
+}
+
+test "a third driver is spare whatever she marks, until she leaves" with test_tabs {
+  set_time_limit(2m)
+  play(() => {
+    captain = brigade_with(["ann", "bo", "fay"], ["ann"])
+    expect warnings(captain) == ["ann: Crew leader"] and marked(captain) == ["Crew leader"]
+
+    fay = signed_in("fay")
+    for shift in open_shifts(fay.send(Server.marks.week(none)).current) {
+      fay.send(Server.marks.set(shift, :impossible))
+    }
+
+    expect warnings(captain) == ["ann: Crew leader"] and marked(captain) == ["Crew leader"]
+
+    captain.send(Server.people.remove(id_of(captain, "fay")))
+    expect warnings(captain) == ["ann: Driver", "ann: Crew leader", "bo: Driver"]
+    expect marked(captain) == ["Driver", "Crew leader"]
+  })
+}
+
+test "two people who share two seats are each warned of both" with test_tabs {
+  set_time_limit(2m)
+  play(() => {
+    captain = brigade_with(["ann", "bo"], ["ann", "bo"])
+    expect warnings(captain) == ["ann: Driver", "ann: Crew leader", "bo: Driver", "bo: Crew leader"]
+    expect marked(captain) == ["Driver", "Crew leader"]
+  })
+}
+
+test "the only driver is warned even if no crew is possible" with test_tabs {
+  set_time_limit(2m)
+  play(() => {
+    captain = brigade_with(["bo"], [])
+    expect warnings(captain) == ["bo: Driver"]
+    expect marked(captain) == ["Driver"]
+    expect marked(captain, badge: "Too few qualified") == ["Crew leader"]
+  })
+}
