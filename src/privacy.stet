@@ -2,6 +2,7 @@
 import server/backend { User }
 import ./account { name_of }
 import ./state { State }
+import ./warnings { is_in_every_crew }
 
 pub data MySeat { key name: Text, others: Int, gives_me_away: Bool }
 pub data LoggedChange { key number: Int, at: Moment, text: Text }
@@ -12,6 +13,10 @@ pub data LogPage { changes: List<LoggedChange>, next: Text? }
 const page_size = 20
 
 export query my_seats(user: User, db: State) -> List<MySeat> {
+  claim if succeeds and is_in_every_crew(db.truck, user.id) {
+    result.any(seat => seat.gives_me_away)
+  }
+
   db.truck.filter(seat => seat.qualified.has(user.id)).map(seat => MySeat {
     name: seat.name,
     others: seat.qualified.size - 1,

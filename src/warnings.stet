@@ -1,0 +1,13 @@
+// Whom the board's gaps could give away.
+import ./cover { is_full_crew }
+import ./seats { Seat, qualified_people }
+
+// With everyone available a full crew is possible, and this member is in every such crew.
+pub spec fn is_in_every_crew(seats: [Seat], member_id: Str) -> Bool {
+  everyone = qualified_people(seats)
+  (any crew: List<Int?> { is_full_crew(seats, everyone, crew) }) and every crew: List<Int?> {
+    if is_full_crew(seats, everyone, crew) {
+      any person in 0..everyone.size { everyone[person] == member_id and crew[person] is not none }
+    }
+  }
+}
