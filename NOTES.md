@@ -27,6 +27,8 @@ Privacy:
 - Declining a request changes nothing that anyone else can see. Backing out of one that I had
   accepted looks the same as no longer being free.
 - Every change to the seats or to who is qualified is logged, and the log is never rewritten.
+- If a full crew is possible, but not without me, I'm warned.
+- No warning depends on anyone's marks or replies.
 
 Time:
 - A shift that's over can't be marked or accepted.
@@ -43,6 +45,12 @@ Time:
   Backing out counts as declining. Someone who has declined is only asked again if they reconsider.
 - If someone could take either of two seats, the one that's listed first is filled. The shift's
   details name any other skill that would help.
+- Among some group of people, a person is needed if, with the whole group available, taking them
+  away would leave one more place empty, however the rest were seated. A seat has nobody to spare if
+  someone in the group is qualified for it, and all of those who are qualified are needed.
+- The Truck screen says "Nobody to spare" of those seats, where the group is everyone, unless it
+  says "Too few qualified".
+- A member's Privacy screen says "Easy to guess" of each such seat of theirs.
 - The board says nothing of shifts that are over, and a truck with no seats covers nothing.
 - A truck has up to 12 seats with different names, and each has 1 to 8 places.
 - A change to the truck takes effect at once, and needs no second person.

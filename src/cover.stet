@@ -49,7 +49,7 @@ pub fn Cover.wanted_from(self, seats: [Seat], member_id: Str) -> List<Text> {
   skills_of(seats, member_id).filter(at => @wanted[at]).map(at => seats[at].name)
 }
 
-fn skills_of(seats: [Seat], member_id: Str) -> Skills {
+pub fn skills_of(seats: [Seat], member_id: Str) -> Skills {
   claim every at: Int {
     result.has(at) == (0 <= at < seats.size and seats[at].qualified.has(member_id))
   }

@@ -68,6 +68,22 @@ pub fn empty_places(places: [Size], people: [Skills]) -> List<Size> {
   empty
 }
 
+// For each seat, whether someone is qualified for it, and all of those who are qualified are
+// needed. A person is needed if one more place would stay empty without them, however the rest were
+// seated.
+pub fn nobody_to_spare(places: [Size], people: [Skills]) -> List<Bool> {
+  seating = best_seating(places, people)
+  List.filled_by(places.size, seat => {
+    people.any(skills => skills.has(seat)) and not has_one_to_spare(people, seating, seat)
+  })
+}
+
+// Someone is spare if the seat could be given one more person, with no other seat losing any.
+fn has_one_to_spare(people: [Skills], best: [Int?], seat: Int) -> Bool {
+  var seating: List<Int?> = best, tried = List.filled(people.size, false)
+  add_one(people, seat, edit seating, edit tried)
+}
+
 // Fills the places in order. Once a place can't be filled, those who were tried for it are `stuck`
 // where they sit, and aren't tried again.
 fn best_seating(places: [Size], people: [Skills]) -> List<Int?> {

@@ -42,3 +42,29 @@ test "agrees with trying every seating, whatever order people come in" (
   expect empty_places(places, people) == try_everything(places, people)
   expect empty_places(places, people.reversed()) == empty_places(places, people)
 }
+
+fn is_needed_by_trying(places: [Size], people: [Skills], person: Int) -> Bool {
+  var rest: List<Skills> = people
+  _ = rest.remove(person)
+  try_everything(places, rest).sum() == try_everything(places, people).sum() + 1
+}
+
+test "a seat has nobody to spare when taking away any of its people leaves one more place empty" (
+  sizes: [Places; 4],
+  qualifications: [[Bool; 4]; 6],
+) {
+  places = sizes.map(size => Size(size))
+  people = qualifications.map(row => [0, 1, 2, 3].filter(seat => row[seat]))
+  expect nobody_to_spare(places, people) == [0, 1, 2, 3].map(seat => {
+    qualified = [0, 1, 2, 3, 4, 5].filter(person => people[person].has(seat))
+    not qualified.is_empty()
+      and qualified.all(person => is_needed_by_trying(places, people, person))
+  })
+}
+
+test "one spare person relieves a chain of seats, as far as people can move along it" {
+  expect nobody_to_spare([1, 1, 1], [[0], [0, 1], [1, 2]]) == [true, true, true]
+  expect nobody_to_spare([1, 1, 1], [[0], [0, 1], [1, 2], [2]]) == [false, false, false]
+  expect nobody_to_spare([1, 1, 1], [[0], [0, 1], [1, 2], [0]]) == [false, true, true]
+  expect nobody_to_spare([1, 2], []) == [false, false]
+}

@@ -1,8 +1,9 @@
 // What lets a member judge how private their marks really are.
 import server/backend { User }
 import ./account { name_of }
+import ./cover { skills_of }
 import ./state { State }
-import ./warnings { is_in_every_crew }
+import ./warnings { is_in_every_crew, nobody_to_spare }
 
 pub data MySeat { key name: Text, others: Int, gives_me_away: Bool }
 pub data LoggedChange { key number: Int, at: Moment, text: Text }
@@ -17,10 +18,11 @@ export query my_seats(user: User, db: State) -> List<MySeat> {
     result.any(seat => seat.gives_me_away)
   }
 
-  db.truck.filter(seat => seat.qualified.has(user.id)).map(seat => MySeat {
-    name: seat.name,
-    others: seat.qualified.size - 1,
-    gives_me_away: seat.gives_people_away(),
+  has_nobody_to_spare = nobody_to_spare(db.truck)
+  skills_of(db.truck, user.id).map(at => MySeat {
+    name: db.truck[at].name,
+    others: db.truck[at].qualified.size - 1,
+    gives_me_away: has_nobody_to_spare[at],
   })
 }
 

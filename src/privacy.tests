@@ -5,9 +5,9 @@ import ../share/shifts { night_of }
 import ./answers { Mark }
 import ./board { all_mark, station }
 import ./main { play }
-import ./people { id_of }
+import ./people { id_of, invited }
 import ./requests
-import ./truck { Qualification, seat_named }
+import ./truck { Qualification, qualify, seat_named }
 import ./marks
 
 with scenarios
@@ -80,6 +80,7 @@ test "a captain who only looks can't tell which of two firefighters is free" {
 test "a captain who singles someone out is seen to, and that member is warned" with test_tabs {
   play(() => {
     crew = station()
+    qualify(crew.captain, invited("fay").1, "Crew leader")  // so that Ann can drive in Bo's place
     tab = crew.bo.open_tab("/privacy")
     expect tab.texts(css(".seats small")) == ["You and 1 other"]
       and not tab.is_visible("Easy to guess")

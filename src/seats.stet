@@ -12,9 +12,6 @@ pub type Places = Int where 1 <= it <= 8, "Choose from 1 to 8 places."
 // A seat with several places takes that many different people. `qualified` has account ids.
 pub data Seat { id: Text, name: SeatName, places: Places, qualified: List<Text> = [] }
 
-// With nobody to spare, whether the seat is filled says whether these very people are available.
-pub fn Seat.gives_people_away(self) -> Bool { 0 < @qualified.size <= @places }
-
 pub fn Seat.is_named(self, name: Str) -> Bool { unicode.name_key(@name) == unicode.name_key(name) }
 
 // The ids of everyone who is qualified for a seat, each once.

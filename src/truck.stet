@@ -6,18 +6,24 @@ import server/backend { Staff, Tx }
 import ./account { name_of }
 import ./seats { Places, Seat, SeatName, max_seats }
 import ./state { State }
+import ./warnings { nobody_to_spare }
 
 pub data SeatDetails { name: SeatName, places: Places = 1 }
 pub data Qualification { seat_id: Text, member_id: Text }
 
-pub data ListedSeat {
-  key id: Text,
-  details: SeatDetails,
-  qualified: List<Text>,
-  gives_people_away: Bool,
-}
+pub data ListedSeat { key id: Text, details: SeatDetails, qualified: List<Text> }
 
 export query list(_: Staff, db: State) -> List<ListedSeat> { db.truck.map(listed) }
+
+// The ids of the seats that have nobody to spare. That isn't part of a ListedSeat, since a change
+// to one seat would then stop a captain from removing another.
+export query with_nobody_to_spare(_: Staff, db: State) -> List<Text> {
+  has_nobody_to_spare = nobody_to_spare(db.truck)
+  List
+    .filled_by(db.truck.size, at => at)
+    .filter(at => has_nobody_to_spare[at])
+    .map(at => db.truck[at].id)
+}
 
 export mutation add_seat(_: Staff, edit db: State, edit tx: Tx, details: SeatDetails) {
   append_seat(edit db, edit tx, details)
@@ -128,12 +134,7 @@ fn check_name_is_free(db: State, id: Str, name: Str) {
 }
 
 fn listed(seat: Seat) -> ListedSeat {
-  ListedSeat {
-    id: seat.id,
-    details: details_of(seat),
-    qualified: seat.qualified,
-    gives_people_away: seat.gives_people_away(),
-  }
+  ListedSeat { id: seat.id, details: details_of(seat), qualified: seat.qualified }
 }
 
 fn details_of(seat: Seat) -> SeatDetails { SeatDetails { name: seat.name, places: seat.places } }

@@ -56,6 +56,17 @@ test "a seat isn't changed or removed from a screen that's behind" {
   })
 }
 
+test "a seat can be removed although a tick for another has left it with nobody to spare" {
+  play(() => {
+    (captain, (_, ann_id), (_, bo_id)) = (with_usual_truck(), invited("ann"), invited("bo"))
+    for id in [ann_id, bo_id] { qualify(captain, id, "Driver") }
+    seen = seat_named(captain, "Driver")
+    qualify(captain, ann_id, "Crew leader")
+    expect captain.send(Server.truck.with_nobody_to_spare()).has(seen.id)
+    expect captain.send(Server.truck.remove_seat(Seen.of(seen))) succeeds
+  })
+}
+
 test "someone who leaves loses their seats, and can't be given one" {
   play(() => {
     (captain, (_, ann_id), (_, bo_id)) = (with_usual_truck(), invited("ann"), invited("bo"))
@@ -144,7 +155,8 @@ test "a captain ticks who is qualified, and is warned of a seat that has few" wi
 
     expect tab.texts(css(".seat small"))
       == ["1 place · 2 qualified", "1 place · 1 qualified", "2 places · 1 qualified"]
-    expect tab.texts(css(".seat .badge")) == ["Nobody to spare", "Too few qualified"]
+    expect tab.texts(css(".seat .badge"))
+      == ["Nobody to spare", "Nobody to spare", "Too few qualified"]
     expect not tab.is_visible("cy as Driver")
 
     tab.click("ann as Driver")

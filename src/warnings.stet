@@ -1,5 +1,6 @@
-// Whom the board's gaps could give away.
-import ./cover { is_full_crew }
+// Whom the board's gaps could give away. That's worked out from the truck, and never from answers.
+import ./cover { is_full_crew, skills_of }
+import ./matching
 import ./seats { Seat, qualified_people }
 
 // With everyone available a full crew is possible, and this member is in every such crew.
@@ -10,4 +11,10 @@ pub spec fn is_in_every_crew(seats: [Seat], member_id: Str) -> Bool {
       any person in 0..everyone.size { everyone[person] == member_id and crew[person] is not none }
     }
   }
+}
+
+// For each seat, whether it has nobody to spare.
+pub fn nobody_to_spare(seats: [Seat]) -> List<Bool> {
+  places = seats.map(seat => Size(seat.places))
+  matching.nobody_to_spare(places, qualified_people(seats).map(id => skills_of(seats, id)))
 }

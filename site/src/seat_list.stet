@@ -6,7 +6,7 @@ import widgets/dialog
 import ../../src/truck { ListedSeat }
 import ./seat_dialogs { EditSeatDialog }
 
-pub view SeatList(seats: List<ListedSeat>) {
+pub view SeatList(seats: List<ListedSeat>, with_nobody_to_spare: List<Text>) {
   var editing_id: Text? = none
 
   // A seat stays where it was dropped while the move is being saved.
@@ -26,7 +26,13 @@ pub view SeatList(seats: List<ListedSeat>) {
     label="Seats"
     on.move={Server.truck.move_seat(value.id, value.before)}
   >
-    view row(seat) { <SeatRow seat={seat} on.edit={@editing_id = seat.id}/> }
+    view row(seat) {
+      <SeatRow
+        seat={seat}
+        has_nobody_to_spare={with_nobody_to_spare.has(seat.id)}
+        on.edit={@editing_id = seat.id}
+      />
+    }
   </Sortable>
   if seats.first_where(seat => seat.id == @editing_id) is some(seat) {
     <EditSeatDialog seat={seat} on.close={@editing_id = none}/>
@@ -39,7 +45,7 @@ fn move(edit seats: List<ListedSeat>, id: Str, before_id: Text?) {
   seats.insert(seats.find_where(seat => seat.id == before_id) else seats.size, moved)
 }
 
-view SeatRow(seat: ListedSeat, on.edit) {
+view SeatRow(seat: ListedSeat, has_nobody_to_spare: Bool, on.edit) {
   live name = seat.details.name
   live decision = calls.deciding_on(seat)
 
@@ -65,7 +71,7 @@ view SeatRow(seat: ListedSeat, on.edit) {
       </small>
       if seat.qualified.size < seat.details.places {
         <span class="badge danger">"Too few qualified"</span>
-      } else if seat.gives_people_away {
+      } else if has_nobody_to_spare {
         <span class="badge warning">"Nobody to spare"</span>
       }
     </div>

@@ -9,6 +9,7 @@ import ./shell { Shell }
 
 view TruckScreen() at "/truck" in Shell {
   live seats = await Server.truck.list()
+  live with_nobody_to_spare = await Server.truck.with_nobody_to_spare()
   live everyone = await Server.people.list()
   live crew_size = @seats.sum(seat => seat.details.places)
   var is_adding = false
@@ -43,7 +44,7 @@ view TruckScreen() at "/truck" in Shell {
         <h2>"Seats"</h2>
         <p>"If someone could take either of two seats, the higher is filled. Drag to reorder."</p>
       </hgroup>
-      <SeatList seats={@seats}/>
+      <SeatList seats={@seats} with_nobody_to_spare={@with_nobody_to_spare}/>
     </section>
     <section>
       <hgroup>
