@@ -1,12 +1,13 @@
 // Who is told that they're easy to guess, and which seats the captain sees marked.
 import test_tabs { css }
-import server/scenarios { TestClient }
+import server/scenarios { TestClient, anonymous, checkpoint }
 import ../share/shifts { open_shifts }
-import ./account { signed_in }
+import ./account { mailed_code, signed_in }
 import ./main { play }
 import ./people { id_of, invited }
 import ./truck { qualify, with_usual_truck }
 import ./marks
+import ./reset
 
 with scenarios
 
@@ -84,6 +85,32 @@ test "two people who share two seats are each warned of both" with test_tabs {
     captain = brigade_with(["ann", "bo"], ["ann", "bo"])
     expect warnings(captain) == ["ann: Driver", "ann: Crew leader", "bo: Driver", "bo: Crew leader"]
     expect marked(captain) == ["Driver", "Crew leader"]
+  })
+}
+
+test "a captain is no stand-in for anyone else" with test_tabs {
+  set_time_limit(2m)
+  play(() => {
+    captain = brigade_with(["bo", "fay"], ["captain", "ann"])
+    expect warnings(captain) == ["ann: Crew leader"] and marked(captain) == []
+
+    captain.send(Server.people.set_role(id_of(captain, "ann"), :captain))
+    expect warnings(captain) == ["ann: Crew leader", "captain: Crew leader"]
+    expect marked(captain) == []
+  })
+}
+
+test "someone who is invited is no stand-in until they join" with test_tabs {
+  set_time_limit(2m)
+  play(() => {
+    (captain, since) = (brigade_with(["ann", "bo"], ["ann"]), checkpoint())
+    captain.send(Server.people.invite("gus", "gus@example.com", :member))
+    qualify(captain, id_of(captain, "gus"), "Driver")
+    expect warnings(captain) == ["ann: Driver", "ann: Crew leader", "bo: Driver"]
+    expect marked(captain) == ["Crew leader"]
+
+    anonymous().send(Server.reset.set_password(mailed_code("gus", since), "a-password"))
+    expect warnings(captain) == ["ann: Crew leader"] and marked(captain) == ["Crew leader"]
   })
 }
 
