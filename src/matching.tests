@@ -43,7 +43,7 @@ test "agrees with trying every seating, whatever order people come in" (
   expect empty_places(places, people.reversed()) == empty_places(places, people)
 }
 
-fn is_needed_by_trying(places: [Size], people: [Skills], person: Int) -> Bool {
+pub fn is_needed_by_trying(places: [Size], people: [Skills], person: Int) -> Bool {
   var rest: List<Skills> = people
   _ = rest.remove(person)
   try_everything(places, rest).sum() == try_everything(places, people).sum() + 1

@@ -1,12 +1,16 @@
 // Who is told that they're easy to guess, and which seats the captain sees marked.
 import test_tabs { css }
 import server/scenarios { TestClient, anonymous, checkpoint }
-import ../share/shifts { open_shifts }
+import ../share/shifts { night_of, open_shifts }
 import ./account { mailed_code, signed_in }
+import ./answers { Mark }
 import ./main { play }
-import ./people { id_of, invited }
-import ./truck { qualify, with_usual_truck }
+import ./matching { is_needed_by_trying }
+import ./people { Standing, id_of, invited }
+import ./roles { Role }
+import ./truck { qualify, seat_named, with_usual_truck }
 import ./marks
+import ./privacy
 import ./reset
 
 with scenarios
@@ -121,5 +125,65 @@ test "the only driver is warned even if no crew is possible" with test_tabs {
     expect warnings(captain) == ["bo: Driver"]
     expect marked(captain) == ["Driver"]
     expect marked(captain, badge: "Too few qualified") == ["Crew leader"]
+  })
+}
+
+// ## Any brigade, against a slow model
+
+data Volunteer { role: Role, standing: Standing, ticks: [Bool; 3], mark: Mark? }
+
+// The usual truck's seats that have nobody to spare in this group.
+fn modeled(group: [Volunteer]) -> List<Int> {
+  people = group.map(volunteer => [0, 1, 2].filter(seat => volunteer.ticks[seat]))
+  [0, 1, 2].filter(seat => {
+    qualified = List.filled_by(group.size, at => at).filter(at => group[at].ticks[seat])
+    not qualified.is_empty() and qualified.all(at => is_needed_by_trying([1, 1, 2], people, at))
+  })
+}
+
+fn enlist(captain: TestClient, name: Str, volunteer: Volunteer) {
+  if volunteer.standing is :invited {
+    captain.send(Server.people.invite(name, "{name}@example.com", volunteer.role))
+  } else {
+    (member, _) = invited(name, volunteer.role)
+    if volunteer.mark is some(mark) { member.send(Server.marks.set(night_of(2), mark)) }
+  }
+
+  tick(captain, name, volunteer.ticks)
+  if volunteer.standing is :left { captain.send(Server.people.remove(id_of(captain, name))) }
+}
+
+fn tick(captain: TestClient, name: Str, ticks: [Bool]) {
+  for at, seat in seat_names {
+    if ticks[at] { qualify(captain, id_of(captain, name), seat) }
+  }
+}
+
+test "each screen warns of just the seats with nobody to spare in its group, whatever is marked" (
+  captains_ticks: [Bool; 3],
+  recruits: [Volunteer; 6],
+) {
+  set_time_limit(5m)
+  names: List<Text> = ["captain", "ann", "bo", "cy", "di", "ed", "fay"]
+  first = Volunteer { role: :captain, standing: :active, ticks: captains_ticks, mark: none }
+  brigade: List<Volunteer> = [first] + recruits
+  play(() => {
+    captain = with_usual_truck()
+    tick(captain, "captain", captains_ticks)
+    for at, recruit in recruits { enlist(captain, names[at + 1], recruit) }
+
+    everyone = brigade.filter(it => it.standing is not :left)
+    expect captain.send(Server.truck.with_nobody_to_spare())
+      == modeled(everyone).map(seat => seat_named(captain, seat_names[seat]).id)
+
+    for at, me in brigade {
+      if me.standing is not :active { continue }
+      var others = copy brigade
+      _ = others.remove(at)
+      group = [me] + others.filter(it => it.standing is :active and it.role is :member)
+      seats = signed_in(names[at]).send(Server.privacy.my_seats())
+      expect seats.filter(it => it.gives_me_away).map(it => it.name)
+        == modeled(group).filter(seat => me.ticks[seat]).map(seat => seat_names[seat])
+    }
   })
 }
