@@ -50,7 +50,8 @@ Time:
   someone in the group is qualified for it, and all of those who are qualified are needed.
 - The Truck screen says "Nobody to spare" of those seats, where the group is everyone, unless it
   says "Too few qualified".
-- A member's Privacy screen says "Easy to guess" of each such seat of theirs.
+- A member's Privacy screen says "Easy to guess" of each such seat of theirs. There the group leaves
+  out every captain but that member, and anyone who is invited but hasn't joined.
 - The board says nothing of shifts that are over, and a truck with no seats covers nothing.
 - A truck has up to 12 seats with different names, and each has 1 to 8 places.
 - A change to the truck takes effect at once, and needs no second person.

@@ -1,8 +1,11 @@
 // What lets a member judge how private their marks really are.
 import server/backend { User }
+import server/members { Member }
 import ./account { name_of }
 import ./cover { skills_of }
-import ./state { State }
+import ./roles
+import ./seats { Seat }
+import ./state { database, State }
 import ./warnings { is_in_every_crew, nobody_to_spare }
 
 pub data MySeat { key name: Text, others: Int, gives_me_away: Bool }
@@ -13,15 +16,23 @@ pub data LogPage { changes: List<LoggedChange>, next: Text? }
 
 const page_size = 20
 
-export query my_seats(user: User, db: State) -> List<MySeat> {
-  claim if succeeds and is_in_every_crew(db.truck, user.id) {
-    result.any(seat => seat.gives_me_away)
-  }
+export query my_seats(user: User) -> List<MySeat> {
+  stand_ins = database.members().list().items.filter(can_hide_others).map(member => member.id)
+  seats_of(database.state().truck, user.id, stand_ins)
+}
 
-  has_nobody_to_spare = nobody_to_spare(db.truck)
-  skills_of(db.truck, user.id).map(at => MySeat {
-    name: db.truck[at].name,
-    others: db.truck[at].qualified.size - 1,
+// A captain knows their own marks, and that someone who hasn't joined has none.
+fn can_hide_others(member: Member) -> Bool {
+  roles.with_rank(member.role) is not :captain and not member.invited
+}
+
+fn seats_of(truck: [Seat], member_id: Text, stand_ins: List<Text>) -> List<MySeat> {
+  claim if is_in_every_crew(truck, member_id) { result.any(seat => seat.gives_me_away) }
+
+  has_nobody_to_spare = nobody_to_spare(truck, stand_ins + [member_id])
+  skills_of(truck, member_id).map(at => MySeat {
+    name: truck[at].name,
+    others: truck[at].qualified.size - 1,
     gives_me_away: has_nobody_to_spare[at],
   })
 }

@@ -13,8 +13,9 @@ pub spec fn is_in_every_crew(seats: [Seat], member_id: Str) -> Bool {
   }
 }
 
-// For each seat, whether it has nobody to spare.
-pub fn nobody_to_spare(seats: [Seat]) -> List<Bool> {
+// For each seat, whether it has nobody to spare in this group.
+pub fn nobody_to_spare(seats: [Seat], group: [Text]) -> List<Bool> {
   places = seats.map(seat => Size(seat.places))
-  matching.nobody_to_spare(places, qualified_people(seats).map(id => skills_of(seats, id)))
+  people = qualified_people(seats).map(id => if group.has(id) { skills_of(seats, id) } else { [] })
+  matching.nobody_to_spare(places, people)
 }

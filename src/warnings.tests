@@ -1,6 +1,6 @@
 // Who is told that they're easy to guess, and which seats the captain sees marked.
 import test_tabs { css }
-import server/scenarios { TestClient, anonymous, checkpoint }
+import server/scenarios { TestClient, anonymous, becomes_true, checkpoint }
 import ../share/shifts { night_of, open_shifts }
 import ./account { mailed_code, signed_in }
 import ./answers { Mark }
@@ -113,7 +113,10 @@ test "someone who is invited is no stand-in until they join" with test_tabs {
     expect warnings(captain) == ["ann: Driver", "ann: Crew leader", "bo: Driver"]
     expect marked(captain) == ["Crew leader"]
 
+    left_open = signed_in("bo").open_tab("/privacy")
+    expect left_open.is_visible("Easy to guess")
     anonymous().send(Server.reset.set_password(mailed_code("gus", since), "a-password"))
+    expect becomes_true(10s, () => not left_open.is_visible("Easy to guess"))
     expect warnings(captain) == ["ann: Crew leader"] and marked(captain) == ["Crew leader"]
   })
 }
