@@ -4,6 +4,7 @@ import server/scenarios { TestClient, anonymous, becomes_true, checkpoint }
 import ../share/shifts { night_of, open_shifts }
 import ./account { mailed_code, signed_in }
 import ./answers { Mark }
+import ./board { all_mark, station }
 import ./main { play }
 import ./matching { is_needed_by_trying }
 import ./people { Standing, id_of, invited }
@@ -128,6 +129,25 @@ test "the only driver is warned even if no crew is possible" with test_tabs {
     expect warnings(captain) == ["bo: Driver"]
     expect marked(captain) == ["Driver"]
     expect marked(captain, badge: "Too few qualified") == ["Crew leader"]
+  })
+}
+
+test "a warning promises no more than is true, and having none is no promise" with test_tabs {
+  play(() => {
+    crew = station()
+
+    // The Driver seat is filled although Ann, who is warned of it, can't come.
+    all_mark([crew.ann], night_of(2), :impossible)
+    all_mark([crew.bo, crew.cy, crew.di], night_of(2), :free)
+    expect crew.report(night_of(2)) == "short: Crew leader"
+    expect crew.ann.open_tab("/privacy").texts(css(".seats small")) == [
+      "You and 1 other. A captain may be able to tell from the gaps whether you're available.",
+      "Only you. A captain may be able to tell from the gaps whether you're available.",
+    ]
+
+    tab = crew.cy.open_tab("/privacy")
+    expect tab.texts(css(".seats small")) == ["You and 2 others"]
+    expect tab.has_text(css("main"), "A gap can hint at you even if you have no warning.")
   })
 }
 
