@@ -28,7 +28,9 @@ The compiler also checks that only three things open a saved answer: a member's 
 - Two people acting at once, lost replies, crashes, and a brigade of 100 with the largest truck.
 
 ## What isn't hidden
-A gap is made of marks, so it says something about them. "No driver" means that no driver is available, and a captain who changes the qualifications can find out when one person is. So every member can read the log of the truck, and is warned of a seat with nobody to spare.
+A gap is made of marks, so it says something about them. "No driver" means that no driver is available, and a captain who changes the qualifications can find out when one person is. So every member can read the log of the truck, and their Privacy screen says "Easy to guess" of a seat that has nobody to spare. NOTES.md says just when.
+
+A gap can still hint at someone who has no warning. If Driver is the first seat and has nobody in it, then no driver is available, however many there are.
 
 Whoever runs the server can read the answers in its files and backups, even for a while after they're deleted. Its log shows who saved a mark or a reply, though not what it was. So it's best if that isn't the captain.
 

@@ -20,7 +20,7 @@ view PrivacyScreen(before: Text? = none) at "/privacy" in Shell {
       "Which seats would stay empty on each shift, with no names. Only someone with access to the server's own files could read more."
     </Fact>
     <Fact icon={icons.search} title="A gap can hint">
-      "“No driver” says that no driver is available. It never says who can't, who declined and who forgot."
+      "A gap can hint at you even if you have no warning. “No driver” says that no driver is available, though never who can't, who declined and who forgot."
     </Fact>
   </div>
   <MySeats seats={@seats}/>
@@ -36,7 +36,12 @@ view Fact(icon: icons.Drawing, title: Str, children: view()) {
 
 view MySeats(seats: List<MySeat>) {
   <section>
-    <h2>"Your seats"</h2>
+    <hgroup>
+      <h2>"Your seats"</h2>
+      <p>
+        "You're warned when all of a seat's people are needed, there or in another seat. A captain doesn't count as your stand-in, since they know their own marks, and nor does anyone who hasn't joined."
+      </p>
+    </hgroup>
     if seats.is_empty() {
       <p class="muted">
         "You aren't qualified for a seat yet, so your marks don't count toward a crew."
@@ -54,7 +59,7 @@ view MySeats(seats: List<MySeat>) {
                 "You and {seat.others.with_noun("other", "others")}"
               }
               if seat.gives_me_away {
-                ". When it's filled, the captain can tell that you're available."
+                ". A captain may be able to tell from the gaps whether you're available."
               }
             </small>
           </div>
