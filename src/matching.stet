@@ -1,6 +1,7 @@
 // Matches people to seats. Seats and people are known only by their positions in two lists:
 // `places` says how many people each seat takes, and `people` says what each is qualified for.
 part matching_proof
+part spare_proof
 
 // The seats that one person is qualified for.
 pub type Skills = List<Int>
@@ -30,6 +31,26 @@ pub spec fn is_crew(places: [Size], people: [Skills], seating: [Int?]) -> Bool {
 }
 
 pub spec fn seated(seating: [Int?]) -> Int { seating.count(place => place is not none) }
+
+pub spec fn is_best(places: [Size], people: [Skills], seating: [Int?]) -> Bool {
+  is_seating(places, people, seating) and every other: List<Int?> {
+    if is_seating(places, people, other) { seated(other) <= seated(seating) }
+  }
+}
+
+// Just as many places can be filled without this person. Someone who isn't spare is needed.
+pub spec fn is_spare(places: [Size], people: [Skills], person: Int) -> Bool {
+  any seating: List<Int?> {
+    is_best(places, people, seating) and 0 <= person < seating.size and seating[person] is none
+  }
+}
+
+// Someone is qualified for the seat, and all of those who are qualified are needed.
+pub spec fn has_nobody_to_spare(places: [Size], people: [Skills], seat: Int) -> Bool {
+  people.any(skills => skills.has(seat)) and every person in 0..people.size {
+    if people[person].has(seat) { not is_spare(places, people, person) }
+  }
+}
 
 // ## The search
 
@@ -68,20 +89,34 @@ pub fn empty_places(places: [Size], people: [Skills]) -> List<Size> {
   empty
 }
 
-// For each seat, whether someone is qualified for it, and all of those who are qualified are
-// needed. A person is needed if one more place would stay empty without them, however the rest were
-// seated.
+// Whether each seat has nobody to spare.
 pub fn nobody_to_spare(places: [Size], people: [Skills]) -> List<Bool> {
-  seating = best_seating(places, people)
-  List.filled_by(places.size, seat => {
-    people.any(skills => skills.has(seat)) and not has_one_to_spare(people, seating, seat)
-  })
+  claim result.size == places.size
+  claim every seat in 0..places.size { result[seat] == has_nobody_to_spare(places, people, seat) }
+
+  best = best_seating(places, people)
+  var found = List<Bool>()
+  for seat in 0..places.size {
+    invariant found.size == seat
+    invariant every done in 0..seat { found[done] == has_nobody_to_spare(places, people, done) }
+
+    has_spare = has_one_to_spare(people, best, seat)
+    proof spare_if_one_more_fits(places, people, best, seat)
+    proof needed_if_stuck(places, people, best, seat)
+    found.push(people.any(skills => skills.has(seat)) and not has_spare)
+  }
+
+  found
 }
 
-// Someone is spare if the seat could be given one more person, with no other seat losing any.
-fn has_one_to_spare(people: [Skills], best: [Int?], seat: Int) -> Bool {
-  var seating: List<Int?> = best, tried = List.filled(people.size, false)
-  add_one(people, seat, edit seating, edit tried)
+// Whether `seat` could be given one more person, with no other seat losing any.
+fn has_one_to_spare(people: [Skills], seating: [Int?], seat: Int) -> Bool {
+  proved require are_qualified(people, seating)
+  claim terminates
+  claim if result { one_more_fits(people, seating, seat) } else { is_stuck(people, seating, seat) }
+
+  var moved: List<Int?> = seating, tried = List.filled(people.size, false)
+  add_one(people, seat, edit moved, edit tried)
 }
 
 // Fills the places in order. Once a place can't be filled, those who were tried for it are `stuck`
