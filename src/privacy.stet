@@ -1,6 +1,7 @@
 // What lets a member judge how private their marks really are.
 import server/backend { User }
 import server/members { Member }
+import server/private_rows
 import ./account { name_of }
 import ./cover { skills_of }
 import ./roles
@@ -17,6 +18,8 @@ pub data LogPage { changes: List<LoggedChange>, next: Text? }
 const page_size = 20
 
 export query my_seats(user: User) -> List<MySeat> {
+  claim never uses private_rows.read_as
+
   stand_ins = database.members().list().items.filter(can_hide_others).map(member => member.id)
   seats_of(database.state().truck, user.id, stand_ins)
 }

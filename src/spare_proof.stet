@@ -104,3 +104,90 @@ proof fn best_seats_the_stuck(
   prove seated(mixed) <= seated(best)
   count_by_position(best.with_item_at(person, ours[person]), mixed, place => place is not none)
 }
+
+// ## Whoever is in every crew has a seat with nobody to spare, in any group that they're part of
+
+// `group` is `people`, except that those who are left out have no skills.
+pub spec fn is_group_of(people: [Skills], group: [Skills]) -> Bool {
+  group.size == people.size and every person in 0..people.size {
+    group[person] == people[person] or group[person].is_empty()
+  }
+}
+
+pub proof fn in_every_crew_is_needed(
+  places: [Size],
+  people: [Skills],
+  group: [Skills],
+  crew: [Int?],
+  person: Int,
+) {
+  require is_group_of(people, group)
+    and 0 <= person < people.size
+    and group[person] == people[person]
+  require is_crew(places, people, crew)
+  require every other: List<Int?> {
+    if is_crew(places, people, other) { other[person] is not none }
+  }
+
+  require crew[person] is not none
+  claim crew[person] is some(seat) and has_nobody_to_spare(places, group, seat)
+
+  if crew[person] is some(seat) {
+    in_every_crew_is_stuck(places, people, crew, person, seat)
+    ours = range_list(0, people.size).map(at => if group[at].is_empty() { none } else { crew[at] })
+    prove every at in 0..places.size { ours.count_of(some(at)) <= places[at] } by {
+      count_by_position(ours, crew, place => place == some(at))
+    }
+
+    prove every stuck: List<Bool> {
+      if has_only(people, seat, stuck) and are_stuck(people, crew, stuck) {
+        is_stuck(group, ours, seat)
+      }
+    } by {
+      if has_only(people, seat, stuck) and are_stuck(people, crew, stuck) {
+        within = range_list(0, people.size).map(at => stuck[at] and not group[at].is_empty())
+        prove has_only(group, seat, within) and are_stuck(group, ours, within)
+      }
+    }
+
+    needed_if_stuck(places, group, ours, seat)
+  }
+}
+
+// The search can't fill their place from the others, and those whom it tries are stuck with them.
+proof fn in_every_crew_is_stuck(
+  places: [Size],
+  people: [Skills],
+  crew: [Int?],
+  person: Int,
+  seat: Int,
+) {
+  require is_crew(places, people, crew) and 0 <= person < people.size and crew[person] == some(seat)
+  require every other: List<Int?> {
+    if is_crew(places, people, other) { other[person] is not none }
+  }
+
+  claim is_stuck(people, crew, seat)
+
+  others = people.with_item_at(person, [])
+  rest = crew.with_item_at(person, none)
+  prove every more: List<Int?> { not has_one_more(others, rest, seat, more) } by {
+    if has_one_more(others, rest, seat, more) {
+      prove every at: Int { more.count_of(some(at)) == crew.count_of(some(at)) }
+      prove is_crew(places, people, more)
+    }
+  }
+
+  prove not has_one_to_spare(others, rest, seat)
+  prove is_stuck(others, rest, seat)
+  prove every stuck: List<Bool> {
+    if has_only(others, seat, stuck) and are_stuck(others, rest, stuck) {
+      is_stuck(people, crew, seat)
+    }
+  } by {
+    if has_only(others, seat, stuck) and are_stuck(others, rest, stuck) {
+      with_them = stuck.with_item_at(person, true)
+      prove has_only(people, seat, with_them) and are_stuck(people, crew, with_them)
+    }
+  }
+}

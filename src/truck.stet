@@ -3,6 +3,7 @@
 import calls { Edit, Seen }
 import unicode
 import server/backend { Staff, Tx }
+import server/private_rows
 import ./account { name_of }
 import ./seats { Places, Seat, SeatName, max_seats, qualified_people }
 import ./state { State }
@@ -18,6 +19,8 @@ export query list(_: Staff, db: State) -> List<ListedSeat> { db.truck.map(listed
 // The ids of the seats that have nobody to spare. That isn't part of a ListedSeat, since a change
 // to one seat would then stop a captain from removing another.
 export query with_nobody_to_spare(_: Staff, db: State) -> List<Text> {
+  claim never uses private_rows.read_as
+
   has_nobody_to_spare = nobody_to_spare(db.truck, qualified_people(db.truck))
   List
     .filled_by(db.truck.size, at => at)

@@ -15,7 +15,38 @@ pub spec fn is_in_every_crew(seats: [Seat], member_id: Str) -> Bool {
 
 // For each seat, whether it has nobody to spare in this group.
 pub fn nobody_to_spare(seats: [Seat], group: [Text]) -> List<Bool> {
+  claim result.size == seats.size
+  claim every id in group {
+    if is_in_every_crew(seats, id) {
+      any at in 0..seats.size { seats[at].qualified.has(id) and result[at] }
+    }
+  }
+
   places = seats.map(seat => Size(seat.places))
-  people = qualified_people(seats).map(id => if group.has(id) { skills_of(seats, id) } else { [] })
+  everyone = qualified_people(seats)
+  people = everyone.map(id => if group.has(id) { skills_of(seats, id) } else { [] })
+  prove every id in group {
+    every crew: List<Int?> {
+      every person in 0..people.size {
+        if is_in_every_crew(seats, id)
+            and is_full_crew(seats, everyone, crew)
+            and everyone[person] == id {
+          crew[person] is some(at) and matching.has_nobody_to_spare(places, people, at)
+        }
+      }
+    }
+  } by {
+    if is_in_every_crew(seats, id)
+        and is_full_crew(seats, everyone, crew)
+        and everyone[person] == id {
+      all_skills = everyone.map(other => skills_of(seats, other))
+      prove every other: List<Int?> {
+        matching.is_crew(places, all_skills, other) == is_full_crew(seats, everyone, other)
+      }
+
+      matching.in_every_crew_is_needed(places, all_skills, people, crew, person)
+    }
+  }
+
   matching.nobody_to_spare(places, people)
 }
