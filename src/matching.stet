@@ -98,7 +98,6 @@ pub fn nobody_to_spare(places: [Size], people: [Skills]) -> List<Bool> {
   var found = List<Bool>()
   for seat in 0..places.size {
     invariant found.size == seat
-    invariant every done in 0..seat { found[done] == has_nobody_to_spare(places, people, done) }
 
     has_spare = has_one_to_spare(people, best, seat)
     proof spare_if_one_more_fits(places, people, best, seat)

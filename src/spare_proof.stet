@@ -1,4 +1,5 @@
-// Why trying to add one person to a seat tells whether it has anyone to spare. None of this is run.
+// Why trying to add one person to a seat tells whether it has anyone to spare, and why that finds
+// everyone whom a crew can't do without. None of this is ever run.
 part of matching
 
 // `more` has one more person in `seat` than `seating` has, and just as many in every other.
@@ -33,7 +34,6 @@ proof fn spare_if_one_more_fits(places: [Size], people: [Skills], best: [Int?], 
       prove more.count_of(some(seat)) > 0
       if more.find(some(seat)) is some(person) {
         rest = more.with_item_at(person, none)
-        prove every other: Int { rest.count_of(some(other)) == best.count_of(some(other)) }
         same_counts_are_as_good(places, people, best, rest)
         prove is_spare(places, people, person)
       }
@@ -93,6 +93,7 @@ proof fn best_seats_the_stuck(
 
   mixed = range_list(0, people.size).map(at => if group[at] { ours[at] } else { best[at] })
   prove every seat in 0..places.size { mixed.count_of(some(seat)) <= places[seat] } by {
+    // Only the stuck can take a seat of theirs, and they take no other.
     if has_only(people, seat, group) {
       count_by_position(mixed, ours, place => place == some(seat))
     } else {
@@ -100,8 +101,9 @@ proof fn best_seats_the_stuck(
     }
   }
 
-  prove is_seating(places, people, mixed)
   prove seated(mixed) <= seated(best)
+
+  // But `mixed` seats everyone whom `best` does, and this person too.
   count_by_position(best.with_item_at(person, ours[person]), mixed, place => place is not none)
 }
 

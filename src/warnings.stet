@@ -13,7 +13,7 @@ pub spec fn is_in_every_crew(seats: [Seat], member_id: Str) -> Bool {
   }
 }
 
-// For each seat, whether it has nobody to spare in this group.
+// For each seat, whether it has nobody to spare in this group. Anyone else counts as unqualified.
 pub fn nobody_to_spare(seats: [Seat], group: [Text]) -> List<Bool> {
   claim result.size == seats.size
   claim every id in group {
@@ -25,6 +25,8 @@ pub fn nobody_to_spare(seats: [Seat], group: [Text]) -> List<Bool> {
   places = seats.map(seat => Size(seat.places))
   everyone = qualified_people(seats)
   people = everyone.map(id => if group.has(id) { skills_of(seats, id) } else { [] })
+
+  // Whoever is in every crew has nobody to spare in the seat that any one crew gives them.
   prove every id in group {
     every crew: List<Int?> {
       every person in 0..people.size {
@@ -40,10 +42,6 @@ pub fn nobody_to_spare(seats: [Seat], group: [Text]) -> List<Bool> {
         and is_full_crew(seats, everyone, crew)
         and everyone[person] == id {
       all_skills = everyone.map(other => skills_of(seats, other))
-      prove every other: List<Int?> {
-        matching.is_crew(places, all_skills, other) == is_full_crew(seats, everyone, other)
-      }
-
       matching.in_every_crew_is_needed(places, all_skills, people, crew, person)
     }
   }
