@@ -102,6 +102,21 @@ def check(captain):
     shifts = captain.call("board/week", wanted=mondays[0])["shifts"]
     assert [shift["standing"] for shift in shifts] == ["covered"] + ["short"] * 13
 
+    # Once the spare members are captains, the rest make up just one crew.
+    spare = MEMBERS - SEATS * PLACES
+    last_ids = [person["id"] for person in captain.call("people/list")][-spare:]
+    for member_id in last_ids:
+        assert not any(seat["gives_me_away"] for seat in members[0].timed("privacy/my_seats"))
+        captain.call("people/set_role", id=member_id, role="captain")
+    assert [seat["gives_me_away"] for seat in members[0].timed("privacy/my_seats")] == [True] * SEATS
+
+    # The Truck screen counts captains, until they leave.
+    for member_id in last_ids:
+        captain.call("people/remove", id=member_id)
+    assert captain.timed("truck/with_nobody_to_spare") == []
+    captain.call("people/remove", id=captain.call("people/list")[1]["id"])
+    assert len(captain.timed("truck/with_nobody_to_spare")) == SEATS
+
 
 def main():
     settings = {
