@@ -15,13 +15,16 @@ Open http://127.0.0.1:8080 and sign in with those. Under Brigade, choose the tim
 - The matching leaves as few places empty as any way of seating those people could.
 - A request in someone's inbox is always for a shift that they marked "in a pinch" and haven't replied to. So it's never for one that they marked impossible.
 - If someone who isn't counted for a shift declines it, or marks it "in a pinch" or "impossible", every shift's cover stays the same. The board and other people's requests are drawn from that cover.
+- If a full crew is possible, but not without a certain member, one of that member's seats has a warning, whoever is left out of their group.
+- For any group of people, the matching says that a seat has nobody to spare exactly when someone is qualified for it, and fewer places could be filled without any one of those who are.
 - No mutation or job can write someone else's answer, or an answer for a shift that's over.
 - Only a captain can change the truck or the settings. Every change to the truck adds a line to the log, and no line is ever edited or removed.
 
-The compiler also checks that only three things open a saved answer: a member's own view of it, the cover, and the job that mails reminders. That doesn't stop code from comparing an answer with a guess, as one of the rules does, so the tests below look for leaks too.
+The compiler also checks that only three things open a saved answer: a member's own view of it, the cover, and the job that mails reminders. And it checks that working out a warning opens none. That doesn't stop code from comparing an answer with a guess, as one of the rules does, so the tests below look for leaks too.
 
 ## What's only tested
 - Which seats the board names as empty, and that a member is asked whenever they would fill one more. Both are also tried on generated brigades.
+- Who counts as a stand-in on each screen, that a warning is put on the right seats and no others, and that marks don't change it. src/warnings.tests compares both screens' warnings with a slow model, on generated brigades.
 - That no route's reply tells a refusal, "impossible" or "in a pinch" from a blank, or an acceptance from "free". src/privacy.tests plays scenes with and without each secret, and compares what the captain is sent.
 - That only a shift marked "in a pinch" can be accepted, and that someone who has left is qualified for nothing. The server also checks those two on every change.
 - Which shift it is now, what the log's lines say, who may see the board, deleting old answers, mail, accounts, and everything on the page.
@@ -36,7 +39,7 @@ Whoever runs the server can read the answers in its files and backups, even for 
 
 ## Finding your way
 - src/state.stet has the saved data and its rules, and src/access.stet says who may read an answer.
-- src/matching.stet seats people, src/cover.stet turns that into a shift's cover, and src/requests.stet asks those who could help.
+- src/matching.stet seats people, src/cover.stet turns that into a shift's cover, and src/requests.stet asks those who could help. src/warnings.stet finds the seats with nobody to spare.
 - site/src/ has a file for each screen, and share/shifts.stet has the calendar that both sides use.
 
 The page uses Stet's look, data_table, sortable, dialog, menus, toasts, combobox, avatar and icons. The two week grids aren't data tables, since they're calendars that are never sorted and have their own layout on a phone. The weeks are links and not tabs, so that each has an address. Qualifications are ticks and not a MultiSelect, so that a captain sees everyone's at once. The log has exact times and not relative_time, since it's evidence.
