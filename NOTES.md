@@ -55,6 +55,9 @@ Time:
 - The board says nothing of shifts that are over, and a truck with no seats covers nothing.
 - A truck has up to 12 seats with different names, and each has 1 to 8 places.
 - A change to the truck takes effect at once, and needs no second person.
+- A line of the log keeps the name that its captain had then. If they've since changed it, a note
+  below the line gives the new one. A line from before names were saved keeps the name that it
+  showed when the server was upgraded.
 - Someone who is removed loses their seats, and doesn't get them back if they return.
 - Any captain can demote or remove another, but not themselves.
 - Each day, the answers from before last week are deleted.

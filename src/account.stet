@@ -8,14 +8,12 @@ import ./state { database, State }
 pub type UserName = state.UserName
 pub data Me { name: UserName, role: Role }
 
-pub fn name_of(db: State, user_id: Str) -> UserName { db.names.get(user_id) else "Someone" }
-
 export query me(user: User, db: State) -> Me {
-  Me { name: name_of(db, user.id), role: roles.with_rank(user.role) }
+  Me { name: db.name_of(user.id), role: roles.with_rank(user.role) }
 }
 
 export mutation rename(edit db: State, edit tx: Tx, change: Edit<UserName>) -> UserName {
-  name = change.over(name_of(db, tx.user_id))
+  name = change.over(db.name_of(tx.user_id))
   db.names.put(tx.user_id, name)
   name
 }

@@ -2,7 +2,6 @@
 import server/backend { User }
 import server/members { Member }
 import server/private_rows
-import ./account { name_of }
 import ./cover { skills_of }
 import ./roles
 import ./seats { Seat }
@@ -10,7 +9,10 @@ import ./state { database, State }
 import ./warnings { is_in_every_crew, nobody_to_spare }
 
 pub data MySeat { key name: Text, others: Int, gives_me_away: Bool }
-pub data LoggedChange { key number: Int, at: Moment, text: Text }
+
+// `new_name` is what the line's captain is called now, if that isn't the name in its text. Without
+// it, a captain could borrow someone's name for one change.
+pub data LoggedChange { key number: Int, at: Moment, text: Text, new_name: Text? }
 
 // `next` is what to pass as `before` for the following page, if there is one.
 pub data LogPage { changes: List<LoggedChange>, next: Text? }
@@ -42,11 +44,28 @@ fn seats_of(truck: [Seat], member_id: Text, stand_ins: List<Text>) -> List<MySea
 
 // The captains' changes to the truck, newest first.
 export query log(_: User, db: State, before: Text?) -> LogPage {
-  page = db.log.all().reversed().page(before else "", page_size, (number, entry) => LoggedChange {
-    number,
-    at: entry.at,
-    text: "{name_of(db, entry.captain_id)} {entry.change}.",
+  // A line is made of two rows that `State.rules` never lets anyone change, and of nothing else.
+  claim if succeeds {
+    every change in result.changes {
+      db.log.row(change.number) is some(entry)
+        and db.signatures.row(change.number) is some(name)
+        and change.at == entry.at
+        and change.text == "{name} {entry.change}."
+    }
+  }
+
+  page =
+    db.log.all().reversed().page(before else "", page_size, (number, entry) => (number, copy entry))
+  changes = page.items.map(((number, entry)) => {
+    name = db.signatures.get(number) else panic("main signs any line that has no name")
+    name_now = db.name_of(entry.captain_id)
+    LoggedChange {
+      number,
+      at: entry.at,
+      text: "{name} {entry.change}.",
+      new_name: if name_now == name { none } else { name_now },
+    }
   })
 
-  LogPage { changes: page.items, next: page.next }
+  LogPage { changes, next: page.next }
 }

@@ -1,13 +1,15 @@
+import calls { Edit }
 import test_tabs { css }
 import server/scenarios { Reply, TestClient, anonymous }
 import server/two_worlds
 import ../share/shifts { night_of }
+import ./account { as_captain }
 import ./answers { Mark }
 import ./board { all_mark, station }
 import ./main { play }
 import ./people { id_of, invited }
 import ./requests
-import ./truck { Qualification, qualify, seat_named }
+import ./truck { Qualification, SeatDetails, qualify, seat_named }
 import ./marks
 
 with scenarios
@@ -116,5 +118,20 @@ test "a flood of changes doesn't push an old one out of reach" with test_tabs {
       == "Captain put the seats in the order Crew leader, Firefighter, Driver."
     tab.click("Older changes")
     expect tab.texts(css(".log div")) == ["Captain added the seat Driver (1 place)."]
+  })
+}
+
+test "a captain's new name doesn't rewrite their lines, or hide who wrote them" with test_tabs {
+  play(() => {
+    (captain, (ann, _)) = (as_captain(), invited("ann"))
+    captain.send(Server.truck.add_seat(SeatDetails { name: "Driver" }))
+    _ = captain.send(Server.account.rename(Edit.of("Captain", "ann")))
+    captain.send(Server.truck.add_seat(SeatDetails { name: "Medic" }))
+    _ = captain.send(Server.account.rename(Edit.of("ann", "Captain")))
+    tab = ann.open_tab("/privacy")
+    expect tab.texts(css(".log .renamed")) == ["This captain is now called Captain."]
+    expect tab.has_text(css(".log li:first-child"), "ann added the seat Medic (1 place).")
+    expect ann.send(Server.privacy.log(none)).changes.map(it => it.text)
+      == ["ann added the seat Medic (1 place).", "Captain added the seat Driver (1 place)."]
   })
 }

@@ -39,6 +39,10 @@ pub type State {
 
   pub truck: List<Seat> = [],                           // in the order that they're filled
   pub log: store.Table<Int, LogEntry> = store.Table(),  // numbered from 0
+
+  // For each line of the log, the name that its captain had. That isn't in the LogEntry, so that
+  // the lines from before names were saved can be given one without being edited.
+  pub signatures: store.Table<Int, UserName> = store.Table(),
 }
 
 pub State is store.Tables
@@ -62,7 +66,7 @@ pub State is saved_state.Stored {
   // This runs after every change, whichever mutation, job or sign-up made it. If a rule is broken,
   // nothing is saved. state.tests breaks each on purpose.
   fn rules(before: State, after: State, edit tx: saved_state.Tx) {
-    State { brigade, names, answers, wants_reminders, truck, log } = after
+    State { brigade, names, answers, wants_reminders, truck, log, signatures } = after
     is_captain = tx.role >= Role.captain.rank()
 
     only_own_name = names.all_changes(before.names, (member_id, _, _) => member_id == tx.user_id)
@@ -80,6 +84,7 @@ pub State is saved_state.Stored {
 
     answer_rules(before, answers, edit tx)
     truck_rules(before, truck, log, edit tx)
+    signature_rules(before, log, signatures, edit tx)
   }
 }
 
@@ -137,6 +142,24 @@ fn truck_rules(
   tx.guard_rule("nobody who has left is qualified for a seat", are_members)
 }
 
+fn signature_rules(
+  before: State,
+  log: store.Table<Int, LogEntry>,
+  signatures: store.Table<Int, UserName>,
+  edit tx: saved_state.Tx,
+) {
+  are_signed = log.all_changes(before.log, (number, _, _) => signatures.has(number))
+  kept_signed = tx.keeps_rule("every new line of the log is signed", are_signed)
+  proved require kept_signed
+
+  are_true = signatures.all_changes(before.signatures, (number, old_name, name) => {
+    old_name is none and log.get(number) is some(entry) and name == before.name_of(entry.captain_id)
+  })
+
+  kept_true = tx.keeps_rule("a line is signed once, with the name of its captain", are_true)
+  proved require kept_true
+}
+
 pub fn Brigade.local_time(self, now: Moment) -> zone.LocalTime {
   clocks = tzdata.load(@zone else "UTC") else panic("a zone is checked before it's saved")
   clocks.to_local(now)
@@ -162,5 +185,18 @@ pub fn State.save_answer(edit self, tx: saved_state.Tx, shift: Shift, answer: An
 }
 
 pub fn State.write_log(edit self, tx: saved_state.Tx, change: Str) {
-  @log.insert(@log.size(), LogEntry { at: tx.now, captain_id: tx.user_id, change })
+  number = @log.size()
+  @log.insert(number, LogEntry { at: tx.now, captain_id: tx.user_id, change })
+  @signatures.insert(number, @name_of(tx.user_id))
 }
+
+// Earlier releases saved no names in the log, so their lines keep the names that they show today.
+pub fn State.sign_old_lines(edit self) {
+  for number in @log.all().keys() {
+    if not @signatures.has(number) and @log.get(number) is some(entry) {
+      @signatures.insert(number, @name_of(entry.captain_id))
+    }
+  }
+}
+
+pub fn State.name_of(self, user_id: Str) -> UserName { @names.get(user_id) else "Someone" }

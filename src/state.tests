@@ -74,6 +74,10 @@ fn put_entry(edit current: State, number: Int, captain_id: Str) {
     captain_id,
     change: "added seat {number}",
   })
+
+  if not current.signatures.has(number) {
+    current.signatures.put(number, current.name_of(captain_id))
+  }
 }
 
 test "only a captain can change the truck" {
@@ -94,6 +98,35 @@ test "the log is only added to, in one's own name" {
   expect not is_allowed("cy", rank, current => put_entry(edit current, 1, "di"))
   expect not is_allowed("cy", rank, current => put_entry(edit current, 0, "cy"))
   expect not is_allowed("di", rank, current => current.log.remove(0))
+}
+
+test "every new line of the log is signed" {
+  expect not is_allowed("cy", Role.captain.rank(), current => {
+    put_entry(edit current, 1, "cy")
+    current.signatures.remove(1)
+  })
+}
+
+test "a line is signed once, with the name of its captain" {
+  rank = Role.captain.rank()
+  expect not is_allowed("di", rank, current => current.signatures.put(each(0, 1), "Cy"))
+  expect not is_allowed("di", rank, current => current.signatures.remove(0))
+  expect not is_allowed("cy", rank, current => {
+    put_entry(edit current, 1, "cy")
+    current.signatures.put(1, "Di")
+  })
+}
+
+test "an earlier release's line keeps the name that it showed before the upgrade" {
+  var before = State {}, tx = saved_state.fake_tx("", Moment.epoch())
+  before.names.put("di", "Di")
+  for number in [0, 1] { put_entry(edit before, number, "di") }
+  before.signatures.remove(0)
+  before.names.put("di", "Diana")
+  var after = copy before
+  after.sign_old_lines()
+  saved_state.run_rules(before, after, edit tx)
+  expect tx.broken_rule is none and after.signatures.all().values() == ["Diana", "Di"]
 }
 
 test "nobody who has left is qualified for a seat" {

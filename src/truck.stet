@@ -4,7 +4,6 @@ import calls { Edit, Seen }
 import unicode
 import server/backend { Staff, Tx }
 import server/private_rows
-import ./account { name_of }
 import ./seats { Places, Seat, SeatName, max_seats, qualified_people }
 import ./state { State }
 import ./warnings { nobody_to_spare }
@@ -93,7 +92,7 @@ export mutation set_qualified(
   }
 
   db.truck[at].qualified.push(member_id)
-  db.write_log(tx, "qualified {name_of(db, member_id)} as {db.truck[at].name}")
+  db.write_log(tx, "qualified {db.name_of(member_id)} as {db.truck[at].name}")
 }
 
 // For someone who is leaving, so that their marks no longer count.
@@ -108,7 +107,7 @@ pub fn take_off_every_seat(edit db: State, tx: Tx, member_id: Str) {
 
 fn disqualify(edit db: State, tx: Tx, at: Int, member_id: Str) {
   db.truck[at].qualified.retain(id => id != member_id)
-  db.write_log(tx, "took {name_of(db, member_id)} off the {db.truck[at].name} seat")
+  db.write_log(tx, "took {db.name_of(member_id)} off the {db.truck[at].name} seat")
 }
 
 fn append_seat(edit db: State, edit tx: Tx, typed: SeatDetails) {

@@ -81,7 +81,15 @@ view ChangeLog(log: LogPage, is_newest: Bool) {
     if log.changes.is_empty() { <p class="muted">"Nothing has been changed yet."</p> }
     <ul class="list log">
       for change in log.changes {
-        <li><div>{change.text}</div><small class="muted">{locale.date_time(change.at)}</small></li>
+        <li>
+          <div>
+            {change.text}
+            if change.new_name is some(name) {
+              <small class="renamed">"This captain is now called {name}."</small>
+            }
+          </div>
+          <small class="muted">{locale.date_time(change.at)}</small>
+        </li>
       }
     </ul>
     <nav class="row" aria-label="Pages of the log">
