@@ -1,6 +1,5 @@
-// Who may see what. Only these functions open a saved answer, and main.stet limits who calls them.
+// Who may see what. main.stet makes these functions a route's only way to read an answer.
 import server/backend { User }
-import server/private_rows { Private }
 import ../share/shifts { Shift }
 import ./answers { Answer }
 import ./cover { Cover, cover_by, is_full_crew }
@@ -9,18 +8,9 @@ import ./state { State }
 
 // What `user` has said about a shift, or none if they haven't marked it.
 pub fn own_answer(db: State, user: User, shift: Shift) -> Answer? {
-  spec saved = db.answers.row((shift.number(), user.id))
-  claim every answer: Answer {
-    (result == some(answer)) == (saved == some(Private(user.id, answer)))
-  }
+  claim result == db.answer_of(user.id, shift)
 
-  answer_of(db, user.id, shift)
-}
-
-// Anyone's answer. The claim in main.stet stops a query or a mutation from calling this.
-pub fn answer_of(db: State, member_id: Str, shift: Shift) -> Answer? {
-  stored = try db.answers.get((shift.number(), member_id))
-  stored.read(private_rows.read_as(member_id))
+  db.answer_of(user.id, shift)
 }
 
 // How a shift stands. This reads everyone's answers, but tells them apart only as available or not.
@@ -46,12 +36,9 @@ fn available(db: State, shift: Shift) -> List<Text> {
 }
 
 fn is_available(db: State, shift: Shift, member_id: Str) -> Bool {
-  spec saved = db.answers.row((shift.number(), member_id))
-  claim result
-    == (saved == some(Private(member_id, Answer.free))
-      or saved == some(Private(member_id, Answer.accepted)))
+  claim result == (db.answer_of(member_id, shift) is some(:free | :accepted))
 
-  answer_of(db, member_id, shift)?.is_available else false
+  db.answer_of(member_id, shift)?.is_available else false
 }
 
 // Nothing calls this. It proves that a shift's cover stays the same when someone who isn't counted
@@ -67,7 +54,7 @@ pub fn hides_refusals(
 
   if answer.is_available or is_available(db, marked, member_id) { return true }
   before = cover(db, asked)
-  db.answers.put((marked.number(), member_id), Private(member_id, answer))
+  db.put_answer(member_id, marked, answer)
   prove every id: Text {
     is_available(db, asked, id) == is_available(old db, asked, id)
   }

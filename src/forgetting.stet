@@ -1,11 +1,8 @@
 // Deletes old answers, so that no record builds up of who said no.
 import server/backend { Tx }
 import server/jobs
-import ../share/shifts { oldest_kept }
 import ./state { database, State }
 
 pub fn keep_forgetting() { jobs.every(database, "forget", 24h, forget_old_answers) }
 
-fn forget_old_answers(edit db: State, edit tx: Tx) {
-  _ = db.answers.remove_range(:before(oldest_kept(db.brigade.current_shift(tx.now))))
-}
+fn forget_old_answers(edit db: State, edit tx: Tx) { db.forget_old_answers(tx.now) }

@@ -1,20 +1,17 @@
-import server/private_rows { Private }
 import server/saved_state
 import server/scenarios { wait }
 import ../share/shifts { day_of, march, night_of }
 import ./account { joined }
-import ./answers { Answer }
 import ./main { play }
 import ./marks { mark_of }
+import ./state { empty_state }
 
 test "answers from before last week are deleted" {
-  var db = State {}, tx = saved_state.fake_tx("", march(17).start_of_day())
-  for shift in [night_of(7), day_of(8), day_of(20)] {
-    db.answers.put((shift.number(), "ann"), Private("ann", Answer.declined))
-  }
-
+  var db = empty_state(), tx = saved_state.fake_tx("", march(17).start_of_day())
+  shifts = [night_of(7), day_of(8), day_of(20)]
+  for shift in shifts { db.put_answer("ann", shift, :declined) }
   forget_old_answers(edit db, edit tx)
-  expect db.answers.all().keys().map(key => key.0) == [day_of(8).number(), day_of(20).number()]
+  expect shifts.filter(shift => db.answer_of("ann", shift) is not none) == [day_of(8), day_of(20)]
 }
 
 test "last week's marks can still be copied at the end of this one" with scenarios {

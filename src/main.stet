@@ -19,9 +19,9 @@ import ./reminders
 import ./routes
 import ./state { database }
 
-// Only these can open a saved answer, however the program grows. Any code can still compare one
-// with a guess, so privacy.tests looks for leaks too.
+// Only these can read a saved answer, however the program grows, since the table is private.
 claim never uses private_rows.read_as except [access.own_answer, access.cover, reminders.add_jobs]
+claim never uses state.State.put_answer except [state.State.save_answer]
 
 fn main() {
   system.private_file_modes()  // so that this machine's other users can't read what it saves

@@ -33,27 +33,14 @@ export mutation set_the_rest(user: User, edit db: State, edit tx: Tx, monday: Da
   current = db.brigade.current_shift(tx.now)
   check_week_open(monday, current)
   blanks = blank_shifts(db, user, monday, current)
-  save_all(edit db, tx, blanks.map(shift => (shift, mark)))
+  db.save_marks(tx, blanks.map(shift => (shift, mark)))
 }
 
 export mutation copy_last_week(user: User, edit db: State, edit tx: Tx, monday: Date) {
   current = db.brigade.current_shift(tx.now)
   check_week_open(monday, current)
   copies = last_weeks_marks(db, user, monday, current)
-  save_all(edit db, tx, copies)
-}
-
-fn save_all(edit db: State, tx: Tx, marks: [(Shift, Mark)]) {
-  for (shift, mark) in marks {
-    invariant db.brigade == old db.brigade
-    invariant every key: (Int, Text) {
-      if key.0 < db.brigade.current_shift(tx.now).number() {
-        db.answers.row(key) == (old db.answers).row(key)
-      }
-    }
-
-    db.save_answer(tx, shift, after_marking(none, mark))
-  }
+  db.save_marks(tx, copies)
 }
 
 // Each blank shift of a week, with the mark that `user` gave it the week before.

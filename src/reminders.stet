@@ -6,7 +6,6 @@ import server/backend { Tx, User }
 import server/jobs
 import server/mail
 import ../share/shifts { open_shifts }
-import ./access
 import ./mail_settings
 import ./requests { request_for }
 import ./state { database, State }
@@ -48,7 +47,7 @@ fn is_due(db: State, member_id: Str, now: Moment) -> Bool {
   current = db.brigade.current_shift(now)
   open_shifts(current).any(shift => {
     shift.number() <= current.number() + shifts_ahead
-      and request_for(db, member_id, shift, access.answer_of(db, member_id, shift)) is not none
+      and request_for(db, member_id, shift, db.answer_of(member_id, shift)) is not none
   })
 }
 

@@ -1,14 +1,17 @@
 // What the server saves, and the rules that it follows. Rows are held in memory, and each change is
 // synced to a log on disk before the reply is sent.
+part saved_answers
+
 import calls
 import tzdata
 import zone
 import server/members
+import server/private_rows
 import server/private_rows { Private }
 import server/saved_state
 import server/store
 import ../share/shifts { Shift, oldest_kept, shift_at }
-import ./answers { Answer }
+import ./answers { Answer, Mark, after_marking }
 import ./roles { Role }
 import ./seats { Seat }
 
@@ -25,8 +28,8 @@ pub data Brigade { name: BrigadeName = "Honest Brigade", zone: Text? = none }
 // `change` follows the captain's name, as in "qualified Ann as Driver".
 pub data LogEntry { at: Moment, captain_id: Text, change: Text }
 
-// By the shift's number and the member's id. Only access.stet can look inside these.
-pub type Answers = store.Table<(Int, Text), Private<Answer>>
+// By the shift's number and the member's id.
+type Answers = store.Table<(Int, Text), Private<Answer>>
 
 pub type State {
   pub brigade: Brigade = Brigade {},
@@ -34,7 +37,9 @@ pub type State {
   // By user id. Show these to others, and not email addresses.
   pub names: store.Table<Text, UserName> = store.Table(),
 
-  pub answers: Answers = store.Table(),
+  // This isn't pub, so no route can count the answers, or compare one with a guess.
+  answers: Answers = store.Table(),
+
   pub wants_reminders: store.Table<Text, Bool> = store.Table(),  // by member id, and always true
 
   pub truck: List<Seat> = [],                           // in the order that they're filled
@@ -176,12 +181,6 @@ pub fn Brigade.check_open(self, shift: Shift, now: Moment) {
   if shift.is_too_far_ahead(current) {
     fail calls.invalid("That's too far ahead. You can mark this week and the next three.")
   }
-}
-
-// Saves an answer for whoever is making the change.
-pub fn State.save_answer(edit self, tx: saved_state.Tx, shift: Shift, answer: Answer) {
-  @brigade.check_open(shift, tx.now)
-  @answers.put((shift.number(), tx.user_id), Private(tx.user_id, answer))
 }
 
 pub fn State.write_log(edit self, tx: saved_state.Tx, change: Str) {

@@ -2,6 +2,9 @@
 // would notice if a rule were weakened or removed.
 import ../share/shifts { day_of, march, night_of }
 
+// Only this module can build a State.
+pub fn empty_state() -> State { State {} }
+
 // Returns whether the rules let `user_id` make this edit on Tuesday night. Ann could do Tuesday in
 // a pinch but not Wednesday night, and Di has written in the log.
 fn is_allowed(user_id: Str, role: Int = 0, make_edit: fn(edit State)) -> Bool {

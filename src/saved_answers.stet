@@ -1,0 +1,40 @@
+// The only ways to the table of answers. main.stet limits who may use `answer_of` and `put_answer`,
+// and the others give nothing back, so don't add one that does.
+part of state
+
+pub fn State.answer_of(self, member_id: Str, shift: Shift) -> Answer? {
+  spec saved = @answers.row((shift.number(), member_id))
+  claim every answer: Answer {
+    (result == some(answer)) == (saved == some(Private(member_id, answer)))
+  }
+
+  stored = try @answers.get((shift.number(), member_id))
+  stored.read(private_rows.read_as(member_id))
+}
+
+pub fn State.put_answer(edit self, member_id: Str, shift: Shift, answer: Answer) {
+  @answers.put((shift.number(), member_id), Private(member_id, answer))
+}
+
+// Saves an answer for whoever is making the change.
+pub fn State.save_answer(edit self, tx: saved_state.Tx, shift: Shift, answer: Answer) {
+  @brigade.check_open(shift, tx.now)
+  @put_answer(tx.user_id, shift, answer)
+}
+
+pub fn State.save_marks(edit self, tx: saved_state.Tx, marks: [(Shift, Mark)]) {
+  for (shift, mark) in marks {
+    invariant @brigade == old @brigade
+    invariant every key: (Int, Text) {
+      if key.0 < @brigade.current_shift(tx.now).number() {
+        @answers.row(key) == (old @answers).row(key)
+      }
+    }
+
+    @save_answer(tx, shift, after_marking(none, mark))
+  }
+}
+
+pub fn State.forget_old_answers(edit self, now: Moment) {
+  _ = @answers.remove_range(:before(oldest_kept(@brigade.current_shift(now))))
+}
