@@ -23,15 +23,26 @@ pub fn State.save_answer(edit self, tx: saved_state.Tx, shift: Shift, answer: An
 }
 
 pub fn State.save_marks(edit self, tx: saved_state.Tx, marks: [(Shift, Mark)]) {
+  claim accepts_nothing(old @answers, @answers)
+
   for (shift, mark) in marks {
-    invariant @brigade == old @brigade
+    invariant @brigade == old @brigade and accepts_nothing(old @answers, @answers)
     invariant every key: (Int, Text) {
       if key.0 < @brigade.current_shift(tx.now).number() {
         @answers.row(key) == (old @answers).row(key)
       }
     }
 
-    @save_answer(tx, shift, after_marking(none, mark))
+    answer = after_marking(none, mark)
+    prove every id: Text { Private(tx.user_id, answer) != Private(id, Answer.accepted) }
+    @save_answer(tx, shift, answer)
+  }
+}
+
+spec fn accepts_nothing(before: Answers, after: Answers) -> Bool {
+  every key: (Int, Text) {
+    identical(after.row(key), before.row(key))
+      or after.row(key) != some(Private(key.1, Answer.accepted))
   }
 }
 

@@ -75,7 +75,9 @@ pub State is saved_state.Stored {
     is_captain = tx.role >= Role.captain.rank()
 
     only_own_name = names.all_changes(before.names, (member_id, _, _) => member_id == tx.user_id)
-    tx.guard_rule("only a captain can set someone else's name", only_own_name or is_captain)
+    kept_names =
+      tx.keeps_rule("only a captain can set someone else's name", only_own_name or is_captain)
+    proved require kept_names
 
     kept_settings = tx.keeps_rule(
       "only a captain can change the settings",
@@ -85,7 +87,8 @@ pub State is saved_state.Stored {
 
     is_own_choice =
       wants_reminders.all_changes(before.wants_reminders, (id, _, _) => id == tx.user_id)
-    tx.guard_rule("only a member decides whether they're mailed", is_own_choice)
+    kept_choice = tx.keeps_rule("only a member decides whether they're mailed", is_own_choice)
+    proved require kept_choice
 
     answer_rules(before, answers, edit tx)
     truck_rules(before, truck, log, edit tx)
@@ -118,7 +121,9 @@ fn answer_rules(before: State, answers: Answers, edit tx: saved_state.Tx) {
     answer != Private(member_id, Answer.accepted) or old_answer == Private(member_id, Answer.pinch)
   })
 
-  tx.guard_rule("only a shift that's marked 'in a pinch' can be accepted", only_from_pinch)
+  kept_pinch =
+    tx.keeps_rule("only a shift that's marked 'in a pinch' can be accepted", only_from_pinch)
+  proved require kept_pinch
 }
 
 fn truck_rules(
