@@ -10,6 +10,7 @@ import server/compression
 import server/config
 import server/earlier_pages
 import server/http
+import server/members
 import server/private_rows
 import server/rules
 import server/saved_state
@@ -22,6 +23,12 @@ import ./state { database }
 // Only these can read a saved answer, however the program grows, since the table is private.
 claim never uses private_rows.read_as except [access.own_answer, access.cover, reminders.add_jobs]
 claim never uses state.State.put_answer except [state.State.save_answer]
+
+// These are the only ways to leave, and each is proved to take the leaver off every seat.
+claim never uses members.disable except [people.remove]
+claim never uses members.withdraw_invitation except [people.withdraw]
+claim never uses members.remove_account except [members.withdraw_invitation]
+claim never uses members.delete_account
 
 fn main() {
   system.private_file_modes()  // so that this machine's other users can't read what it saves

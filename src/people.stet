@@ -74,6 +74,11 @@ Invitation is backend.Change {
 
 // Removes someone who hasn't accepted, which ends their link and frees their address.
 export mutation withdraw(captain: Staff, edit db: State, edit tx: Tx, id: Text) {
+  claim before members.withdraw_invitation(_, leaver_id, _, _) { leaver_id == id }
+  claim if succeeds {
+    every seat in db.truck { not seat.qualified.has(id) }
+  }
+
   members.withdraw_invitation(edit tx, id, members.as_staff(captain), database)
   truck.take_off_every_seat(edit db, tx, id)
   db.names.remove(id)
@@ -85,6 +90,11 @@ export mutation set_role(captain: Staff, edit _db: State, edit tx: Tx, id: Text,
 
 // Someone who has left is signed out, can't sign in, and no longer counts toward a crew.
 export mutation remove(captain: Staff, edit db: State, edit tx: Tx, id: Text) {
+  claim before members.disable(_, leaver_id, _, _) { leaver_id == id }
+  claim if succeeds {
+    every seat in db.truck { not seat.qualified.has(id) }
+  }
+
   members.disable(edit tx, id, members.as_staff(captain), database)
   truck.take_off_every_seat(edit db, tx, id)
 }

@@ -21,3 +21,7 @@ pub fn qualified_people(seats: [Seat]) -> List<Text> {
 
   Set.of(seats.flat_map(seat => seat.qualified)).into_list()
 }
+
+pub fn is_qualified(seats: [Seat], member_id: Str) -> Bool {
+  seats.any(seat => seat.qualified.has(member_id))
+}

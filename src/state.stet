@@ -13,7 +13,7 @@ import server/store
 import ../share/shifts { Shift, oldest_kept, shift_at }
 import ./answers { Answer, Mark, after_marking }
 import ./roles { Role }
-import ./seats { Seat }
+import ./seats { Seat, is_qualified }
 
 // A form shows the message that follows each `where`.
 pub type UserName = Text
@@ -147,6 +147,15 @@ fn truck_rules(
 
   kept_log = tx.keeps_rule("the log is only added to, in one's own name", is_only_added_to)
   proved require kept_log
+
+  // A rule can't see who was a member before the change, so this is proved in two halves. The other
+  // is in people.stet, where whoever leaves is taken off every seat.
+  only_members_added = truck.all(seat => seat.qualified.all(id => {
+    tx.members.get(id)?.disabled == false or is_qualified(before.truck, id)
+  }))
+
+  kept_added = tx.keeps_rule("nobody who has left is given a seat", only_members_added)
+  proved require kept_added
 
   are_members = truck.all(seat => seat.qualified.all(id => tx.members.get(id)?.disabled == false))
   tx.guard_rule("nobody who has left is qualified for a seat", are_members)

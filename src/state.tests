@@ -138,3 +138,19 @@ test "nobody who has left is qualified for a seat" {
     put_entry(edit current, 1, "cy")
   })
 }
+
+test "a seat can't be given to someone who has left, and nor can they keep one" {
+  var before = State {}, tx = saved_state.fake_tx("cy", Moment.epoch(), Role.captain.rank())
+  had_seat = each(true, false)
+  add_seat(edit before, qualified: if had_seat { ["gone"] } else { [] })
+  var after = copy before
+  after.truck[0].qualified = ["gone"]
+  put_entry(edit after, 0, "cy")
+  saved_state.run_rules(before, after, edit tx)
+  expect tx.broken_rule?.text()
+    == if had_seat {
+      "nobody who has left is qualified for a seat"
+    } else {
+      "nobody who has left is given a seat"
+    }
+}

@@ -97,7 +97,15 @@ export mutation set_qualified(
 
 // For someone who is leaving, so that their marks no longer count.
 pub fn take_off_every_seat(edit db: State, tx: Tx, member_id: Str) {
+  claim every seat in db.truck { not seat.qualified.has(member_id) }
+
   for at in 0..db.truck.size {
+    invariant db.truck.size == old db.truck.size
+    invariant every done in 0..at { not db.truck[done].qualified.has(member_id) }
+    invariant every seat in 0..db.truck.size {
+      every id in db.truck[seat].qualified { (old db.truck)[seat].qualified.has(id) }
+    }
+
     invariant db.log.size() > old db.log.size()
       or (db.log.size() == old db.log.size() and db.truck == old db.truck)
 
