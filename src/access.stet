@@ -2,7 +2,8 @@
 import server/backend { User }
 import ../share/shifts { Shift }
 import ./answers { Answer }
-import ./cover { Cover, cover_by, is_full_crew }
+import ./cover { Cover, cover_by }
+import ./crews
 import ./seats { qualified_people }
 import ./state { State }
 
@@ -16,13 +17,19 @@ pub fn own_answer(db: State, user: User, shift: Shift) -> Answer? {
 // How a shift stands. This reads everyone's answers, but tells them apart only as available or not.
 pub fn cover(db: State, shift: Shift) -> Cover {
   claim result.is_covered == has_crew(db, shift)
+  claim are_gaps(db, shift, result.empty)
 
   cover_by(db.truck, available(db, shift))
 }
 
 // The truck has seats, and the people who would turn out can fill them all.
 pub spec fn has_crew(db: State, shift: Shift) -> Bool {
-  db.truck.size > 0 and any crew: List<Int?> { is_full_crew(db.truck, available(db, shift), crew) }
+  db.truck.size > 0
+    and any crew: List<Int?> { crews.is_full_crew(db.truck, available(db, shift), crew) }
+}
+
+pub spec fn are_gaps(db: State, shift: Shift, empty: [Size]) -> Bool {
+  crews.are_gaps(db.truck, available(db, shift), empty)
 }
 
 // The qualified people who would turn out, each once.

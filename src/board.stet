@@ -8,7 +8,7 @@ import ./state { State }
 pub type Standing = over | covered | short
 
 // See `Cover` for what `is_wanted` means.
-pub data SeatCover { key name: Text, places: Int, empty: Int, is_wanted: Bool }
+pub data SeatCover { key name: Text, places: Int, empty: Size, is_wanted: Bool }
 
 // A shift that's over has no seats, since today's truck would tell its story wrongly.
 pub data BoardShift { shift: Shift, standing: Standing, seats: List<SeatCover> }
@@ -23,6 +23,12 @@ export query week(_: Staff, db: State, now: Now, wanted: Date?) -> Board {
 
 fn describe(db: State, shift: Shift, current: Shift) -> BoardShift {
   claim (result.standing is :covered) == (not shift.is_over(current) and access.has_crew(db, shift))
+  claim if not shift.is_over(current) {
+    access.are_gaps(db, shift, result.seats.map(seat => seat.empty))
+      and every at, seat in result.seats {
+        seat.name == db.truck[at].name and seat.places == db.truck[at].places
+      }
+  }
 
   if shift.is_over(current) { return BoardShift { shift, standing: :over, seats: [] } }
   cover = access.cover(db, shift)

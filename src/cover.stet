@@ -1,4 +1,6 @@
 // Whether the people who are available make up a crew, and if not, which seats stay empty.
+import ./crews { are_gaps, is_full_crew, is_part_crew }
+import ./matching
 import ./matching { Skills, empty_places }
 import ./seats { Seat }
 
@@ -7,23 +9,12 @@ import ./seats { Seat }
 // fill a place. It needn't be empty itself, since whoever sits there may be able to move.
 pub data Cover { is_covered: Bool, empty: List<Size>, wanted: List<Bool> }
 
-// `crew` gives each of the available people one seat or none. Everyone who has a seat is qualified
-// for it, and every seat has as many people as it has places.
-pub spec fn is_full_crew(seats: [Seat], available: [Text], crew: [Int?]) -> Bool {
-  crew.size == available.size
-    and every person in 0..crew.size {
-      if crew[person] is some(at) {
-        0 <= at < seats.size and seats[at].qualified.has(available[person])
-      }
-    }
-    and every at in 0..seats.size { crew.count_of(some(at)) == seats[at].places }
-}
-
 pub fn cover_by(seats: [Seat], available: [Text]) -> Cover {
   proved require available.all_distinct(id => id)
   claim result.empty.size == seats.size and result.wanted.size == seats.size
   claim result.is_covered
     == (seats.size > 0 and any crew: List<Int?> { is_full_crew(seats, available, crew) })
+  claim are_gaps(seats, available, result.empty)
 
   // A captain is never told "covered" when a seat has nobody to take it.
   claim if result.is_covered {
@@ -32,9 +23,17 @@ pub fn cover_by(seats: [Seat], available: [Text]) -> Cover {
     }
   }
 
+  // Nor are they told "short" with no skill missing, or sent after a skill when all is well.
+  claim result.is_covered == (seats.size > 0 and result.empty.all(count => count == 0))
+
   places = seats.map(seat => Size(seat.places))
   people = available.map(id => skills_of(seats, id))
+  prove every crew: List<Int?> {
+    is_part_crew(seats, available, crew) == matching.is_seating(places, people, crew)
+  }
+
   empty = empty_places(places, people)
+  prove are_gaps(seats, available, empty)
   is_full = empty.all(count => count == 0)
   wanted = List.filled_by(seats.size, at => {
     not is_full and empty_places(places, copy people + [[at]]).sum() < empty.sum()

@@ -1,6 +1,7 @@
 // Matches people to seats. Seats and people are known only by their positions in two lists:
 // `places` says how many people each seat takes, and `people` says what each is qualified for.
 part matching_proof
+part order_proof
 part spare_proof
 
 // The seats that one person is qualified for.
@@ -38,6 +39,27 @@ pub spec fn is_best(places: [Size], people: [Skills], seating: [Int?]) -> Bool {
   }
 }
 
+// The seat could only have more people if an earlier one had fewer.
+pub spec fn is_filled_in_turn(
+  places: [Size],
+  people: [Skills],
+  seating: [Int?],
+  seat: Int,
+) -> Bool {
+  every other: List<Int?> {
+    if is_seating(places, people, other) and keeps_earlier(seating, other, seat) {
+      other.count_of(some(seat)) <= seating.count_of(some(seat))
+    }
+  }
+}
+
+// `other` has at least as many people in each seat that's listed before this one.
+pub spec fn keeps_earlier(seating: [Int?], other: [Int?], seat: Int) -> Bool {
+  every earlier in 0..seat {
+    other.count_of(some(earlier)) >= seating.count_of(some(earlier))
+  }
+}
+
 // Just as many places can be filled without this person. Someone who isn't spare is needed.
 pub spec fn is_spare(places: [Size], people: [Skills], person: Int) -> Bool {
   any seating: List<Int?> {
@@ -62,8 +84,9 @@ pub fn empty_places(places: [Size], people: [Skills]) -> List<Size> {
 
   // Some seating leaves just these places empty, and none leaves fewer.
   claim any seating: List<Int?> {
-    is_seating(places, people, seating) and every seat in 0..places.size {
+    is_best(places, people, seating) and every seat in 0..places.size {
       result[seat] == places[seat] - seating.count_of(some(seat))
+        and is_filled_in_turn(places, people, seating, seat)
     }
   }
 
@@ -126,6 +149,8 @@ fn best_seating(places: [Size], people: [Skills]) -> List<Int?> {
     if is_seating(places, people, other) { seated(other) <= seated(result) }
   }
 
+  claim every seat in 0..places.size { is_filled_in_turn(places, people, result, seat) }
+
   var seating = List<Int?>.filled(people.size, none)
   var stuck = List.filled(people.size, false)
   for seat, wanted in places {
@@ -135,7 +160,9 @@ fn best_seating(places: [Size], people: [Skills]) -> List<Int?> {
     }
 
     invariant every later in seat..places.size { seating.count_of(some(later)) == 0 }
+    invariant every done in 0..seat { is_filled_in_turn(places, people, seating, done) }
 
+    spec before = seating
     for filled in 0..wanted {
       invariant is_seating(places, people, seating) and are_stuck(people, seating, stuck)
       invariant every done in 0..seat {
@@ -144,6 +171,9 @@ fn best_seating(places: [Size], people: [Skills]) -> List<Int?> {
 
       invariant every later in seat + 1..places.size { seating.count_of(some(later)) == 0 }
       invariant seating.count_of(some(seat)) == filled
+      invariant every done in 0..seat {
+        seating.count_of(some(done)) == before.count_of(some(done))
+      }
 
       var tried = copy stuck
       if not add_one(people, seat, edit seating, edit tried) {
@@ -151,6 +181,9 @@ fn best_seating(places: [Size], people: [Skills]) -> List<Int?> {
         break
       }
     }
+
+    proof earlier_seats_stay_in_turn(places, people, before, seating, seat)
+    proof last_seat_is_in_turn(places, people, seating, stuck, seat)
   }
 
   prove every other: List<Int?> {

@@ -1,5 +1,6 @@
 // Whom the board's gaps could give away. That's worked out from the truck, and never from answers.
-import ./cover { is_full_crew, skills_of }
+import ./cover { skills_of }
+import ./crews { is_full_crew }
 import ./matching
 import ./seats { Seat, qualified_people }
 
