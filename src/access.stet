@@ -18,6 +18,8 @@ pub fn own_answer(db: State, user: User, shift: Shift) -> Answer? {
 pub fn cover(db: State, shift: Shift) -> Cover {
   claim result.is_covered == has_crew(db, shift)
   claim are_gaps(db, shift, result.empty)
+  claim result.wanted.size == db.truck.size
+  claim every at in 0..db.truck.size { result.wanted[at] == is_wanted(db, shift, at) }
 
   cover_by(db.truck, available(db, shift))
 }
@@ -30,6 +32,10 @@ pub spec fn has_crew(db: State, shift: Shift) -> Bool {
 
 pub spec fn are_gaps(db: State, shift: Shift, empty: [Size]) -> Bool {
   crews.are_gaps(db.truck, available(db, shift), empty)
+}
+
+pub spec fn is_wanted(db: State, shift: Shift, at: Int) -> Bool {
+  crews.is_wanted(db.truck, available(db, shift), at)
 }
 
 // The qualified people who would turn out, each once.

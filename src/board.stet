@@ -26,7 +26,9 @@ fn describe(db: State, shift: Shift, current: Shift) -> BoardShift {
   claim if not shift.is_over(current) {
     access.are_gaps(db, shift, result.seats.map(seat => seat.empty))
       and every at, seat in result.seats {
-        seat.name == db.truck[at].name and seat.places == db.truck[at].places
+        seat.name == db.truck[at].name
+          and seat.places == db.truck[at].places
+          and seat.is_wanted == access.is_wanted(db, shift, at)
       }
   }
 

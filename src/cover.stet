@@ -1,7 +1,7 @@
 // Whether the people who are available make up a crew, and if not, which seats stay empty.
-import ./crews { are_gaps, is_full_crew, is_part_crew }
+import ./crews { are_gaps, is_full_crew, is_part_crew, is_wanted }
 import ./matching
-import ./matching { Skills, empty_places }
+import ./matching { Skills, empty_places, wanted_seats }
 import ./seats { Seat }
 
 // This is all that anyone learns of other people's answers, and it names nobody. Each list has an
@@ -15,6 +15,7 @@ pub fn cover_by(seats: [Seat], available: [Text]) -> Cover {
   claim result.is_covered
     == (seats.size > 0 and any crew: List<Int?> { is_full_crew(seats, available, crew) })
   claim are_gaps(seats, available, result.empty)
+  claim every at in 0..seats.size { result.wanted[at] == is_wanted(seats, available, at) }
 
   // A captain is never told "covered" when a seat has nobody to take it.
   claim if result.is_covered {
@@ -25,6 +26,13 @@ pub fn cover_by(seats: [Seat], available: [Text]) -> Cover {
 
   // Nor are they told "short" with no skill missing, or sent after a skill when all is well.
   claim result.is_covered == (seats.size > 0 and result.empty.all(count => count == 0))
+  claim every at in 0..seats.size {
+    if result.is_covered {
+      not result.wanted[at]
+    } else if result.empty[at] > 0 {
+      result.wanted[at]
+    }
+  }
 
   places = seats.map(seat => Size(seat.places))
   people = available.map(id => skills_of(seats, id))
@@ -34,12 +42,8 @@ pub fn cover_by(seats: [Seat], available: [Text]) -> Cover {
 
   empty = empty_places(places, people)
   prove are_gaps(seats, available, empty)
-  is_full = empty.all(count => count == 0)
-  wanted = List.filled_by(seats.size, at => {
-    not is_full and empty_places(places, copy people + [[at]]).sum() < empty.sum()
-  })
-
-  Cover { is_covered: seats.size > 0 and is_full, empty, wanted }
+  wanted = wanted_seats(places, people, empty)
+  Cover { is_covered: seats.size > 0 and empty.all(count => count == 0), empty, wanted }
 }
 
 // The names of the wanted seats that this member is qualified for. If there are any, their turning

@@ -50,3 +50,10 @@ pub spec fn are_gaps(seats: [Seat], available: [Text], empty: [Size]) -> Bool {
     }
   }
 }
+
+// One more person with this skill would fill a place, since a largest crew can leave them one.
+pub spec fn is_wanted(seats: [Seat], available: [Text], at: Int) -> Bool {
+  0 <= at < seats.size and any crew: List<Int?> {
+    is_largest_crew(seats, available, crew) and crew.count_of(some(at)) < seats[at].places
+  }
+}

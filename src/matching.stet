@@ -3,6 +3,7 @@
 part matching_proof
 part order_proof
 part spare_proof
+part wanted_proof
 
 // The seats that one person is qualified for.
 pub type Skills = List<Int>
@@ -39,6 +40,15 @@ pub spec fn is_best(places: [Size], people: [Skills], seating: [Int?]) -> Bool {
   }
 }
 
+// `empty` has each seat's empty places, in one of the best seatings.
+pub spec fn leaves_empty(places: [Size], people: [Skills], empty: [Size]) -> Bool {
+  empty.size == places.size and any seating: List<Int?> {
+    is_best(places, people, seating) and every seat in 0..places.size {
+      empty[seat] == places[seat] - seating.count_of(some(seat))
+    }
+  }
+}
+
 // The seat could only have more people if an earlier one had fewer.
 pub spec fn is_filled_in_turn(
   places: [Size],
@@ -57,6 +67,13 @@ pub spec fn is_filled_in_turn(
 pub spec fn keeps_earlier(seating: [Int?], other: [Int?], seat: Int) -> Bool {
   every earlier in 0..seat {
     other.count_of(some(earlier)) >= seating.count_of(some(earlier))
+  }
+}
+
+// As many people can sit as ever with a place of this seat left empty, for a newcomer to fill.
+pub spec fn is_wanted(places: [Size], people: [Skills], seat: Int) -> Bool {
+  0 <= seat < places.size and any seating: List<Int?> {
+    is_best(places, people, seating) and seating.count_of(some(seat)) < places[seat]
   }
 }
 
@@ -110,6 +127,34 @@ pub fn empty_places(places: [Size], people: [Skills]) -> List<Size> {
 
   prove if empty.all(count => count == 0) { is_crew(places, people, seating) }
   empty
+}
+
+// For each seat, whether one more person with just that skill would fill one of the `empty` places.
+pub fn wanted_seats(places: [Size], people: [Skills], empty: [Size]) -> List<Bool> {
+  proved require leaves_empty(places, people, empty)
+  claim result.size == places.size
+  claim every seat in 0..places.size { result[seat] == is_wanted(places, people, seat) }
+  claim if empty.all(count => count == 0) { not result.has(true) }
+
+  if empty.all(count => count == 0) {
+    prove every seat in 0..places.size { not is_wanted(places, people, seat) } by {
+      none_wanted_if_full(places, people, empty, seat)
+    }
+
+    return List.filled(places.size, false)
+  }
+
+  List.filled_by(places.size, seat => newcomer_helps(places, people, empty, seat))
+}
+
+fn newcomer_helps(places: [Size], people: [Skills], empty: [Size], seat: Int) -> Bool {
+  proved require leaves_empty(places, people, empty) and 0 <= seat < places.size
+  claim result == is_wanted(places, people, seat)
+
+  with_newcomer = copy people + [[seat]]
+  left = empty_places(places, with_newcomer)
+  proof wanted_if_fewer_are_empty(places, people, with_newcomer, seat, empty, left)
+  left.sum() < empty.sum()
 }
 
 // Whether each seat has nobody to spare.
