@@ -38,9 +38,28 @@ pub spec fn is_wanted(db: State, shift: Shift, at: Int) -> Bool {
   crews.is_wanted(db.truck, available(db, shift), at)
 }
 
+pub spec fn would_help(db: State, shift: Shift, member_id: Text) -> Bool {
+  crews.would_help(db.truck, available(db, shift), member_id)
+}
+
+// The names of this member's seats in which they would fill one more place.
+pub fn wanted_from(db: State, shift: Shift, member_id: Text) -> List<Text> {
+  claim result.is_empty() != would_help(db, shift, member_id)
+  claim every name: Text {
+    result.has(name) == any at in 0..db.truck.size {
+      db.truck[at].name == name
+        and db.truck[at].qualified.has(member_id)
+        and is_wanted(db, shift, at)
+    }
+  }
+
+  proof crews.helps_just_if_wanted(db.truck, available(db, shift), member_id)
+  cover(db, shift).wanted_from(db.truck, member_id)
+}
+
 // The qualified people who would turn out, each once.
 fn available(db: State, shift: Shift) -> List<Text> {
-  claim result.all_distinct(id => id)
+  claim result.all_distinct(id => id) and result.size < Size.max_items()
   claim every id: Text {
     result.has(id) == (db.truck.any(seat => seat.qualified.has(id)) and is_available(db, shift, id))
   }

@@ -49,6 +49,13 @@ pub fn cover_by(seats: [Seat], available: [Text]) -> Cover {
 // The names of the wanted seats that this member is qualified for. If there are any, their turning
 // out would fill one more place.
 pub fn Cover.wanted_from(self, seats: [Seat], member_id: Str) -> List<Text> {
+  proved require @wanted.size == seats.size
+  claim every name: Text {
+    result.has(name) == any at in 0..seats.size {
+      seats[at].name == name and seats[at].qualified.has(member_id) and @wanted[at]
+    }
+  }
+
   skills_of(seats, member_id).filter(at => @wanted[at]).map(at => seats[at].name)
 }
 

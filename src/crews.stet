@@ -1,6 +1,8 @@
 // What the claims about cover and requests mean, in terms of seats and members. None of this is
 // ever run, and none of it calls the code that it judges.
-import ./matching { keeps_earlier, seated }
+part helping_proof
+
+import ./matching { keeps_earlier, one_more_counts, seated }
 import ./seats { Seat }
 
 // `crew` gives each of the available people one seat or none. Everyone who has a seat is qualified
@@ -55,5 +57,16 @@ pub spec fn are_gaps(seats: [Seat], available: [Text], empty: [Size]) -> Bool {
 pub spec fn is_wanted(seats: [Seat], available: [Text], at: Int) -> Bool {
   0 <= at < seats.size and any crew: List<Int?> {
     is_largest_crew(seats, available, crew) and crew.count_of(some(at)) < seats[at].places
+  }
+}
+
+// If this member came too, more places could be filled than in any way without them.
+pub spec fn would_help(seats: [Seat], available: [Text], member_id: Text) -> Bool {
+  any with_them: List<Int?> { is_larger(seats, available, member_id, with_them) }
+}
+
+spec fn is_larger(seats: [Seat], available: [Text], member_id: Text, with_them: [Int?]) -> Bool {
+  is_part_crew(seats, available + [member_id], with_them) and every crew: List<Int?> {
+    if is_part_crew(seats, available, crew) { seated(crew) < seated(with_them) }
   }
 }

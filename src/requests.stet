@@ -29,6 +29,14 @@ fn inbox_of(db: State, user: User, current: Shift) -> Inbox {
     access.own_answer(db, user, request.shift)?.mark != :impossible
   }
 
+  claim every request in result.waiting { access.would_help(db, request.shift, user.id) }
+  claim every shift in open_shifts(current) {
+    if access.own_answer(db, user, shift) == some(Answer.pinch)
+        and access.would_help(db, shift, user.id) {
+      result.waiting.any(request => request.shift == shift)
+    }
+  }
+
   ahead = open_shifts(current)
   Inbox {
     waiting: ahead.filter_map(
@@ -40,11 +48,13 @@ fn inbox_of(db: State, user: User, current: Shift) -> Inbox {
 }
 
 // What a member is asked about a shift, given what they've said of it.
-pub fn request_for(db: State, member_id: Str, shift: Shift, answer: Answer?) -> Request? {
+pub fn request_for(db: State, member_id: Text, shift: Shift, answer: Answer?) -> Request? {
   claim if result is some(request) { request.shift == shift and answer == some(Answer.pinch) }
+  claim (result is not none)
+    == (answer == some(Answer.pinch) and access.would_help(db, shift, member_id))
 
   if answer != :pinch { return none }
-  seats = access.cover(db, shift).wanted_from(db.truck, member_id)
+  seats = access.wanted_from(db, shift, member_id)
   if seats.is_empty() { none } else { Request { shift, seats } }
 }
 
