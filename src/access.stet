@@ -20,6 +20,7 @@ pub fn cover(db: State, shift: Shift) -> Cover {
   claim are_gaps(db, shift, result.empty)
   claim result.wanted.size == db.truck.size
   claim every at in 0..db.truck.size { result.wanted[at] == is_wanted(db, shift, at) }
+  claim if result.is_covered { not result.wanted.has(true) }
 
   cover_by(db.truck, available(db, shift))
 }
@@ -38,6 +39,12 @@ pub spec fn is_wanted(db: State, shift: Shift, at: Int) -> Bool {
   crews.is_wanted(db.truck, available(db, shift), at)
 }
 
+pub spec fn is_wanted_as(db: State, shift: Shift, member_id: Text, name: Text) -> Bool {
+  any at in 0..db.truck.size {
+    db.truck[at].name == name and db.truck[at].qualified.has(member_id) and is_wanted(db, shift, at)
+  }
+}
+
 pub spec fn would_help(db: State, shift: Shift, member_id: Text) -> Bool {
   crews.would_help(db.truck, available(db, shift), member_id)
 }
@@ -45,13 +52,8 @@ pub spec fn would_help(db: State, shift: Shift, member_id: Text) -> Bool {
 // The names of this member's seats in which they would fill one more place.
 pub fn wanted_from(db: State, shift: Shift, member_id: Text) -> List<Text> {
   claim result.is_empty() != would_help(db, shift, member_id)
-  claim every name: Text {
-    result.has(name) == any at in 0..db.truck.size {
-      db.truck[at].name == name
-        and db.truck[at].qualified.has(member_id)
-        and is_wanted(db, shift, at)
-    }
-  }
+  claim every name: Text { result.has(name) == is_wanted_as(db, shift, member_id, name) }
+  claim if has_crew(db, shift) { result.is_empty() }
 
   proof crews.helps_just_if_wanted(db.truck, available(db, shift), member_id)
   cover(db, shift).wanted_from(db.truck, member_id)

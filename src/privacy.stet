@@ -2,6 +2,7 @@
 import server/backend { User }
 import server/members { Member }
 import server/private_rows
+import server/saved_state
 import ./cover { skills_of }
 import ./roles
 import ./seats { Seat }
@@ -21,6 +22,9 @@ const page_size = 20
 
 export query my_seats(user: User) -> List<MySeat> {
   claim never uses private_rows.read_as
+  claim succeeds and any saved_state.Database<State>.state(_) returned db {
+    if is_in_every_crew(db.truck, user.id) { result.any(seat => seat.gives_me_away) }
+  }
 
   stand_ins = database.members().list().items.filter(can_hide_others).map(member => member.id)
   seats_of(database.state().truck, user.id, stand_ins)

@@ -16,28 +16,26 @@ pub data Inbox { waiting: List<Request>, accepted: List<Shift>, declined: List<S
 pub type Reply = accept | decline | reconsider
 
 export query inbox(user: User, db: State, now: Now) -> Inbox {
-  inbox_of(db, user, db.brigade.current_shift(now))
-}
-
-fn inbox_of(db: State, user: User, current: Shift) -> Inbox {
-  claim every request in result.waiting {
-    access.own_answer(db, user, request.shift) == some(Answer.pinch)
+  spec current = db.brigade.current_shift(now)
+  claim succeeds and every request in result.waiting {
+    request.shift.is_open(current)
+      and is_asked(db, user.id, request.shift)
+      and names_the_seats(db, user.id, request)
   }
 
-  // Nobody is asked to cover a shift that they marked impossible.
-  claim every request in result.waiting {
-    access.own_answer(db, user, request.shift)?.mark != :impossible
-  }
-
-  claim every request in result.waiting { access.would_help(db, request.shift, user.id) }
-  claim every shift in open_shifts(current) {
-    if access.own_answer(db, user, shift) == some(Answer.pinch)
-        and access.would_help(db, shift, user.id) {
+  claim succeeds and every shift: Shift {
+    if shift.is_open(current) and is_asked(db, user.id, shift) and current.has_four_weeks_left() {
       result.waiting.any(request => request.shift == shift)
     }
   }
 
-  ahead = open_shifts(current)
+  // Nobody is asked to cover a shift that they marked impossible, or one that has a crew.
+  claim succeeds and every request in result.waiting {
+    access.own_answer(db, user, request.shift)?.mark != :impossible
+      and not access.has_crew(db, request.shift)
+  }
+
+  ahead = open_shifts(db.brigade.current_shift(now))
   Inbox {
     waiting: ahead.filter_map(
       shift => request_for(db, user.id, shift, access.own_answer(db, user, shift))
@@ -47,11 +45,25 @@ fn inbox_of(db: State, user: User, current: Shift) -> Inbox {
   }
 }
 
+// The member marked the shift "in a pinch", hasn't replied, and would fill one more place.
+pub spec fn is_asked(db: State, member_id: Text, shift: Shift) -> Bool {
+  db.answer_of(member_id, shift) == some(Answer.pinch) and access.would_help(db, shift, member_id)
+}
+
+spec fn names_the_seats(db: State, member_id: Text, request: Request) -> Bool {
+  every name: Text {
+    request.seats.has(name) == access.is_wanted_as(db, request.shift, member_id, name)
+  }
+}
+
 // What a member is asked about a shift, given what they've said of it.
 pub fn request_for(db: State, member_id: Text, shift: Shift, answer: Answer?) -> Request? {
   claim if result is some(request) { request.shift == shift and answer == some(Answer.pinch) }
   claim (result is not none)
     == (answer == some(Answer.pinch) and access.would_help(db, shift, member_id))
+  claim if result is some(request) {
+    names_the_seats(db, member_id, request) and not access.has_crew(db, shift)
+  }
 
   if answer != :pinch { return none }
   seats = access.wanted_from(db, shift, member_id)

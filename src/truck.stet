@@ -6,7 +6,7 @@ import server/backend { Staff, Tx }
 import server/private_rows
 import ./seats { Places, Seat, SeatName, max_seats, qualified_people }
 import ./state { State }
-import ./warnings { nobody_to_spare }
+import ./warnings { is_in_every_crew, nobody_to_spare }
 
 pub data SeatDetails { name: SeatName, places: Places = 1 }
 pub data Qualification { seat_id: Text, member_id: Text }
@@ -19,12 +19,22 @@ export query list(_: Staff, db: State) -> List<ListedSeat> { db.truck.map(listed
 // to one seat would then stop a captain from removing another.
 export query with_nobody_to_spare(_: Staff, db: State) -> List<Text> {
   claim never uses private_rows.read_as
+  claim succeeds and every id in qualified_people(db.truck) {
+    if is_in_every_crew(db.truck, id) {
+      any seat in db.truck { seat.qualified.has(id) and result.has(seat.id) }
+    }
+  }
 
-  has_nobody_to_spare = nobody_to_spare(db.truck, qualified_people(db.truck))
-  List
-    .filled_by(db.truck.size, at => at)
-    .filter(at => has_nobody_to_spare[at])
-    .map(at => db.truck[at].id)
+  ids_where(db.truck, nobody_to_spare(db.truck, qualified_people(db.truck)))
+}
+
+fn ids_where(seats: [Seat], is_chosen: [Bool]) -> List<Text> {
+  proved require is_chosen.size == seats.size
+  claim every at, seat in seats {
+    if is_chosen[at] { result.has(seat.id) }
+  }
+
+  List.filled_by(seats.size, at => at).filter(at => is_chosen[at]).map(at => seats[at].id)
 }
 
 export mutation add_seat(_: Staff, edit db: State, edit tx: Tx, details: SeatDetails) {
