@@ -4,7 +4,7 @@ import time { Date }
 import server/backend { Tx, Now, User }
 import ../share/shifts { Shift, open_weeks, shifts_of_week, week_to_show }
 import ./access
-import ./answers { Mark, after_marking }
+import ./answers { Answer, Mark, after_marking }
 import ./state { State }
 
 pub data MyShift { shift: Shift, mark: Mark?, is_accepted: Bool }
@@ -13,6 +13,11 @@ pub data MyShift { shift: Shift, mark: Mark?, is_accepted: Bool }
 pub data MyWeek { current: Shift, monday: Date, shifts: List<MyShift>, can_copy: Bool }
 
 export query week(user: User, db: State, now: Now, wanted: Date?) -> MyWeek {
+  claim succeeds and every mine in result.shifts {
+    answer = db.answer_of(user.id, mine.shift)
+    mine.mark == answer?.mark and mine.is_accepted == (answer == some(Answer.accepted))
+  }
+
   current = db.brigade.current_shift(now)
   monday = week_to_show(wanted, current)
   shifts = shifts_of_week(monday).map(shift => {
@@ -25,6 +30,9 @@ export query week(user: User, db: State, now: Now, wanted: Date?) -> MyWeek {
 }
 
 export mutation set(user: User, edit db: State, edit tx: Tx, shift: Shift, mark: Mark) {
+  claim succeeds == shift.is_open(old db.brigade.current_shift(old tx.now))
+  claim if succeeds { db.answer_of(tx.user_id, shift)?.mark == mark }
+
   db.save_answer(tx, shift, after_marking(access.own_answer(db, user, shift), mark))
 }
 

@@ -5,9 +5,9 @@ import smtp
 import server/backend { Tx, User }
 import server/jobs
 import server/mail
-import ../share/shifts { open_shifts }
+import ../share/shifts { Shift, open_shifts }
 import ./mail_settings
-import ./requests { request_for }
+import ./requests { is_asked, request_for }
 import ./state { database, State }
 
 const sending_hour = 16  // That's in time for the night shift.
@@ -42,7 +42,13 @@ fn queue_mails(edit db: State, edit tx: Tx) {
   }
 }
 
-fn is_due(db: State, member_id: Str, now: Moment) -> Bool {
+fn is_due(db: State, member_id: Text, now: Moment) -> Bool {
+  claim if result {
+    db.wants_reminders.has(member_id) and any shift: Shift {
+      shift.is_open(db.brigade.current_shift(now)) and is_asked(db, member_id, shift)
+    }
+  }
+
   if not db.wants_reminders.has(member_id) { return false }
   current = db.brigade.current_shift(now)
   open_shifts(current).any(shift => {
@@ -52,6 +58,8 @@ fn is_due(db: State, member_id: Str, now: Moment) -> Bool {
 }
 
 fn send(member_id: Str) {
+  claim before mail.try_send(_, _) { last is_due(_, member_id, _) returned true }
+
   // The mail may have waited for the relay, while the member replied or changed their mark.
   if not is_due(database.state(), member_id, Clock.now()) { return }
   member = database.members().get(member_id) else return

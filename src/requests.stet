@@ -4,7 +4,7 @@ import calls
 import server/backend { Now, Tx, User }
 import ../share/shifts { Shift, open_shifts }
 import ./access
-import ./answers { Answer }
+import ./answers { Answer, Mark }
 import ./state { State }
 
 // `seats` are those of the member's that would help.
@@ -72,6 +72,23 @@ pub fn request_for(db: State, member_id: Text, shift: Shift, answer: Answer?) ->
 
 // All three replies share a route, so that the server's log of requests can't tell them apart.
 export mutation reply(user: User, edit db: State, edit tx: Tx, shift: Shift, choice: Reply) {
+  spec is_open = shift.is_open(old db.brigade.current_shift(old tx.now))
+  spec saved = old db.answer_of(user.id, shift)
+
+  // Any request can be accepted or declined, and nobody signs up without one.
+  claim if choice is :accept {
+    succeeds == (is_open and (is_asked(old db, user.id, shift) or saved == some(Answer.accepted)))
+  }
+
+  claim if choice is :decline { succeeds == (is_open and saved?.mark == Mark.pinch) }
+  claim if succeeds {
+    db.answer_of(tx.user_id, shift) == some(match choice {
+      :accept => Answer.accepted
+      :decline => Answer.declined
+      :reconsider => Answer.pinch
+    })
+  }
+
   db.brigade.check_open(shift, tx.now)
   before = access.own_answer(db, user, shift)
   after: Answer = match (choice, before) {

@@ -18,6 +18,9 @@ pub fn State.put_answer(edit self, member_id: Str, shift: Shift, answer: Answer)
 
 // Saves an answer for whoever is making the change.
 pub fn State.save_answer(edit self, tx: saved_state.Tx, shift: Shift, answer: Answer) {
+  claim succeeds == shift.is_open(old @brigade.current_shift(tx.now))
+  claim if succeeds { @answer_of(tx.user_id, shift) == some(answer) }
+
   @brigade.check_open(shift, tx.now)
   @put_answer(tx.user_id, shift, answer)
 }

@@ -190,6 +190,8 @@ pub fn Brigade.current_shift(self, now: Moment) -> Shift {
 }
 
 pub fn Brigade.check_open(self, shift: Shift, now: Moment) {
+  claim succeeds == shift.is_open(@current_shift(now))
+
   current = @current_shift(now)
   if shift.is_over(current) { fail calls.invalid("That shift is already over.") }
   if shift.is_too_far_ahead(current) {
