@@ -75,29 +75,20 @@ fn is_available(db: State, shift: Shift, member_id: Str) -> Bool {
   db.answer_of(member_id, shift)?.is_available else false
 }
 
-// Nothing calls this. It proves that a shift's cover stays the same when someone who isn't counted
-// declines, or marks any shift "in a pinch" or "impossible".
-pub fn hides_refusals(
-  edit db: State,
-  member_id: Text,
-  marked: Shift,
-  answer: Answer,
-  asked: Shift,
-) -> Bool fails nothing {
-  claim result
-
-  if answer.is_available or is_available(db, marked, member_id) { return true }
-  before = cover(db, asked)
-  db.put_answer(member_id, marked, answer)
-  prove every id: Text {
-    is_available(db, asked, id) == is_available(old db, asked, id)
+// A shift's cover depends on who is available, and on nothing else in their answers.
+pub proof fn same_cover(one: State, other: State, shift: Shift) {
+  require identical(one.truck, other.truck)
+  require every id: Text {
+    (one.answer_of(id, shift) is some(:free | :accepted))
+      == (other.answer_of(id, shift) is some(:free | :accepted))
   }
 
-  proof filter_same(
-    qualified_people(db.truck),
-    id => is_available(db, asked, id),
-    id => is_available(old db, asked, id),
+  claim identical(cover(one, shift), cover(other, shift))
+
+  filter_same(
+    qualified_people(one.truck),
+    id => is_available(one, shift, id),
+    id => is_available(other, shift, id),
   )
-  prove identical(available(db, asked), available(old db, asked))
-  cover(db, asked) == before
+  prove identical(available(one, shift), available(other, shift))
 }

@@ -15,13 +15,25 @@ import server/private_rows
 import server/rules
 import server/saved_state
 import ./access
+import ./board
 import ./people
 import ./reminders
+import ./requests
 import ./routes
+import ./secrecy
 import ./state { database }
 
 // Only these can read a saved answer, however the program grows, since the table is private.
 claim never uses private_rows.read_as except [access.own_answer, access.cover, reminders.add_jobs]
+
+// secrecy.stet proves what these three exports give away, so add a proof there before listing one.
+claim never uses access.cover except [
+  board.week,
+  requests.inbox,
+  requests.reply,
+  reminders.add_jobs,
+]
+
 claim never uses state.State.put_answer except [state.State.save_answer]
 
 // These are the only ways to leave, and each is proved to take the leaver off every seat.

@@ -35,13 +35,26 @@ export query inbox(user: User, db: State, now: Now) -> Inbox {
       and not access.has_crew(db, request.shift)
   }
 
-  ahead = open_shifts(db.brigade.current_shift(now))
+  sorted_out(own_shifts(db, user, db.brigade.current_shift(now)))
+}
+
+pub data OwnShift { shift: Shift, answer: Answer?, request: Request? }
+
+pub fn own_shifts(db: State, user: User, current: Shift) -> List<OwnShift> {
+  open_shifts(current).map(shift => own_shift(db, user, shift))
+}
+
+pub fn own_shift(db: State, user: User, shift: Shift) -> OwnShift {
+  answer = access.own_answer(db, user, shift)
+  OwnShift { shift, answer, request: request_for(db, user.id, shift, answer) }
+}
+
+// This isn't given the saved data, which lets secrecy.stet prove that it adds nothing.
+fn sorted_out(ahead: [OwnShift]) -> Inbox {
   Inbox {
-    waiting: ahead.filter_map(
-      shift => request_for(db, user.id, shift, access.own_answer(db, user, shift))
-    ),
-    accepted: ahead.filter(shift => access.own_answer(db, user, shift) == :accepted),
-    declined: ahead.filter(shift => access.own_answer(db, user, shift) == :declined),
+    waiting: ahead.filter_map(own => copy own.request),
+    accepted: ahead.filter(own => own.answer == :accepted).map(own => own.shift),
+    declined: ahead.filter(own => own.answer == :declined).map(own => own.shift),
   }
 }
 
