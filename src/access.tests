@@ -1,5 +1,6 @@
-import calls { Seen }
+import calls { Edit, Seen }
 import server/access_test { Customer }
+import server/request_search
 import server/scenarios { TestClient, anonymous }
 import server/two_worlds
 import ../share/shifts { night_of }
@@ -7,7 +8,7 @@ import ./account { as_captain, joined }
 import ./main { play }
 import ./people { invited }
 import ./seats { max_seats }
-import ./truck { SeatDetails, qualify }
+import ./truck { SeatDetails, qualify, seat_named, with_usual_truck }
 import ./marks
 import ./requests
 
@@ -21,18 +22,36 @@ test "each route keeps users apart" with scenarios {
   ])
 }
 
-// The test above lets a `:shared` route send anything. This one plays a scene twice, changing only
+// This fails if some order of calls, waits and restarts gets a 500, as a panic or a broken rule
+// would.
+test "no request breaks a rule" (seed: request_search.Seed) with scenarios {
+  set_time_limit(5m)
+  request_search.run(play, seed, set_up_users)
+}
+
+// The first test lets a `:shared` route send anything. This one plays a scene twice, changing only
 // a secret, and fails if any route then sends an outsider something different.
 test "only a captain can tell what a member's email address is" with scenarios {
   set_time_limit(5m)
   two_worlds.run(play, worlds => {
-    (captain, (bo, _)) = (as_captain(), invited("bo"))
+    (captain, (bo, bo_id)) = (with_usual_truck(), invited("bo"))
+    qualify(captain, bo_id, "Driver")
     _ = worlds.secretly_either(
       owner: captain,
       outsiders: [bo, anonymous()],
       () => captain.post_call(Server.people.invite("Ann", "ann@example.com", :member)),
       () => captain.post_call(Server.people.invite("Ann", "amy@example.com", :member)),
     )
+
+    // two_worlds can't make up the arguments for these.
+    driver = seat_named(captain, "Driver")
+    renaming = Edit.of(driver.details, SeatDetails { name: "Engineer" })
+    bo.send(Server.marks.set(night_of(2), :pinch))
+    for (outsider, can_reply) in [(copy bo, true), (anonymous(), false)] {
+      reply = outsider.post_call(Server.requests.reply(night_of(2), :accept))
+      expect (reply.status() == 200) == can_reply
+      expect outsider.send(Server.truck.change_seat(driver.id, renaming)) fails _
+    }
   })
 }
 
@@ -64,7 +83,11 @@ fn give_a_request(captain: TestClient, member: TestClient, member_id: Str, name:
   }
 
   captain.send(Server.truck.add_seat(SeatDetails { name: "Seat of {name}" }))
+  (seat, first) = (seat_named(captain, "Seat of {name}"), captain.send(Server.truck.list())[0])
+  captain.send(Server.truck.move_seat(seat.id, first.id))
   qualify(captain, member_id, "Seat of {name}")
   for day in [2, 3] { member.send(Server.marks.set(night_of(day), :pinch)) }
-  member.send(Server.requests.reply(night_of(2), :decline))
+  for choice in [requests.Reply.decline, :reconsider, :decline] {
+    member.send(Server.requests.reply(night_of(2), choice))
+  }
 }

@@ -5,7 +5,7 @@ import server/two_worlds
 import ../share/shifts { night_of }
 import ./account { as_captain }
 import ./answers { Mark }
-import ./board { all_mark, station }
+import ./board { Station, all_mark, station }
 import ./main { play }
 import ./people { id_of, invited }
 import ./requests
@@ -27,6 +27,21 @@ fn reply_in_a_pinch(member: TestClient, choice: requests.Reply) -> Reply {
   member.post_call(Server.requests.reply(night_of(2), choice))
 }
 
+// two_worlds can't make up the arguments for these, so a scene ends by having an outsider send
+// them. They're aimed at Di's seat and shift.
+fn probe(crew: Station, outsider: TestClient) {
+  crew.captain.send(Server.people.invite("gus", "gus@example.com", :member))
+  qualify(crew.captain, id_of(crew.captain, "gus"), "Firefighter")
+  for name in ["di", "gus"] {
+    _ = outsider.post_call(Server.people.withdraw(id_of(crew.captain, name)))
+  }
+
+  _ = mark_tuesday(outsider, :pinch)
+  for choice in [requests.Reply.accept, :decline, :reconsider] {
+    _ = outsider.post_call(Server.requests.reply(night_of(2), choice))
+  }
+}
+
 type Unavailable = in_a_pinch | impossible | declined
 
 test "nobody can tell a refusal, 'impossible' or 'in a pinch' from a blank" {
@@ -43,6 +58,7 @@ test "nobody can tell a refusal, 'impossible' or 'in a pinch' from a blank" {
     })
 
     _ = reply_in_a_pinch(crew.ed, :accept)
+    for outsider in [copy crew.ed, copy crew.captain] { probe(crew, outsider) }
   })
 }
 
@@ -56,6 +72,8 @@ test "the captain can't tell someone who accepted from someone who was free" {
       () => reply_in_a_pinch(crew.di, :accept),
       () => mark_tuesday(crew.di, :free),
     )
+
+    probe(crew, crew.captain)
   })
 }
 
@@ -73,6 +91,8 @@ test "a captain who only looks can't tell which of two firefighters is free" {
         () => mark_tuesday(crew.di, :free),
         () => mark_tuesday(crew.ed, :free),
       )
+
+      for outsider in [copy crew.cy, copy crew.captain] { probe(crew, outsider) }
     },
   )
 }
