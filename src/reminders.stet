@@ -43,9 +43,19 @@ fn queue_mails(edit db: State, edit tx: Tx) {
 }
 
 fn is_due(db: State, member_id: Text, now: Moment) -> Bool {
+  spec under_way = db.brigade.current_shift(now)
   claim if result {
-    db.wants_reminders.has(member_id) and any shift: Shift {
-      shift.is_open(db.brigade.current_shift(now)) and is_asked(db, member_id, shift)
+    db.wants_reminders.has(member_id)
+      and any shift: Shift { shift.is_open(under_way) and is_asked(db, member_id, shift) }
+  }
+
+  claim every shift: Shift {
+    if db.wants_reminders.has(member_id)
+        and shift.is_open(under_way)
+        and shift.number() - under_way.number() <= 6
+        and is_asked(db, member_id, shift)
+        and under_way.has_four_weeks_left() {
+      result
     }
   }
 
