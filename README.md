@@ -11,24 +11,40 @@ Open http://127.0.0.1:8080 and sign in with those. Under Brigade, choose the tim
 `stet test` runs the tests, which need Node 22.15 or later and Chromium. `stet prove` checks the proofs.
 
 ## What's proved
-- The board calls a shift that isn't over covered exactly when the truck has seats, and each place can be given a different qualified person who is free or has accepted.
-- The matching leaves as few places empty as any way of seating those people could.
-- A request in someone's inbox is always for a shift that they marked "in a pinch" and haven't replied to. So it's never for one that they marked impossible.
-- If someone who isn't counted for a shift declines it, or marks it "in a pinch" or "impossible", every shift's cover stays the same. The board and other people's requests are drawn from that cover.
-- If a full crew is possible, but not without a certain member, one of that member's seats has a warning, whoever is left out of their group.
-- For any group of people, the matching says that a seat has nobody to spare exactly when someone is qualified for it, and fewer places could be filled without any one of those who are.
-- No mutation or job can write someone else's answer, or an answer for a shift that's over.
-- Only a captain can change the truck or the settings. Every change to the truck adds a line to the log, and no line is ever edited or removed.
+Someone is *available* for a shift if they marked it free or accepted a request. src/crews.stet defines the other words. The claims about what people are sent are on the exported queries and mutations themselves.
 
-The compiler also checks that only three things open a saved answer: a member's own view of it, the cover, and the job that mails reminders. And it checks that working out a warning opens none. That doesn't stop code from comparing an answer with a guess, as one of the rules does, so the tests below look for leaks too.
+**The board**
+- It has every shift of its week. It calls one that isn't over covered exactly when the truck has seats, and each place can be given a different qualified person who is available.
+- The empty places that it shows are those of a largest possible crew, in which no seat could have more people unless an earlier one had fewer. So a short shift always lacks a named skill, if the truck has seats.
+- It says that a skill would help exactly when one more person with that skill would fill a place.
+
+**Marks and requests**
+- A member's inbox has a request exactly when the shift is open, they marked it "in a pinch" and haven't replied, and they would fill one more place. It names just those of their seats that would help. So it's never for a shift that they marked impossible, or for one that's covered.
+- Any mark for an open shift is saved, and a member's week shows the marks that are saved for them. Any request can be accepted or declined, and nobody can sign up without one.
+- A reminder is due for a member who opted in whenever a request is waiting in the next three days, and never if they didn't opt in or have no request. That's asked again before a mail is sent.
+
+**Privacy**
+- The board, a member's inbox, and whether their reply is refused and in what words, depend on other people's answers only through who is available. So they can't tell a refusal, "impossible" or "in a pinch" from a blank, or an acceptance from "free". src/secrecy.stet has those proofs, which say nothing of timing.
+- The compiler checks that every other export can read only its caller's own answers, and that the warnings read none. The table is private, so an export can't count the answers or compare one with a guess. The job that mails reminders may read anyone's.
+- If a full crew is possible, but not without a certain member, one of that member's seats has a warning on their Privacy screen, and one is marked on the Truck screen.
+- For any group of people, the matching says that a seat has nobody to spare exactly when someone is qualified for it, and fewer places could be filled without any one of those who are.
+
+**Every mutation and job, including any that's added later**
+- None can write someone else's answer, or an answer for a shift that's over, or accept a shift that isn't marked "in a pinch".
+- Only a captain can change the truck, the settings or someone else's name, and only a member decides whether they're mailed.
+- Every change to the truck adds a line to the log, with the name that its captain has then. Neither is ever edited or removed, and a line's time and text, as members read them, are made of those alone.
+- None gives a seat to someone who has left. Removing someone or withdrawing their invitation takes them off every seat, and the compiler checks that nothing else disables or removes an account. That nobody who has left is qualified follows from those, and is also checked on every change.
+
+**Where the proofs stop.** They trust Stet's store and accounts, and take the signed-in user and the present shift as given. They say nothing of a call that panics, or of the last weeks of the year 9999, where the calendar ends. The rules are about changes, and not about rows that an earlier release saved.
 
 ## What's only tested
-- Which seats the board names as empty, and that a member is asked whenever they would fill one more. Both are also tried on generated brigades.
-- Who counts as a stand-in on each screen, that a warning is put on the right seats and no others, and that marks don't change it. src/warnings.tests compares both screens' warnings with a slow model, on generated brigades.
-- That no route's reply tells a refusal, "impossible" or "in a pinch" from a blank, or an acceptance from "free". src/privacy.tests plays scenes with and without each secret, and compares what the captain is sent.
-- That only a shift marked "in a pinch" can be accepted, and that someone who has left is qualified for nothing. The server also checks those two on every change.
-- Which shift it is now, what the log's lines say, who may see the board, deleting old answers, mail, accounts, and everything on the page.
+- That nothing which is sent says who is available, or who is in a crew. src/privacy.tests plays scenes with and without each secret, and compares what others are sent by every route.
+- Who counts as a stand-in on each screen, and that a warning is put on the right seats and no others. src/warnings.tests compares both screens' warnings with a slow model, on generated brigades.
+- That the log shows every line, what a line says of its change, and the note that gives a captain's new name. Signing an earlier release's lines has a test, but that the server does so as it starts was only tried by hand.
+- Which shift it is now, which week is shown, "Copy last week" and "Mark the rest", an inbox's order, and its lists of accepted and declined shifts.
+- Who may see the board, deleting old answers, when and where mail goes, accounts, and everything on the page.
 - Two people acting at once, lost replies, crashes, and a brigade of 100 with the largest truck.
+- That no call gets a 500, by a search of generated calls. That search can't make people/withdraw or reset/set_password succeed, so those have only scenes. So does a leaver's being shut out, since the access test finds no id to try for one.
 
 ## What isn't hidden
 A gap is made of marks, so it says something about them. "No driver" means that no driver is available, and a captain who changes the qualifications can find out when one person is. So every member can read the log of the truck, and their Privacy screen says "Easy to guess" of a seat that has nobody to spare. NOTES.md says just when.
@@ -38,8 +54,9 @@ A gap can still hint at someone who has no warning. If Driver is the first seat 
 Whoever runs the server can read the answers in its files and backups, even for a while after they're deleted. Its log shows who saved a mark or a reply, though not what it was. So it's best if that isn't the captain.
 
 ## Finding your way
-- src/state.stet has the saved data and its rules, and src/access.stet says who may read an answer.
+- src/state.stet has the saved data and its rules. Only its part src/saved_answers.stet reads and writes answers, and src/access.stet says who may read one.
 - src/matching.stet seats people, src/cover.stet turns that into a shift's cover, and src/requests.stet asks those who could help. src/warnings.stet finds the seats with nobody to spare.
+- src/crews.stet, src/secrecy.stet and the files that end in _proof.stet are only for the prover.
 - site/src/ has a file for each screen, and share/shifts.stet has the calendar that both sides use.
 
 The page uses Stet's look, data_table, sortable, dialog, menus, toasts, combobox, avatar and icons. The two week grids aren't data tables, since they're calendars that are never sorted and have their own layout on a phone. The weeks are links and not tabs, so that each has an address. Qualifications are ticks and not a MultiSelect, so that a captain sees everyone's at once. The log has exact times and not relative_time, since it's evidence.
