@@ -1,6 +1,6 @@
 import calls { Edit }
 import test_tabs { css }
-import server/scenarios { Reply, TestClient, anonymous }
+import server/scenarios { Reply, TestClient, anonymous, checkpoint, wait }
 import server/two_worlds
 import ../share/shifts { night_of }
 import ./account { as_captain }
@@ -9,6 +9,7 @@ import ./board { Station, all_mark, station }
 import ./main { play }
 import ./people { id_of, invited }
 import ./requests
+import ./requests { one_short }
 import ./truck { Qualification, SeatDetails, qualify, seat_named }
 import ./marks
 
@@ -97,7 +98,22 @@ test "a captain who only looks can't tell which of two firefighters is free" {
   )
 }
 
-// ## The log
+// ## The server's log
+// A captain who starts the server has this on their screen, and is sent each member's id.
+
+test "the server's log doesn't say who declined" {
+  play(() => {
+    crew = one_short()
+    di_id = id_of(crew.captain, "di")
+    wait(2m)  // for the lines about her sign-in
+    since = checkpoint()
+    crew.di.send(Server.requests.reply(night_of(2), :decline))
+    wait(2m)
+    expect since.log_lines().filter(line => line.contains(di_id)) == []
+  })
+}
+
+// ## The log of the truck
 
 test "a captain who singles someone out is seen to, and that member is warned" with test_tabs {
   play(() => {
