@@ -2,7 +2,7 @@ import calls { Edit }
 import test_tabs { css }
 import server/scenarios { Reply, TestClient, anonymous, checkpoint, wait }
 import server/two_worlds
-import ../share/shifts { night_of }
+import ../share/shifts { march, night_of }
 import ./account { as_captain }
 import ./answers { Mark }
 import ./board { Station, all_mark, station }
@@ -12,6 +12,7 @@ import ./requests
 import ./requests { one_short }
 import ./truck { Qualification, SeatDetails, qualify, seat_named }
 import ./marks
+import ./reminders
 
 with scenarios
 
@@ -110,6 +111,40 @@ test "the server's log doesn't say who declined" {
     crew.di.send(Server.requests.reply(night_of(2), :decline))
     wait(2m)
     expect since.log_lines().filter(line => line.contains(di_id)) == []
+  })
+}
+
+type PrivateStep =
+  | mark(Mark)
+  | mark_the_rest(Mark)
+  | copy_week
+  | reply(requests.Reply)
+  | want_mail(Bool)
+  | look
+
+// Some of these are refused, which mustn't show either.
+fn take_step(member: TestClient, step: PrivateStep) -> Reply {
+  match step {
+    :mark(mark) => mark_tuesday(member, mark)
+    :mark_the_rest(mark) => member.post_call(Server.marks.set_the_rest(march(1), mark))
+    :copy_week => member.post_call(Server.marks.copy_last_week(march(8)))
+    :reply(choice) => member.post_call(Server.requests.reply(night_of(2), choice))
+    :want_mail(is_wanted) => member.post_call(Server.reminders.set(is_wanted))
+    :look => member.post_call(Server.requests.inbox())
+  }
+}
+
+test "nothing that a member does about their shifts adds to the server's log" (
+  steps: [PrivateStep; 6],
+) {
+  set_time_limit(5m)
+  play(() => {
+    crew = one_short()
+    wait(2m)
+    since = checkpoint()
+    for step in steps { _ = take_step(crew.di, step) }
+    wait(8h)  // until after the reminders
+    expect since.log_lines() == []
   })
 }
 
