@@ -24,6 +24,7 @@ Requests:
 Privacy:
 - Nobody but me sees my marks, my requests or my replies, and nobody else can change them.
 - Nobody sees who is in a crew.
+- The server's log doesn't say who marked a shift or replied, so it has no audit line for a write.
 - Declining a request changes nothing that anyone else can see. Backing out of one that I had
   accepted looks the same as no longer being free.
 - Every change to the seats or to who is qualified is logged, and the log is never rewritten.

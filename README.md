@@ -39,6 +39,7 @@ Someone is *available* for a shift if they marked it free or accepted a request.
 
 ## What's only tested
 - That nothing which is sent says who is available, or who is in a crew. src/privacy.tests plays scenes with and without each secret, and compares what others are sent by every route.
+- That the server's log says nothing of marks or replies.
 - Who counts as a stand-in on each screen, and that a warning is put on the right seats and no others. src/warnings.tests compares both screens' warnings with a slow model, on generated brigades.
 - That the log shows every line, what a line says of its change, and the note that gives a captain's new name. Signing an earlier release's lines has a test, but that the server does so as it starts was only tried by hand.
 - Which shift it is now, which week is shown, "Copy last week" and "Mark the rest", an inbox's order, and its lists of accepted and declined shifts.
@@ -51,7 +52,7 @@ A gap is made of marks, so it says something about them. "No driver" means that 
 
 A gap can still hint at someone who has no warning. If Driver is the first seat and has nobody in it, then no driver is available, however many there are.
 
-Whoever runs the server can read the answers in its files and backups, even for a while after they're deleted. Its log shows who saved a mark or a reply, though not what it was. So it's best if that isn't the captain.
+Whoever runs the server can read the answers in its files and backups, even for a while after they're deleted. So it's best if that isn't the captain. The server's log says who signed in and whose account was changed, but not who marked or replied. With no mail relay it also has each mail, including reminders and the links that set passwords. A proxy's own log can show which address sent a reply.
 
 ## Finding your way
 - src/state.stet has the saved data and its rules. Only its part src/saved_answers.stet reads and writes answers, and src/access.stet says who may read one.

@@ -83,7 +83,7 @@ pub fn request_for(db: State, member_id: Text, shift: Shift, answer: Answer?) ->
   if seats.is_empty() { none } else { Request { shift, seats } }
 }
 
-// All three replies share a route, so that the server's log of requests can't tell them apart.
+// All three replies share a route, so that a proxy's log of requests can't tell them apart.
 export mutation reply(user: User, edit db: State, edit tx: Tx, shift: Shift, choice: Reply) {
   spec is_open = shift.is_open(old db.brigade.current_shift(old tx.now))
   spec saved = old db.answer_of(user.id, shift)

@@ -17,9 +17,8 @@ import ./truck
 
 // To keep one user from filling the server, add `calls_per_tenant` (`stet doc OVERLOAD`).
 pub fn config() -> http.Config {
-  http.Config {
-    logged_params: ["id"],  // The log shows each mutation's id, so it mustn't be a secret.
-  }
+  // An audit line names the caller and the route, so it would show who has marked or declined.
+  http.Config { audit_before_write: false }
 }
 
 // A file's add_routes serves its queries and mutations.
