@@ -3,6 +3,7 @@ import test_tabs { css }
 import server/scenarios { TestClient }
 import ./account { as_captain }
 import ./main { play }
+import ./people
 import ./people { invited }
 import ./privacy
 
@@ -162,5 +163,47 @@ test "a captain ticks who is qualified, and is warned of a seat that has few" wi
     tab.click("ann as Driver")
     expect not tab.is_checked("ann as Driver") and tab.is_checked("ann as Firefighter")
     expect captain.send(Server.truck.list()).map(it => it.qualified) == [[bo_id], [bo_id], [ann_id]]
+  })
+}
+
+// ## Telling the ticks apart
+// A tick in the wrong place has the board call a shift covered by someone who isn't qualified.
+
+test "two members with the same name have different rows of ticks" with test_tabs {
+  play(() => {
+    captain = with_usual_truck()
+    for email in ["senior@example.com", "junior@example.com"] {
+      captain.send(Server.people.invite("John Smith", email, :member))
+    }
+
+    rows = captain.open_tab("/truck").texts(css("tbody tr"))
+    expect rows.size == 3 and Set.of(rows).size == 3
+  })
+}
+
+test "a seat's name isn't cut off above its ticks" with test_tabs {
+  play(() => {
+    captain = with_usual_truck()
+    for name in ["Breathing apparatus wearer", "Breathing apparatus leader", "Medic", "Pump"] {
+      captain.send(Server.truck.add_seat(SeatDetails { name }))
+    }
+
+    tab = captain.open_tab("/truck")
+    expect not tab.overflows_horizontally(css("th", text: "Breathing apparatus wearer"))
+  })
+}
+
+test "the seats' names stay in view at the end of a long list of people" with test_tabs {
+  play(() => {
+    captain = with_usual_truck()
+    for n in 10..40 {
+      captain.send(Server.people.invite("Member {n}", "m{n}@example.com", :member))
+    }
+
+    tab = captain.open_tab("/truck")
+    tab.scroll_by(css("main"), 0.0, 5000.0)
+    tab.scroll_by(css("table"), 0.0, 5000.0)
+    expect tab.is_visible("Member 39 as Driver")
+    expect tab.bounding_box(css("th", text: "Driver")).y >= 0.0
   })
 }
