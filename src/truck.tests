@@ -207,3 +207,34 @@ test "the seats' names stay in view at the end of a long list of people" with te
     expect tab.bounding_box(css("th", text: "Driver")).y >= 0.0
   })
 }
+
+// The widest names that are allowed, which only differ at their ends, if at all.
+fn crowded_brigade(seat_count: Int) -> TestClient {
+  captain = as_captain()
+  for n in 10..10 + seat_count {
+    captain.send(Server.truck.add_seat(SeatDetails { name: "{"W".repeat(28)}{n}" }))
+  }
+
+  for n in 10..30 {
+    name = if n % 2 == 0 { "W".repeat(100) } else { "Wil Smith" }
+    captain.send(Server.people.invite(name, "{"w".repeat(30)}{n}@example.com", :member))
+  }
+
+  captain
+}
+
+test "on any screen, each tick shows whose it is and for which seat" with test_tabs {
+  set_time_limit(5m)
+  (seat_count, (width, height)) = (each(1, 5, max_seats), each((360, 640), (800, 400), (1280, 800)))
+  play(() => {
+    tab = crowded_brigade(seat_count).open_tab("/truck")
+    tab.resize(width, height)
+    for part in ["main", "table"] { tab.scroll_by(css(part), 0.0, 9000.0) }
+    rows = tab.texts(css("tbody tr:has(input)"))
+    expect rows.size > 1 and Set.of(rows).size == rows.size
+    expect not tab.overflows_horizontally(css("html, th, td"))
+    for heading in tab.bounding_boxes(css("thead th")) {
+      expect heading.y >= 0.0 and heading.y + heading.height <= F64(height)
+    }
+  })
+}
