@@ -55,6 +55,7 @@ Time:
   out every captain but that member, and anyone who is invited but hasn't joined.
 - The board says nothing of shifts that are over, and a truck with no seats covers nothing.
 - A truck has up to 12 seats with different names, and each has 1 to 8 places.
+- Two people can have the same name, so a captain's tables show each one's email address too.
 - A change to the truck takes effect at once, and needs no second person.
 - A line of the log keeps the name that its captain had then. If they've since changed it, a note
   below the line gives the new one. A line from before names were saved keeps the name that it

@@ -25,6 +25,11 @@
 .person { display: inline-flex; align-items: center; gap: 0.6rem; min-width: 0 }
 .person .avatar { flex: none }
 .person small { display: block }
+
+/* The table of qualifications scrolls by itself, so that the seats' names stay in view. */
+@media screen { .ticks { max-height: calc(100dvh - var(--look-bars) - 4rem) } }
+.ticks :is(th, td, small) { white-space: normal; overflow-wrap: anywhere }
+
 .account { flex-wrap: nowrap; justify-content: space-between }
 .account-link { color: inherit; text-decoration: none }
 
