@@ -206,3 +206,15 @@ test "a captain's new name doesn't rewrite their lines, or hide who wrote them" 
       == ["ann added the seat Medic (1 place).", "Captain added the seat Driver (1 place)."]
   })
 }
+
+test "a name can't turn a line of the log back to front" with test_tabs {
+  play(() => {
+    (captain, (ann, ann_id)) = (as_captain(), invited("ann"))
+    captain.send(Server.truck.add_seat(SeatDetails { name: "Spy\u{202e}" }))
+    _ = captain.send(Server.account.rename(Edit.of("Captain", "Captain\u{202e}")))
+    qualify(captain, ann_id, "Spy\u{202e}")
+    tab = ann.open_tab("/privacy")
+    expect tab.has_text(css(".log"), "qualified ann as Spy")
+    expect not tab.texts(css(".log li")).any(line => line.contains("\u{202e}"))
+  })
+}
