@@ -60,6 +60,7 @@ Time:
 - A line of the log keeps the name that its captain had then. If they've since changed it, a note
   below the line gives the new one. A line from before names were saved keeps the name that it
   showed when the server was upgraded.
+- The log shows a control character or a direction mark in a name as "�".
 - Someone who is removed loses their seats, and doesn't get them back if they return.
 - Any captain can demote or remove another, but not themselves.
 - Each day, the answers from before last week are deleted.

@@ -1,6 +1,7 @@
 // Tells a member plainly what others can and can't learn, and shows the log of the truck.
 import icons { Icon }
 import locale
+import printf { replace_control_chars }
 import ../../src/privacy { LogPage, MySeat }
 import ./shell { Shell }
 
@@ -83,9 +84,10 @@ view ChangeLog(log: LogPage, is_newest: Bool) {
       for change in log.changes {
         <li>
           <div>
-            {change.text}
+            // A direction mark in a name would turn the rest of the line back to front.
+            {replace_control_chars(change.text)}
             if change.new_name is some(name) {
-              <small class="renamed">"This captain is now called {name}."</small>
+              <small class="renamed">"This captain is now called {replace_control_chars(name)}."</small>
             }
           </div>
           <small class="muted">{locale.date_time(change.at)}</small>
