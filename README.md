@@ -20,7 +20,8 @@ Someone is *available* for a shift if they marked it free or accepted a request.
 
 **Marks and requests**
 - A member's inbox has a request exactly when the shift is open, they marked it "in a pinch" and haven't replied, and they would fill one more place. It names just those of their seats that would help. So it's never for a shift that they marked impossible, or for one that's covered.
-- Any mark for an open shift is saved, and a member's week shows the marks that are saved for them. Any request can be accepted or declined, and nobody can sign up without one.
+- Any mark for an open shift is saved, and a member's week shows the marks that are saved for them. Any request can be accepted or declined, and nobody can sign up without one. A refusal can be reconsidered.
+- A mark or a reply changes none of that member's other shifts. A reply never changes a mark, such as "impossible", and a mark never accepts or declines for them.
 - A reminder is due for a member who opted in whenever a request is waiting in the next three days, and never if they didn't opt in or have no request. That's asked again before a mail is sent.
 
 **Privacy**

@@ -32,6 +32,15 @@ export query week(user: User, db: State, now: Now, wanted: Date?) -> MyWeek {
 export mutation set(user: User, edit db: State, edit tx: Tx, shift: Shift, mark: Mark) {
   claim succeeds == shift.is_open(old db.brigade.current_shift(old tx.now))
   claim if succeeds { db.answer_of(tx.user_id, shift)?.mark == mark }
+  claim if succeeds { db.changed_only(old db, tx.user_id, shift) }
+
+  // A mark never replies for its member, and marking "in a pinch" again doesn't undo their reply.
+  claim if succeeds {
+    every reply in [Answer.accepted, Answer.declined] {
+      (db.answer_of(tx.user_id, shift) == some(reply))
+        == (mark is :pinch and (old db).answer_of(user.id, shift) == some(reply))
+    }
+  }
 
   db.save_answer(tx, shift, after_marking(access.own_answer(db, user, shift), mark))
 }

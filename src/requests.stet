@@ -94,12 +94,18 @@ export mutation reply(user: User, edit db: State, edit tx: Tx, shift: Shift, cho
   }
 
   claim if choice is :decline { succeeds == (is_open and saved?.mark == Mark.pinch) }
+  claim if choice is :reconsider { succeeds == (is_open and saved is some(:pinch | :declined)) }
   claim if succeeds {
     db.answer_of(tx.user_id, shift) == some(match choice {
       :accept => Answer.accepted
       :decline => Answer.declined
       :reconsider => Answer.pinch
     })
+  }
+
+  // A reply from a screen that's behind never undoes "impossible", there or on another shift.
+  claim if succeeds {
+    saved?.mark == Mark.pinch and db.changed_only(old db, tx.user_id, shift)
   }
 
   db.brigade.check_open(shift, tx.now)

@@ -20,9 +20,17 @@ pub fn State.put_answer(edit self, member_id: Str, shift: Shift, answer: Answer)
 pub fn State.save_answer(edit self, tx: saved_state.Tx, shift: Shift, answer: Answer) {
   claim succeeds == shift.is_open(old @brigade.current_shift(tx.now))
   claim if succeeds { @answer_of(tx.user_id, shift) == some(answer) }
+  claim if succeeds { @changed_only(old self, tx.user_id, shift) }
 
   @brigade.check_open(shift, tx.now)
   @put_answer(tx.user_id, shift, answer)
+}
+
+// The member's answers for every other shift are as they were `before`.
+pub spec fn State.changed_only(self, before: State, member_id: Str, shift: Shift) -> Bool {
+  every other: Shift {
+    other == shift or @answer_of(member_id, other) == before.answer_of(member_id, other)
+  }
 }
 
 pub fn State.save_marks(edit self, tx: saved_state.Tx, marks: [(Shift, Mark)]) {

@@ -87,7 +87,9 @@ view ChangeLog(log: LogPage, is_newest: Bool) {
             // A direction mark in a name would turn the rest of the line back to front.
             {replace_control_chars(change.text)}
             if change.new_name is some(name) {
-              <small class="renamed">"This captain is now called {replace_control_chars(name)}."</small>
+              <small class="renamed">
+                "This captain is now called {replace_control_chars(name)}."
+              </small>
             }
           </div>
           <small class="muted">{locale.date_time(change.at)}</small>
