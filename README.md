@@ -21,7 +21,7 @@ Someone is *available* for a shift if they marked it free or accepted a request.
 **Marks and requests**
 - A member's inbox has a request exactly when the shift is open, they marked it "in a pinch" and haven't replied, and they would fill one more place. It names just those of their seats that would help. So it's never for a shift that they marked impossible, or for one that's covered.
 - Any mark for an open shift is saved, and a member's week shows the marks that are saved for them. Any request can be accepted or declined, and nobody can sign up without one. A refusal can be reconsidered.
-- A mark or a reply changes none of that member's other shifts. A reply never changes a mark, such as "impossible", and a mark never accepts or declines for them.
+- A mark or a reply changes none of that member's other shifts. A reply never changes a mark, such as "impossible", and a mark never accepts or declines for them. "Copy last week" and "Mark the rest" never change a shift that's already marked.
 - A reminder is due for a member who opted in whenever a request is waiting in the next three days, and never if they didn't opt in or have no request. That's asked again before a mail is sent.
 
 **Privacy**
@@ -43,7 +43,7 @@ Someone is *available* for a shift if they marked it free or accepted a request.
 - That the server's log says nothing of marks or replies.
 - Who counts as a stand-in on each screen, and that a warning is put on the right seats and no others. src/warnings.tests compares both screens' warnings with a slow model, on generated brigades.
 - That the log shows every line, what a line says of its change, and the note that gives a captain's new name. Signing an earlier release's lines has a test, but that the server does so as it starts was only tried by hand.
-- Which shift it is now, which week is shown, "Copy last week" and "Mark the rest", an inbox's order, and its lists of accepted and declined shifts.
+- Which shift it is now, which week is shown, what "Copy last week" and "Mark the rest" put in the blanks, an inbox's order, and its lists of accepted and declined shifts.
 - Who may see the board, deleting old answers, when and where mail goes, accounts, and everything on the page.
 - Two people acting at once, lost replies, crashes, and a brigade of 100 with the largest truck.
 - That no call gets a 500, by a search of generated calls. That search can't make people/withdraw or reset/set_password succeed, so those have only scenes. So does a leaver's being shut out, since the access test finds no id to try for one.

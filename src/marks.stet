@@ -47,6 +47,8 @@ export mutation set(user: User, edit db: State, edit tx: Tx, shift: Shift, mark:
 
 // This and `copy_last_week` only fill blanks, so a screen that's out of date can't undo a mark.
 export mutation set_the_rest(user: User, edit db: State, edit tx: Tx, monday: Date, mark: Mark) {
+  claim if succeeds and user.id == tx.user_id { keeps_answers(old db, db, user.id) }
+
   current = db.brigade.current_shift(tx.now)
   check_week_open(monday, current)
   blanks = blank_shifts(db, user, monday, current)
@@ -54,14 +56,27 @@ export mutation set_the_rest(user: User, edit db: State, edit tx: Tx, monday: Da
 }
 
 export mutation copy_last_week(user: User, edit db: State, edit tx: Tx, monday: Date) {
+  claim if succeeds and user.id == tx.user_id { keeps_answers(old db, db, user.id) }
+
   current = db.brigade.current_shift(tx.now)
   check_week_open(monday, current)
   copies = last_weeks_marks(db, user, monday, current)
   db.save_marks(tx, copies)
 }
 
+// Whatever the member had said, such as "impossible", still stands. In a real call `user` is
+// whoever is making the change, but the prover doesn't know that, so the claims say so.
+spec fn keeps_answers(before: State, after: State, member_id: Str) -> Bool {
+  every shift: Shift {
+    before.answer_of(member_id, shift) is none
+      or after.answer_of(member_id, shift) == before.answer_of(member_id, shift)
+  }
+}
+
 // Each blank shift of a week, with the mark that `user` gave it the week before.
 fn last_weeks_marks(db: State, user: User, monday: Date, current: Shift) -> List<(Shift, Mark)> {
+  claim every pair in result { db.answer_of(user.id, pair.0) is none }
+
   blank_shifts(db, user, monday, current).filter_map(shift => {
     access.own_answer(db, user, shift.a_week_earlier()).map(answer => (shift, answer.mark))
   })
@@ -69,6 +84,8 @@ fn last_weeks_marks(db: State, user: User, monday: Date, current: Shift) -> List
 
 // The shifts of a week that `user` could still mark, and hasn't.
 fn blank_shifts(db: State, user: User, monday: Date, current: Shift) -> List<Shift> {
+  claim every shift in result { db.answer_of(user.id, shift) is none }
+
   shifts_of_week(monday).filter(shift => {
     not shift.is_over(current) and access.own_answer(db, user, shift) is none
   })

@@ -35,8 +35,10 @@ pub spec fn State.changed_only(self, before: State, member_id: Str, shift: Shift
 
 pub fn State.save_marks(edit self, tx: saved_state.Tx, marks: [(Shift, Mark)]) {
   claim accepts_nothing(old @answers, @answers)
+  claim if succeeds { @changed_none_but(old self, tx.user_id, marks) }
 
   for (shift, mark) in marks {
+    invariant @changed_none_but(old self, tx.user_id, marks)
     invariant @brigade == old @brigade and accepts_nothing(old @answers, @answers)
     invariant every key: (Int, Text) {
       if key.0 < @brigade.current_shift(tx.now).number() {
@@ -47,6 +49,18 @@ pub fn State.save_marks(edit self, tx: saved_state.Tx, marks: [(Shift, Mark)]) {
     answer = after_marking(none, mark)
     prove every id: Text { Private(tx.user_id, answer) != Private(id, Answer.accepted) }
     @save_answer(tx, shift, answer)
+  }
+}
+
+pub spec fn State.changed_none_but(
+  self,
+  before: State,
+  member_id: Str,
+  marks: [(Shift, Mark)],
+) -> Bool {
+  every other: Shift {
+    marks.any(pair => pair.0 == other)
+      or @answer_of(member_id, other) == before.answer_of(member_id, other)
   }
 }
 
