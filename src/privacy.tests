@@ -1,16 +1,16 @@
 import calls { Edit }
 import test_tabs { css }
-import server/scenarios { Reply, TestClient, anonymous, checkpoint, wait }
+import server/scenarios { Reply, TestClient, anonymous, checkpoint, stored_rows, wait }
 import server/two_worlds
-import ../share/shifts { march, night_of }
+import ../share/shifts { day_of, march, night_of }
 import ./account { as_captain }
 import ./answers { Mark }
 import ./board { Station, all_mark, station }
 import ./main { play }
 import ./people { id_of, invited }
 import ./requests
-import ./requests { one_short }
-import ./truck { Qualification, SeatDetails, qualify, seat_named }
+import ./requests { asked_of, one_short }
+import ./truck { Qualification, SeatDetails, qualify, seat_named, with_usual_truck }
 import ./marks
 import ./reminders
 
@@ -97,6 +97,39 @@ test "a captain who only looks can't tell which of two firefighters is free" {
       for outsider in [copy crew.cy, copy crew.captain] { probe(crew, outsider) }
     },
   )
+}
+
+// ## What members are told
+
+test "a request tells a member when the only other driver can't, and everyone is told so"
+    with test_tabs {
+  play(() => {
+    captain = with_usual_truck()
+    ((ann, ann_id), (bo, bo_id)) = (invited("ann"), invited("bo"))
+    for id in [ann_id, bo_id] { qualify(captain, id, "Driver") }
+    all_mark([ann], night_of(2), :free)
+    all_mark([ann], night_of(3), :impossible)
+    for day in [2, 3] { all_mark([bo], night_of(day), :pinch) }
+    expect asked_of(bo).map(it => it.shift) == [night_of(3)]
+
+    tab = ann.open_tab("/privacy")
+    expect not tab.is_visible("Easy to guess")
+    expect tab.has_text(css("main"), "the only other driver can tell when you aren't available")
+  })
+}
+
+test "answers are kept for as long as members are told" with test_tabs {
+  play(() => {
+    (ann, _) = invited("ann")
+    all_mark([ann], day_of(22), :impossible)
+    tab = ann.open_tab("/privacy")
+    expect tab.has_text(css("main"), "deleted within about two weeks of the shift")
+    tab.close()
+    wait(21 * 24h)
+    expect stored_rows("answers").size == 1
+    wait(15 * 24h)
+    expect stored_rows("answers").is_empty()
+  })
 }
 
 // ## The server's log
