@@ -1,7 +1,24 @@
 # Notes
 
 ## Open questions
-None.
+1. **Should a member be warned when another member could read their week?** With two drivers, one who
+   marks every shift "in a pinch" is asked just when the other isn't available. Nothing is logged.
+   The Privacy screen says that this can happen, but gives neither "Easy to guess". It could, at the
+   price of more warnings. Hiding it would mean asking people who aren't needed.
+2. **Is the log enough against a captain who pries?** One who leaves a single person qualified for a
+   seat reads their four weeks at once. That's logged, but nobody is alerted. The alternatives are
+   to tell that member, or to delay a change or have a second person approve it.
+3. **Should members see who is in the brigade?** A captain can invite a second address of their own.
+   As a stand-in, it takes away the only driver's warning while the board still shows their week. As
+   a captain named "Ann", it signs the log as Ann, as does a captain who takes her name and keeps
+   it. Showing members the list of people, or the address behind a line, would expose that, but
+   addresses are now only for captains.
+4. **Should a captain see gaps that name one person?** The spec asks for the missing skill and also
+   for no individual's marks. With one driver, "no driver" is both. The board shows it, and the
+   driver is warned. With several, it says that none is available, and they aren't warned.
+5. **Should removing someone delete their answers?** They're kept. So if that person is brought back
+   and qualified, their old marks and acceptances count again without their being asked. That suits
+   a removal by mistake, but could show a shift as covered by someone who has made other plans.
 
 ## Rules that always hold
 Who may do what:
@@ -35,7 +52,7 @@ Time:
 - A shift that's over can't be marked or accepted.
 
 ## Other rules that a user would notice
-- A day shift is 06:00 to 18:00, and a night shift is the next twelve hours, by the brigade's time
+- A day shift is 06:00 to 18:00, and a night shift is 18:00 to 06:00, by the brigade's time
   zone. That's UTC until a captain chooses one. Weeks start on Monday.
 - This week and the next three can be marked, and a shift stays open until it ends.
 - A mark can be changed but not cleared. "Copy last week" and "Mark the rest" fill only blanks, and
@@ -61,8 +78,9 @@ Time:
   below the line gives the new one. A line from before names were saved keeps the name that it
   showed when the server was upgraded.
 - The log shows a control character or a direction mark in a name as "�".
-- Someone who is removed loses their seats, and doesn't get them back if they return.
+- Someone who is removed loses their seats, and doesn't get them back if they return. Their answers
+  are kept.
 - Any captain can demote or remove another, but not themselves.
 - Each day, the answers from before last week are deleted.
 - A member who opts in is mailed at about 16:00, if a request is waiting for a shift in the next
-  three days.
+  three days. If the server is down for that whole hour, nobody is mailed that day.

@@ -53,6 +53,10 @@ A gap is made of marks, so it says something about them. "No driver" means that 
 
 A gap can still hint at someone who has no warning. If Driver is the first seat and has nobody in it, then no driver is available, however many there are.
 
+A request is a hint too, and any member can get those by marking shifts "in a pinch". With two drivers, each can tell just when the other is available. The Privacy screen says so, but "Easy to guess" is only about what a captain can tell.
+
+The log and the warnings take each account for a different person. A captain can invite a second address of their own, under any name, to take away someone's warning or to sign a change as someone else.
+
 Whoever runs the server can read the answers in its files and backups, even for a while after they're deleted. So it's best if that isn't the captain. The server's log says who signed in and whose account was changed, but not who marked or replied. With no mail relay it also has each mail, including reminders and the links that set passwords. A proxy's own log can show which address sent a reply.
 
 ## Finding your way

@@ -15,13 +15,16 @@ view PrivacyScreen(before: Text? = none) at "/privacy" in Shell {
   </header>
   <div class="columns">
     <Fact icon={icons.eye_off} title="Nobody else sees">
-      "Your marks, whether you've marked at all, your requests, or your replies. They're deleted after about two weeks."
+      "Your marks, whether you've marked at all, your requests, or your replies. They're deleted within about two weeks of the shift."
     </Fact>
     <Fact icon={icons.eye} title="The captain sees">
       "Which seats would stay empty on each shift, with no names. Only someone with access to the server's own files could read more."
     </Fact>
     <Fact icon={icons.search} title="A gap can hint">
       "A gap can hint at you even if you have no warning. “No driver” says that no driver is available, though never who can't, who declined and who forgot."
+    </Fact>
+    <Fact icon={icons.hand_helping} title="So can a request">
+      "A member who is asked learns that the crew is short of their skill. So the only other driver can tell when you aren't available, though never why."
     </Fact>
   </div>
   <MySeats seats={@seats}/>
