@@ -43,7 +43,7 @@ Someone is *available* for a shift if they marked it free or accepted a request.
 - That the server's log says nothing of marks or replies.
 - Who counts as a stand-in on each screen, and that a warning is put on the right seats and no others. src/warnings.tests compares both screens' warnings with a slow model, on generated brigades.
 - That the log shows every line, what a line says of its change, and the note that gives a captain's new name. Signing an earlier release's lines has a test, but that the server does so as it starts was only tried by hand.
-- Which shift it is now, which week is shown, what "Copy last week" and "Mark the rest" put in the blanks, an inbox's order, and its lists of accepted and declined shifts.
+- Which shift it is now, which week is shown, that a member's week has all of its shifts, what "Copy last week" and "Mark the rest" put in the blanks, an inbox's order, and its lists of accepted and declined shifts.
 - Who may see the board, deleting old answers, when and where mail goes, accounts, and everything on the page.
 - Two people acting at once, lost replies, crashes, and a brigade of 100 with the largest truck.
 - That no call gets a 500, by a search of generated calls. That search can't make people/withdraw or reset/set_password succeed, so those have only scenes. So does a leaver's being shut out, since the access test finds no id to try for one.

@@ -36,6 +36,9 @@ claim never uses access.cover except [
 
 claim never uses state.State.put_answer except [state.State.save_answer]
 
+// The rules trust `tx.user_id`, so a job that acted for a member could write their answers.
+claim never uses saved_state.Tx.act_for
+
 // These are the only ways to leave, and each is proved to take the leaver off every seat.
 claim never uses members.disable except [people.remove]
 claim never uses members.withdraw_invitation except [people.withdraw]
