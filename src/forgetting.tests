@@ -1,9 +1,13 @@
 import server/saved_state
-import server/scenarios { wait }
+import server/scenarios { stored_rows, wait }
 import ../share/shifts { day_of, march, night_of }
-import ./account { joined }
-import ./main { play }
+import ./account { joined, signed_in }
+import ./board
+import ./main { play, upgrade_after_removing }
 import ./marks { mark_of }
+import ./people { Drivers, three_drivers }
+import ./privacy
+import ./requests
 import ./state { empty_state }
 
 test "answers from before last week are deleted" {
@@ -21,5 +25,52 @@ test "last week's marks can still be copied at the end of this one" with scenari
     wait(13 * 24h + 18h)
     ann.send(Server.marks.copy_last_week(march(8)))
     expect mark_of(ann, night_of(14)) == :free
+  })
+}
+
+// ## Someone who leaves
+
+// Ann covers Saturday's day and, by accepting a request, its night. Bo covers Sunday's day.
+fn covered_weekend() -> Drivers {
+  crew = three_drivers()
+  crew.ann.send(Server.marks.set(day_of(6), :free))
+  crew.ann.send(Server.marks.set(night_of(6), :pinch))
+  crew.ann.send(Server.requests.reply(night_of(6), :accept))
+  crew.bo.send(Server.marks.set(day_of(7), :free))
+  expect weekend(crew) == [:covered, :covered, :covered]
+  crew
+}
+
+fn weekend(crew: Drivers) -> List<board.Standing> {
+  crew.captain.send(Server.board.week(none)).shifts[10..13].map(it => it.standing)
+}
+
+fn expect_ann_to_start_afresh(crew: Drivers) {
+  crew.captain.send(Server.people.bring_back(crew.id("Ann")))
+  crew.tick("Ann", "Driver", true)
+  expect weekend(crew) == [:short, :short, :covered]
+  ann = signed_in("Ann")
+  expect ann.send(Server.marks.week(none)).shifts.all(it => it.mark is none)
+  expect ann.send(Server.requests.inbox())
+    == requests.Inbox { waiting: [], accepted: [], declined: [] }
+}
+
+test "someone who is removed comes back with nothing marked" with scenarios {
+  play(() => {
+    crew = covered_weekend()
+    crew.captain.send(Server.people.remove(crew.id("Ann")))
+    expect_ann_to_start_afresh(crew)
+  })
+}
+
+test "so does someone whom an earlier release removed" with scenarios {
+  play(() => {
+    crew = covered_weekend()
+    crew.tick("Ann", "Driver", false)
+    log = crew.cy.send(Server.privacy.log(none))
+    upgrade_after_removing(crew.id("Ann"))
+    expect crew.cy.send(Server.privacy.log(none)) == log
+    expect_ann_to_start_afresh(crew)
+    expect stored_rows("answers").size == 1
   })
 }
