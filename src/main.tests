@@ -19,7 +19,10 @@ pub fn play(scene: fn()) {
 pub fn upgrade_after_removing(member_id: Str) { scenarios.start(["REMOVED_EARLIER={member_id}"]) }
 
 fn main_or_earlier_release() -> u8 {
-  if Env.get("REMOVED_EARLIER") is some(id) { disable_account(id) catch _ { return 1 } }
+  if Env.get("REMOVED_EARLIER") is some(id) {
+    disable_account(id) catch _ { return 1 }
+  }
+
   main()
 }
 

@@ -7,6 +7,7 @@ import fields
 import server/backend { After, Staff, Tx }
 import server/members
 import server/password_reset
+import ../share/shifts { Shift }
 import ./account { UserName }
 import ./account_mail
 import ./roles
@@ -93,6 +94,19 @@ export mutation remove(captain: Staff, edit db: State, edit tx: Tx, id: Text) {
   claim before members.disable(_, leaver_id, _, _) { leaver_id == id }
   claim if succeeds {
     every seat in db.truck { not seat.qualified.has(id) }
+  }
+
+  // Nothing that they marked or accepted is left to count, and nobody else loses an answer.
+  claim if succeeds {
+    every shift: Shift { db.answer_of(id, shift) is none }
+  }
+
+  claim if succeeds {
+    every other: Text {
+      other == id or every shift: Shift {
+        db.answer_of(other, shift) == (old db).answer_of(other, shift)
+      }
+    }
   }
 
   members.disable(edit tx, id, members.as_staff(captain), database)
