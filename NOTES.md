@@ -16,9 +16,9 @@
 4. **Should a captain see gaps that name one person?** The spec asks for the missing skill and also
    for no individual's marks. With one driver, "no driver" is both. The board shows it, and the
    driver is warned. With several, it says that none is available, and they aren't warned.
-5. **Should removing someone delete their answers?** They're kept. So if that person is brought back
-   and qualified, their old marks and acceptances count again without their being asked. That suits
-   a removal by mistake, but could show a shift as covered by someone who has made other plans.
+5. **What about someone who was removed and brought back before leavers' answers were deleted?**
+   Nothing saved says that they ever left, so their old marks can't be told from new ones. Those
+   stand until their shifts are over, which is four weeks after the upgrade at most.
 
 ## Rules that always hold
 Who may do what:
@@ -31,7 +31,8 @@ Cover:
 - A shift counts as covered only when every seat has a different qualified person, who is free or
   has accepted a request. "In a pinch" counts only once it's accepted.
 - A shift always counts as covered when such a crew exists.
-- Someone who has left the brigade is never counted.
+- Someone who has left the brigade is never counted. Nothing that I marked or accepted before I was
+  removed ever counts again.
 
 Requests:
 - Nobody is asked to cover a shift that they marked impossible, or signed up for one.
@@ -39,7 +40,8 @@ Requests:
   one more seat. So an unmarked shift gets no request.
 
 Privacy:
-- Nobody but me sees my marks, my requests or my replies, and nobody else can change them.
+- Nobody but me sees my marks, my requests or my replies, and nobody else can change them, except
+  that removing me deletes them all.
 - Nobody sees who is in a crew.
 - The server's log doesn't say who marked a shift or replied, so it has no audit line for a write.
 - Declining a request changes nothing that anyone else can see. Backing out of one that I had
@@ -78,8 +80,9 @@ Time:
   below the line gives the new one. A line from before names were saved keeps the name that it
   showed when the server was upgraded.
 - The log shows a control character or a direction mark in a name as "�".
-- Someone who is removed loses their seats, and doesn't get them back if they return. Their answers
-  are kept.
+- Someone who is removed loses their seats, marks and replies, and gets none back if they return.
+  The question that confirms a removal says so, but never whether they have any marks. If an earlier
+  release removed them, their answers are deleted when the server starts.
 - Any captain can demote or remove another, but not themselves.
 - Each day, the answers from before last week are deleted.
 - A member who opts in is mailed at about 16:00, if a request is waiting for a shift in the next

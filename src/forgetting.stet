@@ -1,4 +1,4 @@
-// Deletes old answers, so that no record builds up of who said no.
+// Deletes the answers that are of no more use, so that no record builds up of who said no.
 import server/backend { Tx }
 import server/jobs
 import ./state { database, State }
@@ -6,3 +6,10 @@ import ./state { database, State }
 pub fn keep_forgetting() { jobs.every(database, "forget", 24h, forget_old_answers) }
 
 fn forget_old_answers(edit db: State, edit tx: Tx) { db.forget_old_answers(tx.now) }
+
+// Earlier releases kept a leaver's answers, which would count again if they were brought back.
+pub fn forget_earlier_leavers(edit db: State, tx: Tx) {
+  for member in tx.members.list().items {
+    if member.disabled { db.forget_leaver(tx, member.id) }
+  }
+}

@@ -1,5 +1,7 @@
+import tasks
+import test_tabs
 import server/saved_state
-import server/scenarios { stored_rows, wait }
+import server/scenarios { start, stored_rows, wait }
 import ../share/shifts { day_of, march, night_of }
 import ./account { joined, signed_in }
 import ./board
@@ -72,5 +74,59 @@ test "so does someone whom an earlier release removed" with scenarios {
     expect crew.cy.send(Server.privacy.log(none)) == log
     expect_ann_to_start_afresh(crew)
     expect stored_rows("answers").size == 1
+  })
+}
+
+test "a removal deletes every kind of answer, even last week's" with scenarios {
+  play(() => {
+    crew = three_drivers()
+    for member in [copy crew.ann, copy crew.cy] {
+      member.send(Server.marks.set(day_of(6), :impossible))
+      member.send(Server.marks.set(night_of(28), :pinch))
+      member.send(Server.requests.reply(night_of(28), :decline))
+    }
+
+    wait(7 * 24h)
+    crew.captain.send(Server.people.remove(crew.id(each("Ann", "Cy"))))
+    expect stored_rows("answers").size == 2
+  })
+}
+
+test "nothing is deleted by a refused removal, a needless return or a restart" with scenarios {
+  play(() => {
+    crew = covered_weekend()
+    crew.captain.send(Server.marks.set(day_of(6), :free))
+    expect crew.captain.send(Server.people.remove(crew.id("Captain"))) fails _
+    expect crew.captain.send(Server.people.withdraw(crew.id("Ann"))) fails _
+    crew.captain.send(Server.people.bring_back(crew.id("Ann")))
+    start([])
+    expect stored_rows("answers").size == 4 and weekend(crew) == [:covered, :covered, :covered]
+  })
+}
+
+test "a mark that races its member's removal doesn't outlast it" with scenarios {
+  play(() => {
+    crew = three_drivers()
+    calls = [
+      (copy crew.ann, Server.marks.set(day_of(6), :free)),
+      (copy crew.captain, Server.people.remove(crew.id("Ann"))),
+    ]
+
+    simulate(only: [], () => {
+      replies = tasks.map_index(2, i => calls[i].0.post_call(calls[i].1))
+      expect replies[1].status() == 200 and stored_rows("answers").is_empty()
+    })
+  })
+}
+
+test "the captain is told that marks will go, in the same words if there are none"
+    with scenarios, test_tabs {
+  play(() => {
+    tab = covered_weekend().captain.open_tab("/brigade")
+    tab.click("Actions for {each("Ann", "Fay")}")
+    tab.click("Remove from the brigade")
+    expect tab.is_visible(
+      "They'll be signed out, and taken off every seat. Any marks and replies of theirs will be deleted, and won't return if you bring them back."
+    )
   })
 }

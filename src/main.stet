@@ -16,6 +16,7 @@ import server/rules
 import server/saved_state
 import ./access
 import ./board
+import ./forgetting
 import ./people
 import ./reminders
 import ./requests
@@ -58,6 +59,8 @@ fn main() {
     if database.state().signatures.size() < database.state().log.size() {
       database.change(rules.no_caller(), (db, _) => db.sign_old_lines())
     }
+
+    database.change(rules.no_caller(), (db, tx) => forgetting.forget_earlier_leavers(edit db, tx))
 
     // Up to four cores serve requests. They share what's provided above, and each has its own
     // copy of anything that's created inside this call (stet doc SERVICE.cores).

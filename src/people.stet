@@ -89,7 +89,7 @@ export mutation set_role(captain: Staff, edit _db: State, edit tx: Tx, id: Text,
   members.set_role(edit tx, id, role.rank(), members.as_staff(captain), database)
 }
 
-// Someone who has left is signed out, can't sign in, and no longer counts toward a crew.
+// Someone who has left is signed out, can't sign in, and loses their seats and their answers.
 export mutation remove(captain: Staff, edit db: State, edit tx: Tx, id: Text) {
   claim before members.disable(_, leaver_id, _, _) { leaver_id == id }
   claim if succeeds {
@@ -111,6 +111,7 @@ export mutation remove(captain: Staff, edit db: State, edit tx: Tx, id: Text) {
 
   members.disable(edit tx, id, members.as_staff(captain), database)
   truck.take_off_every_seat(edit db, tx, id)
+  db.forget_leaver(tx, id)
 }
 
 export mutation bring_back(captain: Staff, edit _db: State, edit tx: Tx, id: Text) {

@@ -74,3 +74,11 @@ spec fn accepts_nothing(before: Answers, after: Answers) -> Bool {
 pub fn State.forget_old_answers(edit self, now: Moment) {
   _ = @answers.remove_range(:before(oldest_kept(@brigade.current_shift(now))))
 }
+
+pub fn State.forget_leaver(edit self, tx: saved_state.Tx, member_id: Str) {
+  require tx.members.get(member_id)?.disabled == true
+
+  for key in @answers.all().keys() {
+    if key.1 == member_id { @answers.remove(key) }
+  }
+}

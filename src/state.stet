@@ -97,13 +97,13 @@ pub State is saved_state.Stored {
 }
 
 fn answer_rules(before: State, answers: Answers, edit tx: saved_state.Tx) {
-  // An answer is only ever deleted for being old.
+  // An answer is only ever deleted for being old, or because its member has left.
   current = before.brigade.current_shift(tx.now)
   only_own_answers = answers.all_changes(before.answers, ((shift, member_id), _, answer) => {
     if answer is some(row) {
       member_id == tx.user_id and row.owner == member_id
     } else {
-      shift < oldest_kept(current)
+      shift < oldest_kept(current) or tx.members.get(member_id)?.disabled == true
     }
   })
 

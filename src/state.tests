@@ -51,6 +51,27 @@ test "an answer can't be deleted while it's still of use" {
   )
 }
 
+test "someone's answers can be deleted once they've left, but never rewritten" {
+  var before = State {}
+  var tx = saved_state.fake_tx("cy", march(2).start_of_day(), Role.captain.rank())
+  id = members.add_account(edit tx, "ann@example.com", members.no_password(), database).id
+  (has_left, is_deleted) = (each(true, false), each(true, false))
+  if has_left {
+    members.disable(edit tx, id, members.allowed_by_app(), database)
+  }
+
+  set_answer(edit before, day_of(3), id, :pinch)
+  var after = copy before
+  if is_deleted {
+    after.answers.remove((day_of(3).number(), id))
+  } else {
+    set_answer(edit after, day_of(3), id, :free)
+  }
+
+  saved_state.run_rules(before, after, edit tx)
+  expect (tx.broken_rule is none) == (has_left and is_deleted)
+}
+
 test "a shift that's over can't be marked or accepted" {
   expect not is_allowed("ann", current => set_answer(edit current, day_of(2), "ann", :free))
 }

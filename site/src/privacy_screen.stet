@@ -15,7 +15,7 @@ view PrivacyScreen(before: Text? = none) at "/privacy" in Shell {
   </header>
   <div class="columns">
     <Fact icon={icons.eye_off} title="Nobody else sees">
-      "Your marks, whether you've marked at all, your requests, or your replies. They're deleted within about two weeks of the shift."
+      "Your marks, whether you've marked at all, your requests, or your replies. They're deleted within about two weeks of the shift, or at once if you're removed from the brigade."
     </Fact>
     <Fact icon={icons.eye} title="The captain sees">
       "Which seats would stay empty on each shift, with no names. Only someone with access to the server's own files could read more."
