@@ -7,7 +7,7 @@ import ./account { as_captain }
 import ./answers { Mark }
 import ./board { Station, all_mark, station }
 import ./main { play }
-import ./people { id_of, invited }
+import ./people { id_of, invited, three_drivers }
 import ./requests
 import ./requests { asked_of, one_short }
 import ./truck { Qualification, SeatDetails, qualify, seat_named, with_usual_truck }
@@ -209,6 +209,19 @@ test "a captain who singles someone out is seen to, and that member is warned" w
       "Captain took ann off the Driver seat.",
     ]
     expect anonymous().send(Server.privacy.log(none)) fails e and e.kind is :signed_out
+  })
+}
+
+test "a member is sent to look, although the captain has put everything back" with test_tabs {
+  play(() => {
+    crew = three_drivers()
+    tab = crew.fay.open_tab("/")
+    for is_qualified in [false, true] {
+      for name in ["Ann", "Bo"] { crew.tick(name, "Driver", is_qualified) }
+    }
+
+    tab.reload()
+    expect tab.texts(css("a[href='/privacy'] .count")) == ["1"]
   })
 }
 
