@@ -1,11 +1,12 @@
-// Who may see what. main.stet makes these functions a route's only way to read an answer.
+// Who may see what. main.stet makes these functions a route's only way to read an answer or a
+// notice.
 import server/backend { User }
 import ../share/shifts { Shift }
 import ./answers { Answer }
 import ./cover { Cover, cover_by }
 import ./crews
 import ./seats { qualified_people }
-import ./state { State }
+import ./state { Notice, NoticeId, State }
 
 // What `user` has said about a shift, or none if they haven't marked it.
 pub fn own_answer(db: State, user: User, shift: Shift) -> Answer? {
@@ -13,6 +14,8 @@ pub fn own_answer(db: State, user: User, shift: Shift) -> Answer? {
 
   db.answer_of(user.id, shift)
 }
+
+pub fn own_notices(db: State, user: User) -> List<(NoticeId, Notice)> { db.notices_of(user.id) }
 
 // How a shift stands. This reads everyone's answers, but tells them apart only as available or not.
 pub fn cover(db: State, shift: Shift) -> Cover {

@@ -35,6 +35,7 @@ claim never uses access.cover except [
   reminders.add_jobs,
 ]
 
+claim never uses state.State.notices_of except [access.own_notices]
 claim never uses state.State.put_answer except [state.State.save_answer]
 
 // The rules trust `tx.user_id`, so a job that acted for a member could write their answers.

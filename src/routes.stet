@@ -7,6 +7,7 @@ import ./board
 import ./brigade
 import ./forgetting
 import ./marks
+import ./notices
 import ./people
 import ./privacy
 import ./reminders
@@ -27,6 +28,7 @@ pub fn add(edit router: backend.Router) {
   board.add_routes(edit router)
   brigade.add_routes(edit router)
   marks.add_routes(edit router)
+  notices.add_routes(edit router)
   people.add_routes(edit router)
   privacy.add_routes(edit router)
   reminders.add_routes(edit router)

@@ -1,6 +1,7 @@
 // What the server saves, and the rules that it follows. Rows are held in memory, and each change is
 // synced to a log on disk before the reply is sent.
 part saved_answers
+part saved_notices
 
 import calls
 import tzdata
@@ -13,7 +14,7 @@ import server/store
 import ../share/shifts { Shift, oldest_kept, shift_at }
 import ./answers { Answer, Mark, after_marking }
 import ./roles { Role }
-import ./seats { Seat, is_qualified }
+import ./seats { Seat, SeatName, is_qualified }
 
 // A form shows the message that follows each `where`.
 pub type UserName = Text
@@ -30,6 +31,16 @@ pub data LogEntry { at: Moment, captain_id: Text, change: Text }
 
 // By the shift's number and the member's id.
 type Answers = store.Table<(Int, Text), Private<Answer>>
+
+// `line` is the last line of the log that the change wrote. So an id is never used again, and says
+// nothing of any other notice.
+pub data NoticeId { line: Int, seat_id: Text }
+
+// A captain's change made a member easy to guess on this seat, which had this name then.
+pub data Notice { at: Moment, seat: SeatName }
+
+// By the member's id, and then the notice's.
+type Notices = store.Table<(Text, Int, Text), Notice>
 
 pub type State {
   pub brigade: Brigade = Brigade {},
@@ -48,6 +59,9 @@ pub type State {
   // For each line of the log, the name that its captain had. That isn't in the LogEntry, so that
   // the lines from before names were saved can be given one without being edited.
   pub signatures: store.Table<Int, UserName> = store.Table(),
+
+  // This isn't pub, so no route can tell whether someone else's notice has been dismissed.
+  notices: Notices = store.Table(),
 }
 
 pub State is store.Tables
@@ -71,7 +85,7 @@ pub State is saved_state.Stored {
   // This runs after every change, whichever mutation, job or sign-up made it. If a rule is broken,
   // nothing is saved. state.tests breaks each on purpose.
   fn rules(before: State, after: State, edit tx: saved_state.Tx) {
-    State { brigade, names, answers, wants_reminders, truck, log, signatures } = after
+    State { brigade, names, answers, wants_reminders, truck, log, signatures, notices } = after
     is_captain = tx.role >= Role.captain.rank()
 
     only_own_name = names.all_changes(before.names, (member_id, _, _) => member_id == tx.user_id)
@@ -89,6 +103,14 @@ pub State is saved_state.Stored {
       wants_reminders.all_changes(before.wants_reminders, (id, _, _) => id == tx.user_id)
     kept_choice = tx.keeps_rule("only a member decides whether they're mailed", is_own_choice)
     proved require kept_choice
+
+    notices_stay = notices.all_changes(before.notices, ((member_id, _, _), old_notice, notice) => {
+      old_notice is none or (notice is none and member_id == tx.user_id)
+    })
+
+    kept_notices =
+      tx.keeps_rule("a notice stays as it is until its member dismisses it", notices_stay)
+    proved require kept_notices
 
     answer_rules(before, answers, edit tx)
     truck_rules(before, truck, log, edit tx)

@@ -175,3 +175,19 @@ test "a seat can't be given to someone who has left, and nor can they keep one" 
       "nobody who has left is given a seat"
     }
 }
+
+test "a notice stays as it is until its member dismisses it" {
+  (user_id, is_removed) = (each("ann", "cy", ""), each(true, false))
+  var before = State {}, tx = saved_state.fake_tx(user_id, Moment.epoch(), Role.captain.rank())
+  notice = Notice { at: Moment.epoch(), seat: "Driver" }
+  before.notices.put(("ann", 0, "1"), notice)
+  var after = copy before
+  if is_removed {
+    after.notices.remove(("ann", 0, "1"))
+  } else {
+    after.notices.put(("ann", 0, "1"), Notice { ..notice, seat: "Pump" })
+  }
+
+  saved_state.run_rules(before, after, edit tx)
+  expect (tx.broken_rule is none) == (is_removed and user_id == "ann")
+}

@@ -1,0 +1,144 @@
+import calls { Edit, Seen }
+import server/scenarios { TestClient, anonymous, checkpoint, wait }
+import ./account { as_captain, mailed_code, signed_in }
+import ./main { play }
+import ./people { id_of, invited }
+import ./roles { Role }
+import ./truck { ListedSeat, Qualification, SeatDetails }
+import ./privacy
+import ./reset
+
+with scenarios
+
+// ## Any changes, against what the Privacy screens say before and after each
+
+type Who = captain | ann | bo | cy | gus
+type Position = Int where 0 <= it <= 2
+
+type Step =
+  | tick(Who, Position)
+  | make(Who, Role)
+  | remove(Who)
+  | bring_back(Who)
+  | invite_gus(Role)
+  | withdraw_gus
+  | gus_joins
+  | add_seat
+  | rename_and_resize(Position)
+  | move_seat(Position)
+  | remove_seat(Position)
+  | dismiss_oldest(Who)
+
+// `signed_in` has everyone who can sign in, and `owed` has the seats that their notices should
+// name.
+data Trial { signed_in: Map<Who, TestClient>, owed: Map<Who, List<Text>> = Map(), code: Text = "" }
+
+fn Trial.seats(self) -> List<ListedSeat> { @signed_in[:captain].send(Server.truck.list()) }
+
+fn Trial.id(self, who: Who) -> Text {
+  everyone = @signed_in[:captain].send(Server.people.list())
+  Text(everyone.first_where(it => it.name.lower_ascii() == who.name)?.id else "nobody")
+}
+
+// Who has "Easy to guess", with each seat's id and name.
+fn Trial.warnings(self) -> List<(Who, Text, Text)> {
+  var found = List<(Who, Text, Text)>()
+  seats = @seats()
+  for who, member in @signed_in {
+    for mine in member.send(Server.privacy.my_seats()) {
+      for seat in seats {
+        if mine.gives_me_away and seat.details.name == mine.name {
+          found.push((who, seat.id, mine.name))
+        }
+      }
+    }
+  }
+
+  found
+}
+
+// Many of these are refused, or change nothing. `name` is one that no seat has.
+fn Trial.take_step(edit self, by: TestClient, step: Step, name: Text) {
+  seats = @seats()
+  match step {
+    :tick(who, at) => {
+      seat = seats.get(at) else return
+      which = Qualification { seat_id: seat.id, member_id: @id(who) }
+      _ = by.post_call(Server.truck.set_qualified(which, not seat.qualified.has(@id(who))))
+    }
+    :make(:captain, _) | :remove(:captain) => {}
+    :make(who, role) => _ = by.post_call(Server.people.set_role(@id(who), role))
+    :remove(who) => if by.post_call(Server.people.remove(@id(who))).status() == 200 {
+      _ = @signed_in.swap_remove(who)
+    }
+    :bring_back(who) => _ = by.post_call(Server.people.bring_back(@id(who)))
+    :invite_gus(role) => {
+      wait(1h)  // since an address is only mailed so often
+      since = checkpoint()
+      if by.post_call(Server.people.invite("gus", "gus@example.com", role)).status() == 200 {
+        @code = mailed_code("gus", since)
+      }
+    }
+    :withdraw_gus => _ = by.post_call(Server.people.withdraw(@id(:gus)))
+    :gus_joins => _ = anonymous().post_call(Server.reset.set_password(@code, "a-password"))
+    :add_seat => _ = by.post_call(Server.truck.add_seat(SeatDetails { name }))
+    :rename_and_resize(at) => {
+      seat = seats.get(at) else return
+      resized = SeatDetails { name, places: seat.details.places % 2 + 1 }
+      _ = by.post_call(Server.truck.change_seat(seat.id, Edit.of(seat.details, resized)))
+    }
+    :move_seat(at) => _ = by.post_call(Server.truck.move_seat((seats.get(at) else return).id, none))
+    :remove_seat(at) =>
+      _ = by.post_call(Server.truck.remove_seat(Seen.of(seats.get(at) else return)))
+    :dismiss_oldest(who) => {
+      member = @signed_in.get(who) else return
+      notices = member.send(Server.notices.mine())
+      oldest = notices.last() else return
+      member.send(Server.notices.dismiss(oldest.id))
+      _ = @owed.get_or_insert(who, []).remove(0)
+    }
+  }
+}
+
+fn Trial.check_step(edit self, actor: Who, step: Step, name: Text) {
+  by = copy @signed_in.get(actor) else return
+  before = @warnings()
+  @take_step(by, step, name)
+  active = @signed_in[:captain].send(Server.people.list()).filter(it => it.standing is :active)
+  for who in Who.all {
+    if not @signed_in.has(who) and active.any(it => it.name == who.name) {
+      @signed_in[who] = signed_in(who.name)
+    }
+  }
+
+  // Gus's warnings first show as he joins, though a captain gave him them before that.
+  for (who, seat_id, seat) in @warnings().sorted_by(it => it.1) {
+    is_new = not before.any(it => it.0 == who and it.1 == seat_id)
+    if is_new and who != actor and not (step is :gus_joins and who is :gus) {
+      @owed.get_or_insert(who, []).push(seat)
+    }
+  }
+
+  for who, member in @signed_in {
+    expect member.send(Server.notices.mine()).reversed().map(it => it.seat)
+      == @owed.get_or_insert(who, [])
+  }
+}
+
+test "whoever is made easy to guess by someone else has a notice, until they dismiss it" (
+  ticks: [(Who, Position); 8],
+  steps: [(Bool, Step); 16],
+) {
+  set_time_limit(5m)
+  play(() => {
+    var trial = Trial { signed_in: Map.of([Who.captain], who => (who, as_captain())) }
+    trial.signed_in[:ann] = invited("ann", :captain).0
+    for who in [Who.bo, :cy] { trial.signed_in[who] = invited(who.name).0 }
+    trial.check_step(:captain, :invite_gus(:member), "")
+    for name in ["Driver", "Medic"] { trial.check_step(:captain, :add_seat, name) }
+    for (who, at) in ticks { trial.check_step(:captain, :tick(who, at % 2), "") }
+    for number, (is_by_ann, step) in steps {
+      trial.check_step(if is_by_ann { :ann } else { :captain }, step, "Seat {number}")
+    }
+  })
+}
