@@ -1,22 +1,12 @@
 # Notes
 
 ## Open questions
-1. **Should a member be warned when another member could read their week?** With two drivers, one who
-   marks every shift "in a pinch" is asked just when the other isn't available. Nothing is logged.
-   The Privacy screen says that this can happen, but gives neither "Easy to guess". It could, at the
-   price of more warnings. Hiding it would mean asking people who aren't needed.
-2. **Is the log enough against a captain who pries?** One who leaves a single person qualified for a
-   seat reads their four weeks at once. That's logged, but nobody is alerted. The alternatives are
-   to tell that member, or to delay a change or have a second person approve it.
-3. **Should members see who is in the brigade?** A captain can invite a second address of their own.
+1. **Should members see who is in the brigade?** A captain can invite a second address of their own.
    As a stand-in, it takes away the only driver's warning while the board still shows their week. As
    a captain named "Ann", it signs the log as Ann, as does a captain who takes her name and keeps
    it. Showing members the list of people, or the address behind a line, would expose that, but
    addresses are now only for captains.
-4. **Should a captain see gaps that name one person?** The spec asks for the missing skill and also
-   for no individual's marks. With one driver, "no driver" is both. The board shows it, and the
-   driver is warned. With several, it says that none is available, and they aren't warned.
-5. **What about someone who was removed and brought back before leavers' answers were deleted?**
+2. **What about someone who was removed and brought back before leavers' answers were deleted?**
    Nothing saved says that they ever left, so their old marks can't be told from new ones. Those
    stand until their shifts are over, which is four weeks after the upgrade at most.
 
@@ -49,6 +39,8 @@ Privacy:
 - Every change to the seats or to who is qualified is logged, and the log is never rewritten.
 - If a full crew is possible, but not without me, I'm warned.
 - No warning depends on anyone's marks or replies.
+- If someone else's change makes me easy to guess, I have a notice until I dismiss it myself.
+- Nobody else can see my notices, or tell whether I've dismissed one.
 
 Time:
 - A shift that's over can't be marked or accepted.
@@ -72,6 +64,14 @@ Time:
   says "Too few qualified".
 - A member's Privacy screen says "Easy to guess" of each such seat of theirs. There the group leaves
   out every captain but that member, and anyone who is invited but hasn't joined.
+- A member gets a new notice each time that a captain's change, to the truck or to the people, gives
+  them "Easy to guess" on a seat where they didn't have it just before. A seat that's renamed or
+  moved is the same seat. The captain who made the change gets none, and nor does anyone who hasn't
+  joined. Warnings from before there were notices give none.
+- A notice stays even if the change is undone, the seat goes, or its member is removed and brought
+  back. No mail is sent for one.
+- The board names the missing skill even if only one person has it. A request that hints at another
+  member gives no warning.
 - The board says nothing of shifts that are over, and a truck with no seats covers nothing.
 - A truck has up to 12 seats with different names, and each has 1 to 8 places.
 - Two people can have the same name, so a captain's tables show each one's email address too.

@@ -8,8 +8,9 @@ import ./account { as_captain, joined }
 import ./main { play }
 import ./people { invited }
 import ./seats { max_seats }
-import ./truck { SeatDetails, qualify, seat_named, with_usual_truck }
+import ./truck { Qualification, SeatDetails, qualify, seat_named, with_usual_truck }
 import ./marks
+import ./notices
 import ./requests
 
 // This fails if a user can see or change what's another's, or use what's only for captains. It
@@ -60,6 +61,7 @@ test "only a captain can tell what a member's email address is" with scenarios {
 fn set_up_users(name: Str) -> Customer {
   ((user, user_id), signed_out, captain) = (invited(name), joined("old-{name}"), as_captain())
   give_a_request(captain, user, user_id, name)
+  leave_one_notice(captain, user, user_id, name)
   expect signed_out.post("/_calls/sign_out", "").status() == 204
   (leaver, leaver_id) = invited("left-{name}", :captain)
   Customer {
@@ -90,4 +92,14 @@ fn give_a_request(captain: TestClient, member: TestClient, member_id: Str, name:
   for choice in [requests.Reply.decline, :reconsider, :decline] {
     member.send(Server.requests.reply(night_of(2), choice))
   }
+}
+
+// Being given their seat again gives a member a second notice, and they dismiss that.
+fn leave_one_notice(captain: TestClient, member: TestClient, member_id: Str, name: Str) {
+  which = Qualification { seat_id: seat_named(captain, "Seat of {name}").id, member_id }
+  for is_qualified in [false, true] {
+    captain.send(Server.truck.set_qualified(which, is_qualified))
+  }
+
+  member.send(Server.notices.dismiss(member.send(Server.notices.mine())[0].id))
 }

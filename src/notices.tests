@@ -1,14 +1,116 @@
 import calls { Edit, Seen }
-import server/scenarios { TestClient, anonymous, checkpoint, wait }
+import tasks
+import server/scenarios { TestClient, anonymous, checkpoint, start, wait }
 import ./account { as_captain, mailed_code, signed_in }
 import ./main { play }
-import ./people { id_of, invited }
+import ./people { Drivers, invited, three_drivers }
 import ./roles { Role }
-import ./truck { ListedSeat, Qualification, SeatDetails }
+import ./truck { ListedSeat, Qualification, SeatDetails, seat_named }
 import ./privacy
 import ./reset
 
 with scenarios
+
+// The three drivers, with the notice that Ann got as the first of them dismissed.
+fn settled() -> Drivers {
+  crew = three_drivers()
+  for notice in crew.ann.send(Server.notices.mine()) {
+    crew.ann.send(Server.notices.dismiss(notice.id))
+  }
+
+  crew
+}
+
+// Everyone's notices, as in "Ann: Driver".
+fn all_notices(crew: Drivers) -> List<Text> {
+  active = crew.captain.send(Server.people.list()).filter(it => it.standing is :active)
+  active.flat_map(person => {
+    signed_in(person.name).send(Server.notices.mine()).map(it => "{person.name}: {it.seat}")
+  })
+}
+
+fn warned_seats(member: TestClient) -> List<Text> {
+  member.send(Server.privacy.my_seats()).filter(it => it.gives_me_away).map(it => it.name)
+}
+
+test "a notice outlasts the change, the seat and its member's removal" {
+  play(() => {
+    crew = settled()
+    crew.captain.send(Server.truck.add_seat(SeatDetails { name: "Medic" }))
+    crew.tick("Ann", "Medic", true)
+    medic = seat_named(crew.captain, "Medic")
+    renaming = Edit.of(medic.details, SeatDetails { name: "Pump" })
+    _ = crew.captain.send(Server.truck.change_seat(medic.id, renaming))
+    crew.captain.send(Server.truck.remove_seat(Seen.of(seat_named(crew.captain, "Pump"))))
+    expect all_notices(crew) == ["Ann: Medic"]
+
+    id = crew.ann.send(Server.notices.mine())[0].id
+    crew.captain.send(Server.people.remove(crew.id("Ann")))
+    crew.captain.send(Server.people.bring_back(crew.id("Ann")))
+    for other in [copy crew.captain, copy crew.bo] { other.send(Server.notices.dismiss(id)) }
+    expect all_notices(crew) == ["Ann: Medic"]
+  })
+}
+
+test "making the other driver a captain gives a notice, each time that it changes his role" {
+  play(() => {
+    crew = settled()
+    crew.tick("Fay", "Driver", false)
+    for role in [Role.captain, :captain, :member] {
+      crew.captain.send(Server.people.set_role(crew.id("Bo"), role))
+      expect all_notices(crew) == ["Ann: Driver"]
+    }
+
+    crew.captain.send(Server.people.set_role(crew.id("Bo"), :captain))
+    expect all_notices(crew) == ["Ann: Driver", "Ann: Driver"]
+  })
+}
+
+test "removing the other driver gives a notice" {
+  play(() => {
+    crew = settled()
+    crew.tick("Bo", "Driver", false)
+    crew.captain.send(Server.people.remove(crew.id("Fay")))
+    expect all_notices(crew) == ["Ann: Driver"]
+  })
+}
+
+test "there's no notice for the captain who made the change, or for anyone who hasn't joined" {
+  play(() => {
+    (crew, since) = (settled(), checkpoint())
+    for name in ["Medic", "Pump"] {
+      crew.captain.send(Server.truck.add_seat(SeatDetails { name }))
+    }
+
+    crew.tick("Captain", "Medic", true)
+    crew.captain.send(Server.people.invite("Gus", "gus@example.com", :member))
+    crew.tick("Gus", "Pump", true)
+    anonymous().send(Server.reset.set_password(mailed_code("gus", since), "a-password"))
+    expect warned_seats(crew.captain) == ["Medic"] and warned_seats(signed_in("gus")) == ["Pump"]
+
+    // Nor do warnings that stand give one, at a start or at the next change.
+    start([])
+    crew.tick("Cy", "Driver", true)
+    expect all_notices(crew) == []
+  })
+}
+
+test "two captains who each take a driver off at once give the last one a single notice" {
+  play(() => {
+    crew = settled()
+    crew.captain.send(Server.people.set_role(crew.id("Cy"), :captain))
+    seat_id = seat_named(crew.captain, "Driver").id
+    changes = [(copy crew.captain, crew.id("Bo")), (copy crew.cy, crew.id("Fay"))]
+    simulate(only: [], () => {
+      _ = tasks.map_index(2, i => {
+        which = Qualification { seat_id, member_id: changes[i].1 }
+        changes[i].0.send(Server.truck.set_qualified(which, false))
+      })
+
+      expect crew.ann.send(Server.notices.count()) == 1
+    })
+  })
+}
 
 // ## Any changes, against what the Privacy screens say before and after each
 

@@ -14,6 +14,7 @@ import ./roles
 import ./roles { Role }
 import ./state { database, State }
 import ./truck
+import ./warnings { stand_ins_among }
 
 // If the role went to whoever joined first, a stranger could take over a new server. If no captain
 // can sign in, a new ADMIN_EMAIL adds another, who can then disable the old ones.
@@ -85,8 +86,12 @@ export mutation withdraw(captain: Staff, edit db: State, edit tx: Tx, id: Text) 
   db.names.remove(id)
 }
 
-export mutation set_role(captain: Staff, edit _db: State, edit tx: Tx, id: Text, role: Role) {
+export mutation set_role(captain: Staff, edit db: State, edit tx: Tx, id: Text, role: Role) {
+  (before, stand_ins) = (tx.members.get(id), stand_ins_among(tx.members))
   members.set_role(edit tx, id, role.rank(), members.as_staff(captain), database)
+  if tx.members.get(id) == before { return }
+  db.write_log(tx, "made {db.name_of(id)} a {role.name}")
+  db.give_notices(tx, db.truck, stand_ins)
 }
 
 // Someone who has left is signed out, can't sign in, and loses their seats and their answers.

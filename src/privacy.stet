@@ -1,13 +1,11 @@
 // What lets a member judge how private their marks really are.
 import server/backend { User }
-import server/members { Member }
 import server/private_rows
 import server/saved_state
 import ./cover { skills_of }
-import ./roles
 import ./seats { Seat }
 import ./state { database, State }
-import ./warnings { is_in_every_crew, nobody_to_spare }
+import ./warnings { group_of, is_in_every_crew, is_warned, nobody_to_spare, stand_ins_among }
 
 pub data MySeat { key name: Text, others: Int, gives_me_away: Bool }
 
@@ -26,19 +24,18 @@ export query my_seats(user: User) -> List<MySeat> {
     if is_in_every_crew(db.truck, user.id) { result.any(seat => seat.gives_me_away) }
   }
 
-  stand_ins = database.members().list().items.filter(can_hide_others).map(member => member.id)
-  seats_of(database.state().truck, user.id, stand_ins)
-}
-
-// A captain knows their own marks, and that someone who hasn't joined has none.
-fn can_hide_others(member: Member) -> Bool {
-  roles.with_rank(member.role) is not :captain and not member.invited
+  seats_of(database.state().truck, user.id, stand_ins_among(database.members()))
 }
 
 fn seats_of(truck: [Seat], member_id: Text, stand_ins: List<Text>) -> List<MySeat> {
   claim if is_in_every_crew(truck, member_id) { result.any(seat => seat.gives_me_away) }
+  claim every name: Text {
+    result.any(seat => seat.name == name and seat.gives_me_away) == any at in 0..truck.size {
+      truck[at].name == name and is_warned(truck, stand_ins, member_id, at)
+    }
+  }
 
-  has_nobody_to_spare = nobody_to_spare(truck, stand_ins + [member_id])
+  has_nobody_to_spare = nobody_to_spare(truck, group_of(member_id, stand_ins))
   skills_of(truck, member_id).map(at => MySeat {
     name: truck[at].name,
     others: truck[at].qualified.size - 1,

@@ -12,6 +12,7 @@ import ./requests
 import ./requests { asked_of, one_short }
 import ./truck { Qualification, SeatDetails, qualify, seat_named, with_usual_truck }
 import ./marks
+import ./notices
 import ./reminders
 
 with scenarios
@@ -76,6 +77,25 @@ test "the captain can't tell someone who accepted from someone who was free" {
     )
 
     probe(crew, crew.captain)
+  })
+}
+
+test "nobody can tell whether a member has dismissed a notice" {
+  set_time_limit(5m)
+  two_worlds.run(play, worlds => {
+    crew = station()
+    dismissal = Server.notices.dismiss(crew.ann.send(Server.notices.mine())[0].id)
+    _ = worlds.secretly(
+      owner: crew.ann,
+      outsiders: [crew.captain, crew.bo],
+      () => crew.ann.post_call(dismissal),
+    )
+
+    qualify(crew.captain, id_of(crew.captain, "bo"), "Crew leader")
+    for outsider in [copy crew.bo, copy crew.captain] {
+      outsider.send(dismissal)
+      probe(crew, outsider)
+    }
   })
 }
 
@@ -144,6 +164,17 @@ test "the server's log doesn't say who declined" {
     crew.di.send(Server.requests.reply(night_of(2), :decline))
     wait(2m)
     expect since.log_lines().filter(line => line.contains(di_id)) == []
+  })
+}
+
+test "the server's log doesn't say who dismissed a notice" {
+  play(() => {
+    ann = three_drivers().ann
+    wait(2m)
+    since = checkpoint()
+    ann.send(Server.notices.dismiss(ann.send(Server.notices.mine())[0].id))
+    wait(2m)
+    expect since.log_lines() == []
   })
 }
 

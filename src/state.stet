@@ -15,6 +15,7 @@ import ../share/shifts { Shift, oldest_kept, shift_at }
 import ./answers { Answer, Mark, after_marking }
 import ./roles { Role }
 import ./seats { Seat, SeatName, is_qualified }
+import ./warnings { is_warned, is_warned_of, new_warnings, stand_ins_among }
 
 // A form shows the message that follows each `where`.
 pub type UserName = Text
@@ -81,6 +82,14 @@ pub State is saved_state.Stored {
   keeps_members = true
   keeps_jobs = true
   staff_role = Role.captain.rank()  // The lowest rank for an export that takes `Staff`.
+
+  // This covers any change to the truck, including one that's added later. It can't see who was a
+  // captain before, so people.set_role gives the notices for a change of role.
+  fn add_to_change(before: State, edit after: State, edit tx: saved_state.Tx) {
+    if after.truck != before.truck {
+      after.give_notices(tx, before.truck, stand_ins_among(tx.members))
+    }
+  }
 
   // This runs after every change, whichever mutation, job or sign-up made it. If a rule is broken,
   // nothing is saved. state.tests breaks each on purpose.
