@@ -1,6 +1,7 @@
 import calls { Edit, Seen }
 import tasks
-import server/scenarios { TestClient, anonymous, checkpoint, start, wait }
+import test_tabs { css }
+import server/scenarios { TestClient, anonymous, becomes_true, checkpoint, start, wait }
 import ./account { as_captain, mailed_code, signed_in }
 import ./main { play }
 import ./people { Drivers, invited, three_drivers }
@@ -109,6 +110,60 @@ test "two captains who each take a driver off at once give the last one a single
 
       expect crew.ann.send(Server.notices.count()) == 1
     })
+  })
+}
+
+// ## Through the page
+
+const privacy_count = "a[href='/privacy'] .count"
+
+// The captain takes Bo off the seat, Fay an hour later, and puts both back an hour after that.
+fn single_out_ann(crew: Drivers) {
+  before = all_notices(crew)
+  crew.tick("Bo", "Driver", false)
+  expect all_notices(crew) == before
+  wait(1h)
+  crew.tick("Fay", "Driver", false)
+  wait(1h)
+  for name in ["Bo", "Fay"] { crew.tick(name, "Driver", true) }
+}
+
+test "a member has a notice for each time that they were singled out, and dismisses the older"
+    with test_tabs {
+  play(() => {
+    (crew, since) = (settled(), checkpoint())
+    single_out_ann(crew)
+    start([])
+    tab = crew.ann.open_tab("/privacy")
+    expect tab.texts(css(privacy_count)) == ["1"] and not tab.is_visible("Easy to guess")
+    expect tab.texts(css("main h2"))[0] == "Notices"
+    expect tab.texts(css(".notices b")) == ["A change made you easy to guess as Driver"]
+    expect tab.has_text(css(".notices li"), "A captain may have been able to tell")
+    tab.close()
+
+    single_out_ann(crew)
+    again = crew.ann.open_tab("/requests")
+    expect again.texts(css(privacy_count)) == ["2"]
+    again.visit("/privacy")
+    expect again.texts(css(".when")) == ["Mar 1, 2027, 12:00 PM", "Mar 1, 2027, 10:00 AM"]
+    again.click("Dismiss: Driver, Mar 1, 2027, 10:00 AM")
+    expect again.texts(css(".when")) == ["Mar 1, 2027, 12:00 PM"]
+    expect again.texts(css(privacy_count)) == ["1"]
+    again.click("Dismiss: Driver, Mar 1, 2027, 12:00 PM")
+    expect again.count(css(privacy_count)) == 0 and not again.is_visible("Notices")
+    expect since.outgoing_calls("MAIL").is_empty()
+  })
+}
+
+test "a notice reaches a screen that's open, and its seat can't turn it back to front"
+    with test_tabs {
+  play(() => {
+    crew = settled()
+    tab = crew.cy.open_tab("/privacy")
+    crew.captain.send(Server.truck.add_seat(SeatDetails { name: "Spy\u{202e}" }))
+    crew.tick("Cy", "Spy\u{202e}", true)
+    expect becomes_true(10s, () => tab.texts(css(privacy_count)) == ["1"])
+    expect tab.texts(css(".notices b")) == ["A change made you easy to guess as Spy\u{fffd}"]
   })
 }
 

@@ -134,7 +134,7 @@ test "a member accepts one request and declines another, and takes both back" wi
     crew = one_short()
     all_mark([crew.di], night_of(9), :pinch)
     tab = crew.di.open_tab("/")
-    expect tab.texts(css(".count")) == ["2"] and tab.count(css(".alert")) == 0
+    expect tab.texts(css("a[href='/requests'] .count")) == ["2"] and tab.count(css(".alert")) == 0
     expect tab.has_text(css(".asked"), "You could fill a gap on Tuesday night, 2 Mar.")
     tab.click(css(".asked"))
     expect tab.texts(css(".requests small")) == ["2 Mar, 18:00–06:00", "9 Mar, 18:00–06:00"]
@@ -142,7 +142,8 @@ test "a member accepts one request and declines another, and takes both back" wi
 
     tab.click("Accept Tuesday night, 2 Mar")
     tab.click("Decline Tuesday night, 9 Mar")
-    expect tab.is_visible("Nothing is waiting for you") and tab.count(css(".count")) == 0
+    expect tab.is_visible("Nothing is waiting for you")
+      and tab.count(css("a[href='/requests'] .count")) == 0
     expect tab.texts(css(accepted_rows)) == ["2 Mar, 18:00–06:00"]
     expect crew.report(night_of(2)) == "covered"
     expect crew.di.open_tab("/").texts(css("[aria-pressed=true]")) == ["Accepted"]

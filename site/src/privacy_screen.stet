@@ -2,10 +2,13 @@
 import icons { Icon }
 import locale
 import printf { replace_control_chars }
+import ../../src/notices
 import ../../src/privacy { LogPage, MySeat }
+import ./notice_list { NoticeList }
 import ./shell { Shell }
 
 view PrivacyScreen(before: Text? = none) at "/privacy" in Shell {
+  live my_notices = await Server.notices.mine()
   live seats = await Server.privacy.my_seats()
   live log = await Server.privacy.log(before)
 
@@ -13,6 +16,7 @@ view PrivacyScreen(before: Text? = none) at "/privacy" in Shell {
   <header>
     <hgroup><h1>"Privacy"</h1><p>"What's known about you, so that you can be honest."</p></hgroup>
   </header>
+  <NoticeList notices={@my_notices}/>
   <div class="columns">
     <Fact icon={icons.eye_off} title="Nobody else sees">
       "Your marks, whether you've marked at all, your requests, or your replies. They're deleted within about two weeks of the shift, or at once if you're removed from the brigade."

@@ -4,6 +4,7 @@ import icons { Icon }
 import router
 import ../../src/account
 import ../../src/brigade
+import ../../src/notices
 import ../../src/requests
 import ./layout { Layout }
 
@@ -11,6 +12,7 @@ pub view Shell(children: view()) in Layout {
   live me = await Server.account.me()
   live settings = await Server.brigade.current()
   live inbox = await Server.requests.inbox()
+  live notice_count = await Server.notices.count()
 
   task live { await Server.follow_changes() }
 
@@ -30,7 +32,9 @@ pub view Shell(children: view()) in Layout {
           <NavLink href="/brigade" section="brigade"><Icon name={icons.users}/>"Brigade"</NavLink>
         }
         <NavLink href="/privacy" section="privacy">
-          <Icon name={icons.shield_check}/>"Privacy"
+          <Icon name={icons.shield_check}/>
+          "Privacy"
+          if @notice_count > 0 { <span class="count">"{@notice_count}"</span> }
         </NavLink>
       </nav>
       <div class="row account">
