@@ -10,6 +10,7 @@ import ./main { play }
 import ./people { id_of, invited, three_drivers }
 import ./requests
 import ./requests { asked_of, one_short }
+import ./roles { Role }
 import ./truck { Qualification, SeatDetails, qualify, seat_named, with_usual_truck }
 import ./marks
 import ./notices
@@ -293,5 +294,69 @@ test "a name can't turn a line of the log back to front" with test_tabs {
     tab = ann.open_tab("/privacy")
     expect tab.has_text(css(".log"), "qualified ann as Spy")
     expect not tab.texts(css(".log li")).any(line => line.contains("\u{202e}"))
+  })
+}
+
+// ## Who is in the brigade
+
+// As in "Ann, Captain, Invited".
+fn listed_for(member: TestClient) -> List<Text> {
+  tab = member.open_tab("/privacy")
+  List.filled_by(tab.count(css(".people li")), at => {
+    tab.texts(css(".people li:nth-child({at + 1}) > *")).join(", ")
+  })
+}
+
+fn newest_lines(member: TestClient, count: Size) -> List<Text> {
+  member.send(Server.privacy.log(none)).changes[..count].map(it => it.text)
+}
+
+test "a captain who invites a second Ann is seen to" with test_tabs {
+  play(() => {
+    crew = three_drivers()
+    others: List<Text> = ["Bo, Member", "Captain, Captain", "Cy, Member", "Fay, Member"]
+    crew.captain.send(Server.people.invite("Ann", "second@example.com", :captain))
+    expect newest_lines(crew.cy, 1) == ["Captain invited Ann as a captain."]
+    expect listed_for(crew.cy) == ["Ann, Member", "Ann, Captain, Invited"] + others
+
+    crew.captain.send(Server.people.withdraw(crew.id("second")))
+    expect newest_lines(crew.cy, 1) == ["Captain withdrew Ann's invitation."]
+    expect listed_for(crew.cy) == ["Ann, Member"] + others
+  })
+}
+
+test "members see who has been removed, and who is back" with test_tabs {
+  play(() => {
+    crew = three_drivers()
+    stayed: List<Text> = ["Ann, Member", "Bo, Member", "Captain, Captain", "Cy, Member"]
+    crew.tick("Bo", "Driver", false)
+    crew.captain.send(Server.people.remove(crew.id("Fay")))
+    expect newest_lines(crew.cy, 3) == [
+      "Captain took Fay off the Driver seat.",
+      "Captain removed Fay from the brigade.",
+      "Captain took Bo off the Driver seat.",
+    ]
+    expect listed_for(crew.cy) == stayed
+
+    crew.captain.send(Server.people.bring_back(crew.id("Fay")))
+    expect newest_lines(crew.cy, 1) == ["Captain brought Fay back."]
+    expect listed_for(crew.cy) == stayed + ["Fay, Member"]
+  })
+}
+
+test "members see who reads the board" with test_tabs {
+  play(() => {
+    crew = three_drivers()
+    crew.captain.send(Server.people.set_role(crew.id("Bo"), :captain))
+    expect listed_for(crew.cy).has("Bo, Captain")
+    for role in [Role.captain, :member] {
+      crew.captain.send(Server.people.set_role(crew.id("Bo"), role))
+    }
+
+    expect newest_lines(crew.cy, 3) == [
+      "Captain made Bo a member.",
+      "Captain made Bo a captain.",
+      "Captain qualified Fay as Driver.",
+    ]
   })
 }
