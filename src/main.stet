@@ -11,6 +11,7 @@ import server/config
 import server/earlier_pages
 import server/http
 import server/members
+import server/password_reset
 import server/private_rows
 import server/rules
 import server/saved_state
@@ -46,6 +47,18 @@ claim never uses members.disable except [people.remove]
 claim never uses members.withdraw_invitation except [people.withdraw]
 claim never uses members.remove_account except [members.withdraw_invitation]
 claim never uses members.delete_account
+
+// These are the only ways to come in or to get a role. A rule can't see the accounts as they were,
+// so each of the captains' ways, in or out, has its own claim that it's logged.
+claim never uses members.add_account except [password_reset.invite, people.add_first_captain]
+claim never uses password_reset.invite except [people.Invitation.save]
+claim never uses members.enable except [people.bring_back]
+
+claim never uses members.set_role except [
+  people.set_role,
+  people.Invitation.save,
+  people.add_first_captain,
+]
 
 fn main() {
   system.private_file_modes()  // so that this machine's other users can't read what it saves

@@ -68,6 +68,8 @@ data Invitation { name: UserName, email: Text, role: Role }
 
 Invitation is backend.Change {
   fn save(self, captain: Staff, edit db: State, edit tx: Tx) {
+    claim if succeeds { db.log.size() > old db.log.size() }
+
     member = password_reset.invite(edit tx, @email, members.as_staff(captain), database)
     members.set_role(edit tx, member.id, @role.rank(), members.as_staff(captain), database)
     db.names.put(member.id, @name)
@@ -77,6 +79,7 @@ Invitation is backend.Change {
 // Removes someone who hasn't accepted, which ends their link and frees their address.
 export mutation withdraw(captain: Staff, edit db: State, edit tx: Tx, id: Text) {
   claim before members.withdraw_invitation(_, leaver_id, _, _) { leaver_id == id }
+  claim if succeeds { db.log.size() > old db.log.size() }
   claim if succeeds {
     every seat in db.truck { not seat.qualified.has(id) }
   }
@@ -87,6 +90,11 @@ export mutation withdraw(captain: Staff, edit db: State, edit tx: Tx, id: Text) 
 }
 
 export mutation set_role(captain: Staff, edit db: State, edit tx: Tx, id: Text, role: Role) {
+  claim before members.set_role(_, member_id, _, _, _) { member_id == id }
+  claim if succeeds {
+    (db.log.size() > old db.log.size()) == has_changed(old tx, tx, id)
+  }
+
   (before, stand_ins) = (tx.members.get(id), stand_ins_among(tx.members))
   members.set_role(edit tx, id, role.rank(), members.as_staff(captain), database)
   if tx.members.get(id) == before { return }
@@ -97,6 +105,7 @@ export mutation set_role(captain: Staff, edit db: State, edit tx: Tx, id: Text, 
 // Someone who has left is signed out, can't sign in, and loses their seats and their answers.
 export mutation remove(captain: Staff, edit db: State, edit tx: Tx, id: Text) {
   claim before members.disable(_, leaver_id, _, _) { leaver_id == id }
+  claim if succeeds and has_changed(old tx, tx, id) { db.log.size() > old db.log.size() }
   claim if succeeds {
     every seat in db.truck { not seat.qualified.has(id) }
   }
@@ -119,6 +128,15 @@ export mutation remove(captain: Staff, edit db: State, edit tx: Tx, id: Text) {
   db.forget_leaver(tx, id)
 }
 
-export mutation bring_back(captain: Staff, edit _db: State, edit tx: Tx, id: Text) {
+export mutation bring_back(captain: Staff, edit db: State, edit tx: Tx, id: Text) {
+  claim before members.enable(_, member_id, _, _) { member_id == id }
+  claim if succeeds {
+    (db.log.size() > old db.log.size()) == has_changed(old tx, tx, id)
+  }
+
   members.enable(edit tx, id, members.as_staff(captain), database)
+}
+
+spec fn has_changed(before: Tx, after: Tx, id: Str) -> Bool {
+  after.members.get(id) != before.members.get(id)
 }
