@@ -13,7 +13,8 @@
 ## Rules that always hold
 Who may do what:
 - A visitor can only sign in. People join by a captain's invitation.
-- A member marks their own shifts, answers their own requests, and reads the log of the truck.
+- A member marks their own shifts, answers their own requests, and reads the log of the captains'
+  changes.
 - A captain is a member too. Only a captain sees the gaps, changes the truck, the qualifications and
   the brigade's settings, and invites or removes people.
 
@@ -37,6 +38,7 @@ Privacy:
 - Declining a request changes nothing that anyone else can see. Backing out of one that I had
   accepted looks the same as no longer being free.
 - Every change to the seats or to who is qualified is logged, and the log is never rewritten.
+- Every change that a captain makes to who is in the brigade, or to a role, is logged.
 - If a full crew is possible, but not without me, I'm warned.
 - No warning depends on anyone's marks or replies.
 - If someone else's change makes me easy to guess, I have a notice until I dismiss it myself.
@@ -76,6 +78,10 @@ Time:
 - A truck has up to 12 seats with different names, and each has 1 to 8 places.
 - Two people can have the same name, so a captain's tables show each one's email address too.
 - A change to the truck takes effect at once, and needs no second person.
+- The log has a line for each invitation that's sent or sent again, withdrawal, change of role,
+  removal and return. One that's sent again gives the name and role that it has then, in one line. A
+  removal or a withdrawal comes before the lines for the seats that it cost. A change to the people
+  that's refused, or that changes nothing, has no line, and nor has a captain whom ADMIN_EMAIL adds.
 - A line of the log keeps the name that its captain had then. If they've since changed it, a note
   below the line gives the new one. A line from before names were saved keeps the name that it
   showed when the server was upgraded.

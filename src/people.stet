@@ -1,5 +1,5 @@
 // What captains do to other people's accounts, including other captains'. Nobody can change their
-// own, so a captain is always left.
+// own, so a captain is always left. Each change is written in the log that every member can read.
 //
 // Nothing here sets a password or an address, since whoever can do that can sign in as anyone, and
 // read what's private to them. People choose their own passwords, by a link that's mailed to them.
@@ -72,6 +72,7 @@ Invitation is backend.Change {
 
     member = password_reset.invite(edit tx, @email, members.as_staff(captain), database)
     members.set_role(edit tx, member.id, @role.rank(), members.as_staff(captain), database)
+    db.write_log(tx, "invited {@name} as a {@role.name}")
     db.names.put(member.id, @name)
   }
 }
@@ -85,6 +86,7 @@ export mutation withdraw(captain: Staff, edit db: State, edit tx: Tx, id: Text) 
   }
 
   members.withdraw_invitation(edit tx, id, members.as_staff(captain), database)
+  db.write_log(tx, "withdrew {db.name_of(id)}'s invitation")
   truck.take_off_every_seat(edit db, tx, id)
   db.names.remove(id)
 }
@@ -123,7 +125,12 @@ export mutation remove(captain: Staff, edit db: State, edit tx: Tx, id: Text) {
     }
   }
 
+  before = tx.members.get(id)
   members.disable(edit tx, id, members.as_staff(captain), database)
+  if tx.members.get(id) != before {
+    db.write_log(tx, "removed {db.name_of(id)} from the brigade")
+  }
+
   truck.take_off_every_seat(edit db, tx, id)
   db.forget_leaver(tx, id)
 }
@@ -134,7 +141,9 @@ export mutation bring_back(captain: Staff, edit db: State, edit tx: Tx, id: Text
     (db.log.size() > old db.log.size()) == has_changed(old tx, tx, id)
   }
 
+  before = tx.members.get(id)
   members.enable(edit tx, id, members.as_staff(captain), database)
+  if tx.members.get(id) != before { db.write_log(tx, "brought {db.name_of(id)} back") }
 }
 
 spec fn has_changed(before: Tx, after: Tx, id: Str) -> Bool {

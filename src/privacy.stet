@@ -43,7 +43,7 @@ fn seats_of(truck: [Seat], member_id: Text, stand_ins: List<Text>) -> List<MySea
   })
 }
 
-// The captains' changes to the truck, newest first.
+// The captains' changes to the truck and the people, newest first.
 export query log(_: User, db: State, before: Text?) -> LogPage {
   // A line is made of two rows that `State.rules` never lets anyone change, and of nothing else.
   claim if succeeds {

@@ -213,7 +213,7 @@ test "nothing that a member does about their shifts adds to the server's log" (
   })
 }
 
-// ## The log of the truck
+// ## The log of the captains' changes
 
 test "a captain who singles someone out is seen to, and that member is warned" with test_tabs {
   play(() => {
@@ -235,8 +235,9 @@ test "a captain who singles someone out is seen to, and that member is warned" w
     crew.captain.send(Server.truck.set_qualified(ann_drives, true))
     crew.captain.send(Server.people.remove(id_of(crew.captain, "cy")))
     tab.reload()
-    expect tab.texts(css(".log div"))[..3] == [
+    expect tab.texts(css(".log div"))[..4] == [
       "Captain took cy off the Firefighter seat.",
+      "Captain removed cy from the brigade.",
       "Captain qualified ann as Driver.",
       "Captain took ann off the Driver seat.",
     ]
@@ -266,7 +267,14 @@ test "a flood of changes doesn't push an old one out of reach" with test_tabs {
     expect tab.texts(css(".log div"))[0]
       == "Captain put the seats in the order Crew leader, Firefighter, Driver."
     tab.click("Older changes")
-    expect tab.texts(css(".log div")) == ["Captain added the seat Driver (1 place)."]
+    expect tab.texts(css(".log div")) == [
+      "Captain qualified ann as Crew leader.",
+      "Captain qualified ann as Driver.",
+      "Captain invited ann as a member.",
+      "Captain added the seat Firefighter (2 places).",
+      "Captain added the seat Crew leader (1 place).",
+      "Captain added the seat Driver (1 place).",
+    ]
   })
 }
 
@@ -280,8 +288,11 @@ test "a captain's new name doesn't rewrite their lines, or hide who wrote them" 
     tab = ann.open_tab("/privacy")
     expect tab.texts(css(".log .renamed")) == ["This captain is now called Captain."]
     expect tab.has_text(css(".log li:first-child"), "ann added the seat Medic (1 place).")
-    expect ann.send(Server.privacy.log(none)).changes.map(it => it.text)
-      == ["ann added the seat Medic (1 place).", "Captain added the seat Driver (1 place)."]
+    expect ann.send(Server.privacy.log(none)).changes.map(it => it.text) == [
+      "ann added the seat Medic (1 place).",
+      "Captain added the seat Driver (1 place).",
+      "Captain invited ann as a member.",
+    ]
   })
 }
 
@@ -358,5 +369,56 @@ test "members see who reads the board" with test_tabs {
       "Captain made Bo a captain.",
       "Captain qualified Fay as Driver.",
     ]
+  })
+}
+
+test "an invitation is logged each time that it's sent, with the name and role that it has then" {
+  play(() => {
+    (captain, (ann, _)) = (as_captain(), invited("Ann"))
+    for role in [Role.member, :member, :captain] {
+      captain.send(Server.people.invite("Gus", "gus@example.com", role))
+    }
+
+    captain.send(Server.people.invite("Ann", "gus@example.com", :member))
+    expect newest_lines(ann, 5) == [
+      "Captain invited Ann as a member.",
+      "Captain invited Gus as a captain.",
+      "Captain invited Gus as a member.",
+      "Captain invited Gus as a member.",
+      "Captain invited Ann as a member.",
+    ]
+  })
+}
+
+test "a call that's refused, or that changes nothing, adds no line" {
+  play(() => {
+    crew = three_drivers()
+    crew.captain.send(Server.people.remove(crew.id("Fay")))
+    log = crew.cy.send(Server.privacy.log(none))
+    for call in [
+      Server.people.remove(crew.id("Fay")),
+      Server.people.bring_back(crew.id("Bo")),
+      Server.people.set_role(crew.id("Bo"), :member),
+    ] {
+      crew.captain.send(call)
+      expect crew.cy.send(call) fails e and e.kind is :forbidden
+    }
+
+    for call in [
+      Server.people.invite("Ann", "ann@example.com", :captain),
+      Server.people.invite("Fay", "fay@example.com", :member),
+      Server.people.invite("Gus", "not an address", :member),
+      Server.people.withdraw(crew.id("Bo")),
+      Server.people.set_role(crew.id("Captain"), :member),
+      Server.people.remove(crew.id("Captain")),
+      Server.people.set_role("nobody", :captain),
+      Server.people.remove("nobody"),
+      Server.people.bring_back("nobody"),
+      Server.people.withdraw("nobody"),
+    ] {
+      expect crew.captain.post_call(call).status() is 400..=499
+    }
+
+    expect crew.cy.send(Server.privacy.log(none)) == log
   })
 }

@@ -77,6 +77,9 @@ pub fn State.forget_old_answers(edit self, now: Moment) {
 
 pub fn State.forget_leaver(edit self, tx: saved_state.Tx, member_id: Str) {
   require tx.members.get(member_id)?.disabled == true
+  claim every key: (Int, Text) {
+    @answers.row(key) == if key.1 == member_id { none } else { (old @answers).row(key) }
+  }
 
   for key in @answers.all().keys() {
     if key.1 == member_id { @answers.remove(key) }

@@ -1,4 +1,4 @@
-// Tells a member plainly what others can and can't learn, and shows the log of the truck.
+// Tells a member plainly what others can and can't learn, and shows the captains' log.
 import icons { Icon }
 import locale
 import printf { replace_control_chars }
@@ -81,9 +81,9 @@ view MySeats(seats: List<MySeat>) {
 view ChangeLog(log: LogPage, is_newest: Bool) {
   <section>
     <hgroup>
-      <h2>"Changes to the truck"</h2>
+      <h2>"Changes to the truck and the people"</h2>
       <p>
-        "A captain could single someone out by changing who is qualified. So everyone sees each change."
+        "A captain could single someone out by changing who is qualified, who is in the brigade or who is a captain. So everyone sees each change."
       </p>
     </hgroup>
     if log.changes.is_empty() { <p class="muted">"Nothing has been changed yet."</p> }
