@@ -1,20 +1,15 @@
 # Notes
 
 ## Open questions
-1. **Should members see who is in the brigade?** A captain can invite a second address of their own.
-   As a stand-in, it takes away the only driver's warning while the board still shows their week. As
-   a captain named "Ann", it signs the log as Ann, as does a captain who takes her name and keeps
-   it. Showing members the list of people, or the address behind a line, would expose that, but
-   addresses are now only for captains.
-2. **What about someone who was removed and brought back before leavers' answers were deleted?**
+1. **What about someone who was removed and brought back before leavers' answers were deleted?**
    Nothing saved says that they ever left, so their old marks can't be told from new ones. Those
    stand until their shifts are over, which is four weeks after the upgrade at most.
 
 ## Rules that always hold
 Who may do what:
 - A visitor can only sign in. People join by a captain's invitation.
-- A member marks their own shifts, answers their own requests, and reads the log of the captains'
-  changes.
+- A member marks their own shifts, answers their own requests, and sees who is in the brigade and
+  the log of the captains' changes. Only a captain sees anyone else's email address.
 - A captain is a member too. Only a captain sees the gaps, changes the truck, the qualifications and
   the brigade's settings, and invites or removes people.
 
@@ -77,7 +72,9 @@ Time:
 - The board says nothing of shifts that are over, and a truck with no seats covers nothing.
 - A truck has up to 12 seats with different names, and each has 1 to 8 places.
 - Two people can have the same name, so a captain's tables show each one's email address too.
-- A change to the truck takes effect at once, and needs no second person.
+- The Privacy screen lists everyone who is in the brigade, in order of name, with their role, and
+  "Invited" if they haven't joined. It has nobody who has left.
+- A change to the truck or the people takes effect at once, and needs no second person.
 - The log has a line for each invitation that's sent or sent again, withdrawal, change of role,
   removal and return. One that's sent again gives the name and role that it has then, in one line. A
   removal or a withdrawal comes before the lines for the seats that it cost. A change to the people
@@ -85,7 +82,8 @@ Time:
 - A line of the log keeps the name that its captain had then. If they've since changed it, a note
   below the line gives the new one. A line from before names were saved keeps the name that it
   showed when the server was upgraded.
-- The log shows a control character or a direction mark in a name as "�".
+- The log, the notices and the Privacy screen's list of people show a control character or a
+  direction mark in a name as "�".
 - Someone who is removed loses their seats, marks and replies, and gets none back if they return.
   The question that confirms a removal says so, but never whether they have any marks. If an earlier
   release removed them, their answers are deleted when the server starts.

@@ -19,7 +19,7 @@ test "each route keeps users apart" with scenarios {
   set_time_limit(5m)
   access_test.run(play, set_up_users, [
     :shared("/_calls/reset/*"),
-    :shared_reply("/_calls/brigade/current /_calls/privacy/log"),
+    :shared_reply("/_calls/brigade/current /_calls/privacy/log /_calls/privacy/people"),
   ])
 }
 

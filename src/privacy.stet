@@ -1,13 +1,19 @@
 // What lets a member judge how private their marks really are.
+import extra/text_order
 import server/backend { User }
 import server/private_rows
 import server/saved_state
 import ./cover { skills_of }
+import ./roles
+import ./roles { Role }
 import ./seats { Seat }
 import ./state { database, State }
 import ./warnings { group_of, is_in_every_crew, is_warned, nobody_to_spare, stand_ins_among }
 
 pub data MySeat { key name: Text, others: Int, gives_me_away: Bool }
+
+// Every member is sent this, so it has no address.
+pub data ListedPerson { name: Text, role: Role, is_invited: Bool }
 
 // `new_name` is what the line's captain is called now, if that isn't the name in its text. Without
 // it, a captain could borrow someone's name for one change.
@@ -41,6 +47,19 @@ fn seats_of(truck: [Seat], member_id: Text, stand_ins: List<Text>) -> List<MySea
     others: truck[at].qualified.size - 1,
     gives_me_away: has_nobody_to_spare[at],
   })
+}
+
+// Everyone who is in the brigade, by name, so that two who share one are side by side.
+export query people(_: User) -> List<ListedPerson> {
+  accounts = database.members().list().items.filter(member => not member.disabled)
+  var listed = accounts.map(member => ListedPerson {
+    name: database.state().name_of(member.id),
+    role: roles.with_rank(member.role),
+    is_invited: member.invited,
+  })
+
+  text_order.sort_by(edit listed, person => person.name)
+  listed
 }
 
 // The captains' changes to the truck and the people, newest first.

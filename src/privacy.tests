@@ -329,6 +329,8 @@ test "a captain who invites a second Ann is seen to" with test_tabs {
     crew.captain.send(Server.people.invite("Ann", "second@example.com", :captain))
     expect newest_lines(crew.cy, 1) == ["Captain invited Ann as a captain."]
     expect listed_for(crew.cy) == ["Ann, Member", "Ann, Captain, Invited"] + others
+    expect not crew.cy.post_call(Server.privacy.people()).body.contains("@")
+    expect not crew.cy.post_call(Server.privacy.log(none)).body.contains("@")
 
     crew.captain.send(Server.people.withdraw(crew.id("second")))
     expect newest_lines(crew.cy, 1) == ["Captain withdrew Ann's invitation."]
@@ -360,6 +362,8 @@ test "members see who reads the board" with test_tabs {
     crew = three_drivers()
     crew.captain.send(Server.people.set_role(crew.id("Bo"), :captain))
     expect listed_for(crew.cy).has("Bo, Captain")
+    expect crew.cy.open_tab("/privacy").is_visible("Changes to the truck and the people")
+    expect anonymous().send(Server.privacy.people()) fails e and e.kind is :signed_out
     for role in [Role.captain, :member] {
       crew.captain.send(Server.people.set_role(crew.id("Bo"), role))
     }

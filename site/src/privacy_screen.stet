@@ -3,13 +3,14 @@ import icons { Icon }
 import locale
 import printf { replace_control_chars }
 import ../../src/notices
-import ../../src/privacy { LogPage, MySeat }
+import ../../src/privacy { ListedPerson, LogPage, MySeat }
 import ./notice_list { NoticeList }
 import ./shell { Shell }
 
 view PrivacyScreen(before: Text? = none) at "/privacy" in Shell {
   live my_notices = await Server.notices.mine()
   live seats = await Server.privacy.my_seats()
+  live people = await Server.privacy.people()
   live log = await Server.privacy.log(before)
 
   <title>"Privacy"</title>
@@ -32,6 +33,7 @@ view PrivacyScreen(before: Text? = none) at "/privacy" in Shell {
     </Fact>
   </div>
   <MySeats seats={@seats}/>
+  <People people={@people}/>
   <ChangeLog log={@log} is_newest={before is none}/>
 }
 
@@ -72,6 +74,26 @@ view MySeats(seats: List<MySeat>) {
             </small>
           </div>
           if seat.gives_me_away { <span class="badge warning">"Easy to guess"</span> }
+        </li>
+      }
+    </ul>
+  </section>
+}
+
+view People(people: List<ListedPerson>) {
+  <section>
+    <hgroup>
+      <h2>"Who is in the brigade"</h2>
+      <p>
+        "Every captain sees the gaps. Each entry is an account, and the app can't know if two of them are the same person."
+      </p>
+    </hgroup>
+    <ul class="list people">
+      for at, person in people key at {
+        <li>
+          <div>{replace_control_chars(person.name)}</div>
+          <span class="badge" class.primary={person.role is :captain}>{person.role.label}</span>
+          if person.is_invited { <span class="badge warning">"Invited"</span> }
         </li>
       }
     </ul>
