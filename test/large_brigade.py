@@ -104,18 +104,37 @@ def check(captain):
 
     # Once the spare members are captains, the rest make up just one crew.
     spare = MEMBERS - SEATS * PLACES
-    last_ids = [person["id"] for person in captain.call("people/list")][-spare:]
+    ids = [person["id"] for person in captain.call("people/list")][1:]
+    last_ids = ids[-spare:]
+    notices = [member.call("notices/count") for member in members]
     for member_id in last_ids:
         assert not any(seat["gives_me_away"] for seat in members[0].timed("privacy/my_seats"))
-        captain.call("people/set_role", id=member_id, role="captain")
+        captain.timed("people/set_role", id=member_id, role="captain")
     assert [seat["gives_me_away"] for seat in members[0].timed("privacy/my_seats")] == [True] * SEATS
+    gained = [member.call("notices/count") - had for member, had in zip(members, notices)]
+    assert gained == [SEATS] * (MEMBERS - spare) + [0] * spare
+    newest = members[0].timed("notices/mine")[:SEATS]
+    assert {notice["seat"] for notice in newest} == {f"Seat {number}" for number in range(SEATS)}
+    members[0].timed("notices/dismiss", id=newest[0]["id"])
+    assert members[0].timed("notices/count") == notices[0] + SEATS - 1
 
     # The Truck screen counts captains, until they leave.
     for member_id in last_ids:
-        captain.call("people/remove", id=member_id)
+        captain.timed("people/remove", id=member_id)
     assert captain.timed("truck/with_nobody_to_spare") == []
-    captain.call("people/remove", id=captain.call("people/list")[1]["id"])
+    captain.call("people/remove", id=ids[0])
     assert len(captain.timed("truck/with_nobody_to_spare")) == SEATS
+    assert len(members[1].timed("privacy/people")) == 1 + MEMBERS - spare - 1
+
+    captain.timed("people/bring_back", id=ids[0])
+    week = signed_in("member0@example.com").call("marks/week", wanted=mondays[0])
+    assert [shift.get("mark") for shift in week["shifts"]] == [None] * 14
+
+    # Each captain's warnings take a matching of their own, so a change is slowest with many of both.
+    for member_id in ids[1 : MEMBERS // 2]:
+        captain.call("people/set_role", id=member_id, role="captain")
+    tick = {"seat_id": captain.call("truck/list")[0]["id"], "member_id": ids[0]}
+    captain.timed("truck/set_qualified", which=tick, is_qualified=True)
 
 
 def main():
