@@ -2,7 +2,7 @@
 
 ## Open questions
 1. **What about someone who was removed and brought back before leavers' answers were deleted?**
-   Nothing saved says that they ever left, so their old marks can't be told from new ones. Those
+   The app has no record that they ever left, so their old marks can't be told from new ones. Those
    stand until their shifts are over, which is four weeks after the upgrade at most.
 
 ## Rules that always hold

@@ -29,9 +29,16 @@ Someone is *available* for a shift if they marked it free or accepted a request.
 - The compiler checks that every other export can read only its caller's own answers, and that the warnings read none. The table is private, so an export can't count the answers or compare one with a guess. The job that mails reminders may read anyone's.
 - If a full crew is possible, but not without a certain member, one of that member's seats has a warning on their Privacy screen, and one is marked on the Truck screen.
 - For any group of people, the matching says that a seat has nobody to spare exactly when someone is qualified for it, and fewer places could be filled without any one of those who are.
+- The compiler checks that an export can read only its caller's own notices. That table is private too.
+- Given the truck and the stand-ins from before a change, the function that gives notices gives one for each seat on which a member is newly "Easy to guess", with the time and the seat's name, if they've joined and didn't make the change. That it's called with those, after every such change, is only tested.
+
+**People**
+- A removal deletes every mark and reply of that member's, and nobody else's.
+- Each invitation and withdrawal adds a line to the log, and so does each removal, return or change of role that alters the account. A return or a role that alters nothing adds none. The compiler checks that nothing else adds or enables an account or sets a role, apart from ADMIN_EMAIL.
 
 **Every mutation and job, including any that's added later**
-- None can write someone else's answer, or an answer for a shift that's over, or accept a shift that isn't marked "in a pinch".
+- None can write someone else's answer, or an answer for a shift that's over, or accept a shift that isn't marked "in a pinch". None can delete an answer, unless it's from before last week or its member has left. That they've left is checked on every call.
+- None can edit a notice, and only its member can remove it.
 - Only a captain can change the truck, the settings or someone else's name, and only a member decides whether they're mailed.
 - Every change to the truck adds a line to the log, with the name that its captain has then. Neither is ever edited or removed, and a line's time and text, as members read them, are made of those alone.
 - None gives a seat to someone who has left. Removing someone or withdrawing their invitation takes them off every seat, and the compiler checks that nothing else disables or removes an account. That nobody who has left is qualified follows from those, and is also checked on every change.
@@ -40,37 +47,40 @@ Someone is *available* for a shift if they marked it free or accepted a request.
 
 ## What's only tested
 - That nothing which is sent says who is available, or who is in a crew. src/privacy.tests plays scenes with and without each secret, and compares what others are sent by every route.
-- That the server's log says nothing of marks or replies.
+- That the server's log says nothing of marks, replies or dismissals, and that nothing sent to anyone else shows a dismissal.
 - Who counts as a stand-in on each screen, and that a warning is put on the right seats and no others. src/warnings.tests compares both screens' warnings with a slow model, on generated brigades.
-- That the log shows every line, what a line says of its change, and the note that gives a captain's new name. Signing an earlier release's lines has a test, but that the server does so as it starts was only tried by hand.
+- That a member is shown a notice for each new warning and for nothing else, newest first, and can dismiss it. src/notices.tests compares them with the Privacy screens before and after generated changes.
+- That the answers of someone whom an earlier release removed are deleted as the server starts.
+- The Privacy screen's list of people, and that no member is sent anyone else's address.
+- That the log shows every line, what a line says of its change, that a repeated removal adds none, and the note that gives a captain's new name. Signing an earlier release's lines has a test, but that the server does so as it starts was only tried by hand.
 - Which shift it is now, which week is shown, that a member's week has all of its shifts, what "Copy last week" and "Mark the rest" put in the blanks, an inbox's order, and its lists of accepted and declined shifts.
 - Who may see the board, deleting old answers, when and where mail goes, accounts, and everything on the page.
 - Two people acting at once, lost replies, crashes, and a brigade of 100 with the largest truck.
 - That no call gets a 500, by a search of generated calls. That search can't make people/withdraw or reset/set_password succeed, so those have only scenes. So does a leaver's being shut out, since the access test finds no id to try for one.
 
 ## What isn't hidden
-A gap is made of marks, so it says something about them. "No driver" means that no driver is available, and a captain who changes the qualifications can find out when one person is. So every member can read the log of the truck, and their Privacy screen says "Easy to guess" of a seat that has nobody to spare. NOTES.md says just when.
+A gap is made of marks, so it says something about them. "No driver" means that no driver is available, and a captain who changes the qualifications can find out when one person is. So every member can read the log of changes to the truck and the people, and their Privacy screen says "Easy to guess" of a seat that has nobody to spare. If a captain's change brings that about, they also get a notice, which stays until they dismiss it. NOTES.md says just when.
 
 A gap can still hint at someone who has no warning. If Driver is the first seat and has nobody in it, then no driver is available, however many there are.
 
 A request is a hint too, and any member can get those by marking shifts "in a pinch". With two drivers, each can tell just when the other is available. The Privacy screen says so, but "Easy to guess" is only about what a captain can tell.
 
-The log and the warnings take each account for a different person. A captain can invite a second address of their own, under any name, to take away someone's warning or to sign a change as someone else.
+The log and the warnings take each account for a different person. A captain can invite a second address of their own, under any name, to take away someone's warning or to sign a change as someone else. Members see that invitation in the log, and the account in their list of people, but the app can't know that two accounts are one person.
 
-Whoever runs the server can read the answers in its files and backups, even for a while after they're deleted. So it's best if that isn't the captain. The server's log says who signed in and whose account was changed, but not who marked or replied. With no mail relay it also has each mail, including reminders and the links that set passwords. A proxy's own log can show which address sent a reply.
+Whoever runs the server can read the answers and notices in its files and backups, even for a while after they're deleted. So it's best if that isn't the captain. The server's log says who signed in and whose account was changed, but not who marked or replied. With no mail relay it also has each mail, including reminders and the links that set passwords. A proxy's own log can show which address sent a reply.
 
 ## Finding your way
-- src/state.stet has the saved data and its rules. Only its part src/saved_answers.stet reads and writes answers, and src/access.stet says who may read one.
-- src/matching.stet seats people, src/cover.stet turns that into a shift's cover, and src/requests.stet asks those who could help. src/warnings.stet finds the seats with nobody to spare.
+- src/state.stet has the saved data and its rules. Only its part src/saved_answers.stet reads and writes answers, only src/saved_notices.stet does so for notices, and src/access.stet says who may read either.
+- src/matching.stet seats people, src/cover.stet turns that into a shift's cover, and src/requests.stet asks those who could help. src/warnings.stet finds the seats with nobody to spare, and the warnings that a change has brought about.
 - src/crews.stet, src/secrecy.stet and the files that end in _proof.stet are only for the prover.
 - site/src/ has a file for each screen, and share/shifts.stet has the calendar that both sides use.
 
-The page uses Stet's look, data_table, sortable, dialog, menus, toasts, combobox, avatar and icons. The two week grids aren't data tables, since they're calendars that are never sorted and have their own layout on a phone. The weeks are links and not tabs, so that each has an address. Qualifications are ticks and not a MultiSelect, so that a captain sees everyone's at once. The log has exact times and not relative_time, since it's evidence.
+The page uses Stet's look, data_table, sortable, dialog, menus, toasts, combobox, avatar and icons. The two week grids aren't data tables, since they're calendars that are never sorted and have their own layout on a phone. The weeks are links and not tabs, so that each has an address. Qualifications are ticks and not a MultiSelect, so that a captain sees everyone's at once. The log and the notices have exact times and not relative_time, since they're evidence. The Privacy screen's people aren't a data table, since they're only names with badges, which flow into columns so that the log stays within reach.
 
 ## Putting it online
 Stet's pages are experimental, and `stet doc KNOWN.pages` lists their known bugs.
 
-For a hosting service, run `stet release --verify --target x86_64-linux-gnu` and then `stet deploy docker`, which adds a Dockerfile and out/backup. Ship everything in out/, and give it these settings. `stet doc DEPLOY BACKUPS` has the rest.
+For a hosting service, run `stet release --verify --target x86_64-linux-gnu` and then `stet deploy docker`, which adds a Dockerfile and out/backup. Ship everything in out/, and give it these settings. `stet doc DEPLOY BACKUPS` has the rest. Back up before an upgrade, since a release from before notices won't start on data that has them.
 - HOST=0.0.0.0 serves other machines, and PORT is 8080 by default. HOSTS lists the names that people call it by, separated by commas, such as notes.example.com or a router's nas.lan or nas.fritz.box. The server refuses any other, apart from an address or a local name such as localhost.
 - STET_BEHIND_PROXY=https says that a proxy in front of it handles TLS. With no proxy, as on a local network, set it to `none`. Passwords and cookies then travel unencrypted.
 - DATA is the folder that it saves in, which has to be on a disk that lasts. After the first start, set DATA_THERE=1, so that it won't start empty if that disk is missing. Back it up with `out/backup --from FOLDER --to NEW_FOLDER`, and never with cp.
