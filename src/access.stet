@@ -15,7 +15,11 @@ pub fn own_answer(db: State, user: User, shift: Shift) -> Answer? {
   db.answer_of(user.id, shift)
 }
 
-pub fn own_notices(db: State, user: User) -> List<(NoticeId, Notice)> { db.notices_of(user.id) }
+pub fn own_notices(db: State, user: User) -> List<(NoticeId, Notice)> {
+  claim db.are_notices_of(user.id, result)
+
+  db.notices_of(user.id)
+}
 
 // How a shift stands. This reads everyone's answers, but tells them apart only as available or not.
 pub fn cover(db: State, shift: Shift) -> Cover {

@@ -4,8 +4,16 @@ part of state
 
 // Newest first.
 pub fn State.notices_of(self, member_id: Str) -> List<(NoticeId, Notice)> {
+  claim @are_notices_of(member_id, result)
+
   rows = @notices.all().under(member_id).reversed().to_list()
   rows.map((((_, line, seat_id), notice)) => (NoticeId { line, seat_id }, copy notice))
+}
+
+pub spec fn State.are_notices_of(self, member_id: Str, listed: [(NoticeId, Notice)]) -> Bool {
+  every pair in listed {
+    @notices.row((member_id, pair.0.line, pair.0.seat_id)) == some(pair.1)
+  }
 }
 
 // Dismisses a notice of whoever is making the change, if they have it.
