@@ -29,12 +29,12 @@ Someone is *available* for a shift if they marked it free or accepted a request.
 - The compiler checks that every other export can read only its caller's own answers, and that the warnings read none. The table is private, so an export can't count the answers or compare one with a guess. The job that mails reminders may read anyone's.
 - If a full crew is possible, but not without a certain member, one of that member's seats has a warning on their Privacy screen, and one is marked on the Truck screen.
 - For any group of people, the matching says that a seat has nobody to spare exactly when someone is qualified for it, and fewer places could be filled without any one of those who are.
-- The compiler checks that an export can read only its caller's own notices. That table is private too.
+- An export can read only its caller's own notices. That table is private too.
 - Given the truck and the stand-ins from before a change, the function that gives notices gives one for each seat on which a member is newly "Easy to guess", with the time and the seat's name, if they've joined and didn't make the change. That it's called with those, after every such change, is only tested.
 
 **People**
 - A removal deletes every mark and reply of that member's, and nobody else's.
-- Each invitation and withdrawal adds a line to the log, and so does each removal, return or change of role that alters the account. A return or a role that alters nothing adds none. The compiler checks that nothing else adds or enables an account or sets a role, apart from ADMIN_EMAIL.
+- Each invitation and withdrawal adds a line to the log, and so does each removal, return or change of role that alters the account. A return or a role that alters nothing adds none. The compiler checks that nothing else invites someone, brings them back or sets a role, apart from ADMIN_EMAIL.
 
 **Every mutation and job, including any that's added later**
 - None can write someone else's answer, or an answer for a shift that's over, or accept a shift that isn't marked "in a pinch". None can delete an answer, unless it's from before last week or its member has left. That they've left is checked on every call.

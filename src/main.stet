@@ -48,8 +48,8 @@ claim never uses members.withdraw_invitation except [people.withdraw]
 claim never uses members.remove_account except [members.withdraw_invitation]
 claim never uses members.delete_account
 
-// These are the only ways to come in or to get a role. A rule can't see the accounts as they were,
-// so each of the captains' ways, in or out, has its own claim that it's logged.
+// These are a captain's only ways to bring someone in or to set a role. A rule can't see the
+// accounts as they were, so each way, in or out, has its own claim that it's logged.
 claim never uses members.add_account except [password_reset.invite, people.add_first_captain]
 claim never uses password_reset.invite except [people.Invitation.save]
 claim never uses members.enable except [people.bring_back]
