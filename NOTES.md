@@ -1,9 +1,7 @@
 # Notes
 
 ## Open questions
-1. **What about someone who was removed and brought back before leavers' answers were deleted?**
-   The app has no record that they ever left, so their old marks can't be told from new ones. Those
-   stand until their shifts are over, which is four weeks after the upgrade at most.
+None.
 
 ## Rules that always hold
 Who may do what:
@@ -18,16 +16,22 @@ Cover:
   has accepted a request. "In a pinch" counts only once it's accepted.
 - A shift always counts as covered when such a crew exists.
 - Someone who has left the brigade is never counted. Nothing that I marked or accepted before I was
-  removed ever counts again.
+  removed ever counts again, and nor does the usual week or a spell away that I had then.
+
+Marks:
+- A shift that isn't over takes its mark from the first of these that applies: dates away, a mark
+  made by hand, the usual week. That's the mark that counts for the board, requests and mail.
+- On my dates away I'm never counted or asked, whatever I marked, accepted or usually do.
+- My usual week never overrides a hand mark or a reply, and never counts beyond its end.
 
 Requests:
 - Nobody is asked to cover a shift that they marked impossible, or signed up for one.
-- A member is asked just when they marked the shift "in a pinch", haven't replied, and would fill
-  one more seat. So an unmarked shift gets no request.
+- A member is asked just when their mark for the shift is "in a pinch", they haven't replied, and
+  they would fill one more seat. So a blank shift gets no request.
 
 Privacy:
-- Nobody but me sees my marks, my requests or my replies, and nobody else can change them, except
-  that removing me deletes them all.
+- Nobody but me sees my marks, my usual week, my dates away, my requests or my replies, and nobody
+  else can change them, except that removing me deletes them all. None of them is logged.
 - Nobody sees who is in a crew.
 - The server's log doesn't say who marked a shift or replied, so it has no audit line for a write.
 - Declining a request changes nothing that anyone else can see. Backing out of one that I had
@@ -42,12 +46,30 @@ Privacy:
 Time:
 - A shift that's over can't be marked or accepted.
 
+Mail:
+- Nobody who has left is sent a reminder, and nobody gets the same kind twice in a day.
+
 ## Other rules that a user would notice
 - A day shift is 06:00 to 18:00, and a night shift is 18:00 to 06:00, by the brigade's time
   zone. That's UTC until a captain chooses one. Weeks start on Monday.
 - This week and the next three can be marked, and a shift stays open until it ends.
-- A mark can be changed but not cleared. "Copy last week" and "Mark the rest" fill only blanks, and
-  never copy an acceptance or a refusal.
+- *Today* is the date of the shift under way, so it changes at 06:00.
+- A hand mark can be changed but not cleared. Choosing a mark makes one, even if it's the usual
+  mark, and so does any reply. A shift that's over shows only its hand mark.
+- A shift is blank if it isn't away, and has no hand mark and no usual one. "Left to mark" counts
+  those, and "Copy last week" and "Mark the rest" fill only those. Only hand marks are copied, even
+  from beneath a spell away, and never an acceptance or a refusal.
+- A usual week gives each of a week's 14 shifts a mark or none. It applies at once, and through the
+  Sunday of the eighth week, where the week in which it was last saved is the first. Any change to
+  it saves it, and so does "Still right". One that has run out is kept, and one with no marks is gone.
+- A spell away makes both shifts of its dates impossible, from 06:00 on the first to 06:00 after the
+  last. Its dates are in order, from today to 365 days after it. Spells may overlap or be the same,
+  and a member can have 20 that aren't over.
+- A shift away can't be marked or replied to, and isn't on the Requests screen.
+- Adding a spell backs its member out of each open shift in it that they had accepted. The form first
+  says how many, and if there are more by the time it's sent, nothing is saved until it's sent again.
+  Hand marks and refusals apply again if the spell is cancelled, but an acceptance never returns.
+- A spell that's over isn't listed.
 - Everyone who could fill a seat is asked at once, even if the crew would still be short. Whoever
   accepts first is counted, and anyone who is then no longer needed is told so.
 - An acceptance stands until its member backs out or changes the mark, even if others become free.
@@ -84,10 +106,16 @@ Time:
   showed when the server was upgraded.
 - The log, the notices and the Privacy screen's list of people show a control character or a
   direction mark in a name as "�".
-- Someone who is removed loses their seats, marks and replies, and gets none back if they return.
-  The question that confirms a removal says so, but never whether they have any marks. If an earlier
-  release removed them, their answers are deleted when the server starts.
+- Someone who is removed loses their seats, marks, replies, usual week and dates away, and gets none
+  back if they return. The question that confirms a removal says so, but never whether they have
+  any. If an earlier release removed them, their answers are deleted when the server starts, unless
+  it also brought them back. Their two mail switches stay as they were.
 - Any captain can demote or remove another, but not themselves.
-- Each day, the answers from before last week are deleted.
+- Each day, the answers from before last week are deleted, and so are the spells that ended then.
 - A member who opts in is mailed at about 16:00, if a request is waiting for a shift in the next
-  three days. If the server is down for that whole hour, nobody is mailed that day.
+  three days.
+- A member who turns on the second switch is mailed on Friday at about 16:00, if next week has a
+  blank. That mail links to next week on "My week", and names no shift.
+- If the server or the mail relay is down then, both kinds go when it's back, provided that's before
+  22:00 that day. A mail that's any later is dropped. On the day of the upgrade to this rule, the app
+  can't tell after 17:00 whether the old release has mailed, and takes it that it has.
