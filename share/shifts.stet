@@ -17,6 +17,22 @@ pub fn Shift.number(self) -> Int { @date.day_number() * 2 + Int(@watch) }
 // So an answer for one shift is never taken for another's.
 pub proof fn numbers_differ(a: Shift, b: Shift) { claim (a.number() == b.number()) == (a == b) }
 
+pub fn shift_numbered(number: Int) -> Shift? {
+  claim every shift: Shift { (result == some(shift)) == (shift.number() == number) }
+
+  date = Date.from_day_number(try time.DayNumber.of(number.floor_div(2)))
+  Shift { date, watch: if number.floor_mod(2) == 0 { :day } else { :night } }
+}
+
+// A shift's place in its week, from Monday's day to Sunday's night. These are saved too.
+pub type Slot = Int where 0 <= it < 14
+
+pub fn Shift.slot(self) -> Slot {
+  claim result == @number() - 2 * @date.monday().day_number()
+
+  (@date.weekday() - 1) * 2 + Int(@watch)
+}
+
 // The shift that's under way when the brigade's clocks show this date and hour.
 pub fn shift_at(date: Date, hour: time.Hour) -> Shift {
   match hour {

@@ -32,3 +32,9 @@ test "a week has fourteen shifts, in order" {
   expect week.size == 14 and week[0] == day_of(8) and week[13] == night_of(14)
   expect week.map(it => it.number() - week[0].number()) == List.filled_by(14, i => i)
 }
+
+test "a shift's slot is its place in any week, and its number leads back to it" {
+  week = shifts_of_week(march(each(1, 22)))
+  expect week.map(it => it.slot()) == List.filled_by(14, i => i)
+  for shift in week { expect shift_numbered(shift.number()) == shift }
+}

@@ -1,18 +1,30 @@
-// Who may see what. main.stet makes these functions a route's only way to read an answer or a
-// notice.
+// Who may see what. main.stet makes these functions a route's only way to read an answer, a
+// usual week or a notice.
 import server/backend { User }
 import ../share/shifts { Shift }
-import ./answers { Answer }
+import ./answers { Answer, UsualWeek }
 import ./cover { Cover, cover_by }
 import ./crews
 import ./seats { qualified_people }
 import ./state { Notice, NoticeId, State }
 
-// What `user` has said about a shift, or none if they haven't marked it.
+// The answer of `user`'s that counts for a shift, or none if it's blank.
 pub fn own_answer(db: State, user: User, shift: Shift) -> Answer? {
   claim result == db.answer_of(user.id, shift)
 
   db.answer_of(user.id, shift)
+}
+
+pub fn own_hand_answer(db: State, user: User, shift: Shift) -> Answer? {
+  claim result == db.hand_answer_of(user.id, shift)
+
+  db.hand_answer_of(user.id, shift)
+}
+
+pub fn own_usual_week(db: State, user: User) -> UsualWeek? {
+  claim result == db.usual_week_of(user.id)
+
+  db.usual_week_of(user.id)
 }
 
 pub fn own_notices(db: State, user: User) -> List<(NoticeId, Notice)> {

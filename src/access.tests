@@ -12,6 +12,7 @@ import ./truck { Qualification, SeatDetails, qualify, seat_named, with_usual_tru
 import ./marks
 import ./notices
 import ./requests
+import ./usual
 
 // This fails if a user can see or change what's another's, or use what's only for captains. It
 // finds each export by itself.
@@ -62,6 +63,7 @@ fn set_up_users(name: Str) -> Customer {
   ((user, user_id), signed_out, captain) = (invited(name), joined("old-{name}"), as_captain())
   give_a_request(captain, user, user_id, name)
   leave_one_notice(captain, user, user_id, name)
+  make_plans(user)
   expect signed_out.post("/_calls/sign_out", "").status() == 204
   (leaver, leaver_id) = invited("left-{name}", :captain)
   Customer {
@@ -102,4 +104,12 @@ fn leave_one_notice(captain: TestClient, member: TestClient, member_id: Str, nam
   }
 
   member.send(Server.notices.dismiss(member.send(Server.notices.mine())[0].id))
+}
+
+// Leaves a member with a usual week, and a request that comes of it.
+fn make_plans(member: TestClient) {
+  member.send(Server.usual.set(night_of(4).slot(), :free))
+  member.send(Server.usual.clear())
+  member.send(Server.usual.set(night_of(4).slot(), :pinch))
+  member.send(Server.usual.renew())
 }

@@ -1,4 +1,6 @@
 // What a member can say about a shift.
+import time { Date }
+import ../share/shifts { Shift }
 
 pub table Mark | label: Str {
   free         | "Free"
@@ -13,6 +15,13 @@ pub table Answer | mark: Mark  | is_available: Bool {
   accepted       | :pinch      | true
   declined       | :pinch      | false
   impossible     | :impossible | false
+}
+
+// `marks` is by slot, and `through` is the last date to which they apply.
+pub data UsualWeek { marks: [Mark?; 14], through: Date }
+
+pub fn UsualWeek.mark_for(self, shift: Shift) -> Mark? {
+  if shift.date.day_number() <= @through.day_number() { @marks[shift.slot()] } else { none }
 }
 
 // Marking a shift as it's already marked keeps the reply, and any other mark replaces it.

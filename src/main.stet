@@ -25,8 +25,16 @@ import ./routes
 import ./secrecy
 import ./state { database }
 
-// Only these can read a saved answer, however the program grows, since the table is private.
-claim never uses private_rows.read_as except [access.own_answer, access.cover, reminders.add_jobs]
+// Only these can read a saved answer or usual week, however the program grows, since the tables are
+// private.
+claim never uses private_rows.read_as except [
+  access.own_answer,
+  access.own_hand_answer,
+  access.own_usual_week,
+  access.cover,
+  reminders.add_jobs,
+  state.State.rules,
+]
 
 // secrecy.stet proves what these three exports give away, so add a proof there before listing one.
 claim never uses access.cover except [

@@ -7,26 +7,37 @@ import ./access
 import ./answers { Answer, Mark, after_marking }
 import ./state { State }
 
-pub data MyShift { shift: Shift, mark: Mark?, is_accepted: Bool }
+pub type Source = hand | usual
 
-// `can_copy` says that the week before has a mark for a shift that's still blank in this one.
+// A blank has no mark and no source.
+pub data MyShift { shift: Shift, mark: Mark?, source: Source?, is_accepted: Bool }
+
+// `can_copy` says that the week before has a hand mark for a shift that's still blank in this one.
 pub data MyWeek { current: Shift, monday: Date, shifts: List<MyShift>, can_copy: Bool }
 
 export query week(user: User, db: State, now: Now, wanted: Date?) -> MyWeek {
   claim succeeds and every mine in result.shifts {
-    answer = db.answer_of(user.id, mine.shift)
+    answer = if mine.shift.is_over(db.brigade.current_shift(now)) {
+      db.hand_answer_of(user.id, mine.shift)
+    } else {
+      db.answer_of(user.id, mine.shift)
+    }
+
     mine.mark == answer?.mark and mine.is_accepted == (answer == some(Answer.accepted))
   }
 
   current = db.brigade.current_shift(now)
   monday = week_to_show(wanted, current)
-  shifts = shifts_of_week(monday).map(shift => {
-    answer = access.own_answer(db, user, shift)
-    MyShift { shift, mark: answer?.mark, is_accepted: answer == :accepted }
-  })
-
+  shifts = shifts_of_week(monday).map(shift => my_shift(db, user, shift, current))
   can_copy = not last_weeks_marks(db, user, monday, current).is_empty()
   MyWeek { current, monday, shifts, can_copy }
+}
+
+fn my_shift(db: State, user: User, shift: Shift, current: Shift) -> MyShift {
+  by_hand = access.own_hand_answer(db, user, shift)
+  answer = if shift.is_over(current) { by_hand } else { access.own_answer(db, user, shift) }
+  source: Source? = if answer is none { none } else if by_hand is none { :usual } else { :hand }
+  MyShift { shift, mark: answer?.mark, source, is_accepted: answer == :accepted }
 }
 
 export mutation set(user: User, edit db: State, edit tx: Tx, shift: Shift, mark: Mark) {
@@ -73,16 +84,16 @@ spec fn keeps_answers(before: State, after: State, member_id: Str) -> Bool {
   }
 }
 
-// Each blank shift of a week, with the mark that `user` gave it the week before.
+// Each blank shift of a week, with the mark that `user` gave it by hand the week before.
 fn last_weeks_marks(db: State, user: User, monday: Date, current: Shift) -> List<(Shift, Mark)> {
   claim every pair in result { db.answer_of(user.id, pair.0) is none }
 
   blank_shifts(db, user, monday, current).filter_map(shift => {
-    access.own_answer(db, user, shift.a_week_earlier()).map(answer => (shift, answer.mark))
+    access.own_hand_answer(db, user, shift.a_week_earlier()).map(answer => (shift, answer.mark))
   })
 }
 
-// The shifts of a week that `user` could still mark, and hasn't.
+// The shifts of a week that `user` could still mark, and that have no mark of any kind.
 fn blank_shifts(db: State, user: User, monday: Date, current: Shift) -> List<Shift> {
   claim every shift in result { db.answer_of(user.id, shift) is none }
 

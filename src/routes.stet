@@ -15,6 +15,7 @@ import ./requests
 import ./reset
 import ./state { database }
 import ./truck
+import ./usual
 
 // To keep one user from filling the server, add `calls_per_tenant` (`stet doc OVERLOAD`).
 pub fn config() -> http.Config {
@@ -35,6 +36,7 @@ pub fn add(edit router: backend.Router) {
   requests.add_routes(edit router)
   reset.add_routes(edit router)
   truck.add_routes(edit router)
+  usual.add_routes(edit router)
   backend.add_sign_out(edit router, database)
   reminders.add_jobs(edit router)
   router.background(() => forgetting.keep_forgetting())

@@ -1,8 +1,14 @@
-// The only ways to the table of answers. main.stet limits who may use `answer_of` and `put_answer`,
-// and the others give nothing back, so don't add one that does.
+// The only ways to the table of answers. main.stet limits who may read one and who may use
+// `put_answer`, and the others give nothing back, so don't add one that does.
 part of state
 
+// The answer that counts, for a shift that isn't over.
 pub fn State.answer_of(self, member_id: Str, shift: Shift) -> Answer? {
+  if @hand_answer_of(member_id, shift) is some(answer) { return answer }
+  after_marking(none, try (try @usual_week_of(member_id)).mark_for(shift))
+}
+
+pub fn State.hand_answer_of(self, member_id: Str, shift: Shift) -> Answer? {
   spec saved = @answers.row((shift.number(), member_id))
   claim every answer: Answer {
     (result == some(answer)) == (saved == some(Private(member_id, answer)))
@@ -84,4 +90,6 @@ pub fn State.forget_leaver(edit self, tx: saved_state.Tx, member_id: Str) {
   for key in @answers.all().keys() {
     if key.1 == member_id { @answers.remove(key) }
   }
+
+  @usual_weeks.remove(member_id)
 }

@@ -2,6 +2,7 @@
 // synced to a log on disk before the reply is sent.
 part saved_answers
 part saved_notices
+part saved_plans
 
 import calls
 import tzdata
@@ -11,8 +12,8 @@ import server/private_rows
 import server/private_rows { Private }
 import server/saved_state
 import server/store
-import ../share/shifts { Shift, oldest_kept, shift_at }
-import ./answers { Answer, Mark, after_marking }
+import ../share/shifts { Shift, oldest_kept, shift_at, shift_numbered }
+import ./answers { Answer, Mark, UsualWeek, after_marking }
 import ./roles { Role }
 import ./seats { Seat, SeatName, is_qualified }
 import ./warnings { is_warned, is_warned_of, new_warnings, stand_ins_among }
@@ -30,8 +31,11 @@ pub data Brigade { name: BrigadeName = "Honest Brigade", zone: Text? = none }
 // `change` follows the captain's name, as in "qualified Ann as Driver".
 pub data LogEntry { at: Moment, captain_id: Text, change: Text }
 
-// By the shift's number and the member's id.
+// Hand marks and replies, by the shift's number and the member's id.
 type Answers = store.Table<(Int, Text), Private<Answer>>
+
+// By the member's id.
+type UsualWeeks = store.Table<Text, Private<UsualWeek>>
 
 // `line` is the last line of the log that the change wrote. So an id is never used again, and says
 // nothing of any other notice.
@@ -49,8 +53,9 @@ pub type State {
   // By user id. Show these to others, and not email addresses.
   pub names: store.Table<Text, UserName> = store.Table(),
 
-  // This isn't pub, so no route can count the answers, or compare one with a guess.
+  // These aren't pub, so no route can count their rows, or compare one with a guess.
   answers: Answers = store.Table(),
+  usual_weeks: UsualWeeks = store.Table(),
 
   pub wants_reminders: store.Table<Text, Bool> = store.Table(),  // by member id, and always true
 
@@ -94,7 +99,18 @@ pub State is saved_state.Stored {
   // This runs after every change, whichever mutation, job or sign-up made it. If a rule is broken,
   // nothing is saved. state.tests breaks each on purpose.
   fn rules(before: State, after: State, edit tx: saved_state.Tx) {
-    State { brigade, names, answers, wants_reminders, truck, log, signatures, notices } = after
+    State {
+      brigade,
+      names,
+      answers,
+      usual_weeks,
+      wants_reminders,
+      truck,
+      log,
+      signatures,
+      notices,
+    } = after
+
     is_captain = tx.role >= Role.captain.rank()
 
     only_own_name = names.all_changes(before.names, (member_id, _, _) => member_id == tx.user_id)
@@ -122,6 +138,7 @@ pub State is saved_state.Stored {
     proved require kept_notices
 
     answer_rules(before, answers, edit tx)
+    plan_rules(before, usual_weeks, edit tx)
     truck_rules(before, truck, log, edit tx)
     signature_rules(before, log, signatures, edit tx)
   }
@@ -148,13 +165,32 @@ fn answer_rules(before: State, answers: Answers, edit tx: saved_state.Tx) {
   kept_in_time = tx.keeps_rule("a shift that's over can't be marked or accepted", is_in_time)
   proved require kept_in_time
 
-  only_from_pinch = answers.all_changes(before.answers, ((_, member_id), old_answer, answer) => {
-    answer != Private(member_id, Answer.accepted) or old_answer == Private(member_id, Answer.pinch)
+  only_from_pinch = answers.all_changes(before.answers, ((number, member_id), _, answer) => {
+    answer != Private(member_id, Answer.accepted)
+      or (shift_numbered(number) is some(shift) and before.answer_of(member_id, shift) == :pinch)
   })
 
   kept_pinch =
     tx.keeps_rule("only a shift that's marked 'in a pinch' can be accepted", only_from_pinch)
   proved require kept_pinch
+}
+
+fn plan_rules(before: State, usual_weeks: UsualWeeks, edit tx: saved_state.Tx) {
+  only_own_week = usual_weeks.all_changes(before.usual_weeks, (member_id, _, week) => {
+    is_own_or_leavers(tx, member_id, week?.owner)
+  })
+
+  kept_own_week = tx.keeps_rule("nobody can change someone else's usual week", only_own_week)
+  proved require kept_own_week
+}
+
+// `owner` is that of the member's new row, or none if their row was deleted.
+fn is_own_or_leavers(tx: saved_state.Tx, member_id: Text, owner: Text?) -> Bool {
+  if owner is some(id) {
+    member_id == tx.user_id and id == member_id
+  } else {
+    member_id == tx.user_id or tx.members.get(member_id)?.disabled == true
+  }
 }
 
 fn truck_rules(

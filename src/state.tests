@@ -82,6 +82,32 @@ test "only a shift that's marked 'in a pinch' can be accepted" {
   expect not is_allowed("ann", current => set_answer(edit current, shift, "ann", :accepted))
 }
 
+fn set_usual(edit current: State, member_id: Str, mark: Mark, through: Int = 28) {
+  week = UsualWeek { marks: [some(mark); 14], through: march(through) }
+  current.usual_weeks.put(member_id, Private(member_id, week))
+}
+
+test "a usual 'in a pinch' can be accepted, unless it has run out or a hand mark says otherwise" {
+  (mark, through, is_marked) = (each(Mark.all), each(7, 14), each(true, false))
+  var before = State {}, tx = saved_state.fake_tx("ann", march(2).start_of_day())
+  set_usual(edit before, "ann", mark, through: through)
+  if is_marked { set_answer(edit before, day_of(8), "ann", :declined) }
+  var after = copy before
+  set_answer(edit after, day_of(8), "ann", :accepted)
+  saved_state.run_rules(before, after, edit tx)
+  expect (tx.broken_rule is none) == (mark is :pinch and through == 14 and not is_marked)
+}
+
+test "nobody can change someone else's usual week" {
+  (user_id, is_removed) = (each("ann", "cy", ""), each(true, false))
+  var before = State {}, tx = saved_state.fake_tx(user_id, Moment.epoch(), Role.captain.rank())
+  set_usual(edit before, "ann", :impossible)
+  var after = copy before
+  if is_removed { after.usual_weeks.remove("ann") } else { set_usual(edit after, "ann", :free) }
+  saved_state.run_rules(before, after, edit tx)
+  expect (tx.broken_rule is none) == (user_id == "ann")
+}
+
 test "only a member decides whether they're mailed" {
   user_id = each("ann", "bo")
   expect (user_id == "ann")

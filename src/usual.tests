@@ -1,0 +1,140 @@
+import server/scenarios { TestClient, kill, start, stored_rows, wait }
+import ../share/shifts { Shift, day_of, march, night_of, open_weeks }
+import ./account { as_captain, signed_in }
+import ./main { play }
+import ./marks { mark_of }
+import ./people { Drivers, three_drivers }
+import ./requests { asked_of }
+import ./board
+import ./usual
+
+with scenarios
+
+// Usually Ann is free on Tuesday's day, could do its night in a pinch, and can't do Wednesday's
+// day.
+pub fn with_usual_week() -> Drivers {
+  crew = three_drivers()
+  crew.tick("Fay", "Driver", false)
+  usually(crew.ann, day_of(2), :free)
+  usually(crew.ann, night_of(2), :pinch)
+  usually(crew.ann, day_of(3), :impossible)
+  crew
+}
+
+// Sets the mark for this shift of any week.
+pub fn usually(member: TestClient, shift: Shift, mark: Mark?) {
+  member.send(Server.usual.set(shift.slot(), mark))
+}
+
+// The covered shifts of all four weeks.
+pub fn covered(crew: Drivers) -> List<Shift> {
+  open_weeks(crew.captain.send(Server.board.week(none)).current)
+    .flat_map(monday => crew.captain.send(Server.board.week(monday)).shifts)
+    .filter(it => it.standing is :covered)
+    .map(it => it.shift)
+}
+
+pub fn asked_about(member: TestClient) -> List<Shift> { asked_of(member).map(it => it.shift) }
+
+pub fn left_to_mark(member: TestClient, monday: Date) -> Int {
+  mine = member.send(Server.marks.week(monday))
+  expect mine.monday == monday
+  mine.shifts.count(it => it.mark is none and not it.shift.is_over(mine.current))
+}
+
+pub fn in_2027(month: Int, day: Int) -> Date { Date.of(2027, month, day) else panic("no such day") }
+
+pub fn day_on(month: Int, day: Int) -> Shift { Shift { date: in_2027(month, day), watch: :day } }
+
+// A session doesn't last for weeks unused.
+pub fn after_weeks(crew: Drivers, weeks: Int) -> Drivers {
+  kill()
+  wait(weeks * 7 * 24h)
+  start([])
+  Drivers { ..crew, captain: as_captain(), ann: signed_in("Ann") }
+}
+
+fn runs_through(member: TestClient) -> Date? { member.send(Server.usual.mine())?.through }
+
+test "a usual week applies at once, and to each week as that opens" {
+  play(() => {
+    crew = with_usual_week()
+    expect covered(crew) == [day_of(2), day_of(9), day_of(16), day_of(23)]
+    expect asked_about(crew.ann) == [night_of(2), night_of(9), night_of(16), night_of(23)]
+    for monday in [1, 8, 15, 22] { expect left_to_mark(crew.ann, march(monday)) == 11 }
+    expect runs_through(crew.ann) == in_2027(4, 25) and runs_through(crew.bo) is none
+    expect covered(after_weeks(crew, 1)) == [day_of(9), day_of(16), day_of(23), day_of(30)]
+  })
+}
+
+test "no change to a usual week undoes a hand mark or a reply" {
+  play(() => {
+    crew = with_usual_week()
+    crew.ann.send(Server.marks.set(day_of(9), :impossible))
+    crew.ann.send(Server.marks.set(day_of(16), :free))
+    crew.ann.send(Server.requests.reply(night_of(2), :accept))
+    crew.ann.send(Server.requests.reply(night_of(9), :decline))
+    usually(crew.ann, day_of(2), :impossible)
+    usually(crew.ann, night_of(2), :free)
+    expect covered(crew) == [night_of(2), day_of(16), night_of(16), night_of(23)]
+    expect asked_about(crew.ann).is_empty()
+    crew.ann.send(Server.usual.clear())
+    expect covered(crew) == [night_of(2), day_of(16)]
+  })
+}
+
+test "a usual week runs out after eight weeks, unless it's still right" {
+  play(() => {
+    crew = after_weeks(with_usual_week(), 5)
+    expect covered(crew) == [day_on(4, 6), day_on(4, 13), day_on(4, 20)]
+    expect asked_about(crew.ann).map(it => it.date.day) == [6, 13, 20]
+    expect left_to_mark(crew.ann, in_2027(4, 26)) == 14
+    crew.ann.send(Server.usual.renew())
+    expect runs_through(crew.ann) == in_2027(5, 30) and covered(crew).has(day_on(4, 27))
+  })
+}
+
+test "one that has run out is kept" {
+  play(() => {
+    crew = after_weeks(with_usual_week(), 9)
+    expect covered(crew).is_empty() and runs_through(crew.ann) == in_2027(4, 25)
+    crew.ann.send(Server.usual.renew())
+    expect runs_through(crew.ann) == in_2027(6, 27) and covered(crew).has(day_on(5, 4))
+  })
+}
+
+test "the eight weeks start with that of the shift under way, and end with Sunday's night" {
+  play(() => {
+    crew = three_drivers()
+    (ann, bo) = (crew.ann, crew.bo)
+    wait(6 * 24h + 20h)  // It's 05:00 on Monday.
+    usually(ann, night_of(7), :free)
+    expect runs_through(ann) == in_2027(4, 25)
+    wait(1h)
+    usually(bo, night_of(7), :free)
+    expect runs_through(bo) == in_2027(5, 2)
+
+    later = after_weeks(crew, 5).ann
+    expect mark_of(later, Shift { date: in_2027(4, 25), watch: :night }) == :free
+    expect mark_of(later, Shift { date: in_2027(5, 2), watch: :night }) is none
+  })
+}
+
+test "a shift that's over shows only its hand mark" {
+  play(() => {
+    ann = with_usual_week().ann
+    ann.send(Server.marks.set(night_of(2), :pinch))
+    wait(48h)
+    expect mark_of(ann, day_of(2)) is none and mark_of(ann, night_of(2)) == :pinch
+    expect mark_of(ann, day_of(3)) == :impossible
+  })
+}
+
+test "a usual week with no marks is gone, and can't be renewed" {
+  play(() => {
+    ann = with_usual_week().ann
+    for shift in [day_of(2), night_of(2), day_of(3)] { usually(ann, shift, none) }
+    expect runs_through(ann) is none and stored_rows("usual_weeks").is_empty()
+    expect ann.send(Server.usual.renew()) fails e and e.message == "You have no usual week."
+  })
+}
