@@ -1,3 +1,4 @@
+import test_tabs { css }
 import server/scenarios { TestClient, kill, start, stored_rows, wait }
 import ../share/shifts { Shift, day_of, march, night_of, open_weeks }
 import ./account { as_captain, signed_in }
@@ -136,5 +137,50 @@ test "a usual week with no marks is gone, and can't be renewed" {
     for shift in [day_of(2), night_of(2), day_of(3)] { usually(ann, shift, none) }
     expect runs_through(ann) is none and stored_rows("usual_weeks").is_empty()
     expect ann.send(Server.usual.renew()) fails e and e.message == "You have no usual week."
+  })
+}
+
+// ## Through the page
+
+test "a member sets their usual week, changes it and clears it" with test_tabs {
+  play(() => {
+    crew = three_drivers()
+    tab = crew.ann.open_tab("/")
+    expect tab.has_text(css(".plans"), "Not set yet.") and not tab.is_visible("Still right")
+    tab.click("Usual week")
+    for button in ["Monday daytime: Free", "Sunday night: Impossible", "Sunday night: Free"] {
+      tab.click(button)
+    }
+
+    expect tab.texts(css("[aria-pressed=true]")) == ["Free", "Free"] and covered(crew).size == 8
+    tab.click("Monday daytime: Leave blank")
+    expect covered(crew) == [night_of(7), night_of(14), night_of(21), night_of(28)]
+    expect tab.is_visible("Runs through Sun 25 Apr 2027.")
+    tab.click("Clear")
+    tab.click("Clear it")
+    expect tab.is_visible("Not set yet.") and tab.count(css("[aria-pressed=true]")) == 0
+    expect covered(crew).is_empty()
+  })
+}
+
+test "a usual mark says so in a word, until it's chosen by hand" with test_tabs {
+  play(() => {
+    tab = with_usual_week().ann.open_tab("/")
+    expect tab.is_visible("11 shifts left to mark") and tab.count(css("[aria-pressed=true]")) == 3
+    expect tab.texts(css("[aria-pressed=true] small")) == ["usual", "usual", "usual"]
+    tab.click("Tuesday daytime: Free")
+    expect tab.texts(css("[aria-label='Tuesday daytime'] [aria-pressed=true]")) == ["Free"]
+    expect tab.count(css(".usual")) == 2 and tab.is_visible("11 shifts left to mark")
+  })
+}
+
+test "a member sees that their usual week has run out, and says it's still right" with test_tabs {
+  play(() => {
+    tab = after_weeks(with_usual_week(), 8).ann.open_tab("/")
+    expect tab.is_visible("Ran out on Sun 25 Apr 2027.")
+      and tab.is_visible("14 shifts left to mark")
+    tab.click("Still right")
+    expect tab.is_visible("Runs through Sun 20 Jun 2027.")
+      and tab.is_visible("11 shifts left to mark")
   })
 }

@@ -9,6 +9,7 @@ import ./privacy_screen
 import ./requests_screen
 import ./reset_screens
 import ./truck_screen
+import ./usual_screen
 import ./week_screen
 import ./welcome { Welcome }
 

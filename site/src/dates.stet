@@ -12,6 +12,9 @@ pub fn day_and_month(date: Date) -> Text {
   "{date.day} {locale.month_name(date.month, short: true)}"
 }
 
+// As in "Tue 2 Mar 2027".
+pub fn full_date(date: Date) -> Text { "{short_weekday(date)} {day_and_month(date)} {date.year}" }
+
 // As in "Tuesday night".
 pub fn shift_name(shift: Shift) -> Text { "{weekday(shift.date)} {shift.watch.phrase}" }
 

@@ -10,3 +10,7 @@ button[aria-pressed=true] { border-color: transparent; font-weight: 650 }
 
 /* This isn't red, since saying no is nothing to be ashamed of. */
 .impossible[aria-pressed=true] { background: #586274; color: white }
+
+button.usual { display: flex; flex-direction: column; align-items: center; gap: 0; line-height: 1.1 }
+.usual small { color: inherit; font-size: 0.75em; font-weight: 500 }
+.with-blank { grid-template-columns: auto 3fr 5fr 5.4fr 2.2rem }

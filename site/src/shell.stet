@@ -20,7 +20,7 @@ pub view Shell(children: view()) in Layout {
     <header class="dark">
       <a class="brand" href="/"><Icon name={icons.flame}/>{@settings.name}</a>
       <nav>
-        <NavLink href="/" section=""><Icon name={icons.calendar_check}/>"My week"</NavLink>
+        <NavLink href="/" section="week"><Icon name={icons.calendar_check}/>"My week"</NavLink>
         <NavLink href="/requests" section="requests">
           <Icon name={icons.hand_helping}/>
           "Requests"
@@ -53,7 +53,7 @@ pub view Shell(children: view()) in Layout {
 
 // `section` is the first segment of the addresses at which this link is the current one.
 view NavLink(section: Str, children: view(), ...a) {
-  live is_current = (router.segments().first() else "") == section
+  live is_current = (router.segments().first() else "week") == section
 
   <a aria-current={if @is_current { "page" }} ...>
     children()

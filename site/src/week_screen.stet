@@ -2,19 +2,23 @@
 import icons { Icon }
 import time { Date }
 import widgets/menus
-import ../../share/shifts { Watch, days_of_week }
+import ../../share/shifts { days_of_week }
 import ../../src/account
 import ../../src/answers { Mark }
 import ../../src/marks { MyWeek }
 import ../../src/privacy
 import ../../src/requests
+import ../../src/usual { MyUsualWeek }
 import ./dates
 import ./mark_picker { MarkPicker }
 import ./shell { Shell }
+import ./usual_screen { StillRight, usual_status }
 import ./week_links { WeekLinks }
+import ./week_sheet { DayRow, WeekSheet }
 
 view WeekScreen(week: Date? = none) at "/" in Shell {
   live mine = await Server.marks.week(week)
+  live usual_week = await Server.usual.mine()
   live inbox = await Server.requests.inbox()
   live seats = await Server.privacy.my_seats()
   live me = await Server.account.me()
@@ -46,13 +50,17 @@ view WeekScreen(week: Date? = none) at "/" in Shell {
       <span class="end">"Reply"</span>
     </a>
   }
-  <div class="card sheet">
-    <Shortcuts mine={@mine}/>
-    <div class="watches">
-      for watch in Watch.all { <p><b>{watch.label}</b>" {watch.hours}"</p> }
-    </div>
-    for date in days_of_week(@mine.monday) key date { <DayRow date={date} mine={@mine}/> }
-  </div>
+  <Plans usual_week={@usual_week}/>
+  <WeekSheet>
+    view toolbar() { <Shortcuts mine={@mine}/> }
+    for date in days_of_week(@mine.monday) key date {
+      <DayRow date={date} today={@mine.current.date}>
+        for own in @mine.shifts if own.shift.date == date key own.shift.number() {
+          <MarkPicker own={own} is_over={own.shift.is_over(@mine.current)}/>
+        }
+      </DayRow>
+    }
+  </WeekSheet>
   <dl class="meanings">
     <div><dt>"Free"</dt><dd>"You'd turn out, so you count toward the crew."</dd></div>
     <div>
@@ -62,38 +70,39 @@ view WeekScreen(week: Date? = none) at "/" in Shell {
   </dl>
 }
 
+view Plans(usual_week: MyUsualWeek?) {
+  <ul class="card list plans">
+    <li>
+      <div>
+        <a href="/week/usual">"Usual week"</a>
+        <small class.warning={usual_week?.has_run_out == true}>{usual_status(usual_week)}</small>
+      </div>
+      if usual_week is not none { <StillRight/> }
+    </li>
+  </ul>
+}
+
 view Shortcuts(mine: MyWeek) {
   live blanks = mine.shifts.count(own => own.mark is none and not own.shift.is_over(mine.current))
 
-  <div class="row progress">
-    if @blanks == 0 {
-      <p class="status success">"All marked. Thank you!"</p>
-    } else {
-      <p class="status warning">"{@blanks.with_noun("shift", "shifts")} left to mark"</p>
-      <div class="row end">
-        if mine.can_copy {
-          <button class="small" on.click={await Server.marks.copy_last_week(mine.monday)}>
-            <Icon name={icons.history}/>"Copy last week"
-          </button>
+  if @blanks == 0 {
+    <p class="status success">"All marked. Thank you!"</p>
+  } else {
+    <p class="status warning">"{@blanks.with_noun("shift", "shifts")} left to mark"</p>
+    <div class="row end">
+      if mine.can_copy {
+        <button class="small" on.click={await Server.marks.copy_last_week(mine.monday)}>
+          <Icon name={icons.history}/>"Copy last week"
+        </button>
+      }
+      <menus.Menu class="small">
+        view label() { "Mark the rest" <Icon name={icons.chevron_down}/> }
+        for mark in Mark.all {
+          <menus.MenuItem on.click={Server.marks.set_the_rest(mine.monday, mark)}>
+            {mark.label}
+          </menus.MenuItem>
         }
-        <menus.Menu class="small">
-          view label() { "Mark the rest" <Icon name={icons.chevron_down}/> }
-          for mark in Mark.all {
-            <menus.MenuItem on.click={Server.marks.set_the_rest(mine.monday, mark)}>
-              {mark.label}
-            </menus.MenuItem>
-          }
-        </menus.Menu>
-      </div>
-    }
-  </div>
-}
-
-view DayRow(date: Date, mine: MyWeek) {
-  <div class="day" class.today={date == mine.current.date} class.past={date < mine.current.date}>
-    <h2>{dates.weekday(date)} <small>{dates.day_and_month(date)}</small></h2>
-    for own in mine.shifts if own.shift.date == date key own.shift.number() {
-      <MarkPicker own={own} is_over={own.shift.is_over(mine.current)}/>
-    }
-  </div>
+      </menus.Menu>
+    </div>
+  }
 }
