@@ -1,8 +1,8 @@
 // Who may see what. main.stet makes these functions a route's only way to read an answer, a
-// usual week or a notice.
+// usual week, a spell away or a notice.
 import server/backend { User }
 import ../share/shifts { Shift }
-import ./answers { Answer, UsualWeek }
+import ./answers { Answer, Spell, UsualWeek }
 import ./cover { Cover, cover_by }
 import ./crews
 import ./seats { qualified_people }
@@ -25,6 +25,12 @@ pub fn own_usual_week(db: State, user: User) -> UsualWeek? {
   claim result == db.usual_week_of(user.id)
 
   db.usual_week_of(user.id)
+}
+
+pub fn own_spells(db: State, user: User) -> List<Spell> {
+  claim result == db.spells_of(user.id)
+
+  db.spells_of(user.id)
 }
 
 pub fn own_notices(db: State, user: User) -> List<(NoticeId, Notice)> {

@@ -3,12 +3,13 @@ import server/access_test { Customer }
 import server/request_search
 import server/scenarios { TestClient, anonymous }
 import server/two_worlds
-import ../share/shifts { night_of }
+import ../share/shifts { march, night_of }
 import ./account { as_captain, joined }
 import ./main { play }
 import ./people { invited }
 import ./seats { max_seats }
 import ./truck { Qualification, SeatDetails, qualify, seat_named, with_usual_truck }
+import ./away
 import ./marks
 import ./notices
 import ./requests
@@ -106,10 +107,12 @@ fn leave_one_notice(captain: TestClient, member: TestClient, member_id: Str, nam
   member.send(Server.notices.dismiss(member.send(Server.notices.mine())[0].id))
 }
 
-// Leaves a member with a usual week, and a request that comes of it.
+// Leaves a member with a usual week, a request that comes of it, and a spell away.
 fn make_plans(member: TestClient) {
   member.send(Server.usual.set(night_of(4).slot(), :free))
   member.send(Server.usual.clear())
   member.send(Server.usual.set(night_of(4).slot(), :pinch))
   member.send(Server.usual.renew())
+  for day in [10, 17] { member.send(Server.away.add(march(day), march(day + 1), 0)) }
+  member.send(Server.away.cancel(member.send(Server.away.mine()).spells[0].id))
 }

@@ -1,6 +1,7 @@
 // What a member can say about a shift.
 import time { Date }
 import ../share/shifts { Shift }
+import ../share/spells { Span }
 
 pub table Mark | label: Str {
   free         | "Free"
@@ -23,6 +24,8 @@ pub data UsualWeek { marks: [Mark?; 14], through: Date }
 pub fn UsualWeek.mark_for(self, shift: Shift) -> Mark? {
   if shift.date.day_number() <= @through.day_number() { @marks[shift.slot()] } else { none }
 }
+
+pub data Spell { id: Text, dates: Span }
 
 // Marking a shift as it's already marked keeps the reply, and any other mark replaces it.
 pub fn after_marking(before: Answer?, mark: Mark) -> Answer {

@@ -25,14 +25,16 @@ import ./routes
 import ./secrecy
 import ./state { database }
 
-// Only these can read a saved answer or usual week, however the program grows, since the tables are
-// private.
+// Only these can read a saved answer, usual week or spell away, however the program grows, since
+// the tables are private.
 claim never uses private_rows.read_as except [
   access.own_answer,
   access.own_hand_answer,
   access.own_usual_week,
+  access.own_spells,
   access.cover,
   reminders.add_jobs,
+  state.State.check_can_answer,
   state.State.rules,
 ]
 

@@ -7,7 +7,7 @@ import ./access
 import ./answers { Answer, Mark, after_marking }
 import ./state { State }
 
-pub type Source = hand | usual
+pub type Source = away | hand | usual
 
 // A blank has no mark and no source.
 pub data MyShift { shift: Shift, mark: Mark?, source: Source?, is_accepted: Bool }
@@ -36,12 +36,19 @@ export query week(user: User, db: State, now: Now, wanted: Date?) -> MyWeek {
 fn my_shift(db: State, user: User, shift: Shift, current: Shift) -> MyShift {
   by_hand = access.own_hand_answer(db, user, shift)
   answer = if shift.is_over(current) { by_hand } else { access.own_answer(db, user, shift) }
-  source: Source? = if answer is none { none } else if by_hand is none { :usual } else { :hand }
-  MyShift { shift, mark: answer?.mark, source, is_accepted: answer == :accepted }
+  is_away =
+    not shift.is_over(current) and access.own_spells(db, user).any(spell => spell.dates.has(shift))
+  source: Source = if is_away { :away } else if by_hand is none { :usual } else { :hand }
+  MyShift {
+    shift,
+    mark: answer?.mark,
+    source: answer.map(_ => source),
+    is_accepted: answer == :accepted,
+  }
 }
 
 export mutation set(user: User, edit db: State, edit tx: Tx, shift: Shift, mark: Mark) {
-  claim succeeds == shift.is_open(old db.brigade.current_shift(old tx.now))
+  claim succeeds == (old db).can_answer(old tx, shift)
   claim if succeeds { db.answer_of(tx.user_id, shift)?.mark == mark }
   claim if succeeds { db.changed_only(old db, tx.user_id, shift) }
 

@@ -85,7 +85,7 @@ pub fn request_for(db: State, member_id: Text, shift: Shift, answer: Answer?) ->
 
 // All three replies share a route, so that a proxy's log of requests can't tell them apart.
 export mutation reply(user: User, edit db: State, edit tx: Tx, shift: Shift, choice: Reply) {
-  spec is_open = shift.is_open(old db.brigade.current_shift(old tx.now))
+  spec is_open = (old db).can_answer(old tx, shift)
   spec saved = old db.answer_of(user.id, shift)
 
   // Any request can be accepted or declined, and nobody signs up without one.
@@ -108,7 +108,7 @@ export mutation reply(user: User, edit db: State, edit tx: Tx, shift: Shift, cho
     saved?.mark == Mark.pinch and db.changed_only(old db, tx.user_id, shift)
   }
 
-  db.brigade.check_open(shift, tx.now)
+  db.check_can_answer(tx, shift)
   before = access.own_answer(db, user, shift)
   after: Answer = match (choice, before) {
     (:accept, some(:accepted)) => :accepted

@@ -4,6 +4,7 @@ part of state
 
 // The answer that counts, for a shift that isn't over.
 pub fn State.answer_of(self, member_id: Str, shift: Shift) -> Answer? {
+  if @is_away(member_id, shift) { return :impossible }
   if @hand_answer_of(member_id, shift) is some(answer) { return answer }
   after_marking(none, try (try @usual_week_of(member_id)).mark_for(shift))
 }
@@ -22,13 +23,27 @@ pub fn State.put_answer(edit self, member_id: Str, shift: Shift, answer: Answer)
   @answers.put((shift.number(), member_id), Private(member_id, answer))
 }
 
+// Refuses unless whoever is making the change may mark this shift, or reply about it.
+pub fn State.check_can_answer(self, tx: saved_state.Tx, shift: Shift) {
+  claim succeeds == @can_answer(tx, shift)
+
+  @brigade.check_open(shift, tx.now)
+  if @is_away(tx.user_id, shift) {
+    fail calls.invalid("You're away then. Cancel those dates first.")
+  }
+}
+
+pub spec fn State.can_answer(self, tx: saved_state.Tx, shift: Shift) -> Bool {
+  shift.is_open(@brigade.current_shift(tx.now)) and not @is_away(tx.user_id, shift)
+}
+
 // Saves an answer for whoever is making the change.
 pub fn State.save_answer(edit self, tx: saved_state.Tx, shift: Shift, answer: Answer) {
-  claim succeeds == shift.is_open(old @brigade.current_shift(tx.now))
+  claim succeeds == (old self).can_answer(tx, shift)
   claim if succeeds { @answer_of(tx.user_id, shift) == some(answer) }
   claim if succeeds { @changed_only(old self, tx.user_id, shift) }
 
-  @brigade.check_open(shift, tx.now)
+  @check_can_answer(tx, shift)
   @put_answer(tx.user_id, shift, answer)
 }
 
@@ -92,4 +107,5 @@ pub fn State.forget_leaver(edit self, tx: saved_state.Tx, member_id: Str) {
   }
 
   @usual_weeks.remove(member_id)
+  @spells.remove(member_id)
 }

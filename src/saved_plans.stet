@@ -1,5 +1,5 @@
-// The only ways to the usual weeks, apart from a removal. main.stet limits who may read one, and
-// the others give nothing back, so don't add one that does.
+// The only ways to the usual weeks and the spells away, apart from a removal. main.stet limits who
+// may read them, and the others give nothing back, so don't add one that does.
 part of state
 
 pub fn State.usual_week_of(self, member_id: Str) -> UsualWeek? {
@@ -21,3 +21,26 @@ pub fn State.save_usual_week(edit self, tx: saved_state.Tx, marks: [Mark?; 14]) 
 
 // So that someone who drifts away isn't counted for ever.
 const usual_week_count = 8
+
+// This includes any that are over, until they're deleted.
+pub fn State.spells_of(self, member_id: Str) -> List<Spell> {
+  stored = @spells.get(member_id) else return []
+  stored.read(private_rows.read_as(member_id)) else []
+}
+
+pub fn State.is_away(self, member_id: Str, shift: Shift) -> Bool {
+  @spells_of(member_id).any(spell => spell.dates.has(shift))
+}
+
+// Replaces the spells of whoever is making the change.
+pub fn State.save_spells(edit self, tx: saved_state.Tx, take spells: List<Spell>) {
+  @put_spells(tx.user_id, spells)
+}
+
+fn State.put_spells(edit self, member_id: Str, take spells: List<Spell>) {
+  if spells.is_empty() {
+    @spells.remove(member_id)
+  } else {
+    @spells.put(member_id, Private(member_id, spells))
+  }
+}

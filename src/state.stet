@@ -13,7 +13,7 @@ import server/private_rows { Private }
 import server/saved_state
 import server/store
 import ../share/shifts { Shift, oldest_kept, shift_at, shift_numbered }
-import ./answers { Answer, Mark, UsualWeek, after_marking }
+import ./answers { Answer, Mark, Spell, UsualWeek, after_marking }
 import ./roles { Role }
 import ./seats { Seat, SeatName, is_qualified }
 import ./warnings { is_warned, is_warned_of, new_warnings, stand_ins_among }
@@ -34,8 +34,9 @@ pub data LogEntry { at: Moment, captain_id: Text, change: Text }
 // Hand marks and replies, by the shift's number and the member's id.
 type Answers = store.Table<(Int, Text), Private<Answer>>
 
-// By the member's id.
+// Both are by the member's id.
 type UsualWeeks = store.Table<Text, Private<UsualWeek>>
+type Spells = store.Table<Text, Private<List<Spell>>>
 
 // `line` is the last line of the log that the change wrote. So an id is never used again, and says
 // nothing of any other notice.
@@ -56,6 +57,7 @@ pub type State {
   // These aren't pub, so no route can count their rows, or compare one with a guess.
   answers: Answers = store.Table(),
   usual_weeks: UsualWeeks = store.Table(),
+  spells: Spells = store.Table(),
 
   pub wants_reminders: store.Table<Text, Bool> = store.Table(),  // by member id, and always true
 
@@ -104,6 +106,7 @@ pub State is saved_state.Stored {
       names,
       answers,
       usual_weeks,
+      spells,
       wants_reminders,
       truck,
       log,
@@ -138,7 +141,7 @@ pub State is saved_state.Stored {
     proved require kept_notices
 
     answer_rules(before, answers, edit tx)
-    plan_rules(before, usual_weeks, edit tx)
+    plan_rules(before, usual_weeks, spells, edit tx)
     truck_rules(before, truck, log, edit tx)
     signature_rules(before, log, signatures, edit tx)
   }
@@ -175,13 +178,20 @@ fn answer_rules(before: State, answers: Answers, edit tx: saved_state.Tx) {
   proved require kept_pinch
 }
 
-fn plan_rules(before: State, usual_weeks: UsualWeeks, edit tx: saved_state.Tx) {
+fn plan_rules(before: State, usual_weeks: UsualWeeks, spells: Spells, edit tx: saved_state.Tx) {
   only_own_week = usual_weeks.all_changes(before.usual_weeks, (member_id, _, week) => {
     is_own_or_leavers(tx, member_id, week?.owner)
   })
 
   kept_own_week = tx.keeps_rule("nobody can change someone else's usual week", only_own_week)
   proved require kept_own_week
+
+  only_own_spells = spells.all_changes(before.spells, (member_id, _, row) => {
+    is_own_or_leavers(tx, member_id, row?.owner)
+  })
+
+  kept_own_spells = tx.keeps_rule("nobody can change someone else's dates away", only_own_spells)
+  proved require kept_own_spells
 }
 
 // `owner` is that of the member's new row, or none if their row was deleted.

@@ -1,6 +1,7 @@
 // These tests break each rule in `State.rules` on purpose. The mutations never do, so nothing else
 // would notice if a rule were weakened or removed.
 import ../share/shifts { day_of, march, night_of }
+import ../share/spells { Span }
 
 // Only this module can build a State.
 pub fn empty_state() -> State { State {} }
@@ -104,6 +105,31 @@ test "nobody can change someone else's usual week" {
   set_usual(edit before, "ann", :impossible)
   var after = copy before
   if is_removed { after.usual_weeks.remove("ann") } else { set_usual(edit after, "ann", :free) }
+  saved_state.run_rules(before, after, edit tx)
+  expect (tx.broken_rule is none) == (user_id == "ann")
+}
+
+fn spell(first: Int, last: Int) -> Spell {
+  Spell { id: "{first}", dates: Span { first: march(first), last: march(last) } }
+}
+
+test "a shift away can't be accepted" {
+  var before = State {}, tx = saved_state.fake_tx("ann", march(2).start_of_day())
+  set_answer(edit before, day_of(8), "ann", :pinch)
+  before.put_spells("ann", [spell(8, 8)])
+  var after = copy before
+  set_answer(edit after, day_of(8), "ann", :accepted)
+  saved_state.run_rules(before, after, edit tx)
+  expect tx.broken_rule is not none
+}
+
+test "nobody can change someone else's dates away" {
+  user_id = each("ann", "cy", "")
+  var before = State {}
+  var tx = saved_state.fake_tx(user_id, march(2).start_of_day(), Role.captain.rank())
+  before.put_spells("ann", [spell(3, 4), spell(8, 8)])
+  var after = copy before
+  after.put_spells("ann", each([], [spell(3, 4)], [spell(3, 4), spell(8, 8), spell(9, 9)]))
   saved_state.run_rules(before, after, edit tx)
   expect (tx.broken_rule is none) == (user_id == "ann")
 }
