@@ -114,5 +114,5 @@ fn make_plans(member: TestClient) {
   member.send(Server.usual.set(night_of(4).slot(), :pinch))
   member.send(Server.usual.renew())
   for day in [10, 17] { member.send(Server.away.add(march(day), march(day + 1), 0)) }
-  member.send(Server.away.cancel(member.send(Server.away.mine()).spells[0].id))
+  member.send(Server.away.cancel(member.send(Server.away.mine())[0].id))
 }

@@ -10,16 +10,13 @@ import ./state { State }
 
 pub data MySpell { key id: Text, first: Date, last: Date }
 
-// `spells` are those that aren't over, the soonest first.
-pub data MySpells { today: Date, spells: List<MySpell> }
-
-export query mine(user: User, db: State, now: Now) -> MySpells {
+// The spells that aren't over, the soonest first.
+export query mine(user: User, db: State, now: Now) -> List<MySpell> {
   current = db.brigade.current_shift(now)
-  listed = access.own_spells(db, user)
+  access.own_spells(db, user)
     .filter(spell => not spell.dates.is_over(current))
     .map(spell => MySpell { id: spell.id, first: spell.dates.first, last: spell.dates.last })
-
-  MySpells { today: current.date, spells: listed.sorted_by(spell => (spell.first, spell.last)) }
+    .sorted_by(spell => (spell.first, spell.last))
 }
 
 // `told` is how many acceptances the form said that this would end. It may be out of date, and an

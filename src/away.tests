@@ -1,4 +1,5 @@
 import tasks
+import test_tabs { css }
 import server/scenarios { TestClient, wait }
 import ../share/shifts { day_of, march, night_of }
 import ./account { joined }
@@ -14,7 +15,7 @@ pub fn go_away(member: TestClient, first: Int, last: Int, told: Size = 0) {
   member.send(Server.away.add(march(first), march(last), told))
 }
 
-fn listed(member: TestClient) -> List<MySpell> { member.send(Server.away.mine()).spells }
+fn listed(member: TestClient) -> List<MySpell> { member.send(Server.away.mine()) }
 
 fn cancel_first(member: TestClient) { member.send(Server.away.cancel(listed(member)[0].id)) }
 
@@ -158,5 +159,64 @@ test "of an acceptance and a spell that are sent at once, just one is taken" {
       expect replies.count(it => it.status() == 200) == 1
       expect covered(crew).has(night_of(2)) == listed(crew.ann).is_empty()
     })
+  })
+}
+
+// ## Through the page
+
+test "a member is told what a spell will do, adds it, sees it and cancels it" with test_tabs {
+  play(() => {
+    crew = with_usual_week()
+    for day in [2, 9] { crew.ann.send(Server.requests.reply(night_of(day), :accept)) }
+    tab = crew.ann.open_tab("/")
+    tab.click("Dates away")
+    expect tab.is_visible("You have none coming up.") and tab.has_text(css(".effect"), "06:00")
+    tab.type("First date", "2027-03-09")
+    tab.type("Last date", "2027-03-16")
+    expect tab.texts(css(".effect p")) == [
+      "You'll be away from 06:00 on Tue 9 Mar 2027 until 06:00 on Wed 17 Mar 2027.",
+      "This ends 1 acceptance. You'll have backed out, even if you cancel these dates later.",
+    ]
+
+    tab.click("Add these dates")
+    expect tab.texts(css(".spells div")) == ["Tue 9 Mar 2027 – Tue 16 Mar 2027"]
+    expect tab.value("First date") == "" and inbox_of(crew.ann).accepted == [night_of(2)]
+
+    go_away(crew.ann, 5, 5)
+    tab.visit("/?week=2027-03-15")
+    expect tab.has_text(css(".plans"), "Fri 5 Mar 2027, and 1 more")
+    expect tab.texts(css(".away")) == List.filled(4, "Away")
+      and tab.count(css(".picker button")) == 30
+    expect tab.has_text(css("[aria-label='Tuesday night']"), "Away")
+    expect tab.is_visible("9 shifts left to mark")
+
+    tab.click("Dates away")
+    tab.click("Cancel Tue 9 Mar 2027 – Tue 16 Mar 2027")
+    expect tab.texts(css(".spells div")) == ["Fri 5 Mar 2027"] and covered(crew).has(day_of(9))
+  })
+}
+
+test "the form says why it's refused, and keeps no dates on the device" with test_tabs {
+  play(() => {
+    ann = joined("Ann")
+    tab = ann.open_tab("/week/away")
+    tab.type("First date", "2027-03-10")
+    tab.type("Last date", "2027-03-09")
+    tab.click("Add these dates")
+    expect tab.is_visible("The last date can't be before the first.") and listed(ann).is_empty()
+    tab.reload()
+    expect tab.value("First date") == ""
+  })
+}
+
+test "a spell is added once, whatever the network does" with test_tabs {
+  play(() => {
+    ann = joined("Ann")
+    tab = ann.open_tab("/week/away")
+    for field in ["First date", "Last date"] { tab.type(field, "2027-03-09") }
+    tab.set_network(each(:lost_request(1), :lost_reply(1), :repeat(5s)))
+    tab.click("Add these dates")
+    wait(45s)
+    expect listed(ann).size == 1
   })
 }

@@ -3,6 +3,7 @@ import calls { CallError }
 import site
 import ./layout { Layout }
 import ./account_screen
+import ./away_screen
 import ./brigade_screen
 import ./cover_screen
 import ./privacy_screen

@@ -15,6 +15,10 @@ pub fn day_and_month(date: Date) -> Text {
 // As in "Tue 2 Mar 2027".
 pub fn full_date(date: Date) -> Text { "{short_weekday(date)} {day_and_month(date)} {date.year}" }
 
+pub fn span(first: Date, last: Date) -> Text {
+  if first == last { full_date(first) } else { "{full_date(first)} – {full_date(last)}" }
+}
+
 // As in "Tuesday night".
 pub fn shift_name(shift: Shift) -> Text { "{weekday(shift.date)} {shift.watch.phrase}" }
 

@@ -14,3 +14,4 @@ button[aria-pressed=true] { border-color: transparent; font-weight: 650 }
 button.usual { display: flex; flex-direction: column; align-items: center; gap: 0; line-height: 1.1 }
 .usual small { color: inherit; font-size: 0.75em; font-weight: 500 }
 .with-blank { grid-template-columns: auto 3fr 5fr 5.4fr 2.2rem }
+.away { grid-column: 2 / -1; display: flex; align-items: center; justify-content: center; gap: 0.5rem; min-height: 2.6rem; border: 1px dashed var(--muted-foreground); border-radius: var(--radius); background: var(--muted); font-weight: 600 }

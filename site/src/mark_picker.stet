@@ -36,6 +36,14 @@ pub view MarkPicker(own: MyShift, is_over: Bool) {
   </div>
 }
 
+// This takes the buttons' place, since a shift away can't be marked.
+pub view AwayShift(shift: Shift) {
+  <div class="picker" role="group" aria-label={dates.shift_name(shift)}>
+    <WatchIcon watch={shift.watch}/>
+    <span class="away"><Icon name={icons.luggage}/>"Away"</span>
+  </div>
+}
+
 // `shift` stands for that shift of every week.
 pub view UsualPicker(shift: Shift, saved: Mark?) {
   live slot = shift.slot()

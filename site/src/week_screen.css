@@ -4,7 +4,8 @@
 .meanings div { display: block }
 .meanings dt { color: var(--foreground); font-weight: 600 }
 .meanings dd { margin: 0; color: var(--muted-foreground) }
-.plans { padding-block: 0.2rem }
-.plans li { flex-wrap: wrap }
-.plans li > div { flex: 1 1 9rem }
-.plans small { white-space: normal }
+.plans { display: grid; grid-template-columns: repeat(auto-fit, minmax(min(100%, 18rem), 1fr)); gap: 0.6rem 3rem; padding: 0.65rem 1rem }
+.plans > div { display: flex; align-items: center; justify-content: space-between; gap: 1rem; margin: 0 }
+.plans p { margin: 0 }
+.plans a { font-weight: 600 }
+.plans small { display: block }

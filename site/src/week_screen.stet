@@ -5,12 +5,13 @@ import widgets/menus
 import ../../share/shifts { days_of_week }
 import ../../src/account
 import ../../src/answers { Mark }
+import ../../src/away { MySpell }
 import ../../src/marks { MyWeek }
 import ../../src/privacy
 import ../../src/requests
 import ../../src/usual { MyUsualWeek }
 import ./dates
-import ./mark_picker { MarkPicker }
+import ./mark_picker { AwayShift, MarkPicker }
 import ./shell { Shell }
 import ./usual_screen { StillRight, usual_status }
 import ./week_links { WeekLinks }
@@ -19,6 +20,7 @@ import ./week_sheet { DayRow, WeekSheet }
 view WeekScreen(week: Date? = none) at "/" in Shell {
   live mine = await Server.marks.week(week)
   live usual_week = await Server.usual.mine()
+  live spells = await Server.away.mine()
   live inbox = await Server.requests.inbox()
   live seats = await Server.privacy.my_seats()
   live me = await Server.account.me()
@@ -50,13 +52,17 @@ view WeekScreen(week: Date? = none) at "/" in Shell {
       <span class="end">"Reply"</span>
     </a>
   }
-  <Plans usual_week={@usual_week}/>
+  <Plans usual_week={@usual_week} spells={@spells}/>
   <WeekSheet>
     view toolbar() { <Shortcuts mine={@mine}/> }
     for date in days_of_week(@mine.monday) key date {
       <DayRow date={date} today={@mine.current.date}>
         for own in @mine.shifts if own.shift.date == date key own.shift.number() {
-          <MarkPicker own={own} is_over={own.shift.is_over(@mine.current)}/>
+          if own.source == :away {
+            <AwayShift shift={own.shift}/>
+          } else {
+            <MarkPicker own={own} is_over={own.shift.is_over(@mine.current)}/>
+          }
         }
       </DayRow>
     }
@@ -70,16 +76,29 @@ view WeekScreen(week: Date? = none) at "/" in Shell {
   </dl>
 }
 
-view Plans(usual_week: MyUsualWeek?) {
-  <ul class="card list plans">
-    <li>
-      <div>
+view Plans(usual_week: MyUsualWeek?, spells: List<MySpell>) {
+  <div class="card plans">
+    <div>
+      <p>
         <a href="/week/usual">"Usual week"</a>
-        <small class.warning={usual_week?.has_run_out == true}>{usual_status(usual_week)}</small>
-      </div>
+        <small class={if usual_week?.has_run_out == true { "warning" } else { "muted" }}>
+          {usual_status(usual_week)}
+        </small>
+      </p>
       if usual_week is not none { <StillRight/> }
-    </li>
-  </ul>
+    </div>
+    <p>
+      <a href="/week/away">"Dates away"</a>
+      <small class="muted">
+        if spells.first() is some(next) {
+          {dates.span(next.first, next.last)}
+          if spells.size > 1 { ", and {spells.size - 1} more" }
+        } else {
+          "None coming up."
+        }
+      </small>
+    </p>
+  </div>
 }
 
 view Shortcuts(mine: MyWeek) {

@@ -1,0 +1,3 @@
+.spells li div { white-space: normal }
+.spells li button { flex: none }
+.effect p { margin: 0 }
