@@ -50,6 +50,7 @@ test "only a captain can tell what a member's email address is" with scenarios {
     driver = seat_named(captain, "Driver")
     renaming = Edit.of(driver.details, SeatDetails { name: "Engineer" })
     bo.send(Server.marks.set(night_of(2), :pinch))
+    make_plans(bo)
     for (outsider, can_reply) in [(copy bo, true), (anonymous(), false)] {
       reply = outsider.post_call(Server.requests.reply(night_of(2), :accept))
       expect (reply.status() == 200) == can_reply

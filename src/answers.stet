@@ -1,6 +1,6 @@
 // What a member can say about a shift.
 import time { Date }
-import ../share/shifts { Shift }
+import ../share/shifts { Shift, oldest_kept }
 import ../share/spells { Span }
 
 pub table Mark | label: Str {
@@ -26,6 +26,13 @@ pub fn UsualWeek.mark_for(self, shift: Shift) -> Mark? {
 }
 
 pub data Spell { id: Text, dates: Span }
+
+// A spell is kept for as long as its last date's answers are.
+pub fn still_kept(spells: [Spell], current: Shift) -> List<Spell> {
+  spells.filter(
+    spell => Shift { date: spell.dates.last, watch: :night }.number() >= oldest_kept(current)
+  )
+}
 
 // Marking a shift as it's already marked keeps the reply, and any other mark replaces it.
 pub fn after_marking(before: Answer?, mark: Mark) -> Answer {

@@ -1,11 +1,15 @@
-// Deletes the answers that are of no more use, so that no record builds up of who said no.
+// Deletes the answers and spells that are of no more use, so that no record builds up of who said
+// no.
 import server/backend { Tx }
 import server/jobs
 import ./state { database, State }
 
 pub fn keep_forgetting() { jobs.every(database, "forget", 24h, forget_old_answers) }
 
-fn forget_old_answers(edit db: State, edit tx: Tx) { db.forget_old_answers(tx.now) }
+fn forget_old_answers(edit db: State, edit tx: Tx) {
+  db.forget_old_answers(tx.now)
+  db.forget_old_spells(tx.now)
+}
 
 // Earlier releases kept a leaver's answers, which would count again if they were brought back.
 pub fn forget_earlier_leavers(edit db: State, tx: Tx) {

@@ -4,6 +4,7 @@ import server/saved_state
 import server/scenarios { start, stored_rows, wait }
 import ../share/shifts { day_of, march, night_of }
 import ./account { joined, signed_in }
+import ./away { go_away }
 import ./board
 import ./main { play, upgrade_after_removing }
 import ./marks { mark_of }
@@ -11,6 +12,7 @@ import ./people { Drivers, three_drivers }
 import ./privacy
 import ./requests
 import ./state { empty_state }
+import ./usual { covered, usually, with_usual_week }
 
 test "answers from before last week are deleted" {
   var db = empty_state(), tx = saved_state.fake_tx("", march(17).start_of_day())
@@ -27,6 +29,23 @@ test "last week's marks can still be copied at the end of this one" with scenari
     wait(13 * 24h + 18h)
     ann.send(Server.marks.copy_last_week(march(8)))
     expect mark_of(ann, night_of(14)) == :free
+  })
+}
+
+test "a spell is deleted with its last date's answers, and a usual week isn't" with scenarios {
+  play(() => {
+    crew = with_usual_week()
+    crew.ann.send(Server.marks.set(night_of(7), :free))
+    for member in [copy crew.ann, copy crew.bo] { go_away(member, 2, 7) }
+    go_away(crew.ann, 1, 8)
+    wait(14 * 24h)
+    expect stored_rows("answers").size == 1 and stored_rows("spells").size == 2
+    wait(24h)
+    expect stored_rows("answers").is_empty()
+    [row] = stored_rows("spells") else panic("only Ann has one left")
+    expect [7, 8].filter(day => row.value.contains("\"last\":{march(day).day_number()}")) == [8]
+    wait(7 * 24h)
+    expect stored_rows("spells").is_empty() and stored_rows("usual_weeks").size == 1
   })
 }
 
@@ -74,6 +93,24 @@ test "so does someone whom an earlier release removed" with scenarios {
     expect crew.cy.send(Server.privacy.log(none)) == log
     expect_ann_to_start_afresh(crew)
     expect stored_rows("answers").size == 1
+  })
+}
+
+test "a removal deletes the leaver's usual week and spells, and nobody else's" with scenarios {
+  play(() => {
+    crew = with_usual_week()
+    usually(crew.cy, day_of(2), :free)
+    for member in [copy crew.ann, copy crew.cy] { go_away(member, 9, 16) }
+    crew.captain.send(Server.people.remove(crew.id("Ann")))
+    expect stored_rows("usual_weeks").size == 1 and stored_rows("spells").size == 1
+    crew.captain.send(Server.people.bring_back(crew.id("Ann")))
+    crew.tick("Ann", "Driver", true)
+    if each(true, false) { start([]) }
+    ann = signed_in("Ann")
+    expect ann.send(Server.usual.mine()) is none and ann.send(Server.away.mine()).is_empty()
+    expect covered(crew).is_empty()
+    expect crew.cy.send(Server.usual.mine()) is not none
+      and crew.cy.send(Server.away.mine()).size == 1
   })
 }
 
@@ -126,7 +163,7 @@ test "the captain is told that marks will go, in the same words if there are non
     tab.click("Actions for {each("Ann", "Fay")}")
     tab.click("Remove from the brigade")
     expect tab.is_visible(
-      "They'll be signed out, and taken off every seat. Any marks and replies of theirs will be deleted, and won't return if you bring them back."
+      "They'll be signed out, and taken off every seat. Any marks, replies, usual week and dates away of theirs will be deleted, and won't return if you bring them back."
     )
   })
 }

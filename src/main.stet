@@ -35,6 +35,7 @@ claim never uses private_rows.read_as except [
   access.cover,
   reminders.add_jobs,
   state.State.check_can_answer,
+  state.State.forget_old_spells,
   state.State.rules,
 ]
 

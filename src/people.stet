@@ -104,7 +104,8 @@ export mutation set_role(captain: Staff, edit db: State, edit tx: Tx, id: Text, 
   db.give_notices(tx, db.truck, stand_ins)
 }
 
-// Someone who has left is signed out, can't sign in, and loses their seats and their answers.
+// Someone who has left is signed out, can't sign in, and loses their seats, their answers,
+// their usual week and their dates away.
 export mutation remove(captain: Staff, edit db: State, edit tx: Tx, id: Text) {
   claim before members.disable(_, leaver_id, _, _) { leaver_id == id }
   claim if succeeds and has_changed(old tx, tx, id) { db.log.size() > old db.log.size() }

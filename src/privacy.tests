@@ -5,6 +5,7 @@ import server/two_worlds
 import ../share/shifts { day_of, march, night_of }
 import ./account { as_captain }
 import ./answers { Mark }
+import ./away { go_away }
 import ./board { Station, all_mark, station }
 import ./main { play }
 import ./people { id_of, invited, three_drivers }
@@ -12,6 +13,7 @@ import ./requests
 import ./requests { asked_of, one_short }
 import ./roles { Role }
 import ./truck { Qualification, SeatDetails, qualify, seat_named, with_usual_truck }
+import ./usual { usually, with_usual_week }
 import ./marks
 import ./notices
 import ./reminders
@@ -40,6 +42,8 @@ fn probe(crew: Station, outsider: TestClient) {
     _ = outsider.post_call(Server.people.withdraw(id_of(crew.captain, name)))
   }
 
+  usually(outsider, night_of(4), :pinch)
+  outsider.send(Server.usual.renew())
   _ = mark_tuesday(outsider, :pinch)
   for choice in [requests.Reply.accept, :decline, :reconsider] {
     _ = outsider.post_call(Server.requests.reply(night_of(2), choice))
@@ -78,6 +82,37 @@ test "the captain can't tell someone who accepted from someone who was free" {
     )
 
     probe(crew, crew.captain)
+  })
+}
+
+test "nobody can tell a usual week and dates away from the same marks made by hand" {
+  set_time_limit(5m)
+  two_worlds.run(play, worlds => {
+    crew = station()
+    all_mark([crew.ed], night_of(9), :pinch)
+    _ = worlds.secretly_either(
+      owner: crew.di,
+      outsiders: [crew.captain, crew.ed],
+      () => {
+        usually(crew.di, day_of(2), :free)
+        usually(crew.di, night_of(2), :pinch)
+        usually(crew.di, day_of(3), :impossible)
+        crew.di.post_call(Server.away.add(march(9), march(16), 0))
+      },
+      () => {
+        for day in 9..=16 {
+          for shift in [day_of(day), night_of(day)] { all_mark([crew.di], shift, :impossible) }
+        }
+
+        for day in [3, 17, 24] { all_mark([crew.di], day_of(day), :impossible) }
+        for day in [2, 23] { all_mark([crew.di], day_of(day), :free) }
+        all_mark([crew.di], night_of(23), :pinch)
+        mark_tuesday(crew.di, :pinch)
+      },
+    )
+
+    for day in [1, 8, 15, 22] { _ = crew.captain.send(Server.board.week(march(day))) }
+    for outsider in [copy crew.ed, copy crew.captain] { probe(crew, outsider) }
   })
 }
 
@@ -153,6 +188,17 @@ test "answers are kept for as long as members are told" with test_tabs {
   })
 }
 
+test "a usual week and dates away aren't logged, and members are told so" with test_tabs {
+  play(() => {
+    crew = with_usual_week()
+    go_away(crew.ann, 9, 16)
+    expect newest_lines(crew.bo, 1) == ["Captain took Fay off the Driver seat."]
+    tab = crew.ann.open_tab("/privacy")
+    expect tab.has_text(css("main"), "your usual week, your dates away, your requests")
+    expect tab.has_text(css("main"), "all are deleted at once if you're removed")
+  })
+}
+
 // ## The server's log
 // A captain who starts the server has this on their screen, and is sent each member's id.
 
@@ -185,6 +231,10 @@ type PrivateStep =
   | copy_week
   | reply(requests.Reply)
   | want_mail(Bool)
+  | usual_mark(Mark?)
+  | still_right
+  | leave
+  | stay
   | look
 
 // Some of these are refused, which mustn't show either.
@@ -195,6 +245,11 @@ fn take_step(member: TestClient, step: PrivateStep) -> Reply {
     :copy_week => member.post_call(Server.marks.copy_last_week(march(8)))
     :reply(choice) => member.post_call(Server.requests.reply(night_of(2), choice))
     :want_mail(is_wanted) => member.post_call(Server.reminders.set(is_wanted))
+    :usual_mark(mark) => member.post_call(Server.usual.set(night_of(2).slot(), mark))
+    :still_right => member.post_call(Server.usual.renew())
+    :leave => member.post_call(Server.away.add(march(2), march(3), 0))
+    :stay =>
+      member.post_call(Server.away.cancel(member.send(Server.away.mine()).first()?.id else ""))
     :look => member.post_call(Server.requests.inbox())
   }
 }

@@ -37,10 +37,24 @@ pub fn State.save_spells(edit self, tx: saved_state.Tx, take spells: List<Spell>
   @put_spells(tx.user_id, spells)
 }
 
-fn State.put_spells(edit self, member_id: Str, take spells: List<Spell>) {
-  if spells.is_empty() {
-    @spells.remove(member_id)
-  } else {
-    @spells.put(member_id, Private(member_id, spells))
+pub fn State.forget_old_spells(edit self, now: Moment) {
+  current = @brigade.current_shift(now)
+  for member_id in @spells.all().keys() {
+    saved = @spells_of(member_id)
+    kept = still_kept(saved, current)
+    if kept != saved { @put_spells(member_id, kept) }
   }
+}
+
+fn State.put_spells(edit self, member_id: Str, take spells: List<Spell>) {
+  if row_of(member_id, spells) is some(row) {
+    @spells.put(member_id, row)
+  } else {
+    @spells.remove(member_id)
+  }
+}
+
+// Someone with no spells has no row.
+fn row_of(member_id: Str, take spells: List<Spell>) -> Private<List<Spell>>? {
+  if spells.is_empty() { none } else { Private(member_id, spells) }
 }

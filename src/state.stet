@@ -13,7 +13,7 @@ import server/private_rows { Private }
 import server/saved_state
 import server/store
 import ../share/shifts { Shift, oldest_kept, shift_at, shift_numbered }
-import ./answers { Answer, Mark, Spell, UsualWeek, after_marking }
+import ./answers { Answer, Mark, Spell, UsualWeek, after_marking, still_kept }
 import ./roles { Role }
 import ./seats { Seat, SeatName, is_qualified }
 import ./warnings { is_warned, is_warned_of, new_warnings, stand_ins_among }
@@ -186,8 +186,10 @@ fn plan_rules(before: State, usual_weeks: UsualWeeks, spells: Spells, edit tx: s
   kept_own_week = tx.keeps_rule("nobody can change someone else's usual week", only_own_week)
   proved require kept_own_week
 
+  current = before.brigade.current_shift(tx.now)
   only_own_spells = spells.all_changes(before.spells, (member_id, _, row) => {
     is_own_or_leavers(tx, member_id, row?.owner)
+      or row == row_of(member_id, still_kept(before.spells_of(member_id), current))
   })
 
   kept_own_spells = tx.keeps_rule("nobody can change someone else's dates away", only_own_spells)

@@ -134,6 +134,16 @@ test "nobody can change someone else's dates away" {
   expect (tx.broken_rule is none) == (user_id == "ann")
 }
 
+test "a spell can be deleted for its age once it ended before last week" {
+  last = each(7, 8)
+  var before = State {}, tx = saved_state.fake_tx("", march(17).start_of_day())
+  before.put_spells("ann", [spell(3, last), spell(20, 21)])
+  var after = copy before
+  after.put_spells("ann", [spell(20, 21)])
+  saved_state.run_rules(before, after, edit tx)
+  expect (tx.broken_rule is none) == (last == 7)
+}
+
 test "only a member decides whether they're mailed" {
   user_id = each("ann", "bo")
   expect (user_id == "ann")

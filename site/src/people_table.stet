@@ -44,7 +44,7 @@ view PersonMenu(person: Person) {
   action remove() {
     skip if running
 
-    detail = "They'll be signed out, and taken off every seat. Any marks and replies of theirs will be deleted, and won't return if you bring them back."
+    detail = "They'll be signed out, and taken off every seat. Any marks, replies, usual week and dates away of theirs will be deleted, and won't return if you bring them back."
     if await dialog.confirm(
       "Remove {person.name}?",
       detail: detail,

@@ -20,7 +20,7 @@ view PrivacyScreen(before: Text? = none) at "/privacy" in Shell {
   <NoticeList notices={@my_notices}/>
   <div class="columns">
     <Fact icon={icons.eye_off} title="Nobody else sees">
-      "Your marks, whether you've marked at all, your requests, or your replies. They're deleted within about two weeks of the shift, or at once if you're removed from the brigade."
+      "Your marks, whether you've marked at all, your usual week, your dates away, your requests, or your replies. None of them is logged, and all are deleted at once if you're removed from the brigade. Otherwise your usual week stays until you clear it, and the rest are deleted within about two weeks of the shift, or of a spell's last date."
     </Fact>
     <Fact icon={icons.eye} title="The captain sees">
       "Which seats would stay empty on each shift, with no names. Only someone with access to the server's own files could read more."
