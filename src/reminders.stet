@@ -8,10 +8,11 @@ import server/mail
 import ../share/shifts { Shift, open_shifts }
 import ./mail_settings
 import ./requests { is_asked, request_for }
-import ./state { database, State }
+import ./state { database, Brigade, State }
 
-const sending_hour = 16  // That's in time for the night shift.
-const shifts_ahead = 6   // Further off than three days, a gap may well close by itself.
+const sending_hour = 16   // That's in time for the night shift.
+const too_late_hour = 22  // A mail that has been held up may go until then.
+const shifts_ahead = 6    // Further off than three days, a gap may well close by itself.
 
 export query is_on(user: User, db: State) -> Bool { db.wants_reminders.has(user.id) }
 
@@ -30,16 +31,32 @@ Mails is jobs.Queue { name = "reminders" }
 // This reads every member's answers, and so adds no route through which they could be seen.
 pub fn add_jobs(edit router: backend.Router) {
   router.background(() => jobs.every(database, "remind", 1h, queue_mails))
-  router.background(() => Mails {}.run_calls(database, :one_peer, job => send(job.value)))
+  router.background(() => Mails {}.run_calls(database, :one_peer, job => send(job)))
 }
 
 fn queue_mails(edit db: State, edit tx: Tx) {
-  if db.brigade.local_time(tx.now).time.hour != sending_hour { return }
+  if not start_mailing(edit db, tx.now) { return }
   for member_id in db.wants_reminders.all().keys() {
-    if is_due(db, member_id, tx.now) and Mails {}.count_for(tx, member_id) == 0 {
-      Mails {}.add(edit tx, member_id, member_id)
-    }
+    if is_due(db, member_id, tx.now) { Mails {}.add(edit tx, member_id, member_id) }
   }
+}
+
+// This is true once a day, the first time that it's asked in the hours for mail.
+fn start_mailing(edit db: State, now: Moment) -> Bool {
+  // Earlier releases kept no record, so once their hour has gone, take it that they've mailed.
+  has_hour_gone = db.brigade.local_time(now).time.hour > sending_hour
+  last = db.last_mailing else if has_hour_gone { now } else { now - 24h }
+  is_starting = is_hour_for_mail(db.brigade, now) and not is_same_day(db.brigade, last, now)
+  db.last_mailing = if is_starting { now } else { last }
+  is_starting
+}
+
+fn is_hour_for_mail(brigade: Brigade, now: Moment) -> Bool {
+  sending_hour <= brigade.local_time(now).time.hour < too_late_hour
+}
+
+fn is_same_day(brigade: Brigade, one: Moment, other: Moment) -> Bool {
+  brigade.local_time(one).date == brigade.local_time(other).date
 }
 
 fn is_due(db: State, member_id: Text, now: Moment) -> Bool {
@@ -67,11 +84,16 @@ fn is_due(db: State, member_id: Text, now: Moment) -> Bool {
   })
 }
 
-fn send(member_id: Str) {
-  claim before mail.try_send(_, _) { last is_due(_, member_id, _) returned true }
+fn send(job: jobs.Job<Text>) {
+  claim before mail.try_send(_, _) { last is_due(_, job.value, _) returned true }
 
-  // The mail may have waited for the relay, while the member replied or changed their mark.
-  if not is_due(database.state(), member_id, Clock.now()) { return }
+  // The mail may have waited for the relay or the server. On a later day it could be a second one.
+  (member_id, now) = (job.value, Clock.now())
+  brigade = copy database.state().brigade
+  if not is_hour_for_mail(brigade, now) or not is_same_day(brigade, job.added_at, now) { return }
+
+  // Meanwhile the member may have replied, or changed their mark.
+  if not is_due(database.state(), member_id, now) { return }
   member = database.members().get(member_id) else return
   address =
     smtp.Address.parse_international(member.name) else fail jobs.give_up(error.other("bad address"))
@@ -84,5 +106,8 @@ fn send(member_id: Str) {
     text: "{link}\n\nIt's fine to decline, and nobody is told. You can stop these emails there too.\n",
   }
 
-  with mail.Transport = mailer.relay { jobs.require_sent(mail.try_send("", message)) }
+  // If a crash comes just as the relay takes it, the key lets a mailbox hide the second copy.
+  with mail.Transport = mailer.relay {
+    jobs.require_sent(mail.try_send(job.idempotency_key, message))
+  }
 }

@@ -60,6 +60,7 @@ pub type State {
   spells: Spells = store.Table(),
 
   pub wants_reminders: store.Table<Text, Bool> = store.Table(),  // by member id, and always true
+  pub last_mailing: Moment? = none,  // when a day's reminders were last queued
 
   pub truck: List<Seat> = [],                           // in the order that they're filled
   pub log: store.Table<Int, LogEntry> = store.Table(),  // numbered from 0
@@ -108,6 +109,7 @@ pub State is saved_state.Stored {
       usual_weeks,
       spells,
       wants_reminders,
+      last_mailing: _,
       truck,
       log,
       signatures,
