@@ -231,6 +231,7 @@ type PrivateStep =
   | copy_week
   | reply(requests.Reply)
   | want_mail(Bool)
+  | want_friday_mail(Bool)
   | usual_mark(Mark?)
   | still_right
   | leave
@@ -245,6 +246,7 @@ fn take_step(member: TestClient, step: PrivateStep) -> Reply {
     :copy_week => member.post_call(Server.marks.copy_last_week(march(8)))
     :reply(choice) => member.post_call(Server.requests.reply(night_of(2), choice))
     :want_mail(is_wanted) => member.post_call(Server.reminders.set(is_wanted))
+    :want_friday_mail(is_wanted) => member.post_call(Server.reminders.set_friday(is_wanted))
     :usual_mark(mark) => member.post_call(Server.usual.set(night_of(2).slot(), mark))
     :still_right => member.post_call(Server.usual.renew())
     :leave => member.post_call(Server.away.add(march(2), march(3), 0))

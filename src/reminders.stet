@@ -1,11 +1,13 @@
-// An afternoon email for the members who want one, on days when a request is waiting for them.
-// It names no shift, since mail is less private than the app.
+// Afternoon emails for the members who want them: one on days when a request is waiting, and one on
+// Friday if next week needs marking. Neither names a shift, since mail is less private than the
+// app.
 import error
 import smtp
+import time { Date }
 import server/backend { Tx, User }
 import server/jobs
 import server/mail
-import ../share/shifts { Shift, open_shifts }
+import ../share/shifts { Shift, open_shifts, shifts_of_week }
 import ./mail_settings
 import ./requests { is_asked, request_for }
 import ./state { database, Brigade, State }
@@ -24,20 +26,43 @@ export mutation set(edit db: State, edit tx: Tx, is_wanted: Bool) {
   }
 }
 
+export query is_friday_on(user: User, db: State) -> Bool { db.wants_friday_mail.has(user.id) }
+
+export mutation set_friday(edit db: State, edit tx: Tx, is_wanted: Bool) {
+  if is_wanted {
+    db.wants_friday_mail.put(tx.user_id, true)
+  } else {
+    db.wants_friday_mail.remove(tx.user_id)
+  }
+}
+
+table Kind | subject: Str                   | closing: Str {
+  request  | "A request is waiting for you" | "It's fine to decline, and nobody is told. You can stop these emails there too."
+  friday   | "Next week needs marking"      | "Only you can see your marks. You can stop these emails under Requests."
+}
+
 // Each job has a member's id.
 data Mails {}
 Mails is jobs.Queue { name = "reminders" }
 
+data FridayMails {}
+FridayMails is jobs.Queue { name = "friday mails" }
+
 // This reads every member's answers, and so adds no route through which they could be seen.
 pub fn add_jobs(edit router: backend.Router) {
   router.background(() => jobs.every(database, "remind", 1h, queue_mails))
-  router.background(() => Mails {}.run_calls(database, :one_peer, job => send(job)))
+  router.background(() => Mails {}.run_calls(database, :one_peer, job => send(:request, job)))
+  router.background(() => FridayMails {}.run_calls(database, :one_peer, job => send(:friday, job)))
 }
 
 fn queue_mails(edit db: State, edit tx: Tx) {
   if not start_mailing(edit db, tx.now) { return }
   for member_id in db.wants_reminders.all().keys() {
     if is_due(db, member_id, tx.now) { Mails {}.add(edit tx, member_id, member_id) }
+  }
+
+  for member_id in db.wants_friday_mail.all().keys() {
+    if is_friday_due(db, member_id, tx.now) { FridayMails {}.add(edit tx, member_id, member_id) }
   }
 }
 
@@ -84,26 +109,52 @@ fn is_due(db: State, member_id: Text, now: Moment) -> Bool {
   })
 }
 
-fn send(job: jobs.Job<Text>) {
-  claim before mail.try_send(_, _) { last is_due(_, job.value, _) returned true }
+fn is_friday_due(db: State, member_id: Text, now: Moment) -> Bool {
+  today = db.brigade.current_shift(now).date
+  db.wants_friday_mail.has(member_id)
+    and today.weekday() == 5
+    and shifts_of_week(next_monday(today)).any(shift => db.answer_of(member_id, shift) is none)
+}
+
+fn next_monday(today: Date) -> Date {
+  today.monday().plus_days(7) else panic("the calendar has ended")
+}
+
+fn send(kind: Kind, job: jobs.Job<Text>) {
+  claim before mail.try_send(_, _) {
+    if kind is :request {
+      last is_due(_, job.value, _) returned true
+    } else {
+      last is_friday_due(_, job.value, _) returned true
+    }
+  }
 
   // The mail may have waited for the relay or the server. On a later day it could be a second one.
   (member_id, now) = (job.value, Clock.now())
   brigade = copy database.state().brigade
   if not is_hour_for_mail(brigade, now) or not is_same_day(brigade, job.added_at, now) { return }
 
-  // Meanwhile the member may have replied, or changed their mark.
-  if not is_due(database.state(), member_id, now) { return }
+  // Meanwhile the member may have replied, changed their marks or left.
+  is_still_due = match kind {
+    :request => is_due(database.state(), member_id, now)
+    :friday => is_friday_due(database.state(), member_id, now)
+  }
+
   member = database.members().get(member_id) else return
+  if not is_still_due or member.disabled { return }
   address =
     smtp.Address.parse_international(member.name) else fail jobs.give_up(error.other("bad address"))
   mailer = mail_settings.mailer()
-  link: Href = "{mail_settings.site_url()}/requests"
+  link: Href = match kind {
+    :request => "{mail_settings.site_url()}/requests"
+    :friday => "{mail_settings.site_url()}/?week={next_monday(brigade.current_shift(now).date)}"
+  }
+
   message = smtp.Mail {
     sender: smtp.Mailbox { name: "", address: mailer.sender },
     to: [smtp.Mailbox { name: "", address }],
-    subject: "A request is waiting for you",
-    text: "{link}\n\nIt's fine to decline, and nobody is told. You can stop these emails there too.\n",
+    subject: kind.subject,
+    text: "{link}\n\n{kind.closing}\n",
   }
 
   // If a crash comes just as the relay takes it, the key lets a mailbox hide the second copy.

@@ -1,12 +1,15 @@
-import test_tabs
+import test_tabs { css }
 import server/scenarios { Checkpoint, checkpoint, kill, last_as_reply, set_peer, start, wait }
-import ../share/shifts { day_of, march, night_of }
+import ../share/shifts { day_of, march, night_of, shifts_of_week }
+import ./away { go_away }
 import ./board { all_mark, station }
 import ./brigade { move_to }
 import ./main { play }
+import ./people { Drivers }
 import ./requests { one_short }
 import ./state { empty_state }
-import ./usual { with_usual_week }
+import ./usual { usually, with_usual_week }
+import ./marks
 
 with scenarios
 
@@ -150,4 +153,121 @@ test "an upgrade doesn't repeat the mail that the old release may have sent that
   }
 
   expect mailed == [16, 40].filter(hour => hour >= upgrade)
+}
+
+// ## Friday's mail
+
+// Ann, Bo and Cy want it. Bo is away for all of next week, and Cy has left.
+fn friday_at_three() -> Drivers {
+  crew = with_usual_week()
+  for member in [copy crew.ann, copy crew.bo, copy crew.cy] {
+    member.send(Server.reminders.set_friday(true))
+  }
+
+  go_away(crew.bo, 8, 14)
+  crew.captain.send(Server.people.remove(crew.id("Cy")))
+  since = checkpoint()
+  wait(4 * 24h + 6h)
+  expect since.outgoing_calls("MAIL").is_empty()
+  crew
+}
+
+test "on Friday, a member who asked is mailed if next week has a blank" {
+  play(() => {
+    _ = friday_at_three()
+    since = checkpoint()
+    wait(50m)
+    expect mails_to("ann", since) == 0
+    wait(20m)
+    expect mails_to("ann", since) == 1
+    expect last_as_reply(since.outgoing_calls("MAIL")).body.lines() == [
+      "https://app.example/?week=2027-03-08",
+      "",
+      "Only you can see your marks. You can stop these emails under Requests.",
+    ]
+
+    wait(6 * 24h)
+    expect since.outgoing_calls("MAIL").size == 1
+    wait(24h)
+    expect ["ann", "bo", "cy", "captain"].map(name => mails_to(name, since)) == [2, 1, 0, 0]
+  })
+}
+
+test "Friday's mail goes once when the server is back, if that's before 22:00" {
+  play(() => {
+    _ = friday_at_three()
+    (since, down) = (checkpoint(), each(4h, 8h))
+    go_down_for(down)
+    expected = if down == 4h { 1 } else { 0 }
+    expect mails_to("ann", since) == expected
+    wait(1h)
+    go_down_for(1s)
+    wait(48h)
+    expect since.outgoing_calls("MAIL").size == expected
+  })
+}
+
+test "a member can get both kinds on one day, and a single blank is enough" {
+  play(() => {
+    (ann, since, is_full) = (friday_at_three().ann, checkpoint(), each(true, false))
+    for shift in shifts_of_week(march(8)) {
+      if is_full or shift != night_of(14) { usually(ann, shift, :pinch) }
+    }
+
+    ann.send(Server.reminders.set(true))
+    wait(2h)
+    expect mails_to("ann", since) == if is_full { 1 } else { 2 }
+    wait(24h)
+    expect message_ids(since).size == mails_to("ann", since)
+  })
+}
+
+// A mailbox shows one mail for each of these.
+fn message_ids(since: Checkpoint) -> Set<Text> {
+  Set.of(since.outgoing_calls("MAIL ann@example.com").map(it => it.header("Message-ID")))
+}
+
+test "a crash around 16:00 neither loses Friday's mail nor makes another" {
+  set_time_limit(5m)
+  play(() => {
+    _ = friday_at_three()
+    wait(59m)
+    since = checkpoint()
+    simulate(only: [:crash], () => wait(2m))
+    wait(2h)
+    expect message_ids(since).size == 1
+  })
+}
+
+test "Friday's mail is dropped if its member marks, opts out or leaves while it waits" {
+  play(() => {
+    crew = friday_at_three()
+    crew.fay.send(Server.reminders.set_friday(true))
+    set_peer("smtp", :status(451))
+    wait(70m)
+    match each(1, 2, 3) {
+      1 => crew.ann.send(Server.marks.set_the_rest(march(8), :impossible))
+      2 => crew.ann.send(Server.reminders.set_friday(false))
+      else => crew.captain.send(Server.people.remove(crew.id("Ann")))
+    }
+
+    since = checkpoint()
+    set_peer("smtp", :ok)
+    wait(1h)
+    expect mails_to("ann", since) == 0 and mails_to("fay", since) == 1
+  })
+}
+
+test "the second switch is off at first, and has the same caution" with test_tabs {
+  play(() => {
+    ann = with_usual_week().ann
+    (tab, switch) = (ann.open_tab("/requests"), "Email me when next week needs marking")
+    expect not tab.is_checked(switch)
+    expect tab.texts(css("section p")).count(it => it.contains("could see that it was sent")) == 2
+    tab.click(switch)
+    tab.reload()
+    expect tab.is_checked(switch) and not tab.is_checked("Email me when a request is waiting")
+    tab.click(switch)
+    expect not ann.send(Server.reminders.is_friday_on())
+  })
 }

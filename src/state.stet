@@ -60,6 +60,7 @@ pub type State {
   spells: Spells = store.Table(),
 
   pub wants_reminders: store.Table<Text, Bool> = store.Table(),  // by member id, and always true
+  pub wants_friday_mail: store.Table<Text, Bool> = store.Table(),  // likewise
   pub last_mailing: Moment? = none,  // when a day's reminders were last queued
 
   pub truck: List<Seat> = [],                           // in the order that they're filled
@@ -109,6 +110,7 @@ pub State is saved_state.Stored {
       usual_weeks,
       spells,
       wants_reminders,
+      wants_friday_mail,
       last_mailing: _,
       truck,
       log,
@@ -129,8 +131,10 @@ pub State is saved_state.Stored {
     )
     proved require kept_settings
 
-    is_own_choice =
-      wants_reminders.all_changes(before.wants_reminders, (id, _, _) => id == tx.user_id)
+    is_own_choice = wants_reminders.all_changes(
+      before.wants_reminders,
+      (id, _, _) => id == tx.user_id,
+    ) and wants_friday_mail.all_changes(before.wants_friday_mail, (id, _, _) => id == tx.user_id)
     kept_choice = tx.keeps_rule("only a member decides whether they're mailed", is_own_choice)
     proved require kept_choice
 

@@ -148,6 +148,11 @@ test "only a member decides whether they're mailed" {
   user_id = each("ann", "bo")
   expect (user_id == "ann")
     == is_allowed(user_id, Role.captain.rank(), current => current.wants_reminders.put("ann", true))
+  expect (user_id == "ann") == is_allowed(
+    user_id,
+    Role.captain.rank(),
+    current => current.wants_friday_mail.put("ann", true),
+  )
 }
 
 fn add_seat(edit current: State, qualified: List<Text> = []) {

@@ -12,6 +12,7 @@ import ./shell { Shell }
 view RequestsScreen() at "/requests" in Shell {
   live inbox = await Server.requests.inbox()
   live is_reminded = await Server.reminders.is_on()
+  live is_friday_on = await Server.reminders.is_friday_on()
 
   <title>"Requests"</title>
   <header>
@@ -35,26 +36,34 @@ view RequestsScreen() at "/requests" in Shell {
   }
   <Replied title="You've accepted" shifts={@inbox.accepted} undo={:decline} verb="Back out"/>
   <Replied title="You've declined" shifts={@inbox.declined} undo={:reconsider} verb="Reconsider"/>
-  <ReminderSwitch is_on={@is_reminded}/>
+  <MailSwitches is_on={@is_reminded} is_friday_on={@is_friday_on}/>
 }
 
-view ReminderSwitch(is_on: Bool) {
-  live is_wanted = Server.reminders.set.pending.last()?.args.is_wanted else is_on
-
+view MailSwitches(is_on: Bool, is_friday_on: Bool) {
   <section>
-    <label>
-      <input
-        type="checkbox"
-        role="switch"
-        checked={@is_wanted}
-        on.change={Server.reminders.set(checked)}
-      />
-      "Email me when a request is waiting"
-    </label>
-    <p class="muted">
-      "It comes at about 16:00, if a shift in the next three days needs you. It names no shift, but whoever handles the brigade's mail could see that it was sent."
-    </p>
+    <MailSwitch
+      label="Email me when a request is waiting"
+      timing="It comes at about 16:00, if a shift in the next three days needs you."
+      is_on={Server.reminders.set.pending.last()?.args.is_wanted else is_on}
+      on.switch={Server.reminders.set(value)}
+    />
+    <MailSwitch
+      label="Email me when next week needs marking"
+      timing="It comes on Friday at about 16:00, if you've left a shift of next week blank."
+      is_on={Server.reminders.set_friday.pending.last()?.args.is_wanted else is_friday_on}
+      on.switch={Server.reminders.set_friday(value)}
+    />
   </section>
+}
+
+view MailSwitch(label: Str, timing: Str, is_on: Bool, on.switch: Bool) {
+  <label>
+    <input type="checkbox" role="switch" checked={is_on} on.change={on.switch(checked)}/>
+    {label}
+  </label>
+  <p class="muted">
+    "{timing} It names no shift, but whoever handles the brigade's mail could see that it was sent."
+  </p>
 }
 
 view RequestCard(request: Request) {
