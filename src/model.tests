@@ -1,0 +1,189 @@
+// Compares the server with a slow model of one member's hand marks, usual week and dates away. Ann
+// is the only driver who marks, so the board and her requests follow from her answers alone.
+import time
+import server/scenarios { kill, start, wait }
+import ../share/shifts { Shift, march }
+import ./answers { Answer, Mark }
+import ./main { play }
+import ./marks { MyShift, Source }
+import ./people { Drivers, three_drivers }
+import ./requests { Reply }
+import ./usual { covered }
+import ./away
+
+with scenarios
+
+// Here a shift is its count from 1 March's day, and a date is its count from 1 March.
+data Model {
+  now: Int = 0,
+  hand: Map<Int, Answer> = Map(),
+  usual: Map<Int, Mark> = Map(),
+  saved_in_week: Int = 0,
+  spells: List<(Int, Int)> = [],
+}
+
+fn Model.is_away(self, at: Int) -> Bool { @spells.any(it => it.0 <= at / 2 <= it.1) }
+
+fn Model.is_open(self, at: Int) -> Bool { @now <= at < (@now / 14 + 4) * 14 }
+
+fn Model.answer(self, at: Int) -> (Answer, Source)? {
+  if at >= @now and @is_away(at) { return (:impossible, :away) }
+  if @hand.get(at) is some(answer) { return (answer, :hand) }
+  if at < @now or at / 14 > @saved_in_week + 7 { return none }
+  (plain(try @usual.get(at % 14)), :usual)
+}
+
+fn plain(mark: Mark) -> Answer { Answer.from_name(mark.name) else never }
+
+fn date_at(count: Int) -> time.Date { march(1).plus_days(count) else never }
+
+fn shift_at(at: Int) -> Shift {
+  Shift { date: date_at(at / 2), watch: if at % 2 == 0 { :day } else { :night } }
+}
+
+// These count from the start of this week. With so few, steps often meet on one shift.
+table Spot        | at: Int {
+  monday_day      | 0
+  monday_night    | 1
+  next_monday_day | 14
+  last_open_night | 55
+}
+
+type Few = Int where 0 <= it <= 3
+type Weeks = Int where 1 <= it <= 9
+
+type Step =
+  | mark(Spot, Mark)
+  | usually(Spot, Mark?)
+  | reply(Spot, Reply)
+  | accept_all
+  | still_right
+  | leave(Spot, Few)
+  | cancel(Few)
+  | mark_the_rest(Few, Mark)
+  | copy_week(Few)
+  | next_shift
+  | skip(Weeks)
+
+fn take_step(edit crew: Drivers, edit model: Model, step: Step) {
+  (ann, week_start) = (copy crew.ann, model.now / 14 * 14)
+  match step {
+    :mark(spot, mark) => {
+      at = week_start + spot.at
+      is_allowed = model.is_open(at) and not model.is_away(at)
+      expect (ann.post_call(Server.marks.set(shift_at(at), mark)).status() == 200) == is_allowed
+      if is_allowed and model.hand.get(at)?.mark != mark { model.hand[at] = plain(mark) }
+    }
+    :usually(spot, mark) => {
+      ann.send(Server.usual.set(spot.at % 14, mark))
+      _ = model.usual.swap_remove(spot.at % 14)
+      if mark is some(given) { model.usual[spot.at % 14] = given }
+      model.saved_in_week = model.now / 14
+    }
+    :reply(spot, choice) => reply(crew, edit model, week_start + spot.at, choice)
+    :accept_all => for spot in Spot.all { reply(crew, edit model, week_start + spot.at, :accept) }
+    :still_right => {
+      expect (ann.post_call(Server.usual.renew()).status() == 200) != model.usual.is_empty()
+      model.saved_in_week = model.now / 14
+    }
+    :leave(spot, more_days) => {
+      first = (week_start + spot.at) / 2
+      last = first + more_days * more_days
+      ended = model.hand.keys().filter(at => {
+        model.is_open(at) and first <= at / 2 <= last and model.hand[at] == :accepted
+      })
+
+      sent = ann.post_call(Server.away.add(date_at(first), date_at(last), ended.size))
+      expect (sent.status() == 200) == (first >= model.now / 2)
+      if first < model.now / 2 { return }
+      for at in ended { model.hand[at] = :declined }
+      model.spells.push((first, last))
+    }
+    :cancel(index) => {
+      spell = ann.send(Server.away.mine()).get(index) else return
+      ann.send(Server.away.cancel(spell.id))
+      found =
+        model.spells.find_where(it => date_at(it.0) == spell.first and date_at(it.1) == spell.last)
+      _ = model.spells.remove(found else never)
+    }
+    :mark_the_rest(week, mark) => {
+      ann.send(Server.marks.set_the_rest(shift_at(week_start + 14 * week).date, mark))
+      for at in blanks(model, week) { model.hand[at] = plain(mark) }
+    }
+    :copy_week(week) => {
+      ann.send(Server.marks.copy_last_week(shift_at(week_start + 14 * week).date))
+      for at in blanks(model, week) {
+        if model.hand.get(at - 14)?.mark is some(mark) { model.hand[at] = plain(mark) }
+      }
+    }
+    :next_shift => {
+      wait(12h)
+      model.now += 1
+    }
+    :skip(weeks) => {
+      crew = usual.after_weeks(crew, weeks)
+      model.now += 14 * weeks
+    }
+  }
+}
+
+fn reply(crew: Drivers, edit model: Model, at: Int, choice: Reply) {
+  after: Answer? = match (choice, model.answer(at)?.0) {
+    _ if not model.is_open(at) => none
+    (:accept, some(:pinch | :accepted)) => :accepted
+    (:decline, some(:pinch | :accepted | :declined)) => :declined
+    (:reconsider, some(:pinch | :declined)) => :pinch
+    else => none
+  }
+
+  sent = crew.ann.post_call(Server.requests.reply(shift_at(at), choice))
+  expect sent.status() == if after is none { 400 } else { 200 }
+  if after is some(answer) { model.hand[at] = answer }
+}
+
+fn four_weeks(model: Model) -> List<Int> { List.filled_by(56, i => model.now / 14 * 14 + i) }
+
+fn blanks(model: Model, week: Few) -> List<Int> {
+  four_weeks(model)[14 * week..14 * week + 14]
+    .filter(at => at >= model.now and model.answer(at) is none)
+}
+
+fn open_with(model: Model, wanted: [Answer]) -> List<Shift> {
+  four_weeks(model)
+    .filter(at => at >= model.now and wanted.any(it => model.answer(at)?.0 == it))
+    .map(shift_at)
+}
+
+fn compare(crew: Drivers, model: Model) {
+  shown = four_weeks(model)
+    .filter(at => at % 14 == 0)
+    .flat_map(at => crew.ann.send(Server.marks.week(shift_at(at).date)).shifts)
+  expect shown == four_weeks(model).map(at => {
+    answer = model.answer(at)?.0
+    source = model.answer(at)?.1
+    MyShift { shift: shift_at(at), mark: answer?.mark, source, is_accepted: answer == :accepted }
+  })
+
+  inbox = crew.ann.send(Server.requests.inbox())
+  expect inbox.waiting.map(it => it.shift) == open_with(model, [:pinch])
+  expect inbox.accepted == open_with(model, [:accepted])
+  expect inbox.declined == open_with(model, [:declined])
+  expect covered(crew) == open_with(model, [:free, :accepted])
+  expect crew.ann.send(Server.away.mine()).map(it => (it.first, it.last))
+    == model.spells
+      .filter(it => it.1 >= model.now / 2)
+      .sorted()
+      .map(it => (date_at(it.0), date_at(it.1)))
+}
+
+test "the week, the requests and the board agree with a slow model" (steps: [Step; 16]) {
+  set_time_limit(5m)
+  play(() => {
+    var crew = three_drivers(), model = Model {}
+    for spot in Spot.all { take_step(edit crew, edit model, :usually(spot, :pinch)) }
+    for step in steps {
+      take_step(edit crew, edit model, step)
+      compare(crew, model)
+    }
+  })
+}
