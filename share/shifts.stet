@@ -28,7 +28,7 @@ pub fn shift_numbered(number: Int) -> Shift? {
 pub type Slot = Int where 0 <= it < 14
 
 pub fn Shift.slot(self) -> Slot {
-  claim result == @number() - 2 * @date.monday().day_number()
+  claim result == (@number() - 8).floor_mod(14)  // Shift 8 was the day of Monday 5 January 1970.
 
   (@date.weekday() - 1) * 2 + Int(@watch)
 }

@@ -91,6 +91,15 @@ fn available(db: State, shift: Shift) -> List<Text> {
     result.has(id) == (db.truck.any(seat => seat.qualified.has(id)) and is_available(db, shift, id))
   }
 
+  // Nobody is counted while they're away, or by a usual week that has run out or that they've
+  // overruled.
+  claim every id in result {
+    not db.is_away(id, shift) and match db.hand_answer_of(id, shift) {
+      some(answer) => answer is :free | :accepted
+      none => db.usual_week_of(id) is some(week) and shift.date <= week.through
+    }
+  }
+
   qualified_people(db.truck).filter(id => is_available(db, shift, id))
 }
 

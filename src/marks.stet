@@ -50,6 +50,7 @@ fn my_shift(db: State, user: User, shift: Shift, current: Shift) -> MyShift {
 export mutation set(user: User, edit db: State, edit tx: Tx, shift: Shift, mark: Mark) {
   claim succeeds == (old db).can_answer(old tx, shift)
   claim if succeeds { db.answer_of(tx.user_id, shift)?.mark == mark }
+  claim if succeeds { db.hand_answer_of(tx.user_id, shift)?.mark == mark }
   claim if succeeds { db.changed_only(old db, tx.user_id, shift) }
 
   // A mark never replies for its member, and marking "in a pinch" again doesn't undo their reply.
@@ -86,8 +87,7 @@ export mutation copy_last_week(user: User, edit db: State, edit tx: Tx, monday: 
 // whoever is making the change, but the prover doesn't know that, so the claims say so.
 spec fn keeps_answers(before: State, after: State, member_id: Str) -> Bool {
   every shift: Shift {
-    before.answer_of(member_id, shift) is none
-      or after.answer_of(member_id, shift) == before.answer_of(member_id, shift)
+    before.answer_of(member_id, shift) is none or after.is_as_before(before, member_id, shift)
   }
 }
 

@@ -115,14 +115,14 @@ export mutation remove(captain: Staff, edit db: State, edit tx: Tx, id: Text) {
 
   // Nothing that they marked or accepted is left to count, and nobody else loses an answer.
   claim if succeeds {
-    every shift: Shift { db.answer_of(id, shift) is none }
+    db.usual_week_of(id) is none
+      and db.spells_of(id).is_empty()
+      and every shift: Shift { db.answer_of(id, shift) is none }
   }
 
   claim if succeeds {
     every other: Text {
-      other == id or every shift: Shift {
-        db.answer_of(other, shift) == (old db).answer_of(other, shift)
-      }
+      other == id or every shift: Shift { db.is_as_before(old db, other, shift) }
     }
   }
 

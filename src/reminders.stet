@@ -110,6 +110,15 @@ fn is_due(db: State, member_id: Text, now: Moment) -> Bool {
 }
 
 fn is_friday_due(db: State, member_id: Text, now: Moment) -> Bool {
+  spec date = db.brigade.current_shift(now).date
+  claim if date.plus_days(14) is not none {
+    result
+      == (db.wants_friday_mail.has(member_id) and date.weekday() == 5 and any shift: Shift {
+        3 <= shift.date.day_number() - date.day_number() <= 9
+          and db.answer_of(member_id, shift) is none
+      })
+  }
+
   today = db.brigade.current_shift(now).date
   db.wants_friday_mail.has(member_id)
     and today.weekday() == 5

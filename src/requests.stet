@@ -35,6 +35,15 @@ export query inbox(user: User, db: State, now: Now) -> Inbox {
       and not access.has_crew(db, request.shift)
   }
 
+  // A shift away isn't on the screen at all.
+  claim succeeds and every shift: Shift {
+    if db.is_away(user.id, shift) {
+      not result.waiting.any(request => request.shift == shift)
+        and not result.accepted.has(shift)
+        and not result.declined.has(shift)
+    }
+  }
+
   sorted_out(own_shifts(db, user, db.brigade.current_shift(now)))
 }
 
@@ -101,6 +110,11 @@ export mutation reply(user: User, edit db: State, edit tx: Tx, shift: Shift, cho
       :decline => Answer.declined
       :reconsider => Answer.pinch
     })
+  }
+
+  // So no change to the usual week can undo it.
+  claim if succeeds {
+    db.hand_answer_of(tx.user_id, shift) == db.answer_of(tx.user_id, shift)
   }
 
   // A reply from a screen that's behind never undoes "impossible", there or on another shift.

@@ -4,6 +4,17 @@ part of state
 
 // The answer that counts, for a shift that isn't over.
 pub fn State.answer_of(self, member_id: Str, shift: Shift) -> Answer? {
+  spec by_hand = @hand_answer_of(member_id, shift)
+  claim if @is_away(member_id, shift) {
+    result == some(Answer.impossible)
+  } else if by_hand is not none {
+    result == by_hand
+  } else if @usual_week_of(member_id) is some(week) and shift.date <= week.through {
+    result?.mark == week.marks[shift.slot()] and result is not some(:accepted | :declined)
+  } else {
+    result is none
+  }
+
   if @is_away(member_id, shift) { return :impossible }
   if @hand_answer_of(member_id, shift) is some(answer) { return answer }
   after_marking(none, try (try @usual_week_of(member_id)).mark_for(shift))
@@ -41,6 +52,7 @@ pub spec fn State.can_answer(self, tx: saved_state.Tx, shift: Shift) -> Bool {
 pub fn State.save_answer(edit self, tx: saved_state.Tx, shift: Shift, answer: Answer) {
   claim succeeds == (old self).can_answer(tx, shift)
   claim if succeeds { @answer_of(tx.user_id, shift) == some(answer) }
+  claim if succeeds { @hand_answer_of(tx.user_id, shift) == some(answer) }
   claim if succeeds { @changed_only(old self, tx.user_id, shift) }
 
   @check_can_answer(tx, shift)
@@ -49,9 +61,13 @@ pub fn State.save_answer(edit self, tx: saved_state.Tx, shift: Shift, answer: An
 
 // The member's answers for every other shift are as they were `before`.
 pub spec fn State.changed_only(self, before: State, member_id: Str, shift: Shift) -> Bool {
-  every other: Shift {
-    other == shift or @answer_of(member_id, other) == before.answer_of(member_id, other)
-  }
+  every other: Shift { other == shift or @is_as_before(before, member_id, other) }
+}
+
+// The same answer counts, and any hand mark beneath a spell is the same too.
+pub spec fn State.is_as_before(self, before: State, member_id: Str, shift: Shift) -> Bool {
+  @answer_of(member_id, shift) == before.answer_of(member_id, shift)
+    and @hand_answer_of(member_id, shift) == before.hand_answer_of(member_id, shift)
 }
 
 pub fn State.save_marks(edit self, tx: saved_state.Tx, marks: [(Shift, Mark)]) {
@@ -80,8 +96,34 @@ pub spec fn State.changed_none_but(
   marks: [(Shift, Mark)],
 ) -> Bool {
   every other: Shift {
-    marks.any(pair => pair.0 == other)
-      or @answer_of(member_id, other) == before.answer_of(member_id, other)
+    marks.any(pair => pair.0 == other) or @is_as_before(before, member_id, other)
+  }
+}
+
+// Declines these shifts, for whoever is making the change.
+pub fn State.back_out(edit self, tx: saved_state.Tx, shifts: [Shift]) {
+  claim identical(self, State { ..old self, answers: @answers })
+  claim accepts_nothing(old @answers, @answers)
+  claim if every shift in shifts { (old self).can_answer(tx, shift) } { succeeds }
+  claim if succeeds { @has_declined_just(old self, tx.user_id, shifts) }
+
+  for done, shift in shifts {
+    invariant identical(self, State { ..old self, answers: @answers })
+    invariant accepts_nothing(old @answers, @answers)
+    invariant @has_declined_just(old self, tx.user_id, shifts[..done])
+
+    @save_answer(tx, shift, :declined)
+  }
+}
+
+pub spec fn State.has_declined_just(self, before: State, member_id: Str, shifts: [Shift]) -> Bool {
+  every shift: Shift {
+    @hand_answer_of(member_id, shift)
+      == if shifts.has(shift) {
+        some(Answer.declined)
+      } else {
+        before.hand_answer_of(member_id, shift)
+      }
   }
 }
 

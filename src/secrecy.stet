@@ -4,7 +4,8 @@
 //
 // Each proof makes the same call in two brigades, which may differ in any number of answers. One
 // may have a blank where the other has "in a pinch", "impossible" or a refusal, and "free" where
-// the other has an acceptance.
+// the other has an acceptance. Only the answers that count are compared, so either may have a usual
+// week or dates away where the other has hand marks.
 import time { Date }
 import server/backend { Now, Staff, Tx, User }
 import ../share/shifts { Shift }
@@ -26,10 +27,11 @@ spec fn are_alike(one: State, other: State) -> Bool {
     }
 }
 
-// A member knows their own answers, so those have to be the same.
+// A member knows their own answers and dates away, so those have to be the same.
 spec fn are_alike_to(user: User, one: State, other: State) -> Bool {
   are_alike(one, other) and every shift: Shift {
     one.answer_of(user.id, shift) == other.answer_of(user.id, shift)
+      and one.is_away(user.id, shift) == other.is_away(user.id, shift)
   }
 }
 
@@ -130,7 +132,7 @@ pub fn reply_hides_answers(
   shift: Shift,
   choice: requests.Reply,
 ) -> ProofOnly<Bool> fails nothing {
-  proved require are_alike_to(user, one, other)
+  proved require are_alike_to(user, one, other) and user.id == tx.user_id
   claim result
 
   proof same_request(user, one, other, shift)

@@ -18,6 +18,13 @@ export query mine(user: User, db: State, now: Now) -> MyUsualWeek? {
 
 // This changes one shift, so a screen that's out of date can't undo a change to another.
 export mutation set(user: User, edit db: State, edit tx: Tx, slot: Slot, mark: Mark?) {
+  spec before = (old db).usual_week_of(user.id)?.marks else blank_week
+  claim succeeds and any marks: [Mark?; 14] {
+    db.has_saved_usual(old db, tx, marks) and every at in 0..14 {
+      marks[at] == if at == slot { mark } else { before[at] }
+    }
+  }
+
   var marks = access.own_usual_week(db, user)?.marks else blank_week
   marks[slot] = mark
   db.save_usual_week(tx, marks)
@@ -25,10 +32,18 @@ export mutation set(user: User, edit db: State, edit tx: Tx, slot: Slot, mark: M
 
 // "Still right".
 export mutation renew(user: User, edit db: State, edit tx: Tx) {
+  claim if (old db).usual_week_of(user.id) is some(saved) {
+    succeeds and db.has_saved_usual(old db, tx, saved.marks)
+  }
+
   week = access.own_usual_week(db, user) else fail calls.invalid("You have no usual week.")
   db.save_usual_week(tx, week.marks)
 }
 
-export mutation clear(edit db: State, edit tx: Tx) { db.save_usual_week(tx, blank_week) }
+export mutation clear(edit db: State, edit tx: Tx) {
+  claim succeeds and db.has_saved_usual(old db, tx, [none; 14])
+
+  db.save_usual_week(tx, blank_week)
+}
 
 const blank_week: [Mark?; 14] = [none; 14]
