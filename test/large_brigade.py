@@ -1,5 +1,6 @@
 #!/usr/bin/env python3
-"""Runs the built server with the largest truck and 100 members, who mark three whole weeks.
+"""Runs the built server with the largest truck and 100 members, who each have 20 spells away,
+and mark three whole weeks, first by a usual week and then by hand.
 
 It checks the answers at that size, that they come quickly, and that the server's log has no marks.
 """
@@ -79,6 +80,40 @@ def set_up_truck(captain):
         list(pool.map(lambda tick: captain.call("truck/set_qualified", which=tick, is_qualified=True), ticks))
 
 
+def check_plans(captain, members, marks, monday):
+    """Gives everyone a whole usual week, and the most spells that they can have."""
+    today = date.fromisoformat(captain.call("marks/week", wanted=None)["current"]["date"])
+    far = {"first": str(today + timedelta(days=60)), "last": str(today + timedelta(days=365)), "told": 0}
+
+    def plan(member, mark):
+        for slot in range(14):
+            member.call("usual/set", slot=slot, mark=mark)
+        for _ in range(19 if member is members[0] else 20):
+            member.call("away/add", **far)
+
+    with ThreadPoolExecutor(8) as pool:
+        list(pool.map(plan, members, marks))
+
+    def gaps():
+        shifts = captain.timed("board/week", wanted=monday)["shifts"]
+        return [sum(seat["empty"] for seat in shift["seats"]) for shift in shifts]
+
+    assert gaps() == [1] * 14
+    assert len(members[-3].timed("requests/inbox")["waiting"]) > 42
+    members[0].timed("usual/renew")
+    members[0].timed("away/add", **far | {"first": monday})
+    assert gaps() == [2] * 14
+    spells = members[0].timed("away/mine")
+    assert len(spells) == 20
+    members[0].timed("away/cancel", id=spells[0]["id"])
+    assert [shift["source"] for shift in members[0].timed("marks/week", wanted=monday)["shifts"]] == ["usual"] * 14
+    members[0].timed("usual/clear")
+    assert gaps() == [2] * 14
+    members[0].timed("usual/set", slot=0, mark="free")
+    for member in members:
+        member.call("usual/clear")
+
+
 def check(captain):
     members = [recruit(captain, number) for number in range(MEMBERS)]
     set_up_truck(captain)
@@ -87,6 +122,7 @@ def check(captain):
     this_monday = date.fromisoformat(captain.call("marks/week", wanted=None)["monday"])
     mondays = [str(this_monday + timedelta(weeks=ahead)) for ahead in (1, 2, 3)]
     marks = ["free"] * (SEATS * PLACES - 1) + ["pinch"] * 3 + ["impossible"] * 2
+    check_plans(captain, members, marks, mondays[0])
     for member, mark in zip(members, marks):
         for monday in mondays:
             member.call("marks/set_the_rest", monday=monday, mark=mark)
