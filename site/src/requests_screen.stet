@@ -57,13 +57,15 @@ view MailSwitches(is_on: Bool, is_friday_on: Bool) {
 }
 
 view MailSwitch(label: Str, timing: Str, is_on: Bool, on.switch: Bool) {
-  <label>
-    <input type="checkbox" role="switch" checked={is_on} on.change={on.switch(checked)}/>
-    {label}
-  </label>
-  <p class="muted">
-    "{timing} It names no shift, but whoever handles the brigade's mail could see that it was sent."
-  </p>
+  <div class="mail">
+    <label>
+      <input type="checkbox" role="switch" checked={is_on} on.change={on.switch(checked)}/>
+      {label}
+    </label>
+    <p class="muted">
+      "{timing} It names no shift, but whoever handles the brigade's mail could see that it was sent."
+    </p>
+  </div>
 }
 
 view RequestCard(request: Request) {
