@@ -118,4 +118,4 @@ Mail:
   blank. That mail links to next week on "My week", and names no shift.
 - If the server or the mail relay is down then, both kinds go when it's back, provided that's before
   22:00 that day. A mail that's any later is dropped. On the day of the upgrade to this rule, the app
-  can't tell after 17:00 whether the old release has mailed, and takes it that it has.
+  can't tell from 17:00 whether the old release has mailed, and takes it that it has.
