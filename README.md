@@ -66,7 +66,7 @@ A member's *mark* for a shift is "impossible" if they're away, or else their han
 - When and where mail goes: that it catches up until 22:00, that no kind goes twice in a day, and that none goes to a leaver. If the server dies just as the relay takes a mail, it's sent again with the same Message-ID, and most mailboxes hide the copy.
 - Who may see the board, deleting old answers and spells, accounts, and everything on the page.
 - Two people acting at once, lost replies, crashes, and a brigade of 100 with the largest truck.
-- That no call gets a 500, by a search of generated calls. That search can't make people/withdraw or reset/set_password succeed, so those have only scenes. So does a leaver's being shut out, since the access test finds no id to try for one.
+- That no call gets a 500, by a search of generated calls. That search can't make people/withdraw, reset/set_password or truck/add_usual_seats succeed, so those have only scenes. So does a leaver's being shut out, since the access test finds no id to try for one.
 
 ## What isn't hidden
 A gap is made of marks, so it says something about them. "No driver" means that no driver is available, and a captain who changes the qualifications can find out when one person is. So every member can read the log of changes to the truck and the people, and their Privacy screen says "Easy to guess" of a seat that has nobody to spare. If a captain's change brings that about, they also get a notice, which stays until they dismiss it. NOTES.md says just when.
