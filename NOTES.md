@@ -1,7 +1,11 @@
 # Notes
 
 ## Open questions
-None.
+- Should an appeal reach someone who has already said no? Its ticket shows it to members who "aren't
+  counted for that shift yet", which would include those who marked the shift impossible, are away,
+  or have declined. The rules below say that none of them is asked, and the ticket doesn't name those
+  rules. So they aren't shown it, aren't mailed about it, and can't press "I can come". Someone who
+  has declined can still reconsider, and their request then says that the captain has appealed.
 
 ## Rules that always hold
 Who may do what:
@@ -9,7 +13,7 @@ Who may do what:
 - A member marks their own shifts, answers their own requests, and sees who is in the brigade and
   the log of the captains' changes. Only a captain sees anyone else's email address.
 - A captain is a member too. Only a captain sees the gaps, changes the truck, the qualifications and
-  the brigade's settings, and invites or removes people.
+  the brigade's settings, invites or removes people, and makes or ends an appeal.
 
 Cover:
 - A shift counts as covered only when every seat has a different qualified person, who is free or
@@ -25,14 +29,17 @@ Marks:
 - My usual week never overrides a hand mark or a reply, and never counts beyond its end.
 
 Requests:
-- Nobody is asked to cover a shift that they marked impossible, or signed up for one.
-- A member is asked just when their mark for the shift is "in a pinch", they haven't replied, and
-  they would fill one more seat. So a blank shift gets no request.
+- Nobody is asked to cover a shift that they marked impossible, or signed up for one, even by an
+  appeal.
+- A member is asked just when they haven't replied, they would fill one more seat, and either their
+  mark for the shift is "in a pinch", or it's blank and a captain has appealed.
+- An appeal by itself changes nobody's mark, and covers no shift.
+- Nobody is shown an appeal for a shift that's covered or over.
 
 Privacy:
 - Nobody but me sees my marks, my usual week, my dates away, my requests or my replies, and nobody
   else can change them, except that removing me deletes them all. None of them is logged.
-- Nobody sees who is in a crew.
+- Nobody sees who is in a crew, or whether anyone else is shown an appeal.
 - The server's log doesn't say who marked a shift or replied, so it has no audit line for a write.
 - Declining a request changes nothing that anyone else can see. Backing out of one that I had
   accepted looks the same as no longer being free.
@@ -74,6 +81,18 @@ Mail:
   accepts first is counted, and anyone who is then no longer needed is told so.
 - An acceptance stands until its member backs out or changes the mark, even if others become free.
   Backing out counts as declining. Someone who has declined is only asked again if they reconsider.
+- Any captain can appeal for a shift that's open and short, if the truck has seats, and can end any
+  appeal. Doing either twice changes nothing, and neither is logged.
+- An appeal lasts until it's ended or its shift is over. While the shift is covered it's hidden, on
+  the board too, and it comes back if a gap opens again.
+- An appeal is a card among the requests, in order of shift, which names the member's seats that
+  would help now. Someone with a waiting request has just that card, which says that the captain has
+  appealed and is answered like any other.
+- "I can come" marks the shift free by hand. It's refused unless the member has that card then. The
+  words are the same whether there's no appeal or they wouldn't help, so that nobody can use it to
+  look for gaps.
+- An appeal's card counts as a waiting request for the number beside Requests, the banner on "My
+  week" and the 16:00 mail. It sends no mail of its own.
 - If someone could take either of two seats, the one that's listed first is filled. The shift's
   details name any other skill that would help.
 - Among some group of people, a person is needed if, with the whole group available, taking them
@@ -111,7 +130,8 @@ Mail:
   any. If an earlier release removed them, their answers are deleted when the server starts, unless
   it also brought them back. Their two mail switches stay as they were.
 - Any captain can demote or remove another, but not themselves.
-- Each day, the answers from before last week are deleted, and so are the spells that ended then.
+- Each day, the answers and appeals from before last week are deleted, and so are the spells that
+  ended then.
 - A member who opts in is mailed at about 16:00, if a request is waiting for a shift in the next
   three days.
 - A member who turns on the second switch is mailed on Friday at about 16:00, if next week has a
