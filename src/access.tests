@@ -72,8 +72,8 @@ fn set_up_users(name: Str) -> Customer {
     people: [user],
     staff: [copy captain],
     staff_only: [
-      "/_calls/board/*", "/_calls/brigade/change", "/_calls/brigade/zone_names", "/_calls/people/*",
-      "/_calls/truck/*",
+      "/_calls/appeals/*", "/_calls/board/*", "/_calls/brigade/change",
+      "/_calls/brigade/zone_names", "/_calls/people/*", "/_calls/truck/*",
     ],
     refused: [(signed_out, "/_calls/account/me")],
     leavers: [(leaver, captain.new_call(Server.people.remove(leaver_id)))],

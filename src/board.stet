@@ -10,8 +10,9 @@ pub type Standing = over | covered | short
 // See `Cover` for what `is_wanted` means.
 pub data SeatCover { key name: Text, places: Int, empty: Size, is_wanted: Bool }
 
-// A shift that's over has no seats, since today's truck would tell its story wrongly.
-pub data BoardShift { shift: Shift, standing: Standing, seats: List<SeatCover> }
+// A shift that's over has no seats, since today's truck would tell its story wrongly. Only a
+// short one shows its appeal.
+pub data BoardShift { shift: Shift, standing: Standing, seats: List<SeatCover>, has_appeal: Bool }
 pub data Board { current: Shift, monday: Date, has_seats: Bool, shifts: List<BoardShift> }
 
 export query week(_: Staff, db: State, now: Now, wanted: Date?) -> Board {
@@ -32,9 +33,13 @@ export query week(_: Staff, db: State, now: Now, wanted: Date?) -> Board {
 }
 
 spec fn is_true(db: State, listed: BoardShift, current: Shift) -> Bool {
-  BoardShift { shift, standing, seats } = listed
-  if shift.is_over(current) { return standing is :over and seats.is_empty() }
+  BoardShift { shift, standing, seats, has_appeal } = listed
+  if shift.is_over(current) {
+    return standing is :over and seats.is_empty() and not has_appeal
+  }
+
   standing == (if access.has_crew(db, shift) { Standing.covered } else { Standing.short })
+    and has_appeal == (standing is :short and db.has_appeal(shift))
     and access.are_gaps(db, shift, seats.map(seat => seat.empty))
     and every at, seat in seats {
       seat.name == db.truck[at].name
@@ -46,7 +51,10 @@ spec fn is_true(db: State, listed: BoardShift, current: Shift) -> Bool {
 fn describe(db: State, shift: Shift, current: Shift) -> BoardShift {
   claim result.shift == shift and is_true(db, result, current)
 
-  if shift.is_over(current) { return BoardShift { shift, standing: :over, seats: [] } }
+  if shift.is_over(current) {
+    return BoardShift { shift, standing: :over, seats: [], has_appeal: false }
+  }
+
   cover = access.cover(db, shift)
   seats = List.filled_by(db.truck.size, at => SeatCover {
     name: db.truck[at].name,
@@ -55,5 +63,6 @@ fn describe(db: State, shift: Shift, current: Shift) -> BoardShift {
     is_wanted: cover.wanted[at],
   })
 
-  BoardShift { shift, standing: if cover.is_covered { :covered } else { :short }, seats }
+  standing: Standing = if cover.is_covered { :covered } else { :short }
+  BoardShift { shift, standing, seats, has_appeal: standing is :short and db.has_appeal(shift) }
 }

@@ -1,5 +1,5 @@
-// Deletes the answers and spells that are of no more use, so that no record builds up of who said
-// no.
+// Deletes the answers, spells and appeals that are of no more use, so that no record builds up of
+// who said no.
 import server/backend { Tx }
 import server/jobs
 import ./state { database, State }
@@ -9,6 +9,7 @@ pub fn keep_forgetting() { jobs.every(database, "forget", 24h, forget_old_answer
 fn forget_old_answers(edit db: State, edit tx: Tx) {
   db.forget_old_answers(tx.now)
   db.forget_old_spells(tx.now)
+  db.forget_old_appeals(tx.now)
 }
 
 // Earlier releases kept a leaver's answers, which would count again if they were brought back.

@@ -16,6 +16,7 @@ import server/private_rows
 import server/rules
 import server/saved_state
 import ./access
+import ./appeals
 import ./board
 import ./forgetting
 import ./people
@@ -39,8 +40,9 @@ claim never uses private_rows.read_as except [
   state.State.rules,
 ]
 
-// secrecy.stet proves what these three exports give away, so add a proof there before listing one.
+// secrecy.stet proves what these exports give away, so add a proof there before listing one.
 claim never uses access.cover except [
+  appeals.make,
   board.week,
   requests.inbox,
   requests.reply,

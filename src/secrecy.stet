@@ -11,6 +11,7 @@ import server/backend { Now, Staff, Tx, User }
 import ../share/shifts { Shift }
 import ./access
 import ./answers { Answer }
+import ./appeals
 import ./board
 import ./requests
 import ./state { State }
@@ -22,6 +23,7 @@ spec fn turns_out(db: State, member_id: Str, shift: Shift) -> Bool {
 spec fn are_alike(one: State, other: State) -> Bool {
   identical(one.brigade, other.brigade)
     and identical(one.truck, other.truck)
+    and every shift: Shift { one.has_appeal(shift) == other.has_appeal(shift) }
     and every shift: Shift {
       every id: Text { turns_out(one, id, shift) == turns_out(other, id, shift) }
     }
@@ -148,4 +150,29 @@ pub fn reply_hides_answers(
   )
   prove identical(first, second)
   proof_only(identical(first, second) and are_alike_to(user, one, other))
+}
+
+// So a captain can't tell from an appeal whether anyone could come.
+pub fn appeal_hides_answers(
+  captain: Staff,
+  edit one: State,
+  edit other: State,
+  edit tx: Tx,
+  shift: Shift,
+) -> ProofOnly<Bool> fails nothing {
+  proved require are_alike(one, other)
+  claim result
+
+  proof access.same_cover(one, other, shift)
+  first = outcome_of_change(
+    edit one,
+    edit tx,
+    (edit db, edit t) => appeals.make(captain, edit db, edit t, shift),
+  )
+  second = outcome_of_change(
+    edit other,
+    edit tx,
+    (edit db, edit t) => appeals.make(captain, edit db, edit t, shift),
+  )
+  proof_only(identical(first, second) and are_alike(one, other))
 }

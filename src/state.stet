@@ -72,6 +72,8 @@ pub type State {
 
   // This isn't pub, so no route can tell whether someone else's notice has been dismissed.
   notices: Notices = store.Table(),
+
+  pub appeals: store.Table<Int, Bool> = store.Table(),  // by the shift's number, and always true
 }
 
 pub State is store.Tables
@@ -116,6 +118,7 @@ pub State is saved_state.Stored {
       log,
       signatures,
       notices,
+      appeals,
     } = after
 
     is_captain = tx.role >= Role.captain.rank()
@@ -145,6 +148,14 @@ pub State is saved_state.Stored {
     kept_notices =
       tx.keeps_rule("a notice stays as it is until its member dismisses it", notices_stay)
     proved require kept_notices
+
+    only_old_appeals_go = appeals.all_changes(before.appeals, (shift, _, appeal) => {
+      appeal is none and shift < oldest_kept(before.brigade.current_shift(tx.now))
+    })
+
+    kept_appeals =
+      tx.keeps_rule("only a captain can make or end an appeal", only_old_appeals_go or is_captain)
+    proved require kept_appeals
 
     answer_rules(before, answers, edit tx)
     plan_rules(before, usual_weeks, spells, edit tx)
@@ -282,6 +293,17 @@ pub fn Brigade.check_open(self, shift: Shift, now: Moment) {
   if shift.is_too_far_ahead(current) {
     fail calls.invalid("That's too far ahead. You can mark this week and the next three.")
   }
+}
+
+// This stays true while the shift is covered, and for a time after it's over.
+pub fn State.has_appeal(self, shift: Shift) -> Bool { @appeals.has(shift.number()) }
+
+pub spec fn State.is_same_but_for_appeals(self, before: State) -> Bool {
+  identical(self, State { ..before, appeals: @appeals })
+}
+
+pub fn State.forget_old_appeals(edit self, now: Moment) {
+  _ = @appeals.remove_range(:before(oldest_kept(@brigade.current_shift(now))))
 }
 
 pub fn State.write_log(edit self, tx: saved_state.Tx, change: Str) {

@@ -155,6 +155,22 @@ test "only a member decides whether they're mailed" {
   )
 }
 
+test "only a captain can make or end an appeal, unless it's from before last week" {
+  (role, is_made, shift) =
+    (each(Role.all), each(true, false), each(night_of(7), day_of(8), day_of(20)))
+  var before = State {}, tx = saved_state.fake_tx("cy", march(17).start_of_day(), role.rank())
+  if not is_made { before.appeals.put(shift.number(), true) }
+  var after = copy before
+  if is_made {
+    after.appeals.put(shift.number(), true)
+  } else {
+    after.appeals.remove(shift.number())
+  }
+
+  saved_state.run_rules(before, after, edit tx)
+  expect (tx.broken_rule is none) == (role is :captain or (not is_made and shift == night_of(7)))
+}
+
 fn add_seat(edit current: State, qualified: List<Text> = []) {
   current.truck.push(Seat { id: "1", name: "Driver", places: 1, qualified })
 }
