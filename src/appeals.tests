@@ -2,11 +2,13 @@ import calls { Seen }
 import server/scenarios { TestClient, anonymous, kill, start, stored_rows, wait }
 import ../share/shifts { day_of, march, night_of, open_weeks }
 import ./account { as_captain, joined }
+import ./away { go_away }
 import ./board { all_mark }
 import ./main { play }
 import ./people { id_of, invited }
+import ./requests { Request, asked_of }
 import ./truck { Qualification, SeatDetails, qualify, seat_named }
-import ./usual { in_2027 }
+import ./usual { in_2027, left_to_mark, usually }
 import ./privacy
 
 with scenarios
@@ -137,5 +139,143 @@ test "an appeal leaves the board with its shift, and is deleted with that shift'
     expect stored_rows("appeals").size == 1
     wait(7 * 24h)
     expect stored_rows("appeals").is_empty()
+  })
+}
+
+// ## Who is shown it
+
+// Everyone's cards, as in "Ann, appeal: Driver or Firefighter".
+fn SmallCrew.cards(self) -> List<Text> {
+  everyone = [
+    ("Ann", copy @ann),
+    ("Bo", copy @bo),
+    ("Cy", copy @cy),
+    ("Di", copy @di),
+    ("Captain", copy @captain),
+  ]
+  everyone.flat_map(((name, member)) => {
+    asked_of(member).map(it => "{name}, {it.reason.name}: {it.seats.join(" or ")}")
+  })
+}
+
+test "an appeal is shown to those who would fill a place, and leaves their shift blank" {
+  play(() => {
+    crew = small_crew()
+    expect crew.cards().is_empty()
+    crew.appeal()
+    expect crew.cards()
+      == ["Ann, appeal: Driver or Firefighter", "Bo, appeal: Driver", "Cy, appeal: Firefighter"]
+    for member in [copy crew.ann, copy crew.bo, copy crew.cy] {
+      expect asked_of(member)[0].shift == night_of(2) and left_to_mark(member, march(1)) == 14
+    }
+  })
+}
+
+test "a driver is shown it if the other could change seats, but not if that's no help" {
+  play(() => {
+    (crew, is_ann_free) = (small_crew(), each(true, false))
+    all_mark([if is_ann_free { crew.ann } else { crew.bo }], night_of(2), :free)
+    crew.appeal()
+    expect crew.lacking() == ["Firefighter"]
+    other: Text = if is_ann_free { "Bo, appeal: Driver" } else { "Ann, appeal: Firefighter" }
+    expect crew.cards() == [other, "Cy, appeal: Firefighter"]
+  })
+}
+
+test "a waiting request says that the captain has appealed, and is accepted as before" {
+  play(() => {
+    crew = small_crew()
+    all_mark([crew.bo], night_of(2), :pinch)
+    crew.appeal()
+    expect asked_of(crew.bo) == [Request { shift: night_of(2), seats: ["Driver"], reason: :both }]
+    crew.bo.send(Server.requests.reply(night_of(2), :accept))
+    expect crew.bo.send(Server.requests.inbox()).accepted == [night_of(2)]
+    expect crew.cards() == ["Ann, appeal: Firefighter", "Cy, appeal: Firefighter"]
+    expect crew.cy.send(Server.requests.reply(night_of(2), :accept)) fails e
+      and e.message.contains("no request to answer")
+  })
+}
+
+test "appeals and requests are in order of shift, with one card for each" {
+  play(() => {
+    crew = small_crew()
+    usually(crew.bo, night_of(2), :pinch)
+    for shift in [night_of(28), night_of(9), day_of(9), day_of(1)] { crew.appeal(shift: shift) }
+    expect asked_of(crew.bo).map(it => (it.shift, it.reason.name)) == [
+      (day_of(1), "appeal"),
+      (night_of(2), "pinch"),
+      (day_of(9), "appeal"),
+      (night_of(9), "both"),
+      (night_of(16), "pinch"),
+      (night_of(23), "pinch"),
+      (night_of(28), "appeal"),
+    ]
+  })
+}
+
+pub type No = by_hand | usually | away | declined | backed_out
+
+// Each of these rules a member out of Tuesday night.
+pub fn say_no(member: TestClient, how: No) {
+  match how {
+    :by_hand => all_mark([member], night_of(2), :impossible)
+    :usually => usually(member, night_of(2), :impossible)
+    :away => go_away(member, 2, 2)
+    :declined | :backed_out => {
+      all_mark([member], night_of(2), :pinch)
+      if how is :backed_out { member.send(Server.requests.reply(night_of(2), :accept)) }
+      member.send(Server.requests.reply(night_of(2), :decline))
+    }
+  }
+}
+
+test "nobody who has said no is shown an appeal, whether they said so before it or after" {
+  play(() => {
+    (crew, how, is_before) = (small_crew(), each(No.all), each(true, false))
+    if not is_before { crew.appeal() }
+    say_no(crew.ann, how)
+    crew.appeal()
+    expect crew.cards() == ["Bo, appeal: Driver", "Cy, appeal: Firefighter"]
+  })
+}
+
+test "someone who reconsiders is told of the appeal, and their request outlasts it" {
+  play(() => {
+    crew = small_crew()
+    say_no(crew.bo, :declined)
+    crew.appeal()
+    crew.bo.send(Server.requests.reply(night_of(2), :reconsider))
+    expect crew.cards().has("Bo, both: Driver")
+    crew.captain.send(Server.appeals.end(night_of(2)))
+    expect crew.cards() == ["Bo, pinch: Driver"]
+  })
+}
+
+test "an appeal outlasts a restart, and follows the truck until another captain ends it" {
+  play(() => {
+    crew = small_crew()
+    for _ in 0..2 { crew.appeal() }
+    kill()
+    start([])
+    expect asked_of(crew.ann).size == 1
+    qualify(crew.captain, id_of(crew.captain, "Di"), "Firefighter")
+    seat_id = seat_named(crew.captain, "Firefighter").id
+    cy_fights = Qualification { seat_id, member_id: id_of(crew.captain, "Cy") }
+    crew.captain.send(Server.truck.set_qualified(cy_fights, false))
+    expect crew.cards()
+      == ["Ann, appeal: Driver or Firefighter", "Bo, appeal: Driver", "Di, appeal: Firefighter"]
+    invited("Eve", :captain).0.send(Server.appeals.end(night_of(2)))
+    expect crew.cards().is_empty()
+  })
+}
+
+test "an appeal that nobody ends is shown until its shift is over" {
+  play(() => {
+    crew = small_crew()
+    crew.appeal()
+    wait(march(3).start_of_day() + 5h + 59m - Clock.now())
+    expect crew.cards().size == 3
+    wait(1m)
+    expect crew.cards().is_empty()
   })
 }

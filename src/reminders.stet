@@ -9,7 +9,7 @@ import server/jobs
 import server/mail
 import ../share/shifts { Shift, open_shifts, shifts_of_week }
 import ./mail_settings
-import ./requests { is_asked, request_for }
+import ./requests { is_waiting, request_for }
 import ./state { database, Brigade, State }
 
 const sending_hour = 16   // That's in time for the night shift.
@@ -87,15 +87,16 @@ fn is_same_day(brigade: Brigade, one: Moment, other: Moment) -> Bool {
 fn is_due(db: State, member_id: Text, now: Moment) -> Bool {
   spec under_way = db.brigade.current_shift(now)
   claim if result {
-    db.wants_reminders.has(member_id)
-      and any shift: Shift { shift.is_open(under_way) and is_asked(db, member_id, shift) }
+    db.wants_reminders.has(member_id) and any shift: Shift {
+      shift.is_open(under_way) and is_waiting(db, member_id, shift)
+    }
   }
 
   claim every shift: Shift {
     if db.wants_reminders.has(member_id)
         and shift.is_open(under_way)
         and shift.number() - under_way.number() <= 6
-        and is_asked(db, member_id, shift)
+        and is_waiting(db, member_id, shift)
         and under_way.has_four_weeks_left() {
       result
     }

@@ -1,6 +1,7 @@
 import test_tabs { css }
 import server/scenarios { Checkpoint, checkpoint, kill, last_as_reply, set_peer, start, wait }
 import ../share/shifts { day_of, march, night_of, shifts_of_week }
+import ./appeals { No, say_no, small_crew }
 import ./away { go_away }
 import ./board { all_mark, station }
 import ./brigade { move_to }
@@ -74,6 +75,57 @@ test "a mail that waited for the relay is dropped if the shift has become imposs
     set_peer("smtp", :ok)
     wait(1h)
     expect mails_to("di", since) == 0 and mails_to("ed", since) == 1
+  })
+}
+
+// ## Appeals
+
+test "appeals send no mail of their own, and count once for the afternoon's" {
+  play(() => {
+    crew = small_crew()
+    crew.cy.send(Server.reminders.set(true))
+    since = checkpoint()
+    for day in [2, 3] { crew.appeal(shift: night_of(day)) }
+    wait(6h + 50m)
+    expect since.outgoing_calls("MAIL").is_empty()
+    wait(7h)
+    expect mails_to("cy", since) == 1 and since.outgoing_calls("MAIL").size == 1
+    expect last_as_reply(since.outgoing_calls("MAIL")).body.lines() == [
+      "https://app.example/requests",
+      "",
+      "It's fine to decline, and nobody is told. You can stop these emails there too.",
+    ]
+  })
+}
+
+test "nobody is mailed about an appeal that's far off, or that they've said no to" {
+  play(() => {
+    crew = small_crew()
+    crew.cy.send(Server.reminders.set(true))
+    crew.appeal(shift: night_of(9))
+    if each(true, false) {
+      say_no(crew.cy, each(No.all))
+      crew.appeal()
+    }
+
+    since = checkpoint()
+    wait(14h)
+    expect since.outgoing_calls("MAIL").is_empty()
+  })
+}
+
+test "a mail that waited for the relay is dropped if its appeal has ended" {
+  play(() => {
+    (crew, is_ended) = (small_crew(), each(true, false))
+    crew.cy.send(Server.reminders.set(true))
+    crew.appeal()
+    set_peer("smtp", :status(451))
+    wait(7h + 10m)
+    if is_ended { crew.captain.send(Server.appeals.end(night_of(2))) }
+    since = checkpoint()
+    set_peer("smtp", :ok)
+    wait(1h)
+    expect mails_to("cy", since) == if is_ended { 0 } else { 1 }
   })
 }
 

@@ -7,8 +7,11 @@ import ./access
 import ./answers { Answer, Mark }
 import ./state { State }
 
+// Why a member is asked: they marked the shift "in a pinch", a captain has appealed, or both.
+pub type Reason = pinch | appeal | both
+
 // `seats` are those of the member's that would help.
-pub data Request { shift: Shift, seats: List<Text> }
+pub data Request { shift: Shift, seats: List<Text>, reason: Reason = :pinch }
 
 // Each list has the soonest shift first.
 pub data Inbox { waiting: List<Request>, accepted: List<Shift>, declined: List<Shift> }
@@ -19,12 +22,14 @@ export query inbox(user: User, db: State, now: Now) -> Inbox {
   spec current = db.brigade.current_shift(now)
   claim succeeds and every request in result.waiting {
     request.shift.is_open(current)
-      and is_asked(db, user.id, request.shift)
+      and is_waiting(db, user.id, request.shift)
       and names_the_seats(db, user.id, request)
+      and (request.reason is :pinch | :both) == is_asked(db, user.id, request.shift)
+      and (request.reason is :appeal | :both) == db.has_appeal(request.shift)
   }
 
   claim succeeds and every shift: Shift {
-    if shift.is_open(current) and is_asked(db, user.id, shift) and current.has_four_weeks_left() {
+    if shift.is_open(current) and is_waiting(db, user.id, shift) and current.has_four_weeks_left() {
       result.waiting.any(request => request.shift == shift)
     }
   }
@@ -33,6 +38,12 @@ export query inbox(user: User, db: State, now: Now) -> Inbox {
   claim succeeds and every request in result.waiting {
     access.own_answer(db, user, request.shift)?.mark != :impossible
       and not access.has_crew(db, request.shift)
+  }
+
+  // Not even an appeal reaches someone who has declined, or who is already counted.
+  claim succeeds and every request in result.waiting {
+    db.answer_of(user.id, request.shift) is not some(:declined | :accepted | :free)
+      and not request.shift.is_over(current)
   }
 
   // A shift away isn't on the screen at all.
@@ -72,6 +83,17 @@ pub spec fn is_asked(db: State, member_id: Text, shift: Shift) -> Bool {
   db.answer_of(member_id, shift) == some(Answer.pinch) and access.would_help(db, shift, member_id)
 }
 
+// A captain has appealed, and the member has left the shift blank and would fill one more place.
+pub spec fn is_appealed_to(db: State, member_id: Text, shift: Shift) -> Bool {
+  db.has_appeal(shift)
+    and db.answer_of(member_id, shift) is none
+    and access.would_help(db, shift, member_id)
+}
+
+pub spec fn is_waiting(db: State, member_id: Text, shift: Shift) -> Bool {
+  is_asked(db, member_id, shift) or is_appealed_to(db, member_id, shift)
+}
+
 spec fn names_the_seats(db: State, member_id: Text, request: Request) -> Bool {
   every name: Text {
     request.seats.has(name) == access.is_wanted_as(db, request.shift, member_id, name)
@@ -80,16 +102,29 @@ spec fn names_the_seats(db: State, member_id: Text, request: Request) -> Bool {
 
 // What a member is asked about a shift, given what they've said of it.
 pub fn request_for(db: State, member_id: Text, shift: Shift, answer: Answer?) -> Request? {
-  claim if result is some(request) { request.shift == shift and answer == some(Answer.pinch) }
+  claim if result is some(request) {
+    request.shift == shift
+      and (request.reason is :pinch | :both) == (answer == some(Answer.pinch))
+      and (request.reason is :appeal | :both) == db.has_appeal(shift)
+  }
+
   claim (result is not none)
-    == (answer == some(Answer.pinch) and access.would_help(db, shift, member_id))
+    == ((answer == some(Answer.pinch) or (answer is none and db.has_appeal(shift)))
+      and access.would_help(db, shift, member_id))
   claim if result is some(request) {
     names_the_seats(db, member_id, request) and not access.has_crew(db, shift)
   }
 
-  if answer != :pinch { return none }
+  // An appeal doesn't override "impossible", dates away or a refusal.
+  reason: Reason = match (answer, db.has_appeal(shift)) {
+    (some(:pinch), false) => :pinch
+    (some(:pinch), true) => :both
+    (none, true) => :appeal
+    else => return none
+  }
+
   seats = access.wanted_from(db, shift, member_id)
-  if seats.is_empty() { none } else { Request { shift, seats } }
+  if seats.is_empty() { none } else { Request { shift, seats, reason } }
 }
 
 // All three replies share a route, so that a proxy's log of requests can't tell them apart.
