@@ -9,6 +9,7 @@ import ./main { play }
 import ./people { invited }
 import ./seats { max_seats }
 import ./truck { Qualification, SeatDetails, qualify, seat_named, with_usual_truck }
+import ./appeals
 import ./away
 import ./marks
 import ./notices
@@ -51,9 +52,11 @@ test "only a captain can tell what a member's email address is" with scenarios {
     renaming = Edit.of(driver.details, SeatDetails { name: "Engineer" })
     bo.send(Server.marks.set(night_of(2), :pinch))
     make_plans(bo)
+    captain.send(Server.appeals.make(night_of(3)))
     for (outsider, can_reply) in [(copy bo, true), (anonymous(), false)] {
       reply = outsider.post_call(Server.requests.reply(night_of(2), :accept))
       expect (reply.status() == 200) == can_reply
+      expect (outsider.post_call(Server.requests.come(night_of(3))).status() == 200) == can_reply
       expect outsider.send(Server.truck.change_seat(driver.id, renaming)) fails _
     }
   })
@@ -64,6 +67,7 @@ test "only a captain can tell what a member's email address is" with scenarios {
 fn set_up_users(name: Str) -> Customer {
   ((user, user_id), signed_out, captain) = (invited(name), joined("old-{name}"), as_captain())
   give_a_request(captain, user, user_id, name)
+  leave_an_appeal(captain, user)
   leave_one_notice(captain, user, user_id, name)
   make_plans(user)
   expect signed_out.post("/_calls/sign_out", "").status() == 204
@@ -96,6 +100,13 @@ fn give_a_request(captain: TestClient, member: TestClient, member_id: Str, name:
   for choice in [requests.Reply.decline, :reconsider, :decline] {
     member.send(Server.requests.reply(night_of(2), choice))
   }
+}
+
+// The member has come for one appeal, and is shown another.
+fn leave_an_appeal(captain: TestClient, member: TestClient) {
+  for day in [5, 6, 7] { captain.send(Server.appeals.make(night_of(day))) }
+  captain.send(Server.appeals.end(night_of(7)))
+  member.send(Server.requests.come(night_of(5)))
 }
 
 // Being given their seat again gives a member a second notice, and they dismiss that.

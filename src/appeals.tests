@@ -1,10 +1,12 @@
 import calls { Seen }
+import tasks
 import server/scenarios { TestClient, anonymous, kill, start, stored_rows, wait }
 import ../share/shifts { day_of, march, night_of, open_weeks }
 import ./account { as_captain, joined }
 import ./away { go_away }
 import ./board { all_mark }
 import ./main { play }
+import ./marks { MyShift, mark_of }
 import ./people { id_of, invited }
 import ./requests { Request, asked_of }
 import ./truck { Qualification, SeatDetails, qualify, seat_named }
@@ -277,5 +279,120 @@ test "an appeal that nobody ends is shown until its shift is over" {
     expect crew.cards().size == 3
     wait(1m)
     expect crew.cards().is_empty()
+  })
+}
+
+// ## "I can come"
+
+fn come(member: TestClient) { member.send(Server.requests.come(night_of(2))) }
+
+const not_needed = "Thank you, but the appeal has ended or you're no longer needed for that shift."
+
+test "coming covers the shift and hides the appeal, until the gap opens again" {
+  play(() => {
+    crew = small_crew()
+    all_mark([crew.bo], night_of(2), :free)
+    crew.appeal()
+    come(crew.cy)
+    marked = crew.cy.send(Server.marks.week(none)).shifts.filter(it => it.mark is not none)
+    expect marked
+      == [MyShift { shift: night_of(2), mark: :free, source: :hand, is_accepted: false }]
+    expect crew.lacking().is_empty() and crew.cards().is_empty()
+    expect come(crew.ann) fails e and e.message == not_needed
+    expect mark_of(crew.ann, night_of(2)) is none
+
+    all_mark([crew.cy], night_of(2), :pinch)
+    expect crew.cards() == ["Ann, appeal: Firefighter", "Cy, both: Firefighter"]
+  })
+}
+
+test "a driver who comes lets the other change seats" {
+  play(() => {
+    crew = small_crew()
+    all_mark([crew.ann], night_of(2), :free)
+    crew.appeal()
+    come(crew.bo)
+    expect crew.lacking().is_empty()
+  })
+}
+
+test "nobody can come who isn't shown an appeal, or tell from that whether there is one" {
+  play(() => {
+    crew = small_crew()
+    for member in [copy crew.ann, copy crew.di] {
+      expect come(member) fails e and e.message == not_needed
+    }
+
+    crew.appeal()
+    expect come(crew.di) fails e and e.message == not_needed
+    crew.captain.send(Server.appeals.end(night_of(2)))
+    expect come(crew.ann) fails e and e.message == not_needed
+    crew.appeal()
+    wait(45h)
+    expect come(crew.ann) fails e and e.message == "That shift is already over."
+    expect stored_rows("answers").is_empty()
+  })
+}
+
+test "a press from a screen that's behind doesn't undo a no" {
+  play(() => {
+    (crew, how) = (small_crew(), each(No.all))
+    crew.appeal()
+    say_no(crew.ann, how)
+    before = crew.ann.send(Server.marks.week(none))
+    expect come(crew.ann) fails e
+      and e.message == match how {
+        :by_hand | :usually => "You've marked that shift impossible."
+        :away => "You're away then. Cancel those dates first."
+        :declined | :backed_out => "You've declined the request for that shift."
+      }
+
+    expect crew.ann.send(Server.marks.week(none)) == before
+    expect crew.lacking() == ["Driver", "Firefighter"]
+  })
+}
+
+test "nor can someone come who has a request instead, or who is already counted" {
+  play(() => {
+    crew = small_crew()
+    crew.appeal()
+    all_mark([crew.ann], night_of(2), :pinch)
+    expect come(crew.ann) fails e and e.message.contains("you'll have a request")
+    crew.ann.send(Server.requests.reply(night_of(2), :accept))
+    expect come(crew.ann) fails e and e.message == "You're already counted for that shift."
+    expect mark_of(crew.ann, night_of(2)) == :pinch
+  })
+}
+
+test "of two people who come for the last place at once, just one is marked free" {
+  play(() => {
+    crew = small_crew()
+    all_mark([crew.bo], night_of(2), :free)
+    crew.appeal()
+    both = [copy crew.ann, copy crew.cy]
+    simulate(only: [], () => {
+      replies = tasks.map_index(2, i => both[i].post_call(Server.requests.come(night_of(2))))
+      expect replies.count(it => it.status() == 200) == 1
+      for i in 0..2 {
+        expect (mark_of(both[i], night_of(2)) == :free) == (replies[i].status() == 200)
+      }
+    })
+  })
+}
+
+test "a press that races the appeal's end is saved just when it's confirmed" {
+  play(() => {
+    crew = small_crew()
+    crew.appeal()
+    racing = [
+      (copy crew.cy, Server.requests.come(night_of(2))),
+      (copy crew.captain, Server.appeals.end(night_of(2))),
+    ]
+
+    simulate(only: [], () => {
+      replies = tasks.map_index(2, i => racing[i].0.post_call(racing[i].1))
+      expect replies[1].status() == 200 and crew.cards().is_empty()
+      expect replies[0].status() == if mark_of(crew.cy, night_of(2)) == :free { 200 } else { 400 }
+    })
   })
 }

@@ -44,6 +44,7 @@ claim never uses private_rows.read_as except [
 claim never uses access.cover except [
   appeals.make,
   board.week,
+  requests.come,
   requests.inbox,
   requests.reply,
   reminders.add_jobs,

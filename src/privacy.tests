@@ -14,6 +14,7 @@ import ./requests { asked_of, one_short }
 import ./roles { Role }
 import ./truck { Qualification, SeatDetails, qualify, seat_named, with_usual_truck }
 import ./usual { usually, with_usual_week }
+import ./appeals
 import ./marks
 import ./notices
 import ./reminders
@@ -44,6 +45,12 @@ fn probe(crew: Station, outsider: TestClient) {
 
   usually(outsider, night_of(4), :pinch)
   outsider.send(Server.usual.renew())
+  for day in [2, 5] {
+    _ = crew.captain.post_call(Server.appeals.make(night_of(day)))
+    _ = outsider.post_call(Server.requests.come(night_of(day)))
+  }
+
+  crew.captain.send(Server.appeals.end(night_of(2)))
   _ = mark_tuesday(outsider, :pinch)
   for choice in [requests.Reply.accept, :decline, :reconsider] {
     _ = outsider.post_call(Server.requests.reply(night_of(2), choice))
@@ -52,6 +59,14 @@ fn probe(crew: Station, outsider: TestClient) {
 
 type Unavailable = in_a_pinch | impossible | declined
 
+fn hold_back(member: TestClient, how: Unavailable) -> Reply {
+  match how {
+    :in_a_pinch => mark_tuesday(member, :pinch)
+    :impossible => mark_tuesday(member, :impossible)
+    :declined => reply_in_a_pinch(member, :decline)
+  }
+}
+
 test "nobody can tell a refusal, 'impossible' or 'in a pinch' from a blank" {
   set_time_limit(5m)
   secret = each(Unavailable.all)
@@ -59,13 +74,35 @@ test "nobody can tell a refusal, 'impossible' or 'in a pinch' from a blank" {
     crew = station()
     all_mark([crew.ann, crew.bo, crew.cy], night_of(2), :free)
     all_mark([crew.ed], night_of(2), :pinch)
-    _ = worlds.secretly(owner: crew.di, outsiders: [crew.captain, crew.ed], () => match secret {
-      :in_a_pinch => mark_tuesday(crew.di, :pinch)
-      :impossible => mark_tuesday(crew.di, :impossible)
-      :declined => reply_in_a_pinch(crew.di, :decline)
-    })
+    _ = worlds.secretly(
+      owner: crew.di,
+      outsiders: [crew.captain, crew.ed],
+      () => hold_back(crew.di, secret),
+    )
 
     _ = reply_in_a_pinch(crew.ed, :accept)
+    for outsider in [copy crew.ed, copy crew.captain] { probe(crew, outsider) }
+  })
+}
+
+test "nobody can tell whether an appeal reaches a member, or whether they've said no" {
+  set_time_limit(5m)
+  secret = each(Unavailable.all)
+  two_worlds.run(play, worlds => {
+    crew = station()
+    all_mark([crew.ann, crew.bo, crew.cy], night_of(2), :free)
+    crew.captain.send(Server.appeals.make(night_of(2)))
+    _ = worlds.secretly(
+      owner: crew.di,
+      outsiders: [crew.captain, crew.ed],
+      () => hold_back(crew.di, secret),
+    )
+    for call in [Server.appeals.end(night_of(2)), Server.appeals.make(night_of(2))] {
+      crew.captain.send(call)
+    }
+
+    _ = crew.captain.send(Server.board.week(none))
+    crew.ed.send(Server.requests.come(night_of(2)))
     for outsider in [copy crew.ed, copy crew.captain] { probe(crew, outsider) }
   })
 }
@@ -81,6 +118,7 @@ test "the captain can't tell someone who accepted from someone who was free" {
       () => mark_tuesday(crew.di, :free),
     )
 
+    qualify(crew.captain, id_of(crew.captain, "captain"), "Driver")  // to be shown an appeal
     probe(crew, crew.captain)
   })
 }
@@ -230,6 +268,7 @@ type PrivateStep =
   | mark_the_rest(Mark)
   | copy_week
   | reply(requests.Reply)
+  | come
   | want_mail(Bool)
   | want_friday_mail(Bool)
   | usual_mark(Mark?)
@@ -245,6 +284,7 @@ fn take_step(member: TestClient, step: PrivateStep) -> Reply {
     :mark_the_rest(mark) => member.post_call(Server.marks.set_the_rest(march(1), mark))
     :copy_week => member.post_call(Server.marks.copy_last_week(march(8)))
     :reply(choice) => member.post_call(Server.requests.reply(night_of(2), choice))
+    :come => member.post_call(Server.requests.come(night_of(3)))
     :want_mail(is_wanted) => member.post_call(Server.reminders.set(is_wanted))
     :want_friday_mail(is_wanted) => member.post_call(Server.reminders.set_friday(is_wanted))
     :usual_mark(mark) => member.post_call(Server.usual.set(night_of(2).slot(), mark))
@@ -262,6 +302,7 @@ test "nothing that a member does about their shifts adds to the server's log" (
   set_time_limit(5m)
   play(() => {
     crew = one_short()
+    crew.captain.send(Server.appeals.make(night_of(3)))
     wait(2m)
     since = checkpoint()
     for step in steps { _ = take_step(crew.di, step) }

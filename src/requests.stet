@@ -174,3 +174,36 @@ export mutation reply(user: User, edit db: State, edit tx: Tx, shift: Shift, cho
 
   db.save_answer(tx, shift, after)
 }
+
+// Answers an appeal with "I can come".
+export mutation come(user: User, edit db: State, edit tx: Tx, shift: Shift) {
+  claim succeeds == ((old db).can_answer(old tx, shift) and is_appealed_to(old db, user.id, shift))
+  claim if succeeds {
+    db.hand_answer_of(tx.user_id, shift) == some(Answer.free)
+      and db.answer_of(tx.user_id, shift) == some(Answer.free)
+      and db.changed_only(old db, tx.user_id, shift)
+  }
+
+  // A press from a screen that's behind undoes nothing that the member has said since, and doesn't
+  // commit them to a shift that has a crew.
+  claim if succeeds {
+    (old db).answer_of(user.id, shift) is none and not access.has_crew(old db, shift)
+  }
+
+  db.check_can_answer(tx, shift)
+  if access.own_answer(db, user, shift) is some(answer) { fail calls.invalid(already_said(answer)) }
+
+  // One refusal serves for both causes, so that nobody learns of a gap that they aren't shown.
+  if request_for(db, user.id, shift, none) is none {
+    fail calls.invalid("Thank you, but the appeal has ended or you're no longer needed for that shift.")
+  }
+
+  db.save_answer(tx, shift, :free)
+}
+
+table already_said(answer: Answer) -> Str {
+  :free or :accepted => "You're already counted for that shift."
+  :pinch => "You've marked that shift “in a pinch”, so you'll have a request if you're needed."
+  :declined => "You've declined the request for that shift."
+  :impossible => "You've marked that shift impossible."
+}

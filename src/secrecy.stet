@@ -152,6 +152,24 @@ pub fn reply_hides_answers(
   proof_only(identical(first, second) and are_alike_to(user, one, other))
 }
 
+// The same goes for "I can come".
+pub fn coming_hides_answers(
+  user: User,
+  edit one: State,
+  edit other: State,
+  edit tx: Tx,
+  shift: Shift,
+) -> ProofOnly<Bool> fails nothing {
+  proved require are_alike_to(user, one, other) and user.id == tx.user_id
+  claim result
+
+  proof same_request(user, one, other, shift)
+  first = outcome_of_change(edit one, edit tx, (edit db, edit t) => requests.come(user, edit db, edit t, shift))
+  second = outcome_of_change(edit other, edit tx, (edit db, edit t) => requests.come(user, edit db, edit t, shift))
+  prove identical(first, second)
+  proof_only(identical(first, second) and are_alike_to(user, one, other))
+}
+
 // So a captain can't tell from an appeal whether anyone could come.
 pub fn appeal_hides_answers(
   captain: Staff,
