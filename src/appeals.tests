@@ -1,6 +1,7 @@
 import calls { Seen }
 import tasks
-import server/scenarios { TestClient, anonymous, kill, start, stored_rows, wait }
+import test_tabs { css }
+import server/scenarios { TestClient, anonymous, becomes_true, kill, start, stored_rows, wait }
 import ../share/shifts { day_of, march, night_of, open_weeks }
 import ./account { as_captain, joined }
 import ./away { go_away }
@@ -394,5 +395,83 @@ test "a press that races the appeal's end is saved just when it's confirmed" {
       expect replies[1].status() == 200 and crew.cards().is_empty()
       expect replies[0].status() == if mark_of(crew.cy, night_of(2)) == :free { 200 } else { 400 }
     })
+  })
+}
+
+// ## Through the page
+
+const request_count = "a[href='/requests'] .count"
+
+test "an appeal gives a number and a banner to just those who are shown it" with test_tabs {
+  play(() => {
+    crew = small_crew()
+    crew.appeal()
+    (member, seats) = each(
+      (copy crew.ann, "Driver or Firefighter"),
+      (copy crew.bo, "Driver"),
+      (copy crew.cy, "Firefighter"),
+      (copy crew.di, ""),
+      (copy crew.captain, ""),
+    )
+    tab = member.open_tab("/")
+    expect tab.is_visible("14 shifts left to mark")
+    if seats.is_empty() {
+      expect tab.count(css(request_count)) == 0 and tab.count(css(".asked")) == 0
+      return
+    }
+
+    expect tab.texts(css(request_count)) == ["1"]
+    expect tab.has_text(css(".asked"), "You could fill a gap on Tuesday night, 2 Mar.")
+    tab.click(css(".asked"))
+    expect tab.texts(css(".requests p")) == [
+      "The crew is short, and the captain has appealed for help. Could you turn out as {seats}?",
+    ]
+    expect tab.texts(css(".requests button")) == ["I can come"]
+  })
+}
+
+test "a member comes, whatever the network does" with test_tabs {
+  play(() => {
+    crew = small_crew()
+    crew.appeal()
+    tab = crew.cy.open_tab("/requests")
+    tab.set_network(each(:ok, :lost_request(1), :lost_reply(1), :repeat(5s)))
+    tab.click("I can come: Tuesday night, 2 Mar")
+    wait(45s)
+    expect tab.is_visible("Nothing is waiting for you") and tab.count(css(request_count)) == 0
+    expect mark_of(crew.cy, night_of(2)) == :free and crew.lacking() == ["Driver"]
+    expect not tab.has_text(css("body"), "already counted")
+  })
+}
+
+test "a member whose press is overtaken is told why" with test_tabs {
+  play(() => {
+    crew = small_crew()
+    all_mark([crew.bo], night_of(2), :free)
+    crew.appeal()
+    tab = crew.ann.open_tab("/requests")
+    tab.set_network(:late_request(2s))
+    tab.click("I can come: Tuesday night, 2 Mar")
+    come(crew.cy)
+    expect becomes_true(10s, () => tab.has_text(css("body"), not_needed))
+    expect mark_of(crew.ann, night_of(2)) is none
+  })
+}
+
+test "someone with a request has one card, which tells of the appeal" with test_tabs {
+  play(() => {
+    crew = small_crew()
+    all_mark([crew.bo], night_of(2), :pinch)
+    tab = crew.bo.open_tab("/requests")
+    expect tab.texts(css(".requests p")) == ["The crew is short. Could you turn out as Driver?"]
+    crew.appeal()
+    expect becomes_true(10s, () => tab.has_text(css(".requests"), "the captain has appealed"))
+    expect tab.texts(css(".requests button")) == ["Decline", "Accept"]
+    expect tab.texts(css(request_count)) == ["1"]
+
+    (verb, list) = each(("Accept", "You've accepted"), ("Decline", "You've declined"))
+    tab.click("{verb} Tuesday night, 2 Mar")
+    expect tab.texts(css("section[aria-label=\"{list}\"] li small")) == ["2 Mar, 18:00–06:00"]
+    expect tab.is_visible("Nothing is waiting for you") and tab.count(css(request_count)) == 0
   })
 }

@@ -195,7 +195,9 @@ export mutation come(user: User, edit db: State, edit tx: Tx, shift: Shift) {
 
   // One refusal serves for both causes, so that nobody learns of a gap that they aren't shown.
   if request_for(db, user.id, shift, none) is none {
-    fail calls.invalid("Thank you, but the appeal has ended or you're no longer needed for that shift.")
+    fail calls.invalid(
+      "Thank you, but the appeal has ended or you're no longer needed for that shift."
+    )
   }
 
   db.save_answer(tx, shift, :free)
@@ -203,7 +205,7 @@ export mutation come(user: User, edit db: State, edit tx: Tx, shift: Shift) {
 
 table already_said(answer: Answer) -> Str {
   :free or :accepted => "You're already counted for that shift."
-  :pinch => "You've marked that shift “in a pinch”, so you'll have a request if you're needed."
-  :declined => "You've declined the request for that shift."
-  :impossible => "You've marked that shift impossible."
+  :pinch             => "You've marked that shift “in a pinch”, so you'll have a request if you're needed."
+  :declined          => "You've declined the request for that shift."
+  :impossible        => "You've marked that shift impossible."
 }

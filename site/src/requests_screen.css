@@ -4,6 +4,6 @@
 .shift { display: flex; flex-direction: row; align-items: center; gap: 0.5rem }
 .shift small { display: block }
 .card .shift b { font-size: 1.1rem }
-.choices { display: grid; grid-template-columns: 1fr 1fr; gap: 0.5rem }
+.choices { display: grid; grid-template-columns: 1fr 1fr; align-items: center; gap: 0.5rem }
 .choices button { min-height: 2.6rem }
 .mail p { margin: 0.4rem 0 0.75rem }

@@ -1,4 +1,4 @@
-// Where a member accepts or declines the requests that only they can see.
+// Where a member answers the requests and appeals that only they can see.
 import icons { Icon }
 import locale
 import widgets/toasts
@@ -26,7 +26,7 @@ view RequestsScreen() at "/requests" in Shell {
       <Icon name={icons.coffee}/>
       <h2>"Nothing is waiting for you"</h2>
       <p>
-        "You're only asked about shifts that you marked “in a pinch”, and only if you'd fill a seat."
+        "You're only asked about shifts that you marked “in a pinch”, and only if you'd fill a seat. A captain can also appeal for one that you've left blank."
       </p>
     </div>
   } else {
@@ -74,21 +74,31 @@ view RequestCard(request: Request) {
   <li class="card">
     <ShiftHeading shift={request.shift}/>
     <p>
-      "The crew is short. Could you turn out as "
+      if request.reason is :pinch { "The crew is short. " } else { "The crew is short, and the captain has appealed for help. " }
+      "Could you turn out as "
       <b>{locale.list(request.seats, list_type: :disjunction)}</b> "?"
     </p>
-    <div class="choices">
-      <button aria-label="Decline {@name}" on.click={await send(request.shift, :decline)}>
-        "Decline"
-      </button>
-      <button
-        class="primary"
-        aria-label="Accept {@name}"
-        on.click={await send(request.shift, :accept)}
-      >
-        "Accept"
-      </button>
-    </div>
+    if request.reason is :appeal {
+      <div class="choices">
+        <small class="muted">"If you can't, you needn't do anything."</small>
+        <button class="primary" aria-label="I can come: {@name}" on.click={await come(request.shift)}>
+          "I can come"
+        </button>
+      </div>
+    } else {
+      <div class="choices">
+        <button aria-label="Decline {@name}" on.click={await send(request.shift, :decline)}>
+          "Decline"
+        </button>
+        <button
+          class="primary"
+          aria-label="Accept {@name}"
+          on.click={await send(request.shift, :accept)}
+        >
+          "Accept"
+        </button>
+      </div>
+    }
   </li>
 }
 
@@ -128,6 +138,11 @@ view ShiftHeading(shift: Shift) {
 fn send(shift: Shift, choice: Reply) {
   await Server.requests.reply(shift, choice)
   toasts.show(confirmation(choice))
+}
+
+fn come(shift: Shift) {
+  await Server.requests.come(shift)
+  toasts.show("Thank you. That shift is now marked free.")
 }
 
 table confirmation(choice: Reply) -> Str {
