@@ -475,3 +475,43 @@ test "someone with a request has one card, which tells of the appeal" with test_
     expect tab.is_visible("Nothing is waiting for you") and tab.count(css(request_count)) == 0
   })
 }
+
+test "a captain appeals from a shift's details, and ends it there" with test_tabs {
+  play(() => {
+    crew = small_crew()
+    (tab, tuesday) = (crew.captain.open_tab("/cover"), "Tuesday night: needs Driver, Firefighter")
+    expect tab.count(css(".tile .appeal")) == 0
+    tab.click(tuesday)
+    expect tab.is_focused("Close")
+    if each(true, false) {
+      tab.click("Appeal for help")
+    } else {
+      tab.double_click("Appeal for help")
+    }
+
+    expect tab.is_focused("End the appeal")
+    expect tab.has_text(css("dialog"), "An appeal is out for this shift.")
+    expect tab.texts(css("dialog .row button")) == ["End the appeal", "Close"]
+    tab.click("Close")
+    expect tab.count(css(".tile .appeal")) == 1 and tab.has_text(tuesday, "Appeal")
+    expect crew.cards().size == 3
+
+    tab.click(tuesday)
+    tab.click("End the appeal")
+    expect tab.texts(css("dialog .row button")) == ["Appeal for help", "Close"]
+    expect tab.count(css(".tile .appeal")) == 0 and crew.cards().is_empty()
+  })
+}
+
+test "a covered shift shows no appeal, and offers none" with test_tabs {
+  play(() => {
+    crew = small_crew()
+    crew.appeal()
+    all_mark([crew.bo, crew.cy], night_of(2), :free)
+    tab = crew.captain.open_tab("/cover")
+    tab.click("Tuesday night: covered")
+    expect tab.count(css(".appeal")) == 0 and tab.texts(css("dialog .row button")) == ["Close"]
+    all_mark([crew.cy], night_of(2), :pinch)
+    expect becomes_true(10s, () => tab.is_visible("End the appeal"))
+  })
+}

@@ -2,6 +2,8 @@
 import icons { Icon }
 import locale
 import widgets/dialog
+import ../../share/shifts { Shift }
+import ../../src/appeals
 import ../../src/board { BoardShift, SeatCover }
 import ./dates
 import ./gaps
@@ -29,10 +31,27 @@ pub view ShiftDialog(listed: BoardShift, on.close) {
         <p class="muted">
           "Anyone who could fill a seat in a pinch is asked privately. You won't see whether there is anyone, or whether they decline."
         </p>
+        <p class="appeal" class.muted={not listed.has_appeal}>
+          if listed.has_appeal { <b>"An appeal is out for this shift. "</b> }
+          "An appeal also asks anyone who could fill a seat and has left the shift blank."
+        </p>
       }
-      <div class="row"><button class="end" on.click={on.close()}>"Close"</button></div>
+      <div class="row">
+        if listed.standing is :short { <AppealButton shift={@shift} has_appeal={listed.has_appeal}/> }
+        <button class="end" autofocus on.click={on.close()}>"Close"</button>
+      </div>
     </div>
   </dialog.Dialog>
+}
+
+// One button does both, so that it keeps the focus.
+view AppealButton(shift: Shift, has_appeal: Bool) {
+  <button
+    class.primary={not has_appeal}
+    on.click={if has_appeal { await Server.appeals.end(shift) } else { await Server.appeals.make(shift) }}
+  >
+    if has_appeal { "End the appeal" } else { <Icon name={icons.megaphone}/>"Appeal for help" }
+  </button>
 }
 
 view Truck(seats: List<SeatCover>) {

@@ -8,6 +8,7 @@
 .verdict { display: flex; align-items: center; gap: 0.3rem; color: var(--tone); line-height: 1.3; overflow-wrap: anywhere }
 .needs { flex-direction: column; align-items: start; gap: 0.15rem }
 .needs small { color: inherit }
+.appeal { align-self: start }
 .places { display: flex; flex-wrap: wrap; gap: 3px; margin-top: auto; padding-top: 0.2rem }
 i { width: 0.7rem; height: 0.7rem; border: 2px solid transparent; border-radius: 3px; background: var(--muted-foreground) }
 .covered i { background: var(--tone) }

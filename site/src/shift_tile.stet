@@ -16,6 +16,7 @@ pub view ShiftTile(listed: BoardShift, is_now: Bool, on.open) {
   <button
     class="plain tile {listed.standing.name}"
     aria-label="{dates.shift_name(listed.shift)}: {@verdict}"
+    aria-description={if listed.has_appeal { "An appeal is out" }}
     disabled={listed.standing is :over}
     on.click={on.open()}
   >
@@ -30,6 +31,9 @@ pub view ShiftTile(listed: BoardShift, is_now: Bool, on.open) {
       :short => <span class="verdict needs">
         <small>"Needs"</small> for need in @missing { <b>{need}</b> }
       </span>
+    }
+    if listed.has_appeal {
+      <span class="badge warning appeal"><Icon name={icons.megaphone}/>"Appeal"</span>
     }
     <span class="places">
       for seat in listed.seats {
