@@ -1,5 +1,6 @@
-// Compares the server with a slow model of one member's hand marks, usual week and dates away. Ann
-// is the only driver who marks, so the board and her requests follow from her answers alone.
+// Compares the server with a slow model of one member's hand marks, usual week and dates away, and
+// of the appeals. Ann is the only driver who marks, so the board and her requests follow from her
+// answers alone.
 import time
 import server/scenarios { kill, start, wait }
 import ../share/shifts { Shift, march }
@@ -7,9 +8,11 @@ import ./answers { Answer, Mark }
 import ./main { play }
 import ./marks { MyShift, Source }
 import ./people { Drivers, three_drivers }
-import ./requests { Reply }
-import ./usual { covered }
+import ./requests { Reason, Reply }
+import ./appeals
 import ./away
+import ./board
+import ./usual
 
 with scenarios
 
@@ -20,6 +23,7 @@ data Model {
   usual: Map<Int, Mark> = Map(),
   saved_in_week: Int = 0,
   spells: List<(Int, Int)> = [],
+  appeals: Set<Int> = Set(),
 }
 
 fn Model.is_away(self, at: Int) -> Bool { @spells.any(it => it.0 <= at / 2 <= it.1) }
@@ -31,6 +35,21 @@ fn Model.answer(self, at: Int) -> (Answer, Source)? {
   if @hand.get(at) is some(answer) { return (answer, :hand) }
   if at < @now or at / 14 > @saved_in_week + 7 { return none }
   (plain(try @usual.get(at % 14)), :usual)
+}
+
+fn Model.is_short(self, at: Int) -> Bool {
+  @is_open(at) and @answer(at)?.0 is not some(:free | :accepted)
+}
+
+// The card that Ann has under Requests. She would help with any short shift.
+fn Model.card(self, at: Int) -> Reason? {
+  answer = @answer(at)?.0
+  if not @is_short(at) or answer is some(:impossible | :declined) { return none }
+  if answer == :pinch {
+    return if @appeals.has(at) { :both } else { :pinch }
+  }
+
+  if @appeals.has(at) { :appeal } else { none }
 }
 
 fn plain(mark: Mark) -> Answer { Answer.from_name(mark.name) else never }
@@ -57,6 +76,9 @@ type Step =
   | usually(Spot, Mark?)
   | reply(Spot, Reply)
   | accept_all
+  | appeal(Spot)
+  | end_appeal(Spot)
+  | come(Spot)
   | still_right
   | leave(Spot, Few)
   | cancel(Few)
@@ -82,6 +104,23 @@ fn take_step(edit crew: Drivers, edit model: Model, step: Step) {
     }
     :reply(spot, choice) => reply(crew, edit model, week_start + spot.at, choice)
     :accept_all => for spot in Spot.all { reply(crew, edit model, week_start + spot.at, :accept) }
+    :appeal(spot) => {
+      at = week_start + spot.at
+      sent = crew.captain.post_call(Server.appeals.make(shift_at(at)))
+      expect sent.status() == if model.is_short(at) { 200 } else { 400 }
+      if model.is_short(at) { model.appeals.add(at) }
+    }
+    :end_appeal(spot) => {
+      crew.captain.send(Server.appeals.end(shift_at(week_start + spot.at)))
+      _ = model.appeals.swap_remove(week_start + spot.at)
+    }
+    :come(spot) => {
+      at = week_start + spot.at
+      is_shown = model.card(at) == :appeal
+      expect ann.post_call(Server.requests.come(shift_at(at))).status()
+        == if is_shown { 200 } else { 400 }
+      if is_shown { model.hand[at] = :free }
+    }
     :still_right => {
       expect (ann.post_call(Server.usual.renew()).status() == 200) != model.usual.is_empty()
       model.saved_in_week = model.now / 14
@@ -165,10 +204,17 @@ fn compare(crew: Drivers, model: Model) {
   })
 
   inbox = crew.ann.send(Server.requests.inbox())
-  expect inbox.waiting.map(it => it.shift) == open_with(model, [:pinch])
+  expect inbox.waiting.map(it => (it.shift, it.reason))
+    == four_weeks(model).filter_map(at => model.card(at).map(reason => (shift_at(at), reason)))
   expect inbox.accepted == open_with(model, [:accepted])
   expect inbox.declined == open_with(model, [:declined])
-  expect covered(crew) == open_with(model, [:free, :accepted])
+  listed = four_weeks(model)
+    .filter(at => at % 14 == 0)
+    .flat_map(at => crew.captain.send(Server.board.week(shift_at(at).date)).shifts)
+  expect listed.filter(it => it.standing is :covered).map(it => it.shift)
+    == open_with(model, [:free, :accepted])
+  expect listed.map(it => it.has_appeal)
+    == four_weeks(model).map(at => model.is_short(at) and model.appeals.has(at))
   expect crew.ann.send(Server.away.mine()).map(it => (it.first, it.last))
     == model.spells
       .filter(it => it.1 >= model.now / 2)
@@ -176,14 +222,23 @@ fn compare(crew: Drivers, model: Model) {
       .map(it => (date_at(it.0), date_at(it.1)))
 }
 
-test "the week, the requests and the board agree with a slow model" (steps: [Step; 16]) {
-  set_time_limit(5m)
+fn follow(opening: [Step], steps: [Step]) {
   play(() => {
     var crew = three_drivers(), model = Model {}
-    for spot in Spot.all { take_step(edit crew, edit model, :usually(spot, :pinch)) }
+    for step in opening { take_step(edit crew, edit model, step) }
     for step in steps {
       take_step(edit crew, edit model, step)
       compare(crew, model)
     }
   })
+}
+
+test "the week, the requests and the board agree with a slow model" (steps: [Step; 16]) {
+  set_time_limit(5m)
+  follow(Spot.all.map(spot => Step.usually(spot, :pinch)), steps)
+}
+
+test "they also agree when it begins with appeals for blank shifts" (steps: [Step; 16]) {
+  set_time_limit(5m)
+  follow(Spot.all.map(spot => Step.appeal(spot)), steps)
 }
