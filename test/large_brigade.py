@@ -114,6 +114,25 @@ def check_plans(captain, members, marks, monday):
         member.call("usual/clear")
 
 
+def check_appeals(captain, members, shifts):
+    """Appeals for every short shift. The captain, who is qualified too, has left them all blank."""
+    for shift in shifts[:-1]:
+        captain.call("appeals/make", shift=shift)
+    captain.timed("appeals/make", shift=shifts[-1])
+
+    def cards(member):
+        return [(card["shift"], card["reason"]) for card in member.timed("requests/inbox")["waiting"]]
+
+    assert cards(captain) == [(shift, "appeal") for shift in shifts]
+    assert cards(members[-3]) == [(shift, "both") for shift in shifts]
+    assert cards(members[0]) == cards(members[-1]) == []
+    captain.timed("requests/come", shift=shifts[-1])
+    captain.timed("appeals/end", shift=shifts[-2])
+    week = captain.timed("board/week", wanted=shifts[-1]["date"])["shifts"]
+    assert [shift["standing"] for shift in week] == ["short"] * 13 + ["covered"]
+    assert [shift["has_appeal"] for shift in week] == [True] * 12 + [False] * 2
+
+
 def check(captain):
     members = [recruit(captain, number) for number in range(MEMBERS)]
     set_up_truck(captain)
@@ -137,6 +156,7 @@ def check(captain):
     members[-3].timed("requests/reply", shift=waiting[0]["shift"], choice="accept")
     shifts = captain.call("board/week", wanted=mondays[0])["shifts"]
     assert [shift["standing"] for shift in shifts] == ["covered"] + ["short"] * 13
+    check_appeals(captain, members, [request["shift"] for request in waiting[1:]])
 
     # Once the spare members are captains, the rest make up just one crew.
     spare = MEMBERS - SEATS * PLACES
