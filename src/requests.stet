@@ -43,7 +43,6 @@ export query inbox(user: User, db: State, now: Now) -> Inbox {
   // Not even an appeal reaches someone who has declined, or who is already counted.
   claim succeeds and every request in result.waiting {
     db.answer_of(user.id, request.shift) is not some(:declined | :accepted | :free)
-      and not request.shift.is_over(current)
   }
 
   // A shift away isn't on the screen at all.

@@ -164,8 +164,16 @@ pub fn coming_hides_answers(
   claim result
 
   proof same_request(user, one, other, shift)
-  first = outcome_of_change(edit one, edit tx, (edit db, edit t) => requests.come(user, edit db, edit t, shift))
-  second = outcome_of_change(edit other, edit tx, (edit db, edit t) => requests.come(user, edit db, edit t, shift))
+  first = outcome_of_change(
+    edit one,
+    edit tx,
+    (edit db, edit t) => requests.come(user, edit db, edit t, shift),
+  )
+  second = outcome_of_change(
+    edit other,
+    edit tx,
+    (edit db, edit t) => requests.come(user, edit db, edit t, shift),
+  )
   prove identical(first, second)
   proof_only(identical(first, second) and are_alike_to(user, one, other))
 }

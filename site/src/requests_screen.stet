@@ -74,14 +74,22 @@ view RequestCard(request: Request) {
   <li class="card">
     <ShiftHeading shift={request.shift}/>
     <p>
-      if request.reason is :pinch { "The crew is short. " } else { "The crew is short, and the captain has appealed for help. " }
+      if request.reason is :pinch {
+        "The crew is short. "
+      } else {
+        "The crew is short, and the captain has appealed for help. "
+      }
       "Could you turn out as "
       <b>{locale.list(request.seats, list_type: :disjunction)}</b> "?"
     </p>
     if request.reason is :appeal {
       <div class="choices">
         <small class="muted">"If you can't, you needn't do anything."</small>
-        <button class="primary" aria-label="I can come: {@name}" on.click={await come(request.shift)}>
+        <button
+          class="primary"
+          aria-label="I can come: {@name}"
+          on.click={await come(request.shift)}
+        >
           "I can come"
         </button>
       </div>

@@ -37,7 +37,9 @@ pub view ShiftDialog(listed: BoardShift, on.close) {
         </p>
       }
       <div class="row">
-        if listed.standing is :short { <AppealButton shift={@shift} has_appeal={listed.has_appeal}/> }
+        if listed.standing is :short {
+          <AppealButton shift={@shift} has_appeal={listed.has_appeal}/>
+        }
         <button class="end" autofocus on.click={on.close()}>"Close"</button>
       </div>
     </div>
@@ -48,7 +50,9 @@ pub view ShiftDialog(listed: BoardShift, on.close) {
 view AppealButton(shift: Shift, has_appeal: Bool) {
   <button
     class.primary={not has_appeal}
-    on.click={if has_appeal { await Server.appeals.end(shift) } else { await Server.appeals.make(shift) }}
+    on.click={
+      if has_appeal { await Server.appeals.end(shift) } else { await Server.appeals.make(shift) }
+    }
   >
     if has_appeal { "End the appeal" } else { <Icon name={icons.megaphone}/>"Appeal for help" }
   </button>
