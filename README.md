@@ -1,6 +1,6 @@
 # Honest Brigade
 
-A roster for a volunteer fire brigade, in which nobody has a reason to overstate. Members privately mark each day and night shift as free, possible in a pinch or impossible, by hand or with a usual week, and can say up to a year ahead when they're away. The captain lists the truck's seats and who is qualified for each, and sees the shifts that have no crew and which skills they lack, but no names. Members who could fill a gap get a private request, which they can decline unseen.
+A roster for a volunteer fire brigade, in which nobody has a reason to overstate. Members privately mark each day and night shift as free, possible in a pinch or impossible, by hand or with a usual week, and can say up to a year ahead when they're away. The captain lists the truck's seats and who is qualified for each, and sees the shifts that have no crew and which skills they lack, but no names. Members who could fill a gap get a private request, which they can decline unseen. A captain can also appeal for a short shift, which reaches those who could help and have left it blank.
 
 ## Starting it
 
@@ -19,10 +19,17 @@ A member's *mark* for a shift is "impossible" if they're away, or else their han
 - It says that a skill would help exactly when one more person with that skill would fill a place.
 
 **Marks and requests**
-- A member's inbox has a request exactly when the shift is open, their mark is "in a pinch", they haven't replied, and they would fill one more place. It names just those of their seats that would help. So it's never for a shift that they marked impossible, or for one that's covered.
-- Any mark for an open shift is saved as a hand mark, unless its member is away then, when it's refused. A member's week shows their marks, and only the hand mark of a shift that's over. Any request can be accepted or declined, and nobody can sign up without one. A refusal can be reconsidered.
+- A member's inbox has a request exactly when the shift is open, their mark is "in a pinch", they haven't replied, and they would fill one more place. It names just those of their seats that would help. Apart from the appeals below, nothing else is waiting there. So it's never for a shift that they marked impossible, or for one that's covered.
+- Any mark for an open shift is saved as a hand mark, unless its member is away then, when it's refused. A member's week shows their marks, and only the hand mark of a shift that's over. Any request can be accepted or declined, and nobody can accept without one. A refusal can be reconsidered.
 - A mark or a reply changes none of that member's other shifts. A reply never changes a mark, such as "impossible", and a mark never accepts or declines for them. "Copy last week" and "Mark the rest" never change a shift that has a mark of any kind.
-- A reminder is due for a member who opted in whenever a request is waiting in the next three days, and never if they didn't opt in or have no request. Friday's is due exactly when they opted in, it's Friday, and next week has a blank. Each is asked again before its mail is sent.
+- A reminder is due for a member who opted in whenever a request or an appeal is waiting in the next three days, and never if they didn't opt in or have neither. Friday's is due exactly when they opted in, it's Friday, and next week has a blank. Each is asked again before its mail is sent.
+
+**Appeals**
+- A captain's appeal is taken exactly when the shift is open and short, and the truck has seats. Ending one always works. Neither changes anything else that's saved, such as a mark, the log or another shift's appeal, and the shift is still short once it's made.
+- The board shows an appeal exactly when its shift has one and is short.
+- A member's inbox has an appeal exactly when the shift is open and has one, they've left it blank, and they would fill one more place. It names just those of their seats that would help. A request says that the captain has appealed exactly when its shift has an appeal.
+- Nobody is shown one for a shift that's covered or over, or that they marked impossible, are away for, have declined or are already counted for.
+- "I can come" is taken exactly when the member is shown that appeal. It marks the shift free by hand, and changes none of their other shifts.
 
 **Usual weeks and dates away**
 - Nobody is counted or asked on their dates away. A shift away is in none of their inbox's lists, and they can't reply about it.
@@ -32,7 +39,7 @@ A member's *mark* for a shift is "impossible" if they're away, or else their han
 - Cancelling a spell keeps the member's other spells, and their hand marks and refusals, and brings back no acceptance.
 
 **Privacy**
-- The board, a member's inbox, and whether their reply is refused and in what words, depend on other people's answers only through who is available. So they can't tell a refusal, "impossible" or "in a pinch" from a blank, or an acceptance from "free", or a usual week or dates away from hand marks. src/secrecy.stet has those proofs, which say nothing of timing.
+- The board, a member's inbox, and whether a reply, an appeal or "I can come" is refused and in what words, depend on other people's answers only through who is available. So they can't tell a refusal, "impossible" or "in a pinch" from a blank, or an acceptance from "free", or a usual week or dates away from hand marks. src/secrecy.stet has those proofs, which say nothing of timing.
 - The compiler checks that every other export can read only its caller's own answers, usual week and spells, and that the warnings read none. The tables are private, so an export can't count their rows or compare one with a guess. The jobs that mail reminders and delete old spells may read anyone's, and so may the rules that check each change.
 - If a full crew is possible, but not without a certain member, one of that member's seats has a warning on their Privacy screen, and one is marked on the Truck screen.
 - For any group of people, the matching says that a seat has nobody to spare exactly when someone is qualified for it, and fewer places could be filled without any one of those who are.
@@ -47,6 +54,7 @@ A member's *mark* for a shift is "impossible" if they're away, or else their han
 - None can write someone else's answer, or an answer for a shift that's over, or accept a shift that isn't marked "in a pinch". None can delete an answer, unless it's from before last week or its member has left. That they've left is checked on every call.
 - None can change someone else's usual week or spells, except to delete a leaver's, or a spell that ended before last week.
 - None can edit a notice, and only its member can remove it.
+- Only a captain can make an appeal, or remove one unless it's from before last week.
 - Only a captain can change the truck, the settings or someone else's name, and only a member decides whether they're mailed.
 - Every change to the truck adds a line to the log, with the name that its captain has then. Neither is ever edited or removed, and a line's time and text, as members read them, are made of those alone.
 - None gives a seat to someone who has left. Removing someone or withdrawing their invitation takes them off every seat, and the compiler checks that nothing else disables or removes an account. That nobody who has left is qualified follows from those, and is also checked on every change.
@@ -61,10 +69,11 @@ A member's *mark* for a shift is "impossible" if they're away, or else their han
 - That the answers of someone whom an earlier release removed are deleted as the server starts.
 - The Privacy screen's list of people, and that no member is sent anyone else's address.
 - That the log shows every line, what a line says of its change, that a repeated removal adds none, and the note that gives a captain's new name. Signing an earlier release's lines has a test, but that the server does so as it starts was only tried by hand.
-- Which shift it is now, which week is shown, that a member's week has all of its shifts, what "Copy last week" and "Mark the rest" put in the blanks, an inbox's order, and its lists of accepted and declined shifts.
-- Which marks "My week" calls usual or away, the list of spells, that cancelling one removes it, and the number of acceptances that the form gives. src/model.tests compares a member's weeks, inbox and spells, and the board, with a slow model after generated steps.
-- When and where mail goes: that it catches up until 22:00, that no kind goes twice in a day, and that none goes to a leaver. If the server dies just as the relay takes a mail, it's sent again with the same Message-ID, and most mailboxes hide the copy.
-- Who may see the board, deleting old answers and spells, accounts, and everything on the page.
+- Which shift it is now, which week is shown, that a member's week has all of its shifts, what "Copy last week" and "Mark the rest" put in the blanks, an inbox's order, that it has just one card for a shift, and its lists of accepted and declined shifts.
+- Which marks "My week" calls usual or away, the list of spells, that cancelling one removes it, and the number of acceptances that the form gives. src/model.tests compares a member's weeks, inbox and spells, and the board and its appeals, with a slow model after generated steps.
+- The reason that's given when an appeal or "I can come" is refused, and that the second doesn't tell a member of an appeal that they aren't shown.
+- When and where mail goes: that an appeal sends none of its own, that it catches up until 22:00, that no kind goes twice in a day, and that none goes to a leaver. If the server dies just as the relay takes a mail, it's sent again with the same Message-ID, and most mailboxes hide the copy.
+- Who may see the board, deleting old answers, spells and appeals, accounts, and everything on the page.
 - Two people acting at once, lost replies, crashes, and a brigade of 100 with the largest truck.
 - That no call gets a 500, by a search of generated calls. That search can't make people/withdraw, reset/set_password or truck/add_usual_seats succeed, so those have only scenes. So does a leaver's being shut out, since the access test finds no id to try for one.
 
@@ -73,16 +82,16 @@ A gap is made of marks, so it says something about them. "No driver" means that 
 
 A gap can still hint at someone who has no warning. If Driver is the first seat and has nobody in it, then no driver is available, however many there are.
 
-A request is a hint too, and any member can get those by marking shifts "in a pinch". With two drivers, each can tell just when the other is available. The Privacy screen says so, but "Easy to guess" is only about what a captain can tell.
+A request or an appeal is a hint too, and any member can get requests by marking shifts "in a pinch". With two drivers, each can tell just when the other is available. The Privacy screen says so, but "Easy to guess" is only about what a captain can tell.
 
 The log and the warnings take each account for a different person. A captain can invite a second address of their own, under any name, to take away someone's warning or to sign a change as someone else. Members see that invitation in the log, and the account in their list of people, but the app can't know that two accounts are one person.
 
-Whoever runs the server can read the answers, usual weeks, spells and notices in its files and backups, even for a while after they're deleted. So it's best if that isn't the captain. The server's log says who signed in and whose account was changed, but not who marked or replied. With no mail relay it also has each mail, including reminders and the links that set passwords. A proxy's own log can show which address sent a reply, or changed a usual week or a spell. Whoever handles the mail can tell from Friday's that its member has a blank.
+Whoever runs the server can read the answers, usual weeks, spells and notices in its files and backups, even for a while after they're deleted. So it's best if that isn't the captain. The server's log says who signed in and whose account was changed, but not who marked or replied. With no mail relay it also has each mail, including reminders and the links that set passwords. A proxy's own log can show which address sent a reply or "I can come", or changed a usual week or a spell. Whoever handles the mail can tell from Friday's that its member has a blank, and from the other that they could help with a shift and haven't said no.
 
 ## Finding your way
 - src/state.stet has the saved data and its rules. Only its part src/saved_answers.stet reads and writes answers, src/saved_plans.stet does so for usual weeks and spells, and src/saved_notices.stet for notices. src/access.stet says who may read them.
 - `State.answer_of` chooses between dates away, a hand mark and the usual week. src/away.stet, src/marks.stet and src/usual.stet have the exports for each.
-- src/matching.stet seats people, src/cover.stet turns that into a shift's cover, and src/requests.stet asks those who could help. src/warnings.stet finds the seats with nobody to spare, and the warnings that a change has brought about.
+- src/matching.stet seats people, src/cover.stet turns that into a shift's cover, and src/requests.stet asks those who could help, including for the appeals that src/appeals.stet makes and ends. src/warnings.stet finds the seats with nobody to spare, and the warnings that a change has brought about.
 - src/crews.stet, src/secrecy.stet and the files that end in _proof.stet are only for the prover.
 - site/src/ has a file for each screen, and share/shifts.stet has the calendar that both sides use.
 
@@ -91,7 +100,7 @@ The page uses Stet's look, data_table, sortable, dialog, menus, toasts, combobox
 ## Putting it online
 Stet's pages are experimental, and `stet doc KNOWN.pages` lists their known bugs.
 
-For a hosting service, run `stet release --verify --target x86_64-linux-gnu` and then `stet deploy docker`, which adds a Dockerfile and out/backup. Ship everything in out/, and give it these settings. `stet doc DEPLOY BACKUPS` has the rest. Back up before an upgrade, since a release from before usual weeks won't start on this one's data.
+For a hosting service, run `stet release --verify --target x86_64-linux-gnu` and then `stet deploy docker`, which adds a Dockerfile and out/backup. Ship everything in out/, and give it these settings. `stet doc DEPLOY BACKUPS` has the rest. Back up before an upgrade, since a release from before appeals won't start on this one's data.
 - HOST=0.0.0.0 serves other machines, and PORT is 8080 by default. HOSTS lists the names that people call it by, separated by commas, such as notes.example.com or a router's nas.lan or nas.fritz.box. The server refuses any other, apart from an address or a local name such as localhost.
 - STET_BEHIND_PROXY=https says that a proxy in front of it handles TLS. With no proxy, as on a local network, set it to `none`. Passwords and cookies then travel unencrypted.
 - DATA is the folder that it saves in, which has to be on a disk that lasts. After the first start, set DATA_THERE=1, so that it won't start empty if that disk is missing. Back it up with `out/backup --from FOLDER --to NEW_FOLDER`, and never with cp.
