@@ -11,7 +11,7 @@ Open http://127.0.0.1:8080 and sign in with those. Under Brigade, choose the tim
 `stet test` runs the tests, which need Node 22.15 or later and Chromium. `stet prove` checks the proofs.
 
 ## What's proved
-A member's *mark* for a shift is "impossible" if they're away, or else their hand mark, or else their usual one, if their usual week lasts that long. Someone is *available* for a shift if that mark is "free", or if they accepted a request and aren't away. src/crews.stet defines the other words. The claims about what people are sent are on the exported queries and mutations themselves.
+A member's *mark* for a shift is "impossible" if they're away, or else their hand mark, or else their usual one, if their usual week lasts that long. Someone is *available* for a shift if that mark is "free", or if they accepted a request and aren't away. A shift is *open* if it isn't over, and is in this week or the next three. It's *blank* if the member has no mark for it. A member's *inbox* is what the Requests screen shows, and a *spell* is a run of dates away.
 
 **The board**
 - It has every shift of its week. It calls one that isn't over covered exactly when the truck has seats, and each place can be given a different qualified person who is available.
@@ -22,7 +22,9 @@ A member's *mark* for a shift is "impossible" if they're away, or else their han
 - A member's inbox has a request exactly when the shift is open, their mark is "in a pinch", they haven't replied, and they would fill one more place. It names just those of their seats that would help. Apart from the appeals below, nothing else is waiting there. So it's never for a shift that they marked impossible, or for one that's covered.
 - Any mark for an open shift is saved as a hand mark, unless its member is away then, when it's refused. A member's week shows their marks, and only the hand mark of a shift that's over. Any request can be accepted or declined, and nobody can accept without one. A refusal can be reconsidered.
 - A mark or a reply changes none of that member's other shifts. A reply never changes a mark, such as "impossible", and a mark never accepts or declines for them. "Copy last week" and "Mark the rest" never change a shift that has a mark of any kind.
-- A reminder is due for a member who opted in whenever a request or an appeal is waiting in the next three days, and never if they didn't opt in or have neither. Friday's is due exactly when they opted in, it's Friday, and next week has a blank. Each is asked again before its mail is sent.
+- The 16:00 mail is due if its member opted in, and a request or an appeal is waiting for a shift in the next three days. It's never due if they didn't opt in, or nothing is waiting. That a later shift brings no mail is only tested.
+- Friday's mail is due exactly when its member opted in, it's Friday, and next week has a blank.
+- Each mail is checked again just before it's sent, and goes only if it's still due.
 
 **Appeals**
 - A captain's appeal is taken exactly when the shift is open and short, and the truck has seats. Ending one always works. Neither changes anything else that's saved, such as a mark, the log or another shift's appeal, and the shift is still short once it's made.
@@ -35,34 +37,38 @@ A member's *mark* for a shift is "impossible" if they're away, or else their han
 - Nobody is counted or asked on their dates away. A shift away is in none of their inbox's lists, and they can't reply about it.
 - A usual week never counts for a shift that has a hand mark or a reply, or that's after its end. Changing, renewing or clearing it changes no hand mark or reply.
 - A change to a usual week sets just the shift that was named, and "Still right" keeps every mark. After either, it runs through the Sunday of the eighth week, if it has any marks.
-- A spell is taken exactly when its dates are in order and from today to 365 days after it, its member has fewer than 20 that aren't over, and it ends no more acceptances than they were told. It makes just its own dates away, turns their acceptances of its open shifts into refusals, and keeps every other hand mark and reply.
-- Cancelling a spell keeps the member's other spells, and their hand marks and refusals, and brings back no acceptance.
+- A spell is taken exactly when its dates are in order and from today to 365 days after it, its member has fewer than 20 that aren't over, and it ends no more acceptances than the form told them.
+- Adding a spell makes its member away on just those dates, and backs them out of the open shifts that they had accepted then. Every other hand mark and reply is kept.
+- Cancelling a spell keeps the member's other spells, and their hand marks and refusals, and brings back no acceptance. That it keeps their acceptances of other dates isn't proved.
 
 **Privacy**
-- The board, a member's inbox, and whether a reply, an appeal or "I can come" is refused and in what words, depend on other people's answers only through who is available. So they can't tell a refusal, "impossible" or "in a pinch" from a blank, or an acceptance from "free", or a usual week or dates away from hand marks. src/secrecy.stet has those proofs, which say nothing of timing.
-- The compiler checks that every other export can read only its caller's own answers, usual week and spells, and that the warnings read none. The tables are private, so an export can't count their rows or compare one with a guess. The jobs that mail reminders and delete old spells may read anyone's, and so may the rules that check each change.
+- The board and a member's inbox never show *why* someone else is or isn't available. A refusal, "impossible" and "in a pinch" all look like a blank, an acceptance looks like "free", and a usual week or dates away look like hand marks. The same goes for whatever the app says to a reply, an appeal or "I can come".
+- Those proofs, in src/secrecy.stet, say nothing of timing. Nor do they hide *whether* someone is available, which can sometimes be worked out: see "What isn't hidden".
+- Every other call can read only its caller's own marks, replies, usual week and spells. It can't count other people's or test a guess about them, and the warnings read none. The jobs that mail reminders and delete old spells may read anyone's, and so may the rules that check each change.
 - If a full crew is possible, but not without a certain member, one of that member's seats has a warning on their Privacy screen, and one is marked on the Truck screen.
-- For any group of people, the matching says that a seat has nobody to spare exactly when someone is qualified for it, and fewer places could be filled without any one of those who are.
-- An export can read only its caller's own notices. That table is private too.
-- Given the truck and the stand-ins from before a change, the function that gives notices gives one for each seat on which a member is newly "Easy to guess", with the time and the seat's name, if they've joined and didn't make the change. That it's called with those, after every such change, is only tested.
+- Within a group of people, a seat is found to have nobody to spare exactly when someone is qualified for it, and losing any one of those who are would leave one more place empty.
+- A call can read only its caller's own notices.
+- When a change is checked for notices, a member gets one for each seat on which they're newly "Easy to guess", if they've joined and didn't make the change. It has the time and the seat's name. That every such change is checked, against how things stood just before it, is only tested.
 
 **People**
 - A removal deletes that member's marks, replies, usual week and spells, and changes nobody else's mark for any shift.
 - Each invitation and withdrawal adds a line to the log, and so does each removal, return or change of role that alters the account. A return or a role that alters nothing adds none. The compiler checks that nothing else invites someone, brings them back or sets a role, apart from ADMIN_EMAIL.
 
-**Every mutation and job, including any that's added later**
-- None can write someone else's answer, or an answer for a shift that's over, or accept a shift that isn't marked "in a pinch". None can delete an answer, unless it's from before last week or its member has left. That they've left is checked on every call.
-- None can change someone else's usual week or spells, except to delete a leaver's, or a spell that ended before last week.
+**Every change that the server makes, including by code that's added later**
+- None can write someone else's mark or reply, or one for a shift that's over, or accept a shift that isn't marked "in a pinch". None can delete a mark or a reply, unless it's old or its member has left. That they've left is checked on every call.
+- None can change someone else's usual week or spells, except to delete a leaver's, or an old spell.
 - None can edit a notice, and only its member can remove it.
-- Only a captain can make an appeal, or remove one unless it's from before last week.
+- Only a captain can make an appeal, or remove one that isn't old.
 - Only a captain can change the truck, the settings or someone else's name, and only a member decides whether they're mailed.
-- Every change to the truck adds a line to the log, with the name that its captain has then. Neither is ever edited or removed, and a line's time and text, as members read them, are made of those alone.
+- Every change to the truck adds a line to the log, with the name that its captain has then. No line is ever edited or removed, so members always read the same time, name and words.
 - None gives a seat to someone who has left. Removing someone or withdrawing their invitation takes them off every seat, and the compiler checks that nothing else disables or removes an account. That nobody who has left is qualified follows from those, and is also checked on every change.
+
+*Old* means from before last week. These rules take that date from the code that does the deleting, so it's only tested that nothing goes sooner.
 
 **Where the proofs stop.** They trust Stet's store and accounts, and take the signed-in user and the present shift as given. They say nothing of a call that panics, or of the last weeks of the year 9999, where the calendar ends. The rules are about changes, and not about rows that an earlier release saved.
 
 ## What's only tested
-- That nothing which is sent says who is available, or who is in a crew. src/privacy.tests plays scenes with and without each secret, and compares what others are sent by every route.
+- That nothing which is sent names who is available, or who is in a crew. src/privacy.tests plays scenes with and without each secret, and compares what others are sent by every route.
 - That the server's log says nothing of marks, usual weeks, spells, replies or dismissals, that the log on the Privacy screen says nothing of them, and that nothing sent to anyone else shows a dismissal.
 - Who counts as a stand-in on each screen, and that a warning is put on the right seats and no others. src/warnings.tests compares both screens' warnings with a slow model, on generated brigades.
 - That a member is shown a notice for each new warning and for nothing else, newest first, and can dismiss it. src/notices.tests compares them with the Privacy screens before and after generated changes.
@@ -78,9 +84,9 @@ A member's *mark* for a shift is "impossible" if they're away, or else their han
 - That no call gets a 500, by a search of generated calls. That search can't make people/withdraw, reset/set_password or truck/add_usual_seats succeed, so those have only scenes. So does a leaver's being shut out, since the access test finds no id to try for one.
 
 ## What isn't hidden
-A gap is made of marks, so it says something about them. "No driver" means that no driver is available, and a captain who changes the qualifications can find out when one person is. So every member can read the log of changes to the truck and the people, and their Privacy screen says "Easy to guess" of a seat that has nobody to spare. If a captain's change brings that about, they also get a notice, which stays until they dismiss it. NOTES.md says just when.
+A gap is made of marks, so it says something about them. "No driver" means that no driver is available, and a captain who changes the qualifications can find out when one person is, sometimes without giving them a warning or a notice. So every member can read the log of changes to the truck and the people, and their Privacy screen says "Easy to guess" of a seat that has nobody to spare. If a captain's change brings that about, they also get a notice, which stays until they dismiss it. NOTES.md says just when.
 
-A gap can still hint at someone who has no warning. If Driver is the first seat and has nobody in it, then no driver is available, however many there are.
+A gap can still hint at someone who has no warning. If Driver is the first seat and has nobody in it, then no driver is available, however many there are. A gap can also show that someone *is* available. On the usual truck, if a crew lacks only its leader and the details say that a driver would help too, then its driver can also lead, and there may be just one such person.
 
 A request or an appeal is a hint too, and any member can get requests by marking shifts "in a pinch". With two drivers, each can tell just when the other is available. The Privacy screen says so, but "Easy to guess" is only about what a captain can tell.
 
