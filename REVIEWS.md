@@ -48,3 +48,43 @@ I made three slips in a copy, and `stet prove` still passed, so README.md now na
 - The 16:00 mail looked 30 days ahead.
 - Cancelling a spell backed its member out of every acceptance from today to the spell's end. An
   ordinary run of src/away.tests and src/model.tests missed that too.
+
+## 2027-01-09, again, at 6b8313b
+**I found no bug.** I looked where the review above didn't, and its four gaps still await the owner.
+
+### What I tried
+- An upgrade from the release at d507688, going back to it, and a second server on the same data.
+  Data files cut short or missing: the server either had everything, or refused to start.
+- The 16:00 mail through a real SMTP connection, with full, unknown and hanging mailboxes among good
+  ones. The good ones all went at once, and the server's log didn't say whose had failed.
+- Today's shift in all 598 time zones, against Python's. In scenes, six weeks of both mails in five
+  zones, four of which change their clocks, and a screen that's open as the week turns.
+- Invitations that are sent again, expired or held up, a reset link across a removal, a change of
+  password, and an ADMIN_EMAIL that belongs to a member, a leaver or someone who is invited.
+- A mark that's late, repeated or lost and is then changed, with a restart, a reload or a sign-out.
+- In Chromium: a shared computer, a session that ends with a mark unsent, a captain who is demoted
+  with the board open, a frozen tab, double taps, dragging seats, and mistyped dates and zones. Also
+  320 pixels wide, dark and forced colors, long names, and browsers in other languages and zones.
+- 150 members with mixed skills on the largest truck, where the slowest call that I timed took 0.1 s.
+- Cancelling overlapping spells, which README.md says isn't proved to keep other acceptances. It did.
+
+I couldn't try out/backup, since `stet deploy docker` needs a tool that this copy of Stet lacks.
+
+### For the owner to decide, worst first
+1. **A captain who is removed can come back through their own invitation.** Kay, a captain, invites
+   a second address of hers as "Lee", a captain, and keeps the link. The other captain removes Kay.
+   She then uses the link, reads the board, and removes that captain and a member, which deletes the
+   member's marks for good. It's all logged, and Lee is listed as "Invited", but the question that
+   confirms a removal says nothing of invitations. README.md allows for a second address, but not
+   that it outlasts a removal. Should a leaver's unused invitations end, or be pointed out?
+2. **With a mouse, a member can sign up for the wrong shift.** Di has requests for two nights, and is
+   moving the pointer toward the first one's "Accept". Ed accepts that night a quarter of a second
+   before she clicks, so the second card takes its place, and she accepts that one. A new appeal
+   above her card does the same with "I can come". She's told only "You now count toward that crew"
+   or "That shift is now marked free", with no shift named, so she may be counted without knowing.
+   The page does stop the press if it's a tap, or if the pointer was already on the button.
+3. **"Send the invitation again" can undo another captain's withdrawal.** Ivy is invited as a
+   captain. One captain opens her menu and loses the network for a moment, and Kay withdraws the
+   invitation. The first then presses "Send the invitation again". Ivy is invited afresh, as a
+   captain, and only the log shows that it had been withdrawn. A change to a seat from a screen
+   that's behind is refused.
