@@ -1,10 +1,11 @@
 import test_tabs { BrowserTab, css }
 import server/scenarios { TestClient, anonymous, checkpoint, kill, start, wait }
-import ./account { as_captain, mailed_code }
+import ./account { as_captain, mailed_code, signed_in }
 import ./main { play }
 import ./people { id_of, invited }
 import ./roles { Role }
 import ./truck { qualify, with_usual_truck }
+import ./people
 import ./privacy
 import ./reset
 
@@ -18,9 +19,9 @@ fn send_invitation(captain: TestClient, name: Str, role: Role = :member) -> Text
 }
 
 fn joins(code: Str) -> Bool {
-  status = anonymous().post_call(Server.reset.set_password(code, "a-password")).status()
-  expect status is 200 | 403
-  status == 200
+  reply = anonymous().post_call(Server.reset.set_password(code, "a-password"))
+  expect reply.status() == 200 or reply.body.contains("bad-link")
+  reply.status() == 200
 }
 
 fn names(captain: TestClient) -> List<Text> {
@@ -85,5 +86,98 @@ test "making her a member ends one that she only sent again, unless that's cance
     expect log_of(first)[..2]
       == ["Captain withdrew Ned's invitation.", "Captain made Kay a member."]
     expect not joins(ned) and joins(send_invitation(first, "Ned"))
+  })
+}
+
+// ## Any order of changes
+// Kay and Lee start as captains. Mo and Ned can be invited, and become captains in their turn.
+
+type Who = kay | lee | mo | ned
+type Newcomer = Who where it is :mo | :ned
+
+type Step =
+  | invite(by: Who?, who: Newcomer, role: Role)
+  | join(Newcomer)
+  | withdraw(Newcomer)
+  | make(Who, Role)
+  | remove(Who)
+  | bring_back(Who)
+
+// A sender of none is the first captain, who always stays one.
+data Unused { code: Text, senders: List<Who?>, has_link: Bool = true }
+data Trial { unused: Map<Who, Unused> = Map(), ended_codes: List<Text> = [] }
+
+fn listed(first: TestClient, who: Who) -> people.Person? {
+  copy first.send(Server.people.list()).first_where(it => it.name == who.name)
+}
+
+fn is_captain_now(first: TestClient, who: Who) -> Bool {
+  listed(first, who) is some(person) and person.role is :captain and person.standing is :active
+}
+
+fn Trial.end(edit self, who: Who) {
+  if @unused.swap_remove(who) is some(invitation) { @ended_codes.push(invitation.code) }
+}
+
+fn Trial.take_step(edit self, first: TestClient, step: Step) {
+  match step {
+    :invite(by, who, role) => {
+      if by is some(sender) and not is_captain_now(first, sender) { return }
+      if listed(first, who)?.standing is some(:active | :left) { return }
+      client = if by is some(sender) { signed_in(sender.name) } else { copy first }
+      senders = (@unused.get(who)?.senders else []) + [by]
+      @end(who)
+      @unused[who] = Unused { code: send_invitation(client, who.name, role: role), senders }
+    }
+    :join(who) => if @unused.get(who)?.has_link == true {
+      expect joins(@unused[who].code)
+      _ = @unused.swap_remove(who)
+    }
+    :withdraw(who) => if @unused.has(who) {
+      first.send(Server.people.withdraw(id_of(first, who.name)))
+      @end(who)
+    }
+    :make(who, role) =>
+      first.send(Server.people.set_role((listed(first, who) else return).id, role))
+    :remove(who) => {
+      first.send(Server.people.remove((listed(first, who) else return).id))
+      if edit @unused.get(who) is some(invitation) { invitation.has_link = false }
+    }
+    :bring_back(who) => first.send(Server.people.bring_back((listed(first, who) else return).id))
+  }
+}
+
+test "an invitation lasts just while everyone who sent it stays a captain" (
+  senders: [Who?; 2],
+  steps: [Step; 8],
+  is_removal: Bool,
+) {
+  set_time_limit(5m)
+  play(() => {
+    first = as_captain()
+    for who in [Who.kay, :lee] { _ = invited(who.name, role: :captain) }
+    var trial = Trial {}
+    opening = [
+      Step.invite(:kay, :mo, :captain),
+      Step.invite(senders[0], :ned, :member),
+      Step.invite(senders[1], :ned, :member),
+    ]
+
+    closing = [if is_removal { Step.remove(:kay) } else { Step.make(:kay, :member) }]
+    for step in opening[..] + steps + closing {
+      trial.take_step(first, step)
+      former = Who.all.filter(who => not is_captain_now(first, who))
+      for who in trial.unused.keys() {
+        if former.any(it => trial.unused[who].senders.has(it)) {
+          trial.end(who)
+          expect listed(first, who) is none
+        } else {
+          expect listed(first, who)?.standing is some(:invited | :left)
+        }
+      }
+    }
+
+    for code in trial.ended_codes { expect not joins(code) }
+    for _, invitation in trial.unused { expect joins(invitation.code) == invitation.has_link }
   })
 }
