@@ -14,6 +14,7 @@ Who may do what:
   the log of the captains' changes. Only a captain sees anyone else's email address.
 - A captain is a member too. Only a captain sees the gaps, changes the truck, the qualifications and
   the brigade's settings, invites or removes people, and makes or ends an appeal.
+- Nobody joins by an invitation from someone who has since stopped being a captain.
 
 Cover:
 - A shift counts as covered only when every seat has a different qualified person, who is free or
@@ -130,6 +131,12 @@ Mail:
   any. If an earlier release removed them, their answers are deleted when the server starts, unless
   it also brought them back. Their two mail switches stay as they were.
 - Any captain can demote or remove another, but not themselves.
+- Either change withdraws every unused invitation that the captain sent or sent again, and logs
+  that after its own lines. Bringing them back restores none, and people who have joined stay.
+- The captain who makes that change is first told whose invitations will end, and can cancel. If
+  there's another by the time they confirm, nothing is changed until they choose it again.
+- An invitation from before senders were saved counts as every captain's, even once it's sent
+  again. Someone who is invited as a captain, and hasn't joined, doesn't count as one for this.
 - Each day, the answers and appeals from before last week are deleted, and so are the spells that
   ended then.
 - A member who opts in is mailed at about 16:00, if a request is waiting for a shift in the next

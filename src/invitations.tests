@@ -1,7 +1,8 @@
+import tasks
 import test_tabs { BrowserTab, css }
-import server/scenarios { TestClient, anonymous, checkpoint, kill, start, wait }
+import server/scenarios { TestClient, anonymous, checkpoint, kill, start, stored_rows }
 import ./account { as_captain, mailed_code, signed_in }
-import ./main { play }
+import ./main { play, upgrade_after_inviting }
 import ./people { id_of, invited }
 import ./roles { Role }
 import ./truck { qualify, with_usual_truck }
@@ -86,6 +87,88 @@ test "making her a member ends one that she only sent again, unless that's cance
     expect log_of(first)[..2]
       == ["Captain withdrew Ned's invitation.", "Captain made Kay a member."]
     expect not joins(ned) and joins(send_invitation(first, "Ned"))
+  })
+}
+
+test "the question is asked again if she has sent another meanwhile" with test_tabs {
+  play(() => {
+    (first, (kay, _)) = (as_captain(), invited("Kay", role: :captain))
+    (item, button) = each(("Remove from the brigade", "Remove"), ("Make a member", "Make a member"))
+    _ = send_invitation(kay, "Mo")
+    tab = first.open_tab("/brigade")
+    choose(tab, "Kay", item)
+    lee = send_invitation(kay, "Lee")
+    log = log_of(first)
+    tab.click(css("dialog button", text: button))
+    expect tab.has_text(css("body"), "They've sent another invitation meanwhile.")
+    expect log_of(first) == log
+
+    choose(tab, "Kay", item)
+    expect tab.has_text(css("dialog"), "Mo (mo@example.com) and Lee (lee@example.com).")
+    tab.click(css("dialog button", text: button))
+    expect not joins(lee) and names(first) == ["Captain", "Kay"]
+  })
+}
+
+test "an invitation that races its captain's removal or demotion doesn't outlast it" {
+  play(() => {
+    (first, (kay, id)) = (as_captain(), invited("Kay", role: :captain))
+    racing = [
+      (copy kay, Server.people.invite("Lee", "lee@example.com", :captain)),
+      (copy first, each(Server.people.remove(id), Server.people.set_role(id, :member))),
+    ]
+
+    simulate(only: [], () => {
+      replies = tasks.map_index(2, i => racing[i].0.post_call(racing[i].1))
+      expect replies[0].status() is 200 | 401 | 403 and replies[1].status() == 200
+      expect names(first) == ["Captain", "Kay"]
+    })
+  })
+}
+
+test "someone who joins as their captain is removed either stays, or is refused and gone" {
+  play(() => {
+    (first, (kay, id)) = (as_captain(), invited("Kay", role: :captain))
+    racing = [
+      (anonymous(), Server.reset.set_password(send_invitation(kay, "Lee"), "a-password")),
+      (copy first, Server.people.remove(id)),
+    ]
+
+    simulate(only: [], () => {
+      replies = tasks.map_index(2, i => racing[i].0.post_call(racing[i].1))
+      expect replies[1].status() == 200 and stored_rows("invitations").is_empty()
+      expect replies[0].status() == if names(first).has("Lee") { 200 } else { 400 }
+    })
+  })
+}
+
+// ## From before senders were saved
+
+test "an earlier release's invitation counts as every captain's, even once it's sent again" {
+  play(() => {
+    (first, (_, kay_id), (_, bo_id)) = (as_captain(), invited("Kay", role: :captain), invited("Bo"))
+    var ned = send_invitation(first, "Ned")
+    upgrade_after_inviting()
+    if each(true, false) { ned = send_invitation(first, "Ned") }
+    di = send_invitation(first, "Di")
+    start([])
+    if each(true, false) { first.send(Server.people.set_role(bo_id, :captain)) }
+    expect first.send(Server.people.invited_by(kay_id)).map(it => it.name) == ["Ned"]
+    first.send(each(Server.people.remove(kay_id), Server.people.set_role(kay_id, :member)))
+    expect log_of(first)[0] == "Captain withdrew Ned's invitation."
+    expect not joins(ned) and joins(di)
+  })
+}
+
+test "it outlasts a change to anyone who isn't a captain, or hasn't joined" {
+  play(() => {
+    (first, (_, ann_id), (_, bo_id)) = (as_captain(), invited("Ann"), invited("Bo"))
+    (ned, lee) = (send_invitation(first, "Ned"), send_invitation(first, "Lee", role: :captain))
+    upgrade_after_inviting()
+    first.send(Server.people.remove(ann_id))
+    for _ in 0..2 { first.send(Server.people.set_role(bo_id, :captain)) }
+    first.send(Server.people.set_role(id_of(first, "Lee"), :member))
+    expect joins(ned) and joins(lee)
   })
 }
 

@@ -19,6 +19,7 @@ import ./access
 import ./appeals
 import ./board
 import ./forgetting
+import ./invitations
 import ./people
 import ./reminders
 import ./requests
@@ -58,7 +59,7 @@ claim never uses saved_state.Tx.act_for
 
 // These are the only ways to leave, and each is proved to take the leaver off every seat.
 claim never uses members.disable except [people.remove]
-claim never uses members.withdraw_invitation except [people.withdraw]
+claim never uses members.withdraw_invitation except [people.withdraw_one]
 claim never uses members.remove_account except [members.withdraw_invitation]
 claim never uses members.delete_account
 
@@ -89,6 +90,7 @@ fn main() {
     }
 
     database.change(rules.no_caller(), (db, tx) => forgetting.forget_earlier_leavers(edit db, tx))
+    database.change(rules.no_caller(), (db, tx) => invitations.note_earlier_ones(edit db, tx))
 
     // Up to four cores serve requests. They share what's provided above, and each has its own
     // copy of anything that's created inside this call (stet doc SERVICE.cores).

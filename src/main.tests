@@ -18,7 +18,17 @@ pub fn play(scene: fn()) {
 // Disables an account as earlier releases did, which kept its answers, and then starts this one.
 pub fn upgrade_after_removing(member_id: Str) { scenarios.start(["REMOVED_EARLIER={member_id}"]) }
 
+// Forgets who sent each invitation, which earlier releases didn't save, and then starts this one.
+pub fn upgrade_after_inviting() {
+  // A setting lasts until it's replaced, and a later start has to be an ordinary one.
+  for setting in ["INVITED_EARLIER=yes", "INVITED_EARLIER=no"] { scenarios.start([setting]) }
+}
+
 fn main_or_earlier_release() -> u8 {
+  if Env.get("INVITED_EARLIER") == "yes" {
+    forget_senders() catch _ { return 1 }
+  }
+
   if Env.get("REMOVED_EARLIER") is some(id) {
     disable_account(id) catch _ { return 1 }
   }
@@ -30,6 +40,14 @@ fn disable_account(id: Str) {
   with saved_state.Store = database.open(state.store_options) {
     database.change(rules.no_caller(), (_, tx) => {
       members.disable(edit tx, id, members.allowed_by_app(), database)
+    })
+  }
+}
+
+fn forget_senders() {
+  with saved_state.Store = database.open(state.store_options) {
+    database.change(rules.no_caller(), (db, _) => {
+      for id in db.invitations.all().keys() { db.invitations.remove(id) }
     })
   }
 }

@@ -3,6 +3,7 @@
 //
 // Nothing here sets a password or an address, since whoever can do that can sign in as anyone, and
 // read what's private to them. People choose their own passwords, by a link that's mailed to them.
+import calls
 import fields
 import server/backend { After, Staff, Tx }
 import server/members
@@ -10,6 +11,7 @@ import server/password_reset
 import ../share/shifts { Shift }
 import ./account { UserName }
 import ./account_mail
+import ./invitations
 import ./roles
 import ./roles { Role }
 import ./state { database, State }
@@ -45,7 +47,15 @@ pub data Person {
 
 pub Person is fields.Fields
 
-export query list(captain: Staff) -> List<Person> {
+export query list(captain: Staff) -> List<Person> { everyone(captain) }
+
+// Those whose invitations end if this person is removed or made a member.
+export query invited_by(captain: Staff, id: Text) -> List<Person> {
+  ids = invitations.resting_on(database.state(), database.members(), id)
+  everyone(captain).filter(person => ids.has(person.id))
+}
+
+fn everyone(captain: Staff) -> List<Person> {
   database.members().list().items.map(member => Person {
     id: member.id,
     name: database.state().name_of(member.id),
@@ -74,11 +84,16 @@ Invitation is backend.Change {
     members.set_role(edit tx, member.id, @role.rank(), members.as_staff(captain), database)
     db.write_log(tx, "invited {@name} as a {@role.name}")
     db.names.put(member.id, @name)
+    invitations.note_sent(edit db, tx, member.id)
   }
 }
 
 // Removes someone who hasn't accepted, which ends their link and frees their address.
 export mutation withdraw(captain: Staff, edit db: State, edit tx: Tx, id: Text) {
+  withdraw_one(captain, edit db, edit tx, id)
+}
+
+fn withdraw_one(captain: Staff, edit db: State, edit tx: Tx, id: Text) {
   claim before members.withdraw_invitation(_, leaver_id, _, _) { leaver_id == id }
   claim if succeeds { db.log.size() > old db.log.size() }
   claim if succeeds {
@@ -89,24 +104,50 @@ export mutation withdraw(captain: Staff, edit db: State, edit tx: Tx, id: Text) 
   db.write_log(tx, "withdrew {db.name_of(id)}'s invitation")
   truck.take_off_every_seat(edit db, tx, id)
   db.names.remove(id)
+  db.invitations.remove(id)
 }
 
-export mutation set_role(captain: Staff, edit db: State, edit tx: Tx, id: Text, role: Role) {
+// `told` has everyone whom the captain's question named, since it may be out of date. A page from
+// an earlier release asks no such question, and that mustn't keep anyone a captain.
+fn withdraw_all(captain: Staff, edit db: State, edit tx: Tx, ids: [Text], told: List<Text>?) {
+  if told is some(named) and not ids.all(id => named.has(id)) {
+    fail calls.invalid("They've sent another invitation meanwhile. Check, and try again.")
+  }
+
+  for id in ids { withdraw_one(captain, edit db, edit tx, id) }
+}
+
+export mutation set_role(
+  captain: Staff,
+  edit db: State,
+  edit tx: Tx,
+  id: Text,
+  role: Role,
+  told: List<Text>? = none,
+) {
   claim before members.set_role(_, member_id, _, _, _) { member_id == id }
   claim if succeeds {
     (db.log.size() > old db.log.size()) == has_changed(old tx, tx, id)
   }
 
   (before, stand_ins) = (tx.members.get(id), stand_ins_among(tx.members))
+  invitees = invitations.resting_on(db, tx.members, id)
   members.set_role(edit tx, id, role.rank(), members.as_staff(captain), database)
   if tx.members.get(id) == before { return }
   db.write_log(tx, "made {db.name_of(id)} a {role.name}")
+  if role is not :captain { withdraw_all(captain, edit db, edit tx, invitees, told) }
   db.give_notices(tx, db.truck, stand_ins)
 }
 
 // Someone who has left is signed out, can't sign in, and loses their seats, their answers,
-// their usual week and their dates away.
-export mutation remove(captain: Staff, edit db: State, edit tx: Tx, id: Text) {
+// their usual week, their dates away and the invitations that they sent.
+export mutation remove(
+  captain: Staff,
+  edit db: State,
+  edit tx: Tx,
+  id: Text,
+  told: List<Text>? = none,
+) {
   claim before members.disable(_, leaver_id, _, _) { leaver_id == id }
   claim if succeeds and has_changed(old tx, tx, id) { db.log.size() > old db.log.size() }
   claim if succeeds {
@@ -126,7 +167,7 @@ export mutation remove(captain: Staff, edit db: State, edit tx: Tx, id: Text) {
     }
   }
 
-  before = tx.members.get(id)
+  (before, invitees) = (tx.members.get(id), invitations.resting_on(db, tx.members, id))
   members.disable(edit tx, id, members.as_staff(captain), database)
   if tx.members.get(id) != before {
     db.write_log(tx, "removed {db.name_of(id)} from the brigade")
@@ -134,6 +175,7 @@ export mutation remove(captain: Staff, edit db: State, edit tx: Tx, id: Text) {
 
   truck.take_off_every_seat(edit db, tx, id)
   db.forget_leaver(tx, id)
+  withdraw_all(captain, edit db, edit tx, invitees, told)
 }
 
 export mutation bring_back(captain: Staff, edit db: State, edit tx: Tx, id: Text) {

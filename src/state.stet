@@ -14,6 +14,7 @@ import server/saved_state
 import server/store
 import ../share/shifts { Shift, oldest_kept, shift_at, shift_numbered }
 import ./answers { Answer, Mark, Spell, UsualWeek, after_marking, still_kept }
+import ./invitations { Senders }
 import ./roles { Role }
 import ./seats { Seat, SeatName, is_qualified }
 import ./warnings { is_warned, is_warned_of, new_warnings, stand_ins_among }
@@ -74,6 +75,9 @@ pub type State {
   notices: Notices = store.Table(),
 
   pub appeals: store.Table<Int, Bool> = store.Table(),  // by the shift's number, and always true
+
+  // The unused ones, by the id of whoever is invited.
+  pub invitations: store.Table<Text, Senders> = store.Table(),
 }
 
 pub State is store.Tables
@@ -119,6 +123,7 @@ pub State is saved_state.Stored {
       signatures,
       notices,
       appeals,
+      invitations,
     } = after
 
     is_captain = tx.role >= Role.captain.rank()
@@ -156,6 +161,9 @@ pub State is saved_state.Stored {
     kept_appeals =
       tx.keeps_rule("only a captain can make or end an appeal", only_old_appeals_go or is_captain)
     proved require kept_appeals
+
+    are_from_captains = invitations.all().values().all(senders => senders.are_captains(tx.members))
+    tx.guard_rule("everyone who sent an unused invitation is still a captain", are_from_captains)
 
     answer_rules(before, answers, edit tx)
     plan_rules(before, usual_weeks, spells, edit tx)

@@ -259,6 +259,21 @@ test "a seat can't be given to someone who has left, and nor can they keep one" 
     }
 }
 
+test "everyone who sent an unused invitation is still a captain" {
+  var tx = saved_state.fake_tx("cy", Moment.epoch(), Role.captain.rank())
+  id = members.add_account(edit tx, "kay@example.com", members.no_password(), database).id
+  (role, has_left) = (each(Role.all), each(true, false))
+  members.set_role(edit tx, id, role.rank(), members.allowed_by_app(), database)
+  if has_left {
+    members.disable(edit tx, id, members.allowed_by_app(), database)
+  }
+
+  var saved = State {}
+  saved.invitations.put("lee", :captains([id]))
+  saved_state.run_rules(saved, saved, edit tx)
+  expect (tx.broken_rule is none) == (role is :captain and not has_left)
+}
+
 test "a notice stays as it is until its member dismisses it" {
   (user_id, is_removed) = (each("ann", "cy", ""), each(true, false))
   var before = State {}, tx = saved_state.fake_tx(user_id, Moment.epoch(), Role.captain.rank())

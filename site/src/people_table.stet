@@ -1,6 +1,7 @@
 // The captain's list of accounts, and the form that invites someone.
 import avatar { Avatar }
 import icons { Icon }
+import locale
 import extra/data_table
 import widgets/dialog
 import widgets/menus
@@ -44,14 +45,35 @@ view PersonMenu(person: Person) {
   action remove() {
     skip if running
 
-    detail = "They'll be signed out, and taken off every seat. Any marks, replies, usual week and dates away of theirs will be deleted, and won't return if you bring them back."
+    invitees = await Server.people.invited_by(person.id)
+    losses = "They'll be signed out, and taken off every seat. Any marks, replies, usual week and dates away of theirs will be deleted, and won't return if you bring them back."
     if await dialog.confirm(
       "Remove {person.name}?",
-      detail: detail,
+      detail: if invitees.is_empty() { losses } else { "{losses} {will_end(invitees)}" },
       accept: "Remove",
       is_destructive: true,
     ) {
-      await Server.people.remove(person.id)
+      await Server.people.remove(person.id, told: invitees.map(it => it.id))
+    }
+  }
+
+  action make(role: Role) {
+    skip if running
+
+    invitees: List<Person> = if role is :captain {
+      []
+    } else {
+      await Server.people.invited_by(person.id)
+    }
+
+    if invitees.is_empty()
+        or await dialog.confirm(
+          "Make {person.name} a {role.name}?",
+          detail: will_end(invitees),
+          accept: "Make a {role.name}",
+          is_destructive: true,
+        ) {
+      await Server.people.set_role(person.id, role, told: invitees.map(it => it.id))
     }
   }
 
@@ -65,9 +87,7 @@ view PersonMenu(person: Person) {
   <menus.Menu class="ghost icon small" aria-label="Actions for {person.name}">
     view label() { <Icon name={icons.ellipsis}/> }
     for role in Role.all if role != person.role {
-      <menus.MenuItem on.click={Server.people.set_role(person.id, role)}>
-        "Make a {role.name}"
-      </menus.MenuItem>
+      <menus.MenuItem on.click={make(role)}>"Make a {role.name}"</menus.MenuItem>
     }
     match person.standing {
       :active => <menus.MenuItem on.click={remove()}>"Remove from the brigade"</menus.MenuItem>
@@ -82,6 +102,12 @@ view PersonMenu(person: Person) {
       </menus.MenuItem>
     }
   </menus.Menu>
+}
+
+// Two people can have the same name, so this gives each one's address too.
+fn will_end(invitees: [Person]) -> Text {
+  named = invitees.map(it => "{it.name} ({it.email})")
+  "These unused invitations will end: {locale.list(named)}."
 }
 
 pub view InviteDialog(on.close) {

@@ -1,0 +1,60 @@
+// Who answers for each unused invitation. people.stet withdraws it once one of them stops being a
+// captain.
+import server/backend { Tx }
+import server/members { Members }
+import ./roles
+import ./state { State }
+
+// `captains` has the id of everyone who sent it, or sent it again. Earlier releases didn't save
+// that, so their invitations count as every captain's.
+pub type Senders = captains(List<Text>) | every_captain
+
+pub fn Senders.has(self, captain_id: Str) -> Bool {
+  if self is :captains(ids) { ids.has(captain_id) } else { true }
+}
+
+pub fn Senders.are_captains(self, accounts: Members) -> Bool {
+  if self is :captains(ids) { ids.all(id => is_captain(accounts, id)) } else { true }
+}
+
+pub fn is_captain(accounts: Members, id: Str) -> Bool {
+  accounts.get(id) is some(member)
+    and roles.with_rank(member.role) is :captain
+    and not member.disabled
+}
+
+// The ids of those whose invitations end if this person stops being a captain.
+pub fn resting_on(db: State, accounts: Members, id: Str) -> List<Text> {
+  // Someone who is only invited as a captain can't have sent anything.
+  if not is_captain(accounts, id) or accounts.get(id)?.invited == true { return [] }
+  db.invitations.all().keys().filter(invitee => db.invitations.get(invitee)?.has(id) == true)
+}
+
+// Records that whoever is making the change has sent this person an invitation.
+pub fn note_sent(edit db: State, tx: Tx, invitee: Str) {
+  claim db.invitations.row(invitee) is some(senders) and senders.has(tx.user_id)
+  claim every id: Text {
+    if (old db).invitations.row(invitee)?.has(id) == true {
+      db.invitations.row(invitee)?.has(id) == true
+    }
+  }
+
+  senders: Senders = match db.invitations.get(invitee) {
+    none => :captains([tx.user_id])
+    some(:captains(ids)) => :captains(ids.filter(id => id != tx.user_id) + [tx.user_id])
+    some(:every_captain) => :every_captain
+  }
+
+  db.invitations.put(invitee, senders)
+}
+
+// For whoever has just chosen a password.
+pub fn note_used(edit db: State, member_id: Str) { db.invitations.remove(member_id) }
+
+pub fn note_earlier_ones(edit db: State, tx: Tx) {
+  for member in tx.members.list().items {
+    if member.invited and not db.invitations.has(member.id) {
+      db.invitations.put(member.id, :every_captain)
+    }
+  }
+}
