@@ -137,6 +137,8 @@ Mail:
   there's another by the time they confirm, nothing is changed until they choose it again.
 - An invitation from before senders were saved counts as every captain's, even once it's sent
   again. Someone who is invited as a captain, and hasn't joined, doesn't count as one for this.
+- If the log shows that such an invitation's name was invited by someone who was no longer a captain
+  at the upgrade, it stays listed, but its link is refused until a captain sends it again.
 - Each day, the answers and appeals from before last week are deleted, and so are the spells that
   ended then.
 - A member who opts in is mailed at about 16:00, if a request is waiting for a shift in the next

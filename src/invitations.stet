@@ -1,13 +1,16 @@
 // Who answers for each unused invitation. people.stet withdraws it once one of them stops being a
 // captain.
+import error
 import server/backend { Tx }
 import server/members { Members }
 import ./roles
+import ./roles { Role }
 import ./state { State }
 
 // `captains` has the id of everyone who sent it, or sent it again. Earlier releases didn't save
-// that, so their invitations count as every captain's.
-pub type Senders = captains(List<Text>) | every_captain
+// that, so their invitations count as every captain's. Nor did they withdraw a former captain's, so
+// one that may be theirs can't be used until it's sent again.
+pub type Senders = captains(List<Text>) | every_captain | former_captain
 
 pub fn Senders.has(self, captain_id: Str) -> Bool {
   if self is :captains(ids) { ids.has(captain_id) } else { true }
@@ -42,19 +45,32 @@ pub fn note_sent(edit db: State, tx: Tx, invitee: Str) {
   senders: Senders = match db.invitations.get(invitee) {
     none => :captains([tx.user_id])
     some(:captains(ids)) => :captains(ids.filter(id => id != tx.user_id) + [tx.user_id])
-    some(:every_captain) => :every_captain
+    some(:every_captain | :former_captain) => :every_captain
   }
 
   db.invitations.put(invitee, senders)
 }
 
-// For whoever has just chosen a password.
-pub fn note_used(edit db: State, member_id: Str) { db.invitations.remove(member_id) }
+// For whoever is choosing a password. If this fails, they haven't joined.
+pub fn use_up(edit db: State, member_id: Str) {
+  if db.invitations.get(member_id) == :former_captain {
+    fail error.bad_request("This invitation has ended. Ask a captain for another.")
+  }
+
+  db.invitations.remove(member_id)
+}
 
 pub fn note_earlier_ones(edit db: State, tx: Tx) {
   for member in tx.members.list().items {
     if member.invited and not db.invitations.has(member.id) {
-      db.invitations.put(member.id, :every_captain)
+      is_former = may_be_from_former_captain(db, tx.members, db.name_of(member.id))
+      db.invitations.put(member.id, if is_former { :former_captain } else { :every_captain })
     }
   }
+}
+
+// These are the lines as earlier releases wrote them, which give only the invitee's name.
+fn may_be_from_former_captain(db: State, accounts: Members, name: Str) -> Bool {
+  lines = Role.all.map(role => "invited {name} as a {role.name}")
+  db.log.all().values().any(it => lines.has(it.change) and not is_captain(accounts, it.captain_id))
 }

@@ -2,7 +2,7 @@ import tasks
 import test_tabs { BrowserTab, css }
 import server/scenarios { TestClient, anonymous, checkpoint, kill, start, stored_rows }
 import ./account { as_captain, mailed_code, signed_in }
-import ./main { play, upgrade_after_inviting }
+import ./main { play, upgrade_after_inviting, upgrade_after_removing }
 import ./people { id_of, invited }
 import ./roles { Role }
 import ./truck { qualify, with_usual_truck }
@@ -169,6 +169,20 @@ test "it outlasts a change to anyone who isn't a captain, or hasn't joined" {
     for _ in 0..2 { first.send(Server.people.set_role(bo_id, :captain)) }
     first.send(Server.people.set_role(id_of(first, "Lee"), :member))
     expect joins(ned) and joins(lee)
+  })
+}
+
+test "nobody joins by one from a captain who left before the upgrade, until it's sent again" {
+  play(() => {
+    (first, (kay, kay_id)) = (as_captain(), invited("Kay", role: :captain))
+    (lee, ned) = (send_invitation(kay, "Lee", role: each(Role.all)), send_invitation(first, "Ned"))
+    upgrade_after_removing(kay_id)
+    if each(true, false) { first.send(Server.people.bring_back(kay_id)) }
+    expect anonymous().send(Server.reset.set_password(lee, "a-password")) fails e
+      and e.message == "This invitation has ended. Ask a captain for another."
+    expect joins(ned)
+    expect anonymous().send(Server.account.sign_in("lee@example.com", "a-password")) fails _
+    expect joins(send_invitation(first, "Lee"))
   })
 }
 

@@ -15,7 +15,7 @@ pub fn play(scene: fn()) {
   scenarios.run(main_or_earlier_release, settings: settings, scene)
 }
 
-// Disables an account as earlier releases did, which kept its answers, and then starts this one.
+// Disables an account as earlier releases did, which kept its answers and invitations, and then starts this one.
 pub fn upgrade_after_removing(member_id: Str) { scenarios.start(["REMOVED_EARLIER={member_id}"]) }
 
 // Forgets who sent each invitation, which earlier releases didn't save, and then starts this one.
@@ -38,7 +38,8 @@ fn main_or_earlier_release() -> u8 {
 
 fn disable_account(id: Str) {
   with saved_state.Store = database.open(state.store_options) {
-    database.change(rules.no_caller(), (_, tx) => {
+    database.change(rules.no_caller(), (db, tx) => {
+      drop_senders(edit db)
       members.disable(edit tx, id, members.allowed_by_app(), database)
     })
   }
@@ -46,8 +47,10 @@ fn disable_account(id: Str) {
 
 fn forget_senders() {
   with saved_state.Store = database.open(state.store_options) {
-    database.change(rules.no_caller(), (db, _) => {
-      for id in db.invitations.all().keys() { db.invitations.remove(id) }
-    })
+    database.change(rules.no_caller(), (db, _) => drop_senders(edit db))
   }
+}
+
+fn drop_senders(edit db: state.State) {
+  for id in db.invitations.all().keys() { db.invitations.remove(id) }
 }

@@ -14,6 +14,6 @@ export mutation send_link(edit session: Session, email: Text) by anyone {
 // A link works once. This signs the member out everywhere, and doesn't sign them in.
 export mutation set_password(edit session: Session, code: Text, password: Password) by anyone {
   backend_password_reset.finish(session, code, password, database, (draft, member) => {
-    invitations.note_used(edit draft.state, member.id)
+    invitations.use_up(edit draft.state, member.id)
   })
 }
