@@ -6,6 +6,7 @@ import ./account { as_captain }
 import ./answers { Mark }
 import ./main { play }
 import ./people { id_of, invited }
+import ./requests { Request, asked_of }
 import ./truck { SeatDetails, qualify, seat_named, with_usual_truck }
 import ./marks
 
@@ -146,6 +147,35 @@ test "a shift's details show its empty seats, and follow the members' marks" wit
     all_mark([crew.bo, crew.ed], day_of(7), :free)
     expect becomes_true(10s, () => tab.is_visible("Every seat has a different qualified person."))
     expect tab.count(css(".truck .vacant")) == 0
+  })
+}
+
+test "a shift's details don't show that its driver could lead, though a driver is still asked"
+    with test_tabs {
+  play(() => {
+    captain = with_usual_truck()
+    ann = recruit(captain, "ann", ["Driver", "Crew leader", "Firefighter"])
+    [bo, cy] =
+      ["bo", "cy"].map(name => recruit(captain, name, ["Driver", "Firefighter"])) else never
+    for name in ["di", "ed"] { _ = recruit(captain, name, ["Crew leader", "Firefighter"]) }
+    all_mark(
+      ["fay", "gus"].map(name => recruit(captain, name, ["Firefighter"])),
+      night_of(2),
+      :free,
+    )
+    all_mark([cy], night_of(2), :pinch)
+
+    all_mark([ann], night_of(2), :free)
+    tab = captain.open_tab("/cover")
+    tab.click("Tuesday night: needs Crew leader")
+    expect tab.is_visible("Missing: Crew leader.")
+    expect not tab.texts(css("dialog p")).any(text => text.contains("Driver"))
+    expect asked_of(cy) == [Request { shift: night_of(2), seats: ["Driver"] }]
+    with_ann = captain.post_call(Server.board.week(none)).body
+
+    all_mark([ann], night_of(2), :impossible)
+    all_mark([bo], night_of(2), :free)
+    expect captain.post_call(Server.board.week(none)).body == with_ann and asked_of(cy).is_empty()
   })
 }
 
