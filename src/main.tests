@@ -15,7 +15,8 @@ pub fn play(scene: fn()) {
   scenarios.run(main_or_earlier_release, settings: settings, scene)
 }
 
-// Disables an account as earlier releases did, which kept its answers and invitations, and then starts this one.
+// Disables an account as earlier releases did, which kept its answers and invitations, and then
+// starts this one.
 pub fn upgrade_after_removing(member_id: Str) { scenarios.start(["REMOVED_EARLIER={member_id}"]) }
 
 // Forgets who sent each invitation, which earlier releases didn't save, and then starts this one.

@@ -20,13 +20,16 @@ spec fn turns_out(db: State, member_id: Str, shift: Shift) -> Bool {
   db.answer_of(member_id, shift) is some(:free | :accepted)
 }
 
-spec fn are_alike(one: State, other: State) -> Bool {
+spec fn are_set_up_alike(one: State, other: State) -> Bool {
   identical(one.brigade, other.brigade)
     and identical(one.truck, other.truck)
     and every shift: Shift { one.has_appeal(shift) == other.has_appeal(shift) }
-    and every shift: Shift {
-      every id: Text { turns_out(one, id, shift) == turns_out(other, id, shift) }
-    }
+}
+
+spec fn are_alike(one: State, other: State) -> Bool {
+  are_set_up_alike(one, other) and every shift: Shift {
+    every id: Text { turns_out(one, id, shift) == turns_out(other, id, shift) }
+  }
 }
 
 // A member knows their own answers and dates away, so those have to be the same.
@@ -80,6 +83,35 @@ pub fn board_hides_answers(
     access.same_cover(one, other, shift)
   }
 
+  prove first is :replied(a)
+    and second is :replied(b)
+    and a.shifts.size == b.shifts.size
+    and every i in 0..a.shifts.size { a.shifts[i].shift == b.shifts[i].shift }
+  prove first is :replied(a)
+    and second is :replied(b)
+    and every i in 0..a.shifts.size { identical(a.shifts[i], b.shifts[i]) }
+
+  proof_only(identical(first, second))
+}
+
+// The board also says no more of who is available than the empty places do. These two brigades may
+// have quite different people available, with different skills.
+pub fn board_shows_only_gaps(
+  captain: Staff,
+  one: State,
+  other: State,
+  now: Now,
+  wanted: Date?,
+) -> ProofOnly<Bool> fails nothing {
+  proved require are_set_up_alike(one, other)
+  proved require every shift: Shift {
+    identical(access.cover(one, shift).empty, access.cover(other, shift).empty)
+  }
+
+  claim result
+
+  first = outcome(() => board.week(captain, one, now, wanted))
+  second = outcome(() => board.week(captain, other, now, wanted))
   prove first is :replied(a)
     and second is :replied(b)
     and a.shifts.size == b.shifts.size
