@@ -41,6 +41,8 @@ Privacy:
 - Nobody but me sees my marks, my usual week, my dates away, my requests or my replies, and nobody
   else can change them, except that removing me deletes them all. None of them is logged.
 - Nobody sees who is in a crew, or whether anyone else is shown an appeal.
+- The board says no more of who is available than its empty places do. It names no other skill that
+  would help.
 - The server's log doesn't say who marked a shift or replied, so it has no audit line for a write.
 - Declining a request changes nothing that anyone else can see. Backing out of one that I had
   accepted looks the same as no longer being free.
@@ -94,8 +96,8 @@ Mail:
   look for gaps.
 - An appeal's card counts as a waiting request for the number beside Requests, the banner on "My
   week" and the 16:00 mail. It sends no mail of its own.
-- If someone could take either of two seats, the one that's listed first is filled. The shift's
-  details name any other skill that would help.
+- If someone could take either of two seats, the one that's listed first is filled. Requests and
+  appeals also reach those who would help by a change of seats.
 - Among some group of people, a person is needed if, with the whole group available, taking them
   away would leave one more place empty, however the rest were seated. A seat has nobody to spare if
   someone in the group is qualified for it, and all of those who are qualified are needed.

@@ -7,8 +7,8 @@ import ./state { State }
 
 pub type Standing = over | covered | short
 
-// See `Cover` for what `is_wanted` means.
-pub data SeatCover { key name: Text, places: Int, empty: Size, is_wanted: Bool }
+// This leaves out which skills would help, since that can show who is sitting in a seat.
+pub data SeatCover { key name: Text, places: Int, empty: Size }
 
 // A shift that's over has no seats, since today's truck would tell its story wrongly. Only a
 // short one shows its appeal.
@@ -42,9 +42,7 @@ spec fn is_true(db: State, listed: BoardShift, current: Shift) -> Bool {
     and has_appeal == (standing is :short and db.has_appeal(shift))
     and access.are_gaps(db, shift, seats.map(seat => seat.empty))
     and every at, seat in seats {
-      seat.name == db.truck[at].name
-        and seat.places == db.truck[at].places
-        and seat.is_wanted == access.is_wanted(db, shift, at)
+      seat.name == db.truck[at].name and seat.places == db.truck[at].places
     }
 }
 
@@ -60,7 +58,6 @@ fn describe(db: State, shift: Shift, current: Shift) -> BoardShift {
     name: db.truck[at].name,
     places: db.truck[at].places,
     empty: cover.empty[at],
-    is_wanted: cover.wanted[at],
   })
 
   standing: Standing = if cover.is_covered { :covered } else { :short }

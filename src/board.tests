@@ -142,7 +142,7 @@ test "a shift's details show its empty seats, and follow the members' marks" wit
     expect tab.texts(css(".truck b")) == ["Driver", "Crew leader", "Firefighter", "Firefighter"]
     expect tab.texts(css(".truck small")) == ["Filled", "Empty", "Filled", "Empty"]
     expect tab.is_visible("Missing: Crew leader and Firefighter.")
-    expect tab.has_text(css("dialog"), "One more Driver would also help")
+    expect not tab.has_text(css("dialog"), "would also help")
 
     all_mark([crew.bo, crew.ed], day_of(7), :free)
     expect becomes_true(10s, () => tab.is_visible("Every seat has a different qualified person."))

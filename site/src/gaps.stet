@@ -22,8 +22,3 @@ pub fn missing(seats: [SeatCover]) -> List<Text> {
     if seat.empty == 1 { seat.name } else { "{seat.empty} × {seat.name}" }
   })
 }
-
-// The seats that are full, but whose people could move to an empty one if they were relieved.
-pub fn would_also_help(seats: [SeatCover]) -> List<Text> {
-  seats.filter(seat => seat.is_wanted and seat.empty == 0).map(seat => seat.name)
-}

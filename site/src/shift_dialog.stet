@@ -10,7 +10,6 @@ import ./gaps
 
 pub view ShiftDialog(listed: BoardShift, on.close) {
   live shift = listed.shift
-  live others = gaps.would_also_help(listed.seats)
 
   <dialog.Dialog class="details" aria-label={dates.shift_name(@shift)} on.close={on.close()}>
     <div class="stack">
@@ -23,11 +22,6 @@ pub view ShiftDialog(listed: BoardShift, on.close) {
         <p class="alert success">"Every seat has a different qualified person."</p>
       } else {
         <p class="alert danger">"Missing: {locale.list(gaps.missing(listed.seats))}."</p>
-        if not @others.is_empty() {
-          <p>
-            "One more {locale.list(@others, list_type: :disjunction)} would also help, since someone could then change seats."
-          </p>
-        }
         <p class="muted">
           "Anyone who could fill a seat in a pinch is asked privately. You won't see whether there is anyone, or whether they decline."
         </p>
