@@ -6,6 +6,7 @@ import ./board { all_mark }
 import ./main { play }
 import ./people { Drivers, three_drivers }
 import ./appeals
+import ./marks
 import ./requests
 
 with scenarios
@@ -65,5 +66,87 @@ test "every confirmation names its shift" with test_tabs {
       tab.click(button)
       expect tab.has_text(css("body"), confirmation)
     }
+  })
+}
+
+// ## Whatever moves, and however
+
+type Entry = request | appeal | accepted | declined
+type Cause = card_goes | card_comes | card_comes_and_goes | own_reply | going_back
+type Delay = Int where 0 <= it <= 850  // in milliseconds
+
+fn add_entry(crew: Drivers, day: Int, entry: Entry) {
+  if entry is :appeal { return crew.captain.send(Server.appeals.make(night_of(day))) }
+  all_mark([crew.bo], night_of(day), :pinch)
+  if entry is :accepted { crew.bo.send(Server.requests.reply(night_of(day), :accept)) }
+  if entry is :declined { crew.bo.send(Server.requests.reply(night_of(day), :decline)) }
+}
+
+// Each button that answers for a shift, with that shift's date.
+fn buttons(tab: BrowserTab) -> List<(Int, BoundingBox)> {
+  [1, 2, 3, 4, 5].flat_map(day => {
+    target = css("main li button[aria-label$=', {day} Mar']")
+    boxes: List<BoundingBox> = if tab.count(target) == 0 { [] } else { tab.bounding_boxes(target) }
+    boxes.map(box => (day, box))
+  })
+}
+
+fn await_cards(tab: BrowserTab, count: Int) {
+  expect becomes_true(10s, () => tab.count(css(".requests li")) == count)
+}
+
+// Returns the buttons as they were just before the last change.
+fn move_things(crew: Drivers, tab: BrowserTab, cause: Cause) -> List<(Int, BoundingBox)> {
+  var before = buttons(tab)
+  count = tab.count(css(".requests li"))
+  match cause {
+    :card_goes => all_mark([crew.ann], night_of(2), :free)
+    :card_comes => add_entry(crew, 1, :appeal)
+    :card_comes_and_goes => {
+      add_entry(crew, 1, :appeal)
+      await_cards(tab, count + 1)
+      before = buttons(tab)
+      wait(700ms)
+      crew.captain.send(Server.appeals.end(night_of(1)))
+    }
+    :own_reply => tab.click("Accept Tuesday night, 2 Mar")
+    :going_back => {
+      tab.click("My week")
+      all_mark([crew.ann], night_of(2), :free)
+      tab.back()
+    }
+  }
+
+  await_cards(tab, match cause {
+    :card_comes => count + 1
+    :card_comes_and_goes => count
+    else => count - 1
+  })
+
+  before
+}
+
+test "for a second after anything moves, no click answers for a shift that wasn't in that spot" (
+  entries: [Entry; 3],
+  is_phone: Bool,
+  delay: Delay,
+) with test_tabs {
+  set_time_limit(5m)
+  cause = each(Cause.all)
+  play(() => {
+    crew = three_drivers()
+    for at, entry in [Entry.request][..] + entries { add_entry(crew, 2 + at, entry) }
+    tab = crew.bo.open_tab("/requests")
+    tab.resize(if is_phone { 390 } else { 1280 }, 1600)
+    before = move_things(crew, tab, cause)
+    answers = (crew.bo.send(Server.requests.inbox()), crew.bo.send(Server.marks.week(none)))
+
+    wait(Duration.from_ms(delay))
+    for (day, spot) in buttons(tab) {
+      if not before.any(it => it.0 == day and it.1.overlaps(spot)) { click_at(tab, spot) }
+    }
+
+    wait(2s)
+    expect (crew.bo.send(Server.requests.inbox()), crew.bo.send(Server.marks.week(none))) == answers
   })
 }
