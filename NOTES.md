@@ -36,6 +36,8 @@ Requests:
   mark for the shift is "in a pinch", or it's blank and a captain has appealed.
 - An appeal by itself changes nobody's mark, and covers no shift.
 - Nobody is shown an appeal for a shift that's covered or over.
+- For a second after anything under Requests comes, goes or moves, a click never answers for a
+  different shift than was in that spot before.
 
 Privacy:
 - Nobody but me sees my marks, my usual week, my dates away, my requests or my replies, and nobody
@@ -82,6 +84,9 @@ Mail:
 - A spell that's over isn't listed.
 - Everyone who could fill a seat is asked at once, even if the crew would still be short. Whoever
   accepts first is counted, and anyone who is then no longer needed is told so.
+- For a second after any change to the cards or lists under Requests, even by the member's own reply,
+  all of their buttons are dimmed. A press that begins then sends nothing, and says so.
+- Every confirmation under Requests names its shift, with the date.
 - An acceptance stands until its member backs out or changes the mark, even if others become free.
   Backing out counts as declining. Someone who has declined is only asked again if they reconsider.
 - Any captain can appeal for a shift that's open and short, if the truck has seats, and can end any

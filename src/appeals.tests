@@ -470,6 +470,7 @@ test "someone with a request has one card, which tells of the appeal" with test_
     expect tab.texts(css(request_count)) == ["1"]
 
     (verb, list) = each(("Accept", "You've accepted"), ("Decline", "You've declined"))
+    wait(1s)  // since the card has just changed
     tab.click("{verb} Tuesday night, 2 Mar")
     expect tab.texts(css("section[aria-label=\"{list}\"] li small")) == ["2 Mar, 18:00–06:00"]
     expect tab.is_visible("Nothing is waiting for you") and tab.count(css(request_count)) == 0

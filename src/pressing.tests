@@ -1,6 +1,6 @@
 // Presses under Requests, just as what's there is moving.
 import test_tabs { BoundingBox, BrowserTab, css }
-import server/scenarios { becomes_true, wait }
+import server/scenarios { wait }
 import ../share/shifts { night_of }
 import ./board { all_mark }
 import ./main { play }
@@ -22,6 +22,19 @@ fn click_at(tab: BrowserTab, spot: BoundingBox) {
   tab.pointer_up()
 }
 
+// Returns the last time at which the cards hadn't yet changed, or else `since`. becomes_true can
+// notice a quarter of a second late.
+fn await_cards(tab: BrowserTab, count: Int, since: Moment) -> Moment {
+  var unchanged_at = since
+  while tab.count(css(".requests li")) != count {
+    unchanged_at = Clock.now()
+    expect unchanged_at - since < 10s
+    wait(10ms)
+  }
+
+  unchanged_at
+}
+
 // Bo has requests for the nights of the 2nd and the 3rd.
 fn two_requests() -> (Drivers, BrowserTab) {
   crew = three_drivers()
@@ -36,7 +49,7 @@ test "a click that was meant for a request that has just gone accepts nothing" w
     (crew, tab) = two_requests()
     spot = tab.bounding_box("Accept Tuesday night, 2 Mar")
     all_mark([crew.ann], night_of(2), :free)
-    expect becomes_true(10s, () => tab.count(css(".requests li")) == 1)
+    _ = await_cards(tab, 1, Clock.now())
     wait(250ms)
     click_at(tab, spot)
     wait(2s)
@@ -45,6 +58,23 @@ test "a click that was meant for a request that has just gone accepts nothing" w
     click_at(tab, spot)
     expect crew.bo.send(Server.requests.inbox()).accepted == [night_of(3)]
     expect tab.is_visible("Thank you. You now count toward the crew for Wednesday night, 3 March.")
+  })
+}
+
+test "a press that began too soon sends nothing, however long it's held, and says so"
+    with test_tabs {
+  play(() => {
+    (crew, tab) = two_requests()
+    spot = tab.bounding_box("Accept Tuesday night, 2 Mar")
+    all_mark([crew.ann], night_of(2), :free)
+    _ = await_cards(tab, 1, Clock.now())
+    wait(900ms)
+    point_at_middle(tab, spot)
+    tab.pointer_down()
+    wait(300ms)
+    tab.pointer_up()
+    expect tab.has_text(css("body"), "This page had just changed, so that press was ignored.")
+    expect crew.bo.send(Server.requests.inbox()).accepted.is_empty()
   })
 }
 
@@ -73,7 +103,7 @@ test "every confirmation names its shift" with test_tabs {
 
 type Entry = request | appeal | accepted | declined
 type Cause = card_goes | card_comes | card_comes_and_goes | own_reply | going_back
-type Delay = Int where 0 <= it <= 850  // in milliseconds
+type Delay = Int where 0 <= it < 1000  // in milliseconds
 
 fn add_entry(crew: Drivers, day: Int, entry: Entry) {
   if entry is :appeal { return crew.captain.send(Server.appeals.make(night_of(day))) }
@@ -91,39 +121,37 @@ fn buttons(tab: BrowserTab) -> List<(Int, BoundingBox)> {
   })
 }
 
-fn await_cards(tab: BrowserTab, count: Int) {
-  expect becomes_true(10s, () => tab.count(css(".requests li")) == count)
-}
-
-// Returns the buttons as they were just before the last change.
-fn move_things(crew: Drivers, tab: BrowserTab, cause: Cause) -> List<(Int, BoundingBox)> {
-  var before = buttons(tab)
+// Returns the buttons as they were just before the last change, and when that was.
+fn move_things(crew: Drivers, tab: BrowserTab, cause: Cause) -> (List<(Int, BoundingBox)>, Moment) {
+  var before = buttons(tab), since = Clock.now()
   count = tab.count(css(".requests li"))
   match cause {
     :card_goes => all_mark([crew.ann], night_of(2), :free)
     :card_comes => add_entry(crew, 1, :appeal)
     :card_comes_and_goes => {
       add_entry(crew, 1, :appeal)
-      await_cards(tab, count + 1)
+      _ = await_cards(tab, count + 1, since)
       before = buttons(tab)
-      wait(700ms)
+      wait(600ms)
+      since = Clock.now()
       crew.captain.send(Server.appeals.end(night_of(1)))
     }
     :own_reply => tab.click("Accept Tuesday night, 2 Mar")
     :going_back => {
       tab.click("My week")
       all_mark([crew.ann], night_of(2), :free)
+      since = Clock.now()
       tab.back()
     }
   }
 
-  await_cards(tab, match cause {
+  count_after = match cause {
     :card_comes => count + 1
     :card_comes_and_goes => count
     else => count - 1
-  })
+  }
 
-  before
+  (before, await_cards(tab, count_after, since))
 }
 
 test "for a second after anything moves, no click answers for a shift that wasn't in that spot" (
@@ -138,12 +166,13 @@ test "for a second after anything moves, no click answers for a shift that wasn'
     for at, entry in [Entry.request][..] + entries { add_entry(crew, 2 + at, entry) }
     tab = crew.bo.open_tab("/requests")
     tab.resize(if is_phone { 390 } else { 1280 }, 1600)
-    before = move_things(crew, tab, cause)
+    (before, moved_at) = move_things(crew, tab, cause)
     answers = (crew.bo.send(Server.requests.inbox()), crew.bo.send(Server.marks.week(none)))
 
-    wait(Duration.from_ms(delay))
+    wait(max(0s, moved_at + Duration.from_ms(delay) - Clock.now()))
     for (day, spot) in buttons(tab) {
-      if not before.any(it => it.0 == day and it.1.overlaps(spot)) { click_at(tab, spot) }
+      is_new_here = not before.any(it => it.0 == day and it.1.overlaps(spot))
+      if is_new_here and Clock.now() - moved_at < 1s { click_at(tab, spot) }
     }
 
     wait(2s)

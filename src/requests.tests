@@ -141,6 +141,7 @@ test "a member accepts one request and declines another, and takes both back" wi
     expect tab.texts(css(".requests p b")) == ["Firefighter", "Firefighter"]
 
     tab.click("Accept Tuesday night, 2 Mar")
+    wait(1s)  // since the card has just moved
     tab.click("Decline Tuesday night, 9 Mar")
     expect tab.is_visible("Nothing is waiting for you")
       and tab.count(css("a[href='/requests'] .count")) == 0
@@ -148,7 +149,9 @@ test "a member accepts one request and declines another, and takes both back" wi
     expect crew.report(night_of(2)) == "covered"
     expect crew.di.open_tab("/").texts(css("[aria-pressed=true]")) == ["Accepted"]
 
+    wait(1s)
     tab.click("Back out: Tuesday night, 2 Mar")
+    wait(1s)
     tab.click("Reconsider: Tuesday night, 9 Mar")
     expect tab.texts(css(".requests small")) == ["9 Mar, 18:00–06:00"]
     expect crew.report(night_of(2)) == "short: Firefighter"

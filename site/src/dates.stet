@@ -25,6 +25,11 @@ pub fn shift_name(shift: Shift) -> Text { "{weekday(shift.date)} {shift.watch.ph
 // As in "Tuesday night, 2 Mar".
 pub fn full_shift_name(shift: Shift) -> Text { "{shift_name(shift)}, {day_and_month(shift.date)}" }
 
+// As in "Tuesday night, 2 March".
+pub fn spelled_out(shift: Shift) -> Text {
+  "{shift_name(shift)}, {shift.date.day} {locale.month_name(shift.date.month)}"
+}
+
 // As in "1 Mar – 7 Mar".
 pub fn week_span(monday: Date) -> Text {
   "{day_and_month(monday)} – {day_and_month(monday.plus_days(6) else monday)}"

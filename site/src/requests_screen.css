@@ -5,5 +5,5 @@
 .shift small { display: block }
 .card .shift b { font-size: 1.1rem }
 .choices { display: grid; grid-template-columns: 1fr 1fr; align-items: center; gap: 0.5rem }
-.choices button { min-height: 2.6rem }
+.choices :global(button) { min-height: 2.6rem }
 .mail p { margin: 0.4rem 0 0.75rem }

@@ -5,6 +5,7 @@ import widgets/toasts
 import ../../share/shifts { Shift }
 import ../../src/reminders
 import ../../src/requests { Reply, Request }
+import ./answer_button { AnswerButton, SettleAfterChanges }
 import ./dates
 import ./mark_picker { WatchIcon }
 import ./shell { Shell }
@@ -21,6 +22,7 @@ view RequestsScreen() at "/requests" in Shell {
       <p>"Nobody knows that you've been asked, and nobody is told if you decline."</p>
     </hgroup>
   </header>
+  <SettleAfterChanges inbox={@inbox}/>
   if @inbox.waiting.is_empty() {
     <div class="empty">
       <Icon name={icons.coffee}/>
@@ -85,26 +87,26 @@ view RequestCard(request: Request) {
     if request.reason is :appeal {
       <div class="choices">
         <small class="muted">"If you can't, you needn't do anything."</small>
-        <button
+        <AnswerButton
           class="primary"
           aria-label="I can come: {@name}"
-          on.click={await come(request.shift)}
+          on.answer={await come(request.shift)}
         >
           "I can come"
-        </button>
+        </AnswerButton>
       </div>
     } else {
       <div class="choices">
-        <button aria-label="Decline {@name}" on.click={await send(request.shift, :decline)}>
+        <AnswerButton aria-label="Decline {@name}" on.answer={await send(request.shift, :decline)}>
           "Decline"
-        </button>
-        <button
+        </AnswerButton>
+        <AnswerButton
           class="primary"
           aria-label="Accept {@name}"
-          on.click={await send(request.shift, :accept)}
+          on.answer={await send(request.shift, :accept)}
         >
           "Accept"
-        </button>
+        </AnswerButton>
       </div>
     }
   </li>
@@ -119,13 +121,13 @@ view Replied(title: Str, shifts: List<Shift>, undo: Reply, verb: Str) {
         for shift in shifts key shift.number() {
           <li>
             <ShiftHeading shift={shift}/>
-            <button
+            <AnswerButton
               class="small"
               aria-label="{verb}: {dates.full_shift_name(shift)}"
-              on.click={await send(shift, undo)}
+              on.answer={await send(shift, undo)}
             >
               {verb}
-            </button>
+            </AnswerButton>
           </li>
         }
       </ul>
@@ -145,16 +147,18 @@ view ShiftHeading(shift: Shift) {
 
 fn send(shift: Shift, choice: Reply) {
   await Server.requests.reply(shift, choice)
-  toasts.show(confirmation(choice))
+  toasts.show(confirmation(choice, dates.spelled_out(shift)))
 }
 
 fn come(shift: Shift) {
   await Server.requests.come(shift)
-  toasts.show("Thank you. That shift is now marked free.")
+  toasts.show("Thank you. You're now marked free for {dates.spelled_out(shift)}.")
 }
 
-table confirmation(choice: Reply) -> Str {
-  :accept     => "Thank you. You now count toward that crew."
-  :decline    => "That's fine. You aren't counted for that shift."
-  :reconsider => "You'll be asked again if you could fill a seat."
+fn confirmation(choice: Reply, shift: Str) -> Text {
+  match choice {
+    :accept => "Thank you. You now count toward the crew for {shift}."
+    :decline => "That's fine. You aren't counted for {shift}."
+    :reconsider => "You'll be asked again about {shift}, if you could fill a seat."
+  }
 }
