@@ -1,12 +1,15 @@
 import test_tabs { css }
-import server/scenarios { TestClient, kill, start, stored_rows, wait }
+import server/scenarios { TestClient, checkpoint, kill, start, stored_rows, wait }
 import ../share/shifts { Shift, day_of, march, night_of, open_weeks }
 import ./account { as_captain, signed_in }
 import ./main { play }
 import ./marks { mark_of }
 import ./people { Drivers, three_drivers }
 import ./requests { asked_of }
+import ./appeals
 import ./board
+import ./reminders
+import ./requests
 import ./usual
 
 with scenarios
@@ -101,6 +104,51 @@ test "one that has run out is kept" {
     expect covered(crew).is_empty() and runs_through(crew.ann) == in_2027(4, 25)
     crew.ann.send(Server.usual.renew())
     expect runs_through(crew.ann) == in_2027(6, 27) and covered(crew).has(day_on(5, 4))
+  })
+}
+
+// It's 26 April, and the captain has appealed for Wednesday's day.
+fn appeal_after_it_runs_out() -> Drivers {
+  earlier = with_usual_week()
+  earlier.ann.send(Server.reminders.set(true))
+  crew = Drivers { ..after_weeks(earlier, 8), bo: signed_in("Bo") }
+  expect covered(crew).is_empty() and asked_about(crew.ann).is_empty()
+  crew.captain.send(Server.appeals.make(day_on(4, 28)))
+  crew
+}
+
+test "a usual 'impossible' doesn't run out, so no appeal reaches its member" {
+  play(() => {
+    (crew, since, wednesday) = (appeal_after_it_runs_out(), checkpoint(), day_on(4, 28))
+    expect asked_about(crew.bo) == [wednesday] and asked_about(crew.ann).is_empty()
+    expect left_to_mark(crew.ann, in_2027(4, 26)) == 13
+    mine = crew.ann.send(Server.marks.week(none)).shifts[4]
+    expect mine.shift == wednesday and mine.mark == :impossible and mine.source == :usual
+    expect crew.ann.send(Server.requests.come(wednesday)) fails e
+      and e.message == "You've marked that shift impossible."
+    wait(14h)
+    expect since.outgoing_calls("MAIL ann@example.com").is_empty()
+
+    crew.captain.send(Server.appeals.make(day_on(4, 27)))
+    expect asked_about(crew.ann) == [day_on(4, 27)]
+  })
+}
+
+test "'Mark the rest' leaves it alone, but a hand mark comes first" {
+  play(() => {
+    crew = appeal_after_it_runs_out()
+    crew.ann.send(Server.marks.set_the_rest(in_2027(4, 26), :free))
+    expect covered(crew).size == 13 and not covered(crew).has(day_on(4, 28))
+    crew.ann.send(Server.marks.set(day_on(4, 28), :free))
+    expect covered(crew).size == 14
+  })
+}
+
+test "it ends once it's changed or cleared" {
+  play(() => {
+    crew = appeal_after_it_runs_out()
+    crew.ann.send(each(Server.usual.clear(), Server.usual.set(day_of(3).slot(), none)))
+    expect asked_about(crew.ann).has(day_on(4, 28))
   })
 }
 
