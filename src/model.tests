@@ -33,8 +33,9 @@ fn Model.is_open(self, at: Int) -> Bool { @now <= at < (@now / 14 + 4) * 14 }
 fn Model.answer(self, at: Int) -> (Answer, Source)? {
   if at >= @now and @is_away(at) { return (:impossible, :away) }
   if @hand.get(at) is some(answer) { return (answer, :hand) }
-  if at < @now or at / 14 > @saved_in_week + 7 { return none }
-  (plain(try @usual.get(at % 14)), :usual)
+  mark = try @usual.get(at % 14)
+  if at < @now or (mark is not :impossible and at / 14 > @saved_in_week + 7) { return none }
+  (plain(mark), :usual)
 }
 
 fn Model.is_short(self, at: Int) -> Bool {
@@ -241,4 +242,15 @@ test "the week, the requests and the board agree with a slow model" (steps: [Ste
 test "they also agree when it begins with appeals for blank shifts" (steps: [Step; 16]) {
   set_time_limit(5m)
   follow(Spot.all.map(spot => Step.appeal(spot)), steps)
+}
+
+test "and when it begins with a usual week that has run out" (marks: [Mark; 2], steps: [Step; 8]) {
+  set_time_limit(5m)
+  usual_marks = [
+    Step.usually(:monday_day, :impossible),
+    Step.usually(:monday_night, marks[0]),
+    Step.usually(:last_open_night, marks[1]),
+  ]
+
+  follow(usual_marks[..] + [Step.skip(8)] + Spot.all.map(spot => Step.appeal(spot)), steps)
 }

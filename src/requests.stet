@@ -40,6 +40,8 @@ export query inbox(user: User, db: State, now: Now) -> Inbox {
       and not access.has_crew(db, request.shift)
   }
 
+  claim succeeds and every request in result.waiting { not db.has_ruled_out(user.id, request.shift) }
+
   // Not even an appeal reaches someone who has declined, or who is already counted.
   claim succeeds and every request in result.waiting {
     db.answer_of(user.id, request.shift) is not some(:declined | :accepted | :free)
@@ -188,6 +190,8 @@ export mutation come(user: User, edit db: State, edit tx: Tx, shift: Shift) {
   claim if succeeds {
     (old db).answer_of(user.id, shift) is none and not access.has_crew(old db, shift)
   }
+
+  claim if (old db).has_ruled_out(user.id, shift) { fails }
 
   db.check_can_answer(tx, shift)
   if access.own_answer(db, user, shift) is some(answer) { fail calls.invalid(already_said(answer)) }

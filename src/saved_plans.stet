@@ -11,6 +11,14 @@ pub fn State.usual_week_of(self, member_id: Str) -> UsualWeek? {
   stored.read(private_rows.read_as(member_id))
 }
 
+// The shift is impossible in the member's usual week, however old that is, and they haven't given it
+// another mark by hand.
+pub spec fn State.has_ruled_out(self, member_id: Str, shift: Shift) -> Bool {
+  @usual_week_of(member_id) is some(week)
+    and week.marks[shift.slot()] == some(Mark.impossible)
+    and @hand_answer_of(member_id, shift) is none | some(:impossible)
+}
+
 // Saves the usual week of whoever is making the change, for this week and the next seven.
 pub fn State.save_usual_week(edit self, tx: saved_state.Tx, marks: [Mark?; 14]) {
   claim @has_saved_usual(old self, tx, marks)
