@@ -1,11 +1,7 @@
 # Notes
 
 ## Open questions
-- Should an appeal reach someone who has already said no? Its ticket shows it to members who "aren't
-  counted for that shift yet", which would include those who marked the shift impossible, are away,
-  or have declined. The rules below say that none of them is asked, and the ticket doesn't name those
-  rules. So they aren't shown it, aren't mailed about it, and can't press "I can come". Someone who
-  has declined can still reconsider, and their request then says that the captain has appealed.
+None.
 
 ## Rules that always hold
 Who may do what:
@@ -27,11 +23,14 @@ Marks:
 - A shift that isn't over takes its mark from the first of these that applies: dates away, a mark
   made by hand, the usual week. That's the mark that counts for the board, requests and mail.
 - On my dates away I'm never counted or asked, whatever I marked, accepted or usually do.
-- My usual week never overrides a hand mark or a reply, and never counts beyond its end.
+- My usual week never overrides a hand mark or a reply. Its "free" and "in a pinch" never count
+  beyond its end.
 
 Requests:
 - Nobody is asked to cover a shift that they marked impossible, or signed up for one, even by an
-  appeal.
+  appeal. Nor does an appeal reach someone who is away or has declined.
+- Nobody is asked about a shift that's impossible in their usual week, unless they've given it
+  another mark by hand.
 - A member is asked just when they haven't replied, they would fill one more seat, and either their
   mark for the shift is "in a pinch", or it's blank and a captain has appealed.
 - An appeal by itself changes nobody's mark, and covers no shift.
@@ -71,9 +70,10 @@ Mail:
 - A shift is blank if it isn't away, and has no hand mark and no usual one. "Left to mark" counts
   those, and "Copy last week" and "Mark the rest" fill only those. Only hand marks are copied, even
   from beneath a spell away, and never an acceptance or a refusal.
-- A usual week gives each of a week's 14 shifts a mark or none. It applies at once, and through the
-  Sunday of the eighth week, where the week in which it was last saved is the first. Any change to
-  it saves it, and so does "Still right". One that has run out is kept, and one with no marks is gone.
+- A usual week gives each of a week's 14 shifts a mark or none. It applies at once. "Free" and "in a
+  pinch" last through the Sunday of the eighth week, where the week in which it was last saved is the
+  first, and "impossible" until it's changed or cleared. Any change to it saves it, and so does
+  "Still right". One that has run out is kept, and one with no marks is gone.
 - A spell away makes both shifts of its dates impossible, from 06:00 on the first to 06:00 after the
   last. Its dates are in order, from today to 365 days after it. Spells may overlap or be the same,
   and a member can have 20 that aren't over.

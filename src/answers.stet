@@ -18,11 +18,12 @@ pub table Answer | mark: Mark  | is_available: Bool {
   impossible     | :impossible | false
 }
 
-// `marks` is by slot, and `through` is the last date to which they apply.
+// `marks` is by slot, and `through` is the last date to which "free" and "in a pinch" apply.
 pub data UsualWeek { marks: [Mark?; 14], through: Date }
 
 pub fn UsualWeek.mark_for(self, shift: Shift) -> Mark? {
-  if shift.date.day_number() <= @through.day_number() { @marks[shift.slot()] } else { none }
+  mark = try @marks[shift.slot()]
+  if mark is :impossible or shift.date.day_number() <= @through.day_number() { mark } else { none }
 }
 
 pub data Spell { id: Text, dates: Span }

@@ -88,7 +88,9 @@ fn is_due(db: State, member_id: Text, now: Moment) -> Bool {
   spec under_way = db.brigade.current_shift(now)
   claim if result {
     db.wants_reminders.has(member_id) and any shift: Shift {
-      shift.is_open(under_way) and is_waiting(db, member_id, shift) and not db.has_ruled_out(member_id, shift)
+      shift.is_open(under_way)
+        and is_waiting(db, member_id, shift)
+        and not db.has_ruled_out(member_id, shift)
     }
   }
 

@@ -50,7 +50,7 @@ pub spec fn State.has_saved_usual(
     }
 }
 
-// So that someone who drifts away isn't counted for ever.
+// So that someone who drifts away isn't counted for ever. "Impossible" doesn't run out.
 const usual_week_count = 8
 
 // This includes any that are over, until they're deleted.

@@ -92,7 +92,7 @@ test "a usual week runs out after eight weeks, unless it's still right" {
     crew = after_weeks(with_usual_week(), 5)
     expect covered(crew) == [day_on(4, 6), day_on(4, 13), day_on(4, 20)]
     expect asked_about(crew.ann).map(it => it.date.day) == [6, 13, 20]
-    expect left_to_mark(crew.ann, in_2027(4, 26)) == 14
+    expect left_to_mark(crew.ann, in_2027(4, 26)) == 13
     crew.ann.send(Server.usual.renew())
     expect runs_through(crew.ann) == in_2027(5, 30) and covered(crew).has(day_on(4, 27))
   })
@@ -190,6 +190,8 @@ test "a usual week with no marks is gone, and can't be renewed" {
 
 // ## Through the page
 
+const lasting = "“Impossible” doesn't run out."
+
 test "a member sets their usual week, changes it and clears it" with test_tabs {
   play(() => {
     crew = three_drivers()
@@ -203,7 +205,8 @@ test "a member sets their usual week, changes it and clears it" with test_tabs {
     expect tab.texts(css("[aria-pressed=true]")) == ["Free", "Free"] and covered(crew).size == 8
     tab.click("Monday daytime: Leave blank")
     expect covered(crew) == [night_of(7), night_of(14), night_of(21), night_of(28)]
-    expect tab.is_visible("Runs through Sun 25 Apr 2027.")
+    expect tab.is_visible("“Free” and “in a pinch” run through Sun 25 Apr 2027. {lasting}")
+    expect tab.has_text(css("main"), "Only those run out: “impossible” stays until you change")
     tab.click("Clear")
     tab.click("Clear it")
     expect tab.is_visible("Not set yet.") and tab.count(css("[aria-pressed=true]")) == 0
@@ -225,10 +228,11 @@ test "a usual mark says so in a word, until it's chosen by hand" with test_tabs 
 test "a member sees that their usual week has run out, and says it's still right" with test_tabs {
   play(() => {
     tab = after_weeks(with_usual_week(), 8).ann.open_tab("/")
-    expect tab.is_visible("Ran out on Sun 25 Apr 2027.")
-      and tab.is_visible("14 shifts left to mark")
+    expect tab.is_visible("“Free” and “in a pinch” ran out on Sun 25 Apr 2027. {lasting}")
+      and tab.is_visible("13 shifts left to mark")
+    expect tab.texts(css("[aria-label='Wednesday daytime'] [aria-pressed=true] small")) == ["usual"]
     tab.click("Still right")
-    expect tab.is_visible("Runs through Sun 20 Jun 2027.")
+    expect tab.is_visible("“Free” and “in a pinch” run through Sun 20 Jun 2027. {lasting}")
       and tab.is_visible("11 shifts left to mark")
   })
 }

@@ -41,14 +41,15 @@ view UsualScreen() at "/week/usual" in Shell {
     }
   </WeekSheet>
   <p class="muted">
-    "Each change is saved at once. So that you aren't counted for ever, your usual week then applies for that week and the next seven."
+    "Each change is saved at once. So that you aren't counted for ever, “free” and “in a pinch” then apply for that week and the next seven. Only those run out: “impossible” stays until you change or clear it."
   </p>
 }
 
 pub fn usual_status(usual_week: MyUsualWeek?) -> Text {
   week = usual_week else return "Not set yet."
   last = dates.full_date(week.through)
-  if week.has_run_out { "Ran out on {last}." } else { "Runs through {last}." }
+  ending = if week.has_run_out { "ran out on" } else { "run through" }
+  "“Free” and “in a pinch” {ending} {last}. “Impossible” doesn't run out."
 }
 
 pub view StillRight() {
