@@ -8,10 +8,10 @@ import ./away { go_away }
 import ./board { all_mark }
 import ./main { play }
 import ./marks { MyShift, mark_of }
-import ./people { id_of, invited }
+import ./people { id_of, invited, three_drivers }
 import ./requests { Request, asked_of }
 import ./truck { Qualification, SeatDetails, qualify, seat_named }
-import ./usual { in_2027, left_to_mark, usually }
+import ./usual { covered, in_2027, left_to_mark, usually }
 import ./privacy
 
 with scenarios
@@ -455,6 +455,31 @@ test "a member whose press is overtaken is told why" with test_tabs {
     come(crew.cy)
     expect becomes_true(10s, () => tab.has_text(css("body"), not_needed))
     expect mark_of(crew.ann, night_of(2)) is none
+  })
+}
+
+test "a favour isn't copied to the next week, until its member chooses a mark for it"
+    with test_tabs {
+  play(() => {
+    crew = three_drivers()
+    crew.captain.send(Server.appeals.make(night_of(2)))
+    come(crew.bo)
+    expect covered(crew) == [night_of(2)]
+    expect not crew.bo.open_tab("/?week=2027-03-08").is_visible("Copy last week")
+
+    all_mark([crew.bo], day_of(3), :free)
+    kill()
+    start([])
+    tab = crew.bo.open_tab("/?week=2027-03-08")
+    tab.click("Copy last week")
+    expect mark_of(crew.bo, day_of(10)) == :free and mark_of(crew.bo, night_of(9)) is none
+    expect tab.is_visible("13 shifts left to mark")
+
+    tab.click("This week")
+    tab.click("Tuesday night: Free")
+    tab.click("Next week")
+    tab.click("Copy last week")
+    expect covered(crew) == [night_of(2), day_of(3), night_of(9), day_of(10)]
   })
 }
 
