@@ -34,6 +34,7 @@ Requests:
 - A member is asked just when they haven't replied, they would fill one more seat, and either their
   mark for the shift is "in a pinch", or it's blank and a captain has appealed.
 - An appeal by itself changes nobody's mark, and covers no shift.
+- Answering an appeal never counts me for another shift.
 - Nobody is shown an appeal for a shift that's covered or over.
 - For a second after anything under Requests comes, goes or moves, a click never answers for a
   different shift than was in that spot before.
@@ -46,7 +47,7 @@ Privacy:
   would help.
 - The server's log doesn't say who marked a shift or replied, so it has no audit line for a write.
 - Declining a request changes nothing that anyone else can see. Backing out of one that I had
-  accepted looks the same as no longer being free.
+  accepted looks the same as no longer being free, and "I can come" looks the same as "free".
 - Every change to the seats or to who is qualified is logged, and the log is never rewritten.
 - Every change that a captain makes to who is in the brigade, or to a role, is logged.
 - If a full crew is possible, but not without me, I'm warned.
@@ -70,6 +71,9 @@ Mail:
 - A shift is blank if it isn't away, and has no hand mark and no usual one. "Left to mark" counts
   those, and "Copy last week" and "Mark the rest" fill only those. Only hand marks are copied, even
   from beneath a spell away, and never an acceptance or a refusal.
+- "Copy last week" leaves a shift blank if last week's was marked only by "I can come". Choosing any
+  mark for that one, even "Free", makes it an ordinary hand mark. An "I can come" that an earlier
+  release saved is one already.
 - A usual week gives each of a week's 14 shifts a mark or none. It applies at once. "Free" and "in a
   pinch" last through the Sunday of the eighth week, where the week in which it was last saved is the
   first, and "impossible" until it's changed or cleared. Any change to it saves it, and so does

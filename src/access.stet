@@ -95,7 +95,7 @@ fn available(db: State, shift: Shift) -> List<Text> {
   // overruled.
   claim every id in result {
     not db.is_away(id, shift) and match db.hand_answer_of(id, shift) {
-      some(answer) => answer is :free | :accepted
+      some(answer) => answer is :free | :offered | :accepted
       none => db.usual_week_of(id) is some(week) and shift.date <= week.through
     }
   }
@@ -104,7 +104,7 @@ fn available(db: State, shift: Shift) -> List<Text> {
 }
 
 fn is_available(db: State, shift: Shift, member_id: Str) -> Bool {
-  claim result == (db.answer_of(member_id, shift) is some(:free | :accepted))
+  claim result == (db.answer_of(member_id, shift) is some(:free | :offered | :accepted))
 
   db.answer_of(member_id, shift)?.is_available else false
 }
@@ -113,8 +113,8 @@ fn is_available(db: State, shift: Shift, member_id: Str) -> Bool {
 pub proof fn same_cover(one: State, other: State, shift: Shift) {
   require identical(one.truck, other.truck)
   require every id: Text {
-    (one.answer_of(id, shift) is some(:free | :accepted))
-      == (other.answer_of(id, shift) is some(:free | :accepted))
+    (one.answer_of(id, shift) is some(:free | :offered | :accepted))
+      == (other.answer_of(id, shift) is some(:free | :offered | :accepted))
   }
 
   claim identical(cover(one, shift), cover(other, shift))

@@ -10,12 +10,14 @@ pub table Mark | label: Str {
 }
 
 // What's saved. Only "in a pinch" leads to a request, so only that mark can have a reply.
+// `offered` is "I can come", which differs from `free` only in that it's never copied.
 pub table Answer | mark: Mark  | is_available: Bool {
   free           | :free       | true
   pinch          | :pinch      | false
   accepted       | :pinch      | true
   declined       | :pinch      | false
   impossible     | :impossible | false
+  offered        | :free       | true
 }
 
 // `marks` is by slot, and `through` is the last date to which "free" and "in a pinch" apply.
@@ -35,15 +37,15 @@ pub fn still_kept(spells: [Spell], current: Shift) -> List<Spell> {
   )
 }
 
-// Marking a shift as it's already marked keeps the reply, and any other mark replaces it.
+// Marking a shift "in a pinch" again keeps the reply, and any other mark replaces what was there.
 pub fn after_marking(before: Answer?, mark: Mark) -> Answer {
-  claim result.mark == mark
+  claim result.mark == mark and result is not :offered
 
   // Marking never accepts a request for someone, and "impossible" always stops them being counted.
   claim if result is :accepted { before == some(Answer.accepted) }
   claim if mark is :impossible { not result.is_available }
 
-  if before is some(answer) and answer.mark == mark { return answer }
+  if mark is :pinch and before is some(answer) and answer.mark == mark { return answer }
   match mark {
     :free => :free
     :pinch => :pinch

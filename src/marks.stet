@@ -12,7 +12,8 @@ pub type Source = away | hand | usual
 // A blank has no mark and no source.
 pub data MyShift { shift: Shift, mark: Mark?, source: Source?, is_accepted: Bool }
 
-// `can_copy` says that the week before has a hand mark for a shift that's still blank in this one.
+// `can_copy` says that the week before has a mark to copy to a shift that's still blank in this
+// one.
 pub data MyWeek { current: Shift, monday: Date, shifts: List<MyShift>, can_copy: Bool }
 
 export query week(user: User, db: State, now: Now, wanted: Date?) -> MyWeek {
@@ -51,6 +52,7 @@ export mutation set(user: User, edit db: State, edit tx: Tx, shift: Shift, mark:
   claim succeeds == (old db).can_answer(old tx, shift)
   claim if succeeds { db.answer_of(tx.user_id, shift)?.mark == mark }
   claim if succeeds { db.hand_answer_of(tx.user_id, shift)?.mark == mark }
+  claim if succeeds { db.hand_answer_of(tx.user_id, shift) != some(Answer.offered) }
   claim if succeeds { db.changed_only(old db, tx.user_id, shift) }
 
   // A mark never replies for its member, and marking "in a pinch" again doesn't undo their reply.
@@ -77,6 +79,13 @@ export mutation set_the_rest(user: User, edit db: State, edit tx: Tx, monday: Da
 export mutation copy_last_week(user: User, edit db: State, edit tx: Tx, monday: Date) {
   claim if succeeds and user.id == tx.user_id { keeps_answers(old db, db, user.id) }
 
+  // Answering an appeal never counts a member for another shift.
+  claim if succeeds and user.id == tx.user_id {
+    every shift: Shift {
+      db.is_as_before(old db, user.id, shift) or has_chosen(old db, user.id, shift.a_week_earlier())
+    }
+  }
+
   current = db.brigade.current_shift(tx.now)
   check_week_open(monday, current)
   copies = last_weeks_marks(db, user, monday, current)
@@ -91,12 +100,19 @@ spec fn keeps_answers(before: State, after: State, member_id: Str) -> Bool {
   }
 }
 
-// Each blank shift of a week, with the mark that `user` gave it by hand the week before.
+// The member gave the shift a mark by hand, and not by answering an appeal.
+spec fn has_chosen(db: State, member_id: Str, shift: Shift) -> Bool {
+  db.hand_answer_of(member_id, shift) is not none | some(:offered)
+}
+
+// Each blank shift of a week, with the mark that `user` chose for it the week before.
 fn last_weeks_marks(db: State, user: User, monday: Date, current: Shift) -> List<(Shift, Mark)> {
   claim every pair in result { db.answer_of(user.id, pair.0) is none }
+  claim every pair in result { has_chosen(db, user.id, pair.0.a_week_earlier()) }
 
   blank_shifts(db, user, monday, current).filter_map(shift => {
-    access.own_hand_answer(db, user, shift.a_week_earlier()).map(answer => (shift, answer.mark))
+    answer = try access.own_hand_answer(db, user, shift.a_week_earlier())
+    if answer is :offered { none } else { (shift, answer.mark) }
   })
 }
 

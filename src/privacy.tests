@@ -123,6 +123,23 @@ test "the captain can't tell someone who accepted from someone who was free" {
   })
 }
 
+test "nobody can tell someone who answered an appeal from someone who was free" {
+  set_time_limit(5m)
+  two_worlds.run(play, worlds => {
+    crew = station()
+    crew.captain.send(Server.appeals.make(night_of(2)))
+    _ = worlds.secretly_either(
+      owner: crew.di,
+      outsiders: [crew.captain, crew.ed],
+      () => crew.di.post_call(Server.requests.come(night_of(2))),
+      () => mark_tuesday(crew.di, :free),
+    )
+
+    _ = crew.di.send(Server.marks.week(march(8)))  // She alone can tell, by "Copy last week".
+    for outsider in [copy crew.ed, copy crew.captain] { probe(crew, outsider) }
+  })
+}
+
 test "nobody can tell a usual week and dates away from the same marks made by hand" {
   set_time_limit(5m)
   two_worlds.run(play, worlds => {

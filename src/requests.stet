@@ -40,11 +40,12 @@ export query inbox(user: User, db: State, now: Now) -> Inbox {
       and not access.has_crew(db, request.shift)
   }
 
-  claim succeeds and every request in result.waiting { not db.has_ruled_out(user.id, request.shift) }
+  claim succeeds
+    and every request in result.waiting { not db.has_ruled_out(user.id, request.shift) }
 
   // Not even an appeal reaches someone who has declined, or who is already counted.
   claim succeeds and every request in result.waiting {
-    db.answer_of(user.id, request.shift) is not some(:declined | :accepted | :free)
+    db.answer_of(user.id, request.shift) is not some(:declined | :accepted | :free | :offered)
   }
 
   // A shift away isn't on the screen at all.
@@ -169,7 +170,7 @@ export mutation reply(user: User, edit db: State, edit tx: Tx, shift: Shift, cho
     (:accept, some(:pinch)) => :accepted
     (:decline, some(:pinch | :accepted | :declined)) => :declined
     (:reconsider, some(:pinch | :declined)) => :pinch
-    (_, none | some(:free | :impossible)) =>
+    (_, none | some(:free | :offered | :impossible)) =>
       fail calls.invalid("That shift isn't marked “in a pinch”, so there's no request to answer.")
   }
 
@@ -180,8 +181,8 @@ export mutation reply(user: User, edit db: State, edit tx: Tx, shift: Shift, cho
 export mutation come(user: User, edit db: State, edit tx: Tx, shift: Shift) {
   claim succeeds == ((old db).can_answer(old tx, shift) and is_appealed_to(old db, user.id, shift))
   claim if succeeds {
-    db.hand_answer_of(tx.user_id, shift) == some(Answer.free)
-      and db.answer_of(tx.user_id, shift) == some(Answer.free)
+    db.hand_answer_of(tx.user_id, shift) == some(Answer.offered)
+      and db.answer_of(tx.user_id, shift)?.mark == Mark.free
       and db.changed_only(old db, tx.user_id, shift)
   }
 
@@ -203,12 +204,12 @@ export mutation come(user: User, edit db: State, edit tx: Tx, shift: Shift) {
     )
   }
 
-  db.save_answer(tx, shift, :free)
+  db.save_answer(tx, shift, :offered)
 }
 
 table already_said(answer: Answer) -> Str {
-  :free or :accepted => "You're already counted for that shift."
-  :pinch             => "You've marked that shift “in a pinch”, so you'll have a request if you're needed."
-  :declined          => "You've declined the request for that shift."
-  :impossible        => "You've marked that shift impossible."
+  :free or :offered or :accepted => "You're already counted for that shift."
+  :pinch                         => "You've marked that shift “in a pinch”, so you'll have a request if you're needed."
+  :declined                      => "You've declined the request for that shift."
+  :impossible                    => "You've marked that shift impossible."
 }

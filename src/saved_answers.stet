@@ -9,8 +9,10 @@ pub fn State.answer_of(self, member_id: Str, shift: Shift) -> Answer? {
     result == some(Answer.impossible)
   } else if by_hand is not none {
     result == by_hand
-  } else if @usual_week_of(member_id) is some(week) and (shift.date <= week.through or week.marks[shift.slot()] == some(Mark.impossible)) {
-    result?.mark == week.marks[shift.slot()] and result is not some(:accepted | :declined)
+  } else if @usual_week_of(member_id) is some(week)
+      and (shift.date <= week.through or week.marks[shift.slot()] == some(Mark.impossible)) {
+    result?.mark == week.marks[shift.slot()]
+      and result is not some(:accepted | :declined | :offered)
   } else {
     result is none
   }

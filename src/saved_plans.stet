@@ -11,8 +11,8 @@ pub fn State.usual_week_of(self, member_id: Str) -> UsualWeek? {
   stored.read(private_rows.read_as(member_id))
 }
 
-// The shift is impossible in the member's usual week, however old that is, and they haven't given it
-// another mark by hand.
+// The shift is impossible in the member's usual week, however old that is, and they haven't given
+// it another mark by hand.
 pub spec fn State.has_ruled_out(self, member_id: Str, shift: Shift) -> Bool {
   @usual_week_of(member_id) is some(week)
     and week.marks[shift.slot()] == some(Mark.impossible)

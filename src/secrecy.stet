@@ -17,7 +17,7 @@ import ./requests
 import ./state { State }
 
 spec fn turns_out(db: State, member_id: Str, shift: Shift) -> Bool {
-  db.answer_of(member_id, shift) is some(:free | :accepted)
+  db.answer_of(member_id, shift) is some(:free | :offered | :accepted)
 }
 
 spec fn are_set_up_alike(one: State, other: State) -> Bool {
@@ -50,8 +50,11 @@ pub fn hides_refusals(
 ) -> ProofOnly<Bool> fails nothing {
   claim result
 
-  is_counted = db.answer_of(member_id, shift) is some(:free | :accepted)
-  if member_id == user.id or (answer is :free | :accepted) != is_counted { return proof_only(true) }
+  is_counted = db.answer_of(member_id, shift) is some(:free | :offered | :accepted)
+  if member_id == user.id or (answer is :free | :offered | :accepted) != is_counted {
+    return proof_only(true)
+  }
+
   before = copy db
   db.put_answer(member_id, shift, answer)
   proof_only(are_alike_to(user, before, db))

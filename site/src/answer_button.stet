@@ -30,7 +30,9 @@ pub view AnswerButton(children: view(), on.answer, ...button) {
     on.click={
       if @is_settling or @began_too_soon {
         @began_too_soon = false
-        toasts.show("This page had just changed, so that press was ignored. Check, and press again.")
+        toasts.show(
+          "This page had just changed, so that press was ignored. Check, and press again."
+        )
       } else {
         await on.answer()
       }
