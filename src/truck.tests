@@ -41,6 +41,29 @@ test "seats have different names, and there's a limit to them" {
   })
 }
 
+test "a character that shows nothing doesn't make a seat's name a new one" {
+  play(() => {
+    captain = with_usual_truck()
+    other = seat_named(captain, "Firefighter")
+    for (name, refusal) in [
+      ("Dri\u{200b}ver", "There's a seat with that name."),
+      ("Dri\u{ad}ver", "There's a seat with that name."),
+      ("Driver\u{2060}", "There's a seat with that name."),
+      ("Driver\u{fe0f}", "There's a seat with that name."),
+      ("\u{3164}", "Name the seat."),
+    ] {
+      details = SeatDetails { name: SeatName.of(name) else never }
+      expect captain.send(Server.truck.add_seat(details)) fails e and e.message.starts_with(refusal)
+      expect captain.send(
+        Server.truck.change_seat(other.id, Edit.of(other.details, details))
+      ) fails e and e.message.starts_with(refusal)
+    }
+
+    captain.send(Server.truck.add_seat(SeatDetails { name: "Driver 2" }))
+    captain.send(Server.truck.add_seat(SeatDetails { name: "Driv\u{435}r" }))  // a Cyrillic letter
+  })
+}
+
 test "a seat isn't changed or removed from a screen that's behind" {
   play(() => {
     captain = with_usual_truck()
