@@ -1,11 +1,13 @@
 import tasks
 import test_tabs { css }
+import server/saved_state
 import server/scenarios { TestClient }
 import ./account { as_captain }
 import ./main { play }
 import ./people
 import ./people { invited }
 import ./privacy
+import ./state { empty_state }
 
 with scenarios
 
@@ -62,6 +64,37 @@ test "a character that shows nothing doesn't make a seat's name a new one" {
     captain.send(Server.truck.add_seat(SeatDetails { name: "Driver 2" }))
     captain.send(Server.truck.add_seat(SeatDetails { name: "Driv\u{435}r" }))  // a Cyrillic letter
   })
+}
+
+fn can_add(saved: Str, typed: Str) -> Bool {
+  var db = empty_state(), tx = saved_state.fake_tx("cy", Moment.epoch())
+  db.truck.push(Seat { id: "1", name: SeatName.of(saved) else never, places: 1 })
+  append_seat(edit db, edit tx, SeatDetails {
+    name: SeatName.of(typed) else return false,
+  }) catch _ {
+    return false
+  }
+
+  true
+}
+
+test "no invisible character, wherever it is, changes whether a name is taken or blank" {
+  set_time_limit(5m)
+  var count = 0
+  for code in 0..0x110000 {
+    c = Char.of(code) else continue
+    if not unicode.is_default_ignorable(c) { continue }
+    count += 1
+
+    // The first hides a space from trimming, and the third parts a letter from its accent.
+    for name in ["{c} Médic", "Mé{c}{c}dic", "ME{c}\u{301}DIC", "Médic{c}"] {
+      expect not can_add("Médic", name) and not can_add(name, "Médic") and can_add("Medic", name)
+    }
+
+    expect not can_add("Médic", "{c}") and not can_add("Médic", "{c} {c}")
+  }
+
+  expect count > 4000
 }
 
 test "a seat isn't changed or removed from a screen that's behind" {
