@@ -124,6 +124,9 @@ Mail:
   member gives no warning.
 - The board says nothing of shifts that are over, and a truck with no seats covers nothing.
 - A truck has up to 12 seats with different names, and each has 1 to 8 places.
+- Characters that show nothing (Unicode's default ignorable ones) don't count when seats' names are
+  compared, and a name made only of them is blank. Letters that merely look alike are allowed. A seat
+  that's already saved can keep its name, even when its places change.
 - Two people can have the same name, so a captain's tables show each one's email address too.
 - The Privacy screen lists everyone who is in the brigade, in order of name, with their role, and
   "Invited" if they haven't joined. It has nobody who has left.

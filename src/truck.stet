@@ -4,7 +4,7 @@ import calls { Edit, Seen }
 import unicode
 import server/backend { Staff, Tx }
 import server/private_rows
-import ./seats { Places, Seat, SeatName, max_seats, qualified_people }
+import ./seats { Places, Seat, SeatName, max_seats, qualified_people, shows_nothing }
 import ./state { State }
 import ./warnings { is_in_every_crew, nobody_to_spare }
 
@@ -63,7 +63,7 @@ export mutation change_seat(
   before = details_of(db.truck[at])
   after = tidied(change.over(before))
   if after == before { return after }
-  check_name_is_free(db, id, after.name)
+  check_name(db, id, after.name)
   db.truck[at].name = after.name
   db.truck[at].places = after.places
   db.write_log(tx, "changed the seat {described(before)} to {described(after)}")
@@ -134,7 +134,7 @@ fn append_seat(edit db: State, edit tx: Tx, typed: SeatDetails) {
   }
 
   (id, details) = (tx.new_id(), tidied(typed))
-  check_name_is_free(db, id, details.name)
+  check_name(db, id, details.name)
   db.truck.push(Seat { id, name: details.name, places: details.places })
   db.write_log(tx, "added the seat {described(details)}")
 }
@@ -144,7 +144,10 @@ fn position_of(db: State, id: Str) -> Int {
     else fail calls.not_found("That seat has been removed.")
 }
 
-fn check_name_is_free(db: State, id: Str, name: Str) {
+fn check_name(db: State, id: Str, name: Str) {
+  // An earlier release may have saved a name that would be refused now, and that can stay.
+  if db.truck.any(seat => seat.id == id and seat.name == name) { return }
+  if shows_nothing(name) { fail calls.invalid("Name the seat.", field: "name") }
   if db.truck.any(other => other.id != id and other.is_named(name)) {
     fail calls.invalid(
       "There's a seat with that name. Give it another place instead.",

@@ -97,6 +97,16 @@ test "no invisible character, wherever it is, changes whether a name is taken or
   expect count > 4000
 }
 
+test "a seat that an earlier release saved with such a name can keep it, but no other can take it" {
+  var db = empty_state()
+  names: List<SeatName> = ["Driver", "Dri\u{200b}ver", "\u{3164}"]
+  for at, name in names { db.truck.push(Seat { id: "{at}", name, places: 1 }) }
+  for at, name in names {
+    expect check_name(db, "{at}", name) succeeds
+    expect check_name(db, "{(at + 1) % 3}", name) fails _
+  }
+}
+
 test "a seat isn't changed or removed from a screen that's behind" {
   play(() => {
     captain = with_usual_truck()
