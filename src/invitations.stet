@@ -28,9 +28,38 @@ pub fn is_captain(accounts: Members, id: Str) -> Bool {
 
 // The ids of those whose invitations end if this person stops being a captain.
 pub fn resting_on(db: State, accounts: Members, id: Str) -> List<Text> {
+  claim every invitee: Text { result.has(invitee) == rests_on(db, accounts, id, invitee) }
+
   // Someone who is only invited as a captain can't have sent anything.
   if not is_captain(accounts, id) or accounts.get(id)?.invited == true { return [] }
   db.invitations.all().keys().filter(invitee => db.invitations.get(invitee)?.has(id) == true)
+}
+
+spec fn rests_on(db: State, accounts: Members, id: Str, invitee: Text) -> Bool {
+  is_captain(accounts, id)
+    and accounts.get(id)?.invited == false
+    and match db.invitations.row(invitee) {
+      none => false
+      some(:captains(ids)) => ids.has(id)
+      some(:every_captain | :former_captain) => true
+    }
+}
+
+// Just this captain's invitations are gone, and whoever made the change was told of each.
+pub spec fn have_ended(
+  before: State,
+  after: State,
+  accounts: Members,
+  id: Str,
+  told: List<Text>?,
+) -> Bool {
+  every invitee: Text {
+    if rests_on(before, accounts, id, invitee) {
+      after.invitations.row(invitee) is none and told?.has(invitee) != false
+    } else {
+      after.invitations.row(invitee) == before.invitations.row(invitee)
+    }
+  }
 }
 
 // Records that whoever is making the change has sent this person an invitation.

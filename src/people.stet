@@ -109,12 +109,42 @@ fn withdraw_one(captain: Staff, edit db: State, edit tx: Tx, id: Text) {
 
 // `told` has everyone whom the captain's question named, since it may be out of date. A page from
 // an earlier release asks no such question, and that mustn't keep anyone a captain.
-fn withdraw_all(captain: Staff, edit db: State, edit tx: Tx, ids: [Text], told: List<Text>?) {
+fn withdraw_all(
+  captain: Staff,
+  edit db: State,
+  edit tx: Tx,
+  sender_id: Text,
+  ids: [Text],
+  told: List<Text>?,
+) {
+  require not ids.has(tx.user_id)  // Whoever is signed in has used their invitation.
+  claim if succeeds { not has_changed(old tx, tx, sender_id) }
+  claim if succeeds and told is some(named) { ids.all(id => named.has(id)) }
+  claim if succeeds {
+    every id: Text {
+      db.invitations.row(id) == if ids.has(id) { none } else { (old db).invitations.row(id) }
+    }
+  }
+
   if told is some(named) and not ids.all(id => named.has(id)) {
     fail calls.invalid("They've sent another invitation meanwhile. Check, and try again.")
   }
 
-  for id in ids { withdraw_one(captain, edit db, edit tx, id) }
+  sender = tx.members.get(sender_id)
+  for done, id in ids {
+    invariant db.log.size() > old db.log.size()
+      or (db.log.size() == old db.log.size() and db.truck == old db.truck)
+    invariant truck.qualifies_nobody(old db.truck, db.truck)
+    invariant db.name_of(tx.user_id) == (old db).name_of(tx.user_id)
+    invariant every other: Text {
+      db.invitations.row(other)
+        == if ids[..done].has(other) { none } else { (old db).invitations.row(other) }
+    }
+
+    withdraw_one(captain, edit db, edit tx, id)
+  }
+
+  if tx.members.get(sender_id) != sender { panic("a withdrawal changes no other account") }
 }
 
 export mutation set_role(
@@ -130,12 +160,16 @@ export mutation set_role(
     (db.log.size() > old db.log.size()) == has_changed(old tx, tx, id)
   }
 
+  claim if succeeds and has_changed(old tx, tx, id) and role is :member {
+    invitations.have_ended(old db, db, (old tx).members, id, told)
+  }
+
   (before, stand_ins) = (tx.members.get(id), stand_ins_among(tx.members))
   invitees = invitations.resting_on(db, tx.members, id)
   members.set_role(edit tx, id, role.rank(), members.as_staff(captain), database)
   if tx.members.get(id) == before { return }
   db.write_log(tx, "made {db.name_of(id)} a {role.name}")
-  if role is not :captain { withdraw_all(captain, edit db, edit tx, invitees, told) }
+  if role is not :captain { withdraw_all(captain, edit db, edit tx, id, invitees, told) }
   db.give_notices(tx, db.truck, stand_ins)
 }
 
@@ -167,6 +201,10 @@ export mutation remove(
     }
   }
 
+  claim if succeeds {
+    invitations.have_ended(old db, db, (old tx).members, id, told)
+  }
+
   (before, invitees) = (tx.members.get(id), invitations.resting_on(db, tx.members, id))
   members.disable(edit tx, id, members.as_staff(captain), database)
   if tx.members.get(id) != before {
@@ -175,7 +213,7 @@ export mutation remove(
 
   truck.take_off_every_seat(edit db, tx, id)
   db.forget_leaver(tx, id)
-  withdraw_all(captain, edit db, edit tx, invitees, told)
+  withdraw_all(captain, edit db, edit tx, id, invitees, told)
 }
 
 export mutation bring_back(captain: Staff, edit db: State, edit tx: Tx, id: Text) {

@@ -108,18 +108,21 @@ export mutation set_qualified(
 // For someone who is leaving, so that their marks no longer count.
 pub fn take_off_every_seat(edit db: State, tx: Tx, member_id: Str) {
   claim every seat in db.truck { not seat.qualified.has(member_id) }
+  claim qualifies_nobody(old db.truck, db.truck)
 
   for at in 0..db.truck.size {
-    invariant db.truck.size == old db.truck.size
+    invariant qualifies_nobody(old db.truck, db.truck)
     invariant every done in 0..at { not db.truck[done].qualified.has(member_id) }
-    invariant every seat in 0..db.truck.size {
-      every id in db.truck[seat].qualified { (old db.truck)[seat].qualified.has(id) }
-    }
-
     invariant db.log.size() > old db.log.size()
       or (db.log.size() == old db.log.size() and db.truck == old db.truck)
 
     if db.truck[at].qualified.has(member_id) { disqualify(edit db, tx, at, member_id) }
+  }
+}
+
+pub spec fn qualifies_nobody(before: [Seat], after: [Seat]) -> Bool {
+  after.size == before.size and every at in 0..after.size {
+    every id in after[at].qualified { before[at].qualified.has(id) }
   }
 }
 
