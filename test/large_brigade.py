@@ -133,6 +133,25 @@ def check_appeals(captain, members, shifts):
     assert [shift["has_appeal"] for shift in week] == [True] * 12 + [False] * 2
 
 
+def check_invitations(captain):
+    """Another captain invites as many people again, and gives each of them every seat."""
+    second = recruit(captain, MEMBERS)
+    second_id = captain.call("people/list")[-1]["id"]
+    captain.call("people/set_role", id=second_id, role="captain")
+    everyone, seats = captain.call("people/list"), captain.call("truck/list")
+    for number in range(MEMBERS):
+        second.call("people/invite", name=f"Guest {number}", email=f"guest{number}@example.com", role="member")
+    ids = [person["id"] for person in captain.timed("people/invited_by", id=second_id)]
+    assert len(ids) == MEMBERS
+    for member_id in ids:
+        for seat in seats:
+            second.call("truck/set_qualified", which={"seat_id": seat["id"], "member_id": member_id}, is_qualified=True)
+
+    captain.timed("people/remove", id=second_id, told=ids)
+    assert [person["id"] for person in captain.call("people/list")] == [person["id"] for person in everyone]
+    assert captain.call("truck/list") == seats
+
+
 def check(captain):
     members = [recruit(captain, number) for number in range(MEMBERS)]
     set_up_truck(captain)
@@ -185,6 +204,8 @@ def check(captain):
     captain.timed("people/bring_back", id=ids[0])
     week = signed_in("member0@example.com").call("marks/week", wanted=mondays[0])
     assert [shift.get("mark") for shift in week["shifts"]] == [None] * 14
+
+    check_invitations(captain)
 
     # Each captain's warnings take a matching of their own, so a change is slowest with many of both.
     for member_id in ids[1 : MEMBERS // 2]:
