@@ -138,8 +138,8 @@ Mail:
 - A line of the log keeps the name that its captain had then. If they've since changed it, a note
   below the line gives the new one. A line from before names were saved keeps the name that it
   showed when the server was upgraded.
-- The log, the notices and the Privacy screen's list of people show a control character or a
-  direction mark in a name as "�".
+- The log, the notices, the Privacy screen's list of people and the list of invitations that will end
+  show a control character or a direction mark in a name as "�".
 - Someone who is removed loses their seats, marks, replies, usual week and dates away, and gets none
   back if they return. The question that confirms a removal says so, but never whether they have
   any. If an earlier release removed them, their answers are deleted when the server starts, unless

@@ -110,6 +110,16 @@ test "the question is asked again if she has sent another meanwhile" with test_t
   })
 }
 
+test "a name can't turn the question back to front" with test_tabs {
+  play(() => {
+    (kay, _) = invited("Kay", role: :captain)
+    kay.send(Server.people.invite("Lee\u{202e}", "lee@example.com", :member))
+    tab = as_captain().open_tab("/brigade")
+    choose(tab, "Kay", "Make a member")
+    expect tab.has_text(css("dialog"), "Lee\u{fffd} (lee@example.com)")
+  })
+}
+
 test "an invitation that races its captain's removal or demotion doesn't outlast it" {
   play(() => {
     (first, (kay, id)) = (as_captain(), invited("Kay", role: :captain))

@@ -2,6 +2,7 @@
 import avatar { Avatar }
 import icons { Icon }
 import locale
+import printf { replace_control_chars }
 import extra/data_table
 import widgets/dialog
 import widgets/menus
@@ -104,9 +105,10 @@ view PersonMenu(person: Person) {
   </menus.Menu>
 }
 
-// Two people can have the same name, so this gives each one's address too.
+// Two people can have the same name, so this gives each one's address too. A direction mark in a
+// name would turn the rest of the list back to front.
 fn will_end(invitees: [Person]) -> Text {
-  named = invitees.map(it => "{it.name} ({it.email})")
+  named = invitees.map(it => "{replace_control_chars(it.name)} ({it.email})")
   "These unused invitations will end: {locale.list(named)}."
 }
 
