@@ -1,7 +1,10 @@
 # Notes
 
 ## Open questions
-None.
+- Should "My week" be guarded against a misplaced click too? Its banner, "You could fill a gap", moves
+  the days by about a row as it comes or goes, so a click just then can mark the next or previous day.
+  The mark shows at once and can be changed. It's left as it was, since the ticket names only Requests,
+  and a pause there would drop quick marks, as a member's own "in a pinch" can bring the banner.
 
 ## Rules that always hold
 Who may do what:
