@@ -155,12 +155,12 @@ fn move_things(crew: Drivers, tab: BrowserTab, cause: Cause) -> (List<(Int, Boun
 }
 
 test "for a second after anything moves, no click answers for a shift that wasn't in that spot" (
+  cause: Cause,
   entries: [Entry; 3],
   is_phone: Bool,
   delay: Delay,
 ) with test_tabs {
   set_time_limit(5m)
-  cause = each(Cause.all)
   play(() => {
     crew = three_drivers()
     for at, entry in [Entry.request][..] + entries { add_entry(crew, 2 + at, entry) }
