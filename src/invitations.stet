@@ -20,7 +20,7 @@ pub fn Senders.are_captains(self, accounts: Members) -> Bool {
   if self is :captains(ids) { ids.all(id => is_captain(accounts, id)) } else { true }
 }
 
-pub fn is_captain(accounts: Members, id: Str) -> Bool {
+fn is_captain(accounts: Members, id: Str) -> Bool {
   accounts.get(id) is some(member)
     and roles.with_rank(member.role) is :captain
     and not member.disabled

@@ -59,7 +59,7 @@ claim never uses saved_state.Tx.act_for
 
 // These are the only ways to leave, and each is proved to take the leaver off every seat.
 claim never uses members.disable except [people.remove]
-claim never uses members.withdraw_invitation except [people.withdraw_one]
+claim never uses members.withdraw_invitation except [people.withdraw]
 claim never uses members.remove_account except [members.withdraw_invitation]
 claim never uses members.delete_account
 

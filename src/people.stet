@@ -90,15 +90,13 @@ Invitation is backend.Change {
 
 // Removes someone who hasn't accepted, which ends their link and frees their address.
 export mutation withdraw(captain: Staff, edit db: State, edit tx: Tx, id: Text) {
-  withdraw_one(captain, edit db, edit tx, id)
-}
-
-fn withdraw_one(captain: Staff, edit db: State, edit tx: Tx, id: Text) {
   claim before members.withdraw_invitation(_, leaver_id, _, _) { leaver_id == id }
   claim if succeeds { db.log.size() > old db.log.size() }
   claim if succeeds {
     every seat in db.truck { not seat.qualified.has(id) }
   }
+
+  claim if succeeds { truck.qualifies_nobody(old db.truck, db.truck) }
 
   members.withdraw_invitation(edit tx, id, members.as_staff(captain), database)
   db.write_log(tx, "withdrew {db.name_of(id)}'s invitation")
@@ -141,7 +139,7 @@ fn withdraw_all(
         == if ids[..done].has(other) { none } else { (old db).invitations.row(other) }
     }
 
-    withdraw_one(captain, edit db, edit tx, id)
+    withdraw(captain, edit db, edit tx, id)
   }
 
   if tx.members.get(sender_id) != sender { panic("a withdrawal changes no other account") }
