@@ -16,7 +16,7 @@ fn point_at_middle(tab: BrowserTab, spot: BoundingBox) {
   tab.point_at(css("main"), spot.x + spot.width / 2.0 - page.x, spot.y + spot.height / 2.0 - page.y)
 }
 
-fn click_at(tab: BrowserTab, spot: BoundingBox) {
+pub fn click_at(tab: BrowserTab, spot: BoundingBox) {
   point_at_middle(tab, spot)
   tab.pointer_down()
   tab.pointer_up()
