@@ -1,12 +1,14 @@
 // The days on "My week" and "Usual week" stay where they are while a member marks them.
 import test_tabs { BoundingBox, BrowserTab, css }
 import server/scenarios { becomes_true, wait }
-import ../share/shifts { Shift, day_of, march, night_of, shifts_of_week }
+import ../share/shifts { Shift, Slot, day_of, march, night_of, shifts_of_week }
+import ./answers { Mark }
 import ./board { all_mark }
 import ./main { play }
 import ./marks { mark_of }
 import ./people { Drivers, three_drivers }
 import ./pressing { click_at }
+import ./usual { usually }
 import ./appeals
 import ./requests
 
@@ -142,5 +144,87 @@ test "the days of a usual week stay put as it's set and cleared" with test_tabs 
     expect tab.has_text(css(".toolbar"), "run through Sun 25 Apr 2027") and spots(tab) == before
     tab.click("Monday daytime: Leave blank")
     expect tab.is_visible("Not set yet.") and spots(tab) == before
+  })
+}
+
+// ## Whatever changes, in whatever window
+
+table Screen | address: Str        | monday: Int | buttons_per_shift: Int {
+  this_week  | "/"                 | 1           | 3
+  next_week  | "/?week=2027-03-08" | 8           | 3
+  usual_week | "/week/usual"       | 1           | 4
+}
+
+type Width = Int where 320 <= it <= 1400
+type Scroll = Int where 0 <= it <= 1000
+
+// Bo presses on this screen. His other steps come from another device.
+type Step =
+  | press(u8)
+  | appeal(Slot)
+  | end_appeal(Slot)
+  | ann_marks(Slot, Mark)
+  | ask_and_accept(Slot)
+  | mark_the_rest(Mark)
+  | set_usual(Slot, Mark?)
+
+// Presses one of the buttons that are clear of a phone's bars, so that nothing has to scroll. That
+// fails if something lies over it.
+fn press_in_sight(crew: Drivers, tab: BrowserTab, screen: Screen, choice: u8) {
+  all = spots(tab)
+  in_sight = List.filled_by(all.size, at => at).filter(at => 60.0 < all[at].y < 790.0)
+  at = in_sight[Int(choice) % in_sight.size]
+  shift = shifts_of_week(march(screen.monday))[at / screen.buttons_per_shift]
+  mark = Mark.all.get(at % screen.buttons_per_shift)
+  tab.point_at(button_for(shift, mark?.label else "Leave blank"), 10.0, 10.0)
+  tab.pointer_down()
+  tab.pointer_up()
+
+  saved = if screen is :usual_week {
+    if crew.bo.send(Server.usual.mine()) is some(week) { week.marks[shift.slot()] } else { none }
+  } else {
+    mark_of(crew.bo, shift)
+  }
+
+  expect saved == mark
+}
+
+fn take_step(crew: Drivers, tab: BrowserTab, screen: Screen, step: Step) {
+  week = shifts_of_week(march(screen.monday))
+  match step {
+    :press(choice) => press_in_sight(crew, tab, screen, choice)
+    // An appeal is refused if the shift is covered, and so is an acceptance.
+    :appeal(slot) => crew.captain.send(Server.appeals.make(week[slot])) catch _ {}
+    :end_appeal(slot) => crew.captain.send(Server.appeals.end(week[slot]))
+    :ann_marks(slot, mark) => all_mark([crew.ann], week[slot], mark)
+    :ask_and_accept(slot) => {
+      all_mark([crew.bo], week[slot], :pinch)
+      crew.bo.send(Server.requests.reply(week[slot], :accept)) catch _ {}
+    }
+    :mark_the_rest(mark) => crew.bo.send(Server.marks.set_the_rest(march(screen.monday), mark))
+    :set_usual(slot, mark) => usually(crew.bo, week[slot], mark)
+  }
+}
+
+test "no mark, request or appeal moves a shift's buttons, and every press counts" (
+  screen: Screen,
+  width: Width,
+  scroll: Scroll,
+  first_mark: Mark,
+  steps: [Step; 4],
+) with test_tabs {
+  set_time_limit(10m)
+  play(() => {
+    crew = two_drivers()
+    all_mark([crew.bo], day_of(1), first_mark)  // which he can copy to next week
+    tab = open_for_bo(crew, screen.address, width)
+    tab.scroll_by(css("h1"), 0.0, F64(scroll))
+    wait(1s)
+    before = spots(tab)
+    for step in steps {
+      take_step(crew, tab, screen, step)
+      wait(3s)  // An open page hears of a change within two seconds.
+      expect spots(tab) == before
+    }
   })
 }
