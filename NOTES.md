@@ -1,11 +1,5 @@
 # Notes
 
-## Open questions
-- Should "My week" be guarded against a misplaced click too? Its banner, "You could fill a gap", moves
-  the days by about a row as it comes or goes, so a click just then can mark the next or previous day.
-  The mark shows at once and can be changed. It's left as it was, since the ticket names only Requests,
-  and a pause there would drop quick marks, as a member's own "in a pinch" can bring the banner.
-
 ## Rules that always hold
 Who may do what:
 - A visitor can only sign in. People join by a captain's invitation.
@@ -58,6 +52,11 @@ Privacy:
 - If someone else's change makes me easy to guess, I have a notice until I dismiss it myself.
 - Nobody else can see my notices, or tell whether I've dismissed one.
 
+Marking, on "My week" and "Usual week":
+- My own marks, and requests or appeals that come and go, never move the days. That's at any width
+  from 320 pixels, however far I've scrolled.
+- No press on a mark is ignored or held back.
+
 Time:
 - A shift that's over can't be marked or accepted.
 
@@ -108,6 +107,8 @@ Mail:
   look for gaps.
 - An appeal's card counts as a waiting request for the number beside Requests, the banner on "My
   week" and the 16:00 mail. It sends no mail of its own.
+- The banner on "My week" is always above the days, and never over them. It names the soonest gap
+  that the member could fill and leads to Requests, or else says that nothing is waiting.
 - If someone could take either of two seats, the one that's listed first is filled. Requests and
   appeals also reach those who would help by a change of seats.
 - Among some group of people, a person is needed if, with the whole group available, taking them

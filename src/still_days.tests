@@ -46,6 +46,7 @@ fn button_for(shift: Shift, label: Str) -> Text {
 fn await_gap(tab: BrowserTab, shift_name: Str?) {
   banner = shift_name.map(name => "You could fill a gap on {name}.")
   expect becomes_true(5s, () => tab.texts(css(".asked span", showing: "gap")).first() == banner)
+  expect tab.is_visible("No request or appeal is waiting for you.") == (banner is none)
 }
 
 test "a mark that brings a request leaves the next day where it was" with test_tabs {

@@ -1,4 +1,8 @@
-.asked { display: flex; align-items: center; gap: 0.75rem; padding: 0.75rem 1rem; border-radius: var(--radius); background: color-mix(in srgb, var(--hi-vis) 22%, var(--card)); color: inherit; text-decoration: none }
+/* Whatever the banner says, it's the same height, so that it can't move the days. */
+.banner { height: 3.2em }
+.banner > * { display: flex; align-items: safe center; gap: 0.75rem; max-width: none; height: 100%; margin: 0; padding-inline: 1rem; overflow: auto; border-radius: var(--radius); background: var(--muted); line-height: 1.3 }
+@media (width < 30rem) { .banner { height: 4.4em } }
+.asked { background: color-mix(in srgb, var(--hi-vis) 22%, var(--card)); color: inherit; text-decoration: none }
 .asked .end { margin-inline-start: auto; font-weight: 600; text-decoration: underline }
 .meanings { display: grid; grid-template-columns: repeat(auto-fit, minmax(13rem, 1fr)); gap: 1rem }
 .meanings div { display: block }

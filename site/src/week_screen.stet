@@ -2,7 +2,7 @@
 import icons { Icon }
 import time { Date }
 import widgets/menus
-import ../../share/shifts { days_of_week }
+import ../../share/shifts { Shift, days_of_week }
 import ../../src/account
 import ../../src/answers { Mark }
 import ../../src/away { MySpell }
@@ -45,13 +45,7 @@ view WeekScreen(week: Date? = none) at "/" in Shell {
       </span>
     </p>
   }
-  if @inbox.waiting.first() is some(soonest) {
-    <a class="asked" href="/requests">
-      <Icon name={icons.hand_helping}/>
-      <span>"You could fill a gap on " <b>{dates.full_shift_name(soonest.shift)}</b> "."</span>
-      <span class="end">"Reply"</span>
-    </a>
-  }
+  <Banner soonest={@inbox.waiting.first()?.shift}/>
   <Plans usual_week={@usual_week} spells={@spells}/>
   <WeekSheet>
     view toolbar() { <Shortcuts mine={@mine}/> }
@@ -74,6 +68,20 @@ view WeekScreen(week: Date? = none) at "/" in Shell {
     </div>
     <div><dt>"Impossible"</dt><dd>"You're never asked, and you needn't say why."</dd></div>
   </dl>
+}
+
+view Banner(soonest: Shift?) {
+  <div class="banner">
+    if soonest is some(shift) {
+      <a class="asked" href="/requests">
+        <Icon name={icons.hand_helping}/>
+        <span>"You could fill a gap on " <b>{dates.full_shift_name(shift)}</b> "."</span>
+        <span class="end">"Reply"</span>
+      </a>
+    } else {
+      <p class="muted"><Icon name={icons.hand_helping}/>"No request or appeal is waiting for you."</p>
+    }
+  </div>
 }
 
 view Plans(usual_week: MyUsualWeek?, spells: List<MySpell>) {
