@@ -1,3 +1,2 @@
-/* On a phone the buttons have a row to themselves, and the first mark mustn't move the rest down. */
-.buttons { min-height: 1.75rem }
-@container (width < 30rem) { .buttons { flex-basis: 100% } }
+.usual-sheet :global(.toolbar) { --status-lines: 2 }
+@container (width < 40em) { .usual-sheet :global(.toolbar) { --status-lines: 3 } }

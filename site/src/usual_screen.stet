@@ -21,12 +21,10 @@ view UsualScreen() at "/week/usual" in Shell {
     </hgroup>
     <a class="button" href="/">"Back to my week"</a>
   </header>
-  <WeekSheet>
+  <WeekSheet class="usual-sheet">
     view toolbar() {
-      <p class.warning={@week?.has_run_out == true}>{usual_status(@week)}</p>
-      <div class="row end buttons">
-        if @week is not none { <StillRight/><ClearButton/> }
-      </div>
+      <p class.warning={@week?.has_run_out == true}><UsualStatus usual_week={@week}/></p>
+      if @week is not none { <div class="row"><StillRight/><ClearButton/></div> }
     }
     for date in days_of_week(@this_week.monday) key date.weekday() {
       <DayRow date={date} today={none}>
@@ -45,11 +43,16 @@ view UsualScreen() at "/week/usual" in Shell {
   </p>
 }
 
-pub fn usual_status(usual_week: MyUsualWeek?) -> Text {
-  week = usual_week else return "Not set yet."
-  last = dates.full_date(week.through)
-  ending = if week.has_run_out { "ran out on" } else { "run through" }
-  "“Free” and “in a pinch” {ending} {last}. “Impossible” doesn't run out."
+// The texts are about as long as each other, since they take turns in a space of one size.
+pub view UsualStatus(usual_week: MyUsualWeek?) {
+  if usual_week is some(week) {
+    last = dates.full_date(week.through)
+    ending = if week.has_run_out { "ran out on" } else { "run through" }
+    "“Free” and “in a pinch” {ending} {last}. “Impossible” doesn't run out."
+  } else {
+    <span>"Not set yet."</span>
+    " With a usual week, you needn't mark the same shifts every week."
+  }
 }
 
 pub view StillRight() {

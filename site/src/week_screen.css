@@ -13,3 +13,10 @@
 .plans p { margin: 0 }
 .plans a { font-weight: 600 }
 .plans small { display: block }
+
+/* On the narrowest phones the two buttons only just share a row. */
+@container (width < 21em) {
+  .shortcuts { flex-wrap: nowrap; gap: 0.3rem }
+  .shortcuts :global(button) { padding-inline: 0.4rem }
+  .history { display: none }
+}

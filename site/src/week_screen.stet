@@ -13,7 +13,7 @@ import ../../src/usual { MyUsualWeek }
 import ./dates
 import ./mark_picker { AwayShift, MarkPicker }
 import ./shell { Shell }
-import ./usual_screen { StillRight, usual_status }
+import ./usual_screen { StillRight, UsualStatus }
 import ./week_links { WeekLinks }
 import ./week_sheet { DayRow, WeekSheet }
 
@@ -79,7 +79,9 @@ view Banner(soonest: Shift?) {
         <span class="end">"Reply"</span>
       </a>
     } else {
-      <p class="muted"><Icon name={icons.hand_helping}/>"No request or appeal is waiting for you."</p>
+      <p class="muted">
+        <Icon name={icons.hand_helping}/>"No request or appeal is waiting for you."
+      </p>
     }
   </div>
 }
@@ -90,7 +92,7 @@ view Plans(usual_week: MyUsualWeek?, spells: List<MySpell>) {
       <p>
         <a href="/week/usual">"Usual week"</a>
         <small class={if usual_week?.has_run_out == true { "warning" } else { "muted" }}>
-          {usual_status(usual_week)}
+          <UsualStatus usual_week={usual_week}/>
         </small>
       </p>
       if usual_week is not none { <StillRight/> }
@@ -116,10 +118,10 @@ view Shortcuts(mine: MyWeek) {
     <p class="status success">"All marked. Thank you!"</p>
   } else {
     <p class="status warning">"{@blanks.with_noun("shift", "shifts")} left to mark"</p>
-    <div class="row end">
+    <div class="row shortcuts">
       if mine.can_copy {
         <button class="small" on.click={await Server.marks.copy_last_week(mine.monday)}>
-          <Icon name={icons.history}/>"Copy last week"
+          <Icon name={icons.history} class="history"/>"Copy last week"
         </button>
       }
       <menus.Menu class="small">

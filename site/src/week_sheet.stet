@@ -3,9 +3,11 @@ import time { Date }
 import ../../share/shifts { Watch }
 import ./dates
 
-pub view WeekSheet(toolbar: view(), children: view()) {
-  <div class="card sheet">
-    <div class="row toolbar">toolbar()</div>
+// `toolbar` is a status and then a row of buttons. A status that needs more than a line has to set
+// --status-lines in its style sheet.
+pub view WeekSheet(toolbar: view(), children: view(), ...div) {
+  <div class="card sheet" ...>
+    <div class="toolbar">toolbar()</div>
     <div class="watches">
       for watch in Watch.all { <p><b>{watch.label}</b>" {watch.hours}"</p> }
     </div>
