@@ -148,6 +148,28 @@ test "the days of a usual week stay put as it's set and cleared" with test_tabs 
   })
 }
 
+test "choosing a mark moves none of the buttons beside it" with test_tabs {
+  play(() => {
+    tab = open_for_bo(two_drivers(), each("/", "/week/usual"), 320)
+    before = spots(tab)
+    for mark in Mark.all {
+      tab.click(button_for(day_of(1), mark.label))
+      expect spots(tab) == before
+    }
+  })
+}
+
+test "a usual mark that's made elsewhere leaves 'My week' where it was" with test_tabs {
+  play(() => {
+    crew = two_drivers()
+    tab = open_for_bo(crew, "/", 390)
+    before = spots(tab)
+    usually(crew.bo, day_of(1), :free)
+    expect becomes_true(5s, () => tab.is_visible("Still right"))
+    expect spots(tab) == before
+  })
+}
+
 // ## Whatever changes, in whatever window
 
 table Screen | address: Str        | monday: Int | buttons_per_shift: Int {
