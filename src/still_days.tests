@@ -1,5 +1,5 @@
 // The days on "My week" and "Usual week" stay where they are while a member marks them.
-import test_tabs { BoundingBox, BrowserTab, css }
+import test_tabs { BoundingBox, BrowserTab, css, open_blank_tab }
 import server/scenarios { becomes_true, wait }
 import ../share/shifts { Shift, Slot, day_of, march, night_of, shifts_of_week }
 import ./answers { Mark }
@@ -249,5 +249,50 @@ test "no mark, request or appeal moves a shift's buttons, and every press counts
       wait(3s)  // An open page hears of a change within two seconds.
       expect spots(tab) == before
     }
+  })
+}
+
+// A line can wrap at just a few widths, which drawn ones may miss. Text and buttons are also larger
+// on a touch screen.
+fn spots_at_each_width(tab: BrowserTab) -> List<List<BoundingBox>> {
+  List.filled_by(49, step => 320 + 20 * step).map(width => {
+    tab.resize(width, 900)
+    expect_nothing_cut_off(tab)
+    spots(tab)
+  })
+}
+
+// A space that keeps its size has to be large enough for whatever is in it.
+fn expect_nothing_cut_off(tab: BrowserTab) {
+  expect not tab.overflows_horizontally(css(".banner > *, .toolbar, .day, .picker button"))
+  for space in [".banner > *", ".usual-status", ".toolbar"] {
+    if tab.count(css(space)) == 0 { continue }
+    outer = tab.bounding_box(css(space))
+    expect tab.bounding_boxes(css("{space} > *")).all(inner => {
+      outer.y <= inner.y and inner.y + inner.height <= outer.y + outer.height
+    })
+  }
+}
+
+test "at every width, a blank week and a full one have their buttons in the same spots"
+    with test_tabs {
+  set_time_limit(5m)
+  play(() => {
+    crew = two_drivers()
+    all_mark([crew.bo], night_of(1), :impossible)
+    crew.bo.open_tab("/").close()  // This leaves his browser signed in.
+    tab = open_blank_tab(browser: "Bo")
+    if each(false, true) { tab.add_touch_screen() }
+    tab.visit(each(Screen.next_week, Screen.usual_week).address)
+    blank = spots_at_each_width(tab)
+
+    for at, mark in Mark.all { usually(crew.bo, day_of(5 + at), mark) }
+    all_mark([crew.bo], night_of(8), :pinch)
+    crew.bo.send(Server.requests.reply(night_of(8), :accept))
+    crew.captain.send(Server.appeals.make(day_of(3)))
+    crew.bo.send(Server.marks.set_the_rest(march(8), :impossible))
+    wait(3s)
+    expect tab.is_visible("Still right")
+    expect spots_at_each_width(tab) == blank
   })
 }
