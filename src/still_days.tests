@@ -199,9 +199,14 @@ fn press_in_sight(crew: Drivers, tab: BrowserTab, screen: Screen, choice: u8) {
   at = in_sight[Int(choice) % in_sight.size]
   shift = shifts_of_week(march(screen.monday))[at / screen.buttons_per_shift]
   mark = Mark.all.get(at % screen.buttons_per_shift)
-  tab.point_at(button_for(shift, mark?.label else "Leave blank"), 10.0, 10.0)
-  tab.pointer_down()
-  tab.pointer_up()
+  button = button_for(shift, mark?.label else "Leave blank")
+
+  // "Leave blank" is disabled while the shift is blank.
+  if mark is not none or tab.is_enabled(button) {
+    tab.point_at(button, 10.0, 10.0)
+    tab.pointer_down()
+    tab.pointer_up()
+  }
 
   saved = if screen is :usual_week {
     if crew.bo.send(Server.usual.mine()) is some(week) { week.marks[shift.slot()] } else { none }

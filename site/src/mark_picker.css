@@ -1,7 +1,8 @@
-.picker { display: grid; grid-template-columns: auto repeat(3, 1fr); align-items: center; gap: 0.3rem }
+/* A label gets wider when it's chosen, so the columns ignore it, and it's sized to fit them. */
+.picker { container-type: inline-size; display: grid; grid-template-columns: auto repeat(3, minmax(0, 1fr)); align-items: center; gap: 0.3rem }
 .watch-icon { margin-inline-end: 0.3rem; color: var(--muted-foreground) }
 .watch-icon.day { color: var(--pinch) }
-button { justify-content: center; min-height: 2.6rem; padding: 0 0.3rem; border: 1px solid var(--border); border-radius: var(--radius); background: var(--card); color: var(--muted-foreground); font-weight: 500; text-align: center; white-space: nowrap; transition: background 0.1s }
+button { justify-content: center; min-height: 2.6rem; padding: 0; border: 1px solid var(--border); border-radius: var(--radius); background: var(--card); color: var(--muted-foreground); font-size: min(1em, 5cqi); font-weight: 500; text-align: center; white-space: nowrap; transition: background 0.1s }
 button:hover:enabled { border-color: var(--muted-foreground) }
 button:disabled { opacity: 0.4 }
 button[aria-pressed=true] { border-color: transparent; font-weight: 650 }
@@ -13,5 +14,5 @@ button[aria-pressed=true] { border-color: transparent; font-weight: 650 }
 
 button.usual { display: flex; flex-direction: column; align-items: center; gap: 0; line-height: 1.1 }
 .usual small { color: inherit; font-size: 0.75em; font-weight: 500 }
-.with-blank { grid-template-columns: auto 3fr 5fr 5.4fr 2.2rem }
+.with-blank { grid-template-columns: auto minmax(0, 3fr) minmax(0, 5fr) minmax(0, 5.4fr) 2.2rem }
 .away { grid-column: 2 / -1; display: flex; align-items: center; justify-content: center; gap: 0.5rem; min-height: 2.6rem; border: 1px dashed var(--muted-foreground); border-radius: var(--radius); background: var(--muted); font-weight: 600 }

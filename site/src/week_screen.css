@@ -8,11 +8,15 @@
 .meanings div { display: block }
 .meanings dt { color: var(--foreground); font-weight: 600 }
 .meanings dd { margin: 0; color: var(--muted-foreground) }
-.plans { display: grid; grid-template-columns: repeat(auto-fit, minmax(min(100%, 18rem), 1fr)); gap: 0.6rem 3rem; padding: 0.65rem 1rem }
-.plans > div { display: flex; align-items: center; justify-content: space-between; gap: 1rem; margin: 0 }
-.plans p { margin: 0 }
+.plans { display: grid; grid-template-columns: repeat(auto-fit, minmax(min(100%, 18rem), 1fr)); gap: 0.3rem 3rem; padding: 0.3rem 1rem 0.65rem }
+.plans > div { container-type: inline-size; margin: 0 }
+.plans p { display: flex; align-items: center; justify-content: space-between; max-width: none; height: 2.25rem; margin: 0 }
 .plans a { font-weight: 600 }
 .plans small { display: block }
+
+/* A usual mark changes these words, and that mustn't move the days either. */
+.usual-status { height: 2lh; overflow: auto }
+@container (width < 20em) { .usual-status { height: 3lh } }
 
 /* On the narrowest phones the two buttons only just share a row. */
 @container (width < 21em) {

@@ -91,14 +91,16 @@ view Plans(usual_week: MyUsualWeek?, spells: List<MySpell>) {
     <div>
       <p>
         <a href="/week/usual">"Usual week"</a>
-        <small class={if usual_week?.has_run_out == true { "warning" } else { "muted" }}>
-          <UsualStatus usual_week={usual_week}/>
-        </small>
+        if usual_week is not none { <StillRight/> }
       </p>
-      if usual_week is not none { <StillRight/> }
+      <small class="usual-status">
+        <span class={if usual_week?.has_run_out == true { "warning" } else { "muted" }}>
+          <UsualStatus usual_week={usual_week}/>
+        </span>
+      </small>
     </div>
-    <p>
-      <a href="/week/away">"Dates away"</a>
+    <div>
+      <p><a href="/week/away">"Dates away"</a></p>
       <small class="muted">
         if spells.first() is some(next) {
           {dates.span(next.first, next.last)}
@@ -107,7 +109,7 @@ view Plans(usual_week: MyUsualWeek?, spells: List<MySpell>) {
           "None coming up."
         }
       </small>
-    </p>
+    </div>
   </div>
 }
 
