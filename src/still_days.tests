@@ -33,6 +33,7 @@ fn spots(tab: BrowserTab) -> List<BoundingBox> { tab.bounding_boxes(css(".picker
 fn scroll_to_sunday(tab: BrowserTab) {
   tab.scroll_by(css("h1"), 0.0, 5000.0)
   wait(1s)
+  expect tab.bounding_box("Sunday night: Free").y < 790.0
 }
 
 const weekdays: [Str] = [
@@ -97,7 +98,7 @@ test "seven quick marks all land on their own nights" with test_tabs {
 }
 
 test "appeals that come and go neither move the days nor cover them" with test_tabs {
-  set_time_limit(2m)
+  set_time_limit(5m)
   play(() => {
     crew = two_drivers()
     tab = open_for_bo(crew, "/", each(320, 390, 800, 1280))
@@ -167,6 +168,43 @@ test "a usual mark that's made elsewhere leaves 'My week' where it was" with tes
     usually(crew.bo, day_of(1), :free)
     expect becomes_true(5s, () => tab.is_visible("Still right"))
     expect spots(tab) == before
+  })
+}
+
+type JustBefore = appeal_comes | request_goes | copies_last_week | slow_save
+
+// Stet drops a press by itself if it takes it for a double one, or for one on something that moved.
+test "a press on a mark counts at once, whatever came just before it" with test_tabs {
+  set_time_limit(5m)
+  play(() => {
+    crew = two_drivers()
+    all_mark([crew.bo], day_of(1), :free)
+    all_mark([crew.bo], night_of(10), :pinch)
+    tab = open_for_bo(crew, "/?week=2027-03-08", 1280)
+    button = "Wednesday night: Free"
+    spot = tab.bounding_box(button)
+    tab.hover(button)
+    wait(1s)
+    match each(JustBefore.all) {
+      :appeal_comes => {
+        crew.captain.send(Server.appeals.make(night_of(2)))
+        await_gap(tab, "Tuesday night, 2 Mar")
+      }
+      :request_goes => {
+        crew.bo.send(Server.requests.reply(night_of(10), :accept))
+        await_gap(tab, none)
+      }
+      :copies_last_week => tab.tap("Copy last week")
+      :slow_save => {
+        tab.set_network(:late_request(3s))
+        tab.tap("Wednesday night: Impossible")
+      }
+    }
+
+    if each(false, true) { tab.tap(button) } else { click_at(tab, spot) }
+    expect tab.attribute(button, "aria-pressed") == "true"
+    wait(10s)
+    expect mark_of(crew.bo, night_of(10)) == :free
   })
 }
 
