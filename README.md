@@ -84,6 +84,7 @@ A member's *mark* for a shift is "impossible" if they're away, or else their han
 - When and where mail goes: that an appeal sends none of its own, that it catches up until 22:00, that no kind goes twice in a day, and that none goes to a leaver. If the server dies just as the relay takes a mail, it's sent again with the same Message-ID, and most mailboxes hide the copy.
 - That nobody joins by a former captain's invitation, including one from before the upgrade. src/invitations.tests follows the links through generated changes to the people.
 - That for a second after anything under Requests moves, no click answers for another shift, and that each confirmation names its shift. src/pressing.tests clicks on generated screens in Chromium.
+- That no mark, request or appeal moves the days on "My week" or "Usual week", and that a press on a mark counts at once. src/still_days.tests measures the buttons in Chromium after generated steps, and at widths from 320 pixels, with a mouse and with a touch screen.
 - That seats' names differ, leaving out the characters that show nothing. src/truck.tests tries each of those.
 - Who may see the board, deleting old answers, spells and appeals, accounts, and everything on the page.
 - Two people acting at once, lost replies, crashes, and a brigade of 100 with the largest truck.
@@ -102,6 +103,14 @@ Whoever runs the server can read the answers, usual weeks, spells and notices in
 
 ## Other limits
 "Send the invitation again", from a screen that's behind, undoes another captain's withdrawal. It invites that person afresh, with the role that the screen showed, and only the log says that the first had been withdrawn.
+
+A member's marks, requests and appeals never move the days on "My week" or "Usual week". These still can:
+- Being given a first seat or losing the last, since "My week" has a note for those who have none. A change of role rewords that note.
+- Adding or cancelling dates away in another tab, or a spell's ending, if the line about them then wraps differently.
+- The start of a day at 06:00, since a narrow window leaves out the days that are over. On a Monday, "This week" also becomes the next one.
+- A new name for the brigade, if it wraps differently in a phone's top bar.
+
+The spaces above the days keep their size, so with much enlarged text what's in one may have to be scrolled. The "Mark the rest" menu lies over the days while it's open, and on a touch screen a tap outside it only closes it. A passing message at the foot of the window, such as the one after "Still right", can lie over them too.
 
 ## Finding your way
 - src/state.stet has the saved data and its rules. Only its part src/saved_answers.stet reads and writes answers, src/saved_plans.stet does so for usual weeks and spells, and src/saved_notices.stet for notices. src/access.stet says who may read them.
