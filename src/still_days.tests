@@ -339,3 +339,31 @@ test "at every width, a blank week and a full one have their buttons in the same
     expect spots_at_each_width(tab) == blank
   })
 }
+
+// A browser scrolls by itself to follow whatever is at the window's top, even if that only moved
+// within its own space.
+test "at every scroll position, a change at the window's top leaves the days where they were"
+    with test_tabs {
+  set_time_limit(5m)
+  play(() => {
+    crew = two_drivers()
+    tab = open_for_bo(
+      crew,
+      each(Screen.this_week, Screen.usual_week).address,
+      each(390, 1280),
+      height: 400,
+    )
+    while spots(tab)[0].y > -50.0 {
+      tab.scroll_by(css("body"), 0.0, 12.0)
+      wait(500ms)
+      before = spots(tab)
+
+      // These change the banner, the usual week's status, the toolbar and Monday's labels.
+      for mark in [some(Mark.pinch), none] {
+        usually(crew.bo, day_of(1), mark)
+        wait(3s)
+        expect spots(tab) == before
+      }
+    }
+  })
+}
