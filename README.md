@@ -84,7 +84,7 @@ A member's *mark* for a shift is "impossible" if they're away, or else their han
 - When and where mail goes: that an appeal sends none of its own, that it catches up until 22:00, that no kind goes twice in a day, and that none goes to a leaver. If the server dies just as the relay takes a mail, it's sent again with the same Message-ID, and most mailboxes hide the copy.
 - That nobody joins by a former captain's invitation, including one from before the upgrade. src/invitations.tests follows the links through generated changes to the people.
 - That for a second after anything under Requests moves, no click answers for another shift, and that each confirmation names its shift. src/pressing.tests clicks on generated screens in Chromium.
-- That no mark, request or appeal moves the days on "My week" or "Usual week", and that a press on a mark counts at once. src/still_days.tests measures the buttons in Chromium after generated steps, and at widths from 320 pixels, with a mouse and with a touch screen.
+- That no mark, request or appeal moves the days on "My week" or "Usual week", and that a press on a mark counts at once. src/still_days.tests measures the buttons in Chromium after generated steps, as the page is scrolled, and at widths from 320 pixels, with a mouse and with a touch screen.
 - That seats' names differ, leaving out the characters that show nothing. src/truck.tests tries each of those.
 - Who may see the board, deleting old answers, spells and appeals, accounts, and everything on the page.
 - Two people acting at once, lost replies, crashes, and a brigade of 100 with the largest truck.

@@ -26,6 +26,10 @@
 .person .avatar { flex: none }
 .person small { display: block }
 
+/* What's in these moves about as a week is marked. If the browser scrolled to follow it, as it does
+   with whatever is at the window's top, the days would move. */
+.banner, .plans, .toolbar, .picker { overflow-anchor: none }
+
 /* The table of qualifications scrolls by itself, so that the seats' names stay in view. */
 @media screen { .ticks { max-height: calc(100dvh - var(--look-bars) - 4rem) } }
 .ticks :is(th, td, small) { white-space: normal; overflow-wrap: anywhere }
