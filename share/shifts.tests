@@ -1,8 +1,15 @@
-// A date in March 2027, whose first is a Monday. Every scene starts on that day, at 09:00 UTC.
-pub fn march(day: Int) -> Date { Date.of(2027, 3, day) else panic("March has no such day") }
+pub fn in_2027(month: Int, day: Int) -> Date { Date.of(2027, month, day) else panic("no such day") }
 
-pub fn day_of(day: Int) -> Shift { Shift { date: march(day), watch: :day } }
-pub fn night_of(day: Int) -> Shift { Shift { date: march(day), watch: :night } }
+pub fn day_on(month: Int, day: Int) -> Shift { Shift { date: in_2027(month, day), watch: :day } }
+
+pub fn night_on(month: Int, day: Int) -> Shift {
+  Shift { date: in_2027(month, day), watch: :night }
+}
+
+// 1 March 2027 is a Monday, and every scene starts then, at 09:00 UTC.
+pub fn march(day: Int) -> Date { in_2027(3, day) }
+pub fn day_of(day: Int) -> Shift { day_on(3, day) }
+pub fn night_of(day: Int) -> Shift { night_on(3, day) }
 
 test "shifts change at six, and the small hours belong to the night before" {
   expect shift_at(march(2), each(0, 5)) == night_of(1)

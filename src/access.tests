@@ -4,16 +4,17 @@ import server/request_search
 import server/scenarios { TestClient, anonymous }
 import server/two_worlds
 import ../share/shifts { march, night_of }
-import ./account { as_captain, joined }
-import ./main { play }
-import ./people { invited }
-import ./seats { max_seats }
-import ./truck { Qualification, SeatDetails, qualify, seat_named, with_usual_truck }
 import ./appeals
 import ./away
+import ./fixtures { with_usual_truck }
+import ./helpers { as_captain, invited, joined, qualify, seat_named }
+import ./main { play }
 import ./marks
 import ./notices
+import ./people
 import ./requests
+import ./seats { max_seats }
+import ./truck { Qualification, SeatDetails }
 import ./usual
 
 // This fails if a user can see or change what's another's, or use what's only for captains. It

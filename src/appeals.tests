@@ -2,53 +2,20 @@ import calls { Seen }
 import tasks
 import test_tabs { css }
 import server/scenarios { TestClient, anonymous, becomes_true, kill, start, stored_rows, wait }
-import ../share/shifts { day_of, march, night_of, open_weeks }
-import ./account { as_captain, joined }
-import ./away { go_away }
-import ./board { all_mark }
+import ../share/shifts { day_of, march, night_of, night_on }
+import ./board
+import ./fixtures { SmallCrew, covered, small_crew, three_drivers }
+import ./helpers {
+  No, all_mark, asked_of, id_of, invited, left_to_mark, mark_of, qualify, say_no, seat_named,
+  usually,
+}
 import ./main { play }
-import ./marks { MyShift, mark_of }
-import ./people { id_of, invited, three_drivers }
-import ./requests { Request, asked_of }
-import ./truck { Qualification, SeatDetails, qualify, seat_named }
-import ./usual { covered, in_2027, left_to_mark, usually }
+import ./marks { MyShift }
 import ./privacy
+import ./requests { Request }
+import ./truck { Qualification }
 
 with scenarios
-
-// The truck needs a driver and then a firefighter. Ann can be either, Bo can drive, Cy is a
-// firefighter, and Di and the captain are neither.
-pub data SmallCrew {
-  captain: TestClient,
-  ann: TestClient,
-  bo: TestClient,
-  cy: TestClient,
-  di: TestClient,
-}
-
-pub fn small_crew() -> SmallCrew {
-  captain = as_captain()
-  (ann, bo, cy, di) = (joined("Ann"), joined("Bo"), joined("Cy"), joined("Di"))
-  for name in ["Driver", "Firefighter"] {
-    captain.send(Server.truck.add_seat(SeatDetails { name }))
-  }
-
-  for name in ["Ann", "Bo"] { qualify(captain, id_of(captain, name), "Driver") }
-  for name in ["Ann", "Cy"] { qualify(captain, id_of(captain, name), "Firefighter") }
-  SmallCrew { captain, ann, bo, cy, di }
-}
-
-pub fn SmallCrew.appeal(self, shift: Shift = night_of(2)) {
-  @captain.send(Server.appeals.make(shift))
-}
-
-// The shifts of all four weeks that have an appeal on the board.
-pub fn SmallCrew.on_board(self) -> List<Shift> {
-  open_weeks(@captain.send(Server.board.week(none)).current)
-    .flat_map(monday => @captain.send(Server.board.week(monday)).shifts)
-    .filter(it => it.has_appeal)
-    .map(it => it.shift)
-}
 
 // The seats that Tuesday night lacks.
 fn SmallCrew.lacking(self) -> List<Text> {
@@ -101,7 +68,7 @@ test "only a captain can make or end an appeal" {
 test "an appeal is refused unless its shift is open and short, and the truck has seats" {
   play(() => {
     crew = small_crew()
-    last_night = Shift { date: in_2027(2, 28), watch: :night }
+    last_night = night_on(2, 28)
     expect crew.appeal(shift: last_night) fails e and e.message == "That shift is already over."
     expect crew.appeal(shift: day_of(29)) fails e and e.message.contains("too far ahead")
     all_mark([crew.bo, crew.cy], night_of(2), :free)
@@ -214,22 +181,6 @@ test "appeals and requests are in order of shift, with one card for each" {
       (night_of(28), "appeal"),
     ]
   })
-}
-
-pub type No = by_hand | usually | away | declined | backed_out
-
-// Each of these rules a member out of Tuesday night.
-pub fn say_no(member: TestClient, how: No) {
-  match how {
-    :by_hand => all_mark([member], night_of(2), :impossible)
-    :usually => usually(member, night_of(2), :impossible)
-    :away => go_away(member, 2, 2)
-    :declined | :backed_out => {
-      all_mark([member], night_of(2), :pinch)
-      if how is :backed_out { member.send(Server.requests.reply(night_of(2), :accept)) }
-      member.send(Server.requests.reply(night_of(2), :decline))
-    }
-  }
 }
 
 test "nobody who has said no is shown an appeal, whether they said so before it or after" {

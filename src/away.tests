@@ -1,19 +1,15 @@
 import tasks
 import test_tabs { css }
 import server/scenarios { TestClient, wait }
-import ../share/shifts { day_of, march, night_of }
-import ./account { joined }
-import ./brigade { move_to }
+import ../share/shifts { day_of, day_on, in_2027, march, night_of }
+import ./fixtures { after_weeks, covered, with_usual_week }
+import ./helpers { asked_about, go_away, joined, left_to_mark, mark_of, move_to }
 import ./main { play }
-import ./marks { mark_of }
+import ./marks
 import ./requests { Inbox, Reply }
-import ./usual { after_weeks, asked_about, covered, day_on, in_2027, left_to_mark, with_usual_week }
+import ./usual
 
 with scenarios
-
-pub fn go_away(member: TestClient, first: Int, last: Int, told: Size = 0) {
-  member.send(Server.away.add(march(first), march(last), told))
-}
 
 fn listed(member: TestClient) -> List<MySpell> { member.send(Server.away.mine()) }
 

@@ -1,61 +1,15 @@
 import calls { Edit }
 import test_tabs { css }
-import server/scenarios { TestClient, anonymous, becomes_true, wait }
+import server/scenarios { anonymous, becomes_true, wait }
 import ../share/shifts { day_of, night_of }
-import ./account { as_captain }
-import ./answers { Mark }
+import ./fixtures { Station, recruit, station, with_usual_truck }
+import ./helpers { all_mark, as_captain, asked_of, id_of, invited, seat_named }
 import ./main { play }
-import ./people { id_of, invited }
-import ./requests { Request, asked_of }
-import ./truck { SeatDetails, qualify, seat_named, with_usual_truck }
-import ./marks
+import ./people
+import ./requests { Request }
+import ./truck { SeatDetails }
 
 with scenarios
-
-// The truck needs a driver, a crew leader and two firefighters. Ann can drive or lead, Bo can only
-// drive, and Cy, Di and Ed are firefighters.
-pub data Station {
-  captain: TestClient,
-  ann: TestClient,
-  bo: TestClient,
-  cy: TestClient,
-  di: TestClient,
-  ed: TestClient,
-}
-
-pub fn station() -> Station {
-  captain = with_usual_truck()
-  Station {
-    ann: recruit(captain, "ann", ["Driver", "Crew leader"]),
-    bo: recruit(captain, "bo", ["Driver"]),
-    cy: recruit(captain, "cy", ["Firefighter"]),
-    di: recruit(captain, "di", ["Firefighter"]),
-    ed: recruit(captain, "ed", ["Firefighter"]),
-    captain,
-  }
-}
-
-fn recruit(captain: TestClient, name: Str, seats: [Str]) -> TestClient {
-  (member, id) = invited(name)
-  for seat in seats { qualify(captain, id, seat) }
-  member
-}
-
-pub fn all_mark(members: [TestClient], shift: Shift, mark: Mark) {
-  for member in members { member.send(Server.marks.set(shift, mark)) }
-}
-
-// What the captain is told of a shift, as in "covered" or "short: Driver, Firefighter".
-pub fn Station.report(self, shift: Shift) -> Text {
-  board = @captain.send(Server.board.week(shift.date))
-  found = board.shifts.first_where(it => it.shift == shift) else panic("it isn't on the board")
-  missing = found.seats.flat_map(seat => List.filled(seat.empty, seat.name))
-  if missing.is_empty() {
-    found.standing.name
-  } else {
-    "{found.standing.name}: {missing.join(", ")}"
-  }
-}
 
 test "a shift is covered once a crew is free, and only that shift" {
   play(() => {

@@ -1,16 +1,11 @@
 import test_tabs { css }
-import server/scenarios { TestClient }
+import server/scenarios
 import ../share/shifts { day_of, night_of }
-import ./account { as_captain, joined }
+import ./helpers { as_captain, joined, move_to }
 import ./main { play }
 import ./marks
 
 with scenarios
-
-pub fn move_to(client: TestClient, zone: Text) {
-  before = client.send(Server.brigade.current())
-  _ = client.send(Server.brigade.change(Edit.of(before, Settings { ..before, zone })))
-}
 
 test "shifts change by the brigade's clocks" {
   play(() => {

@@ -3,16 +3,17 @@ import test_tabs
 import server/saved_state
 import server/scenarios { start, stored_rows, wait }
 import ../share/shifts { day_of, march, night_of }
-import ./account { joined, signed_in }
-import ./away { go_away }
+import ./away
 import ./board
+import ./fixtures { Drivers, covered, three_drivers, with_usual_week }
+import ./helpers { go_away, joined, mark_of, signed_in, usually }
 import ./main { play, upgrade_after_removing }
-import ./marks { mark_of }
-import ./people { Drivers, three_drivers }
+import ./marks
+import ./people
 import ./privacy
 import ./requests
 import ./state { empty_state }
-import ./usual { covered, usually, with_usual_week }
+import ./usual
 
 test "answers from before last week are deleted" {
   var db = empty_state(), tx = saved_state.fake_tx("", march(17).start_of_day())

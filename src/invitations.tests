@@ -1,14 +1,14 @@
 import tasks
 import test_tabs { BrowserTab, css }
 import server/scenarios { TestClient, anonymous, checkpoint, kill, start, stored_rows }
-import ./account { as_captain, mailed_code, signed_in }
+import ./account
+import ./fixtures { with_usual_truck }
+import ./helpers { as_captain, id_of, invited, mailed_code, qualify, signed_in }
 import ./main { play, upgrade_after_inviting, upgrade_after_removing }
-import ./people { id_of, invited }
-import ./roles { Role }
-import ./truck { qualify, with_usual_truck }
 import ./people
 import ./privacy
 import ./reset
+import ./roles { Role }
 
 with scenarios
 

@@ -1,15 +1,10 @@
 import test_tabs { BrowserTab, css }
-import server/scenarios { TestClient, anonymous, kill, start, wait }
+import server/scenarios { anonymous, kill, start, wait }
 import ../share/shifts { day_of, march, night_of }
-import ./account { joined }
+import ./helpers { joined, mark_of }
 import ./main { play }
 
 with scenarios
-
-pub fn mark_of(member: TestClient, shift: Shift) -> Mark? {
-  mine = member.send(Server.marks.week(shift.date))
-  mine.shifts.first_where(it => it.shift == shift)?.mark
-}
 
 fn is_pressed(tab: BrowserTab, button: Str) -> Bool {
   tab.attribute(button, "aria-pressed") == "true"

@@ -2,16 +2,16 @@
 // of the appeals. Ann is the only driver who marks, so the board and her requests follow from her
 // answers alone.
 import time
-import server/scenarios { kill, start, wait }
+import server/scenarios { wait }
 import ../share/shifts { Shift, march }
 import ./answers { Answer, Mark }
-import ./main { play }
-import ./marks { MyShift, Source }
-import ./people { Drivers, three_drivers }
-import ./requests { Reason, Reply }
 import ./appeals
 import ./away
 import ./board
+import ./fixtures { Drivers, after_weeks, three_drivers }
+import ./main { play }
+import ./marks { MyShift, Source }
+import ./requests { Reason, Reply }
 import ./usual
 
 with scenarios
@@ -166,7 +166,7 @@ fn take_step(edit crew: Drivers, edit model: Model, step: Step) {
       model.now += 1
     }
     :skip(weeks) => {
-      crew = usual.after_weeks(crew, weeks)
+      crew = after_weeks(crew, weeks)
       model.now += 14 * weeks
     }
   }

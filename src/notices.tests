@@ -2,13 +2,14 @@ import calls { Edit, Seen }
 import tasks
 import test_tabs { css }
 import server/scenarios { TestClient, anonymous, becomes_true, checkpoint, start, wait }
-import ./account { as_captain, mailed_code, signed_in }
+import ./fixtures { Drivers, three_drivers }
+import ./helpers { as_captain, invited, mailed_code, seat_named, signed_in }
 import ./main { play }
-import ./people { Drivers, invited, three_drivers }
-import ./roles { Role }
-import ./truck { ListedSeat, Qualification, SeatDetails, seat_named }
+import ./people
 import ./privacy
 import ./reset
+import ./roles { Role }
+import ./truck { ListedSeat, Qualification, SeatDetails }
 
 with scenarios
 

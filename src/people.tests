@@ -1,51 +1,10 @@
 import test_tabs { css }
-import server/scenarios { TestClient, anonymous, checkpoint, wait }
-import ./account { as_captain, joined, mailed_code, signed_in }
+import server/scenarios { anonymous, checkpoint, wait }
+import ./fixtures { with_usual_truck }
+import ./helpers { as_captain, id_of, invited, mailed_code, qualify, seat_named, signed_in }
 import ./main { play }
 import ./people
 import ./reset
-import ./roles { Role }
-import ./truck { Qualification, SeatDetails, qualify, seat_named, with_usual_truck }
-
-// Returns someone whom the captain has invited, and their account's id.
-pub fn invited(name: Str, role: Role = :member) -> (TestClient, Text) {
-  (captain, since) = (as_captain(), checkpoint())
-  captain.send(Server.people.invite(name, email_of(name), role))
-  anonymous().send(Server.reset.set_password(mailed_code(name, since), "a-password"))
-  (signed_in(name), id_of(captain, name))
-}
-
-pub fn id_of(captain: TestClient, name: Str) -> Text {
-  everyone = captain.send(Server.people.list())
-  copy (everyone.first_where(it => it.email == email_of(name)) else panic("not listed")).id
-}
-
-fn email_of(name: Str) -> Text { "{name.lower_ascii()}@example.com" }
-
-// The truck has one place, for a driver. Ann, Bo and Fay can drive, and Cy can't.
-pub data Drivers {
-  captain: TestClient,
-  ann: TestClient,
-  bo: TestClient,
-  cy: TestClient,
-  fay: TestClient,
-}
-
-pub fn three_drivers() -> Drivers {
-  captain = as_captain()
-  (ann, bo, cy, fay) = (joined("Ann"), joined("Bo"), joined("Cy"), joined("Fay"))
-  captain.send(Server.truck.add_seat(SeatDetails { name: "Driver" }))
-  crew = Drivers { captain, ann, bo, cy, fay }
-  for name in ["Ann", "Bo", "Fay"] { crew.tick(name, "Driver", true) }
-  crew
-}
-
-pub fn Drivers.id(self, name: Str) -> Text { id_of(@captain, name) }
-
-pub fn Drivers.tick(self, name: Str, seat: Str, is_qualified: Bool) {
-  which = Qualification { seat_id: seat_named(@captain, seat).id, member_id: @id(name) }
-  @captain.send(Server.truck.set_qualified(which, is_qualified))
-}
 
 test "a captain invites another, demotes them, removes them and brings them back"
     with scenarios, test_tabs {

@@ -2,25 +2,14 @@
 import test_tabs { BoundingBox, BrowserTab, css }
 import server/scenarios { wait }
 import ../share/shifts { night_of }
-import ./board { all_mark }
-import ./main { play }
-import ./people { Drivers, three_drivers }
 import ./appeals
+import ./fixtures { Drivers, three_drivers }
+import ./helpers { all_mark, click_at, point_at_middle }
+import ./main { play }
 import ./marks
 import ./requests
 
 with scenarios
-
-fn point_at_middle(tab: BrowserTab, spot: BoundingBox) {
-  page = tab.bounding_box(css("main"))
-  tab.point_at(css("main"), spot.x + spot.width / 2.0 - page.x, spot.y + spot.height / 2.0 - page.y)
-}
-
-pub fn click_at(tab: BrowserTab, spot: BoundingBox) {
-  point_at_middle(tab, spot)
-  tab.pointer_down()
-  tab.pointer_up()
-}
 
 // Returns the last time at which the cards hadn't yet changed, or else `since`. becomes_true can
 // notice a quarter of a second late.

@@ -3,21 +3,24 @@ import test_tabs { css }
 import server/scenarios { Reply, TestClient, anonymous, checkpoint, stored_rows, wait }
 import server/two_worlds
 import ../share/shifts { day_of, march, night_of }
-import ./account { as_captain }
+import ./account
 import ./answers { Mark }
-import ./away { go_away }
-import ./board { Station, all_mark, station }
-import ./main { play }
-import ./people { id_of, invited, three_drivers }
-import ./requests
-import ./requests { asked_of, one_short }
-import ./roles { Role }
-import ./truck { Qualification, SeatDetails, qualify, seat_named, with_usual_truck }
-import ./usual { usually, with_usual_week }
 import ./appeals
+import ./away
+import ./board
+import ./fixtures { Station, one_short, station, three_drivers, with_usual_truck, with_usual_week }
+import ./helpers {
+  all_mark, as_captain, asked_of, go_away, id_of, invited, qualify, seat_named, usually,
+}
+import ./main { play }
 import ./marks
 import ./notices
+import ./people
 import ./reminders
+import ./requests
+import ./roles { Role }
+import ./truck { Qualification, SeatDetails }
+import ./usual
 
 with scenarios
 

@@ -1,16 +1,13 @@
 import test_tabs { css }
 import server/scenarios { Checkpoint, checkpoint, kill, last_as_reply, set_peer, start, wait }
 import ../share/shifts { day_of, march, night_of, shifts_of_week }
-import ./appeals { No, say_no, small_crew }
-import ./away { go_away }
-import ./board { all_mark, station }
-import ./brigade { move_to }
+import ./appeals
+import ./fixtures { Drivers, one_short, small_crew, station, with_usual_week }
+import ./helpers { No, all_mark, go_away, move_to, say_no, usually }
 import ./main { play }
-import ./people { Drivers }
-import ./requests { one_short }
-import ./state { empty_state }
-import ./usual { usually, with_usual_week }
 import ./marks
+import ./people
+import ./state { empty_state }
 
 with scenarios
 

@@ -2,23 +2,12 @@ import tasks
 import test_tabs { css }
 import server/scenarios { TestClient, becomes_true, kill, start, wait }
 import ../share/shifts { march, night_of }
-import ./board { Station, all_mark, station }
+import ./fixtures { one_short, station }
+import ./helpers { all_mark, asked_of, mark_of }
 import ./main { play }
-import ./marks { mark_of }
+import ./marks
 
 with scenarios
-
-// Tuesday night has a driver and a leader, and lacks one firefighter. Di and Ed could, in a pinch.
-pub fn one_short() -> Station {
-  crew = station()
-  all_mark([crew.ann, crew.bo, crew.cy], night_of(2), :free)
-  all_mark([crew.di, crew.ed], night_of(2), :pinch)
-  crew
-}
-
-pub fn asked_of(member: TestClient) -> List<Request> {
-  member.send(Server.requests.inbox()).waiting
-}
 
 fn answer_tuesday(member: TestClient, choice: Reply) {
   member.send(Server.requests.reply(night_of(2), choice))

@@ -3,23 +3,16 @@ import test_tabs { BoundingBox, BrowserTab, css, open_blank_tab }
 import server/scenarios { becomes_true, wait }
 import ../share/shifts { Shift, Slot, day_of, march, night_of, shifts_of_week }
 import ./answers { Mark }
-import ./board { all_mark }
-import ./main { play }
-import ./marks { mark_of }
-import ./people { Drivers, three_drivers }
-import ./pressing { click_at }
-import ./usual { usually }
 import ./appeals
+import ./board
+import ./fixtures { Drivers, two_drivers }
+import ./helpers { all_mark, click_at, mark_of, usually }
+import ./main { play }
+import ./marks
 import ./requests
+import ./usual
 
 with scenarios
-
-// Only Ann and Bo can take the truck's one place.
-fn two_drivers() -> Drivers {
-  crew = three_drivers()
-  crew.tick("Fay", "Driver", false)
-  crew
-}
 
 fn open_for_bo(crew: Drivers, address: Str, width: Int, height: Int = 900) -> BrowserTab {
   tab = crew.bo.open_tab(address)

@@ -2,31 +2,14 @@ import tasks
 import test_tabs { css }
 import server/saved_state
 import server/scenarios { TestClient }
-import ./account { as_captain }
+import ./fixtures { with_usual_truck }
+import ./helpers { as_captain, invited, qualify, seat_named }
 import ./main { play }
 import ./people
-import ./people { invited }
 import ./privacy
 import ./state { empty_state }
 
 with scenarios
-
-pub fn seat_named(captain: TestClient, name: Str) -> ListedSeat {
-  copy (captain.send(Server.truck.list()).first_where(it => it.details.name == name)
-    else panic("no such seat"))
-}
-
-pub fn qualify(captain: TestClient, member_id: Str, seat_name: Str) {
-  which = Qualification { seat_id: seat_named(captain, seat_name).id, member_id }
-  captain.send(Server.truck.set_qualified(which, true))
-}
-
-// Returns the captain of a truck with a driver, a crew leader and two firefighters.
-pub fn with_usual_truck() -> TestClient {
-  captain = as_captain()
-  captain.send(Server.truck.add_usual_seats())
-  captain
-}
 
 test "seats have different names, and there's a limit to them" {
   play(() => {

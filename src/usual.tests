@@ -1,62 +1,16 @@
 import test_tabs { css }
-import server/scenarios { TestClient, checkpoint, kill, start, stored_rows, wait }
-import ../share/shifts { Shift, day_of, march, night_of, open_weeks }
-import ./account { as_captain, signed_in }
-import ./main { play }
-import ./marks { mark_of }
-import ./people { Drivers, three_drivers }
-import ./requests { asked_of }
+import server/scenarios { TestClient, checkpoint, stored_rows, wait }
+import ../share/shifts { day_of, day_on, in_2027, march, night_of, night_on }
 import ./appeals
-import ./board
+import ./fixtures { Drivers, after_weeks, covered, three_drivers, with_usual_week }
+import ./helpers { asked_about, left_to_mark, mark_of, signed_in, usually }
+import ./main { play }
+import ./marks
 import ./reminders
 import ./requests
 import ./usual
 
 with scenarios
-
-// Usually Ann is free on Tuesday's day, could do its night in a pinch, and can't do Wednesday's
-// day.
-pub fn with_usual_week() -> Drivers {
-  crew = three_drivers()
-  crew.tick("Fay", "Driver", false)
-  usually(crew.ann, day_of(2), :free)
-  usually(crew.ann, night_of(2), :pinch)
-  usually(crew.ann, day_of(3), :impossible)
-  crew
-}
-
-// Sets the mark for this shift of any week.
-pub fn usually(member: TestClient, shift: Shift, mark: Mark?) {
-  member.send(Server.usual.set(shift.slot(), mark))
-}
-
-// The covered shifts of all four weeks.
-pub fn covered(crew: Drivers) -> List<Shift> {
-  open_weeks(crew.captain.send(Server.board.week(none)).current)
-    .flat_map(monday => crew.captain.send(Server.board.week(monday)).shifts)
-    .filter(it => it.standing is :covered)
-    .map(it => it.shift)
-}
-
-pub fn asked_about(member: TestClient) -> List<Shift> { asked_of(member).map(it => it.shift) }
-
-pub fn left_to_mark(member: TestClient, monday: Date) -> Int {
-  mine = member.send(Server.marks.week(monday))
-  expect mine.monday == monday
-  mine.shifts.count(it => it.mark is none and not it.shift.is_over(mine.current))
-}
-
-pub fn in_2027(month: Int, day: Int) -> Date { Date.of(2027, month, day) else panic("no such day") }
-
-pub fn day_on(month: Int, day: Int) -> Shift { Shift { date: in_2027(month, day), watch: :day } }
-
-// A session doesn't last for weeks unused.
-pub fn after_weeks(crew: Drivers, weeks: Int) -> Drivers {
-  kill()
-  wait(weeks * 7 * 24h)
-  start([])
-  Drivers { ..crew, captain: as_captain(), ann: signed_in("Ann") }
-}
 
 fn runs_through(member: TestClient) -> Date? { member.send(Server.usual.mine())?.through }
 
@@ -164,8 +118,8 @@ test "the eight weeks start with that of the shift under way, and end with Sunda
     expect runs_through(bo) == in_2027(5, 2)
 
     later = after_weeks(crew, 5).ann
-    expect mark_of(later, Shift { date: in_2027(4, 25), watch: :night }) == :free
-    expect mark_of(later, Shift { date: in_2027(5, 2), watch: :night }) is none
+    expect mark_of(later, night_on(4, 25)) == :free
+    expect mark_of(later, night_on(5, 2)) is none
   })
 }
 

@@ -2,17 +2,17 @@
 import test_tabs { css }
 import server/scenarios { TestClient, anonymous, becomes_true, checkpoint }
 import ../share/shifts { night_of, open_shifts }
-import ./account { mailed_code, signed_in }
 import ./answers { Mark }
-import ./board { all_mark, station }
+import ./fixtures { station, with_usual_truck }
+import ./helpers { all_mark, id_of, invited, mailed_code, qualify, seat_named, signed_in }
 import ./main { play }
-import ./matching { is_needed_by_trying }
-import ./people { Standing, id_of, invited }
-import ./roles { Role }
-import ./truck { qualify, seat_named, with_usual_truck }
 import ./marks
+import ./matching { is_needed_by_trying }
+import ./people { Standing }
 import ./privacy
 import ./reset
+import ./roles { Role }
+import ./truck
 
 with scenarios
 

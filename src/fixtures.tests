@@ -1,0 +1,164 @@
+// The brigades that scenes start from.
+import server/scenarios { TestClient, kill, start, wait }
+import ../share/shifts { Shift, day_of, night_of, open_weeks }
+import ./appeals
+import ./board
+import ./helpers {
+  all_mark, as_captain, id_of, invited, joined, qualify, seat_named, signed_in, usually,
+}
+import ./truck { Qualification, SeatDetails }
+
+// ## The usual truck
+
+// Returns the captain of a truck with a driver, a crew leader and two firefighters.
+pub fn with_usual_truck() -> TestClient {
+  captain = as_captain()
+  captain.send(Server.truck.add_usual_seats())
+  captain
+}
+
+// The truck needs a driver, a crew leader and two firefighters. Ann can drive or lead, Bo can only
+// drive, and Cy, Di and Ed are firefighters.
+pub data Station {
+  captain: TestClient,
+  ann: TestClient,
+  bo: TestClient,
+  cy: TestClient,
+  di: TestClient,
+  ed: TestClient,
+}
+
+pub fn station() -> Station {
+  captain = with_usual_truck()
+  Station {
+    ann: recruit(captain, "ann", ["Driver", "Crew leader"]),
+    bo: recruit(captain, "bo", ["Driver"]),
+    cy: recruit(captain, "cy", ["Firefighter"]),
+    di: recruit(captain, "di", ["Firefighter"]),
+    ed: recruit(captain, "ed", ["Firefighter"]),
+    captain,
+  }
+}
+
+pub fn recruit(captain: TestClient, name: Str, seats: [Str]) -> TestClient {
+  (member, id) = invited(name)
+  for seat in seats { qualify(captain, id, seat) }
+  member
+}
+
+// Tuesday night has a driver and a leader, and lacks one firefighter. Di and Ed could, in a pinch.
+pub fn one_short() -> Station {
+  crew = station()
+  all_mark([crew.ann, crew.bo, crew.cy], night_of(2), :free)
+  all_mark([crew.di, crew.ed], night_of(2), :pinch)
+  crew
+}
+
+// What the captain is told of a shift, as in "covered" or "short: Driver, Firefighter".
+pub fn Station.report(self, shift: Shift) -> Text {
+  board = @captain.send(Server.board.week(shift.date))
+  found = board.shifts.first_where(it => it.shift == shift) else panic("it isn't on the board")
+  missing = found.seats.flat_map(seat => List.filled(seat.empty, seat.name))
+  if missing.is_empty() {
+    found.standing.name
+  } else {
+    "{found.standing.name}: {missing.join(", ")}"
+  }
+}
+
+// ## One place
+
+// The truck has one place, for a driver. Ann, Bo and Fay can drive, and Cy can't.
+pub data Drivers {
+  captain: TestClient,
+  ann: TestClient,
+  bo: TestClient,
+  cy: TestClient,
+  fay: TestClient,
+}
+
+pub fn three_drivers() -> Drivers {
+  captain = as_captain()
+  (ann, bo, cy, fay) = (joined("Ann"), joined("Bo"), joined("Cy"), joined("Fay"))
+  captain.send(Server.truck.add_seat(SeatDetails { name: "Driver" }))
+  crew = Drivers { captain, ann, bo, cy, fay }
+  for name in ["Ann", "Bo", "Fay"] { crew.tick(name, "Driver", true) }
+  crew
+}
+
+pub fn Drivers.id(self, name: Str) -> Text { id_of(@captain, name) }
+
+pub fn Drivers.tick(self, name: Str, seat: Str, is_qualified: Bool) {
+  which = Qualification { seat_id: seat_named(@captain, seat).id, member_id: @id(name) }
+  @captain.send(Server.truck.set_qualified(which, is_qualified))
+}
+
+// Only Ann and Bo can take the truck's one place.
+pub fn two_drivers() -> Drivers {
+  crew = three_drivers()
+  crew.tick("Fay", "Driver", false)
+  crew
+}
+
+// Usually Ann is free on Tuesday's day, could do its night in a pinch, and can't do Wednesday's
+// day.
+pub fn with_usual_week() -> Drivers {
+  crew = three_drivers()
+  crew.tick("Fay", "Driver", false)
+  usually(crew.ann, day_of(2), :free)
+  usually(crew.ann, night_of(2), :pinch)
+  usually(crew.ann, day_of(3), :impossible)
+  crew
+}
+
+// A session doesn't last for weeks unused.
+pub fn after_weeks(crew: Drivers, weeks: Int) -> Drivers {
+  kill()
+  wait(weeks * 7 * 24h)
+  start([])
+  Drivers { ..crew, captain: as_captain(), ann: signed_in("Ann") }
+}
+
+// The covered shifts of all four weeks.
+pub fn covered(crew: Drivers) -> List<Shift> {
+  open_weeks(crew.captain.send(Server.board.week(none)).current)
+    .flat_map(monday => crew.captain.send(Server.board.week(monday)).shifts)
+    .filter(it => it.standing is :covered)
+    .map(it => it.shift)
+}
+
+// ## Two seats
+
+// The truck needs a driver and then a firefighter. Ann can be either, Bo can drive, Cy is a
+// firefighter, and Di and the captain are neither.
+pub data SmallCrew {
+  captain: TestClient,
+  ann: TestClient,
+  bo: TestClient,
+  cy: TestClient,
+  di: TestClient,
+}
+
+pub fn small_crew() -> SmallCrew {
+  captain = as_captain()
+  (ann, bo, cy, di) = (joined("Ann"), joined("Bo"), joined("Cy"), joined("Di"))
+  for name in ["Driver", "Firefighter"] {
+    captain.send(Server.truck.add_seat(SeatDetails { name }))
+  }
+
+  for name in ["Ann", "Bo"] { qualify(captain, id_of(captain, name), "Driver") }
+  for name in ["Ann", "Cy"] { qualify(captain, id_of(captain, name), "Firefighter") }
+  SmallCrew { captain, ann, bo, cy, di }
+}
+
+pub fn SmallCrew.appeal(self, shift: Shift = night_of(2)) {
+  @captain.send(Server.appeals.make(shift))
+}
+
+// The shifts of all four weeks that have an appeal on the board.
+pub fn SmallCrew.on_board(self) -> List<Shift> {
+  open_weeks(@captain.send(Server.board.week(none)).current)
+    .flat_map(monday => @captain.send(Server.board.week(monday)).shifts)
+    .filter(it => it.has_appeal)
+    .map(it => it.shift)
+}

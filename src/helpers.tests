@@ -1,0 +1,142 @@
+// What scenes do and read, each said once. fixtures.tests has the brigades that they start from,
+// and share/shifts.tests has their dates. A helper that only one file needs stays in that file.
+import calls { Edit }
+import test_tabs { BoundingBox, BrowserTab, css }
+import time { Date }
+import server/scenarios {
+  Checkpoint, TestClient, anonymous, as_user, becomes_true, checkpoint, last_as_reply,
+}
+import ../share/shifts { Shift, march, night_of }
+import ./account
+import ./answers { Mark }
+import ./away
+import ./brigade { Settings }
+import ./marks
+import ./people
+import ./requests { Request }
+import ./reset
+import ./roles { Role }
+import ./truck { ListedSeat, Qualification }
+import ./usual
+
+// ## Accounts
+
+// The settings in `main.play` add this captain.
+pub fn as_captain() -> TestClient { signed_in("captain") }
+
+pub fn signed_in(name: Str) -> TestClient {
+  signing_in = Server.account.sign_in("{name}@example.com", "a-password")
+  as_user(name).with_login(anonymous().post_call(signing_in))
+}
+
+pub fn joined(name: Str) -> TestClient { invited(name).0 }
+
+// Returns someone whom the captain has invited, and their account's id.
+pub fn invited(name: Str, role: Role = :member) -> (TestClient, Text) {
+  (captain, since) = (as_captain(), checkpoint())
+  captain.send(Server.people.invite(name, email_of(name), role))
+  anonymous().send(Server.reset.set_password(mailed_code(name, since), "a-password"))
+  (signed_in(name), id_of(captain, name))
+}
+
+pub fn id_of(captain: TestClient, name: Str) -> Text {
+  everyone = captain.send(Server.people.list())
+  copy (everyone.first_where(it => it.email == email_of(name)) else panic("not listed")).id
+}
+
+fn email_of(name: Str) -> Text { "{name.lower_ascii()}@example.com" }
+
+// Returns the code in the newest mail to them, which starts with that or with a link that ends in
+// it.
+pub fn mailed_code(name: Str, since: Checkpoint) -> Text {
+  to_them: Text = "MAIL {name.lower_ascii()}@example.com"
+  expect becomes_true(20s, () => not since.outgoing_calls(to_them).is_empty())
+  line = copy last_as_reply(since.outgoing_calls(to_them)).body.lines()[0]
+  Text(line.cut('#').1 else line)
+}
+
+// ## What a captain does
+
+pub fn seat_named(captain: TestClient, name: Str) -> ListedSeat {
+  copy (captain.send(Server.truck.list()).first_where(it => it.details.name == name)
+    else panic("no such seat"))
+}
+
+pub fn qualify(captain: TestClient, member_id: Str, seat_name: Str) {
+  which = Qualification { seat_id: seat_named(captain, seat_name).id, member_id }
+  captain.send(Server.truck.set_qualified(which, true))
+}
+
+pub fn move_to(client: TestClient, zone: Text) {
+  before = client.send(Server.brigade.current())
+  _ = client.send(Server.brigade.change(Edit.of(before, Settings { ..before, zone })))
+}
+
+// ## What a member does
+
+pub fn all_mark(members: [TestClient], shift: Shift, mark: Mark) {
+  for member in members { member.send(Server.marks.set(shift, mark)) }
+}
+
+// Sets the mark for this shift of any week.
+pub fn usually(member: TestClient, shift: Shift, mark: Mark?) {
+  member.send(Server.usual.set(shift.slot(), mark))
+}
+
+pub fn go_away(member: TestClient, first: Int, last: Int, told: Size = 0) {
+  member.send(Server.away.add(march(first), march(last), told))
+}
+
+pub type No = by_hand | usually | away | declined | backed_out
+
+// Each of these rules a member out of Tuesday night.
+pub fn say_no(member: TestClient, how: No) {
+  match how {
+    :by_hand => all_mark([member], night_of(2), :impossible)
+    :usually => usually(member, night_of(2), :impossible)
+    :away => go_away(member, 2, 2)
+    :declined | :backed_out => {
+      all_mark([member], night_of(2), :pinch)
+      if how is :backed_out { member.send(Server.requests.reply(night_of(2), :accept)) }
+      member.send(Server.requests.reply(night_of(2), :decline))
+    }
+  }
+}
+
+// ## What a member reads
+
+pub fn mark_of(member: TestClient, shift: Shift) -> Mark? {
+  mine = member.send(Server.marks.week(shift.date))
+  mine.shifts.first_where(it => it.shift == shift)?.mark
+}
+
+pub fn left_to_mark(member: TestClient, monday: Date) -> Int {
+  mine = member.send(Server.marks.week(monday))
+  expect mine.monday == monday
+  mine.shifts.count(it => it.mark is none and not it.shift.is_over(mine.current))
+}
+
+pub fn asked_of(member: TestClient) -> List<Request> {
+  member.send(Server.requests.inbox()).waiting
+}
+
+pub fn asked_about(member: TestClient) -> List<Shift> { asked_of(member).map(it => it.shift) }
+
+// ## In the browser
+
+pub fn sign_in_by_form(tab: BrowserTab, name: Str, password: Str) {
+  tab.type("Email", "{name}@example.com")
+  tab.type("Password", password)
+  tab.click("Sign in")
+}
+
+pub fn point_at_middle(tab: BrowserTab, spot: BoundingBox) {
+  page = tab.bounding_box(css("main"))
+  tab.point_at(css("main"), spot.x + spot.width / 2.0 - page.x, spot.y + spot.height / 2.0 - page.y)
+}
+
+pub fn click_at(tab: BrowserTab, spot: BoundingBox) {
+  point_at_middle(tab, spot)
+  tab.pointer_down()
+  tab.pointer_up()
+}
