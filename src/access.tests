@@ -6,15 +6,15 @@ import server/two_worlds
 import ../share/shifts { march, night_of }
 import ./appeals
 import ./away
-import ./fixtures { with_usual_truck }
-import ./helpers { as_captain, invited, joined, qualify, seat_named }
+import ./fixtures { recruit, with_usual_truck }
+import ./helpers { as_captain, disqualify, invited, joined, qualify, seat_named }
 import ./main { play }
 import ./marks
 import ./notices
 import ./people
 import ./requests
 import ./seats { max_seats }
-import ./truck { Qualification, SeatDetails }
+import ./truck { SeatDetails }
 import ./usual
 
 // This fails if a user can see or change what's another's, or use what's only for captains. It
@@ -39,8 +39,8 @@ test "no request breaks a rule" (seed: request_search.Seed) with scenarios {
 test "only a captain can tell what a member's email address is" with scenarios {
   set_time_limit(5m)
   two_worlds.run(play, worlds => {
-    (captain, (bo, bo_id)) = (with_usual_truck(), invited("bo"))
-    qualify(captain, bo_id, "Driver")
+    captain = with_usual_truck()
+    bo = recruit(captain, "bo", ["Driver"])
     _ = worlds.secretly_either(
       owner: captain,
       outsiders: [bo, anonymous()],
@@ -66,10 +66,10 @@ test "only a captain can tell what a member's email address is" with scenarios {
 // This is called for each of two users, on one server. If the test can't make an export work, it
 // prints a line to add here, and a release waits for that.
 fn set_up_users(name: Str) -> Customer {
-  ((user, user_id), signed_out, captain) = (invited(name), joined("old-{name}"), as_captain())
-  give_a_request(captain, user, user_id, name)
+  (user, signed_out, captain) = (joined(name), joined("old-{name}"), as_captain())
+  give_a_request(captain, user, name)
   leave_an_appeal(captain, user)
-  leave_one_notice(captain, user, user_id, name)
+  leave_one_notice(captain, user, name)
   make_plans(user)
   expect signed_out.post("/_calls/sign_out", "").status() == 204
   (leaver, leaver_id) = invited("left-{name}", :captain)
@@ -86,7 +86,7 @@ fn set_up_users(name: Str) -> Customer {
 }
 
 // Gives a member a seat of their own, one request that they've declined, and one that's waiting.
-fn give_a_request(captain: TestClient, member: TestClient, member_id: Str, name: Str) {
+fn give_a_request(captain: TestClient, member: TestClient, name: Str) {
   // There's one truck, which the test's own calls may have filled since the other user was set up.
   listed = captain.send(Server.truck.list())
   if listed.size == max_seats {
@@ -96,7 +96,7 @@ fn give_a_request(captain: TestClient, member: TestClient, member_id: Str, name:
   captain.send(Server.truck.add_seat(SeatDetails { name: "Seat of {name}" }))
   (seat, first) = (seat_named(captain, "Seat of {name}"), captain.send(Server.truck.list())[0])
   captain.send(Server.truck.move_seat(seat.id, first.id))
-  qualify(captain, member_id, "Seat of {name}")
+  qualify(captain, name, "Seat of {name}")
   for day in [2, 3] { member.send(Server.marks.set(night_of(day), :pinch)) }
   for choice in [requests.Reply.decline, :reconsider, :decline] {
     member.send(Server.requests.reply(night_of(2), choice))
@@ -111,12 +111,9 @@ fn leave_an_appeal(captain: TestClient, member: TestClient) {
 }
 
 // Being given their seat again gives a member a second notice, and they dismiss that.
-fn leave_one_notice(captain: TestClient, member: TestClient, member_id: Str, name: Str) {
-  which = Qualification { seat_id: seat_named(captain, "Seat of {name}").id, member_id }
-  for is_qualified in [false, true] {
-    captain.send(Server.truck.set_qualified(which, is_qualified))
-  }
-
+fn leave_one_notice(captain: TestClient, member: TestClient, name: Str) {
+  disqualify(captain, name, "Seat of {name}")
+  qualify(captain, name, "Seat of {name}")
   member.send(Server.notices.dismiss(member.send(Server.notices.mine())[0].id))
 }
 

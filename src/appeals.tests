@@ -6,14 +6,13 @@ import ../share/shifts { day_of, march, night_of, night_on }
 import ./board
 import ./fixtures { SmallCrew, covered, small_crew, three_drivers }
 import ./helpers {
-  No, all_mark, asked_of, id_of, invited, left_to_mark, mark_of, qualify, say_no, seat_named,
-  usually,
+  No, all_mark, asked_of, disqualify, invited, left_to_mark, mark_of, qualify, say_no, usually,
 }
 import ./main { play }
 import ./marks { MyShift }
 import ./privacy
 import ./requests { Request }
-import ./truck { Qualification }
+import ./truck
 
 with scenarios
 
@@ -212,10 +211,8 @@ test "an appeal outlasts a restart, and follows the truck until another captain 
     kill()
     start([])
     expect asked_of(crew.ann).size == 1
-    qualify(crew.captain, id_of(crew.captain, "Di"), "Firefighter")
-    seat_id = seat_named(crew.captain, "Firefighter").id
-    cy_fights = Qualification { seat_id, member_id: id_of(crew.captain, "Cy") }
-    crew.captain.send(Server.truck.set_qualified(cy_fights, false))
+    qualify(crew.captain, "Di", "Firefighter")
+    disqualify(crew.captain, "Cy", "Firefighter")
     expect crew.cards()
       == ["Ann, appeal: Driver or Firefighter", "Bo, appeal: Driver", "Di, appeal: Firefighter"]
     invited("Eve", :captain).0.send(Server.appeals.end(night_of(2)))

@@ -3,10 +3,8 @@ import server/scenarios { TestClient, kill, start, wait }
 import ../share/shifts { Shift, day_of, night_of, open_weeks }
 import ./appeals
 import ./board
-import ./helpers {
-  all_mark, as_captain, id_of, invited, joined, qualify, seat_named, signed_in, usually,
-}
-import ./truck { Qualification, SeatDetails }
+import ./helpers { all_mark, as_captain, disqualify, id_of, joined, qualify, signed_in, usually }
+import ./truck { SeatDetails }
 
 // ## The usual truck
 
@@ -41,8 +39,8 @@ pub fn station() -> Station {
 }
 
 pub fn recruit(captain: TestClient, name: Str, seats: [Str]) -> TestClient {
-  (member, id) = invited(name)
-  for seat in seats { qualify(captain, id, seat) }
+  member = joined(name)
+  for seat in seats { qualify(captain, name, seat) }
   member
 }
 
@@ -81,30 +79,23 @@ pub fn three_drivers() -> Drivers {
   captain = as_captain()
   (ann, bo, cy, fay) = (joined("Ann"), joined("Bo"), joined("Cy"), joined("Fay"))
   captain.send(Server.truck.add_seat(SeatDetails { name: "Driver" }))
-  crew = Drivers { captain, ann, bo, cy, fay }
-  for name in ["Ann", "Bo", "Fay"] { crew.tick(name, "Driver", true) }
-  crew
+  for name in ["Ann", "Bo", "Fay"] { qualify(captain, name, "Driver") }
+  Drivers { captain, ann, bo, cy, fay }
 }
 
 pub fn Drivers.id(self, name: Str) -> Text { id_of(@captain, name) }
 
-pub fn Drivers.tick(self, name: Str, seat: Str, is_qualified: Bool) {
-  which = Qualification { seat_id: seat_named(@captain, seat).id, member_id: @id(name) }
-  @captain.send(Server.truck.set_qualified(which, is_qualified))
-}
-
 // Only Ann and Bo can take the truck's one place.
 pub fn two_drivers() -> Drivers {
   crew = three_drivers()
-  crew.tick("Fay", "Driver", false)
+  disqualify(crew.captain, "Fay", "Driver")
   crew
 }
 
 // Usually Ann is free on Tuesday's day, could do its night in a pinch, and can't do Wednesday's
 // day.
 pub fn with_usual_week() -> Drivers {
-  crew = three_drivers()
-  crew.tick("Fay", "Driver", false)
+  crew = two_drivers()
   usually(crew.ann, day_of(2), :free)
   usually(crew.ann, night_of(2), :pinch)
   usually(crew.ann, day_of(3), :impossible)
@@ -146,8 +137,8 @@ pub fn small_crew() -> SmallCrew {
     captain.send(Server.truck.add_seat(SeatDetails { name }))
   }
 
-  for name in ["Ann", "Bo"] { qualify(captain, id_of(captain, name), "Driver") }
-  for name in ["Ann", "Cy"] { qualify(captain, id_of(captain, name), "Firefighter") }
+  for name in ["Ann", "Bo"] { qualify(captain, name, "Driver") }
+  for name in ["Ann", "Cy"] { qualify(captain, name, "Firefighter") }
   SmallCrew { captain, ann, bo, cy, di }
 }
 

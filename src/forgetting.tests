@@ -6,7 +6,7 @@ import ../share/shifts { day_of, march, night_of }
 import ./away
 import ./board
 import ./fixtures { Drivers, covered, three_drivers, with_usual_week }
-import ./helpers { go_away, joined, mark_of, signed_in, usually }
+import ./helpers { disqualify, go_away, joined, mark_of, qualify, signed_in, usually }
 import ./main { play, upgrade_after_removing }
 import ./marks
 import ./people
@@ -69,7 +69,7 @@ fn weekend(crew: Drivers) -> List<board.Standing> {
 
 fn expect_ann_to_start_afresh(crew: Drivers) {
   crew.captain.send(Server.people.bring_back(crew.id("Ann")))
-  crew.tick("Ann", "Driver", true)
+  qualify(crew.captain, "Ann", "Driver")
   expect weekend(crew) == [:short, :short, :covered]
   ann = signed_in("Ann")
   expect ann.send(Server.marks.week(none)).shifts.all(it => it.mark is none)
@@ -88,7 +88,7 @@ test "someone who is removed comes back with nothing marked" with scenarios {
 test "so does someone whom an earlier release removed" with scenarios {
   play(() => {
     crew = covered_weekend()
-    crew.tick("Ann", "Driver", false)
+    disqualify(crew.captain, "Ann", "Driver")
     log = crew.cy.send(Server.privacy.log(none))
     upgrade_after_removing(crew.id("Ann"))
     expect crew.cy.send(Server.privacy.log(none)) == log
@@ -105,7 +105,7 @@ test "a removal deletes the leaver's usual week and spells, and nobody else's" w
     crew.captain.send(Server.people.remove(crew.id("Ann")))
     expect stored_rows("usual_weeks").size == 1 and stored_rows("spells").size == 1
     crew.captain.send(Server.people.bring_back(crew.id("Ann")))
-    crew.tick("Ann", "Driver", true)
+    qualify(crew.captain, "Ann", "Driver")
     if each(true, false) { start([]) }
     ann = signed_in("Ann")
     expect ann.send(Server.usual.mine()) is none and ann.send(Server.away.mine()).is_empty()

@@ -1,6 +1,6 @@
 // What scenes do and read, each said once. fixtures.tests has the brigades that they start from,
 // and share/shifts.tests has their dates. A helper that only one file needs stays in that file.
-import calls { Edit }
+import calls { Edit, ExportCall }
 import test_tabs { BoundingBox, BrowserTab, css }
 import time { Date }
 import server/scenarios {
@@ -62,9 +62,17 @@ pub fn seat_named(captain: TestClient, name: Str) -> ListedSeat {
     else panic("no such seat"))
 }
 
-pub fn qualify(captain: TestClient, member_id: Str, seat_name: Str) {
-  which = Qualification { seat_id: seat_named(captain, seat_name).id, member_id }
-  captain.send(Server.truck.set_qualified(which, true))
+pub fn qualify(captain: TestClient, name: Str, seat: Str) {
+  captain.send(ticking(seat_named(captain, seat).id, id_of(captain, name), true))
+}
+
+pub fn disqualify(captain: TestClient, name: Str, seat: Str) {
+  captain.send(ticking(seat_named(captain, seat).id, id_of(captain, name), false))
+}
+
+// The call itself, for a scene that races it or expects it to be refused.
+pub fn ticking(seat_id: Str, member_id: Str, is_qualified: Bool) -> ExportCall<()> {
+  Server.truck.set_qualified(Qualification { seat_id, member_id }, is_qualified)
 }
 
 pub fn move_to(client: TestClient, zone: Text) {

@@ -42,7 +42,7 @@ test "removing a captain withdraws her unused invitations, and nobody else's" wi
   play(() => {
     (first, (kay, kay_id)) = (with_usual_truck(), invited("Kay", role: :captain))
     (lee, mo) = (send_invitation(kay, "Lee", role: :captain), send_invitation(kay, "Mo"))
-    qualify(kay, id_of(kay, "Mo"), "Driver")
+    qualify(kay, "Mo", "Driver")
     expect joins(send_invitation(kay, "Di"))
     ned = send_invitation(first, "Ned")
     kill()

@@ -3,13 +3,15 @@ import tasks
 import test_tabs { css }
 import server/scenarios { TestClient, anonymous, becomes_true, checkpoint, start, wait }
 import ./fixtures { Drivers, three_drivers }
-import ./helpers { as_captain, invited, mailed_code, seat_named, signed_in }
+import ./helpers {
+  as_captain, disqualify, invited, mailed_code, qualify, seat_named, signed_in, ticking,
+}
 import ./main { play }
 import ./people
 import ./privacy
 import ./reset
 import ./roles { Role }
-import ./truck { ListedSeat, Qualification, SeatDetails }
+import ./truck { ListedSeat, SeatDetails }
 
 with scenarios
 
@@ -39,7 +41,7 @@ test "a notice outlasts the change, the seat and its member's removal" {
   play(() => {
     crew = settled()
     crew.captain.send(Server.truck.add_seat(SeatDetails { name: "Medic" }))
-    crew.tick("Ann", "Medic", true)
+    qualify(crew.captain, "Ann", "Medic")
     medic = seat_named(crew.captain, "Medic")
     renaming = Edit.of(medic.details, SeatDetails { name: "Pump" })
     _ = crew.captain.send(Server.truck.change_seat(medic.id, renaming))
@@ -57,7 +59,7 @@ test "a notice outlasts the change, the seat and its member's removal" {
 test "making the other driver a captain gives a notice, each time that it changes his role" {
   play(() => {
     crew = settled()
-    crew.tick("Fay", "Driver", false)
+    disqualify(crew.captain, "Fay", "Driver")
     for role in [Role.captain, :captain, :member] {
       crew.captain.send(Server.people.set_role(crew.id("Bo"), role))
       expect all_notices(crew) == ["Ann: Driver"]
@@ -71,7 +73,7 @@ test "making the other driver a captain gives a notice, each time that it change
 test "removing the other driver gives a notice" {
   play(() => {
     crew = settled()
-    crew.tick("Bo", "Driver", false)
+    disqualify(crew.captain, "Bo", "Driver")
     crew.captain.send(Server.people.remove(crew.id("Fay")))
     expect all_notices(crew) == ["Ann: Driver"]
   })
@@ -84,15 +86,15 @@ test "there's no notice for the captain who made the change, or for anyone who h
       crew.captain.send(Server.truck.add_seat(SeatDetails { name }))
     }
 
-    crew.tick("Captain", "Medic", true)
+    qualify(crew.captain, "Captain", "Medic")
     crew.captain.send(Server.people.invite("Gus", "gus@example.com", :member))
-    crew.tick("Gus", "Pump", true)
+    qualify(crew.captain, "Gus", "Pump")
     anonymous().send(Server.reset.set_password(mailed_code("gus", since), "a-password"))
     expect warned_seats(crew.captain) == ["Medic"] and warned_seats(signed_in("gus")) == ["Pump"]
 
     // Nor do warnings that stand give one, at a start or at the next change.
     start([])
-    crew.tick("Cy", "Driver", true)
+    qualify(crew.captain, "Cy", "Driver")
     expect all_notices(crew) == []
   })
 }
@@ -104,11 +106,7 @@ test "two captains who each take a driver off at once give the last one a single
     seat_id = seat_named(crew.captain, "Driver").id
     changes = [(copy crew.captain, crew.id("Bo")), (copy crew.cy, crew.id("Fay"))]
     simulate(only: [], () => {
-      _ = tasks.map_index(2, i => {
-        which = Qualification { seat_id, member_id: changes[i].1 }
-        changes[i].0.send(Server.truck.set_qualified(which, false))
-      })
-
+      _ = tasks.map_index(2, i => changes[i].0.send(ticking(seat_id, changes[i].1, false)))
       expect crew.ann.send(Server.notices.count()) == 1
     })
   })
@@ -121,12 +119,12 @@ const privacy_count = "a[href='/privacy'] .count"
 // The captain takes Bo off the seat, Fay an hour later, and puts both back an hour after that.
 fn single_out_ann(crew: Drivers) {
   before = all_notices(crew)
-  crew.tick("Bo", "Driver", false)
+  disqualify(crew.captain, "Bo", "Driver")
   expect all_notices(crew) == before
   wait(1h)
-  crew.tick("Fay", "Driver", false)
+  disqualify(crew.captain, "Fay", "Driver")
   wait(1h)
-  for name in ["Bo", "Fay"] { crew.tick(name, "Driver", true) }
+  for name in ["Bo", "Fay"] { qualify(crew.captain, name, "Driver") }
 }
 
 test "a member has a notice for each time that they were singled out, and dismisses the older"
@@ -162,7 +160,7 @@ test "a notice reaches a screen that's open, and its seat can't turn it back to 
     crew = settled()
     tab = crew.cy.open_tab("/privacy")
     crew.captain.send(Server.truck.add_seat(SeatDetails { name: "Spy\u{202e}" }))
-    crew.tick("Cy", "Spy\u{202e}", true)
+    qualify(crew.captain, "Cy", "Spy\u{202e}")
     expect becomes_true(10s, () => tab.texts(css(privacy_count)) == ["1"])
     expect tab.texts(css(".notices b")) == ["A change made you easy to guess as Spy\u{fffd}"]
   })
@@ -221,8 +219,7 @@ fn Trial.take_step(edit self, by: TestClient, step: Step, name: Text) {
   match step {
     :tick(who, at) => {
       seat = seats.get(at) else return
-      which = Qualification { seat_id: seat.id, member_id: @id(who) }
-      _ = by.post_call(Server.truck.set_qualified(which, not seat.qualified.has(@id(who))))
+      _ = by.post_call(ticking(seat.id, @id(who), not seat.qualified.has(@id(who))))
     }
     :make(:captain, _) | :remove(:captain) => {}
     :make(who, role) => _ = by.post_call(Server.people.set_role(@id(who), role))

@@ -40,7 +40,7 @@ test "an invitation can be sent again, or withdrawn along with its seats"
   play(() => {
     captain = with_usual_truck()
     captain.send(Server.people.invite("Ann", "ann@example.com", :member))
-    qualify(captain, id_of(captain, "ann"), "Driver")
+    qualify(captain, "ann", "Driver")
     wait(1h)
     (office, since) = (captain.open_tab("/brigade"), checkpoint())
     office.click("Actions for Ann")

@@ -8,9 +8,12 @@ import ./answers { Mark }
 import ./appeals
 import ./away
 import ./board
-import ./fixtures { Station, one_short, station, three_drivers, with_usual_truck, with_usual_week }
+import ./fixtures {
+  Station, one_short, recruit, station, three_drivers, with_usual_truck, with_usual_week,
+}
 import ./helpers {
-  all_mark, as_captain, asked_of, go_away, id_of, invited, qualify, seat_named, usually,
+  all_mark, as_captain, asked_of, disqualify, go_away, id_of, invited, joined, qualify, seat_named,
+  usually,
 }
 import ./main { play }
 import ./marks
@@ -19,7 +22,7 @@ import ./people
 import ./reminders
 import ./requests
 import ./roles { Role }
-import ./truck { Qualification, SeatDetails }
+import ./truck { SeatDetails }
 import ./usual
 
 with scenarios
@@ -41,7 +44,7 @@ fn reply_in_a_pinch(member: TestClient, choice: requests.Reply) -> Reply {
 // them. They're aimed at Di's seat and shift.
 fn probe(crew: Station, outsider: TestClient) {
   crew.captain.send(Server.people.invite("gus", "gus@example.com", :member))
-  qualify(crew.captain, id_of(crew.captain, "gus"), "Firefighter")
+  qualify(crew.captain, "gus", "Firefighter")
   for name in ["di", "gus"] {
     _ = outsider.post_call(Server.people.withdraw(id_of(crew.captain, name)))
   }
@@ -121,7 +124,7 @@ test "the captain can't tell someone who accepted from someone who was free" {
       () => mark_tuesday(crew.di, :free),
     )
 
-    qualify(crew.captain, id_of(crew.captain, "captain"), "Driver")  // to be shown an appeal
+    qualify(crew.captain, "captain", "Driver")  // to be shown an appeal
     probe(crew, crew.captain)
   })
 }
@@ -185,7 +188,7 @@ test "nobody can tell whether a member has dismissed a notice" {
       () => crew.ann.post_call(dismissal),
     )
 
-    qualify(crew.captain, id_of(crew.captain, "bo"), "Crew leader")
+    qualify(crew.captain, "bo", "Crew leader")
     for outsider in [copy crew.bo, copy crew.captain] {
       outsider.send(dismissal)
       probe(crew, outsider)
@@ -219,8 +222,7 @@ test "a request tells a member when the only other driver can't, and everyone is
     with test_tabs {
   play(() => {
     captain = with_usual_truck()
-    ((ann, ann_id), (bo, bo_id)) = (invited("ann"), invited("bo"))
-    for id in [ann_id, bo_id] { qualify(captain, id, "Driver") }
+    (ann, bo) = (recruit(captain, "ann", ["Driver"]), recruit(captain, "bo", ["Driver"]))
     all_mark([ann], night_of(2), :free)
     all_mark([ann], night_of(3), :impossible)
     for day in [2, 3] { all_mark([bo], night_of(day), :pinch) }
@@ -336,21 +338,16 @@ test "nothing that a member does about their shifts adds to the server's log" (
 test "a captain who singles someone out is seen to, and that member is warned" with test_tabs {
   play(() => {
     crew = station()
-    qualify(crew.captain, invited("fay").1, "Crew leader")  // so that Ann can drive in Bo's place
+    _ = recruit(crew.captain, "fay", ["Crew leader"])  // so that Ann can drive in Bo's place
     tab = crew.bo.open_tab("/privacy")
     expect tab.texts(css(".seats small")) == ["You and 1 other"]
       and not tab.is_visible("Easy to guess")
 
-    ann_drives = Qualification {
-      seat_id: seat_named(crew.captain, "Driver").id,
-      member_id: id_of(crew.captain, "ann"),
-    }
-
-    crew.captain.send(Server.truck.set_qualified(ann_drives, false))
+    disqualify(crew.captain, "ann", "Driver")
     tab.reload()
     expect tab.is_visible("Easy to guess") and tab.has_text(css(".seats small"), "Only you")
 
-    crew.captain.send(Server.truck.set_qualified(ann_drives, true))
+    qualify(crew.captain, "ann", "Driver")
     crew.captain.send(Server.people.remove(id_of(crew.captain, "cy")))
     tab.reload()
     expect tab.texts(css(".log div"))[..4] == [
@@ -367,10 +364,8 @@ test "a member is sent to look, although the captain has put everything back" wi
   play(() => {
     crew = three_drivers()
     tab = crew.fay.open_tab("/")
-    for is_qualified in [false, true] {
-      for name in ["Ann", "Bo"] { crew.tick(name, "Driver", is_qualified) }
-    }
-
+    for name in ["Ann", "Bo"] { disqualify(crew.captain, name, "Driver") }
+    for name in ["Ann", "Bo"] { qualify(crew.captain, name, "Driver") }
     tab.reload()
     expect tab.texts(css("a[href='/privacy'] .count")) == ["1"]
   })
@@ -416,10 +411,10 @@ test "a captain's new name doesn't rewrite their lines, or hide who wrote them" 
 
 test "a name can't turn a line of the log back to front" with test_tabs {
   play(() => {
-    (captain, (ann, ann_id)) = (as_captain(), invited("ann"))
+    (captain, ann) = (as_captain(), joined("ann"))
     captain.send(Server.truck.add_seat(SeatDetails { name: "Spy\u{202e}" }))
     _ = captain.send(Server.account.rename(Edit.of("Captain", "Captain\u{202e}")))
-    qualify(captain, ann_id, "Spy\u{202e}")
+    qualify(captain, "ann", "Spy\u{202e}")
     tab = ann.open_tab("/privacy")
     expect tab.has_text(css(".log"), "qualified ann as Spy")
     expect not tab.texts(css(".log li")).any(line => line.contains("\u{202e}"))
@@ -460,7 +455,7 @@ test "members see who has been removed, and who is back" with test_tabs {
   play(() => {
     crew = three_drivers()
     stayed: List<Text> = ["Ann, Member", "Bo, Member", "Captain, Captain", "Cy, Member"]
-    crew.tick("Bo", "Driver", false)
+    disqualify(crew.captain, "Bo", "Driver")
     crew.captain.send(Server.people.remove(crew.id("Fay")))
     expect newest_lines(crew.cy, 3) == [
       "Captain took Fay off the Driver seat.",

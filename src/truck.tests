@@ -2,8 +2,8 @@ import tasks
 import test_tabs { css }
 import server/saved_state
 import server/scenarios { TestClient }
-import ./fixtures { with_usual_truck }
-import ./helpers { as_captain, invited, qualify, seat_named }
+import ./fixtures { recruit, with_usual_truck }
+import ./helpers { as_captain, invited, qualify, seat_named, ticking }
 import ./main { play }
 import ./people
 import ./privacy
@@ -108,10 +108,10 @@ test "a seat isn't changed or removed from a screen that's behind" {
 
 test "a seat can be removed although a tick for another has left it with nobody to spare" {
   play(() => {
-    (captain, (_, ann_id), (_, bo_id)) = (with_usual_truck(), invited("ann"), invited("bo"))
-    for id in [ann_id, bo_id] { qualify(captain, id, "Driver") }
+    captain = with_usual_truck()
+    for name in ["ann", "bo"] { _ = recruit(captain, name, ["Driver"]) }
     seen = seat_named(captain, "Driver")
-    qualify(captain, ann_id, "Crew leader")
+    qualify(captain, "ann", "Crew leader")
     expect captain.send(Server.truck.with_nobody_to_spare()).has(seen.id)
     expect captain.send(Server.truck.remove_seat(Seen.of(seen))) succeeds
   })
@@ -120,11 +120,12 @@ test "a seat can be removed although a tick for another has left it with nobody 
 test "someone who leaves loses their seats, and can't be given one" {
   play(() => {
     (captain, (_, ann_id), (_, bo_id)) = (with_usual_truck(), invited("ann"), invited("bo"))
-    for seat in ["Driver", "Firefighter"] { qualify(captain, ann_id, seat) }
-    qualify(captain, bo_id, "Driver")
+    for seat in ["Driver", "Firefighter"] { qualify(captain, "ann", seat) }
+    qualify(captain, "bo", "Driver")
     captain.send(Server.people.remove(ann_id))
     expect captain.send(Server.truck.list()).flat_map(it => it.qualified) == [bo_id]
-    expect qualify(captain, each(ann_id, "nobody"), "Driver") fails e
+    driver = seat_named(captain, "Driver")
+    expect captain.send(ticking(driver.id, each(ann_id, "nobody"), true)) fails e
       and e.message.contains("no longer in the brigade")
   })
 }
@@ -132,12 +133,13 @@ test "someone who leaves loses their seats, and can't be given one" {
 test "captains who tick at the same time keep every tick, and each just once" {
   play(() => {
     (first, (second, ann_id)) = (with_usual_truck(), invited("ann", :captain))
-    seats = ["Driver", "Driver", "Crew leader", "Firefighter"]
+    seats = ["Driver", "Driver", "Crew leader", "Firefighter"].map(name => seat_named(first, name))
     simulate(only: [], () => {
-      _ = tasks.map_index(
-        seats.size,
-        i => qualify(if i % 2 == 0 { first } else { second }, ann_id, seats[i]),
-      )
+      _ = tasks.map_index(seats.size, i => {
+        captain = if i % 2 == 0 { first } else { second }
+        captain.send(ticking(seats[i].id, ann_id, true))
+      })
+
       expect first.send(Server.truck.list()).map(it => it.qualified.size) == [1, 1, 1]
     })
   })
@@ -152,7 +154,7 @@ test "a member can't change the truck" {
       Server.truck.add_seat(SeatDetails { name: "Roof", places: 1 }),
       Server.truck.remove_seat(Seen.of(driver)),
       Server.truck.move_seat(driver.id, none),
-      Server.truck.set_qualified(Qualification { seat_id: driver.id, member_id: ann_id }, true),
+      ticking(driver.id, ann_id, true),
     )
     expect ann.send(call) fails e and e.kind is :forbidden
   })

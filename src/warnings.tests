@@ -4,7 +4,7 @@ import server/scenarios { TestClient, anonymous, becomes_true, checkpoint }
 import ../share/shifts { night_of, open_shifts }
 import ./answers { Mark }
 import ./fixtures { station, with_usual_truck }
-import ./helpers { all_mark, id_of, invited, mailed_code, qualify, seat_named, signed_in }
+import ./helpers { all_mark, id_of, invited, joined, mailed_code, qualify, seat_named, signed_in }
 import ./main { play }
 import ./marks
 import ./matching { is_needed_by_trying }
@@ -28,7 +28,8 @@ fn brigade_with(drivers: [Str], leaders: [Str]) -> TestClient {
   ] {
     for name in names {
       is_listed = captain.send(Server.people.list()).any(it => it.email == "{name}@example.com")
-      qualify(captain, if is_listed { id_of(captain, name) } else { invited(name).1 }, seat)
+      if not is_listed { _ = joined(name) }
+      qualify(captain, name, seat)
     }
   }
 
@@ -110,7 +111,7 @@ test "someone who is invited is no stand-in until they join" with test_tabs {
   play(() => {
     (captain, since) = (brigade_with(["ann", "bo"], ["ann"]), checkpoint())
     captain.send(Server.people.invite("gus", "gus@example.com", :member))
-    qualify(captain, id_of(captain, "gus"), "Driver")
+    qualify(captain, "gus", "Driver")
     expect warnings(captain) == ["ann: Driver", "ann: Crew leader", "bo: Driver"]
     expect marked(captain) == ["Crew leader"]
 
@@ -178,7 +179,7 @@ fn enlist(captain: TestClient, name: Str, volunteer: Volunteer) {
 
 fn tick(captain: TestClient, name: Str, ticks: [Bool]) {
   for at, seat in seat_names {
-    if ticks[at] { qualify(captain, id_of(captain, name), seat) }
+    if ticks[at] { qualify(captain, name, seat) }
   }
 }
 
