@@ -3,10 +3,10 @@ import tasks
 import test_tabs { css }
 import server/scenarios { TestClient, anonymous, becomes_true, kill, start, stored_rows, wait }
 import ../share/shifts { day_of, march, night_of, night_on }
-import ./board
-import ./fixtures { SmallCrew, covered, small_crew, three_drivers }
+import ./fixtures { SmallCrew, small_crew, three_drivers }
 import ./helpers {
-  No, all_mark, asked_of, disqualify, invited, left_to_mark, mark_of, qualify, say_no, usually,
+  No, all_mark, appealed, asked_of, covered, disqualify, inbox_of, invited, left_to_mark, mark_of,
+  qualify, report, say_no, usually,
 }
 import ./main { play }
 import ./marks { MyShift }
@@ -16,12 +16,6 @@ import ./truck
 
 with scenarios
 
-// The seats that Tuesday night lacks.
-fn SmallCrew.lacking(self) -> List<Text> {
-  tuesday_night = @captain.send(Server.board.week(none)).shifts[3]
-  tuesday_night.seats.filter(seat => seat.empty > 0).map(seat => seat.name)
-}
-
 // ## Making and ending one
 
 test "an appeal is on the board for just its shift, and changes no mark, gap or log" {
@@ -29,10 +23,11 @@ test "an appeal is on the board for just its shift, and changes no mark, gap or 
     crew = small_crew()
     log = crew.di.send(Server.privacy.log(none))
     crew.appeal()
-    expect crew.on_board() == [night_of(2)] and crew.lacking() == ["Driver", "Firefighter"]
+    expect appealed(crew.captain) == [night_of(2)]
+      and report(crew.captain, night_of(2)) == "short: Driver, Firefighter"
     expect stored_rows("answers").is_empty()
     crew.captain.send(Server.appeals.end(night_of(2)))
-    expect crew.on_board().is_empty() and crew.di.send(Server.privacy.log(none)) == log
+    expect appealed(crew.captain).is_empty() and crew.di.send(Server.privacy.log(none)) == log
   })
 }
 
@@ -42,11 +37,11 @@ test "making an appeal twice or ending it twice changes nothing, and any captain
     for day in [2, 2, 3] { crew.appeal(shift: night_of(day)) }
     kill()
     start([])
-    expect crew.on_board() == [night_of(2), night_of(3)]
+    expect appealed(crew.captain) == [night_of(2), night_of(3)]
     (second, _) = invited("Eve", :captain)
     for _ in 0..2 {
       second.send(Server.appeals.end(night_of(2)))
-      expect crew.on_board() == [night_of(3)]
+      expect appealed(crew.captain) == [night_of(3)]
     }
   })
 }
@@ -60,7 +55,7 @@ test "only a captain can make or end an appeal" {
       expect anonymous().send(call) fails e and e.kind is :signed_out
     }
 
-    expect crew.on_board() == [night_of(2)]
+    expect appealed(crew.captain) == [night_of(2)]
   })
 }
 
@@ -73,7 +68,7 @@ test "an appeal is refused unless its shift is open and short, and the truck has
     all_mark([crew.bo, crew.cy], night_of(2), :free)
     expect crew.appeal() fails e and e.message == "That shift is already covered."
     for shift in [day_of(1), night_of(28)] { crew.appeal(shift: shift) }
-    expect crew.on_board() == [day_of(1), night_of(28)]
+    expect appealed(crew.captain) == [day_of(1), night_of(28)]
 
     for seat in crew.captain.send(Server.truck.list()) {
       crew.captain.send(Server.truck.remove_seat(Seen.of(seat)))
@@ -89,10 +84,10 @@ test "the board hides an appeal while its shift is covered, and it can still be 
     (crew, is_ended) = (small_crew(), each(true, false))
     crew.appeal()
     all_mark([crew.bo, crew.cy], night_of(2), :free)
-    expect crew.on_board().is_empty()
+    expect appealed(crew.captain).is_empty()
     if is_ended { crew.captain.send(Server.appeals.end(night_of(2))) }
     all_mark([crew.cy], night_of(2), :impossible)
-    expect crew.on_board().is_empty() == is_ended
+    expect appealed(crew.captain).is_empty() == is_ended
   })
 }
 
@@ -101,9 +96,9 @@ test "an appeal leaves the board with its shift, and is deleted with that shift'
     crew = small_crew()
     for shift in [night_of(7), day_of(8)] { crew.appeal(shift: shift) }
     wait(6 * 24h + 10h)
-    expect crew.on_board() == [night_of(7), day_of(8)]
+    expect appealed(crew.captain) == [night_of(7), day_of(8)]
     wait(24h)
-    expect crew.on_board().is_empty()
+    expect appealed(crew.captain).is_empty()
     wait(8 * 24h)
     expect stored_rows("appeals").size == 1
     wait(7 * 24h)
@@ -145,7 +140,7 @@ test "a driver is shown it if the other could change seats, but not if that's no
     (crew, is_ann_free) = (small_crew(), each(true, false))
     all_mark([if is_ann_free { crew.ann } else { crew.bo }], night_of(2), :free)
     crew.appeal()
-    expect crew.lacking() == ["Firefighter"]
+    expect report(crew.captain, night_of(2)) == "short: Firefighter"
     other: Text = if is_ann_free { "Bo, appeal: Driver" } else { "Ann, appeal: Firefighter" }
     expect crew.cards() == [other, "Cy, appeal: Firefighter"]
   })
@@ -158,7 +153,7 @@ test "a waiting request says that the captain has appealed, and is accepted as b
     crew.appeal()
     expect asked_of(crew.bo) == [Request { shift: night_of(2), seats: ["Driver"], reason: :both }]
     crew.bo.send(Server.requests.reply(night_of(2), :accept))
-    expect crew.bo.send(Server.requests.inbox()).accepted == [night_of(2)]
+    expect inbox_of(crew.bo).accepted == [night_of(2)]
     expect crew.cards() == ["Ann, appeal: Firefighter", "Cy, appeal: Firefighter"]
     expect crew.cy.send(Server.requests.reply(night_of(2), :accept)) fails e
       and e.message.contains("no request to answer")
@@ -246,7 +241,7 @@ test "coming covers the shift and hides the appeal, until the gap opens again" {
     marked = crew.cy.send(Server.marks.week(none)).shifts.filter(it => it.mark is not none)
     expect marked
       == [MyShift { shift: night_of(2), mark: :free, source: :hand, is_accepted: false }]
-    expect crew.lacking().is_empty() and crew.cards().is_empty()
+    expect report(crew.captain, night_of(2)) == "covered" and crew.cards().is_empty()
     expect come(crew.ann) fails e and e.message == not_needed
     expect mark_of(crew.ann, night_of(2)) is none
 
@@ -261,7 +256,7 @@ test "a driver who comes lets the other change seats" {
     all_mark([crew.ann], night_of(2), :free)
     crew.appeal()
     come(crew.bo)
-    expect crew.lacking().is_empty()
+    expect report(crew.captain, night_of(2)) == "covered"
   })
 }
 
@@ -297,7 +292,7 @@ test "a press from a screen that's behind doesn't undo a no" {
       }
 
     expect crew.ann.send(Server.marks.week(none)) == before
-    expect crew.lacking() == ["Driver", "Firefighter"]
+    expect report(crew.captain, night_of(2)) == "short: Driver, Firefighter"
   })
 }
 
@@ -387,7 +382,8 @@ test "a member comes, whatever the network does" with test_tabs {
     tab.click("I can come: Tuesday night, 2 Mar")
     wait(45s)
     expect tab.is_visible("Nothing is waiting for you") and tab.count(css(request_count)) == 0
-    expect mark_of(crew.cy, night_of(2)) == :free and crew.lacking() == ["Driver"]
+    expect mark_of(crew.cy, night_of(2)) == :free
+      and report(crew.captain, night_of(2)) == "short: Driver"
     expect not tab.has_text(css("body"), "already counted")
   })
 }
@@ -412,7 +408,7 @@ test "a favour isn't copied to the next week, until its member chooses a mark fo
     crew = three_drivers()
     crew.captain.send(Server.appeals.make(night_of(2)))
     come(crew.bo)
-    expect covered(crew) == [night_of(2)]
+    expect covered(crew.captain) == [night_of(2)]
     expect not crew.bo.open_tab("/?week=2027-03-08").is_visible("Copy last week")
 
     all_mark([crew.bo], day_of(3), :free)
@@ -427,7 +423,7 @@ test "a favour isn't copied to the next week, until its member chooses a mark fo
     tab.click("Tuesday night: Free")
     tab.click("Next week")
     tab.click("Copy last week")
-    expect covered(crew) == [night_of(2), day_of(3), night_of(9), day_of(10)]
+    expect covered(crew.captain) == [night_of(2), day_of(3), night_of(9), day_of(10)]
   })
 }
 

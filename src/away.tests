@@ -2,11 +2,11 @@ import tasks
 import test_tabs { css }
 import server/scenarios { TestClient, wait }
 import ../share/shifts { day_of, day_on, in_2027, march, night_of }
-import ./fixtures { after_weeks, covered, with_usual_week }
-import ./helpers { asked_about, go_away, joined, left_to_mark, mark_of, move_to }
+import ./fixtures { with_usual_week }
+import ./helpers { asked_about, covered, go_away, inbox_of, joined, left_to_mark, mark_of, move_to }
 import ./main { play }
 import ./marks
-import ./requests { Inbox, Reply }
+import ./requests { Reply }
 import ./usual
 
 with scenarios
@@ -14,8 +14,6 @@ with scenarios
 fn listed(member: TestClient) -> List<MySpell> { member.send(Server.away.mine()) }
 
 fn cancel_first(member: TestClient) { member.send(Server.away.cancel(listed(member)[0].id)) }
-
-fn inbox_of(member: TestClient) -> Inbox { member.send(Server.requests.inbox()) }
 
 test "a spell hides every mark and ends an acceptance, and only the marks come back" {
   play(() => {
@@ -27,7 +25,7 @@ test "a spell hides every mark and ends an acceptance, and only the marks come b
 
     expect go_away(crew.ann, 9, 16) fails e and e.message.contains("You've accepted a shift")
     go_away(crew.ann, 9, 16, told: 1)
-    expect covered(crew) == [day_of(2), night_of(8), day_of(23)]
+    expect covered(crew.captain) == [day_of(2), night_of(8), day_of(23)]
     expect asked_about(crew.ann) == [night_of(2), night_of(23)]
     expect asked_about(crew.bo) == [night_of(9)]
     expect inbox_of(crew.ann).accepted.is_empty() and inbox_of(crew.ann).declined.is_empty()
@@ -38,7 +36,7 @@ test "a spell hides every mark and ends an acceptance, and only the marks come b
     }
 
     cancel_first(crew.ann)
-    expect covered(crew)
+    expect covered(crew.captain)
       == [day_of(2), night_of(8), day_of(9), night_of(10), day_of(16), day_of(23)]
     expect asked_about(crew.ann) == [night_of(2), night_of(16), night_of(23)]
     expect inbox_of(crew.ann).declined == [night_of(9)]
@@ -89,15 +87,16 @@ test "a date stays away for as long as any spell has it" {
     go_away(crew.ann, 16, 23)
     crew.bo.send(Server.away.cancel(listed(crew.ann)[1].id))
     cancel_first(crew.ann)
-    expect covered(crew) == [day_of(2), day_of(9)]
+    expect covered(crew.captain) == [day_of(2), day_of(9)]
   })
 }
 
 test "a spell can be added long before its week opens" {
   play(() => {
-    crew = with_usual_week()
+    var crew = with_usual_week()
     crew.ann.send(Server.away.add(in_2027(4, 20), in_2027(4, 20), 0))
-    expect covered(after_weeks(crew, 4)) == [day_of(30), day_on(4, 6), day_on(4, 13)]
+    crew.skip_weeks(4)
+    expect covered(crew.captain) == [day_of(30), day_on(4, 6), day_on(4, 13)]
   })
 }
 
@@ -109,7 +108,7 @@ test "only hand marks are copied, and only a shift with no mark of any kind is f
     crew.ann.send(Server.marks.copy_last_week(march(8)))
     expect left_to_mark(crew.ann, march(8)) == 10 and mark_of(crew.ann, day_of(12)) == :free
     crew.ann.send(Server.marks.set_the_rest(march(8), :impossible))
-    expect left_to_mark(crew.ann, march(8)) == 0 and covered(crew).has(day_of(9))
+    expect left_to_mark(crew.ann, march(8)) == 0 and covered(crew.captain).has(day_of(9))
     crew.ann.send(Server.usual.clear())
     expect left_to_mark(crew.ann, march(8)) == 3
 
@@ -140,9 +139,9 @@ test "nor does that acceptance return, if a new time zone opens its shift again"
     wait(10h)
     go_away(crew.ann, 1, 1)
     move_to(crew.captain, "America/New_York")
-    expect not covered(crew).has(day_of(1))
+    expect not covered(crew.captain).has(day_of(1))
     cancel_first(crew.ann)
-    expect not covered(crew).has(day_of(1)) and inbox_of(crew.ann).declined == [day_of(1)]
+    expect not covered(crew.captain).has(day_of(1)) and inbox_of(crew.ann).declined == [day_of(1)]
   })
 }
 
@@ -153,7 +152,7 @@ test "of an acceptance and a spell that are sent at once, just one is taken" {
     simulate(only: [], () => {
       replies = tasks.map_index(2, i => crew.ann.post_call(racing[i]))
       expect replies.count(it => it.status() == 200) == 1
-      expect covered(crew).has(night_of(2)) == listed(crew.ann).is_empty()
+      expect covered(crew.captain).has(night_of(2)) == listed(crew.ann).is_empty()
     })
   })
 }
@@ -188,7 +187,8 @@ test "a member is told what a spell will do, adds it, sees it and cancels it" wi
 
     tab.click("Dates away")
     tab.click("Cancel Tue 9 Mar 2027 – Tue 16 Mar 2027")
-    expect tab.texts(css(".spells div")) == ["Fri 5 Mar 2027"] and covered(crew).has(day_of(9))
+    expect tab.texts(css(".spells div")) == ["Fri 5 Mar 2027"]
+      and covered(crew.captain).has(day_of(9))
   })
 }
 

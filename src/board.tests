@@ -3,7 +3,7 @@ import test_tabs { css }
 import server/scenarios { anonymous, becomes_true, wait }
 import ../share/shifts { day_of, night_of }
 import ./fixtures { Station, recruit, station, with_usual_truck }
-import ./helpers { all_mark, as_captain, asked_of, id_of, invited, seat_named }
+import ./helpers { all_mark, as_captain, asked_of, id_of, invited, report, seat_named }
 import ./main { play }
 import ./people
 import ./requests { Request }
@@ -15,15 +15,15 @@ test "a shift is covered once a crew is free, and only that shift" {
   play(() => {
     crew = station()
     all_mark([crew.ann, crew.cy, crew.di, crew.ed], night_of(2), :free)
-    expect crew.report(night_of(2)) == "short: Crew leader"
+    expect report(crew.captain, night_of(2)) == "short: Crew leader"
     all_mark([crew.bo], night_of(2), :free)
-    expect crew.report(night_of(2)) == "covered"
+    expect report(crew.captain, night_of(2)) == "covered"
     for shift in [day_of(2), day_of(3), night_of(9)] {
-      expect crew.report(shift) == "short: Driver, Crew leader, Firefighter, Firefighter"
+      expect report(crew.captain, shift) == "short: Driver, Crew leader, Firefighter, Firefighter"
     }
 
     all_mark([crew.cy, crew.di], night_of(2), each(:pinch, :impossible))
-    expect crew.report(night_of(2)) == "short: Firefighter"
+    expect report(crew.captain, night_of(2)) == "short: Firefighter"
   })
 }
 
@@ -32,11 +32,11 @@ test "cover follows the truck, and who is still in the brigade" {
     crew = station()
     all_mark([crew.ann, crew.bo, crew.cy, crew.di], day_of(4), :free)
     crew.captain.send(Server.people.remove(id_of(crew.captain, "di")))
-    expect crew.report(day_of(4)) == "short: Firefighter"
+    expect report(crew.captain, day_of(4)) == "short: Firefighter"
     seat = seat_named(crew.captain, "Firefighter")
     fewer = Edit.of(seat.details, SeatDetails { ..seat.details, places: 1 })
     _ = crew.captain.send(Server.truck.change_seat(seat.id, fewer))
-    expect crew.report(day_of(4)) == "covered"
+    expect report(crew.captain, day_of(4)) == "covered"
   })
 }
 
@@ -44,7 +44,8 @@ test "nothing is said of a shift that's over" {
   play(() => {
     crew = station()
     wait(9h)
-    expect crew.report(day_of(1)) == "over" and crew.report(night_of(1)).starts_with("short")
+    expect report(crew.captain, day_of(1)) == "over"
+      and report(crew.captain, night_of(1)).starts_with("short")
   })
 }
 

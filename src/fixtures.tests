@@ -1,8 +1,7 @@
 // The brigades that scenes start from.
 import server/scenarios { TestClient, kill, start, wait }
-import ../share/shifts { Shift, day_of, night_of, open_weeks }
+import ../share/shifts { Shift, day_of, night_of }
 import ./appeals
-import ./board
 import ./helpers { all_mark, as_captain, disqualify, id_of, joined, qualify, signed_in, usually }
 import ./truck { SeatDetails }
 
@@ -52,18 +51,6 @@ pub fn one_short() -> Station {
   crew
 }
 
-// What the captain is told of a shift, as in "covered" or "short: Driver, Firefighter".
-pub fn Station.report(self, shift: Shift) -> Text {
-  board = @captain.send(Server.board.week(shift.date))
-  found = board.shifts.first_where(it => it.shift == shift) else panic("it isn't on the board")
-  missing = found.seats.flat_map(seat => List.filled(seat.empty, seat.name))
-  if missing.is_empty() {
-    found.standing.name
-  } else {
-    "{found.standing.name}: {missing.join(", ")}"
-  }
-}
-
 // ## One place
 
 // The truck has one place, for a driver. Ann, Bo and Fay can drive, and Cy can't.
@@ -102,20 +89,13 @@ pub fn with_usual_week() -> Drivers {
   crew
 }
 
-// A session doesn't last for weeks unused.
-pub fn after_weeks(crew: Drivers, weeks: Int) -> Drivers {
+// A session doesn't last for weeks unused, so everyone signs in again.
+pub fn Drivers.skip_weeks(edit self, weeks: Int) {
   kill()
   wait(weeks * 7 * 24h)
   start([])
-  Drivers { ..crew, captain: as_captain(), ann: signed_in("Ann") }
-}
-
-// The covered shifts of all four weeks.
-pub fn covered(crew: Drivers) -> List<Shift> {
-  open_weeks(crew.captain.send(Server.board.week(none)).current)
-    .flat_map(monday => crew.captain.send(Server.board.week(monday)).shifts)
-    .filter(it => it.standing is :covered)
-    .map(it => it.shift)
+  (ann, bo, cy, fay) = (signed_in("Ann"), signed_in("Bo"), signed_in("Cy"), signed_in("Fay"))
+  self = Drivers { captain: as_captain(), ann, bo, cy, fay }
 }
 
 // ## Two seats
@@ -144,12 +124,4 @@ pub fn small_crew() -> SmallCrew {
 
 pub fn SmallCrew.appeal(self, shift: Shift = night_of(2)) {
   @captain.send(Server.appeals.make(shift))
-}
-
-// The shifts of all four weeks that have an appeal on the board.
-pub fn SmallCrew.on_board(self) -> List<Shift> {
-  open_weeks(@captain.send(Server.board.week(none)).current)
-    .flat_map(monday => @captain.send(Server.board.week(monday)).shifts)
-    .filter(it => it.has_appeal)
-    .map(it => it.shift)
 }

@@ -4,9 +4,10 @@ import server/saved_state
 import server/scenarios { start, stored_rows, wait }
 import ../share/shifts { day_of, march, night_of }
 import ./away
-import ./board
-import ./fixtures { Drivers, covered, three_drivers, with_usual_week }
-import ./helpers { disqualify, go_away, joined, mark_of, qualify, signed_in, usually }
+import ./fixtures { Drivers, three_drivers, with_usual_week }
+import ./helpers {
+  covered, disqualify, go_away, inbox_of, joined, mark_of, qualify, signed_in, usually,
+}
 import ./main { play, upgrade_after_removing }
 import ./marks
 import ./people
@@ -59,22 +60,17 @@ fn covered_weekend() -> Drivers {
   crew.ann.send(Server.marks.set(night_of(6), :pinch))
   crew.ann.send(Server.requests.reply(night_of(6), :accept))
   crew.bo.send(Server.marks.set(day_of(7), :free))
-  expect weekend(crew) == [:covered, :covered, :covered]
+  expect covered(crew.captain) == [day_of(6), night_of(6), day_of(7)]
   crew
-}
-
-fn weekend(crew: Drivers) -> List<board.Standing> {
-  crew.captain.send(Server.board.week(none)).shifts[10..13].map(it => it.standing)
 }
 
 fn expect_ann_to_start_afresh(crew: Drivers) {
   crew.captain.send(Server.people.bring_back(crew.id("Ann")))
   qualify(crew.captain, "Ann", "Driver")
-  expect weekend(crew) == [:short, :short, :covered]
+  expect covered(crew.captain) == [day_of(7)]
   ann = signed_in("Ann")
   expect ann.send(Server.marks.week(none)).shifts.all(it => it.mark is none)
-  expect ann.send(Server.requests.inbox())
-    == requests.Inbox { waiting: [], accepted: [], declined: [] }
+  expect inbox_of(ann) == requests.Inbox { waiting: [], accepted: [], declined: [] }
 }
 
 test "someone who is removed comes back with nothing marked" with scenarios {
@@ -109,7 +105,7 @@ test "a removal deletes the leaver's usual week and spells, and nobody else's" w
     if each(true, false) { start([]) }
     ann = signed_in("Ann")
     expect ann.send(Server.usual.mine()) is none and ann.send(Server.away.mine()).is_empty()
-    expect covered(crew).is_empty()
+    expect covered(crew.captain).is_empty()
     expect crew.cy.send(Server.usual.mine()) is not none
       and crew.cy.send(Server.away.mine()).size == 1
   })
@@ -138,7 +134,8 @@ test "nothing is deleted by a refused removal, a needless return or a restart" w
     expect crew.captain.send(Server.people.withdraw(crew.id("Ann"))) fails _
     crew.captain.send(Server.people.bring_back(crew.id("Ann")))
     start([])
-    expect stored_rows("answers").size == 4 and weekend(crew) == [:covered, :covered, :covered]
+    expect stored_rows("answers").size == 4
+      and covered(crew.captain) == [day_of(6), night_of(6), day_of(7)]
   })
 }
 

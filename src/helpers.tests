@@ -6,14 +6,16 @@ import time { Date }
 import server/scenarios {
   Checkpoint, TestClient, anonymous, as_user, becomes_true, checkpoint, last_as_reply,
 }
-import ../share/shifts { Shift, march, night_of }
+import ../share/shifts { Shift, march, night_of, open_weeks }
 import ./account
 import ./answers { Mark }
 import ./away
+import ./board { BoardShift }
 import ./brigade { Settings }
 import ./marks
 import ./people
-import ./requests { Request }
+import ./privacy
+import ./requests { Inbox, Request }
 import ./reset
 import ./roles { Role }
 import ./truck { ListedSeat, Qualification }
@@ -33,10 +35,20 @@ pub fn joined(name: Str) -> TestClient { invited(name).0 }
 
 // Returns someone whom the captain has invited, and their account's id.
 pub fn invited(name: Str, role: Role = :member) -> (TestClient, Text) {
-  (captain, since) = (as_captain(), checkpoint())
-  captain.send(Server.people.invite(name, email_of(name), role))
-  anonymous().send(Server.reset.set_password(mailed_code(name, since), "a-password"))
+  captain = as_captain()
+  join_by(send_invitation(captain, name, role: role))
   (signed_in(name), id_of(captain, name))
+}
+
+// Returns the code in their link.
+pub fn send_invitation(captain: TestClient, name: Str, role: Role = :member) -> Text {
+  since = checkpoint()
+  captain.send(Server.people.invite(name, email_of(name), role))
+  mailed_code(name, since)
+}
+
+pub fn join_by(code: Str) {
+  anonymous().send(Server.reset.set_password(code, "a-password"))
 }
 
 pub fn id_of(captain: TestClient, name: Str) -> Text {
@@ -49,7 +61,7 @@ fn email_of(name: Str) -> Text { "{name.lower_ascii()}@example.com" }
 // Returns the code in the newest mail to them, which starts with that or with a link that ends in
 // it.
 pub fn mailed_code(name: Str, since: Checkpoint) -> Text {
-  to_them: Text = "MAIL {name.lower_ascii()}@example.com"
+  to_them: Text = "MAIL {email_of(name)}"
   expect becomes_true(20s, () => not since.outgoing_calls(to_them).is_empty())
   line = copy last_as_reply(since.outgoing_calls(to_them)).body.lines()[0]
   Text(line.cut('#').1 else line)
@@ -78,6 +90,34 @@ pub fn ticking(seat_id: Str, member_id: Str, is_qualified: Bool) -> ExportCall<(
 pub fn move_to(client: TestClient, zone: Text) {
   before = client.send(Server.brigade.current())
   _ = client.send(Server.brigade.change(Edit.of(before, Settings { ..before, zone })))
+}
+
+// ## What a captain reads
+
+// Every shift of the four open weeks.
+pub fn on_board(captain: TestClient) -> List<BoardShift> {
+  open_weeks(captain.send(Server.board.week(none)).current)
+    .flat_map(monday => captain.send(Server.board.week(monday)).shifts)
+}
+
+pub fn covered(captain: TestClient) -> List<Shift> {
+  on_board(captain).filter(it => it.standing is :covered).map(it => it.shift)
+}
+
+pub fn appealed(captain: TestClient) -> List<Shift> {
+  on_board(captain).filter(it => it.has_appeal).map(it => it.shift)
+}
+
+// As in "covered" or "short: Driver, Firefighter".
+pub fn report(captain: TestClient, shift: Shift) -> Text {
+  week = captain.send(Server.board.week(shift.date)).shifts
+  found = week.first_where(it => it.shift == shift) else panic("it isn't on the board")
+  missing = found.seats.flat_map(seat => List.filled(seat.empty, seat.name))
+  if missing.is_empty() {
+    found.standing.name
+  } else {
+    "{found.standing.name}: {missing.join(", ")}"
+  }
 }
 
 // ## What a member does
@@ -124,11 +164,14 @@ pub fn left_to_mark(member: TestClient, monday: Date) -> Int {
   mine.shifts.count(it => it.mark is none and not it.shift.is_over(mine.current))
 }
 
-pub fn asked_of(member: TestClient) -> List<Request> {
-  member.send(Server.requests.inbox()).waiting
-}
-
+pub fn inbox_of(member: TestClient) -> Inbox { member.send(Server.requests.inbox()) }
+pub fn asked_of(member: TestClient) -> List<Request> { inbox_of(member).waiting }
 pub fn asked_about(member: TestClient) -> List<Shift> { asked_of(member).map(it => it.shift) }
+
+// The first page of the captains' log, newest first.
+pub fn log_of(member: TestClient) -> List<Text> {
+  member.send(Server.privacy.log(none)).changes.map(it => it.text)
+}
 
 // ## In the browser
 

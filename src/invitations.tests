@@ -1,23 +1,15 @@
 import tasks
 import test_tabs { BrowserTab, css }
-import server/scenarios { TestClient, anonymous, checkpoint, kill, start, stored_rows }
+import server/scenarios { TestClient, anonymous, kill, start, stored_rows }
 import ./account
 import ./fixtures { with_usual_truck }
-import ./helpers { as_captain, id_of, invited, mailed_code, qualify, signed_in }
+import ./helpers { as_captain, id_of, invited, log_of, qualify, send_invitation, signed_in }
 import ./main { play, upgrade_after_inviting, upgrade_after_removing }
 import ./people
-import ./privacy
 import ./reset
 import ./roles { Role }
 
 with scenarios
-
-// Returns the code in their link.
-fn send_invitation(captain: TestClient, name: Str, role: Role = :member) -> Text {
-  since = checkpoint()
-  captain.send(Server.people.invite(name, "{name.lower_ascii()}@example.com", role))
-  mailed_code(name, since)
-}
 
 fn joins(code: Str) -> Bool {
   reply = anonymous().post_call(Server.reset.set_password(code, "a-password"))
@@ -27,10 +19,6 @@ fn joins(code: Str) -> Bool {
 
 fn names(captain: TestClient) -> List<Text> {
   captain.send(Server.people.list()).map(it => Text(it.name)).sorted()
-}
-
-fn log_of(member: TestClient) -> List<Text> {
-  member.send(Server.privacy.log(none)).changes.map(it => it.text)
 }
 
 fn choose(tab: BrowserTab, name: Str, item: Str) {

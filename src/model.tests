@@ -8,7 +8,7 @@ import ./answers { Answer, Mark }
 import ./appeals
 import ./away
 import ./board
-import ./fixtures { Drivers, after_weeks, three_drivers }
+import ./fixtures { Drivers, three_drivers }
 import ./main { play }
 import ./marks { MyShift, Source }
 import ./requests { Reason, Reply }
@@ -166,7 +166,7 @@ fn take_step(edit crew: Drivers, edit model: Model, step: Step) {
       model.now += 1
     }
     :skip(weeks) => {
-      crew = after_weeks(crew, weeks)
+      crew.skip_weeks(weeks)
       model.now += 14 * weeks
     }
   }

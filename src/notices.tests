@@ -4,7 +4,8 @@ import test_tabs { css }
 import server/scenarios { TestClient, anonymous, becomes_true, checkpoint, start, wait }
 import ./fixtures { Drivers, three_drivers }
 import ./helpers {
-  as_captain, disqualify, invited, mailed_code, qualify, seat_named, signed_in, ticking,
+  as_captain, disqualify, invited, join_by, mailed_code, qualify, seat_named, send_invitation,
+  signed_in, ticking,
 }
 import ./main { play }
 import ./people
@@ -81,15 +82,15 @@ test "removing the other driver gives a notice" {
 
 test "there's no notice for the captain who made the change, or for anyone who hasn't joined" {
   play(() => {
-    (crew, since) = (settled(), checkpoint())
+    crew = settled()
     for name in ["Medic", "Pump"] {
       crew.captain.send(Server.truck.add_seat(SeatDetails { name }))
     }
 
     qualify(crew.captain, "Captain", "Medic")
-    crew.captain.send(Server.people.invite("Gus", "gus@example.com", :member))
+    code = send_invitation(crew.captain, "Gus")
     qualify(crew.captain, "Gus", "Pump")
-    anonymous().send(Server.reset.set_password(mailed_code("gus", since), "a-password"))
+    join_by(code)
     expect warned_seats(crew.captain) == ["Medic"] and warned_seats(signed_in("gus")) == ["Pump"]
 
     // Nor do warnings that stand give one, at a start or at the next change.

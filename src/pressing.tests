@@ -4,7 +4,7 @@ import server/scenarios { wait }
 import ../share/shifts { night_of }
 import ./appeals
 import ./fixtures { Drivers, three_drivers }
-import ./helpers { all_mark, click_at, point_at_middle }
+import ./helpers { all_mark, click_at, inbox_of, point_at_middle }
 import ./main { play }
 import ./marks
 import ./requests
@@ -42,10 +42,10 @@ test "a click that was meant for a request that has just gone accepts nothing" w
     wait(250ms)
     click_at(tab, spot)
     wait(2s)
-    expect crew.bo.send(Server.requests.inbox()).accepted.is_empty()
+    expect inbox_of(crew.bo).accepted.is_empty()
 
     click_at(tab, spot)
-    expect crew.bo.send(Server.requests.inbox()).accepted == [night_of(3)]
+    expect inbox_of(crew.bo).accepted == [night_of(3)]
     expect tab.is_visible("Thank you. You now count toward the crew for Wednesday night, 3 March.")
   })
 }
@@ -63,7 +63,7 @@ test "a press that began too soon sends nothing, however long it's held, and say
     wait(300ms)
     tab.pointer_up()
     expect tab.has_text(css("body"), "This page had just changed, so that press was ignored.")
-    expect crew.bo.send(Server.requests.inbox()).accepted.is_empty()
+    expect inbox_of(crew.bo).accepted.is_empty()
   })
 }
 
@@ -156,7 +156,7 @@ test "for a second after anything moves, no click answers for a shift that wasn'
     tab = crew.bo.open_tab("/requests")
     tab.resize(if is_phone { 390 } else { 1280 }, 1600)
     (before, moved_at) = move_things(crew, tab, cause)
-    answers = (crew.bo.send(Server.requests.inbox()), crew.bo.send(Server.marks.week(none)))
+    answers = (inbox_of(crew.bo), crew.bo.send(Server.marks.week(none)))
 
     wait(max(0s, moved_at + Duration.from_ms(delay) - Clock.now()))
     for (day, spot) in buttons(tab) {
@@ -165,6 +165,6 @@ test "for a second after anything moves, no click answers for a shift that wasn'
     }
 
     wait(2s)
-    expect (crew.bo.send(Server.requests.inbox()), crew.bo.send(Server.marks.week(none))) == answers
+    expect (inbox_of(crew.bo), crew.bo.send(Server.marks.week(none))) == answers
   })
 }

@@ -12,8 +12,8 @@ import ./fixtures {
   Station, one_short, recruit, station, three_drivers, with_usual_truck, with_usual_week,
 }
 import ./helpers {
-  all_mark, as_captain, asked_of, disqualify, go_away, id_of, invited, joined, qualify, seat_named,
-  usually,
+  all_mark, as_captain, asked_about, disqualify, go_away, id_of, invited, joined, log_of, qualify,
+  seat_named, usually,
 }
 import ./main { play }
 import ./marks
@@ -226,7 +226,7 @@ test "a request tells a member when the only other driver can't, and everyone is
     all_mark([ann], night_of(2), :free)
     all_mark([ann], night_of(3), :impossible)
     for day in [2, 3] { all_mark([bo], night_of(day), :pinch) }
-    expect asked_of(bo).map(it => it.shift) == [night_of(3)]
+    expect asked_about(bo) == [night_of(3)]
 
     tab = ann.open_tab("/privacy")
     expect not tab.is_visible("Easy to guess")
@@ -252,7 +252,7 @@ test "a usual week and dates away aren't logged, and members are told so" with t
   play(() => {
     crew = with_usual_week()
     go_away(crew.ann, 9, 16)
-    expect newest_lines(crew.bo, 1) == ["Captain took Fay off the Driver seat."]
+    expect log_of(crew.bo)[..1] == ["Captain took Fay off the Driver seat."]
     tab = crew.ann.open_tab("/privacy")
     expect tab.has_text(css("main"), "your usual week, your dates away, your requests")
     expect tab.has_text(css("main"), "all are deleted at once if you're removed")
@@ -401,7 +401,7 @@ test "a captain's new name doesn't rewrite their lines, or hide who wrote them" 
     tab = ann.open_tab("/privacy")
     expect tab.texts(css(".log .renamed")) == ["This captain is now called Captain."]
     expect tab.has_text(css(".log li:first-child"), "ann added the seat Medic (1 place).")
-    expect ann.send(Server.privacy.log(none)).changes.map(it => it.text) == [
+    expect log_of(ann) == [
       "ann added the seat Medic (1 place).",
       "Captain added the seat Driver (1 place).",
       "Captain invited ann as a member.",
@@ -431,22 +431,18 @@ fn listed_for(member: TestClient) -> List<Text> {
   })
 }
 
-fn newest_lines(member: TestClient, count: Size) -> List<Text> {
-  member.send(Server.privacy.log(none)).changes[..count].map(it => it.text)
-}
-
 test "a captain who invites a second Ann is seen to" with test_tabs {
   play(() => {
     crew = three_drivers()
     others: List<Text> = ["Bo, Member", "Captain, Captain", "Cy, Member", "Fay, Member"]
     crew.captain.send(Server.people.invite("Ann", "second@example.com", :captain))
-    expect newest_lines(crew.cy, 1) == ["Captain invited Ann as a captain."]
+    expect log_of(crew.cy)[..1] == ["Captain invited Ann as a captain."]
     expect listed_for(crew.cy) == ["Ann, Member", "Ann, Captain, Invited"] + others
     expect not crew.cy.post_call(Server.privacy.people()).body.contains("@")
     expect not crew.cy.post_call(Server.privacy.log(none)).body.contains("@")
 
     crew.captain.send(Server.people.withdraw(crew.id("second")))
-    expect newest_lines(crew.cy, 1) == ["Captain withdrew Ann's invitation."]
+    expect log_of(crew.cy)[..1] == ["Captain withdrew Ann's invitation."]
     expect listed_for(crew.cy) == ["Ann, Member"] + others
   })
 }
@@ -457,7 +453,7 @@ test "members see who has been removed, and who is back" with test_tabs {
     stayed: List<Text> = ["Ann, Member", "Bo, Member", "Captain, Captain", "Cy, Member"]
     disqualify(crew.captain, "Bo", "Driver")
     crew.captain.send(Server.people.remove(crew.id("Fay")))
-    expect newest_lines(crew.cy, 3) == [
+    expect log_of(crew.cy)[..3] == [
       "Captain took Fay off the Driver seat.",
       "Captain removed Fay from the brigade.",
       "Captain took Bo off the Driver seat.",
@@ -465,7 +461,7 @@ test "members see who has been removed, and who is back" with test_tabs {
     expect listed_for(crew.cy) == stayed
 
     crew.captain.send(Server.people.bring_back(crew.id("Fay")))
-    expect newest_lines(crew.cy, 1) == ["Captain brought Fay back."]
+    expect log_of(crew.cy)[..1] == ["Captain brought Fay back."]
     expect listed_for(crew.cy) == stayed + ["Fay, Member"]
   })
 }
@@ -481,7 +477,7 @@ test "members see who reads the board" with test_tabs {
       crew.captain.send(Server.people.set_role(crew.id("Bo"), role))
     }
 
-    expect newest_lines(crew.cy, 3) == [
+    expect log_of(crew.cy)[..3] == [
       "Captain made Bo a member.",
       "Captain made Bo a captain.",
       "Captain qualified Fay as Driver.",
@@ -497,7 +493,7 @@ test "an invitation is logged each time that it's sent, with the name and role t
     }
 
     captain.send(Server.people.invite("Ann", "gus@example.com", :member))
-    expect newest_lines(ann, 5) == [
+    expect log_of(ann)[..5] == [
       "Captain invited Ann as a member.",
       "Captain invited Gus as a captain.",
       "Captain invited Gus as a member.",

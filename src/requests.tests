@@ -3,7 +3,7 @@ import test_tabs { css }
 import server/scenarios { TestClient, becomes_true, kill, start, wait }
 import ../share/shifts { march, night_of }
 import ./fixtures { one_short, station }
-import ./helpers { all_mark, asked_of, mark_of }
+import ./helpers { all_mark, asked_of, inbox_of, mark_of, report }
 import ./main { play }
 import ./marks
 
@@ -20,7 +20,7 @@ test "accepting closes the gap, and ends the other requests for it" {
     answer_tuesday(crew.di, :accept)
     kill()
     start([])
-    expect crew.report(night_of(2)) == "covered" and asked_of(crew.ed).is_empty()
+    expect report(crew.captain, night_of(2)) == "covered" and asked_of(crew.ed).is_empty()
     expect answer_tuesday(crew.ed, :accept) fails e and e.message.contains("no longer needed")
   })
 }
@@ -35,7 +35,7 @@ test "backing out reopens the gap, and the others are asked again" {
       all_mark([crew.di], night_of(2), :impossible)
     }
 
-    expect crew.report(night_of(2)) == "short: Firefighter"
+    expect report(crew.captain, night_of(2)) == "short: Firefighter"
     expect asked_of(crew.di).is_empty() and asked_of(crew.ed).size == 1
   })
 }
@@ -70,11 +70,11 @@ test "a driver is asked if the leader could then stop driving, but not if that's
     crew = station()
     all_mark([crew.ann, crew.cy, crew.di], night_of(2), :free)
     all_mark([crew.bo, crew.ed], night_of(2), :pinch)
-    expect crew.report(night_of(2)) == "short: Crew leader"
+    expect report(crew.captain, night_of(2)) == "short: Crew leader"
     expect asked_of(crew.bo) == [Request { shift: night_of(2), seats: ["Driver"] }]
     expect asked_of(crew.ed).is_empty()
     answer_tuesday(crew.bo, :accept)
-    expect crew.report(night_of(2)) == "covered"
+    expect report(crew.captain, night_of(2)) == "covered"
   })
 }
 
@@ -86,7 +86,7 @@ test "of two people who accept the last place at once, just one is signed up" {
       replies =
         tasks.map_index(2, i => both[i].post_call(Server.requests.reply(night_of(2), :accept)))
       expect replies.count(it => it.status() == 200) == 1
-      expect both.sum(member => member.send(Server.requests.inbox()).accepted.size) == 1
+      expect both.sum(member => inbox_of(member).accepted.size) == 1
     })
   })
 }
@@ -96,7 +96,7 @@ test "an acceptance that was confirmed outlasts a crash or a failing disk" {
     crew = one_short()
     sent = simulate(() => crew.di.post_call(Server.requests.reply(night_of(2), :accept)))
     if sent.end is not :status(200) { answer_tuesday(crew.di, :accept) }
-    expect crew.report(night_of(2)) == "covered"
+    expect report(crew.captain, night_of(2)) == "covered"
   })
 }
 
@@ -106,7 +106,7 @@ test "a request ends with its shift, and an acceptance isn't copied to the next 
     answer_tuesday(crew.di, :accept)
     crew.di.send(Server.marks.copy_last_week(march(8)))
     expect mark_of(crew.di, night_of(9)) == :pinch
-    expect crew.di.send(Server.requests.inbox()).accepted == [night_of(2)]
+    expect inbox_of(crew.di).accepted == [night_of(2)]
     answer_tuesday(crew.di, :decline)
     wait(45h)
     expect asked_of(crew.ed).is_empty()
@@ -135,7 +135,7 @@ test "a member accepts one request and declines another, and takes both back" wi
     expect tab.is_visible("Nothing is waiting for you")
       and tab.count(css("a[href='/requests'] .count")) == 0
     expect tab.texts(css(accepted_rows)) == ["2 Mar, 18:00–06:00"]
-    expect crew.report(night_of(2)) == "covered"
+    expect report(crew.captain, night_of(2)) == "covered"
     expect crew.di.open_tab("/").texts(css("[aria-pressed=true]")) == ["Accepted"]
 
     wait(1s)
@@ -143,7 +143,7 @@ test "a member accepts one request and declines another, and takes both back" wi
     wait(1s)
     tab.click("Reconsider: Tuesday night, 9 Mar")
     expect tab.texts(css(".requests small")) == ["9 Mar, 18:00–06:00"]
-    expect crew.report(night_of(2)) == "short: Firefighter"
+    expect report(crew.captain, night_of(2)) == "short: Firefighter"
   })
 }
 
@@ -166,7 +166,7 @@ test "an acceptance goes through, whatever the network does" with test_tabs {
     tab.set_network(each(:lost_request(1), :lost_reply(1), :repeat(5s)))
     tab.click("Accept Tuesday night, 2 Mar")
     wait(45s)
-    expect tab.count(css(accepted_rows)) == 1 and crew.report(night_of(2)) == "covered"
+    expect tab.count(css(accepted_rows)) == 1 and report(crew.captain, night_of(2)) == "covered"
     expect not tab.has_text(css("body"), "no longer needed")
   })
 }

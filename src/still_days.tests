@@ -4,9 +4,8 @@ import server/scenarios { becomes_true, wait }
 import ../share/shifts { Shift, Slot, day_of, march, night_of, shifts_of_week }
 import ./answers { Mark }
 import ./appeals
-import ./board
 import ./fixtures { Drivers, two_drivers }
-import ./helpers { all_mark, click_at, mark_of, usually }
+import ./helpers { all_mark, asked_about, click_at, covered, mark_of, usually }
 import ./main { play }
 import ./marks
 import ./requests
@@ -52,8 +51,7 @@ test "a mark that brings a request leaves the next day where it was" with test_t
     wait(300ms)
     click_at(tab, spot)
     expect mark_of(crew.bo, night_of(2)) == :pinch and mark_of(crew.bo, night_of(3)) == :free
-    board = crew.captain.send(Server.board.week(none))
-    expect board.shifts.filter(it => it.standing is :covered).map(it => it.shift) == [night_of(3)]
+    expect covered(crew.captain) == [night_of(3)]
 
     await_gap(tab, "Tuesday night, 2 Mar")
     tab.click(css(".asked"))
@@ -86,7 +84,7 @@ test "seven quick marks all land on their own nights" with test_tabs {
     }
 
     expect nights.all(night => mark_of(crew.bo, night) == :pinch)
-    expect crew.bo.send(Server.requests.inbox()).waiting.map(it => it.shift) == nights
+    expect asked_about(crew.bo) == nights
   })
 }
 

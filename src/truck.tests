@@ -3,10 +3,9 @@ import test_tabs { css }
 import server/saved_state
 import server/scenarios { TestClient }
 import ./fixtures { recruit, with_usual_truck }
-import ./helpers { as_captain, invited, qualify, seat_named, ticking }
+import ./helpers { as_captain, invited, log_of, qualify, seat_named, ticking }
 import ./main { play }
 import ./people
-import ./privacy
 import ./state { empty_state }
 
 with scenarios
@@ -187,7 +186,7 @@ test "a captain adds, edits, reorders and removes seats" with test_tabs {
     expect tab.texts(css(".seat b")) == ["Medic", "Driver", "Firefighter"]
     expect captain.send(Server.truck.list()).map(it => it.details.places) == [2, 1, 3]
     expect tab.has_text(css("main header"), "A full crew is 6 people.")
-    expect captain.send(Server.privacy.log(none)).changes[..4].map(it => it.text) == [
+    expect log_of(captain)[..4] == [
       "Captain put the seats in the order Medic, Driver, Firefighter.",
       "Captain removed the seat Crew leader (1 place).",
       "Captain changed the seat Firefighter (2 places) to Firefighter (3 places).",

@@ -2,8 +2,8 @@ import test_tabs { css }
 import server/scenarios { TestClient, checkpoint, stored_rows, wait }
 import ../share/shifts { day_of, day_on, in_2027, march, night_of, night_on }
 import ./appeals
-import ./fixtures { Drivers, after_weeks, covered, three_drivers, with_usual_week }
-import ./helpers { asked_about, left_to_mark, mark_of, signed_in, usually }
+import ./fixtures { Drivers, three_drivers, with_usual_week }
+import ./helpers { asked_about, covered, left_to_mark, mark_of, usually }
 import ./main { play }
 import ./marks
 import ./reminders
@@ -16,12 +16,13 @@ fn runs_through(member: TestClient) -> Date? { member.send(Server.usual.mine())?
 
 test "a usual week applies at once, and to each week as that opens" {
   play(() => {
-    crew = with_usual_week()
-    expect covered(crew) == [day_of(2), day_of(9), day_of(16), day_of(23)]
+    var crew = with_usual_week()
+    expect covered(crew.captain) == [day_of(2), day_of(9), day_of(16), day_of(23)]
     expect asked_about(crew.ann) == [night_of(2), night_of(9), night_of(16), night_of(23)]
     for monday in [1, 8, 15, 22] { expect left_to_mark(crew.ann, march(monday)) == 11 }
     expect runs_through(crew.ann) == in_2027(4, 25) and runs_through(crew.bo) is none
-    expect covered(after_weeks(crew, 1)) == [day_of(9), day_of(16), day_of(23), day_of(30)]
+    crew.skip_weeks(1)
+    expect covered(crew.captain) == [day_of(9), day_of(16), day_of(23), day_of(30)]
   })
 }
 
@@ -34,39 +35,41 @@ test "no change to a usual week undoes a hand mark or a reply" {
     crew.ann.send(Server.requests.reply(night_of(9), :decline))
     usually(crew.ann, day_of(2), :impossible)
     usually(crew.ann, night_of(2), :free)
-    expect covered(crew) == [night_of(2), day_of(16), night_of(16), night_of(23)]
+    expect covered(crew.captain) == [night_of(2), day_of(16), night_of(16), night_of(23)]
     expect asked_about(crew.ann).is_empty()
     crew.ann.send(Server.usual.clear())
-    expect covered(crew) == [night_of(2), day_of(16)]
+    expect covered(crew.captain) == [night_of(2), day_of(16)]
   })
 }
 
 test "a usual week runs out after eight weeks, unless it's still right" {
   play(() => {
-    crew = after_weeks(with_usual_week(), 5)
-    expect covered(crew) == [day_on(4, 6), day_on(4, 13), day_on(4, 20)]
+    var crew = with_usual_week()
+    crew.skip_weeks(5)
+    expect covered(crew.captain) == [day_on(4, 6), day_on(4, 13), day_on(4, 20)]
     expect asked_about(crew.ann).map(it => it.date.day) == [6, 13, 20]
     expect left_to_mark(crew.ann, in_2027(4, 26)) == 13
     crew.ann.send(Server.usual.renew())
-    expect runs_through(crew.ann) == in_2027(5, 30) and covered(crew).has(day_on(4, 27))
+    expect runs_through(crew.ann) == in_2027(5, 30) and covered(crew.captain).has(day_on(4, 27))
   })
 }
 
 test "one that has run out is kept" {
   play(() => {
-    crew = after_weeks(with_usual_week(), 9)
-    expect covered(crew).is_empty() and runs_through(crew.ann) == in_2027(4, 25)
+    var crew = with_usual_week()
+    crew.skip_weeks(9)
+    expect covered(crew.captain).is_empty() and runs_through(crew.ann) == in_2027(4, 25)
     crew.ann.send(Server.usual.renew())
-    expect runs_through(crew.ann) == in_2027(6, 27) and covered(crew).has(day_on(5, 4))
+    expect runs_through(crew.ann) == in_2027(6, 27) and covered(crew.captain).has(day_on(5, 4))
   })
 }
 
 // It's 26 April, and the captain has appealed for Wednesday's day.
 fn appeal_after_it_runs_out() -> Drivers {
-  earlier = with_usual_week()
-  earlier.ann.send(Server.reminders.set(true))
-  crew = Drivers { ..after_weeks(earlier, 8), bo: signed_in("Bo") }
-  expect covered(crew).is_empty() and asked_about(crew.ann).is_empty()
+  var crew = with_usual_week()
+  crew.ann.send(Server.reminders.set(true))
+  crew.skip_weeks(8)
+  expect covered(crew.captain).is_empty() and asked_about(crew.ann).is_empty()
   crew.captain.send(Server.appeals.make(day_on(4, 28)))
   crew
 }
@@ -92,9 +95,9 @@ test "'Mark the rest' leaves it alone, but a hand mark comes first" {
   play(() => {
     crew = appeal_after_it_runs_out()
     crew.ann.send(Server.marks.set_the_rest(in_2027(4, 26), :free))
-    expect covered(crew).size == 13 and not covered(crew).has(day_on(4, 28))
+    expect covered(crew.captain).size == 13 and not covered(crew.captain).has(day_on(4, 28))
     crew.ann.send(Server.marks.set(day_on(4, 28), :free))
-    expect covered(crew).size == 14
+    expect covered(crew.captain).size == 14
   })
 }
 
@@ -108,18 +111,17 @@ test "it ends once it's changed or cleared" {
 
 test "the eight weeks start with that of the shift under way, and end with Sunday's night" {
   play(() => {
-    crew = three_drivers()
-    (ann, bo) = (crew.ann, crew.bo)
+    var crew = three_drivers()
     wait(6 * 24h + 20h)  // It's 05:00 on Monday.
-    usually(ann, night_of(7), :free)
-    expect runs_through(ann) == in_2027(4, 25)
+    usually(crew.ann, night_of(7), :free)
+    expect runs_through(crew.ann) == in_2027(4, 25)
     wait(1h)
-    usually(bo, night_of(7), :free)
-    expect runs_through(bo) == in_2027(5, 2)
+    usually(crew.bo, night_of(7), :free)
+    expect runs_through(crew.bo) == in_2027(5, 2)
 
-    later = after_weeks(crew, 5).ann
-    expect mark_of(later, night_on(4, 25)) == :free
-    expect mark_of(later, night_on(5, 2)) is none
+    crew.skip_weeks(5)
+    expect mark_of(crew.ann, night_on(4, 25)) == :free
+    expect mark_of(crew.ann, night_on(5, 2)) is none
   })
 }
 
@@ -156,15 +158,16 @@ test "a member sets their usual week, changes it and clears it" with test_tabs {
       tab.click(button)
     }
 
-    expect tab.texts(css("[aria-pressed=true]")) == ["Free", "Free"] and covered(crew).size == 8
+    expect tab.texts(css("[aria-pressed=true]")) == ["Free", "Free"]
+      and covered(crew.captain).size == 8
     tab.click("Monday daytime: Leave blank")
-    expect covered(crew) == [night_of(7), night_of(14), night_of(21), night_of(28)]
+    expect covered(crew.captain) == [night_of(7), night_of(14), night_of(21), night_of(28)]
     expect tab.is_visible("“Free” and “in a pinch” run through Sun 25 Apr 2027. {lasting}")
     expect tab.has_text(css("main"), "Only those run out: “impossible” stays until you change")
     tab.click("Clear")
     tab.click("Clear it")
     expect tab.is_visible("Not set yet.") and tab.count(css("[aria-pressed=true]")) == 0
-    expect covered(crew).is_empty()
+    expect covered(crew.captain).is_empty()
   })
 }
 
@@ -181,7 +184,9 @@ test "a usual mark says so in a word, until it's chosen by hand" with test_tabs 
 
 test "a member sees that their usual week has run out, and says it's still right" with test_tabs {
   play(() => {
-    tab = after_weeks(with_usual_week(), 8).ann.open_tab("/")
+    var crew = with_usual_week()
+    crew.skip_weeks(8)
+    tab = crew.ann.open_tab("/")
     expect tab.is_visible("“Free” and “in a pinch” ran out on Sun 25 Apr 2027. {lasting}")
       and tab.is_visible("13 shifts left to mark")
     expect tab.texts(css("[aria-label='Wednesday daytime'] [aria-pressed=true] small")) == ["usual"]

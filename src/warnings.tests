@@ -1,16 +1,18 @@
 // Who is told that they're easy to guess, and which seats the captain sees marked.
 import test_tabs { css }
-import server/scenarios { TestClient, anonymous, becomes_true, checkpoint }
+import server/scenarios { TestClient, becomes_true }
 import ../share/shifts { night_of, open_shifts }
 import ./answers { Mark }
 import ./fixtures { station, with_usual_truck }
-import ./helpers { all_mark, id_of, invited, joined, mailed_code, qualify, seat_named, signed_in }
+import ./helpers {
+  all_mark, id_of, invited, join_by, joined, qualify, report, seat_named, send_invitation,
+  signed_in,
+}
 import ./main { play }
 import ./marks
 import ./matching { is_needed_by_trying }
 import ./people { Standing }
 import ./privacy
-import ./reset
 import ./roles { Role }
 import ./truck
 
@@ -109,15 +111,15 @@ test "a captain is no stand-in for anyone else" with test_tabs {
 test "someone who is invited is no stand-in until they join" with test_tabs {
   set_time_limit(2m)
   play(() => {
-    (captain, since) = (brigade_with(["ann", "bo"], ["ann"]), checkpoint())
-    captain.send(Server.people.invite("gus", "gus@example.com", :member))
+    captain = brigade_with(["ann", "bo"], ["ann"])
+    code = send_invitation(captain, "gus")
     qualify(captain, "gus", "Driver")
     expect warnings(captain) == ["ann: Driver", "ann: Crew leader", "bo: Driver"]
     expect marked(captain) == ["Crew leader"]
 
     left_open = signed_in("bo").open_tab("/privacy")
     expect left_open.is_visible("Easy to guess")
-    anonymous().send(Server.reset.set_password(mailed_code("gus", since), "a-password"))
+    join_by(code)
     expect becomes_true(10s, () => not left_open.is_visible("Easy to guess"))
     expect warnings(captain) == ["ann: Crew leader"] and marked(captain) == ["Crew leader"]
   })
@@ -140,7 +142,7 @@ test "a warning promises no more than is true, and having none is no promise" wi
     // The Driver seat is filled although Ann, who is warned of it, can't come.
     all_mark([crew.ann], night_of(2), :impossible)
     all_mark([crew.bo, crew.cy, crew.di], night_of(2), :free)
-    expect crew.report(night_of(2)) == "short: Crew leader"
+    expect report(crew.captain, night_of(2)) == "short: Crew leader"
     expect crew.ann.open_tab("/privacy").texts(css(".seats small")) == [
       "You and 1 other. A captain may be able to tell from the gaps whether you're available.",
       "Only you. A captain may be able to tell from the gaps whether you're available.",
