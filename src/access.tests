@@ -7,7 +7,9 @@ import ../share/shifts { march, night_of }
 import ./appeals
 import ./away
 import ./fixtures { recruit, with_usual_truck }
-import ./helpers { as_captain, disqualify, invited, joined, qualify, seat_named }
+import ./helpers {
+  as_captain, cancel_first_spell, disqualify, invited, joined, qualify, seat_named,
+}
 import ./main { play }
 import ./marks
 import ./notices
@@ -124,5 +126,5 @@ fn make_plans(member: TestClient) {
   member.send(Server.usual.set(night_of(4).slot(), :pinch))
   member.send(Server.usual.renew())
   for day in [10, 17] { member.send(Server.away.add(march(day), march(day + 1), 0)) }
-  member.send(Server.away.cancel(member.send(Server.away.mine())[0].id))
+  cancel_first_spell(member)
 }

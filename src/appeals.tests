@@ -3,10 +3,10 @@ import tasks
 import test_tabs { css }
 import server/scenarios { TestClient, anonymous, becomes_true, kill, start, stored_rows, wait }
 import ../share/shifts { day_of, march, night_of, night_on }
-import ./fixtures { SmallCrew, small_crew, three_drivers }
+import ./fixtures { SmallCrew, small_crew, three_drivers, two_drivers }
 import ./helpers {
-  No, all_mark, appealed, asked_of, covered, disqualify, inbox_of, invited, left_to_mark, mark_of,
-  qualify, report, say_no, usually,
+  No, all_mark, appealed, asked_of, cancel_first_spell, covered, disqualify, go_away, inbox_of,
+  invited, left_to_mark, mark_of, qualify, report, say_no, usually,
 }
 import ./main { play }
 import ./marks { MyShift }
@@ -424,6 +424,30 @@ test "a favour isn't copied to the next week, until its member chooses a mark fo
     tab.click("Next week")
     tab.click("Copy last week")
     expect covered(crew.captain) == [night_of(2), day_of(3), night_of(9), day_of(10)]
+  })
+}
+
+test "'I can come' outlasts a spell, and still isn't copied until it's given a mark"
+    with test_tabs {
+  play(() => {
+    crew = two_drivers()
+    crew.captain.send(Server.appeals.make(night_of(2)))
+    come(crew.bo)
+    go_away(crew.bo, 2, 2)
+    expect asked_of(crew.ann)
+      == [Request { shift: night_of(2), seats: ["Driver"], reason: :appeal }]
+    cancel_first_spell(crew.bo)
+    expect covered(crew.captain) == [night_of(2)]
+    tab = crew.bo.open_tab("/?week=2027-03-08")
+    expect tab.is_visible("Mark the rest") and not tab.is_visible("Copy last week")
+
+    all_mark([crew.bo], night_of(2), :pinch)
+    tab.reload()
+    tab.click("Copy last week")
+    expect asked_of(crew.bo) == [
+      Request { shift: night_of(2), seats: ["Driver"], reason: :both },
+      Request { shift: night_of(9), seats: ["Driver"], reason: :pinch },
+    ]
   })
 }
 

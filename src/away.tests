@@ -2,8 +2,11 @@ import tasks
 import test_tabs { css }
 import server/scenarios { TestClient, wait }
 import ../share/shifts { day_of, day_on, in_2027, march, night_of }
-import ./fixtures { with_usual_week }
-import ./helpers { asked_about, covered, go_away, inbox_of, joined, left_to_mark, mark_of, move_to }
+import ./fixtures { two_drivers, with_usual_week }
+import ./helpers {
+  all_mark, asked_about, cancel_first_spell, covered, go_away, inbox_of, joined, left_to_mark,
+  mark_of, move_to,
+}
 import ./main { play }
 import ./marks
 import ./requests { Reply }
@@ -12,8 +15,6 @@ import ./usual
 with scenarios
 
 fn listed(member: TestClient) -> List<MySpell> { member.send(Server.away.mine()) }
-
-fn cancel_first(member: TestClient) { member.send(Server.away.cancel(listed(member)[0].id)) }
 
 test "a spell hides every mark and ends an acceptance, and only the marks come back" {
   play(() => {
@@ -35,11 +36,25 @@ test "a spell hides every mark and ends an acceptance, and only the marks come b
         and e.message.contains("away")
     }
 
-    cancel_first(crew.ann)
+    cancel_first_spell(crew.ann)
     expect covered(crew.captain)
       == [day_of(2), night_of(8), day_of(9), night_of(10), day_of(16), day_of(23)]
     expect asked_about(crew.ann) == [night_of(2), night_of(16), night_of(23)]
     expect inbox_of(crew.ann).declined == [night_of(9)]
+  })
+}
+
+test "adding a spell and cancelling it keeps the acceptances on either side" {
+  play(() => {
+    (crew, nights) = (two_drivers(), [night_of(2), night_of(20)])
+    for night in nights {
+      all_mark([crew.ann], night, :pinch)
+      crew.ann.send(Server.requests.reply(night, :accept))
+    }
+
+    go_away(crew.ann, 9, 16)
+    cancel_first_spell(crew.ann)
+    expect inbox_of(crew.ann).accepted == nights and covered(crew.captain) == nights
   })
 }
 
@@ -75,7 +90,7 @@ test "a member can have 20 spells that aren't over" {
     wait(21h)
     go_away(ann, 9, 9)
     expect go_away(ann, 9, 9) fails _
-    cancel_first(ann)
+    cancel_first_spell(ann)
     expect listed(ann).size == 19
   })
 }
@@ -86,7 +101,7 @@ test "a date stays away for as long as any spell has it" {
     go_away(crew.ann, 9, 16)
     go_away(crew.ann, 16, 23)
     crew.bo.send(Server.away.cancel(listed(crew.ann)[1].id))
-    cancel_first(crew.ann)
+    cancel_first_spell(crew.ann)
     expect covered(crew.captain) == [day_of(2), day_of(9)]
   })
 }
@@ -113,7 +128,7 @@ test "only hand marks are copied, and only a shift with no mark of any kind is f
     expect left_to_mark(crew.ann, march(8)) == 3
 
     crew.ann.send(Server.marks.set_the_rest(march(1), :free))
-    cancel_first(crew.ann)
+    cancel_first_spell(crew.ann)
     expect left_to_mark(crew.ann, march(1)) == 2
   })
 }
@@ -140,7 +155,7 @@ test "nor does that acceptance return, if a new time zone opens its shift again"
     go_away(crew.ann, 1, 1)
     move_to(crew.captain, "America/New_York")
     expect not covered(crew.captain).has(day_of(1))
-    cancel_first(crew.ann)
+    cancel_first_spell(crew.ann)
     expect not covered(crew.captain).has(day_of(1)) and inbox_of(crew.ann).declined == [day_of(1)]
   })
 }

@@ -4,9 +4,9 @@ import server/saved_state
 import server/scenarios { start, stored_rows, wait }
 import ../share/shifts { day_of, march, night_of }
 import ./away
-import ./fixtures { Drivers, three_drivers, with_usual_week }
+import ./fixtures { Drivers, three_drivers, two_drivers, with_usual_week }
 import ./helpers {
-  covered, disqualify, go_away, inbox_of, joined, mark_of, qualify, signed_in, usually,
+  asked_of, covered, disqualify, go_away, inbox_of, joined, mark_of, qualify, signed_in, usually,
 }
 import ./main { play, upgrade_after_removing }
 import ./marks
@@ -15,6 +15,8 @@ import ./privacy
 import ./requests
 import ./state { empty_state }
 import ./usual
+import ./reminders
+import ./appeals
 
 test "answers from before last week are deleted" {
   var db = empty_state(), tx = saved_state.fake_tx("", march(17).start_of_day())
@@ -108,6 +110,28 @@ test "a removal deletes the leaver's usual week and spells, and nobody else's" w
     expect covered(crew.captain).is_empty()
     expect crew.cy.send(Server.usual.mine()) is not none
       and crew.cy.send(Server.away.mine()).size == 1
+  })
+}
+
+test "a removal deletes 'I can come', and keeps the mail switches" with scenarios {
+  play(() => {
+    crew = two_drivers()
+    for call in [Server.reminders.set(true), Server.reminders.set_friday(true)] {
+      crew.bo.send(call)
+    }
+
+    crew.captain.send(Server.appeals.make(night_of(2)))
+    crew.bo.send(Server.requests.come(night_of(2)))
+    crew.captain.send(Server.people.remove(crew.id("Bo")))
+    appeal = requests.Request { shift: night_of(2), seats: ["Driver"], reason: :appeal }
+    expect asked_of(crew.ann) == [appeal]
+
+    crew.captain.send(Server.people.bring_back(crew.id("Bo")))
+    bo = signed_in("Bo")
+    expect bo.send(Server.reminders.is_on()) and bo.send(Server.reminders.is_friday_on())
+    expect asked_of(bo).is_empty()
+    qualify(crew.captain, "Bo", "Driver")
+    expect asked_of(bo) == [appeal]
   })
 }
 

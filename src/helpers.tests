@@ -135,6 +135,10 @@ pub fn go_away(member: TestClient, first: Int, last: Int, told: Size = 0) {
   member.send(Server.away.add(march(first), march(last), told))
 }
 
+pub fn cancel_first_spell(member: TestClient) {
+  member.send(Server.away.cancel(member.send(Server.away.mine())[0].id))
+}
+
 pub type No = by_hand | usually | away | declined | backed_out
 
 // Each of these rules a member out of Tuesday night.

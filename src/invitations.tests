@@ -1,6 +1,6 @@
 import tasks
 import test_tabs { BrowserTab, css }
-import server/scenarios { TestClient, anonymous, kill, start, stored_rows }
+import server/scenarios { TestClient, anonymous, kill, start, stored_rows, wait }
 import ./account
 import ./fixtures { with_usual_truck }
 import ./helpers { as_captain, id_of, invited, log_of, qualify, send_invitation, signed_in }
@@ -75,6 +75,23 @@ test "making her a member ends one that she only sent again, unless that's cance
     expect log_of(first)[..2]
       == ["Captain withdrew Ned's invitation.", "Captain made Kay a member."]
     expect not joins(ned) and joins(send_invitation(first, "Ned"))
+  })
+}
+
+test "one whose link has expired is still listed, and is withdrawn too" with test_tabs {
+  play(() => {
+    (first, (kay, _)) = (as_captain(), invited("Kay", role: :captain))
+    lee = send_invitation(kay, "Lee")
+    wait(8 * 24h)
+    expect not joins(lee)
+    expect first.send(Server.people.list()).any(it => it.name == "Lee" and it.standing is :invited)
+
+    tab = first.open_tab("/brigade")
+    choose(tab, "Kay", "Make a member")
+    expect tab.has_text(css("dialog"), "will end: Lee (lee@example.com).")
+    tab.click(css("dialog button", text: "Make a member"))
+    expect log_of(first)[..2]
+      == ["Captain withdrew Lee's invitation.", "Captain made Kay a member."]
   })
 }
 

@@ -2,7 +2,7 @@ import test_tabs { css }
 import server/scenarios { Checkpoint, checkpoint, kill, last_as_reply, set_peer, start, wait }
 import ../share/shifts { day_of, march, night_of, shifts_of_week }
 import ./appeals
-import ./fixtures { Drivers, one_short, small_crew, station, with_usual_week }
+import ./fixtures { Drivers, one_short, small_crew, station, two_drivers, with_usual_week }
 import ./helpers { No, all_mark, go_away, move_to, say_no, usually }
 import ./main { play }
 import ./marks
@@ -48,6 +48,19 @@ test "the mail comes by the brigade's clocks, and only three days ahead" {
     expect mails_to("di", since) == 1
     wait(24h)
     expect mails_to("di", since) == 2
+  })
+}
+
+test "on Monday the three days end with Thursday's day, and on Tuesday they have its night" {
+  play(() => {
+    (crew, since) = (two_drivers(), checkpoint())
+    all_mark([crew.ann], day_of(4), :pinch)
+    all_mark([crew.bo], night_of(4), :pinch)
+    for member in [copy crew.ann, copy crew.bo] { member.send(Server.reminders.set(true)) }
+    wait(14h)
+    expect mails_to("ann", since) == 1 and mails_to("bo", since) == 0
+    wait(24h)
+    expect mails_to("ann", since) == 2 and mails_to("bo", since) == 1
   })
 }
 

@@ -4,7 +4,7 @@ import server/scenarios { becomes_true, wait }
 import ../share/shifts { Shift, Slot, day_of, march, night_of, shifts_of_week }
 import ./answers { Mark }
 import ./appeals
-import ./fixtures { Drivers, two_drivers }
+import ./fixtures { Drivers, two_drivers, with_usual_week }
 import ./helpers { all_mark, asked_about, click_at, covered, mark_of, usually }
 import ./main { play }
 import ./marks
@@ -159,6 +159,22 @@ test "a usual mark that's made elsewhere leaves 'My week' where it was" with tes
     usually(crew.bo, day_of(1), :free)
     expect becomes_true(5s, () => tab.is_visible("Still right"))
     expect spots(tab) == before
+  })
+}
+
+test "'Still right' moves nothing on the narrowest phone, though it brings a request"
+    with test_tabs {
+  play(() => {
+    var crew = with_usual_week()
+    crew.skip_weeks(8)
+    tab = crew.ann.open_tab("/")
+    tab.resize(320, 900)
+    expect tab.has_text(css(".usual-status"), "ran out on Sun 25 Apr 2027")
+    before = spots(tab)
+    tab.click("Still right")
+    await_gap(tab, "Tuesday night, 27 Apr")
+    expect tab.has_text(css(".usual-status"), "run through Sun 20 Jun 2027")
+    expect tab.is_visible("11 shifts left to mark") and spots(tab) == before
   })
 }
 

@@ -2,8 +2,8 @@ import tasks
 import test_tabs { css }
 import server/saved_state
 import server/scenarios { TestClient }
-import ./fixtures { recruit, with_usual_truck }
-import ./helpers { as_captain, invited, log_of, qualify, seat_named, ticking }
+import ./fixtures { recruit, two_drivers, with_usual_truck }
+import ./helpers { as_captain, id_of, invited, log_of, qualify, seat_named, ticking }
 import ./main { play }
 import ./people
 import ./state { empty_state }
@@ -87,6 +87,22 @@ test "a seat that an earlier release saved with such a name can keep it, but no 
     expect check_name(db, "{at}", name) succeeds
     expect check_name(db, "{(at + 1) % 3}", name) fails _
   }
+}
+
+test "spaces around a seat's name change nothing, but capitals rename it" {
+  play(() => {
+    captain = two_drivers().captain
+    (seat, log) = (seat_named(captain, "Driver"), log_of(captain))
+    spaced = Edit.of(seat.details, SeatDetails { name: " Driver " })
+    expect captain.send(Server.truck.change_seat(seat.id, spaced)) == seat.details
+    expect log_of(captain) == log
+
+    capitals = Edit.of(seat.details, SeatDetails { name: "DRIVER" })
+    _ = captain.send(Server.truck.change_seat(seat.id, capitals))
+    expect log_of(captain)[0] == "Captain changed the seat Driver (1 place) to DRIVER (1 place)."
+    expect seat_named(captain, "DRIVER").qualified
+      == ["Ann", "Bo"].map(name => id_of(captain, name))
+  })
 }
 
 test "a seat isn't changed or removed from a screen that's behind" {

@@ -64,6 +64,18 @@ test "one that has run out is kept" {
   })
 }
 
+test "a change to one that has run out renews all of it" {
+  play(() => {
+    var crew = with_usual_week()
+    crew.skip_weeks(8)
+    expect covered(crew.captain).is_empty()
+    usually(crew.ann, day_of(5), :impossible)
+    expect runs_through(crew.ann) == in_2027(6, 20)
+    expect covered(crew.captain) == [day_on(4, 27), day_on(5, 4), day_on(5, 11), day_on(5, 18)]
+    expect left_to_mark(crew.ann, in_2027(4, 26)) == 10
+  })
+}
+
 // It's 26 April, and the captain has appealed for Wednesday's day.
 fn appeal_after_it_runs_out() -> Drivers {
   var crew = with_usual_week()
