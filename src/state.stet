@@ -1,6 +1,9 @@
 // What the server saves, and the rules that it follows. Rows are held in memory, and each change is
 // synced to a log on disk before the reply is sent.
+part brigade_clock
 part saved_answers
+part saved_appeals
+part saved_log
 part saved_notices
 part saved_plans
 
@@ -282,51 +285,3 @@ fn signature_rules(
   kept_true = tx.keeps_rule("a line is signed once, with the name of its captain", are_true)
   proved require kept_true
 }
-
-pub fn Brigade.local_time(self, now: Moment) -> zone.LocalTime {
-  clocks = tzdata.load(@zone else "UTC") else panic("a zone is checked before it's saved")
-  clocks.to_local(now)
-}
-
-pub fn Brigade.current_shift(self, now: Moment) -> Shift {
-  local = @local_time(now)
-  shift_at(local.date, local.time.hour)
-}
-
-pub fn Brigade.check_open(self, shift: Shift, now: Moment) {
-  claim succeeds == shift.is_open(@current_shift(now))
-
-  current = @current_shift(now)
-  if shift.is_over(current) { fail calls.invalid("That shift is already over.") }
-  if shift.is_too_far_ahead(current) {
-    fail calls.invalid("That's too far ahead. You can mark this week and the next three.")
-  }
-}
-
-// This stays true while the shift is covered, and for a time after it's over.
-pub fn State.has_appeal(self, shift: Shift) -> Bool { @appeals.has(shift.number()) }
-
-pub spec fn State.is_same_but_for_appeals(self, before: State) -> Bool {
-  identical(self, State { ..before, appeals: @appeals })
-}
-
-pub fn State.forget_old_appeals(edit self, now: Moment) {
-  _ = @appeals.remove_range(:before(oldest_kept(@brigade.current_shift(now))))
-}
-
-pub fn State.write_log(edit self, tx: saved_state.Tx, change: Str) {
-  number = @log.size()
-  @log.insert(number, LogEntry { at: tx.now, captain_id: tx.user_id, change })
-  @signatures.insert(number, @name_of(tx.user_id))
-}
-
-// Earlier releases saved no names in the log, so their lines keep the names that they show today.
-pub fn State.sign_old_lines(edit self) {
-  for number in @log.all().keys() {
-    if not @signatures.has(number) and @log.get(number) is some(entry) {
-      @signatures.insert(number, @name_of(entry.captain_id))
-    }
-  }
-}
-
-pub fn State.name_of(self, user_id: Str) -> UserName { @names.get(user_id) else "Someone" }
