@@ -1,5 +1,5 @@
-// These tests break each rule in `State.rules` on purpose. The mutations never do, so nothing else
-// would notice if a rule were weakened or removed.
+// These tests break each rule in saved_rules.stet on purpose. The mutations never do, so nothing
+// else would notice if a rule were weakened or removed.
 import ../share/shifts { day_of, march, night_of }
 import ../share/spells { Span }
 
