@@ -2,7 +2,12 @@
 import server/scenarios { TestClient, kill, start, wait }
 import ../share/shifts { Shift, day_of, night_of }
 import ./appeals
-import ./helpers { all_mark, as_captain, disqualify, id_of, joined, qualify, signed_in, usually }
+import ./helpers {
+  all_mark, as_captain, covered, disqualify, id_of, inbox_of, joined, qualify, signed_in, usually,
+}
+import ./marks
+import ./people
+import ./requests
 import ./truck { SeatDetails }
 
 // ## The usual truck
@@ -87,6 +92,27 @@ pub fn with_usual_week() -> Drivers {
   usually(crew.ann, night_of(2), :pinch)
   usually(crew.ann, day_of(3), :impossible)
   crew
+}
+
+// Ann covers Saturday's day and, by accepting a request, its night. Bo covers Sunday's day.
+pub fn covered_weekend() -> Drivers {
+  crew = three_drivers()
+  crew.ann.send(Server.marks.set(day_of(6), :free))
+  crew.ann.send(Server.marks.set(night_of(6), :pinch))
+  crew.ann.send(Server.requests.reply(night_of(6), :accept))
+  crew.bo.send(Server.marks.set(day_of(7), :free))
+  expect covered(crew.captain) == [day_of(6), night_of(6), day_of(7)]
+  crew
+}
+
+// Brings her back to the covered weekend, once she has been removed.
+pub fn expect_ann_to_start_afresh(crew: Drivers) {
+  crew.captain.send(Server.people.bring_back(crew.id("Ann")))
+  qualify(crew.captain, "Ann", "Driver")
+  expect covered(crew.captain) == [day_of(7)]
+  ann = signed_in("Ann")
+  expect ann.send(Server.marks.week(none)).shifts.all(it => it.mark is none)
+  expect inbox_of(ann) == requests.Inbox { waiting: [], accepted: [], declined: [] }
 }
 
 // A session doesn't last for weeks unused, so everyone signs in again.

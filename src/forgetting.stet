@@ -11,10 +11,3 @@ fn forget_old_answers(edit db: State, edit tx: Tx) {
   db.forget_old_spells(tx.now)
   db.forget_old_appeals(tx.now)
 }
-
-// Earlier releases kept a leaver's answers, which would count again if they were brought back.
-pub fn forget_earlier_leavers(edit db: State, tx: Tx) {
-  for member in tx.members.list().items {
-    if member.disabled { db.forget_leaver(tx, member.id) }
-  }
-}

@@ -3,20 +3,19 @@ import test_tabs
 import server/saved_state
 import server/scenarios { start, stored_rows, wait }
 import ../share/shifts { day_of, march, night_of }
+import ./appeals
 import ./away
-import ./fixtures { Drivers, three_drivers, two_drivers, with_usual_week }
-import ./helpers {
-  asked_of, covered, disqualify, go_away, inbox_of, joined, mark_of, qualify, signed_in, usually,
+import ./fixtures {
+  covered_weekend, expect_ann_to_start_afresh, three_drivers, two_drivers, with_usual_week,
 }
-import ./main { play, upgrade_after_removing }
+import ./helpers { asked_of, covered, go_away, joined, mark_of, qualify, signed_in, usually }
+import ./main { play }
 import ./marks
 import ./people
-import ./privacy
+import ./reminders
 import ./requests
 import ./state { empty_state }
 import ./usual
-import ./reminders
-import ./appeals
 
 test "answers from before last week are deleted" {
   var db = empty_state(), tx = saved_state.fake_tx("", march(17).start_of_day())
@@ -55,43 +54,11 @@ test "a spell is deleted with its last date's answers, and a usual week isn't" w
 
 // ## Someone who leaves
 
-// Ann covers Saturday's day and, by accepting a request, its night. Bo covers Sunday's day.
-fn covered_weekend() -> Drivers {
-  crew = three_drivers()
-  crew.ann.send(Server.marks.set(day_of(6), :free))
-  crew.ann.send(Server.marks.set(night_of(6), :pinch))
-  crew.ann.send(Server.requests.reply(night_of(6), :accept))
-  crew.bo.send(Server.marks.set(day_of(7), :free))
-  expect covered(crew.captain) == [day_of(6), night_of(6), day_of(7)]
-  crew
-}
-
-fn expect_ann_to_start_afresh(crew: Drivers) {
-  crew.captain.send(Server.people.bring_back(crew.id("Ann")))
-  qualify(crew.captain, "Ann", "Driver")
-  expect covered(crew.captain) == [day_of(7)]
-  ann = signed_in("Ann")
-  expect ann.send(Server.marks.week(none)).shifts.all(it => it.mark is none)
-  expect inbox_of(ann) == requests.Inbox { waiting: [], accepted: [], declined: [] }
-}
-
 test "someone who is removed comes back with nothing marked" with scenarios {
   play(() => {
     crew = covered_weekend()
     crew.captain.send(Server.people.remove(crew.id("Ann")))
     expect_ann_to_start_afresh(crew)
-  })
-}
-
-test "so does someone whom an earlier release removed" with scenarios {
-  play(() => {
-    crew = covered_weekend()
-    disqualify(crew.captain, "Ann", "Driver")
-    log = crew.cy.send(Server.privacy.log(none))
-    upgrade_after_removing(crew.id("Ann"))
-    expect crew.cy.send(Server.privacy.log(none)) == log
-    expect_ann_to_start_afresh(crew)
-    expect stored_rows("answers").size == 1
   })
 }
 

@@ -51,6 +51,13 @@ pub fn join_by(code: Str) {
   anonymous().send(Server.reset.set_password(code, "a-password"))
 }
 
+// Tries a link that may be refused.
+pub fn joins(code: Str) -> Bool {
+  reply = anonymous().post_call(Server.reset.set_password(code, "a-password"))
+  expect reply.status() == 200 or reply.body.contains("bad-link")
+  reply.status() == 200
+}
+
 pub fn id_of(captain: TestClient, name: Str) -> Text {
   everyone = captain.send(Server.people.list())
   copy (everyone.first_where(it => it.email == email_of(name)) else panic("not listed")).id

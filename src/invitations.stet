@@ -20,7 +20,7 @@ pub fn Senders.are_captains(self, accounts: Members) -> Bool {
   if self is :captains(ids) { ids.all(id => is_captain(accounts, id)) } else { true }
 }
 
-fn is_captain(accounts: Members, id: Str) -> Bool {
+pub fn is_captain(accounts: Members, id: Str) -> Bool {
   accounts.get(id) is some(member)
     and roles.with_rank(member.role) is :captain
     and not member.disabled
@@ -87,19 +87,4 @@ pub fn use_up(edit db: State, member_id: Str) {
   }
 
   db.invitations.remove(member_id)
-}
-
-pub fn note_earlier_ones(edit db: State, tx: Tx) {
-  for member in tx.members.list().items {
-    if member.invited and not db.invitations.has(member.id) {
-      is_former = may_be_from_former_captain(db, tx.members, db.name_of(member.id))
-      db.invitations.put(member.id, if is_former { :former_captain } else { :every_captain })
-    }
-  }
-}
-
-// These are the lines as earlier releases wrote them, which give only the invitee's name.
-fn may_be_from_former_captain(db: State, accounts: Members, name: Str) -> Bool {
-  lines = Role.all.map(role => "invited {name} as a {role.name}")
-  db.log.all().values().any(it => lines.has(it.change) and not is_captain(accounts, it.captain_id))
 }

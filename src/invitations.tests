@@ -1,21 +1,14 @@
 import tasks
 import test_tabs { BrowserTab, css }
 import server/scenarios { TestClient, anonymous, kill, start, stored_rows, wait }
-import ./account
 import ./fixtures { with_usual_truck }
-import ./helpers { as_captain, id_of, invited, log_of, qualify, send_invitation, signed_in }
-import ./main { play, upgrade_after_inviting, upgrade_after_removing }
+import ./helpers { as_captain, id_of, invited, joins, log_of, qualify, send_invitation, signed_in }
+import ./main { play }
 import ./people
 import ./reset
 import ./roles { Role }
 
 with scenarios
-
-fn joins(code: Str) -> Bool {
-  reply = anonymous().post_call(Server.reset.set_password(code, "a-password"))
-  expect reply.status() == 200 or reply.body.contains("bad-link")
-  reply.status() == 200
-}
 
 fn names(captain: TestClient) -> List<Text> {
   captain.send(Server.people.list()).map(it => Text(it.name)).sorted()
@@ -154,50 +147,6 @@ test "someone who joins as their captain is removed either stays, or is refused 
       expect replies[1].status() == 200 and stored_rows("invitations").is_empty()
       expect replies[0].status() == if names(first).has("Lee") { 200 } else { 400 }
     })
-  })
-}
-
-// ## From before senders were saved
-
-test "an earlier release's invitation counts as every captain's, even once it's sent again" {
-  play(() => {
-    (first, (_, kay_id), (_, bo_id)) = (as_captain(), invited("Kay", role: :captain), invited("Bo"))
-    var ned = send_invitation(first, "Ned")
-    upgrade_after_inviting()
-    if each(true, false) { ned = send_invitation(first, "Ned") }
-    di = send_invitation(first, "Di")
-    start([])
-    if each(true, false) { first.send(Server.people.set_role(bo_id, :captain)) }
-    expect first.send(Server.people.invited_by(kay_id)).map(it => it.name) == ["Ned"]
-    first.send(each(Server.people.remove(kay_id), Server.people.set_role(kay_id, :member)))
-    expect log_of(first)[0] == "Captain withdrew Ned's invitation."
-    expect not joins(ned) and joins(di)
-  })
-}
-
-test "it outlasts a change to anyone who isn't a captain, or hasn't joined" {
-  play(() => {
-    (first, (_, ann_id), (_, bo_id)) = (as_captain(), invited("Ann"), invited("Bo"))
-    (ned, lee) = (send_invitation(first, "Ned"), send_invitation(first, "Lee", role: :captain))
-    upgrade_after_inviting()
-    first.send(Server.people.remove(ann_id))
-    for _ in 0..2 { first.send(Server.people.set_role(bo_id, :captain)) }
-    first.send(Server.people.set_role(id_of(first, "Lee"), :member))
-    expect joins(ned) and joins(lee)
-  })
-}
-
-test "nobody joins by one from a captain who left before the upgrade, until it's sent again" {
-  play(() => {
-    (first, (kay, kay_id)) = (as_captain(), invited("Kay", role: :captain))
-    (lee, ned) = (send_invitation(kay, "Lee", role: each(Role.all)), send_invitation(first, "Ned"))
-    upgrade_after_removing(kay_id)
-    if each(true, false) { first.send(Server.people.bring_back(kay_id)) }
-    expect anonymous().send(Server.reset.set_password(lee, "a-password")) fails e
-      and e.message == "This invitation has ended. Ask a captain for another."
-    expect joins(ned)
-    expect anonymous().send(Server.account.sign_in("lee@example.com", "a-password")) fails _
-    expect joins(send_invitation(first, "Lee"))
   })
 }
 

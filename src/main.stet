@@ -13,19 +13,17 @@ import server/http
 import server/members
 import server/password_reset
 import server/private_rows
-import server/rules
 import server/saved_state
 import ./access
 import ./appeals
 import ./board
-import ./forgetting
-import ./invitations
 import ./people
 import ./reminders
 import ./requests
 import ./routes
 import ./secrecy
 import ./state { database }
+import ./upgrades
 
 // Only these can read a saved answer, usual week or spell away, however the program grows, since
 // the tables are private.
@@ -85,12 +83,7 @@ fn main() {
     // After a deploy, a returning visitor then downloads only what has changed in the scripts.
     earlier_pages.remember(edit page, database.upload_folder().path)
     people.add_first_captain()
-    if database.state().signatures.size() < database.state().log.size() {
-      database.change(rules.no_caller(), (db, _) => db.sign_old_lines())
-    }
-
-    database.change(rules.no_caller(), (db, tx) => forgetting.forget_earlier_leavers(edit db, tx))
-    database.change(rules.no_caller(), (db, tx) => invitations.note_earlier_ones(edit db, tx))
+    upgrades.run()
 
     // Up to four cores serve requests. They share what's provided above, and each has its own
     // copy of anything that's created inside this call (stet doc SERVICE.cores).

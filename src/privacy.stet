@@ -77,7 +77,7 @@ export query log(_: User, db: State, before: Text?) -> LogPage {
   page =
     db.log.all().reversed().page(before else "", page_size, (number, entry) => (number, copy entry))
   changes = page.items.map(((number, entry)) => {
-    name = db.signatures.get(number) else panic("main signs any line that has no name")
+    name = db.signatures.get(number) else panic("upgrades.run signs any line that has no name")
     name_now = db.name_of(entry.captain_id)
     LoggedChange {
       number,

@@ -11,6 +11,7 @@ import ../share/shifts { Shift, open_shifts, shifts_of_week }
 import ./mail_settings
 import ./requests { is_waiting, request_for }
 import ./state { database, Brigade, State }
+import ./upgrades
 
 const sending_hour = 16   // That's in time for the night shift.
 const too_late_hour = 22  // A mail that has been held up may go until then.
@@ -68,9 +69,7 @@ fn queue_mails(edit db: State, edit tx: Tx) {
 
 // This is true once a day, the first time that it's asked in the hours for mail.
 fn start_mailing(edit db: State, now: Moment) -> Bool {
-  // Earlier releases kept no record, so once their hour has gone, take it that they've mailed.
-  has_hour_gone = db.brigade.local_time(now).time.hour > sending_hour
-  last = db.last_mailing else if has_hour_gone { now } else { now - 24h }
+  last = db.last_mailing else upgrades.assumed_last_mailing(db.brigade, now)
   is_starting = is_hour_for_mail(db.brigade, now) and not is_same_day(db.brigade, last, now)
   db.last_mailing = if is_starting { now } else { last }
   is_starting

@@ -7,13 +7,4 @@ pub fn State.write_log(edit self, tx: saved_state.Tx, change: Str) {
   @signatures.insert(number, @name_of(tx.user_id))
 }
 
-// Earlier releases saved no names in the log, so their lines keep the names that they show today.
-pub fn State.sign_old_lines(edit self) {
-  for number in @log.all().keys() {
-    if not @signatures.has(number) and @log.get(number) is some(entry) {
-      @signatures.insert(number, @name_of(entry.captain_id))
-    }
-  }
-}
-
 pub fn State.name_of(self, user_id: Str) -> UserName { @names.get(user_id) else "Someone" }

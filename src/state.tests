@@ -7,7 +7,7 @@ import ../share/spells { Span }
 pub fn empty_state() -> State { State {} }
 
 // A change that this user makes on the night of that day in March. A job's user is "".
-fn change_by(user_id: Str, role: Role = :member, day: Int = 2) -> saved_state.Tx {
+pub fn change_by(user_id: Str, role: Role = :member, day: Int = 2) -> saved_state.Tx {
   saved_state.fake_tx(user_id, march(day).start_of_day() + 20h, role.rank())
 }
 
@@ -19,7 +19,7 @@ fn broken_rule(before: State, tx: saved_state.Tx, make_edit: fn(edit State)) -> 
   checked.broken_rule.map(error => "{error.text()}")
 }
 
-fn is_allowed(before: State, tx: saved_state.Tx, make_edit: fn(edit State)) -> Bool {
+pub fn is_allowed(before: State, tx: saved_state.Tx, make_edit: fn(edit State)) -> Bool {
   broken_rule(before, tx, make_edit) is none
 }
 
@@ -216,7 +216,7 @@ test "a seat can't be given to someone who has left, and nor can they keep one" 
 
 // ## The log
 
-fn put_entry(edit db: State, number: Int, captain_id: Str) {
+pub fn put_entry(edit db: State, number: Int, captain_id: Str) {
   db.log.put(number, LogEntry { at: Moment.epoch(), captain_id, change: "added seat {number}" })
   if not db.signatures.has(number) { db.signatures.put(number, db.name_of(captain_id)) }
 }
@@ -243,18 +243,6 @@ test "a line is signed once, with the name of its captain" {
   expect not is_allowed(sample(), cy, db => {
     put_entry(edit db, 1, "cy")
     db.signatures.put(1, "Di")
-  })
-}
-
-test "an earlier release's line keeps the name that it showed before the upgrade" {
-  var before = State {}
-  before.names.put("di", "Di")
-  for number in [0, 1] { put_entry(edit before, number, "di") }
-  before.signatures.remove(0)
-  before.names.put("di", "Diana")
-  expect is_allowed(before, change_by(""), db => {
-    db.sign_old_lines()
-    expect db.signatures.all().values() == ["Diana", "Di"]
   })
 }
 
