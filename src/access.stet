@@ -2,7 +2,7 @@
 // usual week, a spell away or a notice.
 import server/backend { User }
 import ../share/shifts { Shift }
-import ./answers { Answer, Spell, UsualWeek }
+import ./answers { Answer, Spell, UsualWeek, turns_out }
 import ./cover { Cover, cover_by }
 import ./crews
 import ./seats { qualified_people }
@@ -95,7 +95,7 @@ fn available(db: State, shift: Shift) -> List<Text> {
   // overruled.
   claim every id in result {
     not db.is_away(id, shift) and match db.hand_answer_of(id, shift) {
-      some(answer) => answer is :free | :offered | :accepted
+      some(answer) => turns_out(answer)
       none => db.usual_week_of(id) is some(week) and shift.date <= week.through
     }
   }
@@ -104,7 +104,7 @@ fn available(db: State, shift: Shift) -> List<Text> {
 }
 
 fn is_available(db: State, shift: Shift, member_id: Str) -> Bool {
-  claim result == (db.answer_of(member_id, shift) is some(:free | :offered | :accepted))
+  claim result == turns_out(db.answer_of(member_id, shift))
 
   db.answer_of(member_id, shift)?.is_available else false
 }
@@ -113,8 +113,7 @@ fn is_available(db: State, shift: Shift, member_id: Str) -> Bool {
 pub proof fn same_cover(one: State, other: State, shift: Shift) {
   require identical(one.truck, other.truck)
   require every id: Text {
-    (one.answer_of(id, shift) is some(:free | :offered | :accepted))
-      == (other.answer_of(id, shift) is some(:free | :offered | :accepted))
+    turns_out(one.answer_of(id, shift)) == turns_out(other.answer_of(id, shift))
   }
 
   claim identical(cover(one, shift), cover(other, shift))

@@ -20,6 +20,9 @@ pub table Answer | mark: Mark  | is_available: Bool {
   offered        | :free       | true
 }
 
+// What claims mean by "available". It's apart from the column above, which it checks.
+pub spec fn turns_out(answer: Answer?) -> Bool { answer is some(:free | :offered | :accepted) }
+
 // `marks` is by slot, and `through` is the last date to which "free" and "in a pinch" apply.
 pub data UsualWeek { marks: [Mark?; 14], through: Date }
 

@@ -53,7 +53,7 @@ export mutation set(user: User, edit db: State, edit tx: Tx, shift: Shift, mark:
   claim if succeeds { db.answer_of(tx.user_id, shift)?.mark == mark }
   claim if succeeds { db.hand_answer_of(tx.user_id, shift)?.mark == mark }
   claim if succeeds { db.hand_answer_of(tx.user_id, shift) != some(Answer.offered) }
-  claim if succeeds { db.changed_only(old db, tx.user_id, shift) }
+  claim if succeeds { db.changed_only(old db, tx.user_id, [shift]) }
 
   // A mark never replies for its member, and marking "in a pinch" again doesn't undo their reply.
   claim if succeeds {

@@ -156,7 +156,7 @@ export mutation reply(user: User, edit db: State, edit tx: Tx, shift: Shift, cho
 
   // A reply from a screen that's behind never undoes "impossible", there or on another shift.
   claim if succeeds {
-    saved?.mark == Mark.pinch and db.changed_only(old db, tx.user_id, shift)
+    saved?.mark == Mark.pinch and db.changed_only(old db, tx.user_id, [shift])
   }
 
   db.check_can_answer(tx, shift)
@@ -183,7 +183,7 @@ export mutation come(user: User, edit db: State, edit tx: Tx, shift: Shift) {
   claim if succeeds {
     db.hand_answer_of(tx.user_id, shift) == some(Answer.offered)
       and db.answer_of(tx.user_id, shift)?.mark == Mark.free
-      and db.changed_only(old db, tx.user_id, shift)
+      and db.changed_only(old db, tx.user_id, [shift])
   }
 
   // A press from a screen that's behind undoes nothing that the member has said since, and doesn't

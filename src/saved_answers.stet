@@ -55,15 +55,15 @@ pub fn State.save_answer(edit self, tx: saved_state.Tx, shift: Shift, answer: An
   claim succeeds == (old self).can_answer(tx, shift)
   claim if succeeds { @answer_of(tx.user_id, shift) == some(answer) }
   claim if succeeds { @hand_answer_of(tx.user_id, shift) == some(answer) }
-  claim if succeeds { @changed_only(old self, tx.user_id, shift) }
+  claim if succeeds { @changed_only(old self, tx.user_id, [shift]) }
 
   @check_can_answer(tx, shift)
   @put_answer(tx.user_id, shift, answer)
 }
 
 // The member's answers for every other shift are as they were `before`.
-pub spec fn State.changed_only(self, before: State, member_id: Str, shift: Shift) -> Bool {
-  every other: Shift { other == shift or @is_as_before(before, member_id, other) }
+pub spec fn State.changed_only(self, before: State, member_id: Str, shifts: [Shift]) -> Bool {
+  every other: Shift { shifts.has(other) or @is_as_before(before, member_id, other) }
 }
 
 // The same answer counts, and any hand mark beneath a spell is the same too.
@@ -74,10 +74,12 @@ pub spec fn State.is_as_before(self, before: State, member_id: Str, shift: Shift
 
 pub fn State.save_marks(edit self, tx: saved_state.Tx, marks: [(Shift, Mark)]) {
   claim accepts_nothing(old @answers, @answers)
-  claim if succeeds { @changed_none_but(old self, tx.user_id, marks) }
+  claim if succeeds {
+    @changed_only(old self, tx.user_id, marks.map(pair => pair.0))
+  }
 
   for (shift, mark) in marks {
-    invariant @changed_none_but(old self, tx.user_id, marks)
+    invariant @changed_only(old self, tx.user_id, marks.map(pair => pair.0))
     invariant @brigade == old @brigade and accepts_nothing(old @answers, @answers)
     invariant every key: (Int, Text) {
       if key.0 < @brigade.current_shift(tx.now).number() {
@@ -88,17 +90,6 @@ pub fn State.save_marks(edit self, tx: saved_state.Tx, marks: [(Shift, Mark)]) {
     answer = after_marking(none, mark)
     prove every id: Text { Private(tx.user_id, answer) != Private(id, Answer.accepted) }
     @save_answer(tx, shift, answer)
-  }
-}
-
-pub spec fn State.changed_none_but(
-  self,
-  before: State,
-  member_id: Str,
-  marks: [(Shift, Mark)],
-) -> Bool {
-  every other: Shift {
-    marks.any(pair => pair.0 == other) or @is_as_before(before, member_id, other)
   }
 }
 

@@ -10,15 +10,11 @@ import time { Date }
 import server/backend { Now, Staff, Tx, User }
 import ../share/shifts { Shift }
 import ./access
-import ./answers { Answer }
+import ./answers { Answer, turns_out }
 import ./appeals
 import ./board
 import ./requests
 import ./state { State }
-
-spec fn turns_out(db: State, member_id: Str, shift: Shift) -> Bool {
-  db.answer_of(member_id, shift) is some(:free | :offered | :accepted)
-}
 
 spec fn are_set_up_alike(one: State, other: State) -> Bool {
   identical(one.brigade, other.brigade)
@@ -28,7 +24,9 @@ spec fn are_set_up_alike(one: State, other: State) -> Bool {
 
 spec fn are_alike(one: State, other: State) -> Bool {
   are_set_up_alike(one, other) and every shift: Shift {
-    every id: Text { turns_out(one, id, shift) == turns_out(other, id, shift) }
+    every id: Text {
+      turns_out(one.answer_of(id, shift)) == turns_out(other.answer_of(id, shift))
+    }
   }
 }
 
@@ -48,12 +46,9 @@ pub fn hides_refusals(
   shift: Shift,
   answer: Answer,
 ) -> ProofOnly<Bool> fails nothing {
+  proved require member_id != user.id
+  proved require turns_out(answer) == turns_out(db.answer_of(member_id, shift))
   claim result
-
-  is_counted = db.answer_of(member_id, shift) is some(:free | :offered | :accepted)
-  if member_id == user.id or (answer is :free | :offered | :accepted) != is_counted {
-    return proof_only(true)
-  }
 
   before = copy db
   db.put_answer(member_id, shift, answer)
@@ -66,26 +61,27 @@ fn outcome<T, E>(call: fn() -> T fails E) -> Outcome<T, E> {
   :replied(call() catch refusal { return :refused(refusal) })
 }
 
-pub fn board_hides_answers(
+spec fn have_same_gaps(one: State, other: State, shift: Shift) -> Bool {
+  if access.cover(one, shift) returns a {
+    if access.cover(other, shift) returns b { identical(a.empty, b.empty) }
+  }
+}
+
+// The board says no more of who is available than the empty places do. These two brigades may
+// have quite different people available, with different skills.
+pub fn board_shows_only_gaps(
   captain: Staff,
   one: State,
   other: State,
   now: Now,
   wanted: Date?,
 ) -> ProofOnly<Bool> fails nothing {
-  proved require are_alike(one, other)
+  proved require are_set_up_alike(one, other)
+  proved require every shift: Shift { have_same_gaps(one, other, shift) }
   claim result
 
   first = outcome(() => board.week(captain, one, now, wanted))
   second = outcome(() => board.week(captain, other, now, wanted))
-  prove every shift: Shift {
-    if access.cover(one, shift) returns a {
-      if access.cover(other, shift) returns b { identical(a, b) }
-    }
-  } by {
-    access.same_cover(one, other, shift)
-  }
-
   prove first is :replied(a)
     and second is :replied(b)
     and a.shifts.size == b.shifts.size
@@ -97,33 +93,22 @@ pub fn board_hides_answers(
   proof_only(identical(first, second))
 }
 
-// The board also says no more of who is available than the empty places do. These two brigades may
-// have quite different people available, with different skills.
-pub fn board_shows_only_gaps(
+// So it hides every answer, since brigades that are alike have the same empty places.
+pub fn board_hides_answers(
   captain: Staff,
   one: State,
   other: State,
   now: Now,
   wanted: Date?,
 ) -> ProofOnly<Bool> fails nothing {
-  proved require are_set_up_alike(one, other)
-  proved require every shift: Shift {
-    identical(access.cover(one, shift).empty, access.cover(other, shift).empty)
-  }
-
+  proved require are_alike(one, other)
   claim result
 
-  first = outcome(() => board.week(captain, one, now, wanted))
-  second = outcome(() => board.week(captain, other, now, wanted))
-  prove first is :replied(a)
-    and second is :replied(b)
-    and a.shifts.size == b.shifts.size
-    and every i in 0..a.shifts.size { a.shifts[i].shift == b.shifts[i].shift }
-  prove first is :replied(a)
-    and second is :replied(b)
-    and every i in 0..a.shifts.size { identical(a.shifts[i], b.shifts[i]) }
+  prove every shift: Shift { have_same_gaps(one, other, shift) } by {
+    access.same_cover(one, other, shift)
+  }
 
-  proof_only(identical(first, second))
+  board_shows_only_gaps(captain, one, other, now, wanted)
 }
 
 proof fn same_request(user: User, one: State, other: State, shift: Shift) {
