@@ -4,7 +4,7 @@ import calls
 import server/backend { Now, Tx, User }
 import ../share/shifts { Shift, open_shifts }
 import ./access
-import ./answers { Answer, Mark }
+import ./answers { Answer, Mark, turns_out }
 import ./state { State }
 
 // Why a member is asked: they marked the shift "in a pinch", a captain has appealed, or both.
@@ -20,6 +20,8 @@ pub type Reply = accept | decline | reconsider
 
 export query inbox(user: User, db: State, now: Now) -> Inbox {
   spec current = db.brigade.current_shift(now)
+
+  // The rule: a member has a card for just the open shifts that are waiting for them.
   claim succeeds and every request in result.waiting {
     request.shift.is_open(current)
       and is_waiting(db, user.id, request.shift)
@@ -34,26 +36,14 @@ export query inbox(user: User, db: State, now: Now) -> Inbox {
     }
   }
 
-  // Nobody is asked to cover a shift that they marked impossible, or one that has a crew.
-  claim succeeds and every request in result.waiting {
-    access.own_answer(db, user, request.shift)?.mark != :impossible
-      and not access.has_crew(db, request.shift)
-  }
-
+  // This follows from the rule, and is claimed as well in case the rule is wrong.
   claim succeeds
-    and every request in result.waiting { not db.has_ruled_out(user.id, request.shift) }
+    and every request in result.waiting { not is_off_limits(db, user.id, request.shift) }
 
-  // Not even an appeal reaches someone who has declined, or who is already counted.
-  claim succeeds and every request in result.waiting {
-    db.answer_of(user.id, request.shift) is not some(:declined | :accepted | :free | :offered)
-  }
-
-  // A shift away isn't on the screen at all.
+  // A shift away isn't in the other two lists either.
   claim succeeds and every shift: Shift {
     if db.is_away(user.id, shift) {
-      not result.waiting.any(request => request.shift == shift)
-        and not result.accepted.has(shift)
-        and not result.declined.has(shift)
+      not result.accepted.has(shift) and not result.declined.has(shift)
     }
   }
 
@@ -94,6 +84,18 @@ pub spec fn is_appealed_to(db: State, member_id: Text, shift: Shift) -> Bool {
 
 pub spec fn is_waiting(db: State, member_id: Text, shift: Shift) -> Bool {
   is_asked(db, member_id, shift) or is_appealed_to(db, member_id, shift)
+}
+
+// Whatever the rule above, a member must never be asked about this shift: they've said no in some
+// way, they're already counted, or it has a crew.
+spec fn is_off_limits(db: State, member_id: Text, shift: Shift) -> Bool {
+  answer = db.answer_of(member_id, shift)
+  answer?.mark == Mark.impossible
+    or answer == some(Answer.declined)
+    or db.is_away(member_id, shift)
+    or db.has_ruled_out(member_id, shift)
+    or turns_out(answer)
+    or access.has_crew(db, shift)
 }
 
 spec fn names_the_seats(db: State, member_id: Text, request: Request) -> Bool {
@@ -179,6 +181,7 @@ export mutation reply(user: User, edit db: State, edit tx: Tx, shift: Shift, cho
 
 // Answers an appeal with "I can come".
 export mutation come(user: User, edit db: State, edit tx: Tx, shift: Shift) {
+  // The rule: it's taken just from a member who is shown the appeal, and marks that shift free.
   claim succeeds == ((old db).can_answer(old tx, shift) and is_appealed_to(old db, user.id, shift))
   claim if succeeds {
     db.hand_answer_of(tx.user_id, shift) == some(Answer.offered)
@@ -186,13 +189,8 @@ export mutation come(user: User, edit db: State, edit tx: Tx, shift: Shift) {
       and db.changed_only(old db, tx.user_id, [shift])
   }
 
-  // A press from a screen that's behind undoes nothing that the member has said since, and doesn't
-  // commit them to a shift that has a crew.
-  claim if succeeds {
-    (old db).answer_of(user.id, shift) is none and not access.has_crew(old db, shift)
-  }
-
-  claim if (old db).has_ruled_out(user.id, shift) { fails }
+  // This follows from the rule, so not even a press from a screen that's behind can undo a no.
+  claim if is_off_limits(old db, user.id, shift) { fails }
 
   db.check_can_answer(tx, shift)
   if access.own_answer(db, user, shift) is some(answer) { fail calls.invalid(already_said(answer)) }
