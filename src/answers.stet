@@ -10,7 +10,8 @@ pub table Mark | label: Str {
 }
 
 // What's saved. Only "in a pinch" leads to a request, so only that mark can have a reply.
-// `offered` is "I can come", which differs from `free` only in that it's never copied.
+// `offered` is what "I can come" saves, by the route `requests.come`. It differs from `free` only
+// in that it's never copied.
 pub table Answer | mark: Mark  | is_available: Bool {
   free           | :free       | true
   pinch          | :pinch      | false

@@ -402,7 +402,7 @@ test "a member whose press is overtaken is told why" with test_tabs {
   })
 }
 
-test "a favour isn't copied to the next week, until its member chooses a mark for it"
+test "'I can come' isn't copied to the next week, until its member chooses a mark for it"
     with test_tabs {
   play(() => {
     crew = three_drivers()

@@ -125,7 +125,7 @@ test "a shift's details don't show that its driver could lead, though a driver i
     tab.click("Tuesday night: needs Crew leader")
     expect tab.is_visible("Missing: Crew leader.")
     expect not tab.texts(css("dialog p")).any(text => text.contains("Driver"))
-    expect asked_of(cy) == [Request { shift: night_of(2), seats: ["Driver"] }]
+    expect asked_of(cy) == [Request { shift: night_of(2), seats: ["Driver"], reason: :pinch }]
     with_ann = captain.post_call(Server.board.week(none)).body
 
     all_mark([ann], night_of(2), :impossible)

@@ -21,7 +21,7 @@ test "answers from before last week are deleted" {
   var db = empty_state(), tx = saved_state.fake_tx("", march(17).start_of_day())
   shifts = [night_of(7), day_of(8), day_of(20)]
   for shift in shifts { db.put_answer("ann", shift, :declined) }
-  forget_old_answers(edit db, edit tx)
+  forget_what_is_old(edit db, edit tx)
   expect shifts.filter(shift => db.answer_of("ann", shift) is not none) == [day_of(8), day_of(20)]
 }
 

@@ -24,7 +24,7 @@ data Model {
   saved_in_week: Int = 0,
   spells: List<(Int, Int)> = [],
   appeals: Set<Int> = Set(),
-  favours: Set<Int> = Set(),  // These are marked free only by "I can come".
+  offered: Set<Int> = Set(),  // These are marked free only by "I can come".
 }
 
 fn Model.is_away(self, at: Int) -> Bool { @spells.any(it => it.0 <= at / 2 <= it.1) }
@@ -97,7 +97,7 @@ fn take_step(edit crew: Drivers, edit model: Model, step: Step) {
       is_allowed = model.is_open(at) and not model.is_away(at)
       expect (ann.post_call(Server.marks.set(shift_at(at), mark)).status() == 200) == is_allowed
       if is_allowed and model.hand.get(at)?.mark != mark { model.hand[at] = plain(mark) }
-      if is_allowed { _ = model.favours.swap_remove(at) }
+      if is_allowed { _ = model.offered.swap_remove(at) }
     }
     :usually(spot, mark) => {
       ann.send(Server.usual.set(spot.at % 14, mark))
@@ -124,7 +124,7 @@ fn take_step(edit crew: Drivers, edit model: Model, step: Step) {
         == if is_shown { 200 } else { 400 }
       if not is_shown { return }
       model.hand[at] = :free
-      model.favours.add(at)
+      model.offered.add(at)
     }
     :still_right => {
       expect (ann.post_call(Server.usual.renew()).status() == 200) != model.usual.is_empty()
@@ -157,7 +157,7 @@ fn take_step(edit crew: Drivers, edit model: Model, step: Step) {
     :copy_week(week) => {
       ann.send(Server.marks.copy_last_week(shift_at(week_start + 14 * week).date))
       for at in blanks(model, week) {
-        if model.favours.has(at - 14) { continue }
+        if model.offered.has(at - 14) { continue }
         if model.hand.get(at - 14)?.mark is some(mark) { model.hand[at] = plain(mark) }
       }
     }
@@ -211,7 +211,7 @@ fn compare(crew: Drivers, model: Model) {
 
   for week in 0..4 {
     can_copy =
-      blanks(model, week).any(at => model.hand.has(at - 14) and not model.favours.has(at - 14))
+      blanks(model, week).any(at => model.hand.has(at - 14) and not model.offered.has(at - 14))
     expect crew.ann.send(Server.marks.week(shift_at(four_weeks(model)[14 * week]).date)).can_copy
       == can_copy
   }
@@ -267,8 +267,8 @@ test "and when it begins with a usual week that has run out" (marks: [Mark; 2], 
   follow(usual_marks[..] + [Step.skip(8)] + Spot.all.map(spot => Step.appeal(spot)), steps)
 }
 
-test "and when it begins with favours, and ends by copying every week" (steps: [Step; 8]) {
+test "and when it begins with 'I can come', and ends by copying every week" (steps: [Step; 8]) {
   set_time_limit(5m)
-  favours = [Spot.monday_night, :next_monday_day].flat_map(it => [Step.appeal(it), Step.come(it)])
-  follow(favours, steps[..] + List.filled_by(4, week => Step.copy_week(week)))
+  opening = [Spot.monday_night, :next_monday_day].flat_map(it => [Step.appeal(it), Step.come(it)])
+  follow(opening, steps[..] + List.filled_by(4, week => Step.copy_week(week)))
 }

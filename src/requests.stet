@@ -11,7 +11,7 @@ import ./state { State }
 pub type Reason = pinch | appeal | both
 
 // `seats` are those of the member's that would help.
-pub data Request { shift: Shift, seats: List<Text>, reason: Reason = :pinch }
+pub data Request { shift: Shift, seats: List<Text>, reason: Reason }
 
 // Each list has the soonest shift first.
 pub data Inbox { waiting: List<Request>, accepted: List<Shift>, declined: List<Shift> }
@@ -179,7 +179,7 @@ export mutation reply(user: User, edit db: State, edit tx: Tx, shift: Shift, cho
   db.save_answer(tx, shift, after)
 }
 
-// Answers an appeal with "I can come".
+// "I can come", which answers an appeal and is saved as `offered`.
 export mutation come(user: User, edit db: State, edit tx: Tx, shift: Shift) {
   // The rule: it's taken just from a member who is shown the appeal, and marks that shift free.
   claim succeeds == ((old db).can_answer(old tx, shift) and is_appealed_to(old db, user.id, shift))

@@ -16,7 +16,8 @@ fn answer_tuesday(member: TestClient, choice: Reply) {
 test "accepting closes the gap, and ends the other requests for it" {
   play(() => {
     crew = one_short()
-    expect asked_of(crew.ed) == [Request { shift: night_of(2), seats: ["Firefighter"] }]
+    expect asked_of(crew.ed)
+      == [Request { shift: night_of(2), seats: ["Firefighter"], reason: :pinch }]
     answer_tuesday(crew.di, :accept)
     kill()
     start([])
@@ -71,7 +72,7 @@ test "a driver is asked if the leader could then stop driving, but not if that's
     all_mark([crew.ann, crew.cy, crew.di], night_of(2), :free)
     all_mark([crew.bo, crew.ed], night_of(2), :pinch)
     expect report(crew.captain, night_of(2)) == "short: Crew leader"
-    expect asked_of(crew.bo) == [Request { shift: night_of(2), seats: ["Driver"] }]
+    expect asked_of(crew.bo) == [Request { shift: night_of(2), seats: ["Driver"], reason: :pinch }]
     expect asked_of(crew.ed).is_empty()
     answer_tuesday(crew.bo, :accept)
     expect report(crew.captain, night_of(2)) == "covered"

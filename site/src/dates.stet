@@ -23,10 +23,12 @@ pub fn span(first: Date, last: Date) -> Text {
 pub fn shift_name(shift: Shift) -> Text { "{weekday(shift.date)} {shift.watch.phrase}" }
 
 // As in "Tuesday night, 2 Mar".
-pub fn full_shift_name(shift: Shift) -> Text { "{shift_name(shift)}, {day_and_month(shift.date)}" }
+pub fn shift_with_short_date(shift: Shift) -> Text {
+  "{shift_name(shift)}, {day_and_month(shift.date)}"
+}
 
 // As in "Tuesday night, 2 March".
-pub fn spelled_out(shift: Shift) -> Text {
+pub fn shift_with_long_date(shift: Shift) -> Text {
   "{shift_name(shift)}, {shift.date.day} {locale.month_name(shift.date.month)}"
 }
 

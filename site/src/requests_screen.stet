@@ -71,7 +71,7 @@ view MailSwitch(label: Str, timing: Str, is_on: Bool, on.switch: Bool) {
 }
 
 view RequestCard(request: Request) {
-  live name = dates.full_shift_name(request.shift)
+  live name = dates.shift_with_short_date(request.shift)
 
   <li class="card">
     <ShiftHeading shift={request.shift}/>
@@ -123,7 +123,7 @@ view Replied(title: Str, shifts: List<Shift>, undo: Reply, verb: Str) {
             <ShiftHeading shift={shift}/>
             <AnswerButton
               class="small"
-              aria-label="{verb}: {dates.full_shift_name(shift)}"
+              aria-label="{verb}: {dates.shift_with_short_date(shift)}"
               on.answer={await send(shift, undo)}
             >
               {verb}
@@ -147,12 +147,12 @@ view ShiftHeading(shift: Shift) {
 
 fn send(shift: Shift, choice: Reply) {
   await Server.requests.reply(shift, choice)
-  toasts.show(confirmation(choice, dates.spelled_out(shift)))
+  toasts.show(confirmation(choice, dates.shift_with_long_date(shift)))
 }
 
 fn come(shift: Shift) {
   await Server.requests.come(shift)
-  toasts.show("Thank you. You're now marked free for {dates.spelled_out(shift)}.")
+  toasts.show("Thank you. You're now marked free for {dates.shift_with_long_date(shift)}.")
 }
 
 fn confirmation(choice: Reply, shift: Str) -> Text {

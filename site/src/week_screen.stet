@@ -75,7 +75,7 @@ view Banner(soonest: Shift?) {
     if soonest is some(shift) {
       <a class="asked" href="/requests">
         <Icon name={icons.hand_helping}/>
-        <span>"You could fill a gap on " <b>{dates.full_shift_name(shift)}</b> "."</span>
+        <span>"You could fill a gap on " <b>{dates.shift_with_short_date(shift)}</b> "."</span>
         <span class="end">"Reply"</span>
       </a>
     } else {
