@@ -30,6 +30,14 @@
    with whatever is at the window's top, the days would move. */
 .banner, .plans, .toolbar, .picker { overflow-anchor: none }
 
+/* The usual week's status gets a set number of lines, whatever it says. Its longest wording fits on
+   two if it has about 20em, and otherwise gets three. On "My week" it has its whole column. On
+   "Usual week" it may share a row with two buttons, so there the card has to be 40em wide.
+   src/still_days.tests fails if a new wording doesn't fit. */
+.usual-status, .usual-sheet .toolbar { --status-lines: 2 }
+@container (width < 20em) { .usual-status { --status-lines: 3 } }
+@container (width < 40em) { .usual-sheet .toolbar { --status-lines: 3 } }
+
 /* The table of qualifications scrolls by itself, so that the seats' names stay in view. */
 @media screen { .ticks { max-height: calc(100dvh - var(--look-bars) - 4rem) } }
 .ticks :is(th, td, small) { white-space: normal; overflow-wrap: anywhere }

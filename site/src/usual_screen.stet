@@ -43,7 +43,8 @@ view UsualScreen() at "/week/usual" in Shell {
   </p>
 }
 
-// The texts are about as long as each other, since they take turns in a space of one size.
+// The texts are about as long as each other, since they take turns in a space of one size, which
+// style.css sets.
 pub view UsualStatus(usual_week: MyUsualWeek?) {
   if usual_week is some(week) {
     last = dates.full_date(week.through)

@@ -15,8 +15,7 @@
 .plans small { display: block }
 
 /* A usual mark changes these words, and that mustn't move the days either. */
-.usual-status { height: 2lh; overflow: auto }
-@container (width < 20em) { .usual-status { height: 3lh } }
+.usual-status { height: calc(var(--status-lines) * 1lh); overflow: auto }
 
 /* On the narrowest phones the two buttons only just share a row. */
 @container (width < 21em) {

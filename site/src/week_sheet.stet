@@ -4,7 +4,7 @@ import ../../share/shifts { Watch }
 import ./dates
 
 // `toolbar` is a status and then a row of buttons. A status that needs more than a line has to set
-// --status-lines in its style sheet.
+// --status-lines, as style.css does for the usual week's.
 pub view WeekSheet(toolbar: view(), children: view(), ...div) {
   <div class="card sheet" ...>
     <div class="toolbar">toolbar()</div>
