@@ -6,37 +6,6 @@
 // made.
 part of state
 
-fn check_rules(before: State, after: State, edit tx: saved_state.Tx) {
-  // A new field won't compile until it's listed here.
-  State {
-    brigade,
-    names,
-    answers,
-    usual_weeks,
-    spells,
-    wants_reminders,
-    wants_friday_mail,
-    last_mailing: _,
-    truck,
-    log,
-    signatures,
-    notices,
-    appeals,
-    invitations,
-  } = after
-
-  name_rules(before, names, edit tx)
-  settings_rules(before, brigade, edit tx)
-  mail_rules(before, wants_reminders, wants_friday_mail, edit tx)
-  answer_rules(before, answers, edit tx)
-  plan_rules(before, usual_weeks, spells, edit tx)
-  appeal_rules(before, appeals, edit tx)
-  truck_rules(before, truck, log, edit tx)
-  log_rules(before, log, signatures, edit tx)
-  notice_rules(before, notices, edit tx)
-  invitation_rules(invitations, edit tx)
-}
-
 fn is_by_captain(tx: saved_state.Tx) -> Bool { tx.role >= Role.captain.rank() }
 
 fn name_rules(before: State, names: store.Table<Text, UserName>, edit tx: saved_state.Tx) {

@@ -111,7 +111,39 @@ pub State is saved_state.Stored {
     }
   }
 
+  // This only hands each field to its rules, which are all in saved_rules.stet.
   fn rules(before: State, after: State, edit tx: saved_state.Tx) {
-    check_rules(before, after, edit tx)
+    // A new field won't compile until it's listed here.
+    State {
+      brigade,
+      names,
+      answers,
+      usual_weeks,
+      spells,
+      wants_reminders,
+      wants_friday_mail,
+      last_mailing: _,
+      truck,
+      log,
+      signatures,
+      notices,
+      appeals,
+      invitations,
+    } = after
+
+    name_rules(before, names, edit tx)
+    settings_rules(before, brigade, edit tx)
+    mail_rules(before, wants_reminders, wants_friday_mail, edit tx)
+    answer_rules(before, answers, edit tx)
+    plan_rules(before, usual_weeks, spells, edit tx)
+    appeal_rules(before, appeals, edit tx)
+    truck_rules(before, truck, log, edit tx)
+    log_rules(before, log, signatures, edit tx)
+    notice_rules(before, notices, edit tx)
+    invitation_rules(invitations, edit tx)
+
+    // Only a function with such a line of its own passes its helpers' on to its callers. Without
+    // it, the prover would ask the rules of any two States, and not of the changes that are made.
+    proved require true
   }
 }
