@@ -142,9 +142,8 @@ fn withdraw_all(
     withdraw(captain, edit db, edit tx, id)
   }
 
-  // Nothing proves that a withdrawal leaves other accounts alone, so it's checked here.
-  // The callers' claims about the log need it, since they go by whether the sender's account
-  // changed.
+  // Nothing proves that a withdrawal leaves other accounts alone, so it's checked here. The
+  // callers' claims about the log need that, since they go by whether the sender's account changed.
   if tx.members.get(sender_id) != sender { panic("a withdrawal changes no other account") }
 }
 
