@@ -1,4 +1,5 @@
 # Notes
+README.md says what *open*, *blank*, a *spell*, a *request* and an *appeal* mean.
 
 ## Rules that always hold
 Who may do what:
@@ -32,8 +33,8 @@ Privacy:
 - Nobody but me sees my marks, usual week, dates away, requests or replies, or whether I'm shown an
   appeal. Nobody else can change them, except by removing me. They're in neither the captains' log nor
   the server's, which therefore has no audit line for a write.
-- The board says no more of who is available than its empty places do. It doesn't show who is in a
-  crew, or name another skill that would help.
+- Nobody sees who is in a crew. The board says no more of who is available than its empty places do,
+  and names no other skill that would help.
 - Declining changes nothing that anyone else can see. Backing out looks the same as no longer being
   free, and "I can come" looks the same as "free".
 - Every change that a captain makes to the seats, the qualifications, the people or their roles is
@@ -60,7 +61,7 @@ The calendar:
 Marks:
 - A hand mark can be changed but not cleared. Choosing a mark makes one, even if it's the usual mark,
   and so does any reply. A shift that's over shows only its hand mark.
-- "Left to mark" counts the blanks, and "Copy last week" and "Mark the rest" fill only those.
+- "Left to mark" counts the week's blanks that aren't over.
 - "Copy last week" copies hand marks, even from beneath a spell away. An acceptance or a refusal is
   copied as "in a pinch". An "I can come" isn't copied, unless its member has since chosen a mark for
   that shift, even "Free", or it was saved before the two were told apart.
@@ -80,14 +81,13 @@ Requests and appeals:
   longer needed is told so.
 - An acceptance stands until its member backs out or changes the mark, even if others become free.
   Backing out counts as declining. Someone who has declined is only asked again if they reconsider.
-- Any captain can appeal for a shift that's open and short, if the truck has seats, and can end any
-  appeal. Doing either twice changes nothing, and neither is logged.
-- An appeal lasts until it's ended or its shift is over. While the shift is covered it's hidden, on
-  the board too, and it comes back if a gap opens again.
+- An appeal lasts until its shift is over, or any captain ends it. While the shift is covered it's
+  hidden, and it comes back if a gap opens again. Making or ending one twice changes nothing, and
+  neither is logged or mailed.
 - Requests and appeals are cards, one for each shift and in order of shift, which name the member's
   seats that would help now. If a request's shift has an appeal, its card says so. Both count for the
   number beside Requests, the 16:00 mail, and the banner above the days on "My week", which names the
-  soonest or says that nothing is waiting.
+  soonest and leads to Requests, or says that nothing is waiting.
 - "I can come" marks the shift free by hand, and is refused unless the member has that appeal's card.
   The words are the same whether there's no appeal or they wouldn't help, so that nobody can use it to
   look for gaps.
@@ -96,8 +96,7 @@ Requests and appeals:
   shift, with the date.
 
 The truck and the board:
-- A truck has up to 12 seats with different names, and each has 1 to 8 places. If someone could take
-  either of two seats, the one that's listed first is filled.
+- A truck has up to 12 seats with different names, and each has 1 to 8 places.
 - Characters that show nothing (Unicode's default ignorable ones) don't count when seats' names are
   compared, and a name made only of them is blank. Letters that merely look alike are allowed. A seat
   that's already saved can keep its name, even when its places change.
