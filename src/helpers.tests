@@ -36,7 +36,7 @@ pub fn joined(name: Str) -> TestClient { invited(name).0 }
 // Returns someone whom the captain has invited, and their account's id.
 pub fn invited(name: Str, role: Role = :member) -> (TestClient, Text) {
   captain = as_captain()
-  join_by(send_invitation(captain, name, role: role))
+  expect joins(send_invitation(captain, name, role: role))
   (signed_in(name), id_of(captain, name))
 }
 
@@ -47,11 +47,7 @@ pub fn send_invitation(captain: TestClient, name: Str, role: Role = :member) -> 
   mailed_code(name, since)
 }
 
-pub fn join_by(code: Str) {
-  anonymous().send(Server.reset.set_password(code, "a-password"))
-}
-
-// Tries a link that may be refused.
+// Uses an invitation's link, and returns false if that's refused.
 pub fn joins(code: Str) -> Bool {
   reply = anonymous().post_call(Server.reset.set_password(code, "a-password"))
   expect reply.status() == 200 or reply.body.contains("bad-link")
@@ -102,7 +98,7 @@ pub fn move_to(client: TestClient, zone: Text) {
 // ## What a captain reads
 
 // Every shift of the four open weeks.
-pub fn on_board(captain: TestClient) -> List<BoardShift> {
+fn on_board(captain: TestClient) -> List<BoardShift> {
   open_weeks(captain.send(Server.board.week(none)).current)
     .flat_map(monday => captain.send(Server.board.week(monday)).shifts)
 }

@@ -4,7 +4,7 @@ import test_tabs { css }
 import server/scenarios { TestClient, anonymous, becomes_true, checkpoint, start, wait }
 import ./fixtures { Drivers, three_drivers }
 import ./helpers {
-  as_captain, disqualify, invited, join_by, mailed_code, qualify, seat_named, send_invitation,
+  as_captain, disqualify, invited, joins, mailed_code, qualify, seat_named, send_invitation,
   signed_in, ticking,
 }
 import ./main { play }
@@ -90,7 +90,7 @@ test "there's no notice for the captain who made the change, or for anyone who h
     qualify(crew.captain, "Captain", "Medic")
     code = send_invitation(crew.captain, "Gus")
     qualify(crew.captain, "Gus", "Pump")
-    join_by(code)
+    expect joins(code)
     expect warned_seats(crew.captain) == ["Medic"] and warned_seats(signed_in("gus")) == ["Pump"]
 
     // Nor do warnings that stand give one, at a start or at the next change.

@@ -1,9 +1,7 @@
 import test_tabs { css }
 import server/scenarios { anonymous, checkpoint, wait }
 import ./fixtures { with_usual_truck }
-import ./helpers {
-  as_captain, id_of, invited, join_by, mailed_code, qualify, seat_named, signed_in,
-}
+import ./helpers { as_captain, id_of, invited, joins, mailed_code, qualify, seat_named, signed_in }
 import ./main { play }
 import ./people
 import ./reset
@@ -18,7 +16,7 @@ test "a captain invites another, demotes them, removes them and brings them back
     office.type("Their role", "captain")
     office.click("Send invitation")
     expect office.texts(css("td .status")) == ["Invited", "Active"]
-    join_by(mailed_code("ann", since))
+    expect joins(mailed_code("ann", since))
 
     ann = signed_in("ann")
     expect ann.send(Server.people.list()).size == 2

@@ -50,9 +50,9 @@ fn may_be_from_former_captain(db: State, accounts: Members, name: Str) -> Bool {
   db.log.all().values().any(it => lines.has(it.change) and not is_captain(accounts, it.captain_id))
 }
 
-// Earlier releases mailed at 16:00 and kept no record of it, so once that hour has gone,
-// take it that they've mailed today. The hourly job asks this at its first run, as it does for a
-// new brigade. It can't be part of `run`, since a start at 16:30 would then repeat the day's mail.
+// Earlier releases mailed at 16:00 and kept no record of it, so once that hour has gone, take it
+// that they've mailed today. The hourly job asks this at its first run, as it does for a new
+// brigade. It can't be part of `run`, since a start at 16:30 would then repeat the day's mail.
 pub fn assumed_last_mailing(brigade: Brigade, now: Moment) -> Moment {
   if brigade.local_time(now).time.hour > 16 { now } else { now - 24h }
 }

@@ -5,8 +5,7 @@ import ../share/shifts { night_of, open_shifts }
 import ./answers { Mark }
 import ./fixtures { station, with_usual_truck }
 import ./helpers {
-  all_mark, id_of, invited, join_by, joined, qualify, report, seat_named, send_invitation,
-  signed_in,
+  all_mark, id_of, invited, joined, joins, qualify, report, seat_named, send_invitation, signed_in,
 }
 import ./main { play }
 import ./marks
@@ -119,7 +118,7 @@ test "someone who is invited is no stand-in until they join" with test_tabs {
 
     left_open = signed_in("bo").open_tab("/privacy")
     expect left_open.is_visible("Easy to guess")
-    join_by(code)
+    expect joins(code)
     expect becomes_true(10s, () => not left_open.is_visible("Easy to guess"))
     expect warnings(captain) == ["ann: Crew leader"] and marked(captain) == ["Crew leader"]
   })
